@@ -1,0 +1,54 @@
+// treiglo --listen HOST:PORT
+//
+// A stateless UDP server that checks the mutations in a Welsh phrase.
+
+import cli
+import io
+import net
+import serving
+import tasks
+import ./protocol
+
+data Options is cli.Cli {
+  listen: net.Address,  // where requests arrive, over UDP
+}
+
+data Datagram { sender: net.Peer, bytes: List<u8> }
+
+fn next_datagram(socket: net.Socket) -> tasks.Next<Datagram> {
+  var bytes = List<u8>()
+  match Udp.receive(socket, edit bytes, protocol.max_datagram_size) {
+    :ok(_, sender) => :ok(Datagram { sender, bytes })
+    :refused | :timed_out => :not_yet
+    :closed | :canceled | :malformed => :done
+  }
+}
+
+fn handle_datagram(socket: net.Socket, datagram: Datagram) {
+  reply = protocol.reply_to(datagram.bytes) else return
+  _ = Udp.reply(socket, datagram.sender, reply)  // If it's lost, the client asks again.
+}
+
+// Gives each datagram a task of its own, so that a panic or a limit ends only that request. Returns
+// true if it was canceled, and false if the socket failed.
+fn serve(socket: net.Socket) -> Bool {
+  tasks.workers<Datagram>(
+    limits: tasks.request_limits,
+    () => next_datagram(socket),
+    datagram => handle_datagram(socket, datagram),
+  )
+  tasks.is_canceled()
+}
+
+// The exit code is 2 for a bad option, and 1 for any other failure.
+fn main() -> u8 {
+  options = cli.read<Options>("treiglo") catch e { return cli.report(e) }
+  _serving = serving.begin()
+  socket = net.listen_udp(options.listen.host, options.listen.port) catch e {
+    return io.report(1, "treiglo: {e}")
+  }
+
+  Console.line("listening on {options.listen}")
+  was_told_to_stop = tasks.cancel_when(() => serve(socket), () => { _ = Signal.wait_for_term() })
+  if was_told_to_stop { 0 } else { io.report(1, "treiglo: the socket failed") }
+}

@@ -1,0 +1,48 @@
+// These tests run the real main on a simulated network and clock.
+import server/scenarios { checkpoint, send_sigterm, udp_connect_to, write_bytes }
+
+with scenarios
+
+fn with_server(scenario: fn()) {
+  scenarios.run(main, settings: ["--listen", "127.0.0.1:8090"], scenario)
+}
+
+// Sends a datagram, and returns the reply, which is empty if none comes.
+fn send(client: Str, datagram: [u8]) -> Text {
+  udp_connect_to(client, 8090)
+  write_bytes(client, datagram, 1s).bytes().utf8_lossy()
+}
+
+test "a reply has the request's id, and the place of each unknown word" {
+  with_server(() => {
+    expect send("a", `{"id":"7","phrase":" zebra!"}`)
+      == `{"id":"7","unknown":[{"text":"zebra","start":1,"end":6}]}`
+  })
+}
+
+test "a bad request is refused" {
+  with_server(() => {
+    expect send("a", `{"id":"7","phrase":5}`) == `{"id":"7","error":"bad_phrase"}`
+    expect send("a", `{"id":7,"phrase":"ci"}`) == `{"error":"bad_id"}`
+    expect send("a", "\{\"id\":\"{"x".repeat(65)}\",\"phrase\":\"ci\"}") == `{"error":"bad_id"}`
+    expect send("a", "\{\"phrase\":\"{" ".repeat(501)}\"}") == `{"error":"phrase_too_long"}`
+    expect not send("a", "\{\"phrase\":\"{" ".repeat(500)}\"}").contains("error")
+  })
+}
+
+test "a datagram that isn't a request gets no reply, and nor does a reply" {
+  with_server(() => {
+    expect send("a", "ei gath").is_empty()
+    expect send("a", [0xff, 0]).is_empty()
+    expect send("a", send("a", `{"phrase":"ei gath"}`)).is_empty()
+    expect send("a", send("a", `{"phrase":5}`)).is_empty()
+  })
+}
+
+test "the server stops when it's told to" {
+  with_server(() => {
+    since = checkpoint()
+    send_sigterm()
+    expect since.exit_codes() == [0] and checkpoint().at - since.at < 1000
+  })
+}

@@ -1,0 +1,68 @@
+// Finds the words in a learner's text. The text is never rewritten, so a position here is always a
+// position in what was sent.
+import unicode
+
+// What comes between a word and the one before it.
+pub type Gap = sentence_start | space | other
+
+// `start` and `end` count bytes, and `end` is just past the word.
+pub data Span { start: Size, end: Size } where start < end
+
+pub data Token { span: Span, gap: Gap }
+
+pub fn Span.text(self, phrase: Str) -> Str { phrase[@start..@end] }
+
+fn is_apostrophe(c: Char) -> Bool { c is '\'' | '’' | '‘' | 'ʼ' }
+
+fn is_word_char(c: Char) -> Bool {
+  unicode.is_letter(c) or unicode.is_digit(c) or unicode.category(c) is :nonspacing_mark
+}
+
+// These hold a compound or an address together, so that a piece of it isn't taken for a word.
+fn is_joiner(c: Char) -> Bool {
+  c is '-' | '‐' | '‑' | '.' | '@' | '_' or unicode.category(c) is :format
+}
+
+fn is_in_word(before: Char, c: Char, after: Char) -> Bool {
+  if is_word_char(c) { return true }
+  is_word_char(after) and (is_apostrophe(c) or (is_joiner(c) and is_word_char(before)))
+}
+
+fn is_space(c: Char) -> Bool { c == '\t' or unicode.category(c) is :space_separator }
+
+fn gap_of(between: Str, is_first: Bool) -> Gap {
+  (mark, spaces) = unicode.split_suffix_where(between, is_space)
+  if mark.is_empty() {
+    return if is_first { :sentence_start } else { :space }
+  }
+
+  if mark is "." | "?" | "!" and not spaces.is_empty() { :sentence_start } else { :other }
+}
+
+fn word_spans(phrase: Str) -> List<Span> {
+  // With a space at the end, every word is followed by something that isn't part of it.
+  chars = unicode.char_indices(phrase).list() + [(phrase.size, ' ')]
+  var spans = List<Span>(), word_start: Size? = none, before = ' '
+  for index, (at, c) in chars {
+    after = if index + 1 < chars.size { chars[index + 1].1 } else { ' ' }
+    if is_in_word(before, c, after) {
+      word_start = word_start else at
+    } else if word_start.take() is some(start) {
+      spans.push(Span { start, end: at })
+    }
+
+    before = c
+  }
+
+  spans
+}
+
+pub fn split(phrase: Str) -> List<Token> {
+  var tokens = List<Token>(), done = 0
+  for span in word_spans(phrase) {
+    tokens.push(Token { span, gap: gap_of(phrase[done..span.start], tokens.is_empty()) })
+    done = span.end
+  }
+
+  tokens
+}

@@ -1,0 +1,24 @@
+fn texts(phrase: Str) -> List<Text> { split(phrase).map(token => "{token.span.text(phrase)}") }
+
+fn gaps(phrase: Str) -> List<Gap> { split(phrase).map(token => token.gap) }
+
+expect texts("").is_empty()
+expect texts(" ei  gath, y tŷ!") == ["ei", "gath", "y", "tŷ"]
+expect texts("ty\u{302} bach") == ["ty\u{302}", "bach"]
+
+expect texts("di-waith cath.cymru a@b.c cath2 - ci")
+  == ["di-waith", "cath.cymru", "a@b.c", "cath2", "ci"]
+
+expect texts("don't mae 'na") == ["don't", "mae", "'na"]
+
+expect split("🐈 tŷ")[0].span == Span { start: 5, end: 8 }
+
+expect gaps("  ei\u{a0}gath. Ci, ci\nci")
+  == [:sentence_start, :space, :sentence_start, :other, :other]
+
+expect gaps("#gath... ddu") == [:other, :other]
+
+test "every letter is in exactly one word" (phrase: Text) {
+  in_words = texts(phrase).join("").char_list().filter(unicode.is_letter)
+  expect in_words == phrase.char_list().filter(unicode.is_letter)
+}

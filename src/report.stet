@@ -1,0 +1,17 @@
+// What the server has to say about a phrase.
+import json { Json }
+import ./phrase
+
+// A piece of the phrase, as it was written. `start` and `end` count UTF-8 bytes.
+pub data Place is Json { text: Text, start: Size, end: Size }
+
+pub data Report is Json { unknown: List<Place> }
+
+fn place(text: Str, span: phrase.Span) -> Place {
+  Place { text: span.text(text), start: span.start, end: span.end }
+}
+
+// There is no dictionary yet, so every word is unknown.
+pub fn check(text: Str) -> Report {
+  Report { unknown: phrase.split(text).map(token => place(text, token.span)) }
+}
