@@ -1,0 +1,131 @@
+// The Welsh alphabet, and how a word's first letter changes.
+import unicode
+
+pub type Letter =
+  | a
+  | b
+  | c
+  | ch
+  | d
+  | dd
+  | e
+  | f
+  | ff
+  | g
+  | ng
+  | h
+  | i
+  | j
+  | l
+  | ll
+  | m
+  | n
+  | o
+  | p
+  | ph
+  | r
+  | rh
+  | s
+  | t
+  | th
+  | u
+  | w
+  | y
+  | foreign
+
+// `radical` is the form in the dictionary, and `h` puts an h before a vowel.
+pub type Mutation = radical | soft | nasal | aspirate | h
+
+const two_letter_letters: List<Letter> = [:ch, :dd, :ff, :ng, :ll, :ph, :rh, :th]
+
+fn Letter.is_vowel(self) -> Bool { self is :a | :e | :i | :o | :u | :w | :y }
+
+// What a mutation puts in place of a consonant, or none if it leaves that letter alone.
+table mutated_consonant(letter: Letter, mutation: Mutation) -> Str? {
+  :p  | :soft     => "b"
+  :t  | :soft     => "d"
+  :c  | :soft     => "g"
+  :b  | :soft     => "f"
+  :d  | :soft     => "dd"
+  :g  | :soft     => ""
+  :m  | :soft     => "f"
+  :ll | :soft     => "l"
+  :rh | :soft     => "r"
+  :p  | :nasal    => "mh"
+  :t  | :nasal    => "nh"
+  :c  | :nasal    => "ngh"
+  :b  | :nasal    => "m"
+  :d  | :nasal    => "n"
+  :g  | :nasal    => "ng"
+  :p  | :aspirate => "ph"
+  :t  | :aspirate => "th"
+  :c  | :aspirate => "ch"
+  _   | _         => none
+}
+
+// The form in which words are compared, whatever their capitals, accents' encoding or apostrophes.
+pub fn key(word: Str) -> Text {
+  unicode.nfc(unicode.lower(word)).replace("’", "'").replace("‘", "'").replace("ʼ", "'")
+}
+
+// Takes a word's key. A vowel with an accent counts as that vowel.
+pub fn first_letter(word: Str) -> Letter {
+  for letter in two_letter_letters {
+    if word.starts_with(letter.name) { return letter }
+  }
+
+  if Letter.from_name(word.first_bytes(1)) is some(letter) { return letter }
+  unaccented = Letter.from_name(unicode.nfd(word).first_bytes(1)) else return :foreign
+  if unaccented.is_vowel() { unaccented } else { :foreign }
+}
+
+// Returns `mutation` if it would show on this letter, and otherwise :radical.
+pub fn effect(letter: Letter, mutation: Mutation) -> Mutation {
+  shows = if mutation is :h {
+    letter.is_vowel()
+  } else {
+    mutated_consonant(letter, mutation) is not none
+  }
+
+  if shows { mutation } else { :radical }
+}
+
+// The part of a word that differs between its forms, in the form that `mutation` gives it. A vowel
+// is never replaced, so it isn't in that part.
+fn initial(letter: Letter, mutation: Mutation) -> Str {
+  if letter.is_vowel() {
+    return if mutation is :h { "h" } else { "" }
+  }
+
+  if letter is :foreign { return "" }
+  mutated_consonant(letter, mutation) else letter.name
+}
+
+// Takes the key of a dictionary form, and returns the key of its mutated form.
+pub fn mutate(word: Str, mutation: Mutation) -> Text {
+  letter = first_letter(word)
+  initial(letter, mutation) + word[initial(letter, :radical).size..]
+}
+
+fn with_first_char(word: Str, change: fn(Char) -> Char) -> Text {
+  (first, size) = word.bytes.decode_char(0) else return ""
+  "{change(first)}{word[size..]}"
+}
+
+fn is_all_capitals(word: Str) -> Bool {
+  word.char_list().count(unicode.is_upper) > 1 and not word.char_list().any(unicode.is_lower)
+}
+
+// Gives `word` the capitals that `written` has: all, the first, or none.
+pub fn capitalized_like(written: Str, word: Str) -> Text {
+  if is_all_capitals(written) { return unicode.upper(word) }
+  is_capitalized = written.char_list().first() is some(first) and unicode.is_upper(first)
+  if is_capitalized { with_first_char(word, unicode.upper_char) } else { word }
+}
+
+// Changes a word from one of its forms to another, and keeps the rest of it as it was written.
+// `letter` begins its dictionary form.
+pub fn remutate(written: Str, letter: Letter, from: Mutation, to: Mutation) -> Text {
+  rest = written[initial(letter, from).size..]
+  capitalized_like(written, initial(letter, to) + with_first_char(rest, unicode.lower_char))
+}
