@@ -1,4 +1,4 @@
-// treiglo --listen HOST:PORT
+// treiglo --listen HOST:PORT --grammar FOLDER
 //
 // A stateless UDP server that checks the mutations in a Welsh phrase.
 
@@ -7,10 +7,12 @@ import io
 import net
 import serving
 import tasks
+import ./dictionary { Dictionary }
 import ./protocol
 
 data Options is cli.Cli {
   listen: net.Address,  // where requests arrive, over UDP
+  grammar: cli.File,    // the folder that has the tutors' words and rules
 }
 
 data Datagram { sender: net.Peer, bytes: List<u8> }
@@ -24,31 +26,38 @@ fn next_datagram(socket: net.Socket) -> tasks.Next<Datagram> {
   }
 }
 
-fn handle_datagram(socket: net.Socket, datagram: Datagram) {
-  reply = protocol.reply_to(datagram.bytes) else return
+fn handle_datagram(socket: net.Socket, known: Dictionary, datagram: Datagram) {
+  reply = protocol.reply_to(known, datagram.bytes) else return
   _ = Udp.reply(socket, datagram.sender, reply)  // If it's lost, the client asks again.
 }
 
 // Gives each datagram a task of its own, so that a panic or a limit ends only that request. Returns
 // true if it was canceled, and false if the socket failed.
-fn serve(socket: net.Socket) -> Bool {
+fn serve(socket: net.Socket, known: Dictionary) -> Bool {
   tasks.workers<Datagram>(
     limits: tasks.request_limits,
     () => next_datagram(socket),
-    datagram => handle_datagram(socket, datagram),
+    datagram => handle_datagram(socket, known, datagram),
   )
   tasks.is_canceled()
 }
 
-// The exit code is 2 for a bad option, and 1 for any other failure.
+fn load(folder: Path) -> Dictionary {
+  dictionary.load(io.read_text("{folder}/tags.csv"), io.read_text("{folder}/words.csv"))
+}
+
+// The exit code is 2 for a bad option or a mistake in the tutors' files, and 1 for any other
+// failure.
 fn main() -> u8 {
   options = cli.read<Options>("treiglo") catch e { return cli.report(e) }
+  known = load(options.grammar.path()) catch e { return io.report(2, "treiglo: {e}") }
   _serving = serving.begin()
   socket = net.listen_udp(options.listen.host, options.listen.port) catch e {
     return io.report(1, "treiglo: {e}")
   }
 
   Console.line("listening on {options.listen}")
-  was_told_to_stop = tasks.cancel_when(() => serve(socket), () => { _ = Signal.wait_for_term() })
+  was_told_to_stop =
+    tasks.cancel_when(() => serve(socket, known), () => { _ = Signal.wait_for_term() })
   if was_told_to_stop { 0 } else { io.report(1, "treiglo: the socket failed") }
 }

@@ -1,10 +1,16 @@
 // These tests run the real main on a simulated network and clock.
 import server/scenarios { checkpoint, send_sigterm, udp_connect_to, write_bytes }
+import ./starter
 
 with scenarios
 
 fn with_server(scenario: fn()) {
-  scenarios.run(main, settings: ["--listen", "127.0.0.1:8090"], scenario)
+  scenarios.run(
+    main,
+    settings: ["--listen", "127.0.0.1:8090", "--grammar", "welsh"],
+    files: [("welsh/tags.csv", starter.tags_csv), ("welsh/words.csv", starter.words_csv)],
+    scenario,
+  )
 }
 
 // Sends a datagram, and returns the reply, which is empty if none comes.
@@ -15,7 +21,7 @@ fn send(client: Str, datagram: [u8]) -> Text {
 
 test "a reply has the request's id, and the place of each unknown word" {
   with_server(() => {
-    expect send("a", `{"id":"7","phrase":" zebra!"}`)
+    expect send("a", `{"id":"7","phrase":" zebra! cath"}`)
       == `{"id":"7","unknown":[{"text":"zebra","start":1,"end":6}]}`
   })
 }

@@ -57,10 +57,25 @@ fn word_spans(phrase: Str) -> List<Span> {
   spans
 }
 
-pub fn split(phrase: Str) -> List<Token> {
+pub fn is_one_word(text: Str) -> Bool { word_spans(text) is [span] and span.text(text) == text }
+
+// Where a known word such as the 'r of "mae'r" begins, if one ends this word.
+fn contraction_start(word: Str, is_known: fn(Str) -> Bool) -> Size? {
+  (at, _) = try unicode.char_indices(word).list().last_where(((_, c)) => is_apostrophe(c))
+  if at > 0 and not is_known(word) and is_known(word[at..]) { at } else { none }
+}
+
+pub fn split(phrase: Str, is_known: fn(Str) -> Bool) -> List<Token> {
   var tokens = List<Token>(), done = 0
   for span in word_spans(phrase) {
-    tokens.push(Token { span, gap: gap_of(phrase[done..span.start], tokens.is_empty()) })
+    gap = gap_of(phrase[done..span.start], tokens.is_empty())
+    if contraction_start(span.text(phrase), is_known) is some(at) {
+      tokens.push(Token { span: Span { start: span.start, end: span.start + at }, gap })
+      tokens.push(Token { span: Span { start: span.start + at, end: span.end }, gap: :space })
+    } else {
+      tokens.push(Token { span, gap })
+    }
+
     done = span.end
   }
 

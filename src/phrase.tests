@@ -1,6 +1,8 @@
-fn texts(phrase: Str) -> List<Text> { split(phrase).map(token => "{token.span.text(phrase)}") }
+fn tokens(phrase: Str) -> List<Token> { split(phrase, word => word is "'r" | "’r" | "o'r") }
 
-fn gaps(phrase: Str) -> List<Gap> { split(phrase).map(token => token.gap) }
+fn texts(phrase: Str) -> List<Text> { tokens(phrase).map(token => "{token.span.text(phrase)}") }
+
+fn gaps(phrase: Str) -> List<Gap> { tokens(phrase).map(token => token.gap) }
 
 expect texts("").is_empty()
 expect texts(" ei  gath, y tŷ!") == ["ei", "gath", "y", "tŷ"]
@@ -10,8 +12,9 @@ expect texts("di-waith cath.cymru a@b.c cath2 - ci")
   == ["di-waith", "cath.cymru", "a@b.c", "cath2", "ci"]
 
 expect texts("don't mae 'na") == ["don't", "mae", "'na"]
+expect texts("mae'r mae’r 'r o'r") == ["mae", "'r", "mae", "’r", "'r", "o'r"]
 
-expect split("🐈 tŷ")[0].span == Span { start: 5, end: 8 }
+expect tokens("🐈 tŷ")[0].span == Span { start: 5, end: 8 }
 
 expect gaps("  ei\u{a0}gath. Ci, ci\nci")
   == [:sentence_start, :space, :sentence_start, :other, :other]

@@ -1,5 +1,6 @@
 // What the server has to say about a phrase.
 import json { Json }
+import ./dictionary { Dictionary }
 import ./phrase
 
 // A piece of the phrase, as it was written. `start` and `end` count UTF-8 bytes.
@@ -11,7 +12,7 @@ fn place(text: Str, span: phrase.Span) -> Place {
   Place { text: span.text(text), start: span.start, end: span.end }
 }
 
-// There is no dictionary yet, so every word is unknown.
-pub fn check(text: Str) -> Report {
-  Report { unknown: phrase.split(text).map(token => place(text, token.span)) }
+pub fn check(known: Dictionary, text: Str) -> Report {
+  places = phrase.split(text, word => known.knows(word)).map(token => place(text, token.span))
+  Report { unknown: places.filter(word => not known.knows(word.text)) }
 }

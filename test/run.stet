@@ -1,8 +1,11 @@
 // Tries the built server on a real socket.
 import exec
+import io
 import net
 import settings
 import tasks
+
+const welsh = embed "../welsh/"
 
 fn ask(socket: net.Socket, request: Str) -> Text {
   if Udp.write(socket, request) is not :sent { panic("couldn't send {request}") }
@@ -15,7 +18,10 @@ fn ask(socket: net.Socket, request: Str) -> Text {
 fn main() {
   program = Env.get("PROGRAM") else panic("PROGRAM isn't set")
   port = settings.port("PORT") else panic("PORT isn't set")
-  command = exec.any_program(program, ["--listen", "127.0.0.1:{port}"])
+  io.make_folders("welsh")
+  for (name, contents) in welsh { io.save("welsh/{name}", contents) }
+
+  command = exec.any_program(program, ["--listen", "127.0.0.1:{port}", "--grammar", "welsh"])
   :started(server) = exec.start(command, exec.Start { output: :pipe, error: :inherit })
     else panic("the server didn't start")
   if Exec.stream(server, :output)?.next() is none { panic("the server didn't start") }

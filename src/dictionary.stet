@@ -1,0 +1,74 @@
+// The tutors' words, and the way back from a written word to those that it could be a form of.
+import csv
+import unicode
+import ./letters { Letter, Mutation }
+import ./phrase
+import ./sheet { BadRow }
+
+// One meaning of a word, which is one row of words.csv.
+pub data Sense { word: Text, key: Text, letter: Letter, tags: List<Text>, meaning: Text }
+
+// One way to read a written word. `sense` is a position in the dictionary.
+pub data Candidate { sense: Size, mutation: Mutation }
+
+pub type Dictionary {
+  pub readonly tags: Set<Text>,
+  pub readonly senses: List<Sense>,
+  forms: Map<Text, List<Candidate>>,
+}
+
+pub fn Sense.is_fixed(self) -> Bool { @tags.has("fixed") }
+
+// The mutations that give this sense's forms, with one for each form.
+fn Sense.mutations(self) -> List<Mutation> {
+  if @is_fixed() { return [:radical] }
+  Mutation.all.filter(mutation => letters.effect(@letter, mutation) == mutation)
+}
+
+// There are none for an unknown word.
+pub fn Dictionary.candidates(self, written: Str) -> List<Candidate> {
+  @forms.get(letters.key(written)) else []
+}
+
+pub fn Dictionary.knows(self, written: Str) -> Bool { @forms.has(letters.key(written)) }
+
+data TagRow is csv.Csv { tag: Text }
+data WordRow is csv.Csv { word: Text, tags: Text, meaning: Text }
+
+// A misspelled tag would quietly turn a rule off, so each has to be declared.
+pub fn declared_tag(tags: Set<Text>, tag: Str) -> Text fails BadRow {
+  if not tags.has(tag) { fail BadRow { problem: "{tag} isn't in tags.csv" } }
+  tag
+}
+
+fn parse_sense(row: WordRow, tags: Set<Text>) -> Sense fails BadRow {
+  word = unicode.trim(row.word)
+  key = letters.key(word)
+  sense = Sense {
+    word,
+    key,
+    letter: letters.first_letter(key),
+    tags: unicode.words(row.tags).map(tag => declared_tag(tags, tag)),
+    meaning: unicode.trim(row.meaning),
+  }
+
+  if not sense.mutations().all(mutation => phrase.is_one_word(letters.mutate(key, mutation))) {
+    fail BadRow { problem: "{word} has to be one word, in each of its forms" }
+  }
+
+  sense
+}
+
+pub fn load(tags_csv: Str, words_csv: Str) -> Dictionary {
+  tags = Set.of(sheet.read<TagRow, Text>("tags.csv", tags_csv, row => unicode.trim(row.tag)))
+  senses = sheet.read<WordRow, Sense>("words.csv", words_csv, row => parse_sense(row, tags))
+  var forms = Map<Text, List<Candidate>>()
+  for at, sense in senses {
+    for mutation in sense.mutations() {
+      forms.get_or_insert(letters.mutate(sense.key, mutation), [])
+        .push(Candidate { sense: at, mutation })
+    }
+  }
+
+  Dictionary { tags, senses, forms }
+}

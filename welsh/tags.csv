@@ -1,0 +1,33 @@
+tag,meaning
+fixed,"Is only ever written as it's listed. The server itself knows this tag, and never changes such a word."
+unchanging,"Never changes, though a learner might think that it does"
+glide,"Has a w that's a consonant, at its start or after its g"
+noun,A noun
+feminine,A feminine noun. Any other noun is masculine or plural.
+plural,A plural noun
+place,The name of a place
+name,The name of a person
+adverbial,Can say when or how much with no preposition
+adjective,An adjective
+before_noun,Comes before its noun
+numeral,A number
+verbnoun,A verb as the dictionary lists it
+verb,A verb with an ending
+has_subject,A verb whose ending says who does it
+be,A form of bod that never changes
+pronoun,A pronoun
+article,The
+possessive,"My, your, his and so on"
+his,His
+her,Her
+adds_h,A possessive that adds an h and changes nothing else
+preposition,A preposition
+conjunction,A conjunction
+in,"The yn that means ""in"""
+predicate,The yn that comes before a description
+progressive,The yn that comes before an action
+particle,A small word before a verb
+negative,A particle that makes its verb negative
+softens,Causes a soft mutation
+aspirates,Causes an aspirate mutation
+keeps,Leaves the next word alone
