@@ -7,7 +7,7 @@ import io
 import net
 import serving
 import tasks
-import ./dictionary { Dictionary }
+import ./grammar { Grammar }
 import ./protocol
 
 data Options is cli.Cli {
@@ -26,31 +26,35 @@ fn next_datagram(socket: net.Socket) -> tasks.Next<Datagram> {
   }
 }
 
-fn handle_datagram(socket: net.Socket, known: Dictionary, datagram: Datagram) {
-  reply = protocol.reply_to(known, datagram.bytes) else return
+fn handle_datagram(socket: net.Socket, welsh: Grammar, datagram: Datagram) {
+  reply = protocol.reply_to(welsh, datagram.bytes) else return
   _ = Udp.reply(socket, datagram.sender, reply)  // If it's lost, the client asks again.
 }
 
 // Gives each datagram a task of its own, so that a panic or a limit ends only that request. Returns
 // true if it was canceled, and false if the socket failed.
-fn serve(socket: net.Socket, known: Dictionary) -> Bool {
+fn serve(socket: net.Socket, welsh: Grammar) -> Bool {
   tasks.workers<Datagram>(
     limits: tasks.request_limits,
     () => next_datagram(socket),
-    datagram => handle_datagram(socket, known, datagram),
+    datagram => handle_datagram(socket, welsh, datagram),
   )
   tasks.is_canceled()
 }
 
-fn load(folder: Path) -> Dictionary {
-  dictionary.load(io.read_text("{folder}/tags.csv"), io.read_text("{folder}/words.csv"))
+fn load(folder: Path) -> Grammar {
+  grammar.load(grammar.Sheets {
+    tags: io.read_text("{folder}/tags.csv"),
+    words: io.read_text("{folder}/words.csv"),
+    rules: io.read_text("{folder}/rules.csv"),
+  })
 }
 
 // The exit code is 2 for a bad option or a mistake in the tutors' files, and 1 for any other
 // failure.
 fn main() -> u8 {
   options = cli.read<Options>("treiglo") catch e { return cli.report(e) }
-  known = load(options.grammar.path()) catch e { return io.report(2, "treiglo: {e}") }
+  welsh = load(options.grammar.path()) catch e { return io.report(2, "treiglo: {e}") }
   _serving = serving.begin()
   socket = net.listen_udp(options.listen.host, options.listen.port) catch e {
     return io.report(1, "treiglo: {e}")
@@ -58,6 +62,6 @@ fn main() -> u8 {
 
   Console.line("listening on {options.listen}")
   was_told_to_stop =
-    tasks.cancel_when(() => serve(socket, known), () => { _ = Signal.wait_for_term() })
+    tasks.cancel_when(() => serve(socket, welsh), () => { _ = Signal.wait_for_term() })
   if was_told_to_stop { 0 } else { io.report(1, "treiglo: the socket failed") }
 }

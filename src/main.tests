@@ -7,8 +7,8 @@ with scenarios
 fn with_server(scenario: fn()) {
   scenarios.run(
     main,
-    settings: ["--listen", "127.0.0.1:8090", "--grammar", "welsh"],
-    files: [("welsh/tags.csv", starter.tags_csv), ("welsh/words.csv", starter.words_csv)],
+    settings: ["--listen", "127.0.0.1:8090", "--grammar", "."],
+    files: starter.files,
     scenario,
   )
 }

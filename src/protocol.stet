@@ -1,7 +1,7 @@
 // A request is one JSON object in one datagram, and so is its reply.
 import format
 import json { Json }
-import ./dictionary { Dictionary }
+import ./grammar { Grammar }
 import ./report { Report }
 
 // The most that a UDP datagram can carry over IPv4.
@@ -22,7 +22,7 @@ data Refusal is Json { id: Id?, error: Problem }
 
 fn refuse(id: Id?, error: Problem) -> Text { json.encode(Refusal { id, error }) }
 
-fn answer(known: Dictionary, envelope: Envelope) -> Text {
+fn answer(welsh: Grammar, envelope: Envelope) -> Text {
   var id: Id? = none
   if envelope.id is some(raw) {
     id = json.try_decode<Id>(raw.text()) else return refuse(none, :bad_id)
@@ -30,11 +30,11 @@ fn answer(known: Dictionary, envelope: Envelope) -> Text {
 
   phrase = json.try_decode<Text>(envelope.phrase.text()) else return refuse(id, :bad_phrase)
   if phrase.size > max_phrase_size { return refuse(id, :phrase_too_long) }
-  json.encode(Answer { id, report: format.Flat(report.check(known, phrase)) })
+  json.encode(Answer { id, report: format.Flat(report.check(welsh, phrase)) })
 }
 
 // Returns none for a datagram that isn't a request. Two servers that answered each other's
 // refusals would never stop.
-pub fn reply_to(known: Dictionary, datagram: [u8]) -> Text? {
-  answer(known, try json.try_decode<Envelope>(try datagram.utf8()))
+pub fn reply_to(welsh: Grammar, datagram: [u8]) -> Text? {
+  answer(welsh, try json.try_decode<Envelope>(try datagram.utf8()))
 }

@@ -1,6 +1,6 @@
 // What the server has to say about a phrase.
 import json { Json }
-import ./dictionary { Dictionary }
+import ./grammar { Grammar }
 import ./phrase
 
 // A piece of the phrase, as it was written. `start` and `end` count UTF-8 bytes.
@@ -12,7 +12,8 @@ fn place(text: Str, span: phrase.Span) -> Place {
   Place { text: span.text(text), start: span.start, end: span.end }
 }
 
-pub fn check(known: Dictionary, text: Str) -> Report {
-  places = phrase.split(text, word => known.knows(word)).map(token => place(text, token.span))
-  Report { unknown: places.filter(word => not known.knows(word.text)) }
+pub fn check(welsh: Grammar, text: Str) -> Report {
+  places =
+    phrase.split(text, word => welsh.dictionary.knows(word)).map(token => place(text, token.span))
+  Report { unknown: places.filter(word => not welsh.dictionary.knows(word.text)) }
 }

@@ -1,0 +1,94 @@
+// All that the tutors supply: their words, and their rules. README.md describes the files.
+import csv
+import unicode
+import ./dictionary { Dictionary, Sense }
+import ./letters { Letter, Mutation }
+import ./pattern { Pattern }
+import ./sheet { BadRow }
+
+// What has to come before a word, for a rule to apply to it.
+pub type Trigger = anything | sentence_start | word(Pattern)
+
+// Which words a rule is for. If there are no `letters`, a word can begin with any.
+pub data Target { pattern: Pattern, letters: List<Letter> }
+
+pub data Rule {
+  after: Trigger,
+  across: Pattern?,  // the words that may stand between the trigger and the target
+  target: Target,
+  change: Mutation,      // what a correction uses
+  also: List<Mutation>,  // what else is accepted
+  reason: Text,
+}
+
+pub data Grammar { dictionary: Dictionary, rules: List<Rule> }
+
+// The text of each file.
+pub data Sheets { tags: Text, words: Text, rules: Text }
+
+pub fn Target.matches(self, sense: Sense, letter: Letter) -> Bool {
+  (@letters.is_empty() or @letters.has(letter)) and @pattern.matches(sense)
+}
+
+pub fn Grammar.sense(self, candidate: dictionary.Candidate) -> read Sense {
+  @dictionary.senses[candidate.sense]
+}
+
+data RuleRow is csv.Csv {
+  after: Text,
+  across: Text,
+  word: Text,
+  letters: Text,
+  change: Text,
+  reason: Text,
+}
+
+fn parse_letter(name: Str) -> Letter fails BadRow {
+  Letter.from_name(name) else fail BadRow { problem: "{name} isn't a Welsh letter" }
+}
+
+fn parse_mutation(name: Str) -> Mutation fails BadRow {
+  Mutation.from_name(name)
+    else fail BadRow { problem: "{name} isn't radical, soft, nasal, aspirate or h" }
+}
+
+fn parse_target(words: Str, first_letters: Str, known: Dictionary) -> Target fails BadRow {
+  Target {
+    pattern: pattern.parse(words, known),
+    letters: unicode.words(first_letters).map(parse_letter),
+  }
+}
+
+fn parse_reason(text: Str) -> Text fails BadRow {
+  if text.is_blank() { fail BadRow { problem: "a rule needs a reason" } }
+  unicode.trim(text)
+}
+
+fn parse_rule(row: RuleRow, known: Dictionary) -> Rule fails BadRow {
+  after: Trigger = match unicode.trim(row.after) {
+    "" => :anything
+    "start" => :sentence_start
+    else => :word(pattern.parse(row.after, known))
+  }
+
+  across = if row.across.is_blank() { none } else { pattern.parse(row.across, known) }
+  if across is not none and after is not :word(_) {
+    fail BadRow { problem: "`across` needs a word in `after`" }
+  }
+
+  changes = row.change.split_text(" or ").map(name => parse_mutation(unicode.trim(name)))
+  Rule {
+    after,
+    across,
+    target: parse_target(row.word, row.letters, known),
+    change: changes[0],
+    also: changes[1..],
+    reason: parse_reason(row.reason),
+  }
+}
+
+pub fn load(sheets: Sheets) -> Grammar {
+  known = dictionary.load(sheets.tags, sheets.words)
+  rules = sheet.read<RuleRow, Rule>("rules.csv", sheets.rules, row => parse_rule(row, known))
+  Grammar { dictionary: known, rules }
+}

@@ -1,0 +1,24 @@
+import ./starter
+
+fn with_rule(row: Str) -> Grammar {
+  load(Sheets { ..starter.sheets(), rules: "after,across,word,letters,change,reason\n{row}" })
+}
+
+test "a rule is read from its row" {
+  [rule] = with_rule("start,,verb,p ll,soft or radical, Why. ").rules else panic("there's one rule")
+  expect rule.after is :sentence_start and rule.across is none
+  expect rule.target.letters == [:p, :ll]
+  expect rule.change == :soft and rule.also == [:radical] and rule.reason == "Why."
+}
+
+test "a rule with a mistake in it is refused" {
+  row = each(
+    "artikle,,,,soft,Why.",
+    "article,,,lh,soft,Why.",
+    "article,,,,,Why.",
+    "article,,,,soft or hard,Why.",
+    "article,,,,soft,",
+    ",adjective,,,soft,Why.",
+  )
+  expect with_rule(row) fails sheet.BadSheet { file: "rules.csv", line: 2, .. }
+}

@@ -1,0 +1,56 @@
+// How the tutors pick out words, as in `feminine -plural or =un`.
+import unicode
+import ./dictionary { Dictionary, Sense }
+import ./letters
+import ./sheet { BadRow }
+
+type Feature = tag(Text) | word(Text)
+type Term { feature: Feature, is_wanted: Bool }
+
+// A sense matches if it meets all the terms of any one choice.
+pub type Pattern { choices: List<List<Term>> }
+
+fn Term.matches(self, sense: Sense) -> Bool {
+  @is_wanted == match @feature {
+    :tag(tag) => sense.tags.has(tag)
+    :word(key) => sense.key == key
+  }
+}
+
+pub fn Pattern.matches(self, sense: Sense) -> Bool {
+  @choices.any(terms => terms.all(term => term.matches(sense)))
+}
+
+fn parse_feature(text: Str, known: Dictionary) -> Feature fails BadRow {
+  word = text.strip_prefix("=") else return :tag(dictionary.declared_tag(known.tags, text))
+  if not known.candidates(word).any(candidate => candidate.mutation is :radical) {
+    fail BadRow { problem: "{word} isn't in words.csv" }
+  }
+
+  :word(letters.key(word))
+}
+
+fn parse_term(text: Str, known: Dictionary) -> Term fails BadRow {
+  Term {
+    feature: parse_feature(text.trim_prefix("-"), known),
+    is_wanted: not text.starts_with("-"),
+  }
+}
+
+// A blank pattern matches every word.
+pub fn parse(text: Str, known: Dictionary) -> Pattern fails BadRow {
+  var choices: List<List<Term>> = [[]]
+  for part in unicode.words(text) {
+    if part == "or" {
+      choices.push([])
+    } else {
+      choices[choices.size - 1].push(parse_term(part, known))
+    }
+  }
+
+  if choices.size > 1 and choices.any(terms => terms.is_empty()) {
+    fail BadRow { problem: "`or` needs something on each side" }
+  }
+
+  Pattern { choices }
+}
