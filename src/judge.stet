@@ -1,0 +1,82 @@
+// Applies the tutors' rules to one word, within one reading of a phrase.
+import ./dictionary { Candidate, Sense }
+import ./grammar { Grammar, Rule }
+import ./letters { Mutation }
+import ./phrase { Gap }
+
+// Whether a rule's trigger has come before a place in the phrase. It's `maybe` if that depends on a
+// word that isn't known.
+pub type Reach = yes | no | maybe
+
+pub type Previous = sentence_start | unknown | word(Candidate)
+
+// All that the words so far mean for the words to come. `reaches` has an item for each rule.
+pub data Context { previous: Previous, reaches: List<Reach> }
+
+// What decides a word's form. `rule` holds a position in the grammar's rules.
+pub type Cause = rule(Size) | nothing | unknown
+
+// `mutation` is the one that the word should have, which is the one that it has if that's allowed.
+pub data Judgment { cause: Cause, mutation: Mutation }
+
+pub fn sentence_start(welsh: Grammar) -> Context {
+  reaches = welsh.rules.map(rule => if rule.after is :word(_) { Reach.no } else { :yes })
+  Context { previous: :sentence_start, reaches }
+}
+
+fn unknown_context(welsh: Grammar) -> Context {
+  reaches = welsh.rules.map(rule => if rule.after is :anything { Reach.yes } else { :maybe })
+  Context { previous: :unknown, reaches }
+}
+
+pub fn Context.past_gap(self, welsh: Grammar, gap: Gap) -> Context {
+  match gap {
+    :space => self
+    :sentence_start => sentence_start(welsh)
+    :other => unknown_context(welsh)
+  }
+}
+
+fn reach_past(rule: Rule, reach: Reach, sense: Sense) -> Reach {
+  match rule.after {
+    :anything => :yes
+    :sentence_start => :no
+    :word(trigger) if trigger.matches(sense) => :yes
+    :word(_) => if rule.across is some(across) and across.matches(sense) { reach } else { :no }
+  }
+}
+
+pub fn Context.past_word(self, welsh: Grammar, candidate: Candidate) -> Context {
+  sense = welsh.sense(candidate)
+  reaches = List.filled_by(welsh.rules.size, at => reach_past(welsh.rules[at], @reaches[at], sense))
+  Context { previous: :word(candidate), reaches }
+}
+
+// The first rule that applies decides. If an earlier one might have, nothing can be said.
+fn Context.cause_for(self, welsh: Grammar, sense: Sense) -> Cause {
+  if sense.is_fixed() { return :nothing }
+  for at, rule in welsh.rules {
+    if @reaches[at] is not :no and rule.target.matches(sense, sense.letter) {
+      return if @reaches[at] is :yes { :rule(at) } else { :unknown }
+    }
+  }
+
+  if @previous is :unknown { :unknown } else { :nothing }
+}
+
+fn required_mutation(rule: Rule, sense: Sense, written: Mutation) -> Mutation {
+  is_also_allowed = rule.also.any(allowed => letters.effect(sense.letter, allowed) == written)
+  if is_also_allowed { written } else { letters.effect(sense.letter, rule.change) }
+}
+
+pub fn Context.judge(self, welsh: Grammar, candidate: Candidate) -> Judgment {
+  sense = welsh.sense(candidate)
+  cause = @cause_for(welsh, sense)
+  mutation: Mutation = match cause {
+    :rule(at) => required_mutation(welsh.rules[at], sense, candidate.mutation)
+    :nothing => :radical
+    :unknown => candidate.mutation
+  }
+
+  Judgment { cause, mutation }
+}
