@@ -1,19 +1,136 @@
 // What the server has to say about a phrase.
 import json { Json }
 import ./grammar { Grammar }
-import ./phrase
+import ./letters { Mutation }
+import ./phrase { Gap, Span }
+import ./search { Step, Word }
 
-// A piece of the phrase, as it was written. `start` and `end` count UTF-8 bytes.
-pub data Place is Json { text: Text, start: Size, end: Size }
+// Here `start` and `end` always count the phrase's UTF-8 bytes, and `text` is what's between them.
+pub data Unknown { text: Text, start: Size, end: Size }
+pub data Trigger { text: Text, start: Size, end: Size, meaning: Text }
+pub data Correction { text: Text, start: Size, end: Size, replacement: Text }
 
-pub data Report is Json { unknown: List<Place> }
+// One thing that the writer may have meant by a word. `mutation` is the one that it then needs.
+pub data Reading {
+  base: Text,
+  meaning: Text,
+  mutation: Mutation,
+  trigger: Trigger?,
+  reason: Text,
+  corrections: List<Correction>,
+}
 
-fn place(text: Str, span: phrase.Span) -> Place {
-  Place { text: span.text(text), start: span.start, end: span.end }
+// A word `depends` if it's right in some readings, in which another word is wrong instead.
+pub type Status = right | wrong | depends | unchecked
+
+// A word that has been changed, or should have been.
+pub data Finding { text: Text, start: Size, end: Size, status: Status, readings: List<Reading> }
+
+pub type Verdict = ok | wrong
+
+pub data Report is Json { verdict: Verdict, words: List<Finding>, unknown: List<Unknown> }
+
+// A phrase, its known words, and the best steps at each of them.
+type Analysis { text: Str, words: List<Word>, layers: List<List<Step>>, unknown: List<Span> }
+
+fn analyze(welsh: Grammar, text: Str) -> Analysis {
+  var words = List<Word>(), unknown = List<Span>(), follows_unknown = false
+  for token in phrase.split(text, word => welsh.dictionary.knows(word)) {
+    candidates = welsh.dictionary.candidates(token.span.text(text))
+    if candidates.is_empty() {
+      unknown.push(token.span)
+    } else {
+      gap: Gap = if follows_unknown and token.gap is :space { :other } else { token.gap }
+      words.push(Word { span: token.span, gap, candidates })
+    }
+
+    follows_unknown = candidates.is_empty()
+  }
+
+  Analysis { text, layers: search.best_steps(welsh, words), words, unknown }
+}
+
+fn Analysis.corrections(self, welsh: Grammar, at: Size, step: Step) -> List<Correction> {
+  if not step.is_wrong() { return [] }
+  span = @words[at].span
+  written = span.text(@text)
+  letter = welsh.sense(step.candidate).letter
+  replacement = letters.remutate(written, letter, step.candidate.mutation, step.judgment.mutation)
+  [Correction { text: written, start: span.start, end: span.end, replacement }]
+}
+
+fn reason_for(welsh: Grammar, step: Step) -> Text {
+  match step.judgment.cause {
+    :rule(at) => welsh.rules[at].reason
+    :nothing => "Nothing here changes this word."
+    :unknown => "This can't be checked, because what comes before it isn't known."
+  }
+}
+
+// Returns a reading for each word that could be the step's trigger, or one if there's no trigger.
+fn Analysis.readings(self, welsh: Grammar, at: Size, step: Step) -> List<Reading> {
+  sense = welsh.sense(step.candidate)
+  reading = Reading {
+    base: sense.word,
+    meaning: sense.meaning,
+    mutation: step.judgment.mutation,
+    trigger: none,
+    reason: reason_for(welsh, step),
+    corrections: @corrections(welsh, at, step),
+  }
+
+  triggers = search.triggers(welsh, @layers, at, step).map(((position, candidate)) => {
+    span = @words[position].span
+    meaning = welsh.sense(candidate).meaning
+    Trigger { text: span.text(@text), start: span.start, end: span.end, meaning }
+  })
+
+  if triggers.is_empty() {
+    [reading]
+  } else {
+    triggers.map(trigger => Reading { ..reading, trigger })
+  }
+}
+
+fn status_of(steps: [Step]) -> Status {
+  if steps.all(step => step.is_wrong()) { return :wrong }
+  if steps.any(step => step.is_wrong()) { return :depends }
+  if steps.any(step => step.judgment.cause is :unknown) { :unchecked } else { :right }
+}
+
+fn Analysis.finding(self, welsh: Grammar, at: Size) -> Finding? {
+  steps = @layers[at]
+  if steps.all(step => step.candidate.mutation is :radical and not step.is_wrong()) { return none }
+  var readings = List<Reading>()
+  for step in steps {
+    for reading in @readings(welsh, at, step) { readings.push_unique(reading) }
+  }
+
+  span = @words[at].span
+  Finding {
+    text: span.text(@text),
+    start: span.start,
+    end: span.end,
+    status: status_of(steps),
+    readings,
+  }
 }
 
 pub fn check(welsh: Grammar, text: Str) -> Report {
-  places =
-    phrase.split(text, word => welsh.dictionary.knows(word)).map(token => place(text, token.span))
-  Report { unknown: places.filter(word => not welsh.dictionary.knows(word.text)) }
+  analysis = analyze(welsh, text)
+  var words = List<Finding>()
+  for at in 0..analysis.words.size {
+    if analysis.finding(welsh, at) is some(finding) { words.push(finding) }
+  }
+
+  is_wrong = analysis.layers.any(steps => steps.any(step => step.is_wrong()))
+  Report {
+    verdict: if is_wrong { :wrong } else { :ok },
+    words,
+    unknown: analysis.unknown.map(span => Unknown {
+      text: span.text(text),
+      start: span.start,
+      end: span.end,
+    }),
+  }
 }

@@ -86,3 +86,32 @@ pub fn best_steps(welsh: Grammar, words: [Word]) -> List<List<Step>> {
 
   layers
 }
+
+// Finds the words that triggered a step's rule, each as its position and its sense. The step is at
+// position `at`, and several readings may share it.
+pub fn triggers(
+  welsh: Grammar,
+  layers: [List<Step>],
+  at: Size,
+  step: Step,
+) -> List<(Size, Candidate)> {
+  :rule(rule) = step.judgment.cause else return []
+  :word(pattern) = welsh.rules[rule].after else return []
+  var found = List<(Size, Candidate)>(), contexts = Set.of([step.before])
+  for earlier in reverse 0..at {
+    var further_back = Set<Context>()
+    for other in layers[earlier] {
+      if not contexts.has(other.after) { continue }
+      if pattern.matches(welsh.sense(other.candidate)) {
+        found.push_unique((earlier, other.candidate))
+      } else {
+        further_back.add(other.before)
+      }
+    }
+
+    if further_back.is_empty() { break }
+    contexts = further_back
+  }
+
+  found
+}
