@@ -21,10 +21,14 @@ pub data Rule {
   reason: Text,
 }
 
-pub data Grammar { dictionary: Dictionary, rules: List<Rule> }
+// Two senses that never come one after the other. Without these, a phrase could get by on a sense
+// of its trigger that makes no sense there, as "yn Caerdydd" would on the yn of "yn canu".
+pub data ImpossiblePair { first: Pattern, second: Pattern }
+
+pub data Grammar { dictionary: Dictionary, rules: List<Rule>, impossible: List<ImpossiblePair> }
 
 // The text of each file.
-pub data Sheets { tags: Text, words: Text, rules: Text }
+pub data Sheets { tags: Text, words: Text, rules: Text, impossible: Text }
 
 pub fn Target.matches(self, sense: Sense, letter: Letter) -> Bool {
   (@letters.is_empty() or @letters.has(letter)) and @pattern.matches(sense)
@@ -42,6 +46,8 @@ data RuleRow is csv.Csv {
   change: Text,
   reason: Text,
 }
+
+data PairRow is csv.Csv { first: Text, second: Text }
 
 fn parse_letter(name: Str) -> Letter fails BadRow {
   Letter.from_name(name) else fail BadRow { problem: "{name} isn't a Welsh letter" }
@@ -87,8 +93,20 @@ fn parse_rule(row: RuleRow, known: Dictionary) -> Rule fails BadRow {
   }
 }
 
+fn parse_pair(row: PairRow, known: Dictionary) -> ImpossiblePair fails BadRow {
+  ImpossiblePair {
+    first: pattern.parse(row.first, known),
+    second: pattern.parse(row.second, known),
+  }
+}
+
 pub fn load(sheets: Sheets) -> Grammar {
   known = dictionary.load(sheets.tags, sheets.words)
   rules = sheet.read<RuleRow, Rule>("rules.csv", sheets.rules, row => parse_rule(row, known))
-  Grammar { dictionary: known, rules }
+  impossible = sheet.read<PairRow, ImpossiblePair>(
+    "impossible.csv",
+    sheets.impossible,
+    row => parse_pair(row, known),
+  )
+  Grammar { dictionary: known, rules, impossible }
 }

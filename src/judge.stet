@@ -14,7 +14,7 @@ pub type Previous = sentence_start | unknown | word(Candidate)
 pub data Context { previous: Previous, reaches: List<Reach> }
 
 // What decides a word's form. `rule` holds a position in the grammar's rules.
-pub type Cause = rule(Size) | nothing | unknown
+pub type Cause = rule(Size) | nothing | unknown | impossible_pair
 
 // `mutation` is the one that the word should have, which is the one that it has if that's allowed.
 pub data Judgment { cause: Cause, mutation: Mutation }
@@ -52,8 +52,16 @@ pub fn Context.past_word(self, welsh: Grammar, candidate: Candidate) -> Context 
   Context { previous: :word(candidate), reaches }
 }
 
+fn Context.rules_out(self, welsh: Grammar, sense: Sense) -> Bool {
+  :word(previous) = @previous else return false
+  welsh.impossible.any(
+    pair => pair.first.matches(welsh.sense(previous)) and pair.second.matches(sense)
+  )
+}
+
 // The first rule that applies decides. If an earlier one might have, nothing can be said.
 fn Context.cause_for(self, welsh: Grammar, sense: Sense) -> Cause {
+  if @rules_out(welsh, sense) { return :impossible_pair }
   if sense.is_fixed() { return :nothing }
   for at, rule in welsh.rules {
     if @reaches[at] is not :no and rule.target.matches(sense, sense.letter) {
@@ -75,7 +83,7 @@ pub fn Context.judge(self, welsh: Grammar, candidate: Candidate) -> Judgment {
   mutation: Mutation = match cause {
     :rule(at) => required_mutation(welsh.rules[at], sense, candidate.mutation)
     :nothing => :radical
-    :unknown => candidate.mutation
+    :unknown | :impossible_pair => candidate.mutation
   }
 
   Judgment { cause, mutation }

@@ -10,6 +10,7 @@ fn judged(words: Str, gap: Gap = :sentence_start) -> Text {
     answer = match judgment.cause {
       :rule(_) => "{judgment.mutation.name} by a rule"
       :nothing => "{judgment.mutation.name} by default"
+      :impossible_pair => "impossible"
       :unknown => "{judgment.mutation.name}, unchecked"
     }
 
@@ -22,7 +23,8 @@ fn judged(words: Str, gap: Gap = :sentence_start) -> Text {
 expect judged("gath") == "radical by default"
 expect judged("fy cath") == "nasal by a rule"
 expect judged("fy mam") == "radical by a rule"
-expect judged("fy dy") == "radical by default"
+expect judged("dyma dy") == "radical by default"
+expect judged("fy dy") == "impossible"
 
 test "gender decides after the article, and an exception comes before its rule" {
   expect judged("y cath") == "soft by a rule"

@@ -47,6 +47,7 @@ fn load(folder: Path) -> Grammar {
     tags: io.read_text("{folder}/tags.csv"),
     words: io.read_text("{folder}/words.csv"),
     rules: io.read_text("{folder}/rules.csv"),
+    impossible: io.read_text("{folder}/impossible.csv"),
   })
 }
 

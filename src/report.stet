@@ -64,6 +64,7 @@ fn reason_for(welsh: Grammar, step: Step) -> Text {
     :rule(at) => welsh.rules[at].reason
     :nothing => "Nothing here changes this word."
     :unknown => "This can't be checked, because what comes before it isn't known."
+    :impossible_pair => "This can't be checked, because it doesn't fit after the word before it."
   }
 }
 
@@ -95,7 +96,11 @@ fn Analysis.readings(self, welsh: Grammar, at: Size, step: Step) -> List<Reading
 fn status_of(steps: [Step]) -> Status {
   if steps.all(step => step.is_wrong()) { return :wrong }
   if steps.any(step => step.is_wrong()) { return :depends }
-  if steps.any(step => step.judgment.cause is :unknown) { :unchecked } else { :right }
+  if steps.any(step => step.judgment.cause is :unknown | :impossible_pair) {
+    :unchecked
+  } else {
+    :right
+  }
 }
 
 fn Analysis.finding(self, welsh: Grammar, at: Size) -> Finding? {

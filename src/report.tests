@@ -73,3 +73,16 @@ test "a correction's place counts the bytes that were sent" {
   expect checked("🐈 ty\u{302}, fy\u{a0} cath").words[0].readings[0].corrections
     == [Correction { text: "cath", start: 16, end: 20, replacement: "nghath" }]
 }
+
+test "a sense that can't come before the next word doesn't excuse it" {
+  expect findings("yn canu").is_empty()
+  expect findings("yn da") == ["da wrong: good, soft after yn (before a description), da > dda"]
+  expect findings("ci a cath") == ["cath wrong: cat, aspirate after a (and), cath > chath"]
+  expect findings("o Caerdydd")
+    == ["Caerdydd wrong: Cardiff, soft after o (from, of), Caerdydd > Gaerdydd"]
+}
+
+test "where no senses fit together, the rest of the phrase is still checked" {
+  expect findings("fy ddu a fy cath")
+    == ["ddu unchecked: black, soft", "cath wrong: cat, nasal after fy (my), cath > nghath"]
+}

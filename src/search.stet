@@ -11,28 +11,36 @@ import ./phrase { Gap, Span }
 // A known word. `gap` is :other if an unknown word comes just before it.
 pub data Word { span: Span, gap: Gap, candidates: List<Candidate> }
 
+// A reading's impossible pairs, and then its wrong words. Costs compare in that order, so one with
+// an impossible pair is only chosen if no reading is without one.
+type Cost = (Int, Int)
+
+const no_cost: Cost = (0, 0)
+
 // One word of a reading. It follows any step whose `after` is its `before`.
 pub data Step {
   before: Context,
   candidate: Candidate,
   judgment: Judgment,
   after: Context,
-  cost_before: Int,
+  cost_before: Cost,
 }
 
 // The least that it costs to reach each context.
-type Costs = Map<Context, Int>
+type Costs = Map<Context, Cost>
 
 pub fn Step.is_wrong(self) -> Bool { @judgment.mutation != @candidate.mutation }
 
-fn Step.cost_after(self) -> Int {
-  @cost_before + if @is_wrong() { 1 } else { 0 }
+fn Step.cost_after(self) -> Cost {
+  (impossible, wrong) = @cost_before
+  if @judgment.cause is :impossible_pair { return (impossible + 1, wrong) }
+  if @is_wrong() { (impossible, wrong + 1) } else { @cost_before }
 }
 
 fn take_step(
   welsh: Grammar,
   before: Context,
-  cost_before: Int,
+  cost_before: Cost,
   gap: Gap,
   candidate: Candidate,
 ) -> Step {
@@ -69,7 +77,7 @@ fn costs_after(steps: [Step]) -> Costs {
 
 // Returns, for each word, the steps that the cheapest readings take there.
 pub fn best_steps(welsh: Grammar, words: [Word]) -> List<List<Step>> {
-  var costs = Costs.of_pairs([(judge.sentence_start(welsh), 0)]), layers = List<List<Step>>()
+  var costs = Costs.of_pairs([(judge.sentence_start(welsh), no_cost)]), layers = List<List<Step>>()
   for word in words {
     steps = all_steps(welsh, costs, word)
     costs = costs_after(steps)

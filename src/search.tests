@@ -18,7 +18,7 @@ fn every_reading(welsh: Grammar, words: [Word]) -> List<List<Step>> {
   for word in words {
     readings = readings.flat_map(steps => {
       before = steps.last()?.after else judge.sentence_start(welsh)
-      cost = steps.last()?.cost_after() else 0
+      cost = steps.last()?.cost_after() else no_cost
       word.candidates.map(
         candidate => steps + [take_step(welsh, before, cost, word.gap, candidate)]
       )

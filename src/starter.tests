@@ -9,7 +9,12 @@ fn text_of(file: Str) -> Text {
 }
 
 pub fn sheets() -> Sheets {
-  Sheets { tags: text_of("tags.csv"), words: text_of("words.csv"), rules: text_of("rules.csv") }
+  Sheets {
+    tags: text_of("tags.csv"),
+    words: text_of("words.csv"),
+    rules: text_of("rules.csv"),
+    impossible: text_of("impossible.csv"),
+  }
 }
 
 pub fn welsh() -> Grammar { grammar.load(sheets()) }
