@@ -8,8 +8,9 @@ import ./sheet { BadRow }
 // One meaning of a word, which is one row of words.csv.
 pub data Sense { word: Text, key: Text, letter: Letter, tags: List<Text>, meaning: Text }
 
-// One way to read a written word. `sense` is a position in the dictionary.
-pub data Candidate { sense: Size, mutation: Mutation }
+// One way to read a written word. `key` is that word's, and `sense` is a position in the
+// dictionary.
+pub data Candidate { key: Text, sense: Size, mutation: Mutation }
 
 pub type Dictionary {
   pub readonly tags: Set<Text>,
@@ -31,6 +32,15 @@ pub fn Dictionary.candidates(self, written: Str) -> List<Candidate> {
 }
 
 pub fn Dictionary.knows(self, written: Str) -> Bool { @forms.has(letters.key(written)) }
+
+fn Dictionary.add_form(edit self, candidate: Candidate) {
+  @forms.get_or_insert(candidate.key, []).push_unique(candidate)
+}
+
+// Lets a sense be written in another way, as yn can be written yng.
+pub fn Dictionary.add_spelling(edit self, sense: Size, key: Str) {
+  @add_form(Candidate { key, sense, mutation: :radical })
+}
 
 data TagRow is csv.Csv { tag: Text }
 data WordRow is csv.Csv { word: Text, tags: Text, meaning: Text }
@@ -62,13 +72,16 @@ fn parse_sense(row: WordRow, tags: Set<Text>) -> Sense fails BadRow {
 pub fn load(tags_csv: Str, words_csv: Str) -> Dictionary {
   tags = Set.of(sheet.read<TagRow, Text>("tags.csv", tags_csv, row => unicode.trim(row.tag)))
   senses = sheet.read<WordRow, Sense>("words.csv", words_csv, row => parse_sense(row, tags))
-  var forms = Map<Text, List<Candidate>>()
+  var dictionary = Dictionary { tags, senses, forms: Map() }
   for at, sense in senses {
     for mutation in sense.mutations() {
-      forms.get_or_insert(letters.mutate(sense.key, mutation), [])
-        .push(Candidate { sense: at, mutation })
+      dictionary.add_form(Candidate {
+        key: letters.mutate(sense.key, mutation),
+        sense: at,
+        mutation,
+      })
     }
   }
 
-  Dictionary { tags, senses, forms }
+  dictionary
 }

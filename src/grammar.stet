@@ -4,6 +4,7 @@ import unicode
 import ./dictionary { Dictionary, Sense }
 import ./letters { Letter, Mutation }
 import ./pattern { Pattern }
+import ./phrase
 import ./sheet { BadRow }
 
 // What has to come before a word, for a rule to apply to it.
@@ -25,10 +26,18 @@ pub data Rule {
 // of its trigger that makes no sense there, as "yn Caerdydd" would on the yn of "yn canu".
 pub data ImpossiblePair { first: Pattern, second: Pattern }
 
-pub data Grammar { dictionary: Dictionary, rules: List<Rule>, impossible: List<ImpossiblePair> }
+// How a trigger is written before certain words. The letter that counts is the one after mutation.
+pub data Spelling { word: Pattern, before: Target, key: Text, reason: Text }
+
+pub data Grammar {
+  dictionary: Dictionary,
+  rules: List<Rule>,
+  impossible: List<ImpossiblePair>,
+  spellings: List<Spelling>,
+}
 
 // The text of each file.
-pub data Sheets { tags: Text, words: Text, rules: Text, impossible: Text }
+pub data Sheets { tags: Text, words: Text, rules: Text, impossible: Text, spellings: Text }
 
 pub fn Target.matches(self, sense: Sense, letter: Letter) -> Bool {
   (@letters.is_empty() or @letters.has(letter)) and @pattern.matches(sense)
@@ -48,6 +57,7 @@ data RuleRow is csv.Csv {
 }
 
 data PairRow is csv.Csv { first: Text, second: Text }
+data SpellingRow is csv.Csv { word: Text, before: Text, letters: Text, write: Text, reason: Text }
 
 fn parse_letter(name: Str) -> Letter fails BadRow {
   Letter.from_name(name) else fail BadRow { problem: "{name} isn't a Welsh letter" }
@@ -100,13 +110,43 @@ fn parse_pair(row: PairRow, known: Dictionary) -> ImpossiblePair fails BadRow {
   }
 }
 
+fn parse_spelling(row: SpellingRow, known: Dictionary) -> Spelling fails BadRow {
+  word = pattern.parse(row.word, known)
+
+  // Otherwise one word could get two corrections, for its mutation and for its spelling.
+  if known.senses.first_where(sense => word.matches(sense) and not sense.is_fixed())
+      is some(sense) {
+    fail BadRow { problem: "{sense.word} has to be tagged `fixed` to have other spellings" }
+  }
+
+  key = letters.key(unicode.trim(row.write))
+  if not phrase.is_one_word(key) { fail BadRow { problem: "{row.write} has to be one word" } }
+  Spelling {
+    word,
+    before: parse_target(row.before, row.letters, known),
+    key,
+    reason: parse_reason(row.reason),
+  }
+}
+
 pub fn load(sheets: Sheets) -> Grammar {
-  known = dictionary.load(sheets.tags, sheets.words)
+  var known = dictionary.load(sheets.tags, sheets.words)
   rules = sheet.read<RuleRow, Rule>("rules.csv", sheets.rules, row => parse_rule(row, known))
   impossible = sheet.read<PairRow, ImpossiblePair>(
     "impossible.csv",
     sheets.impossible,
     row => parse_pair(row, known),
   )
-  Grammar { dictionary: known, rules, impossible }
+  spellings = sheet.read<SpellingRow, Spelling>(
+    "spellings.csv",
+    sheets.spellings,
+    row => parse_spelling(row, known),
+  )
+  for spelling in spellings {
+    for at in 0..known.senses.size {
+      if spelling.word.matches(known.senses[at]) { known.add_spelling(at, spelling.key) }
+    }
+  }
+
+  Grammar { dictionary: known, rules, impossible, spellings }
 }

@@ -22,3 +22,13 @@ test "a rule with a mistake in it is refused" {
   )
   expect with_rule(row) fails sheet.BadSheet { file: "rules.csv", line: 2, .. }
 }
+
+test "a spelling is one word, for a word that never mutates" {
+  row = each("=cath,,,kath,Why.", "=y,,,y r,Why.", "=y,,,,Why.")
+  spellings = "word,before,letters,write,reason\n{row}"
+  expect load(Sheets { ..starter.sheets(), spellings }) fails sheet.BadSheet {
+    file: "spellings.csv",
+    line: 2,
+    ..,
+  }
+}

@@ -17,7 +17,9 @@ pub data Context { previous: Previous, reaches: List<Reach> }
 pub type Cause = rule(Size) | nothing | unknown | impossible_pair
 
 // `mutation` is the one that the word should have, which is the one that it has if that's allowed.
-pub data Judgment { cause: Cause, mutation: Mutation }
+// If the word before it then has to be written another way, `respelling` is the position of that
+// spelling in the grammar.
+pub data Judgment { cause: Cause, mutation: Mutation, respelling: Size? }
 
 pub fn sentence_start(welsh: Grammar) -> Context {
   reaches = welsh.rules.map(rule => if rule.after is :word(_) { Reach.no } else { :yes })
@@ -77,14 +79,28 @@ fn required_mutation(rule: Rule, sense: Sense, written: Mutation) -> Mutation {
   if is_also_allowed { written } else { letters.effect(sense.letter, rule.change) }
 }
 
+fn Context.respelling(self, welsh: Grammar, sense: Sense, mutation: Mutation) -> Size? {
+  :word(previous) = @previous else return none
+  letter = letters.first_letter(letters.mutate(sense.key, mutation))
+  at = try welsh.spellings.find_where(
+    spelling => spelling.word.matches(welsh.sense(previous))
+      and spelling.before.matches(sense, letter)
+  )
+  if welsh.spellings[at].key == previous.key { none } else { at }
+}
+
 pub fn Context.judge(self, welsh: Grammar, candidate: Candidate) -> Judgment {
   sense = welsh.sense(candidate)
   cause = @cause_for(welsh, sense)
   mutation: Mutation = match cause {
     :rule(at) => required_mutation(welsh.rules[at], sense, candidate.mutation)
     :nothing => :radical
-    :unknown | :impossible_pair => candidate.mutation
+    :unknown | :impossible_pair => return Judgment {
+      cause,
+      mutation: candidate.mutation,
+      respelling: none,
+    }
   }
 
-  Judgment { cause, mutation }
+  Judgment { cause, mutation, respelling: @respelling(welsh, sense, mutation) }
 }

@@ -48,6 +48,7 @@ fn load(folder: Path) -> Grammar {
     words: io.read_text("{folder}/words.csv"),
     rules: io.read_text("{folder}/rules.csv"),
     impossible: io.read_text("{folder}/impossible.csv"),
+    spellings: io.read_text("{folder}/spellings.csv"),
   })
 }
 

@@ -23,11 +23,12 @@ pub fn Pattern.matches(self, sense: Sense) -> Bool {
 
 fn parse_feature(text: Str, known: Dictionary) -> Feature fails BadRow {
   word = text.strip_prefix("=") else return :tag(dictionary.declared_tag(known.tags, text))
-  if not known.candidates(word).any(candidate => candidate.mutation is :radical) {
+  key = letters.key(word)
+  if not known.candidates(key).any(candidate => known.senses[candidate.sense].key == key) {
     fail BadRow { problem: "{word} isn't in words.csv" }
   }
 
-  :word(letters.key(word))
+  :word(key)
 }
 
 fn parse_term(text: Str, known: Dictionary) -> Term fails BadRow {

@@ -50,21 +50,42 @@ fn analyze(welsh: Grammar, text: Str) -> Analysis {
   Analysis { text, layers: search.best_steps(welsh, words), words, unknown }
 }
 
-fn Analysis.corrections(self, welsh: Grammar, at: Size, step: Step) -> List<Correction> {
-  if not step.is_wrong() { return [] }
+fn Analysis.correction(self, at: Size, replacement: Str) -> Correction {
   span = @words[at].span
-  written = span.text(@text)
-  letter = welsh.sense(step.candidate).letter
-  replacement = letters.remutate(written, letter, step.candidate.mutation, step.judgment.mutation)
-  [Correction { text: written, start: span.start, end: span.end, replacement }]
+  Correction { text: span.text(@text), start: span.start, end: span.end, replacement }
+}
+
+fn Analysis.corrections(self, welsh: Grammar, at: Size, step: Step) -> List<Correction> {
+  var corrections = List<Correction>()
+  span = @words[at].span
+  if step.judgment.respelling is some(spelling) {
+    // It takes both words to tell whether a lone Y is in capitals, or just begins a sentence.
+    both_words = @text[@words[at - 1].span.start..span.end]
+    respelled = letters.capitalized_like(both_words, welsh.spellings[spelling].key)
+    corrections.push(@correction(at - 1, respelled))
+  }
+
+  (written, required) = (step.candidate.mutation, step.judgment.mutation)
+  if written != required {
+    letter = welsh.sense(step.candidate).letter
+    corrections.push(@correction(at, letters.remutate(span.text(@text), letter, written, required)))
+  }
+
+  corrections
 }
 
 fn reason_for(welsh: Grammar, step: Step) -> Text {
-  match step.judgment.cause {
+  reason: Str = match step.judgment.cause {
     :rule(at) => welsh.rules[at].reason
     :nothing => "Nothing here changes this word."
     :unknown => "This can't be checked, because what comes before it isn't known."
     :impossible_pair => "This can't be checked, because it doesn't fit after the word before it."
+  }
+
+  if step.judgment.respelling is some(at) {
+    "{reason} {welsh.spellings[at].reason}"
+  } else {
+    reason
   }
 }
 

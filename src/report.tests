@@ -86,3 +86,12 @@ test "where no senses fit together, the rest of the phrase is still checked" {
   expect findings("fy ddu a fy cath")
     == ["ddu unchecked: black, soft", "cath wrong: cat, nasal after fy (my), cath > nghath"]
 }
+
+test "a trigger is respelled to suit the word's new first letter" {
+  expect findings("yn Caerdydd")
+    == ["Caerdydd wrong: Cardiff, nasal after yn (in), yn > yng, Caerdydd > Nghaerdydd"]
+  expect findings("Yn Mangor") == ["Mangor wrong: Bangor, nasal after Yn (in), Yn > Ym"]
+  expect findings("Y GARDD") == ["GARDD wrong: garden, soft after Y (the), Y > YR, GARDD > ARDD"]
+  expect findings("y gwlad") == ["gwlad wrong: country, soft after y (the), gwlad > wlad"]
+  expect checked(each("yng Nghymru", "ym Machynlleth", "yn Nolgellau", "yr wythnos")).verdict == :ok
+}

@@ -29,7 +29,9 @@ pub data Step {
 // The least that it costs to reach each context.
 type Costs = Map<Context, Cost>
 
-pub fn Step.is_wrong(self) -> Bool { @judgment.mutation != @candidate.mutation }
+pub fn Step.is_wrong(self) -> Bool {
+  @judgment.mutation != @candidate.mutation or @judgment.respelling is not none
+}
 
 fn Step.cost_after(self) -> Cost {
   (impossible, wrong) = @cost_before

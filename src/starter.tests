@@ -14,6 +14,7 @@ pub fn sheets() -> Sheets {
     words: text_of("words.csv"),
     rules: text_of("rules.csv"),
     impossible: text_of("impossible.csv"),
+    spellings: text_of("spellings.csv"),
   }
 }
 
