@@ -22,7 +22,7 @@ fn send(client: Str, datagram: [u8]) -> Text {
 test "a reply has the request's id, and the place of each unknown word" {
   with_server(() => {
     expect send("a", `{"id":"7","phrase":" zebra! cath"}`)
-      == `{"id":"7","verdict":"ok","words":[],"unknown":[{"text":"zebra","start":1,"end":6}]}`
+      == `{"id":"7","verdict":"ok","suggestions":[],"words":[],"unknown":[{"text":"zebra","start":1,"end":6}]}`
   })
 }
 

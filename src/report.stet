@@ -1,9 +1,13 @@
 // What the server has to say about a phrase.
 import json { Json }
 import ./grammar { Grammar }
+import ./judge { Context }
 import ./letters { Mutation }
 import ./phrase { Gap, Span }
 import ./search { Step, Word }
+
+// Each ambiguous word can double the number of ways to correct a phrase.
+const max_suggestions = 8
 
 // Here `start` and `end` always count the phrase's UTF-8 bytes, and `text` is what's between them.
 pub data Unknown { text: Text, start: Size, end: Size }
@@ -28,7 +32,13 @@ pub data Finding { text: Text, start: Size, end: Size, status: Status, readings:
 
 pub type Verdict = ok | wrong
 
-pub data Report is Json { verdict: Verdict, words: List<Finding>, unknown: List<Unknown> }
+// Each suggestion is the whole phrase, with the corrections of one reading.
+pub data Report is Json {
+  verdict: Verdict,
+  suggestions: List<Text>,
+  words: List<Finding>,
+  unknown: List<Unknown>,
+}
 
 // A phrase, its known words, and the best steps at each of them.
 type Analysis { text: Str, words: List<Word>, layers: List<List<Step>>, unknown: List<Span> }
@@ -142,6 +152,48 @@ fn Analysis.finding(self, welsh: Grammar, at: Size) -> Finding? {
   }
 }
 
+fn corrected(text: Str, corrections: [Correction]) -> Text {
+  var output = "", done = 0
+  for correction in corrections {
+    output.add(text[done..correction.start])
+    output.add(correction.replacement)
+    done = correction.end
+  }
+
+  output + text[done..]
+}
+
+// The ways to correct the words so far, each as its list of corrections.
+type Repairs = List<List<Correction>>
+
+fn add_repair(edit repairs: Repairs, take repair: List<Correction>) {
+  if repairs.size < max_suggestions { repairs.push_unique(repair) }
+}
+
+// Follows the steps from word to word, so that no suggestion mixes two readings.
+fn Analysis.suggestions(self, welsh: Grammar) -> List<Text> {
+  var reached = Map<Context, Repairs>.of_pairs([(judge.sentence_start(welsh), [[]])])
+  for at, steps in @layers {
+    var next = Map<Context, Repairs>()
+    for step in steps {
+      corrections = @corrections(welsh, at, step)
+      earlier = reached.get(step.before) else panic("each step follows another")
+      for repair in earlier {
+        add_repair(edit next.get_or_insert(step.after, []), repair + corrections)
+      }
+    }
+
+    reached = next
+  }
+
+  var whole = Repairs()
+  for _, repairs in reached {
+    for repair in repairs { add_repair(edit whole, repair) }
+  }
+
+  whole.map(repair => corrected(@text, repair))
+}
+
 pub fn check(welsh: Grammar, text: Str) -> Report {
   analysis = analyze(welsh, text)
   var words = List<Finding>()
@@ -152,6 +204,7 @@ pub fn check(welsh: Grammar, text: Str) -> Report {
   is_wrong = analysis.layers.any(steps => steps.any(step => step.is_wrong()))
   Report {
     verdict: if is_wrong { :wrong } else { :ok },
+    suggestions: if is_wrong { analysis.suggestions(welsh) } else { [] },
     words,
     unknown: analysis.unknown.map(span => Unknown {
       text: span.text(text),

@@ -95,3 +95,88 @@ test "a trigger is respelled to suit the word's new first letter" {
   expect findings("y gwlad") == ["gwlad wrong: country, soft after y (the), gwlad > wlad"]
   expect checked(each("yng Nghymru", "ym Machynlleth", "yn Nolgellau", "yr wythnos")).verdict == :ok
 }
+
+test "a suggestion is the whole phrase, in one reading" {
+  expect checked("Ble mae ei cath?").suggestions == ["Ble mae ei gath?", "Ble mae ei chath?"]
+  expect checked("y gwaith fawr").suggestions == ["y gwaith mawr", "y waith fawr"]
+  expect checked("ei gath").suggestions.is_empty()
+  expect Set.of(checked("ei cath, ".repeat(50)).suggestions).size == max_suggestions
+}
+
+type Case = lower | capitalized | upper
+type Separator = space | two_spaces | comma | full_stop | emoji
+
+// A word of the dictionary in any of its forms, or one that isn't in it. The small words that
+// cause changes come first in the dictionary, so `is_small` makes them common.
+data Piece {
+  sense: u16,
+  is_small: Bool,
+  mutation: Mutation,
+  case: Case,
+  odd: u8,
+  separator: Separator,
+}
+
+fn Piece.text(self) -> Text {
+  senses = starter_welsh.dictionary.senses
+  sense = senses[@sense % if @is_small { 70 } else { senses.size }]
+  word = if @odd % 8 == 7 {
+    "cŵl"
+  } else if sense.is_fixed() {
+    sense.key
+  } else {
+    letters.mutate(sense.key, @mutation)
+  }
+
+  separator: Str = match if @odd % 8 == 6 { @separator } else { :space } {
+    :space => " "
+    :two_spaces => "\u{a0} "
+    :comma => ", "
+    :full_stop => ". "
+    :emoji => "🐈"
+  }
+
+  model: Str = match @case {
+    :lower => "aa"
+    :capitalized => "Aa"
+    :upper => "AA"
+  }
+
+  letters.capitalized_like(model, word) + separator
+}
+
+fn phrase_of(pieces: [Piece]) -> Text { pieces.map(piece => piece.text()).join("") }
+
+test "a phrase is accepted once a suggestion is taken, and keeps its unknown words" (
+  pieces: List<Piece>,
+) {
+  report = checked(phrase_of(pieces))
+  expect report.suggestions.is_empty() == (report.verdict is :ok)
+  for suggestion in report.suggestions {
+    again = checked(suggestion)
+    expect again.verdict == :ok
+    expect again.unknown.map(word => word.text) == report.unknown.map(word => word.text)
+  }
+}
+
+test "every place that's reported holds the text that's quoted" (pieces: List<Piece>, noise: Text) {
+  text = noise + phrase_of(pieces) + noise
+  report = checked(text)
+  for word in report.unknown { expect text[word.start..word.end] == word.text }
+  for word in report.words {
+    expect text[word.start..word.end] == word.text
+    for reading in word.readings {
+      if reading.trigger is some(trigger) {
+        expect text[trigger.start..trigger.end] == trigger.text and trigger.end <= word.start
+      }
+
+      for correction in reading.corrections {
+        expect text[correction.start..correction.end] == correction.text
+        expect letters.key(correction.replacement) != letters.key(correction.text)
+        expect report.unknown.all(
+          other => other.end <= correction.start or other.start >= correction.end
+        )
+      }
+    }
+  }
+}
