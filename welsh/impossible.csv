@@ -11,3 +11,4 @@ particle,-verb -be -possessive,A particle comes before a verb.
 possessive,-noun -verbnoun -before_noun -numeral -verb,A possessive comes before a noun phrase or a verb.
 =dan be or =dyn be or =dych or =dach,-pronoun,These come before their pronoun.
 =na -conjunction -particle,,The na that means no is followed by punctuation.
+possessive or article,name,A person's name doesn't come after these.

@@ -29,6 +29,7 @@ before_noun,,noun,,soft,A noun softens when its adjective comes first.
 pronoun,,noun or verbnoun or numeral or verb,,soft,What follows a subject pronoun softens.
 pronoun,,,,radical or soft,This may soften after a pronoun.
 has_subject,,noun or verbnoun or numeral or before_noun,,soft,The object of a verb with an ending softens.
+,,=bod,,radical or soft or nasal,"Bod may change by itself when it means ""that""."
 ,,adverbial,,radical or soft,A word that says when or how much may soften by itself.
 be,,noun,,radical,The subject stays as it is.
 numeral,,noun,,radical,This number leaves its noun alone.

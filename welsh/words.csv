@@ -101,6 +101,7 @@ fo,fixed pronoun,"he, him"
 hi,fixed pronoun,"she, her"
 ni,fixed pronoun,"we, us"
 chi,fixed pronoun,you
+hwy,fixed pronoun,"they, them"
 nhw,fixed pronoun,"they, them"
 dw,fixed be,am
 rydw,fixed be,am
@@ -122,6 +123,9 @@ dyn,fixed be,are
 dan,fixed be,are
 dych,fixed be,are
 dach,fixed be,are
+Ben,fixed noun name,Ben
+Dad,fixed noun name,Dad
+Dai,fixed noun name,Dai
 Dewi,fixed noun name,Dewi
 Gareth,fixed noun name,Gareth
 Rhys,fixed noun name,Rhys
@@ -209,6 +213,7 @@ coffi,noun,coffee
 croeso,noun,welcome
 cwrw,noun,beer
 dant,noun,tooth
+de,noun,"south, right"
 diolch,noun,thanks
 drws,noun,door
 dŵr,noun,water
@@ -217,12 +222,15 @@ enw,noun,name
 ffrind,noun,friend
 glaw,noun,rain
 gŵr,noun,husband
+hun,noun,self
 llaeth,noun,milk
 llyfr,noun,book
 mab,noun,son
 meddyg,noun,doctor
 môr,noun,sea
 mynydd,noun,mountain
+nod,noun,aim
+nwy,noun,gas
 parc,noun,park
 pen,noun,head
 plentyn,noun,child

@@ -1,0 +1,99 @@
+// Tries the Welsh that comes with the server on everyday phrases.
+import ./grammar { Grammar }
+import ./report
+import ./starter
+
+const welsh: Grammar = starter.welsh()
+
+const right_phrases = """
+  Bore da, Siân!
+  Nos da
+  Croeso i Gymru
+  Dw i'n byw yng Nghaerdydd
+  Dw i'n dod o Fangor
+  Dw i'n hoffi coffi
+  Dw i ddim yn siarad Cymraeg
+  Mae e'n feddyg
+  Mae hi'n braf heddiw
+  Mae hi'n oer iawn
+  Mae'r bws yn llawn
+  Mae gen i gath a chi
+  Mae gan y dyn gar coch
+  Mae gan Siân ddau frawd a thair chwaer
+  Mae yna broblem
+  Does dim llaeth
+  Rhaid i fi fynd
+  Rhaid i Gareth dalu
+  Gwelais i gath ddu
+  Gwelodd y bachgen geffyl
+  Gwelodd ci gath
+  Welaist ti'r gêm?
+  Chlywais i ddim
+  Ni chlywodd
+  Mi welais i fo
+  Ga i baned o de?
+  y ferch fach bert
+  y llong fawr
+  y ddau gi
+  y tair cath
+  y prif ddrws
+  hen wlad fy nhad
+  yr ardd a'r gegin
+  ei hafal hi a'i afal e
+  ei wal hi
+  ein hysgol ni
+  eich tad a'n mam
+  tri chi a chwe cheffyl
+  pum mlynedd
+  bob dydd
+  te neu goffi
+  yn Gymraeg
+  ym mhob tref
+  yn rhy boeth
+  mor dal â choeden
+  siop fara
+  fy hun
+  yn y de
+  Mae Dad yn dweud fod Ben yma
+  Dw i'n gweld fod y ci yma
+  i'w dŷ
+  """
+
+// Each line has a mistake, and then every suggestion.
+const mistakes = """
+  Croeso i Cymru | Croeso i Gymru
+  Dw i'n byw yn Bangor | Dw i'n byw ym Mangor
+  Dw i'n dod o Llundain | Dw i'n dod o Lundain
+  Dw i'n hoffi goffi | Dw i'n hoffi coffi
+  Dw i'n ddysgu Cymraeg | Dw i'n dysgu Cymraeg
+  Dw i'n meddyg | Dw i'n feddyg
+  Dw i dim yn canu | Dw i ddim yn canu
+  Mae hi'n fraf | Mae hi'n braf
+  Mae'r car yn rad | Mae'r car yn rhad
+  Mae gen i cath | Mae gen i gath
+  Mae gath yma | Mae cath yma
+  Rhaid i ti mynd | Rhaid i ti fynd
+  Nos dda | Nos da
+  Bore dda | Bore da
+  y merch mawr du | y ferch fawr ddu
+  y gi | y ci
+  y gathod | y cathod
+  yr gath | y gath
+  fy dad | fy nhad
+  dwy cath | dwy gath
+  tair gath | tair cath
+  ein ysgol | ein hysgol
+  te a coffi | te a choffi
+  yn Cymraeg | yn Gymraeg
+  a'i tad | a'i dad | a'i thad
+  yn cath | yng nghath | yn gath
+  """
+
+test "good Welsh is accepted" {
+  expect report.check(welsh, each(right_phrases.lines())).suggestions == []
+}
+
+test "a common mistake gets just the right suggestions" {
+  parts = each(mistakes.lines()).split_text(" | ").map(part => "{part}")
+  expect report.check(welsh, parts[0]).suggestions == parts[1..]
+}
