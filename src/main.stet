@@ -27,7 +27,8 @@ fn next_datagram(socket: net.Socket) -> tasks.Next<Datagram> {
 }
 
 fn handle_datagram(socket: net.Socket, welsh: Grammar, datagram: Datagram) {
-  reply = protocol.reply_to(welsh, datagram.bytes) else return
+  is_local = datagram.sender.endpoint() is some(sender) and sender.address.scope() is :loopback
+  reply = protocol.reply_to(welsh, datagram.bytes, is_local) else return
   _ = Udp.reply(socket, datagram.sender, reply)  // If it's lost, the client asks again.
 }
 

@@ -1,4 +1,5 @@
 // These tests run the real main on a simulated network and clock.
+import tasks
 import server/scenarios { checkpoint, send_sigterm, udp_connect_to, write_bytes }
 import ./starter
 
@@ -23,6 +24,31 @@ test "a reply has the request's id, and the place of each unknown word" {
   with_server(() => {
     expect send("a", `{"id":"7","phrase":" zebra! cath"}`)
       == `{"id":"7","verdict":"ok","suggestions":[],"words":[],"unknown":[{"text":"zebra","start":1,"end":6}]}`
+  })
+}
+
+test "a mistake comes back with its place, its trigger and its reason" {
+  with_server(() => {
+    expect send("a", `{"phrase":"fy cath"}`)
+      == [
+        `{"verdict":"wrong","suggestions":["fy nghath"],`,
+        `"words":[{"text":"cath","start":3,"end":7,"status":"wrong","readings":[`,
+        `{"base":"cath","meaning":"cat","mutation":"nasal",`,
+        `"trigger":{"text":"fy","start":0,"end":2,"meaning":"my"},`,
+        `"reason":"Fy causes a nasal mutation.",`,
+        `"corrections":[{"text":"cath","start":3,"end":7,"replacement":"nghath"}]}]}],`,
+        `"unknown":[]}`,
+      ].join("")
+  })
+}
+
+test "an answer doesn't depend on what else is asked, before it or at the same time" {
+  requests = ["ei", "cath", "fy", "gath"].map(phrase => "\{\"phrase\":\"{phrase}\"}")
+  with_server(() => {
+    in_turn = requests.map(request => send("a", request))
+    at_once = simulate(only: [], () => tasks.map_index(4, i => send("client-{i}", requests[i])))
+    expect at_once == in_turn
+    expect in_turn.map(reply => reply.contains(`"verdict":"ok"`)) == [true, true, true, false]
   })
 }
 

@@ -9,20 +9,26 @@ pub const max_datagram_size = 65_507
 pub const max_phrase_size = 500
 const max_id_size = 64
 
+// A sender's address can be forged, so a large reply to a small request could flood someone else.
+// As in QUIC, a reply that leaves this machine is at most three times the size of its request.
+const max_amplification = 3
+
 // The client chooses the id, to match replies with requests.
 type Id = Text where it.size <= max_id_size
 
 // Any JSON object that has a `phrase` is meant for this server. No reply has one.
 data Envelope is Json { phrase: json.RawJson, id: json.RawJson? }
 
-type Problem = bad_id | bad_phrase | phrase_too_long
+type Problem = bad_id | bad_phrase | phrase_too_long | reply_too_long | needs_padding
 
 data Answer is Json { id: Id?, report: format.Flat<Report> }
-data Refusal is Json { id: Id?, error: Problem }
+
+// With :needs_padding, `size` is how long the request has to be.
+data Refusal is Json { id: Id?, error: Problem, size: Int? = none }
 
 fn refuse(id: Id?, error: Problem) -> Text { json.encode(Refusal { id, error }) }
 
-fn answer(welsh: Grammar, envelope: Envelope) -> Text {
+fn answer(welsh: Grammar, envelope: Envelope, room: Int) -> Text {
   var id: Id? = none
   if envelope.id is some(raw) {
     id = json.try_decode<Id>(raw.text()) else return refuse(none, :bad_id)
@@ -30,11 +36,25 @@ fn answer(welsh: Grammar, envelope: Envelope) -> Text {
 
   phrase = json.try_decode<Text>(envelope.phrase.text()) else return refuse(id, :bad_phrase)
   if phrase.size > max_phrase_size { return refuse(id, :phrase_too_long) }
-  json.encode(Answer { id, report: format.Flat(report.check(welsh, phrase)) })
+  reply = json.encode(Answer { id, report: format.Flat(report.check(welsh, phrase)) })
+  if reply.size > max_datagram_size { return refuse(id, :reply_too_long) }
+  if reply.size <= room { return reply }
+  json.encode(Refusal { id, error: :needs_padding, size: reply.size.ceil_div(max_amplification) })
 }
 
 // Returns none for a datagram that isn't a request. Two servers that answered each other's
 // refusals would never stop.
-pub fn reply_to(welsh: Grammar, datagram: [u8]) -> Text? {
-  answer(welsh, try json.try_decode<Envelope>(try datagram.utf8()))
+pub fn reply_to(welsh: Grammar, datagram: [u8], is_local: Bool) -> Text? {
+  claim if result is some(reply) {
+    reply.size <= 65_507 and (is_local or reply.size <= 3 * datagram.size)
+  }
+
+  room = if is_local {
+    max_datagram_size
+  } else {
+    min(max_amplification * datagram.size, max_datagram_size)
+  }
+
+  reply = answer(welsh, try json.try_decode<Envelope>(try datagram.utf8()), room)
+  if reply.size <= room { reply } else { none }
 }

@@ -1,0 +1,26 @@
+import ./starter
+
+const starter_welsh: Grammar = starter.welsh()
+
+fn request(phrase: Str) -> Text { json.object().put("id", "7").put("phrase", phrase).finish() }
+
+test "a distant client is told how far to pad its request, and then gets the whole answer" {
+  short = request("ei cath")
+  whole = reply_to(starter_welsh, short, is_local: true) else panic("a request is answered")
+  size = (whole.size + 2) / 3
+  refusal = "\{\"id\":\"7\",\"error\":\"needs_padding\",\"size\":{size}}"
+  expect reply_to(starter_welsh, short, is_local: false) == refusal
+  expect reply_to(starter_welsh, short.pad_end(size - 1), is_local: false) == refusal
+  expect reply_to(starter_welsh, short.pad_end(size), is_local: false) == whole
+}
+
+test "an answer that wouldn't fit in a datagram is refused" {
+  rules = "after,across,word,letters,change,reason\n=i,,,,soft,{"Why. ".repeat(200)}"
+  wordy = grammar.load(grammar.Sheets { ..starter.sheets(), rules })
+  expect reply_to(wordy, request("i ci ".repeat(100)), is_local: true)
+    == `{"id":"7","error":"reply_too_long"}`
+}
+
+test "any phrase that's short enough gets a reply" (phrase: Text, is_local: Bool) {
+  expect reply_to(starter_welsh, request(phrase.first_bytes(max_phrase_size)), is_local) is not none
+}
