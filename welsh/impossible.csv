@@ -6,7 +6,7 @@ in,-noun -article -possessive -before_noun -numeral,This yn comes before a noun 
 particle,-verb -be -possessive,A particle comes before a verb.
 =i preposition or =o preposition,verb or be or predicate or progressive,A preposition doesn't come before these.
 =i pronoun or =o pronoun,place,"Before a place, these are prepositions."
-=dw or =rydw,preposition =i,This i is the subject.
+=dw or =rydw or =gen,preposition =i,"This i means ""I"" or ""me""."
 -preposition -conjunction,='n possessive,'n stands for ein only after a preposition or a conjunction.
 possessive,-noun -verbnoun -before_noun -numeral -verb,A possessive comes before a noun phrase or a verb.
 =dan be or =dyn be or =dych or =dach,-pronoun,These come before their pronoun.
