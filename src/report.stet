@@ -195,6 +195,13 @@ fn Analysis.suggestions(self, welsh: Grammar) -> List<Text> {
 }
 
 pub fn check(welsh: Grammar, text: Str) -> Report {
+  // A phrase is never marked wrong if one of its readings satisfies the rules.
+  claim every reading: [Step] {
+    if search.satisfies_rules(welsh, analyze(welsh, text).words, reading) {
+      result.verdict is :ok and result.suggestions.is_empty()
+    }
+  }
+
   analysis = analyze(welsh, text)
   var words = List<Finding>()
   for at in 0..analysis.words.size {

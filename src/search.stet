@@ -13,7 +13,7 @@ pub data Word { span: Span, gap: Gap, candidates: List<Candidate> }
 
 // A reading's impossible pairs, and then its wrong words. Costs compare in that order, so one with
 // an impossible pair is only chosen if no reading is without one.
-type Cost = (Int, Int)
+type Cost = (Size, Size)
 
 const no_cost: Cost = (0, 0)
 
@@ -56,10 +56,58 @@ fn take_step(
   }
 }
 
+// The context that a reading leaves after its first `count` words.
+spec fn leaves(welsh: Grammar, reading: [Step], count: Int, context: Context) -> Bool {
+  if count == 0 {
+    judge.sentence_start(welsh) returns _ and context == judge.sentence_start(welsh)
+  } else {
+    0 < count <= reading.size and context == reading[count - 1].after
+  }
+}
+
+// `step` reads the word as one of its candidates, and the rules have nothing against it.
+spec fn is_flawless(welsh: Grammar, word: Word, step: Step) -> Bool {
+  word.candidates.has(step.candidate)
+    and take_step(welsh, step.before, no_cost, word.gap, step.candidate) returns _
+    and take_step(welsh, step.before, no_cost, word.gap, step.candidate) == step
+    and not step.is_wrong()
+    and step.judgment.cause is not :impossible_pair
+}
+
+// A reading, written out as a step for each word, that satisfies the rules.
+pub spec fn satisfies_rules(welsh: Grammar, words: [Word], reading: [Step]) -> Bool {
+  reading.size == words.size and every at in 0..words.size {
+    leaves(welsh, reading, at, reading[at].before) and is_flawless(welsh, words[at], reading[at])
+  }
+}
+
 fn all_steps(welsh: Grammar, costs: Costs, word: Word) -> List<Step> {
+  claim every step: Step {
+    if costs.get(step.before) == no_cost and is_flawless(welsh, word, step) { result.has(step) }
+  }
+
   var steps = List<Step>()
   for before, cost in costs {
-    for candidate in word.candidates {
+    invariant every step: Step {
+      if costs.get(step.before) == no_cost
+          and is_flawless(welsh, word, step)
+          and not _rest.has(step.before) {
+        steps.has(step)
+      }
+    }
+
+    spec earlier = steps
+    for at, candidate in word.candidates {
+      invariant every step in earlier { steps.has(step) }
+      invariant every step: Step {
+        if cost == no_cost
+            and step.before == before
+            and is_flawless(welsh, word, step)
+            and word.candidates[..at].has(step.candidate) {
+          steps.has(step)
+        }
+      }
+
       steps.push(take_step(welsh, before, cost, word.gap, candidate))
     }
   }
@@ -68,6 +116,10 @@ fn all_steps(welsh: Grammar, costs: Costs, word: Word) -> List<Step> {
 }
 
 fn costs_after(steps: [Step]) -> Costs {
+  claim every step in steps {
+    result.get(step.after) is some(cost) and cost <= step.cost_after()
+  }
+
   var costs = Costs()
   for step in steps {
     if costs.get(step.after) is some(cost) and cost <= step.cost_after() { continue }
@@ -77,24 +129,62 @@ fn costs_after(steps: [Step]) -> Costs {
   costs
 }
 
+// Keeps the steps of the cheapest readings. `totals` has the costs after the last word.
+fn cheapest(take layers: List<List<Step>>, totals: Costs) -> List<List<Step>> {
+  claim if totals.values().has(no_cost) {
+    every steps in result {
+      every step in steps { not step.is_wrong() }
+    }
+  }
+
+  least = totals.values().min() else panic("a known word has a candidate")
+  var wanted = copy totals
+  wanted.retain((_, cost) => cost == least)
+
+  // Going back from the end, keep the steps that lead to one that was kept.
+  for at in reverse 0..layers.size {
+    invariant if least == no_cost {
+      every _, cost in wanted { cost == no_cost }
+    }
+
+    invariant if least == no_cost {
+      every later in at..layers.size {
+        every step in layers[later] { not step.is_wrong() }
+      }
+    }
+
+    layers[at].retain(step => wanted.get(step.after) == step.cost_after())
+    wanted = Map.of(layers[at], step => (step.before, step.cost_before))
+  }
+
+  layers
+}
+
 // Returns, for each word, the steps that the cheapest readings take there.
 pub fn best_steps(welsh: Grammar, words: [Word]) -> List<List<Step>> {
+  claim every reading: [Step] {
+    if satisfies_rules(welsh, words, reading) {
+      every steps in result {
+        every step in steps { not step.is_wrong() }
+      }
+    }
+  }
+
   var costs = Costs.of_pairs([(judge.sentence_start(welsh), no_cost)]), layers = List<List<Step>>()
-  for word in words {
+  for at, word in words {
+    invariant every reading: [Step] {
+      if satisfies_rules(welsh, words, reading) {
+        costs.get(if at == 0 { judge.sentence_start(welsh) } else { reading[at - 1].after })
+          == no_cost
+      }
+    }
+
     steps = all_steps(welsh, costs, word)
     costs = costs_after(steps)
     layers.push(steps)
   }
 
-  // Going back from the end, keep the steps that lead to one that was kept.
-  least = costs.values().min() else panic("a known word has a candidate")
-  costs.retain((_, cost) => cost == least)
-  for at in reverse 0..layers.size {
-    layers[at].retain(step => costs.get(step.after) == step.cost_after())
-    costs = Map.of(layers[at], step => (step.before, step.cost_before))
-  }
-
-  layers
+  cheapest(layers, costs)
 }
 
 // Finds the words that triggered a step's rule, each as its position and its sense. The step is at
