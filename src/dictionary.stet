@@ -31,7 +31,7 @@ pub fn Dictionary.candidates(self, written: Str) -> List<Candidate> {
   @forms.get(letters.key(written)) else []
 }
 
-pub fn Dictionary.knows(self, written: Str) -> Bool { @forms.has(letters.key(written)) }
+pub fn Dictionary.knows(self, written: Str) -> Bool { not @candidates(written).is_empty() }
 
 fn Dictionary.add_form(edit self, candidate: Candidate) {
   @forms.get_or_insert(candidate.key, []).push_unique(candidate)

@@ -103,6 +103,24 @@ fn initial(letter: Letter, mutation: Mutation) -> Str {
 
 // Takes the key of a dictionary form, and returns the key of its mutated form.
 pub fn mutate(word: Str, mutation: Mutation) -> Text {
+  // A two-letter letter changes as a whole, or not at all.
+  claim if word.starts_with("ch")
+      or word.starts_with("dd")
+      or word.starts_with("ff")
+      or word.starts_with("ng")
+      or word.starts_with("ph")
+      or word.starts_with("th") {
+    result == word
+  }
+
+  claim if word.starts_with("ll") {
+    result.bytes == if mutation is :soft { word.bytes[1..] } else { word.bytes }
+  }
+
+  claim if word.starts_with("rh") {
+    result.bytes == if mutation is :soft { ['r'] + word.bytes[2..] } else { word.bytes }
+  }
+
   letter = first_letter(word)
   initial(letter, mutation) + word[initial(letter, :radical).size..]
 }

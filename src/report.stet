@@ -43,7 +43,25 @@ pub data Report is Json {
 // A phrase, its known words, and the best steps at each of them.
 type Analysis { text: Str, words: List<Word>, layers: List<List<Step>>, unknown: List<Span> }
 
+// The correction covers just one of the known words, and quotes the bytes that are there.
+spec fn Analysis.is_on_known_word(self, correction: Correction) -> Bool {
+  correction.start < correction.end <= @text.size
+    and correction.text.bytes == @text.bytes[correction.start..correction.end]
+    and any word in @words {
+      word.span.start == correction.start and word.span.end == correction.end
+    }
+}
+
+spec fn Analysis.are_well_placed(self, readings: [Reading]) -> Bool {
+  every reading in readings {
+    every correction in reading.corrections { @is_on_known_word(correction) }
+  }
+}
+
 fn analyze(welsh: Grammar, text: Str) -> Analysis {
+  claim result.text == text
+  claim every word in result.words { welsh.dictionary.knows(word.span.text(text)) }
+
   var words = List<Word>(), unknown = List<Span>(), follows_unknown = false
   for token in phrase.split(text, word => welsh.dictionary.knows(word)) {
     candidates = welsh.dictionary.candidates(token.span.text(text))
@@ -66,6 +84,8 @@ fn Analysis.correction(self, at: Size, replacement: Str) -> Correction {
 }
 
 fn Analysis.corrections(self, welsh: Grammar, at: Size, step: Step) -> List<Correction> {
+  claim every correction in result { @is_on_known_word(correction) }
+
   var corrections = List<Correction>()
   span = @words[at].span
   if step.judgment.respelling is some(spelling) {
@@ -101,6 +121,8 @@ fn reason_for(welsh: Grammar, step: Step) -> Text {
 
 // Returns a reading for each word that could be the step's trigger, or one if there's no trigger.
 fn Analysis.readings(self, welsh: Grammar, at: Size, step: Step) -> List<Reading> {
+  claim @are_well_placed(result)
+
   sense = welsh.sense(step.candidate)
   reading = Reading {
     base: sense.word,
@@ -135,6 +157,8 @@ fn status_of(steps: [Step]) -> Status {
 }
 
 fn Analysis.finding(self, welsh: Grammar, at: Size) -> Finding? {
+  claim if result is some(finding) { @are_well_placed(finding.readings) }
+
   steps = @layers[at]
   if steps.all(step => step.candidate.mutation is :radical and not step.is_wrong()) { return none }
   var readings = List<Reading>()
@@ -202,9 +226,14 @@ pub fn check(welsh: Grammar, text: Str) -> Report {
     }
   }
 
+  // Every correction points to its exact place, and never to an unknown word.
+  claim every word in result.words { analyze(welsh, text).are_well_placed(word.readings) }
+
   analysis = analyze(welsh, text)
   var words = List<Finding>()
   for at in 0..analysis.words.size {
+    invariant every word in words { analysis.are_well_placed(word.readings) }
+
     if analysis.finding(welsh, at) is some(finding) { words.push(finding) }
   }
 
