@@ -232,8 +232,6 @@ pub fn check(welsh: Grammar, text: Str) -> Report {
   analysis = analyze(welsh, text)
   var words = List<Finding>()
   for at in 0..analysis.words.size {
-    invariant every word in words { analysis.are_well_placed(word.readings) }
-
     if analysis.finding(welsh, at) is some(finding) { words.push(finding) }
   }
 

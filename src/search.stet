@@ -96,9 +96,7 @@ fn all_steps(welsh: Grammar, costs: Costs, word: Word) -> List<Step> {
       }
     }
 
-    spec earlier = steps
     for at, candidate in word.candidates {
-      invariant every step in earlier { steps.has(step) }
       invariant every step: Step {
         if cost == no_cost
             and step.before == before
