@@ -78,3 +78,14 @@ test "the server stops when it's told to" {
     expect since.exit_codes() == [0] and checkpoint().at - since.at < 1000
   })
 }
+
+test "a mistake in the tutors' files stops the server from starting, and says where it is" {
+  bad_rules = "after,across,word,letters,change,reason\nartikle,,,,soft,Why.".bytes
+  files =
+    starter.files.map(((name, text)) => (name, if name == "rules.csv" { bad_rules } else { text }))
+  scenarios.run(main, autostart: false, files: files, () => {
+    result = scenarios.run_command("--listen 127.0.0.1:8090 --grammar .")
+    expect result.exit_code == 2
+    expect result.stderr.contains(`"rules.csv", line 2: "artikle" isn't in tags.csv`)
+  })
+}

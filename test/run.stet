@@ -1,6 +1,7 @@
-// Tries the built server on a real socket.
+// Tries the built server on real sockets, with its largest requests and with many clients.
 import exec
 import io
+import json
 import net
 import settings
 import tasks
@@ -15,6 +16,36 @@ fn ask(socket: net.Socket, request: Str) -> Text {
   reply.utf8_lossy()
 }
 
+fn request(phrase: Str) -> Text { json.object().put("phrase", phrase).finish() }
+
+fn expect_reply(socket: net.Socket, request: Str, wanted: Str) {
+  reply = ask(socket, request)
+  if not reply.contains(wanted) { panic("wanted {wanted}, but got {reply.first_bytes(200)}") }
+}
+
+fn connect(port: net.Port) -> net.Socket {
+  :ok(socket) = Udp.connect("127.0.0.1", port) else panic("no socket")
+  socket
+}
+
+fn try_largest(socket: net.Socket) {
+  // Each of these phrases is 500 bytes, and has far too many readings to list.
+  expect_reply(socket, request("a ".repeat(250)), `"verdict":"ok"`)
+  expect_reply(socket, request("ei ci, y gwaith fawr".repeat(25)), `"verdict":"wrong"`)
+  expect_reply(socket, request("y ".repeat(250)), `"error":"reply_too_long"`)
+  expect_reply(socket, request("fy cath").pad_end(65_507), `"suggestions":["fy nghath"]`)
+  expect_reply(socket, request("a".repeat(65_000)), `"error":"phrase_too_long"`)
+}
+
+fn try_many_clients(port: net.Port) {
+  _ = tasks.map_index(50, client => {
+    socket = connect(port)
+    for _ in 0..20 {
+      expect_reply(socket, request("{client} fy cath"), "\"suggestions\":[\"{client} fy nghath\"]")
+    }
+  })
+}
+
 fn main() {
   program = Env.get("PROGRAM") else panic("PROGRAM isn't set")
   port = settings.port("PORT") else panic("PORT isn't set")
@@ -26,9 +57,7 @@ fn main() {
     else panic("the server didn't start")
   if Exec.stream(server, :output)?.next() is none { panic("the server didn't start") }
 
-  :ok(socket) = Udp.connect("127.0.0.1", port) else panic("no socket")
-  reply = ask(socket, `{"phrase":"zebra"}`)
-  if not reply.contains(`"unknown":[{"text":"zebra"`) { panic("wrong reply: {reply}") }
-
+  try_largest(connect(port))
+  try_many_clients(port)
   if exec.stop(server, :term, 10s) is not :exited(0) { panic("the server didn't stop cleanly") }
 }
