@@ -176,34 +176,35 @@ fn Analysis.finding(self, welsh: Grammar, at: Size) -> Finding? {
   }
 }
 
-fn corrected(text: Str, corrections: [Correction]) -> Text {
-  var output = "", done = 0
+// One way to correct the words so far. `output` takes the place of the phrase's first `done` bytes.
+type Repair { output: Text = "", done: Size = 0 }
+type Repairs = List<Repair>
+
+fn Repair.extended(self, text: Str, corrections: [Correction]) -> Repair {
+  var repair = self
   for correction in corrections {
-    output.add(text[done..correction.start])
-    output.add(correction.replacement)
-    done = correction.end
+    repair.output.add(text[repair.done..correction.start])
+    repair.output.add(correction.replacement)
+    repair.done = correction.end
   }
 
-  output + text[done..]
+  repair
 }
 
-// The ways to correct the words so far, each as its list of corrections.
-type Repairs = List<List<Correction>>
-
-fn add_repair(edit repairs: Repairs, take repair: List<Correction>) {
+fn add_repair(edit repairs: Repairs, take repair: Repair) {
   if repairs.size < max_suggestions { repairs.push_unique(repair) }
 }
 
 // Follows the steps from word to word, so that no suggestion mixes two readings.
 fn Analysis.suggestions(self, welsh: Grammar) -> List<Text> {
-  var reached = Map<Context, Repairs>.of_pairs([(judge.sentence_start(welsh), [[]])])
+  var reached = Map<Context, Repairs>.of_pairs([(judge.sentence_start(welsh), [Repair {}])])
   for at, steps in @layers {
     var next = Map<Context, Repairs>()
     for step in steps {
       corrections = @corrections(welsh, at, step)
       earlier = reached.get(step.before) else panic("each step follows another")
       for repair in earlier {
-        add_repair(edit next.get_or_insert(step.after, []), repair + corrections)
+        add_repair(edit next.get_or_insert(step.after, []), repair.extended(@text, corrections))
       }
     }
 
@@ -215,7 +216,7 @@ fn Analysis.suggestions(self, welsh: Grammar) -> List<Text> {
     for repair in repairs { add_repair(edit whole, repair) }
   }
 
-  whole.map(repair => corrected(@text, repair))
+  whole.map(repair => repair.output + @text[repair.done..])
 }
 
 pub fn check(welsh: Grammar, text: Str) -> Report {
