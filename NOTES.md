@@ -2,14 +2,30 @@
 
 ## Open questions
 - SPEC.md speaks of the tutors' rules, but gives none. So the server reads them from files that the
-  tutors edit. The set that comes with it is only a start, and **no tutor has checked it.**
+  tutors edit. The set in welsh/ is only a start, and **no tutor has checked it.**
 - SPEC.md gives no wire format. A request and its reply are each one JSON object in one datagram.
+- Is a word unknown if it isn't listed, but is spelled like a mutation of one that is? The server
+  can't tell, and takes it for that mutation. So an English *the* may be corrected to *te*.
 
 ## Rules that must always hold
 1. My phrase is never marked wrong if one way of reading it satisfies the rules.
-2. Ch, dd, ff, ng, ll, ph, rh and th are single letters, so the c of *chwaer* is never taken for a c.
+2. Ch, dd, ff, ng, ll, ph, rh and th are single letters, so *dy chwaer* never becomes *dy ghwaer*.
 3. A word that the server doesn't know is left as I wrote it.
 4. Every correction points to the exact place in the text that I sent.
 5. When the right form depends on what I meant, I'm shown each reading.
 6. If I take a suggestion, the server accepts what I then have.
 7. The answer depends only on my phrase, and not on who asked what before.
+
+## Other rules that a user would notice
+- A reading gives each word one meaning, both as a trigger and as a word that's changed.
+- Only the readings that need the fewest corrections are shown. A word and its trigger's spelling
+  count as one.
+- If every reading has an impossible pair, those with the fewest are used, and the second word of
+  such a pair isn't checked.
+- A word isn't checked if an unknown word might have changed it, or if it follows a comma, a quote,
+  a line break or anything else but spaces. A rule with a blank `after` can still apply there.
+- A sentence starts where the phrase does, and after one `.`, `?` or `!` that's followed by a space.
+- Capitals, the kind of apostrophe and the way that an accent is encoded don't matter. A missing
+  accent does, so *ty* is unknown. A correction keeps the writer's capitals.
+- Letters joined by a hyphen, `.`, `@`, `_` or an apostrophe are one word, except that a listed
+  ending such as *'r* is a word of its own.
