@@ -57,6 +57,9 @@ const right_phrases = """
   Mae Dad yn dweud fod Ben yma
   Dw i'n gweld fod y ci yma
   i'w dŷ
+  Dw i newydd gael cinio
+  Mae hi newydd fynd
+  Mae'r car newydd yn dda
   """
 
 // Each line has a mistake, and then every suggestion.
@@ -87,6 +90,7 @@ const mistakes = """
   yn Cymraeg | yn Gymraeg
   a'i tad | a'i dad | a'i thad
   yn cath | yng nghath | yn gath
+  Dw i newydd cael cinio | Dw i newydd gael cinio
   """
 
 test "good Welsh is accepted" {
@@ -97,3 +101,13 @@ test "a common mistake gets just the right suggestions" {
   parts = each(mistakes.lines()).split_text(" | ").map(part => "{part}")
   expect report.check(welsh, parts[0]).suggestions == parts[1..]
 }
+
+// Each correction, and the trigger that's named for it.
+fn places(text: Str) -> List<Text> {
+  report.check(welsh, text).words.flat_map(word => word.readings).flat_map(reading => {
+    cause = reading.trigger.map(trigger => "{trigger.text} {trigger.start}..{trigger.end}")
+    reading.corrections.map(wrong => "{wrong.start}..{wrong.end} after {cause else "nothing"}")
+  })
+}
+
+expect places("Dw i newydd cael cinio") == ["12..16 after newydd 5..11"]
