@@ -1,5 +1,7 @@
 // Tries the Welsh that comes with the server on everyday phrases.
+import ./dictionary { Sense }
 import ./grammar { Grammar }
+import ./letters { Mutation }
 import ./report
 import ./starter
 
@@ -111,3 +113,37 @@ fn places(text: Str) -> List<Text> {
 }
 
 expect places("Dw i newydd cael cinio") == ["12..16 after newydd 5..11"]
+
+fn tagged(tag: Str) -> List<Sense> { welsh.dictionary.senses.filter(sense => sense.tags.has(tag)) }
+
+// Tries every form of a word between two texts. The `right` ones have to be accepted, and any other
+// has to be corrected to the first of them, unless it could be a different word.
+fn expect_forms(before: Str, sense: Sense, after: Str, right: [Mutation]) {
+  right_forms = right.map(mutation => letters.mutate(sense.key, mutation))
+  for mutation in Mutation.all {
+    form = letters.mutate(sense.key, mutation)
+    text = "{before}{form}{after}"
+    suggestions = report.check(welsh, text).suggestions
+    if right_forms.has(form) {
+      expect suggestions == []
+    } else if welsh.dictionary.candidates(form).all(other => welsh.sense(other) == sense) {
+      expect suggestions == ["{before}{right_forms[0]}{after}"]
+    }
+  }
+}
+
+// Expects a word to soften after `before`, and the last word there to be named as the trigger.
+fn expect_softened(before: Str, sense: Sense) {
+  expect_forms("{before} ", sense, "", [:soft])
+  soft = letters.mutate(sense.key, :soft)
+  if soft == sense.key { return }
+  finding = report.check(welsh, "{before} {soft}").words.last() else panic("it has changed")
+  expect finding.readings.any(
+    reading => reading.meaning == sense.meaning and reading.trigger?.end == before.size
+  )
+}
+
+test "every verbnoun softens after newydd, whoever has just done it" {
+  subject = each("Dw i", "Mae'r car", "Mae'r gath", "Mae Siân", "Mae'r camel")
+  for verbnoun in tagged("verbnoun") { expect_softened("{subject} newydd", verbnoun) }
+}
