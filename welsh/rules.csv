@@ -21,6 +21,7 @@ adds_h,,,,radical,This possessive leaves a consonant alone.
 negative,,verb,p t c,aspirate,"A negative verb takes an aspirate mutation if it begins with p, t or c."
 negative,,verb,,soft,"A negative verb softens, unless it begins with p, t or c."
 =neu,,verb,,radical or soft,A verb with an ending may stay as it is after neu.
+=newydd,,verbnoun,,soft,"A verbnoun softens after newydd, which then means ""have just""."
 softens,,,,soft,The word before causes a soft mutation.
 aspirates,,-adverbial,,aspirate,"The word before causes an aspirate mutation, which changes only p, t and c."
 aspirates,,adverbial,,aspirate or soft,"The word before causes an aspirate mutation, unless this word softens to say when."
