@@ -62,6 +62,9 @@ const right_phrases = """
   Dw i newydd gael cinio
   Mae hi newydd fynd
   Mae'r car newydd yn dda
+  un dau tri pedwar pump
+  dau ddeg tri
+  dau dri
   """
 
 // Each line has a mistake, and then every suggestion.
@@ -93,6 +96,8 @@ const mistakes = """
   a'i tad | a'i dad | a'i thad
   yn cath | yng nghath | yn gath
   Dw i newydd cael cinio | Dw i newydd gael cinio
+  dau ci | dau gi
+  tri ci | tri chi
   """
 
 test "good Welsh is accepted" {
