@@ -152,3 +152,27 @@ test "every verbnoun softens after newydd, whoever has just done it" {
   subject = each("Dw i", "Mae'r car", "Mae'r gath", "Mae Siân", "Mae'r camel")
   for verbnoun in tagged("verbnoun") { expect_softened("{subject} newydd", verbnoun) }
 }
+
+const one_to_nine = "un dau dwy tri tair pedwar pedair pum pump chwe chwech saith wyth naw"
+
+fn sense_of(word: Str) -> Sense {
+  welsh.dictionary.senses.first_where(sense => sense.word == word) else panic("there's no {word}")
+}
+
+// What a number does to a masculine noun.
+table change_after(number: Str) -> Mutation {
+  "dau" or "dwy"  => :soft
+  "tri" or "chwe" => :aspirate
+  else            => :radical
+}
+
+test "one to nine may stay as they are after any number, and still change their noun" {
+  first = each(tagged("numeral").map(number => number.word))
+  for second in one_to_nine.words() {
+    number = sense_of(second)
+    var right: List<Mutation> = [change_after(first), :radical]
+    if first == "un" and not number.tags.has("keeps") { right.push(:soft) }
+    expect_forms("{first} ", number, "", right)
+    expect_forms("{first} {second} ", sense_of("ceffyl"), "", [change_after(second)])
+  }
+}
