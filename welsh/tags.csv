@@ -11,6 +11,7 @@ adverbial,Can say when or how much with no preposition
 adjective,An adjective
 before_noun,Comes before its noun
 numeral,A number
+digit,A number from one to nine
 verbnoun,A verb as the dictionary lists it
 verb,A verb with an ending
 has_subject,A verb whose ending says who does it

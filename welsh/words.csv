@@ -134,20 +134,20 @@ Catrin,fixed noun name feminine,Catrin
 Mair,fixed noun name feminine,Mair
 Megan,fixed noun name feminine,Megan
 Siân,fixed noun name feminine,Siân
-un,numeral,one
-dau,numeral softens,two
-dwy,numeral softens,two
-tri,numeral aspirates,three
-chwe,numeral aspirates,six
-tair,numeral keeps,three
-pedwar,numeral keeps,four
-pedair,numeral keeps,four
-pum,numeral keeps,five
-naw,numeral keeps,nine
-pump,numeral,five
-chwech,numeral,six
-saith,numeral,seven
-wyth,numeral,eight
+un,numeral digit,one
+dau,numeral digit softens,two
+dwy,numeral digit softens,two
+tri,numeral digit aspirates,three
+chwe,numeral digit aspirates,six
+tair,numeral digit keeps,three
+pedwar,numeral digit keeps,four
+pedair,numeral digit keeps,four
+pum,numeral digit keeps,five
+naw,numeral digit keeps,nine
+pump,numeral digit,five
+chwech,numeral digit,six
+saith,numeral digit,seven
+wyth,numeral digit,eight
 deg,numeral,ten
 pob,before_noun adverbial keeps,every
 prif,before_noun,main
