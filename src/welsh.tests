@@ -65,6 +65,10 @@ const right_phrases = """
   un dau tri pedwar pump
   dau ddeg tri
   dau dri
+  ddwy flynedd yn ôl
+  dwy flynedd yn ôl
+  ddau fis yn ôl
+  Mae e'n dod dair gwaith
   """
 
 // Each line has a mistake, and then every suggestion.
@@ -98,6 +102,9 @@ const mistakes = """
   Dw i newydd cael cinio | Dw i newydd gael cinio
   dau ci | dau gi
   tri ci | tri chi
+  Mae ddau gi yma | Mae dau gi yma
+  ers ddwy flynedd | ers dwy flynedd
+  am dwy flynedd | am ddwy flynedd
   """
 
 test "good Welsh is accepted" {
