@@ -105,6 +105,11 @@ const mistakes = """
   Mae ddau gi yma | Mae dau gi yma
   ers ddwy flynedd | ers dwy flynedd
   am dwy flynedd | am ddwy flynedd
+  Mae e'n dod dair gwaith mawr | Mae e'n dod tair gwaith mawr | Mae e'n dod dair gwaith fawr
+  Mae ddau camel yma | Mae dau camel yma
+  ddau camel mis | dau camel mis
+  ddwy, flynedd | dwy, flynedd
+  ddwy | dwy
   """
 
 test "good Welsh is accepted" {
@@ -181,5 +186,56 @@ test "one to nine may stay as they are after any number, and still change their 
     if first == "un" and not number.tags.has("keeps") { right.push(:soft) }
     expect_forms("{first} ", number, "", right)
     expect_forms("{first} {second} ", sense_of("ceffyl"), "", [change_after(second)])
+  }
+}
+
+const units_of_time = "dydd wythnos mis blwyddyn blynedd gwaith"
+
+// A noun as it's written after a number.
+fn counted(number: Str, noun: Sense) -> Text {
+  is_nasal = noun.word == "blynedd" and number is "pum" | "saith" | "wyth" | "naw"
+  softens_after_un = number == "un" and noun.tags.has("feminine") and noun.letter is not :ll | :rh
+  change: Mutation = if is_nasal {
+    :nasal
+  } else if softens_after_un {
+    :soft
+  } else {
+    change_after(number)
+  }
+
+  if noun.is_fixed() or noun.tags.has("unchanging") {
+    noun.key
+  } else {
+    letters.mutate(noun.key, change)
+  }
+}
+
+test "a number may soften by itself before a unit of time, and before no other noun" {
+  before = each("", "Mae e'n dod ")
+  number = sense_of(each(tagged("numeral").map(number => number.word)))
+  for noun in tagged("noun") {
+    right: List<Mutation> = if units_of_time.words().has(noun.word) {
+      [:radical, :soft]
+    } else {
+      [:radical]
+    }
+
+    expect_forms(before, number, " {counted(number.word, noun)}", right)
+  }
+}
+
+test "a word that decides a number's form still does before a unit of time" {
+  (before, right) = each(
+    ("am ", Mutation.soft),
+    ("Gwelais i ", Mutation.soft),
+    ("ers ", Mutation.radical),
+    ("pob ", Mutation.radical),
+    ("tua ", Mutation.aspirate),
+    ("fy ", Mutation.nasal),
+  )
+  for number in tagged("numeral") {
+    for unit in units_of_time.words() {
+      expect_forms(before, number, " {counted(number.word, sense_of(unit))}", [right])
+    }
   }
 }
