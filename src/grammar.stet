@@ -17,8 +17,9 @@ pub data Rule {
   after: Trigger,
   across: Pattern?,  // the words that may stand between the trigger and the target
   target: Target,
-  change: Mutation,      // what a correction uses
-  also: List<Mutation>,  // what else is accepted
+  followed_by: Pattern?,  // what has to come straight after the target
+  change: Mutation,       // what a correction uses
+  also: List<Mutation>,   // what else is accepted
   reason: Text,
 }
 
@@ -47,11 +48,18 @@ pub fn Grammar.sense(self, candidate: dictionary.Candidate) -> read Sense {
   @dictionary.senses[candidate.sense]
 }
 
+// Whether the next word can matter to this one's form.
+pub fn Grammar.looks_ahead(self, candidate: dictionary.Candidate) -> Bool {
+  sense = @sense(candidate)
+  @rules.any(rule => rule.followed_by is not none and rule.target.matches(sense, sense.letter))
+}
+
 data RuleRow is csv.Csv {
   after: Text,
   across: Text,
   word: Text,
   letters: Text,
+  followed_by: Text = "",
   change: Text,
   reason: Text,
 }
@@ -75,6 +83,10 @@ fn parse_target(words: Str, first_letters: Str, known: Dictionary) -> Target fai
   }
 }
 
+fn parse_unless_blank(text: Str, known: Dictionary) -> Pattern? fails BadRow {
+  if text.is_blank() { none } else { pattern.parse(text, known) }
+}
+
 fn parse_reason(text: Str) -> Text fails BadRow {
   if text.is_blank() { fail BadRow { problem: "a rule needs a reason" } }
   unicode.trim(text)
@@ -87,7 +99,7 @@ fn parse_rule(row: RuleRow, known: Dictionary) -> Rule fails BadRow {
     else => :word(pattern.parse(row.after, known))
   }
 
-  across = if row.across.is_blank() { none } else { pattern.parse(row.across, known) }
+  across = parse_unless_blank(row.across, known)
   if across is not none and after is not :word(_) {
     fail BadRow { problem: "`across` needs a word in `after`" }
   }
@@ -97,6 +109,7 @@ fn parse_rule(row: RuleRow, known: Dictionary) -> Rule fails BadRow {
     after,
     across,
     target: parse_target(row.word, row.letters, known),
+    followed_by: parse_unless_blank(row.followed_by, known),
     change: changes[0],
     also: changes[1..],
     reason: parse_reason(row.reason),
@@ -131,7 +144,12 @@ fn parse_spelling(row: SpellingRow, known: Dictionary) -> Spelling fails BadRow 
 
 pub fn load(sheets: Sheets) -> Grammar {
   var known = dictionary.load(sheets.tags, sheets.words)
-  rules = sheet.read<RuleRow, Rule>("rules.csv", sheets.rules, row => parse_rule(row, known))
+  rules = sheet.read<RuleRow, Rule>(
+    "rules.csv",
+    sheets.rules,
+    row => parse_rule(row, known),
+    optional_columns: ["followed_by"],
+  )
   impossible = sheet.read<PairRow, ImpossiblePair>(
     "impossible.csv",
     sheets.impossible,

@@ -6,7 +6,7 @@ fn with_rule(row: Str) -> Grammar {
 
 test "a rule is read from its row" {
   [rule] = with_rule("start,,verb,p ll,soft or radical, Why. ").rules else panic("there's one rule")
-  expect rule.after is :sentence_start and rule.across is none
+  expect rule.after is :sentence_start and rule.across is none and rule.followed_by is none
   expect rule.target.letters == [:p, :ll]
   expect rule.change == :soft and rule.also == [:radical] and rule.reason == "Why."
 }
@@ -21,6 +21,18 @@ test "a rule with a mistake in it is refused" {
     ",adjective,,,soft,Why.",
   )
   expect with_rule(row) fails sheet.BadSheet { file: "rules.csv", line: 2, .. }
+}
+
+test "a rule may name the next word, in a column that the file needn't have" {
+  header = "after,across,word,letters,followed_by,change,reason"
+  (cell, is_named) = each(("", false), ("noun", true))
+  [rule] = load(Sheets { ..starter.sheets(), rules: "{header}\n,,,,{cell},soft,Why." }).rules
+    else panic("there's one rule")
+  expect (rule.followed_by is not none) == is_named
+  expect load(Sheets {
+    ..starter.sheets(),
+    rules: "{header}\n,,,,nuon,soft,Why.",
+  }) fails sheet.BadSheet { file: "rules.csv", line: 2, .. }
 }
 
 test "a spelling is one word, for a word that never mutates" {

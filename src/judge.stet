@@ -10,8 +10,9 @@ pub type Reach = yes | no | maybe
 
 pub type Previous = sentence_start | unknown | word(Candidate)
 
-// All that the words so far mean for the words to come. `reaches` has an item for each rule.
-pub data Context { previous: Previous, reaches: List<Reach> }
+// All that the words so far mean for the words to come. `reaches` has an item for each rule. If
+// the last word was judged by one way of reading the next, that's `promised`.
+pub data Context { previous: Previous, reaches: List<Reach>, promised: Candidate? = none }
 
 // What decides a word's form. `rule` holds a position in the grammar's rules.
 pub type Cause = rule(Size) | nothing | unknown | impossible_pair
@@ -48,10 +49,19 @@ fn reach_past(rule: Rule, reach: Reach, sense: Sense) -> Reach {
   }
 }
 
-pub fn Context.past_word(self, welsh: Grammar, candidate: Candidate) -> Context {
+pub fn Context.past_word(
+  self,
+  welsh: Grammar,
+  candidate: Candidate,
+  promised: Candidate?,
+) -> Context {
   sense = welsh.sense(candidate)
   reaches = List.filled_by(welsh.rules.size, at => reach_past(welsh.rules[at], @reaches[at], sense))
-  Context { previous: :word(candidate), reaches }
+  Context { previous: :word(candidate), reaches, promised }
+}
+
+pub fn Context.admits(self, candidate: Candidate) -> Bool {
+  @promised is none or @promised == candidate
 }
 
 fn Context.rules_out(self, welsh: Grammar, sense: Sense) -> Bool {
@@ -61,12 +71,19 @@ fn Context.rules_out(self, welsh: Grammar, sense: Sense) -> Bool {
   )
 }
 
+fn suits_next(welsh: Grammar, rule: Rule, next: Candidate?) -> Bool {
+  wanted = rule.followed_by else return true
+  next is some(candidate) and wanted.matches(welsh.sense(candidate))
+}
+
 // The first rule that applies decides. If an earlier one might have, nothing can be said.
-fn Context.cause_for(self, welsh: Grammar, sense: Sense) -> Cause {
+fn Context.cause_for(self, welsh: Grammar, sense: Sense, next: Candidate?) -> Cause {
   if @rules_out(welsh, sense) { return :impossible_pair }
   if sense.is_fixed() { return :nothing }
   for at, rule in welsh.rules {
-    if @reaches[at] is not :no and rule.target.matches(sense, sense.letter) {
+    if @reaches[at] is not :no
+        and rule.target.matches(sense, sense.letter)
+        and suits_next(welsh, rule, next) {
       return if @reaches[at] is :yes { :rule(at) } else { :unknown }
     }
   }
@@ -89,9 +106,10 @@ fn Context.respelling(self, welsh: Grammar, sense: Sense, mutation: Mutation) ->
   if welsh.spellings[at].key == previous.key { none } else { at }
 }
 
-pub fn Context.judge(self, welsh: Grammar, candidate: Candidate) -> Judgment {
+// `next` is how the word straight after this one is read, if there is one and it's known.
+pub fn Context.judge(self, welsh: Grammar, candidate: Candidate, next: Candidate?) -> Judgment {
   sense = welsh.sense(candidate)
-  cause = @cause_for(welsh, sense)
+  cause = @cause_for(welsh, sense, next)
   mutation: Mutation = match cause {
     :rule(at) => required_mutation(welsh.rules[at], sense, candidate.mutation)
     :nothing => :radical

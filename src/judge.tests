@@ -6,7 +6,7 @@ fn judged(words: Str, gap: Gap = :sentence_start) -> Text {
   var context = sentence_start(welsh).past_gap(welsh, gap), answer = ""
   for word in words.words() {
     candidate = welsh.dictionary.candidates(word)[0]
-    judgment = context.judge(welsh, candidate)
+    judgment = context.judge(welsh, candidate, none)
     answer = match judgment.cause {
       :rule(_) => "{judgment.mutation.name} by a rule"
       :nothing => "{judgment.mutation.name} by default"
@@ -14,7 +14,7 @@ fn judged(words: Str, gap: Gap = :sentence_start) -> Text {
       :unknown => "{judgment.mutation.name}, unchecked"
     }
 
-    context = context.past_word(welsh, candidate)
+    context = context.past_word(welsh, candidate, none)
   }
 
   answer

@@ -3,6 +3,9 @@
 // A reading picks one candidate for each word, so a phrase can have exponentially many. But
 // readings that leave the same context go on in the same ways, so only the cheapest way to reach
 // each context has to be followed.
+//
+// Where a rule looks at the next word, there's a step for each way to read that word. The step's
+// context then promises that way, so the word still has one meaning in each reading.
 import ./dictionary { Candidate }
 import ./grammar { Grammar }
 import ./judge { Context, Judgment }
@@ -45,15 +48,28 @@ fn take_step(
   cost_before: Cost,
   gap: Gap,
   candidate: Candidate,
+  next: Candidate?,
 ) -> Step {
   context = before.past_gap(welsh, gap)
   Step {
     before,
     candidate,
-    judgment: context.judge(welsh, candidate),
-    after: context.past_word(welsh, candidate),
+    judgment: context.judge(welsh, candidate, next),
+    after: context.past_word(welsh, candidate, next),
     cost_before,
   }
+}
+
+// The ways to read the word that comes straight after the one at `at`.
+fn following(words: [Word], at: Size) -> [Candidate] {
+  if at + 1 < words.size and words[at + 1].gap is :space { words[at + 1].candidates } else { [] }
+}
+
+// The readings of the next word that a candidate has to be judged by, or just none if it needs
+// none.
+fn promises(welsh: Grammar, candidate: Candidate, next: [Candidate]) -> List<Candidate?> {
+  if next.is_empty() or not welsh.looks_ahead(candidate) { return [none] }
+  next.map(promised => some(promised))
 }
 
 // The context that a reading leaves after its first `count` words.
@@ -68,8 +84,11 @@ spec fn leaves(welsh: Grammar, reading: [Step], count: Int, context: Context) ->
 // `step` reads the word as one of its candidates, and the rules have nothing against it.
 spec fn is_flawless(welsh: Grammar, word: Word, step: Step) -> Bool {
   word.candidates.has(step.candidate)
-    and take_step(welsh, step.before, no_cost, word.gap, step.candidate) returns _
-    and take_step(welsh, step.before, no_cost, word.gap, step.candidate) == step
+    and take_step(
+      welsh, step.before, no_cost, word.gap, step.candidate, step.after.promised,
+    ) returns _
+    and take_step(welsh, step.before, no_cost, word.gap, step.candidate, step.after.promised)
+      == step
     and not step.is_wrong()
     and step.judgment.cause is not :impossible_pair
 }
@@ -81,7 +100,7 @@ pub spec fn satisfies_rules(welsh: Grammar, words: [Word], reading: [Step]) -> B
   }
 }
 
-fn all_steps(welsh: Grammar, costs: Costs, word: Word) -> List<Step> {
+fn all_steps(welsh: Grammar, costs: Costs, word: Word, next: [Candidate]) -> List<Step> {
   claim every step: Step {
     if costs.get(step.before) == no_cost and is_flawless(welsh, word, step) { result.has(step) }
   }
@@ -106,7 +125,10 @@ fn all_steps(welsh: Grammar, costs: Costs, word: Word) -> List<Step> {
         }
       }
 
-      steps.push(take_step(welsh, before, cost, word.gap, candidate))
+      if not before.admits(candidate) { continue }
+      for promised in promises(welsh, candidate, next) {
+        steps.push(take_step(welsh, before, cost, word.gap, candidate, promised))
+      }
     }
   }
 
@@ -177,7 +199,7 @@ pub fn best_steps(welsh: Grammar, words: [Word]) -> List<List<Step>> {
       }
     }
 
-    steps = all_steps(welsh, costs, word)
+    steps = all_steps(welsh, costs, word, following(words, at))
     costs = costs_after(steps)
     layers.push(steps)
   }

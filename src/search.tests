@@ -12,38 +12,60 @@ fn words_of(welsh: Grammar, samples: [(Gap, Sample)]) -> List<Word> {
   })
 }
 
-// Lists every reading, as its steps.
-fn every_reading(welsh: Grammar, words: [Word]) -> List<List<Step>> {
-  var readings: List<List<Step>> = [[]]
-  for word in words {
-    readings = readings.flat_map(steps => {
-      before = steps.last()?.after else judge.sentence_start(welsh)
-      cost = steps.last()?.cost_after() else no_cost
-      word.candidates.map(
-        candidate => steps + [take_step(welsh, before, cost, word.gap, candidate)]
-      )
-    })
+// Judges each word of a reading by the one after it, whether or not a rule looks there.
+fn steps_of(welsh: Grammar, words: [Word], reading: [Candidate]) -> List<Step> {
+  var steps = List<Step>()
+  for at, candidate in reading {
+    before = steps.last()?.after else judge.sentence_start(welsh)
+    cost = steps.last()?.cost_after() else no_cost
+    next = if words.get(at + 1)?.gap == Gap.space { reading.get(at + 1) } else { none }
+    var step = take_step(welsh, before, cost, words[at].gap, candidate, next)
+    if not welsh.looks_ahead(candidate) { step.after.promised = none }
+    steps.push(step)
   }
 
-  readings
+  steps
+}
+
+// Lists every reading, as its steps.
+fn every_reading(welsh: Grammar, words: [Word]) -> List<List<Step>> {
+  var readings: List<List<Candidate>> = [[]]
+  for word in words {
+    readings = readings.flat_map(reading => word.candidates.map(candidate => reading + [candidate]))
+  }
+
+  readings.map(reading => steps_of(welsh, words, reading))
 }
 
 const starter_welsh: Grammar = starter.welsh()
+
+// These rules tell the samples' senses apart from the word before, and can do so twice in a row.
+const forward_rules = """
+  after,across,word,letters,followed_by,change,reason
+  his,,noun,,adjective,soft,Why.
+  ,,adjective,,feminine,soft,Why.
+  ,,noun,,noun -feminine or pronoun,soft or aspirate,Why.
+  feminine,,adjective,,,soft,Why.
+  """
+
+const forward_welsh: Grammar =
+  grammar.load(grammar.Sheets { ..starter.sheets(), rules: forward_rules })
 
 test "the steps that are found are just those of the cheapest readings" (
   samples: Samples,
   odd_gap: Gap,
   odd_at: u8,
 ) {
+  welsh = if each(false, true) { forward_welsh } else { starter_welsh }
   gapped = List.filled_by(
     samples.size,
     at => (if at == odd_at { odd_gap } else { Gap.space }, samples[at]),
   )
-  words = words_of(starter_welsh, gapped)
-  readings = every_reading(starter_welsh, words)
+  words = words_of(welsh, gapped)
+  readings = every_reading(welsh, words)
   least = readings.map(steps => steps[steps.size - 1].cost_after()).min()
   cheapest = readings.filter(steps => steps[steps.size - 1].cost_after() == least)
-  for at, found in best_steps(starter_welsh, words) {
+  for at, found in best_steps(welsh, words) {
     expect Set.of(found) == Set.of(cheapest.map(steps => steps[at]))
   }
 }
