@@ -1,7 +1,22 @@
 import ./starter
 
 // These are ambiguous, as triggers or as the words that triggers change.
-type Sample = ei | y | i | a | gwaith | waith | mawr | fawr | law | cath | chath | gwelodd | hen
+type Sample =
+  | ei
+  | y
+  | i
+  | a
+  | gwaith
+  | waith
+  | mawr
+  | fawr
+  | law
+  | cath
+  | chath
+  | gwelodd
+  | hen
+  | dair
+
 type Samples = List<Sample> where 1 <= it.size <= 6
 
 fn words_of(welsh: Grammar, samples: [(Gap, Sample)]) -> List<Word> {

@@ -8,6 +8,7 @@ plural,A plural noun
 place,The name of a place
 name,The name of a person
 adverbial,Can say when or how much with no preposition
+time_unit,A unit of time that a number can count to say when or how often
 adjective,An adjective
 before_noun,Comes before its noun
 numeral,A number

@@ -250,12 +250,12 @@ gwin,noun glide,wine
 golff,noun unchanging,golf
 bore,noun adverbial,morning
 dim,noun adverbial,"not, nothing"
-dydd,noun adverbial,day
-mis,noun adverbial,month
+dydd,noun adverbial time_unit,day
+mis,noun adverbial time_unit,month
 prynhawn,noun adverbial,afternoon
 afon,noun feminine,river
 athrawes,noun feminine,teacher
-blynedd,noun feminine,years
+blynedd,noun feminine time_unit,years
 braich,noun feminine,arm
 cadair,noun feminine,chair
 cân,noun feminine,song
@@ -288,17 +288,17 @@ theatr,noun feminine,theatre
 tref,noun feminine,town
 ysgol,noun feminine,school
 ystafell,noun feminine,room
-gwaith,noun feminine glide,"time, occasion"
+gwaith,noun feminine glide time_unit,"time, occasion"
 gwlad,noun feminine glide,country
 gwraig,noun feminine glide,wife
 gwers,noun feminine glide,lesson
 wal,noun feminine glide,wall
 gêm,noun feminine unchanging,game
 garej,noun feminine unchanging,garage
-blwyddyn,noun feminine adverbial,year
+blwyddyn,noun feminine adverbial time_unit,year
 nos,noun feminine adverbial,night
 noswaith,noun feminine adverbial,evening
-wythnos,noun feminine adverbial,week
+wythnos,noun feminine adverbial time_unit,week
 afalau,noun plural,apples
 cathod,noun plural,cats
 ceir,noun plural,cars
