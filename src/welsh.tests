@@ -69,6 +69,9 @@ const right_phrases = """
   dwy flynedd yn ôl
   ddau fis yn ôl
   Mae e'n dod dair gwaith
+  Sut ddyn ydy e?
+  Sut mae'r teulu?
+  Sut dyn ni'n mynd?
   """
 
 // Each line has a mistake, and then every suggestion.
@@ -110,6 +113,7 @@ const mistakes = """
   ddau camel mis | dau camel mis
   ddwy, flynedd | dwy, flynedd
   ddwy | dwy
+  Sut car ydy e? | Sut gar ydy e?
   """
 
 test "good Welsh is accepted" {
@@ -130,6 +134,7 @@ fn places(text: Str) -> List<Text> {
 }
 
 expect places("Dw i newydd cael cinio") == ["12..16 after newydd 5..11"]
+expect places("Sut car ydy e?") == ["4..7 after Sut 0..3"]
 
 fn tagged(tag: Str) -> List<Sense> { welsh.dictionary.senses.filter(sense => sense.tags.has(tag)) }
 
