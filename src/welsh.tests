@@ -244,3 +244,21 @@ test "a word that decides a number's form still does before a unit of time" {
     }
   }
 }
+
+fn can_change(sense: Sense) -> Bool { not sense.is_fixed() and not sense.tags.has("unchanging") }
+
+test "every noun that can change softens after sut" {
+  before = each("Sut", "Dw i'n gweld sut")
+  for noun in tagged("noun").filter(can_change) { expect_softened(before, noun) }
+}
+
+test "anything else is judged after sut as it is after pam" {
+  for sense in welsh.dictionary.senses {
+    for mutation in Mutation.all {
+      form = letters.mutate(sense.key, mutation)
+      senses = welsh.dictionary.candidates(form).map(candidate => welsh.sense(candidate))
+      if senses.any(other => other.tags.has("noun") and can_change(other)) { continue }
+      expect report.check(welsh, "Sut {form}").words == report.check(welsh, "Pam {form}").words
+    }
+  }
+}
