@@ -22,6 +22,7 @@ negative,,verb,p t c,,aspirate,"A negative verb takes an aspirate mutation if it
 negative,,verb,,,soft,"A negative verb softens, unless it begins with p, t or c."
 =neu,,verb,,,radical or soft,A verb with an ending may stay as it is after neu.
 =newydd,,verbnoun,,,soft,"A verbnoun softens after newydd, which then means ""have just""."
+=sut,,noun,,,soft,"A noun softens after sut, which then means ""what kind of""."
 numeral softens,,digit,,,soft or radical,"A number softens after dau or dwy, or stays as it is in counting."
 numeral aspirates,,digit,,,aspirate or radical,"A number takes an aspirate mutation after tri or chwe, or stays as it is in counting."
 softens,,,,,soft,The word before causes a soft mutation.
