@@ -72,6 +72,8 @@ const right_phrases = """
   Sut ddyn ydy e?
   Sut mae'r teulu?
   Sut dyn ni'n mynd?
+  Diolch i Mam
+  Sut wyt ti Mam?
   """
 
 // Each line has a mistake, and then every suggestion.
@@ -114,6 +116,9 @@ const mistakes = """
   ddwy, flynedd | dwy, flynedd
   ddwy | dwy
   Sut car ydy e? | Sut gar ydy e?
+  dy mam | dy fam
+  y mam | y fam
+  Mae hi'n mam | Mae hi'n fam
   """
 
 test "good Welsh is accepted" {
