@@ -267,3 +267,26 @@ test "anything else is judged after sut as it is after pam" {
     }
   }
 }
+
+fn words_tagged(tags: Str) -> List<Text> {
+  tags.words().list().flat_map(tag => tagged(tag)).map(sense => sense.word)
+}
+
+test "Mam, Dad and every other name stay as they are where a name can stand" {
+  name = each(Set.of(words_tagged("name") + ["Mam", "Dad"]).keys())
+  for before in words_tagged("preposition pronoun has_subject be") + ["dyma", "dyna", "neu", "a"] {
+    spelled = if before == "yn" and name.starts_with("M") { "ym" } else { before }
+    expect report.check(welsh, "{spelled} {name}").suggestions == []
+  }
+}
+
+test "where a name can't stand, mam is corrected just as merch is" {
+  others: List<Text> = ["Mae hi'n", "pa", "sut", "mor", "rhy", "go"]
+  for before in words_tagged("article possessive numeral before_noun") + others {
+    for initial in ["m", "f"] {
+      like_merch = report.check(welsh, "{before} {initial}erch").suggestions
+      expect report.check(welsh, "{before} {initial}am").suggestions
+        == like_merch.map(text => text.replace("erch", "am"))
+    }
+  }
+}
