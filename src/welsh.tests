@@ -224,6 +224,7 @@ test "a number may soften by itself before a unit of time, and before no other n
   before = each("", "Mae e'n dod ")
   number = sense_of(each(tagged("numeral").map(number => number.word)))
   for noun in tagged("noun") {
+    if noun.word == "Mam" { continue }  // After a number, it's the noun mam.
     right: List<Mutation> = if units_of_time.words().has(noun.word) {
       [:radical, :soft]
     } else {

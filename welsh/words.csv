@@ -273,6 +273,7 @@ llaw,noun feminine,hand
 llong,noun feminine,ship
 llwy,noun feminine,spoon
 mam,noun feminine,mother
+Mam,fixed noun name feminine,Mum
 merch,noun feminine,"girl, daughter"
 nain,noun feminine,grandmother
 nant,noun feminine,stream
