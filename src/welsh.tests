@@ -74,6 +74,8 @@ const right_phrases = """
   Sut dyn ni'n mynd?
   Diolch i Mam
   Sut wyt ti Mam?
+  Te i mi diolch
+  Rhaid i mi ddiolch
   """
 
 // Each line has a mistake, and then every suggestion.
