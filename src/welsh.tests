@@ -293,3 +293,11 @@ test "where a name can't stand, mam is corrected just as merch is" {
     }
   }
 }
+
+test "after any pronoun diolch may stay as it is, and any other noun still has to soften" {
+  pronoun = each(words_tagged("pronoun"))
+  for noun in tagged("noun").filter(can_change) {
+    right: List<Mutation> = if noun.word == "diolch" { [:soft, :radical] } else { [:soft] }
+    expect_forms("Mae gen {pronoun} ", noun, "", right)
+  }
+}
