@@ -294,10 +294,12 @@ test "where a name can't stand, mam is corrected just as merch is" {
   }
 }
 
+// Only a pronoun can follow dych, so chi isn't taken for a form of ci.
 test "after any pronoun diolch may stay as it is, and any other noun still has to soften" {
   pronoun = each(words_tagged("pronoun"))
   for noun in tagged("noun").filter(can_change) {
+    if pronoun is "i" | "o" and noun.tags.has("place") { continue }  // They're then prepositions.
     right: List<Mutation> = if noun.word == "diolch" { [:soft, :radical] } else { [:soft] }
-    expect_forms("Mae gen {pronoun} ", noun, "", right)
+    expect_forms("Dych {pronoun} ", noun, "", right)
   }
 }

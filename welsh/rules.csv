@@ -30,6 +30,7 @@ aspirates,,-adverbial,,,aspirate,"The word before causes an aspirate mutation, w
 aspirates,,adverbial,,,aspirate or soft,"The word before causes an aspirate mutation, unless this word softens to say when."
 keeps,,,,,radical,The word before leaves the next one alone.
 before_noun,,noun,,,soft,A noun softens when its adjective comes first.
+pronoun,,=diolch,,,soft or radical,"Diolch softens after a pronoun, or stays as it is when it's a thank-you."
 pronoun,,noun or verbnoun or numeral or verb,,,soft,What follows a subject pronoun softens.
 pronoun,,,,,radical or soft,This may soften after a pronoun.
 has_subject,,noun or verbnoun or numeral or before_noun,,,soft,The object of a verb with an ending softens.
