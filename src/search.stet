@@ -65,8 +65,7 @@ fn following(words: [Word], at: Size) -> [Candidate] {
   if at + 1 < words.size and words[at + 1].gap is :space { words[at + 1].candidates } else { [] }
 }
 
-// The readings of the next word that a candidate has to be judged by, or just none if it needs
-// none.
+// A candidate gets a step for each of these. `next` has the ways to read the word after it.
 fn promises(welsh: Grammar, candidate: Candidate, next: [Candidate]) -> List<Candidate?> {
   if next.is_empty() or not welsh.looks_ahead(candidate) { return [none] }
   next.map(promised => some(promised))
@@ -93,23 +92,46 @@ spec fn is_flawless(welsh: Grammar, word: Word, step: Step) -> Bool {
     and step.judgment.cause is not :impossible_pair
 }
 
+// If a rule looks past the word at `at`, it sees the next word just as this reading has it.
+spec fn sees_next(welsh: Grammar, words: [Word], reading: [Step], at: Int) -> Bool {
+  0 <= at < reading.size == words.size
+    and welsh.looks_ahead(reading[at].candidate) returns _
+    and if at + 1 < words.size
+        and words[at + 1].gap is :space
+        and welsh.looks_ahead(reading[at].candidate) {
+          reading[at].after.promised == reading[at + 1].candidate
+        } else {
+          reading[at].after.promised is none
+        }
+}
+
 // A reading, written out as a step for each word, that satisfies the rules.
 pub spec fn satisfies_rules(welsh: Grammar, words: [Word], reading: [Step]) -> Bool {
   reading.size == words.size and every at in 0..words.size {
-    leaves(welsh, reading, at, reading[at].before) and is_flawless(welsh, words[at], reading[at])
+    leaves(welsh, reading, at, reading[at].before)
+      and is_flawless(welsh, words[at], reading[at])
+      and sees_next(welsh, words, reading, at)
   }
+}
+
+// `step` is flawless, keeps the promise before it, and makes one that the next word can keep.
+spec fn is_open(welsh: Grammar, word: Word, next: [Candidate], step: Step) -> Bool {
+  is_flawless(welsh, word, step)
+    and step.before.admits(step.candidate)
+    and promises(welsh, step.candidate, next) returns _
+    and promises(welsh, step.candidate, next).has(step.after.promised)
 }
 
 fn all_steps(welsh: Grammar, costs: Costs, word: Word, next: [Candidate]) -> List<Step> {
   claim every step: Step {
-    if costs.get(step.before) == no_cost and is_flawless(welsh, word, step) { result.has(step) }
+    if costs.get(step.before) == no_cost and is_open(welsh, word, next, step) { result.has(step) }
   }
 
   var steps = List<Step>()
   for before, cost in costs {
     invariant every step: Step {
       if costs.get(step.before) == no_cost
-          and is_flawless(welsh, word, step)
+          and is_open(welsh, word, next, step)
           and not _rest.has(step.before) {
         steps.has(step)
       }
@@ -119,7 +141,7 @@ fn all_steps(welsh: Grammar, costs: Costs, word: Word, next: [Candidate]) -> Lis
       invariant every step: Step {
         if cost == no_cost
             and step.before == before
-            and is_flawless(welsh, word, step)
+            and is_open(welsh, word, next, step)
             and word.candidates[..at].has(step.candidate) {
           steps.has(step)
         }
