@@ -303,3 +303,29 @@ test "after any pronoun diolch may stay as it is, and any other noun still has t
     expect_forms("Dych {pronoun} ", noun, "", right)
   }
 }
+
+// These words meet in the rules for numbers, names and thanks, and many have several senses.
+type Everyday =
+  | am
+  | i
+  | y
+  | un
+  | dau
+  | tri
+  | tair
+  | deg
+  | gwaith
+  | mis
+  | mawr
+  | mam
+  | sut
+  | newydd
+  | dal
+  | diolch
+
+test "a suggestion is accepted where several rules meet" (words: List<(Everyday, Mutation)>) {
+  text = words.map(((word, mutation)) => letters.mutate(word.name, mutation)).join(" ")
+  for suggestion in report.check(welsh, text).suggestions {
+    expect report.check(welsh, suggestion).verdict == :ok
+  }
+}
