@@ -6,6 +6,9 @@
 - SPEC.md gives no wire format. A request and its reply are each one JSON object in one datagram.
 - Is a word unknown if it isn't listed, but is spelled like a mutation of one that is? The server
   can't tell, and takes it for that mutation. So an English *the* may be corrected to *te*.
+- Does the article decide the form of *tair*, *pedair* and the other numbers tagged `keeps`? No rule
+  names it as their trigger, so *y dair blynedd* is accepted, while *y dair cath* is corrected.
+- Where can't a name stand? The server only goes by the word before it. So *i mam Siân* is accepted.
 
 ## Rules that must always hold
 1. My phrase is never marked wrong if one way of reading it satisfies the rules.
@@ -15,6 +18,8 @@
 5. When the right form depends on what I meant, I'm shown each reading.
 6. If I take a suggestion, the server accepts what I then have.
 7. The answer depends only on my phrase, and not on who asked what before.
+8. Tutors can read and change each rule of Welsh in their own files, and files that they wrote for an
+   earlier server still load and give the same answers.
 
 ## Other rules that a user would notice
 - A reading gives each word one meaning, both as a trigger and as a word that's changed.
@@ -29,3 +34,14 @@
   accent does, so *ty* is unknown. A correction keeps the writer's capitals.
 - Letters joined by a hyphen, `.`, `@`, `_` or an apostrophe are one word, except that a listed
   ending such as *'r* is a word of its own.
+
+In the Welsh that comes with the server:
+- A verbnoun straight after *newydd* softens, and so does a noun straight after *sut*.
+- A number from one to nine may stay as it is straight after another number, or change as that
+  number would have it. It still changes its own noun.
+- A number may soften by itself straight before *dydd*, *wythnos*, *mis*, *blwyddyn*, *blynedd* or
+  the *gwaith* that means "time", unless a word before it decides its form.
+- *Mam* can be a name, which doesn't change. It's only the noun after the article, a possessive, the
+  *yn* of a description, a number, an adjective that comes first, *pa*, *sut*, *mor*, *rhy* or *go*.
+- After a pronoun, *diolch* may stay as it is or soften. *I* and *o* can be pronouns, so *gair o
+  diolch* is accepted.
