@@ -76,6 +76,17 @@ const right_phrases = """
   Sut wyt ti Mam?
   Te i mi diolch
   Rhaid i mi ddiolch
+  Beth wyt ti'n wneud?
+  Beth wyt ti'n gwneud?
+  Beth mae dy dad yn wneud?
+  Beth wyt ti wedi wneud?
+  Beth dych chi'n hoffi wneud?
+  Be dach chi'n wneud?
+  Pwy wyt ti'n weld?
+  Pa lyfr wyt ti'n ddarllen?
+  Faint wyt ti'n dalu?
+  Beth mae'r camel yn wneud?
+  Beth wyt ti'n gweld mod i'n wneud?
   """
 
 // Each line has a mistake, and then every suggestion.
@@ -121,6 +132,13 @@ const mistakes = """
   dy mam | dy fam
   y mam | y fam
   Mae hi'n mam | Mae hi'n fam
+  Beth wyt ti'n ngwneud? | Beth wyt ti'n gwneud?
+  Pwy sy'n ddod? | Pwy sy'n dod?
+  Ble wyt ti'n fyw? | Ble wyt ti'n byw?
+  Beth wyt ti'n mynd i gwneud? | Beth wyt ti'n mynd i wneud?
+  Rydyn ni'n ddysgu | Rydyn ni'n dysgu
+  Helo, wyt ti'n ddod? | Helo, wyt ti'n dod?
+  Beth? Dw i'n ddod. | Beth? Dw i'n dod.
   """
 
 test "good Welsh is accepted" {
@@ -142,6 +160,13 @@ fn places(text: Str) -> List<Text> {
 
 expect places("Dw i newydd cael cinio") == ["12..16 after newydd 5..11"]
 expect places("Sut car ydy e?") == ["4..7 after Sut 0..3"]
+
+test "the question word is named as the trigger of its verbnoun" {
+  [word] = report.check(welsh, "Beth wyt ti'n wneud?").words else panic("one word has changed")
+  expect word.text == "wneud" and word.start == 14 and word.end == 19 and word.status == :right
+  expect word.readings.map(reading => reading.trigger)
+    == [some(report.Trigger { text: "Beth", start: 0, end: 4, meaning: "what" })]
+}
 
 fn tagged(tag: Str) -> List<Sense> { welsh.dictionary.senses.filter(sense => sense.tags.has(tag)) }
 
