@@ -329,6 +329,79 @@ test "after any pronoun diolch may stay as it is, and any other noun still has t
   }
 }
 
+const question_words = "beth be pwy pa faint"
+
+test "in a question, every verbnoun may soften after yn, wedi or another verbnoun" {
+  question = each(question_words.words().list())
+  lead = each("wyt ti'n", "mae dy dad yn", "mae'r camel wedi", "wyt ti'n hoffi")
+  for verbnoun in tagged("verbnoun") {
+    expect_forms("{question} {lead} ", verbnoun, "?", [:radical, :soft])
+  }
+}
+
+test "a question word changes nothing but those verbnouns" {
+  lead = each("wyt ti'n", "wyt ti wedi", "wyt ti'n hoffi", "wyt ti cyn", "wyt ti am", "mae")
+  for sense in welsh.dictionary.senses {
+    for mutation in Mutation.all {
+      form = letters.mutate(sense.key, mutation)
+      senses = welsh.dictionary.candidates(form).map(candidate => welsh.sense(candidate))
+      if lead is not "wyt ti cyn" | "wyt ti am" | "mae"
+          and senses.any(other => other.tags.has("verbnoun")) {
+        continue
+      }
+
+      expect report.check(welsh, "Pwy {lead} {form}").words
+        == report.check(welsh, "Ble {lead} {form}").words
+    }
+  }
+}
+
+// Camel isn't a known word.
+type Earlier = beth | be | pwy | pa | faint | sy | sydd | ble | cath | camel
+
+table Separator | written: Str | ends_sentence: Bool {
+  space         | " "          | false
+  comma         | ", "         | false
+  line_break    | "\n"         | false
+  quote         | "\" "        | false
+  ellipsis      | "... "       | false
+  full_stop     | ". "         | true
+  question_mark | "? "         | true
+  exclamation   | "! "         | true
+  two_marks     | "?! "        | true
+  last_in_line  | ".\n"        | true
+  last_in_quote | "?\" "       | true
+}
+
+// Works out from the pieces alone which question word, if any, lets the verbnoun soften.
+fn expect_question_decides(pieces: [(Earlier, Separator)]) {
+  var text = "", asked_at: Int? = none
+  for (word, separator) in pieces {
+    if question_words.words().has(word.name) { asked_at = text.size }
+    if word is :sy | :sydd or separator.ends_sentence { asked_at = none }
+    text.add("{word.name}{separator.written}")
+  }
+
+  finding = report.check(welsh, "{text}mae hi'n wneud").words.last() else panic("wneud has changed")
+  if asked_at is none {
+    expect finding.status == :wrong
+  } else {
+    expect finding.status == :right
+    expect finding.readings.map(reading => reading.trigger?.start) == [asked_at]
+  }
+}
+
+test "a verbnoun softens for the nearest question word in its sentence, unless sy follows that" {
+  first = (each(Earlier.all), each(Separator.all))
+  for word in Earlier.all {
+    for separator in Separator.all { expect_question_decides([first, (word, separator)]) }
+  }
+}
+
+test "a question word counts however much comes between" (pieces: List<(Earlier, Separator)>) {
+  expect_question_decides(pieces)
+}
+
 // These words meet in the rules for numbers, names and thanks, and many have several senses.
 type Everyday =
   | am
