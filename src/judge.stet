@@ -36,7 +36,7 @@ pub fn Context.past_gap(self, welsh: Grammar, gap: Gap) -> Context {
   match gap {
     :space => self
     :sentence_start => sentence_start(welsh)
-    :other => unknown_context(welsh)
+    :sentence_end | :other => unknown_context(welsh)
   }
 }
 

@@ -2,8 +2,18 @@
 // position in what was sent.
 import unicode
 
-// What comes between a word and the one before it.
-pub type Gap = sentence_start | space | other
+// What comes between a word and the one before it. With :sentence_end, a sentence has ended there,
+// but the word may not be the first of the next.
+pub type Gap = sentence_start | space | sentence_end | other
+
+// What comes before a word, if the word before it is skipped. `skipped` is the gap before that one.
+pub fn Gap.after_skipping(self, skipped: Gap) -> Gap {
+  match (skipped, self) {
+    (_, :sentence_start) => :sentence_start
+    (:sentence_start | :sentence_end, _) | (_, :sentence_end) => :sentence_end
+    else => :other
+  }
+}
 
 // `start` and `end` count bytes, and `end` is just past the word.
 pub data Span { start: Size, end: Size } where start < end
@@ -36,7 +46,10 @@ fn gap_of(between: Str, is_first: Bool) -> Gap {
     return if is_first { :sentence_start } else { :space }
   }
 
-  if mark is "." | "?" | "!" and not spaces.is_empty() { :sentence_start } else { :other }
+  if mark is "." | "?" | "!" and not spaces.is_empty() { return :sentence_start }
+
+  // Several dots are a pause.
+  if mark.has('?') or mark.has('!') or mark.count(".") == 1 { :sentence_end } else { :other }
 }
 
 fn word_spans(phrase: Str) -> List<Span> {

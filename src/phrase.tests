@@ -21,6 +21,17 @@ expect gaps("  ei\u{a0}gath. Ci, ci\nci")
 
 expect gaps("#gath... ddu") == [:other, :other]
 
+expect gaps("beth?! ci.\nci!\" ci")
+  == [:sentence_start, :sentence_end, :sentence_end, :sentence_end]
+
+test "a sentence that ends on either side of a skipped word has still ended" {
+  ended = each(Gap.sentence_start, Gap.sentence_end)
+  plain = each(Gap.space, Gap.other)
+  expect plain.after_skipping(ended) == :sentence_end
+  expect ended.after_skipping(each(Gap.all)) == ended
+  expect plain.after_skipping(each(Gap.space, Gap.other)) == :other
+}
+
 test "every letter is in exactly one word" (phrase: Text) {
   in_words = texts(phrase).join("").char_list().filter(unicode.is_letter)
   expect in_words == phrase.char_list().filter(unicode.is_letter)

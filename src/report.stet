@@ -62,17 +62,17 @@ fn analyze(welsh: Grammar, text: Str) -> Analysis {
   claim result.text == text
   claim every word in result.words { welsh.dictionary.knows(word.span.text(text)) }
 
-  var words = List<Word>(), unknown = List<Span>(), follows_unknown = false
+  var words = List<Word>(), unknown = List<Span>(), skipped: Gap? = none
   for token in phrase.split(text, word => welsh.dictionary.knows(word)) {
     candidates = welsh.dictionary.candidates(token.span.text(text))
+    gap = if skipped is some(earlier) { token.gap.after_skipping(earlier) } else { token.gap }
     if candidates.is_empty() {
       unknown.push(token.span)
     } else {
-      gap: Gap = if follows_unknown and token.gap is :space { :other } else { token.gap }
       words.push(Word { span: token.span, gap, candidates })
     }
 
-    follows_unknown = candidates.is_empty()
+    skipped = if candidates.is_empty() { gap } else { none }
   }
 
   Analysis { text, layers: search.best_steps(welsh, words), words, unknown }

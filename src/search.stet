@@ -11,7 +11,7 @@ import ./grammar { Grammar }
 import ./judge { Context, Judgment }
 import ./phrase { Gap, Span }
 
-// A known word. `gap` is :other if an unknown word comes just before it.
+// A known word. `gap` covers any unknown words that come just before it, and is then never :space.
 pub data Word { span: Span, gap: Gap, candidates: List<Candidate> }
 
 // A reading's impossible pairs, and then its wrong words. Costs compare in that order, so one with
