@@ -13,13 +13,17 @@ pub type Trigger = anything | sentence_start | word(Pattern)
 // Which words a rule is for. If there are no `letters`, a word can begin with any.
 pub data Target { pattern: Pattern, letters: List<Letter> }
 
+// A word that has to come earlier in the sentence, however far back.
+pub data Earlier { word: Pattern, unless_between: Pattern? }
+
 pub data Rule {
   after: Trigger,
   across: Pattern?,  // the words that may stand between the trigger and the target
   target: Target,
   followed_by: Pattern?,  // what has to come straight after the target
-  change: Mutation,       // what a correction uses
-  also: List<Mutation>,   // what else is accepted
+  earlier: Earlier?,
+  change: Mutation,      // what a correction uses
+  also: List<Mutation>,  // what else is accepted
   reason: Text,
 }
 
@@ -44,6 +48,12 @@ pub fn Target.matches(self, sense: Sense, letter: Letter) -> Bool {
   (@letters.is_empty() or @letters.has(letter)) and @pattern.matches(sense)
 }
 
+// The word that's named as the cause of a change, if the rule has one.
+pub fn Rule.named_trigger(self) -> read Pattern? {
+  if @earlier is some(earlier) { return earlier.word }
+  if @after is :word(trigger) { trigger } else { none }
+}
+
 pub fn Grammar.sense(self, candidate: dictionary.Candidate) -> read Sense {
   @dictionary.senses[candidate.sense]
 }
@@ -60,6 +70,8 @@ data RuleRow is csv.Csv {
   word: Text,
   letters: Text,
   followed_by: Text = "",
+  earlier_in_sentence: Text = "",
+  unless_between: Text = "",
   change: Text,
   reason: Text,
 }
@@ -92,6 +104,16 @@ fn parse_reason(text: Str) -> Text fails BadRow {
   unicode.trim(text)
 }
 
+fn parse_earlier(row: RuleRow, known: Dictionary) -> Earlier? fails BadRow {
+  word = parse_unless_blank(row.earlier_in_sentence, known)
+  unless_between = parse_unless_blank(row.unless_between, known)
+  if word is none and unless_between is not none {
+    fail BadRow { problem: "`unless_between` needs a word in `earlier_in_sentence`" }
+  }
+
+  Earlier { word: try word, unless_between }
+}
+
 fn parse_rule(row: RuleRow, known: Dictionary) -> Rule fails BadRow {
   after: Trigger = match unicode.trim(row.after) {
     "" => :anything
@@ -110,6 +132,7 @@ fn parse_rule(row: RuleRow, known: Dictionary) -> Rule fails BadRow {
     across,
     target: parse_target(row.word, row.letters, known),
     followed_by: parse_unless_blank(row.followed_by, known),
+    earlier: parse_earlier(row, known),
     change: changes[0],
     also: changes[1..],
     reason: parse_reason(row.reason),
@@ -148,7 +171,7 @@ pub fn load(sheets: Sheets) -> Grammar {
     "rules.csv",
     sheets.rules,
     row => parse_rule(row, known),
-    optional_columns: ["followed_by"],
+    optional_columns: ["followed_by", "earlier_in_sentence", "unless_between"],
   )
   impossible = sheet.read<PairRow, ImpossiblePair>(
     "impossible.csv",

@@ -35,6 +35,23 @@ test "a rule may name the next word, in a column that the file needn't have" {
   }) fails sheet.BadSheet { file: "rules.csv", line: 2, .. }
 }
 
+fn with_earlier(cells: Str) -> Grammar {
+  header = "after,across,word,letters,earlier_in_sentence,unless_between,change,reason"
+  load(Sheets { ..starter.sheets(), rules: "{header}\n,,,,{cells},soft,Why." })
+}
+
+test "a rule may name an earlier word, in columns that the file needn't have" {
+  expect with_rule(",,,,soft,Why.").rules[0].earlier is none
+  expect with_earlier(",").rules[0].earlier is none
+  expect with_earlier("noun,").rules[0].earlier is some(alone) and alone.unless_between is none
+  expect with_earlier("noun,verb").rules[0].earlier?.unless_between is not none
+  expect with_earlier(each("nuon,", "noun,vreb", ",verb")) fails sheet.BadSheet {
+    file: "rules.csv",
+    line: 2,
+    ..,
+  }
+}
+
 test "a spelling is one word, for a word that never mutates" {
   row = each("=cath,,,kath,Why.", "=y,,,y r,Why.", "=y,,,,Why.")
   spellings = "word,before,letters,write,reason\n{row}"

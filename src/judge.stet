@@ -10,9 +10,15 @@ pub type Reach = yes | no | maybe
 
 pub type Previous = sentence_start | unknown | word(Candidate)
 
-// All that the words so far mean for the words to come. `reaches` has an item for each rule. If
-// the last word was judged by one way of reading the next, that's `promised`.
-pub data Context { previous: Previous, reaches: List<Reach>, promised: Candidate? = none }
+// All that the words so far mean for the words to come. `reaches` has an item for each rule.
+// `primed` has the position of each rule whose earlier word has come, and still counts. If the last
+// word was judged by one way of reading the next, that's `promised`.
+pub data Context {
+  previous: Previous,
+  reaches: List<Reach>,
+  primed: List<Size> = [],
+  promised: Candidate? = none,
+}
 
 // What decides a word's form. `rule` holds a position in the grammar's rules.
 pub type Cause = rule(Size) | nothing | unknown | impossible_pair
@@ -36,7 +42,10 @@ pub fn Context.past_gap(self, welsh: Grammar, gap: Gap) -> Context {
   match gap {
     :space => self
     :sentence_start => sentence_start(welsh)
-    :sentence_end | :other => unknown_context(welsh)
+    :sentence_end => unknown_context(welsh)
+
+    // An earlier word has to be really there, so what's unknown neither primes a rule nor stops it.
+    :other => Context { ..unknown_context(welsh), primed: @primed }
   }
 }
 
@@ -49,6 +58,17 @@ fn reach_past(rule: Rule, reach: Reach, sense: Sense) -> Reach {
   }
 }
 
+fn Context.primed_past(self, welsh: Grammar, sense: Sense) -> List<Size> {
+  var primed = List<Size>()
+  for at, rule in welsh.rules {
+    earlier = rule.earlier else continue
+    is_stop = earlier.unless_between is some(stop) and stop.matches(sense)
+    if earlier.word.matches(sense) or (@primed.has(at) and not is_stop) { primed.push(at) }
+  }
+
+  primed
+}
+
 pub fn Context.past_word(
   self,
   welsh: Grammar,
@@ -57,7 +77,7 @@ pub fn Context.past_word(
 ) -> Context {
   sense = welsh.sense(candidate)
   reaches = List.filled_by(welsh.rules.size, at => reach_past(welsh.rules[at], @reaches[at], sense))
-  Context { previous: :word(candidate), reaches, promised }
+  Context { previous: :word(candidate), reaches, primed: @primed_past(welsh, sense), promised }
 }
 
 pub fn Context.admits(self, candidate: Candidate) -> Bool {
@@ -82,6 +102,7 @@ fn Context.cause_for(self, welsh: Grammar, sense: Sense, next: Candidate?) -> Ca
   if sense.is_fixed() { return :nothing }
   for at, rule in welsh.rules {
     if @reaches[at] is not :no
+        and (rule.earlier is none or @primed.has(at))
         and rule.target.matches(sense, sense.letter)
         and suits_next(welsh, rule, next) {
       return if @reaches[at] is :yes { :rule(at) } else { :unknown }

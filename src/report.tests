@@ -103,6 +103,23 @@ test "a suggestion is the whole phrase, in one reading" {
   expect Set.of(checked("ei cath, ".repeat(50)).suggestions).size == max_suggestions
 }
 
+test "each rule keeps track of its own earlier word, in the sense that the reading gives it" {
+  rules = """
+    after,across,word,letters,earlier_in_sentence,unless_between,change,reason
+    ,,adjective,,his,conjunction,soft,Why.
+    ,,adjective,,her,,aspirate,Why.
+    """
+  welsh = grammar.load(grammar.Sheets { ..starter.sheets(), rules })
+  (text, summary) = each(
+    ("ei ci, camel goch", "red, soft after ei (his)"),
+    ("ei ci ond choch", "red, aspirate after ei (her)"),
+  )
+  expect check(welsh, text).words.flat_map(word => word.readings).map(reading => reading.summary())
+    == [summary]
+  expect check(welsh, "ei ci ond goch").suggestions == ["ei ci ond coch", "ei ci ond choch"]
+  expect check(welsh, "camel ci goch").suggestions == ["camel ci coch"]
+}
+
 type Case = lower | capitalized | upper
 type Separator = space | two_spaces | comma | full_stop | emoji
 

@@ -238,7 +238,7 @@ pub fn triggers(
   step: Step,
 ) -> List<(Size, Candidate)> {
   :rule(rule) = step.judgment.cause else return []
-  :word(pattern) = welsh.rules[rule].after else return []
+  pattern = welsh.rules[rule].named_trigger() else return []
   var found = List<(Size, Candidate)>(), contexts = Set.of([step.before])
   for earlier in reverse 0..at {
     var further_back = Set<Context>()

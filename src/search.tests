@@ -55,12 +55,14 @@ fn every_reading(welsh: Grammar, words: [Word]) -> List<List<Step>> {
 const starter_welsh: Grammar = starter.welsh()
 
 // These rules tell the samples' senses apart from the word before, and can do so twice in a row.
+// The last tells them apart from far ahead.
 const forward_rules = """
-  after,across,word,letters,followed_by,change,reason
-  his,,noun,,adjective,soft,Why.
-  ,,adjective,,feminine,soft,Why.
-  ,,noun,,noun -feminine or pronoun,soft or aspirate,Why.
-  feminine,,adjective,,,soft,Why.
+  after,across,word,letters,followed_by,earlier_in_sentence,unless_between,change,reason
+  his,,noun,,adjective,,,soft,Why.
+  ,,adjective,,feminine,,,soft,Why.
+  ,,noun,,noun -feminine or pronoun,,,soft or aspirate,Why.
+  feminine,,adjective,,,,,soft,Why.
+  ,,noun,,,her or pronoun,feminine,aspirate,Why.
   """
 
 const forward_welsh: Grammar =
