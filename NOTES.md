@@ -30,12 +30,17 @@
 - A word isn't checked if an unknown word might have changed it, or if it follows a comma, a quote,
   a line break or anything else but spaces. A rule with a blank `after` can still apply there.
 - A sentence starts where the phrase does, and after one `.`, `?` or `!` that's followed by a space.
+- A rule's earlier word counts past commas, line breaks, `...` and unknown words. It doesn't count
+  past any `?`, `!` or lone `.` between words, even with a quote or another mark beside it.
 - Capitals, the kind of apostrophe and the way that an accent is encoded don't matter. A missing
   accent does, so *ty* is unknown. A correction keeps the writer's capitals.
 - Letters joined by a hyphen, `.`, `@`, `_` or an apostrophe are one word, except that a listed
   ending such as *'r* is a word of its own.
 
 In the Welsh that comes with the server:
+- A verbnoun that may soften for a question word (see README.md) may also stay as it is, and any
+  other form is corrected to that. But between a verbnoun and a pronoun, *bod* means "that" and may
+  still be *mod*, as in *Beth wyt ti'n gweld mod i'n wneud?*
 - A verbnoun straight after *newydd* softens, and so does a noun straight after *sut*.
 - A number from one to nine may stay as it is straight after another number, or change as that
   number would have it. It still changes its own noun.

@@ -1,50 +1,53 @@
-after,across,word,letters,followed_by,change,reason
-,,unchanging,,,radical,This word never changes.
-=nos,,=da,,,radical,"Nos da is a set phrase, so da stays as it is."
-=wythnos,,=diwethaf,,,radical or soft,Diwethaf may stay as it is after wythnos.
-=pum or =saith or =wyth or =naw,,=blynedd,,,nasal,Blynedd takes a nasal mutation after this number.
-article,,=dau or =dwy,,,soft,Dau and dwy soften after the article.
-article or =un,,feminine -plural,ll rh,,radical,"Ll and rh stay as they are after the article or un, even in a feminine noun."
-article or =un,,feminine -plural,,,soft,A feminine singular noun softens after the article or un.
-article or =un,,noun,,,radical,Only a feminine singular noun softens after the article or un.
-article or =un,,adjective or before_noun or numeral -keeps,,,radical or soft,This softens when what it describes is feminine.
-predicate or =mor,,,ll rh,,radical,"Ll and rh stay as they are after this yn, and after mor."
-predicate or =mor,,,,,soft,A description softens after yn or mor.
-in,,=Cymraeg,,,soft or nasal,Yn Gymraeg is a set phrase.
-in,,,,,nasal,"Yn causes a nasal mutation when it means ""in""."
-=fy,,,,,nasal,Fy causes a nasal mutation.
-his,,,,,soft,"""His"" causes a soft mutation."
-her,,-glide,a e i o u w y,,h,"""Her"" adds an h to a vowel."
-her,,,,,aspirate,"""Her"" causes an aspirate mutation, which changes only p, t and c."
-adds_h,,-glide,a e i o u w y,,h,This possessive adds an h to a vowel.
-adds_h,,,,,radical,This possessive leaves a consonant alone.
-negative,,verb,p t c,,aspirate,"A negative verb takes an aspirate mutation if it begins with p, t or c."
-negative,,verb,,,soft,"A negative verb softens, unless it begins with p, t or c."
-=neu,,verb,,,radical or soft,A verb with an ending may stay as it is after neu.
-=newydd,,verbnoun,,,soft,"A verbnoun softens after newydd, which then means ""have just""."
-=sut,,noun,,,soft,"A noun softens after sut, which then means ""what kind of""."
-numeral softens,,digit,,,soft or radical,"A number softens after dau or dwy, or stays as it is in counting."
-numeral aspirates,,digit,,,aspirate or radical,"A number takes an aspirate mutation after tri or chwe, or stays as it is in counting."
-softens,,,,,soft,The word before causes a soft mutation.
-aspirates,,-adverbial,,,aspirate,"The word before causes an aspirate mutation, which changes only p, t and c."
-aspirates,,adverbial,,,aspirate or soft,"The word before causes an aspirate mutation, unless this word softens to say when."
-keeps,,,,,radical,The word before leaves the next one alone.
-before_noun,,noun,,,soft,A noun softens when its adjective comes first.
-pronoun,,=diolch,,,soft or radical,"Diolch softens after a pronoun, or stays as it is when it's a thank-you."
-pronoun,,noun or verbnoun or numeral or verb,,,soft,What follows a subject pronoun softens.
-pronoun,,,,,radical or soft,This may soften after a pronoun.
-has_subject,,noun or verbnoun or numeral or before_noun,,,soft,The object of a verb with an ending softens.
-,,=bod,,,radical or soft or nasal,"Bod may change by itself when it means ""that""."
-,,adverbial,,,radical or soft,A word that says when or how much may soften by itself.
-be,,noun,,,radical,The subject stays as it is.
-numeral,,noun,,,radical,This number leaves its noun alone.
-verbnoun,,noun or verbnoun,,,radical,The object of a verbnoun stays as it is.
-=yna,,noun or numeral or before_noun,,,soft or radical,The subject softens after mae yna.
-verb or preposition or =yna,noun or article or possessive or adjective or before_noun or numeral or pronoun,noun or verbnoun or numeral or before_noun,,,radical or soft,"This softens if it's a verb's object, or if a phrase has come between it and its verb."
-feminine -plural,adjective,=bach,,,soft or radical,"Bach softens after a feminine singular noun, though often not in the north."
-feminine -plural,adjective,adjective,,,soft,An adjective softens after a feminine singular noun.
-feminine -plural,adjective,noun or verbnoun,,,radical or soft,This softens if it describes the feminine noun before it.
-noun,adjective,adjective,,,radical,An adjective stays as it is after a masculine or plural noun.
-start,,verb,,,radical or soft or aspirate,A verb may change at the start of a question or a denial.
-,,verb,,,radical or soft or aspirate,A verb may change after a particle that's been left out.
-,,numeral,,time_unit,radical or soft,A number may soften by itself when it says when or how often.
+after,across,word,letters,followed_by,earlier_in_sentence,unless_between,change,reason
+,,unchanging,,,,,radical,This word never changes.
+=nos,,=da,,,,,radical,"Nos da is a set phrase, so da stays as it is."
+=wythnos,,=diwethaf,,,,,radical or soft,Diwethaf may stay as it is after wythnos.
+=pum or =saith or =wyth or =naw,,=blynedd,,,,,nasal,Blynedd takes a nasal mutation after this number.
+article,,=dau or =dwy,,,,,soft,Dau and dwy soften after the article.
+article or =un,,feminine -plural,ll rh,,,,radical,"Ll and rh stay as they are after the article or un, even in a feminine noun."
+article or =un,,feminine -plural,,,,,soft,A feminine singular noun softens after the article or un.
+article or =un,,noun,,,,,radical,Only a feminine singular noun softens after the article or un.
+article or =un,,adjective or before_noun or numeral -keeps,,,,,radical or soft,This softens when what it describes is feminine.
+predicate or =mor,,,ll rh,,,,radical,"Ll and rh stay as they are after this yn, and after mor."
+predicate or =mor,,,,,,,soft,A description softens after yn or mor.
+in,,=Cymraeg,,,,,soft or nasal,Yn Gymraeg is a set phrase.
+in,,,,,,,nasal,"Yn causes a nasal mutation when it means ""in""."
+=fy,,,,,,,nasal,Fy causes a nasal mutation.
+his,,,,,,,soft,"""His"" causes a soft mutation."
+her,,-glide,a e i o u w y,,,,h,"""Her"" adds an h to a vowel."
+her,,,,,,,aspirate,"""Her"" causes an aspirate mutation, which changes only p, t and c."
+adds_h,,-glide,a e i o u w y,,,,h,This possessive adds an h to a vowel.
+adds_h,,,,,,,radical,This possessive leaves a consonant alone.
+negative,,verb,p t c,,,,aspirate,"A negative verb takes an aspirate mutation if it begins with p, t or c."
+negative,,verb,,,,,soft,"A negative verb softens, unless it begins with p, t or c."
+=neu,,verb,,,,,radical or soft,A verb with an ending may stay as it is after neu.
+=newydd,,verbnoun,,,,,soft,"A verbnoun softens after newydd, which then means ""have just""."
+=sut,,noun,,,,,soft,"A noun softens after sut, which then means ""what kind of""."
+numeral softens,,digit,,,,,soft or radical,"A number softens after dau or dwy, or stays as it is in counting."
+numeral aspirates,,digit,,,,,aspirate or radical,"A number takes an aspirate mutation after tri or chwe, or stays as it is in counting."
+softens,,,,,,,soft,The word before causes a soft mutation.
+aspirates,,-adverbial,,,,,aspirate,"The word before causes an aspirate mutation, which changes only p, t and c."
+aspirates,,adverbial,,,,,aspirate or soft,"The word before causes an aspirate mutation, unless this word softens to say when."
+progressive or =wedi,,verbnoun,,,question,=sy or =sydd,radical or soft,"A verbnoun may stay as it is, or soften after this question word, since ei has been left out."
+keeps,,,,,,,radical,The word before leaves the next one alone.
+before_noun,,noun,,,,,soft,A noun softens when its adjective comes first.
+pronoun,,=diolch,,,,,soft or radical,"Diolch softens after a pronoun, or stays as it is when it's a thank-you."
+pronoun,,noun or verbnoun or numeral or verb,,,,,soft,What follows a subject pronoun softens.
+pronoun,,,,,,,radical or soft,This may soften after a pronoun.
+has_subject,,noun or verbnoun or numeral or before_noun,,,,,soft,The object of a verb with an ending softens.
+,,=bod,,pronoun,,,radical or soft or nasal,"Bod may change by itself when it means ""that""."
+verbnoun,,verbnoun,,,question,=sy or =sydd,radical or soft,"A verbnoun may stay as it is, or soften after this question word, since ei has been left out."
+,,=bod,,,,,radical or soft or nasal,"Bod may change by itself when it means ""that""."
+,,adverbial,,,,,radical or soft,A word that says when or how much may soften by itself.
+be,,noun,,,,,radical,The subject stays as it is.
+numeral,,noun,,,,,radical,This number leaves its noun alone.
+verbnoun,,noun or verbnoun,,,,,radical,The object of a verbnoun stays as it is.
+=yna,,noun or numeral or before_noun,,,,,soft or radical,The subject softens after mae yna.
+verb or preposition or =yna,noun or article or possessive or adjective or before_noun or numeral or pronoun,noun or verbnoun or numeral or before_noun,,,,,radical or soft,"This softens if it's a verb's object, or if a phrase has come between it and its verb."
+feminine -plural,adjective,=bach,,,,,soft or radical,"Bach softens after a feminine singular noun, though often not in the north."
+feminine -plural,adjective,adjective,,,,,soft,An adjective softens after a feminine singular noun.
+feminine -plural,adjective,noun or verbnoun,,,,,radical or soft,This softens if it describes the feminine noun before it.
+noun,adjective,adjective,,,,,radical,An adjective stays as it is after a masculine or plural noun.
+start,,verb,,,,,radical or soft or aspirate,A verb may change at the start of a question or a denial.
+,,verb,,,,,radical or soft or aspirate,A verb may change after a particle that's been left out.
+,,numeral,,time_unit,,,radical or soft,A number may soften by itself when it says when or how often.

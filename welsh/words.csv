@@ -65,7 +65,7 @@ ni,fixed particle negative,not
 na,fixed particle negative,that … not
 dyma,fixed softens,here is
 dyna,fixed softens,there is
-pa,fixed softens,which
+pa,fixed question softens,which
 rhy,fixed softens,too
 go,fixed softens,fairly
 mor,fixed,"so, as"
@@ -81,8 +81,10 @@ hefyd,fixed,too
 nawr,fixed,now
 byth,fixed,ever
 ble,fixed,where
-beth,fixed,what
-pwy,fixed,who
+beth,fixed question,what
+be,fixed question,what
+pwy,fixed question,who
+faint,fixed question,"how much, how many"
 sut,fixed,how
 pam,fixed,why
 hwn,fixed,this
