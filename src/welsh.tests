@@ -87,6 +87,8 @@ const right_phrases = """
   Faint wyt ti'n dalu?
   Beth mae'r camel yn wneud?
   Beth wyt ti'n gweld mod i'n wneud?
+  Dw i'n diolch i chi
+  Dw i newydd ddiolch
   """
 
 // Each line has a mistake, and then every suggestion.
