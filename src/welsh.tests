@@ -331,6 +331,23 @@ test "after any pronoun diolch may stay as it is, and any other noun still has t
   }
 }
 
+fn is_accepted(text: Str) -> Bool { report.check(welsh, text).verdict is :ok }
+
+// Drws is only a noun, and dysgu is only a verbnoun.
+test "after any word, diolch has the forms of a noun and of a verbnoun, and no others" {
+  lead = each("", "Rhaid i ", "Beth mae hi'n ")
+  for before in welsh.dictionary.senses {
+    senses = welsh.dictionary.candidates(before.word).map(candidate => welsh.sense(candidate))
+    if senses.any(sense => sense.tags.has("pronoun")) { continue }  // The test above has these.
+    is_only_noun = senses.any(sense => sense.tags.has("article") or sense.tags.has("before_noun"))
+    for initial in ["d", "dd", "n"] {
+      text = "{lead}{before.word} {initial}"
+      expect is_accepted("{text}iolch")
+        == (is_accepted("{text}rws") or (is_accepted("{text}ysgu") and not is_only_noun))
+    }
+  }
+}
+
 const question_words = "beth be pwy pa faint"
 
 test "in a question, every verbnoun may soften after yn, wedi or another verbnoun" {
