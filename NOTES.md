@@ -48,5 +48,7 @@ In the Welsh that comes with the server:
   the *gwaith* that means "time", unless a word before it decides its form.
 - *Mam* can be a name, which doesn't change. It's only the noun after the article, a possessive, the
   *yn* of a description, a number, an adjective that comes first, *pa*, *sut*, *mor*, *rhy* or *go*.
+- *Diolch* is a noun or a verbnoun, but only the noun after the article or an adjective that comes
+  first.
 - After a pronoun, *diolch* may stay as it is or soften. *I* and *o* can be pronouns, so *gair o
   diolch* is accepted.

@@ -89,6 +89,7 @@ const right_phrases = """
   Beth wyt ti'n gweld mod i'n wneud?
   Dw i'n diolch i chi
   Dw i newydd ddiolch
+  Dw i ddim yn gwybod sut diolch i chi
   """
 
 // Each line has a mistake, and then every suggestion.
@@ -141,6 +142,9 @@ const mistakes = """
   Rydyn ni'n ddysgu | Rydyn ni'n dysgu
   Helo, wyt ti'n ddod? | Helo, wyt ti'n dod?
   Beth? Dw i'n ddod. | Beth? Dw i'n dod.
+  hen diolch | hen ddiolch
+  am y ddiolch | am y diolch
+  Te i mi niolch | Te i mi ddiolch
   """
 
 test "good Welsh is accepted" {

@@ -13,3 +13,4 @@ possessive,-noun -verbnoun -before_noun -numeral -verb,A possessive comes before
 =na -conjunction -particle,,The na that means no is followed by punctuation.
 possessive or article,name,A person's name doesn't come after these.
 numeral or before_noun or =pa or =sut or =mor or =rhy or =go,name =mam,"After these, mam is the noun and not the name."
+article or before_noun,verbnoun =diolch,"After these, diolch is the noun and not the verbnoun."

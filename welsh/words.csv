@@ -336,6 +336,7 @@ clywed,verbnoun,to hear
 cysgu,verbnoun,to sleep
 dal,verbnoun,to catch
 darllen,verbnoun,to read
+diolch,verbnoun,to thank
 dod,verbnoun,to come
 dysgu,verbnoun,to learn
 gallu,verbnoun,to be able
