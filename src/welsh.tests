@@ -90,6 +90,8 @@ const right_phrases = """
   Dw i'n diolch i chi
   Dw i newydd ddiolch
   Dw i ddim yn gwybod sut diolch i chi
+  ers deg mlynedd
+  ers deg blynedd
   """
 
 // Each line has a mistake, and then every suggestion.
@@ -145,6 +147,7 @@ const mistakes = """
   hen diolch | hen ddiolch
   am y ddiolch | am y diolch
   Te i mi niolch | Te i mi ddiolch
+  deg flynedd | deg mlynedd
   """
 
 test "good Welsh is accepted" {
