@@ -237,23 +237,27 @@ test "one to nine may stay as they are after any number, and still change their 
 
 const units_of_time = "dydd wythnos mis blwyddyn blynedd gwaith"
 
+// The forms that a number gives a noun. Any other is corrected to the first.
+fn changes_when_counted(number: Str, noun: Sense) -> List<Mutation> {
+  softens_after_un = noun.tags.has("feminine") and noun.letter is not :ll | :rh
+  match (number, noun.word[..]) {
+    ("pum" | "saith" | "wyth" | "naw", "blynedd") => [:nasal]
+    ("deg", "blynedd") => [:nasal, :radical]
+    ("un", _) if softens_after_un => [:soft]
+    else => [change_after(number)]
+  }
+}
+
 // A noun as it's written after a number.
 fn counted(number: Str, noun: Sense) -> Text {
-  is_nasal = noun.word == "blynedd" and number is "pum" | "saith" | "wyth" | "naw"
-  softens_after_un = number == "un" and noun.tags.has("feminine") and noun.letter is not :ll | :rh
-  change: Mutation = if is_nasal {
-    :nasal
-  } else if softens_after_un {
-    :soft
-  } else {
-    change_after(number)
-  }
+  if not can_change(noun) { return noun.key }
+  letters.mutate(noun.key, changes_when_counted(number, noun)[0])
+}
 
-  if noun.is_fixed() or noun.tags.has("unchanging") {
-    noun.key
-  } else {
-    letters.mutate(noun.key, change)
-  }
+test "blynedd has just the right forms after every number" {
+  number = each(words_tagged("numeral"))
+  noun = sense_of("blynedd")
+  expect_forms("{number} ", noun, "", changes_when_counted(number, noun))
 }
 
 test "a number may soften by itself before a unit of time, and before no other noun" {
