@@ -46,6 +46,7 @@ In the Welsh that comes with the server:
   number would have it. It still changes its own noun.
 - A number may soften by itself straight before *dydd*, *wythnos*, *mis*, *blwyddyn*, *blynedd* or
   the *gwaith* that means "time", unless a word before it decides its form.
+- After *deg*, *blynedd* may take a nasal mutation or stay as it is. Any other form becomes *mlynedd*.
 - *Mam* can be a name, which doesn't change. It's only the noun after the article, a possessive, the
   *yn* of a description, a number, an adjective that comes first, *pa*, *sut*, *mor*, *rhy* or *go*.
 - *Diolch* is a noun or a verbnoun, but only the noun after the article or an adjective that comes

@@ -3,6 +3,7 @@ after,across,word,letters,followed_by,earlier_in_sentence,unless_between,change,
 =nos,,=da,,,,,radical,"Nos da is a set phrase, so da stays as it is."
 =wythnos,,=diwethaf,,,,,radical or soft,Diwethaf may stay as it is after wythnos.
 =pum or =saith or =wyth or =naw,,=blynedd,,,,,nasal,Blynedd takes a nasal mutation after this number.
+=deg,,=blynedd,,,,,nasal or radical,"Blynedd takes a nasal mutation after deg, or stays as it is."
 article,,=dau or =dwy,,,,,soft,Dau and dwy soften after the article.
 article or =un,,feminine -plural,ll rh,,,,radical,"Ll and rh stay as they are after the article or un, even in a feminine noun."
 article or =un,,feminine -plural,,,,,soft,A feminine singular noun softens after the article or un.
