@@ -92,6 +92,14 @@ const right_phrases = """
   Dw i ddim yn gwybod sut diolch i chi
   ers deg mlynedd
   ers deg blynedd
+  ddwy awr yn ôl
+  bum munud yn ôl
+  ddau ddiwrnod yn ôl
+  funud yn ôl
+  y munud
+  y funud
+  pum diwrnod
+  pum niwrnod
   """
 
 // Each line has a mistake, and then every suggestion.
@@ -148,6 +156,8 @@ const mistakes = """
   am y ddiolch | am y diolch
   Te i mi niolch | Te i mi ddiolch
   deg flynedd | deg mlynedd
+  dau munud | dau funud
+  ers ddwy awr | ers dwy awr
   """
 
 test "good Welsh is accepted" {
