@@ -158,6 +158,7 @@ const mistakes = """
   deg flynedd | deg mlynedd
   dau munud | dau funud
   ers ddwy awr | ers dwy awr
+  deg ddiwrnod | deg diwrnod | teg ddiwrnod
   """
 
 test "good Welsh is accepted" {
@@ -245,7 +246,7 @@ test "one to nine may stay as they are after any number, and still change their 
   }
 }
 
-const units_of_time = "dydd wythnos mis blwyddyn blynedd gwaith"
+const units_of_time = "dydd wythnos mis blwyddyn blynedd gwaith awr munud diwrnod"
 
 // The forms that a number gives a noun. Any other is corrected to the first.
 fn changes_when_counted(number: Str, noun: Sense) -> List<Mutation> {
@@ -253,6 +254,7 @@ fn changes_when_counted(number: Str, noun: Sense) -> List<Mutation> {
   match (number, noun.word[..]) {
     ("pum" | "saith" | "wyth" | "naw", "blynedd") => [:nasal]
     ("deg", "blynedd") => [:nasal, :radical]
+    ("pum" | "saith" | "wyth" | "naw" | "deg", "diwrnod") => [:radical, :nasal]
     ("un", _) if softens_after_un => [:soft]
     else => [change_after(number)]
   }
@@ -264,10 +266,32 @@ fn counted(number: Str, noun: Sense) -> Text {
   letters.mutate(noun.key, changes_when_counted(number, noun)[0])
 }
 
-test "blynedd has just the right forms after every number" {
+test "blynedd and diwrnod have just the right forms after every number" {
   number = each(words_tagged("numeral"))
-  noun = sense_of("blynedd")
-  expect_forms("{number} ", noun, "", changes_when_counted(number, noun))
+  noun = sense_of(each("blynedd", "diwrnod"))
+  var right = changes_when_counted(number, noun)
+
+  // These numbers decide nothing, so diwrnod may soften by itself to say when, as mis may.
+  if noun.word == "diwrnod" and number is "tri" | "chwe" | "pump" | "chwech" { right.push(:soft) }
+
+  // Deg by itself could also be a mistake for teg, as an example above shows.
+  before = if number == "deg" and noun.word == "diwrnod" { "am ddeg " } else { "{number} " }
+  expect_forms(before, noun, "", right)
+}
+
+test "awr, munud and diwrnod are accepted just where older units of their gender are" {
+  (unit, models) = each(("awr", "wythnos"), ("munud", "mis blwyddyn"), ("diwrnod", "dydd"))
+  after = each("", " coch", " goch")
+  for before in welsh.dictionary.senses {
+    if unit == "diwrnod" and before.word is "pum" | "saith" | "wyth" | "naw" | "deg" { continue }
+    for form, mutations in Mutation.all.group_by(mutation => letters.mutate(unit, mutation)) {
+      like_it = models.words()
+        .list()
+        .flat_map(model => mutations.map(mutation => letters.mutate(model, mutation)))
+      expect is_accepted("{before.word} {form}{after}")
+        == like_it.any(other => is_accepted("{before.word} {other}{after}"))
+    }
+  }
 }
 
 test "a number may soften by itself before a unit of time, and before no other noun" {
