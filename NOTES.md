@@ -44,8 +44,12 @@ In the Welsh that comes with the server:
 - A verbnoun straight after *newydd* softens, and so does a noun straight after *sut*.
 - A number from one to nine may stay as it is straight after another number, or change as that
   number would have it. It still changes its own noun.
-- A number may soften by itself straight before *dydd*, *wythnos*, *mis*, *blwyddyn*, *blynedd* or
-  the *gwaith* that means "time", unless a word before it decides its form.
+- A number may soften by itself straight before *munud*, *awr*, *diwrnod*, *dydd*, *wythnos*, *mis*,
+  *blwyddyn*, *blynedd* or the *gwaith* that means "time", unless a word before it decides its form.
+- *Awr*, *munud* and *diwrnod* may soften by themselves, as *mis* may. *Awr* is feminine, *diwrnod*
+  is masculine, and *munud* is either.
+- After *pum*, *saith*, *wyth*, *naw* or *deg*, *diwrnod* may stay as it is or take a nasal mutation.
+  *Ddiwrnod* becomes *diwrnod* there.
 - After *deg*, *blynedd* may take a nasal mutation or stay as it is. Any other form becomes *mlynedd*.
 - *Mam* can be a name, which doesn't change. It's only the noun after the article, a possessive, the
   *yn* of a description, a number, an adjective that comes first, *pa*, *sut*, *mor*, *rhy* or *go*.

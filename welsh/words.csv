@@ -252,8 +252,10 @@ gwin,noun glide,wine
 golff,noun unchanging,golf
 bore,noun adverbial,morning
 dim,noun adverbial,"not, nothing"
+diwrnod,noun adverbial time_unit,day
 dydd,noun adverbial time_unit,day
 mis,noun adverbial time_unit,month
+munud,noun adverbial time_unit,minute
 prynhawn,noun adverbial,afternoon
 afon,noun feminine,river
 athrawes,noun feminine,teacher
@@ -298,7 +300,9 @@ gwers,noun feminine glide,lesson
 wal,noun feminine glide,wall
 gêm,noun feminine unchanging,game
 garej,noun feminine unchanging,garage
+awr,noun feminine adverbial time_unit,hour
 blwyddyn,noun feminine adverbial time_unit,year
+munud,noun feminine adverbial time_unit,minute
 nos,noun feminine adverbial,night
 noswaith,noun feminine adverbial,evening
 wythnos,noun feminine adverbial time_unit,week
