@@ -100,6 +100,8 @@ const right_phrases = """
   y funud
   pum diwrnod
   pum niwrnod
+  y tair blynedd
+  y ddwy flynedd
   """
 
 // Each line has a mistake, and then every suggestion.
@@ -159,6 +161,7 @@ const mistakes = """
   dau munud | dau funud
   ers ddwy awr | ers dwy awr
   deg ddiwrnod | deg diwrnod | teg ddiwrnod
+  y dair blynedd | y tair blynedd
   """
 
 test "good Welsh is accepted" {
