@@ -328,6 +328,21 @@ test "a word that decides a number's form still does before a unit of time" {
   }
 }
 
+test "the article decides a number's form before every noun, wherever the phrase stands" {
+  before = each("y ", "Mae'r ", "dros y ", "Gwelodd y ")
+  number = sense_of(each(words_tagged("numeral")))
+  right: List<Mutation> = match number.word {
+    "un" | "wyth" => return  // These can't soften, and come after yr.
+    "dau" | "dwy" => [:soft]
+    "tair" | "pedwar" | "pedair" | "pum" | "naw" => [:radical]
+    else => [:radical, :soft]
+  }
+
+  for noun in tagged("noun").filter(can_change) {
+    expect_forms(before, number, " {counted(number.word, noun)}", right)
+  }
+}
+
 fn can_change(sense: Sense) -> Bool { not sense.is_fixed() and not sense.tags.has("unchanging") }
 
 test "every noun that can change softens after sut" {
