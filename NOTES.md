@@ -1,14 +1,13 @@
 # Notes
 
 ## Open questions
-- SPEC.md speaks of the tutors' rules, but gives none. So the server reads them from files that the
-  tutors edit. The set in welsh/ is only a start, and **no tutor has checked it.**
-- SPEC.md gives no wire format. A request and its reply are each one JSON object in one datagram.
-- Is a word unknown if it isn't listed, but is spelled like a mutation of one that is? The server
-  can't tell, and takes it for that mutation. So an English *the* may be corrected to *te*.
-- Does the article decide the form of *tair*, *pedair* and the other numbers tagged `keeps`? No rule
-  names it as their trigger, so *y dair blynedd* is accepted, while *y dair cath* is corrected.
-- Where can't a name stand? The server only goes by the word before it. So *i mam Siân* is accepted.
+- The ticket has the article decide a number's form before a unit of time "as it does before any other
+  noun". After a verb or a preposition it didn't, for any noun. The server takes it that it always
+  should, so *dros y dair blynedd* and *dros y dair cath* are both corrected.
+- Are *saith ddiwrnod*, *wyth ddiwrnod* and *deg ddiwrnod* wrong? They're corrected, since neither form
+  that's allowed there is soft, though *saith fis* is accepted.
+- Do the mutated question words, as in *a phwy* and *o ba*, count? They aren't listed, so they don't.
+- **No tutor has checked the Welsh in welsh/.**
 
 ## Rules that must always hold
 1. My phrase is never marked wrong if one way of reading it satisfies the rules.
@@ -51,8 +50,10 @@ In the Welsh that comes with the server:
 - After *pum*, *saith*, *wyth*, *naw* or *deg*, *diwrnod* may stay as it is or take a nasal mutation.
   *Ddiwrnod* becomes *diwrnod* there.
 - After *deg*, *blynedd* may take a nasal mutation or stay as it is. Any other form becomes *mlynedd*.
+- *Tair*, *pedwar*, *pedair*, *pum* and *naw* stay as they are after the article.
 - *Mam* can be a name, which doesn't change. It's only the noun after the article, a possessive, the
   *yn* of a description, a number, an adjective that comes first, *pa*, *sut*, *mor*, *rhy* or *go*.
+  So *i mam Siân* is accepted.
 - *Diolch* is a noun or a verbnoun, but only the noun after the article or an adjective that comes
   first.
 - After a pronoun, *diolch* may stay as it is or soften. *I* and *o* can be pronouns, so *gair o

@@ -10,6 +10,7 @@ article or =un,,feminine -plural,ll rh,,,,radical,"Ll and rh stay as they are af
 article or =un,,feminine -plural,,,,,soft,A feminine singular noun softens after the article or un.
 article or =un,,noun,,,,,radical,Only a feminine singular noun softens after the article or un.
 article or =un,,adjective or before_noun or numeral -keeps,,,,,radical or soft,This softens when what it describes is feminine.
+article,,numeral keeps,,,,,radical,This number stays as it is after the article.
 predicate or =mor,,,ll rh,,,,radical,"Ll and rh stay as they are after this yn, and after mor."
 predicate or =mor,,,,,,,soft,A description softens after yn or mor.
 in,,=Cymraeg,,,,,soft or nasal,Yn Gymraeg is a set phrase.
