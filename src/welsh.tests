@@ -484,7 +484,8 @@ test "a question word counts however much comes between" (pieces: List<(Earlier,
   expect_question_decides(pieces)
 }
 
-// These words meet in the rules for numbers, names and thanks, and many have several senses.
+// These words meet in the rules for numbers, names, thanks and questions, and many have several
+// senses.
 type Everyday =
   | am
   | i
@@ -502,6 +503,13 @@ type Everyday =
   | newydd
   | dal
   | diolch
+  | munud
+  | diwrnod
+  | blynedd
+  | beth
+  | sy
+  | yn
+  | bod
 
 test "a suggestion is accepted where several rules meet" (words: List<(Everyday, Mutation)>) {
   text = words.map(((word, mutation)) => letters.mutate(word.name, mutation)).join(" ")
