@@ -1,12 +1,13 @@
 # Notes
 
 ## Open questions
-- The ticket has the article decide a number's form before a unit of time "as it does before any other
-  noun". After a verb or a preposition it didn't, for any noun. The server takes it that it always
-  should, so *dros y dair blynedd* and *dros y dair cath* are both corrected.
-- Are *saith ddiwrnod*, *wyth ddiwrnod* and *deg ddiwrnod* wrong? They're corrected, since neither form
-  that's allowed there is soft, though *saith fis* is accepted.
-- Do the mutated question words, as in *a phwy* and *o ba*, count? They aren't listed, so they don't.
+- The ticket has the article decide a number's form before a unit of time "as it does before any
+  other noun". After a verb or a preposition it didn't, for any noun. The server takes it that it
+  always should, so *dros y dair blynedd* and *dros y dair cath* are both corrected.
+- Are *saith ddiwrnod*, *wyth ddiwrnod* and *deg ddiwrnod* wrong? They're corrected, since neither
+  form that's allowed there is soft, though *saith fis* is accepted.
+- Do the mutated question words, as in *a phwy* and *o ba*, count? They aren't listed, so they
+  don't.
 - **No tutor has checked the Welsh in welsh/.**
 
 ## Rules that must always hold
@@ -47,9 +48,10 @@ In the Welsh that comes with the server:
   *blwyddyn*, *blynedd* or the *gwaith* that means "time", unless a word before it decides its form.
 - *Awr*, *munud* and *diwrnod* may soften by themselves, as *mis* may. *Awr* is feminine, *diwrnod*
   is masculine, and *munud* is either.
-- After *pum*, *saith*, *wyth*, *naw* or *deg*, *diwrnod* may stay as it is or take a nasal mutation.
-  *Ddiwrnod* becomes *diwrnod* there.
-- After *deg*, *blynedd* may take a nasal mutation or stay as it is. Any other form becomes *mlynedd*.
+- After *pum*, *saith*, *wyth*, *naw* or *deg*, *diwrnod* may stay as it is or take a nasal
+  mutation. *Ddiwrnod* becomes *diwrnod* there.
+- After *deg*, *blynedd* may take a nasal mutation or stay as it is. Any other form becomes
+  *mlynedd*.
 - *Tair*, *pedwar*, *pedair*, *pum* and *naw* stay as they are after the article.
 - *Mam* can be a name, which doesn't change. It's only the noun after the article, a possessive, the
   *yn* of a description, a number, an adjective that comes first, *pa*, *sut*, *mor*, *rhy* or *go*.
