@@ -10,6 +10,10 @@ import tasks
 import ./grammar { Grammar }
 import ./protocol
 
+// Nothing is sent but the reply to a request.
+claim never uses Udp except [net.listen_udp, next_datagram, Udp.reply]
+claim never uses Udp.reply except [handle_datagram]
+
 data Options is cli.Cli {
   listen: net.Address,  // where requests arrive, over UDP
   grammar: cli.File,    // the folder that has the tutors' words and rules
@@ -27,6 +31,14 @@ fn next_datagram(socket: net.Socket) -> tasks.Next<Datagram> {
 }
 
 fn handle_datagram(socket: net.Socket, welsh: Grammar, datagram: Datagram) {
+  // A forged request can't be used to flood another machine.
+  claim Udp.reply.calls.size <= 1
+  claim before Udp.reply(_, to, bytes) {
+    to == datagram.sender
+      and (bytes.size <= 3 * datagram.bytes.size
+        or to.endpoint() is some(receiver) and receiver.address.scope() is :loopback)
+  }
+
   is_local = datagram.sender.endpoint() is some(sender) and sender.address.scope() is :loopback
   reply = protocol.reply_to(welsh, datagram.bytes, is_local) else return
   _ = Udp.reply(socket, datagram.sender, reply)  // If it's lost, the client asks again.

@@ -20,6 +20,18 @@ fn send(client: Str, datagram: [u8]) -> Text {
   write_bytes(client, datagram, 1s).bytes().utf8_lossy()
 }
 
+// Does the same from another machine.
+fn send_from_afar(datagram: [u8]) -> Text {
+  server = net.any_host(scenarios.main_host().address())
+  scenarios.host("afar").run_function(() => {
+    :ok(socket) = Udp.connect(server, 8090) else panic("no socket")
+    var reply = List<u8>()
+    _ = Udp.write(socket, datagram)
+    _ = tasks.limit_waits(1s, () => Udp.receive(socket, edit reply, 65_535))
+    reply.utf8_lossy()
+  })
+}
+
 test "a reply has the request's id, and the place of each unknown word" {
   with_server(() => {
     expect send("a", `{"id":"7","phrase":" zebra! cath"}`)
@@ -50,6 +62,25 @@ test "an answer doesn't depend on what else is asked, before it or at the same t
     expect at_once == in_turn
     expect in_turn.map(reply => reply.contains(`"verdict":"ok"`)) == [true, true, true, false]
   })
+}
+
+test "a sender on another machine has to pad its request, and one on this machine doesn't" {
+  scenarios.run(
+    main,
+    settings: ["--listen", "0.0.0.0:8090", "--grammar", "."],
+    files: starter.files,
+    () => {
+      request = `{"phrase":"ei cath"}`
+      whole = send("a", request)
+      expect whole.contains(`"suggestions":["ei gath","ei chath"]`)
+
+      size = (whole.size + 2) / 3
+      refusal = "\{\"error\":\"needs_padding\",\"size\":{size}}"
+      expect send_from_afar(request) == refusal
+      expect send_from_afar(request.pad_end(size - 1)) == refusal
+      expect send_from_afar(request.pad_end(size)) == whole
+    },
+  )
 }
 
 test "a bad request is refused" {
