@@ -27,6 +27,8 @@
   count as one.
 - If every reading has an impossible pair, those with the fewest are used, and the second word of
   such a pair isn't checked.
+- A suggestion that would itself be marked wrong is left out, so a wrong phrase may have none. That
+  takes an impossible pair, or a correction beside an apostrophe, that then reads as another word.
 - A word isn't checked if an unknown word might have changed it, or if it follows a comma, a quote,
   a line break or anything else but spaces. A rule with a blank `after` can still apply there.
 - A sentence starts where the phrase does, and after one `.`, `?` or `!` that's followed by a space.

@@ -24,6 +24,10 @@ pub fn Span.text(self, phrase: Str) -> Str { phrase[@start..@end] }
 
 fn is_apostrophe(c: Char) -> Bool { c is '\'' | '’' | '‘' | 'ʼ' }
 
+pub fn starts_with_apostrophe(text: Str) -> Bool {
+  text.bytes.decode_char(0) is some((first, _)) and is_apostrophe(first)
+}
+
 fn is_word_char(c: Char) -> Bool {
   unicode.is_letter(c) or unicode.is_digit(c) or unicode.category(c) is :nonspacing_mark
 }

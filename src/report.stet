@@ -219,6 +219,23 @@ fn Analysis.suggestions(self, welsh: Grammar) -> List<Text> {
   whole.map(repair => repair.output + @text[repair.done..])
 }
 
+fn Analysis.is_wrong(self) -> Bool { @layers.any(steps => steps.any(step => step.is_wrong())) }
+
+// A corrected phrase usually has a reading that satisfies the rules, and so is accepted. But if the
+// reading has an impossible pair, a new form may look like a word that avoids it. And a correction
+// beside an apostrophe may change where the words are split.
+fn Analysis.could_be_reread(self, findings: [Finding]) -> Bool {
+  @layers.any(steps => steps.any(step => step.judgment.cause is :impossible_pair))
+    or findings.any(
+      finding => finding.readings.any(
+        reading => reading.corrections.any(
+          correction => phrase.starts_with_apostrophe(correction.text)
+            or phrase.starts_with_apostrophe(@text[correction.end..])
+        )
+      )
+    )
+}
+
 pub fn check(welsh: Grammar, text: Str) -> Report {
   // A phrase is never marked wrong if one of its readings satisfies the rules.
   claim every reading: [Step] {
@@ -236,10 +253,15 @@ pub fn check(welsh: Grammar, text: Str) -> Report {
     if analysis.finding(welsh, at) is some(finding) { words.push(finding) }
   }
 
-  is_wrong = analysis.layers.any(steps => steps.any(step => step.is_wrong()))
+  is_wrong = analysis.is_wrong()
+  var suggestions: List<Text> = if is_wrong { analysis.suggestions(welsh) } else { [] }
+  if is_wrong and analysis.could_be_reread(words) {
+    suggestions.retain(suggestion => not analyze(welsh, suggestion).is_wrong())
+  }
+
   Report {
     verdict: if is_wrong { :wrong } else { :ok },
-    suggestions: if is_wrong { analysis.suggestions(welsh) } else { [] },
+    suggestions,
     words,
     unknown: analysis.unknown.map(span => Unknown {
       text: span.text(text),

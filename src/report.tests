@@ -1,4 +1,5 @@
 import ./starter
+import ./tutor
 
 const starter_welsh: Grammar = starter.welsh()
 
@@ -196,4 +197,41 @@ test "every place that's reported holds the text that's quoted" (pieces: List<Pi
       }
     }
   }
+}
+
+fn welsh_of(words: Str, rules: Str, impossible: Str) -> Grammar {
+  grammar.load(grammar.Sheets {
+    tags: "tag\nfixed",
+    words: "word,tags,meaning\n{words}",
+    rules: "after,across,word,letters,change,reason\n{rules}",
+    impossible: "first,second\n{impossible}",
+    spellings: "word,before,letters,write,reason",
+  })
+}
+
+test "a suggestion isn't made if it would be read past an impossible pair, and marked wrong" {
+  words = "tŷ,,house\ndŷ,,a word that looks like it\nci,,dog"
+  welsh = welsh_of(words, "start,,,,soft,Why.", "=tŷ,=ci")
+  expect check(welsh, "dŷ ci").verdict == :wrong
+  expect check(welsh, "tŷ ci").verdict == :wrong and check(welsh, "tŷ ci").suggestions == []
+  expect check(welsh_of(words, "start,,,,nasal,Why.", "=tŷ,=ci"), "tŷ ci").suggestions == ["nhŷ ci"]
+}
+
+test "a suggestion isn't made if a word and its ending would become another word, which is wrong" {
+  words = "be,,what\n'i,fixed,his\nfe'i,fixed,him\nci,,dog"
+  welsh = welsh_of(words, "start,,,,soft,Why.\n=fe'i,,,,soft,Why.", "")
+  expect check(welsh, "fe'i ci").verdict == :wrong
+  expect check(welsh, "be'i ci").verdict == :wrong and check(welsh, "be'i ci").suggestions == []
+  expect check(welsh, "be'i").suggestions == ["fe'i"]
+}
+
+test "by any tutor's rules, a suggestion is accepted, and keeps the unknown words" (seed: u64) {
+  tutor.try_phrases(seed, (_, welsh, pieces) => {
+    report = check(welsh, tutor.text_of(pieces))
+    report.suggestions.all(suggestion => {
+      again = check(welsh, suggestion)
+      again.verdict is :ok
+        and again.unknown.map(word => word.text) == report.unknown.map(word => word.text)
+    })
+  })
 }
