@@ -1,0 +1,269 @@
+// Compares the server with a slow, plain model of README.md and NOTES.md, under made-up rules. The
+// model lists every reading of a phrase, and looks back from each word for its trigger. It reads
+// the cells of the files itself, and has to share no code with the server.
+import ./letters { Mutation }
+import ./report { Correction, Finding, Reading, Report, Status, Trigger, Unknown }
+import ./tutor { Entry, Files, Piece, Rule, Spelling }
+
+fn first_letter(word: Str) -> Text {
+  ["ch", "dd", "ff", "ng", "ll", "ph", "rh", "th"].first_where(letter => word.starts_with(letter))
+    else word[..1]
+}
+
+fn picks(pattern: Str, entry: Entry) -> Bool {
+  pattern.split_text(" or ").any(choice => choice.words().all(term => {
+    feature = term.trim_prefix("-")
+    (feature == "={entry.forms[0]}" or entry.tags.has(feature)) != term.starts_with("-")
+  }))
+}
+
+fn begins_with_one_of(letters: Str, word: Str) -> Bool {
+  letters.is_empty() or letters.words().has(first_letter(word))
+}
+
+// The meanings that a written word may have. An unknown word has none.
+fn meanings(files: Files, word: Str) -> List<Entry> {
+  files.entries.filter(entry => {
+    if not entry.tags.has("fixed") { return entry.forms.has(word) }
+    word == entry.forms[0]
+      or files.spellings.any(row => row.write == word and picks(row.word, entry))
+  })
+}
+
+// A word of the phrase, as one reading has it. An unknown word has no `entry`.
+data Item { before: Text, text: Text, start: Size, end: Size, entry: Entry? }
+
+fn every_reading(files: Files, pieces: [Piece]) -> List<List<Item>> {
+  var readings: List<List<Item>> = [[]], done = 0
+  for piece in pieces {
+    start = done + piece.before.size
+    done = start + piece.word.size
+    unknown = Item { before: piece.before, text: piece.word, start, end: done, entry: none }
+    known = meanings(files, piece.word).map(entry => Item { ..unknown, entry })
+    items: List<Item> = if known.is_empty() { [unknown] } else { known }
+    readings = readings.flat_map(reading => items.map(item => reading + [item]))
+  }
+
+  readings
+}
+
+// Whether a cell that isn't blank picks out this word.
+fn Item.is_named_by(self, pattern: Str) -> Bool {
+  pattern != "" and @entry is some(entry) and picks(pattern, entry)
+}
+
+fn Item.has_only_spaces_before(self) -> Bool { @before.trim_chars(" ").is_empty() }
+
+fn starts_sentence(items: [Item], at: Size) -> Bool {
+  items[at].before is ". " | "? " | "! " or (at == 0 and items[at].has_only_spaces_before())
+}
+
+// The known word that comes straight before the one at `at`.
+fn previous(items: [Item], at: Size) -> Entry? {
+  if at > 0 and items[at].has_only_spaces_before() { items[at - 1].entry } else { none }
+}
+
+fn follows_unknown(items: [Item], at: Size) -> Bool {
+  not starts_sentence(items, at) and previous(items, at) is none
+}
+
+// Whether a rule's `after` is met, and by which word if it names one.
+type Met = yes(Size?) | no | maybe
+
+fn after_is_met(rule: Rule, items: [Item], at: Size) -> Met {
+  if rule.after == "" { return :yes(none) }
+  if follows_unknown(items, at) { return :maybe }
+  if starts_sentence(items, at) {
+    return if rule.after == "start" { :yes(none) } else { :no }
+  }
+
+  if rule.after == "start" { return :no }
+  if items[at - 1].is_named_by(rule.after) { return :yes(at - 1) }
+  if items[at - 1].is_named_by(rule.across) { after_is_met(rule, items, at - 1) } else { :no }
+}
+
+fn earlier_word(rule: Rule, items: [Item], at: Size) -> Size? {
+  for earlier in reverse 0..at {
+    marks = items[earlier + 1].before.replace("...", "")
+    if marks.has('.') or marks.has('?') or marks.has('!') { return none }
+    if items[earlier].is_named_by(rule.earlier_in_sentence) { return earlier }
+    if items[earlier].is_named_by(rule.unless_between) { return none }
+  }
+
+  none
+}
+
+fn could_apply(rule: Rule, items: [Item], at: Size, entry: Entry) -> Bool {
+  is_followed = items.get(at + 1) is some(next)
+    and next.has_only_spaces_before()
+    and next.is_named_by(rule.followed_by)
+  picks(rule.word, entry)
+    and begins_with_one_of(rule.letters, entry.forms[0])
+    and (rule.followed_by == "" or is_followed)
+    and (rule.earlier_in_sentence == "" or earlier_word(rule, items, at) is not none)
+    and after_is_met(rule, items, at) is not :no
+}
+
+type Standing = checked | unknown | impossible
+
+// What one reading has to say about a known word.
+data Note { standing: Standing, is_changed: Bool, reading: Reading }
+
+fn Note.is_wrong(self) -> Bool { not @reading.corrections.is_empty() }
+
+fn mutation_of(entry: Entry, form: Str) -> Mutation {
+  if entry.tags.has("fixed") { return :radical }
+  Mutation.all.first_where(mutation => entry.forms[Int(mutation)] == form)
+    else panic("it's one of its forms")
+}
+
+fn Item.corrected(self, replacement: Str) -> Correction {
+  Correction { text: @text, start: @start, end: @end, replacement }
+}
+
+fn Item.as_trigger(self) -> Trigger {
+  Trigger { text: @text, start: @start, end: @end, meaning: @entry?.name else panic("it's known") }
+}
+
+fn spelling_before(files: Files, items: [Item], at: Size, entry: Entry, form: Str) -> Spelling? {
+  word = try previous(items, at)
+  files.spellings.first_where(
+    row => picks(row.word, word)
+      and picks(row.before, entry)
+      and begins_with_one_of(row.letters, form)
+  )
+}
+
+fn Note.follow(edit self, rule: Rule, items: [Item], at: Size, entry: Entry) {
+  allowed = rule.changes.map(change => entry.forms[Int(change)])
+  form = if allowed.has(items[at].text) { items[at].text } else { allowed[0] }
+  @reading.mutation = mutation_of(entry, form)
+  @reading.reason = rule.reason
+  :yes(after) = after_is_met(rule, items, at) else panic("the rule applies")
+  @reading.trigger =
+    (earlier_word(rule, items, at) else after).map(cause => items[cause].as_trigger())
+}
+
+fn note_on(files: Files, items: [Item], at: Size) -> Note? {
+  entry = try items[at].entry
+  written = mutation_of(entry, items[at].text)
+  var note = Note {
+    standing: :checked,
+    is_changed: written is not :radical,
+    reading: Reading {
+      base: entry.forms[0],
+      meaning: entry.name,
+      mutation: written,
+      trigger: none,
+      reason: "Nothing here changes this word.",
+      corrections: [],
+    },
+  }
+
+  if previous(items, at) is some(first)
+      and files.impossible.any(pair => picks(pair.first, first) and picks(pair.second, entry)) {
+    note.reading.reason = "This can't be checked, because it doesn't fit after the word before it."
+    return Note { ..note, standing: :impossible }
+  }
+
+  if not entry.tags.has("fixed") {
+    rule = files.rules.first_where(rule => could_apply(rule, items, at, entry))
+    is_doubtful = rule.map(first => after_is_met(first, items, at) is :maybe)
+    if is_doubtful else follows_unknown(items, at) {
+      note.reading.reason = "This can't be checked, because what comes before it isn't known."
+      return Note { ..note, standing: :unknown }
+    }
+
+    note.reading.mutation = :radical
+    if rule is some(deciding) { note.follow(deciding, items, at, entry) }
+  }
+
+  form = entry.forms[Int(note.reading.mutation)]
+  if spelling_before(files, items, at, entry, form) is some(row)
+      and row.write != items[at - 1].text {
+    note.reading.reason.add(" {row.reason}")
+    note.reading.corrections.push(items[at - 1].corrected(row.write))
+  }
+
+  if note.reading.mutation != written { note.reading.corrections.push(items[at].corrected(form)) }
+  note
+}
+
+// The notes of each reading that has the fewest impossible pairs, and then the fewest mistakes.
+fn best_notes(files: Files, readings: [List<Item>]) -> List<List<Note?>> {
+  all = readings.map(items => List.filled_by(items.size, at => note_on(files, items, at)))
+  least = all.map(cost).min()
+  all.filter(notes => cost(notes) == least)
+}
+
+fn cost(notes: [Note?]) -> (Int, Int) {
+  (
+    notes.count(note => note?.standing == Standing.impossible),
+    notes.count(note => note is some(known) and known.is_wrong()),
+  )
+}
+
+fn finding(item: Item, notes: [Note]) -> Finding? {
+  if not notes.any(note => note.is_changed or note.is_wrong()) { return none }
+  status: Status = match notes.count(note => note.is_wrong()) {
+    0 => if notes.all(note => note.standing is :checked) { :right } else { :unchecked }
+    count => if count == notes.size { :wrong } else { :depends }
+  }
+
+  readings = notes.map(note => note.reading)
+  Finding { text: item.text, start: item.start, end: item.end, status, readings }
+}
+
+fn corrected(items: [Item], notes: [Note?]) -> List<Piece> {
+  corrections = notes.filter_map(note => note).flat_map(note => note.reading.corrections)
+  items.map(item => Piece {
+    before: item.before,
+    word: corrections.first_where(found => found.start == item.start)?.replacement else item.text,
+  })
+}
+
+fn is_accepted(files: Files, pieces: [Piece]) -> Bool {
+  cost(best_notes(files, every_reading(files, pieces))[0]).1 == 0
+}
+
+// The report, with every suggestion however many there are.
+fn expected(files: Files, pieces: [Piece]) -> Report {
+  readings = every_reading(files, pieces)
+  items = readings[0]
+  best = best_notes(files, readings)
+  is_ok = is_accepted(files, pieces)
+  repairs = Set.of(best.map(notes => corrected(items, notes))).keys()
+  Report {
+    verdict: if is_ok { :ok } else { :wrong },
+    suggestions: repairs
+      .filter(repair => not is_ok and is_accepted(files, repair))
+      .map(repair => tutor.text_of(repair)),
+    words: List
+      .filled_by(items.size, at => finding(items[at], best.filter_map(notes => notes[at])))
+      .filter_map(found => found),
+    unknown: items
+      .filter(item => item.entry is none)
+      .map(item => Unknown { text: item.text, start: item.start, end: item.end }),
+  }
+}
+
+// The order of a word's readings isn't promised, and nor is which eight suggestions are made.
+fn agrees(actual: Report, model: Report) -> Bool {
+  actual.verdict == model.verdict
+    and actual.unknown == model.unknown
+    and actual.words.map(unordered) == model.words.map(unordered)
+    and actual.words.all(word => Set.of(word.readings).size == word.readings.size)
+    and Set.of(model.suggestions).has_all(Set.of(actual.suggestions))
+    and Set.of(actual.suggestions).size == actual.suggestions.size
+    and actual.suggestions.size == min(model.suggestions.size, 8)
+}
+
+fn unordered(word: Finding) -> (Finding, Set<Reading>) {
+  (Finding { ..word, readings: [] }, Set.of(word.readings))
+}
+
+test "by any tutor's rules, the whole report is the model's" (seed: u64) {
+  tutor.try_phrases(seed, (files, welsh, pieces) => {
+    agrees(report.check(welsh, tutor.text_of(pieces)), expected(files, pieces))
+  })
+}
