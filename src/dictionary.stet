@@ -6,7 +6,14 @@ import ./phrase
 import ./sheet { BadRow }
 
 // One meaning of a word, which is one row of words.csv.
-pub data Sense { word: Text, key: Text, letter: Letter, tags: List<Text>, meaning: Text }
+pub type Sense {
+  pub readonly word: Text,
+  pub readonly key: Text,
+  pub readonly letter: Letter,
+  pub readonly tags: List<Text>,
+  pub readonly meaning: Text,
+}
+  claim letters.is_whole_letter(@key, @letter)
 
 // One way to read a written word. `key` is that word's, and `sense` is a position in the
 // dictionary.

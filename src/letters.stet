@@ -68,8 +68,22 @@ pub fn key(word: Str) -> Text {
   unicode.nfc(unicode.lower(word)).replace("’", "'").replace("‘", "'").replace("ʼ", "'")
 }
 
+// If a word's key begins with a two-letter letter, `letter` is that one and not its first half.
+pub spec fn is_whole_letter(word: Str, letter: Letter) -> Bool {
+  (letter is :ch) == word.starts_with("ch")
+    and (letter is :dd) == word.starts_with("dd")
+    and (letter is :ff) == word.starts_with("ff")
+    and (letter is :ng) == word.starts_with("ng")
+    and (letter is :ll) == word.starts_with("ll")
+    and (letter is :ph) == word.starts_with("ph")
+    and (letter is :rh) == word.starts_with("rh")
+    and (letter is :th) == word.starts_with("th")
+}
+
 // Takes a word's key. A vowel with an accent counts as that vowel.
 pub fn first_letter(word: Str) -> Letter {
+  claim is_whole_letter(word, result)
+
   for letter in two_letter_letters {
     if word.starts_with(letter.name) { return letter }
   }
@@ -134,16 +148,60 @@ fn is_all_capitals(word: Str) -> Bool {
   word.char_list().count(unicode.is_upper) > 1 and not word.char_list().any(unicode.is_lower)
 }
 
+fn is_capitalized(word: Str) -> Bool {
+  word.char_list().first() is some(first) and unicode.is_upper(first)
+}
+
 // Gives `word` the capitals that `written` has: all, the first, or none.
 pub fn capitalized_like(written: Str, word: Str) -> Text {
   if is_all_capitals(written) { return unicode.upper(word) }
-  is_capitalized = written.char_list().first() is some(first) and unicode.is_upper(first)
-  if is_capitalized { with_first_char(word, unicode.upper_char) } else { word }
+  if is_capitalized(written) { with_first_char(word, unicode.upper_char) } else { word }
+}
+
+// The two are the same, except perhaps for the case of the first character.
+spec fn is_recased(before: [u8], after: [u8]) -> Bool {
+  after == before
+    or before.size <= 1 << 48
+      and before.decode_char(0) is some((first, size))
+      and (after == "{unicode.lower_char(first)}".bytes + before[size..]
+        or after == "{unicode.upper_char(first)}".bytes + before[size..])
+}
+
+// `after` has `start`, in either case, in place of the first `size` bytes of `before`.
+spec fn is_swapped(before: [u8], size: Int, start: [u8], after: [u8]) -> Bool {
+  0 <= size <= before.size
+    and start.size <= after.size
+    and every at in 0..start.size { after[at].lower_ascii() == start[at] }
+    and is_recased(before[size..], after[start.size..])
+}
+
+// A two-letter letter changes as a whole, or not at all, when `written` becomes `replacement`.
+pub spec fn keeps_whole(
+  letter: Letter,
+  written: Str,
+  from: Mutation,
+  replacement: Str,
+  to: Mutation,
+) -> Bool {
+  size = if from is :soft { 1 } else { 2 }
+  match letter {
+    :ch | :dd | :ff | :ng | :ph | :th => is_swapped(written, 2, letter.name, replacement)
+    :ll => is_swapped(written, size, if to is :soft { "l" } else { "ll" }, replacement)
+    :rh => is_swapped(written, size, if to is :soft { "r" } else { "rh" }, replacement)
+    else => true
+  }
 }
 
 // Changes a word from one of its forms to another, and keeps the rest of it as it was written.
 // `letter` begins its dictionary form.
 pub fn remutate(written: Str, letter: Letter, from: Mutation, to: Mutation) -> Text {
+  claim is_swapped(written, initial(letter, from).size, initial(letter, to), result)
+  claim keeps_whole(letter, written, from, result, to)
+
+  start = initial(letter, to)
   rest = written[initial(letter, from).size..]
-  capitalized_like(written, initial(letter, to) + with_first_char(rest, unicode.lower_char))
+  if is_all_capitals(written) { return start.upper_ascii() + rest }
+  if not is_capitalized(written) { return start + with_first_char(rest, unicode.lower_char) }
+  if start.is_empty() { return with_first_char(rest, unicode.upper_char) }
+  start[..1].upper_ascii() + start[1..] + with_first_char(rest, unicode.lower_char)
 }

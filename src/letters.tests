@@ -38,3 +38,15 @@ expect remutate("Ôl", :o, :radical, :h) == "Hôl"
 expect remutate("LLanelli", :ll, :radical, :soft) == "Lanelli"
 expect remutate("Pen-y-Bont", :p, :radical, :soft) == "Ben-y-Bont"
 expect remutate("ty\u{302}", :t, :radical, :soft) == "dy\u{302}"
+
+test "a learner is told to write just the form that the dictionary has, in their own capitals" {
+  word = each(Letter.all).name + each("an", "ân", "lan", "rn")
+  model = each("aa", "Aa", "AA")
+  for from in Mutation.all {
+    for to in Mutation.all {
+      written = capitalized_like(model, mutate(word, from))
+      expect remutate(written, first_letter(word), from, to)
+        == capitalized_like(model, mutate(word, to))
+    }
+  }
+}
