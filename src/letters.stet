@@ -144,7 +144,7 @@ fn with_first_char(word: Str, change: fn(Char) -> Char) -> Text {
   "{change(first)}{word[size..]}"
 }
 
-fn is_all_capitals(word: Str) -> Bool {
+pub fn is_all_capitals(word: Str) -> Bool {
   word.char_list().count(unicode.is_upper) > 1 and not word.char_list().any(unicode.is_lower)
 }
 

@@ -90,8 +90,9 @@ fn Analysis.corrections(self, welsh: Grammar, at: Size, step: Step) -> List<Corr
   span = @words[at].span
   if step.judgment.respelling is some(spelling) {
     // It takes both words to tell whether a lone Y is in capitals, or just begins a sentence.
-    both_words = @text[@words[at - 1].span.start..span.end]
-    respelled = letters.capitalized_like(both_words, welsh.spellings[spelling].key)
+    trigger = @words[at - 1].span
+    end = if letters.is_all_capitals(trigger.text(@text)) { trigger.end } else { span.end }
+    respelled = letters.capitalized_like(@text[trigger.start..end], welsh.spellings[spelling].key)
     corrections.push(@correction(at - 1, respelled))
   }
 

@@ -97,6 +97,16 @@ test "a trigger is respelled to suit the word's new first letter" {
   expect checked(each("yng Nghymru", "ym Machynlleth", "yn Nolgellau", "yr wythnos")).verdict == :ok
 }
 
+test "a respelled trigger keeps its own capitals, whatever the next word's are" {
+  (text, suggestion) = each(
+    ("YN Bangor", "YM Mangor"),
+    ("Yn BANGOR", "Ym MANGOR"),
+    ("yn BANGOR", "ym MANGOR"),
+    ("Y Gardd", "Yr Ardd"),
+  )
+  expect checked(text).suggestions == [suggestion]
+}
+
 test "a suggestion is the whole phrase, in one reading" {
   expect checked("Ble mae ei cath?").suggestions == ["Ble mae ei gath?", "Ble mae ei chath?"]
   expect checked("y gwaith fawr").suggestions == ["y gwaith mawr", "y waith fawr"]
