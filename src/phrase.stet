@@ -83,8 +83,17 @@ fn contraction_start(word: Str, is_known: fn(Str) -> Bool) -> Size? {
 }
 
 pub fn split(phrase: Str, is_known: fn(Str) -> Bool) -> List<Token> {
+  claim every later, token in result {
+    every other in result[..later] { other.span.end <= token.span.start }
+  }
+
   var tokens = List<Token>(), done = 0
   for span in word_spans(phrase) {
+    invariant every token in tokens { token.span.end <= done }
+    invariant every later, token in tokens {
+      every other in tokens[..later] { other.span.end <= token.span.start }
+    }
+
     gap = gap_of(phrase[done..span.start], tokens.is_empty())
     if contraction_start(span.text(phrase), is_known) is some(at) {
       tokens.push(Token { span: Span { start: span.start, end: span.start + at }, gap })

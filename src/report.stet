@@ -3,7 +3,7 @@ import json { Json }
 import ./grammar { Grammar }
 import ./judge { Context }
 import ./letters { Mutation }
-import ./phrase { Gap, Span }
+import ./phrase { Gap, Span, Token }
 import ./search { Step, Word }
 
 // Each ambiguous word can double the number of ways to correct a phrase.
@@ -58,12 +58,49 @@ spec fn Analysis.are_well_placed(self, readings: [Reading]) -> Bool {
   }
 }
 
+// The bytes that are quoted for an unknown word are at its place, and no known word overlaps it.
+spec fn Analysis.stands_apart(self, unknown: Unknown) -> Bool {
+  unknown.start < unknown.end <= @text.size
+    and unknown.text.bytes == @text.bytes[unknown.start..unknown.end]
+    and every word in @words {
+      word.span.end <= unknown.start or unknown.end <= word.span.start
+    }
+}
+
+fn tokens_of(welsh: Grammar, text: Str) -> List<Token> {
+  phrase.split(text, word => welsh.dictionary.knows(word))
+}
+
 fn analyze(welsh: Grammar, text: Str) -> Analysis {
   claim result.text == text
+
+  // No word is lost, and a known one may be read in each way that the dictionary has.
+  claim every token in tokens_of(welsh, text) {
+    if welsh.dictionary.knows(token.span.text(text)) {
+      any word in result.words { word.span == token.span }
+    } else {
+      result.unknown.has(token.span)
+    }
+  }
+
+  claim every word in result.words {
+    not word.candidates.is_empty()
+      and word.candidates == welsh.dictionary.candidates(word.span.text(text))
+  }
+
   claim every word in result.words { welsh.dictionary.knows(word.span.text(text)) }
+  claim every span in result.unknown {
+    every word in result.words { word.span.end <= span.start or span.end <= word.span.start }
+  }
 
   var words = List<Word>(), unknown = List<Span>(), skipped: Gap? = none
-  for token in phrase.split(text, word => welsh.dictionary.knows(word)) {
+  tokens = tokens_of(welsh, text)
+  for at, token in tokens {
+    invariant every later in tokens[at..] {
+      every word in words { word.span.end <= later.span.start }
+        and every span in unknown { span.end <= later.span.start }
+    }
+
     candidates = welsh.dictionary.candidates(token.span.text(text))
     gap = if skipped is some(earlier) { token.gap.after_skipping(earlier) } else { token.gap }
     if candidates.is_empty() {
@@ -247,6 +284,14 @@ pub fn check(welsh: Grammar, text: Str) -> Report {
 
   // Every correction points to its exact place, and never to an unknown word.
   claim every word in result.words { analyze(welsh, text).are_well_placed(word.readings) }
+
+  // Each word that the dictionary lacks is listed as unknown, at its exact place.
+  claim every unknown in result.unknown { analyze(welsh, text).stands_apart(unknown) }
+  claim every token in tokens_of(welsh, text) {
+    welsh.dictionary.knows(token.span.text(text)) or any unknown in result.unknown {
+      unknown.start == token.span.start and unknown.end == token.span.end
+    }
+  }
 
   analysis = analyze(welsh, text)
   var words = List<Finding>()
