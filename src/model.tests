@@ -2,7 +2,8 @@
 // model lists every reading of a phrase, and looks back from each word for its trigger. It reads
 // the cells of the files itself, and has to share no code with the server.
 import ./letters { Mutation }
-import ./report { Correction, Finding, Reading, Report, Status, Trigger, Unknown }
+import ./repair { Correction }
+import ./report { Finding, Reading, Report, Status, Trigger, Unknown }
 import ./tutor { Entry, Files, Piece, Rule, Spelling }
 
 fn first_letter(word: Str) -> Text {

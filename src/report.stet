@@ -4,6 +4,7 @@ import ./grammar { Grammar }
 import ./judge { Context }
 import ./letters { Mutation }
 import ./phrase { Gap, Span, Token }
+import ./repair { Correction, Repair }
 import ./search { Step, Word }
 
 // Each ambiguous word can double the number of ways to correct a phrase.
@@ -12,7 +13,6 @@ const max_suggestions = 8
 // Here `start` and `end` always count the phrase's UTF-8 bytes, and `text` is what's between them.
 pub data Unknown { text: Text, start: Size, end: Size }
 pub data Trigger { text: Text, start: Size, end: Size, meaning: Text }
-pub data Correction { text: Text, start: Size, end: Size, replacement: Text }
 
 // One thing that the writer may have meant by a word. `mutation` is the one that it then needs.
 pub data Reading {
@@ -122,6 +122,7 @@ fn Analysis.correction(self, at: Size, replacement: Str) -> Correction {
 
 fn Analysis.corrections(self, welsh: Grammar, at: Size, step: Step) -> List<Correction> {
   claim every correction in result { @is_on_known_word(correction) }
+  claim result.is_empty() == not step.is_wrong()
 
   var corrections = List<Correction>()
   span = @words[at].span
@@ -142,6 +143,19 @@ fn Analysis.corrections(self, welsh: Grammar, at: Size, step: Step) -> List<Corr
   corrections
 }
 
+// One of the best readings makes this correction, for the word at `at`.
+spec fn Analysis.proposes_at(self, welsh: Grammar, at: Int, correction: Correction) -> Bool {
+  0 <= at < @layers.size and any step in @layers[at] {
+    @corrections(welsh, at, step) returns _ and @corrections(welsh, at, step).has(correction)
+  }
+}
+
+spec fn Analysis.proposes(self, welsh: Grammar, correction: Correction) -> Bool {
+  opaque
+  @is_on_known_word(correction)
+    and any at in 0..@layers.size { @proposes_at(welsh, at, correction) }
+}
+
 fn reason_for(welsh: Grammar, step: Step) -> Text {
   reason: Str = match step.judgment.cause {
     :rule(at) => welsh.rules[at].reason
@@ -160,6 +174,7 @@ fn reason_for(welsh: Grammar, step: Step) -> Text {
 // Returns a reading for each word that could be the step's trigger, or one if there's no trigger.
 fn Analysis.readings(self, welsh: Grammar, at: Size, step: Step) -> List<Reading> {
   claim @are_well_placed(result)
+  claim not result.is_empty() and result[0].corrections == @corrections(welsh, at, step)
 
   sense = welsh.sense(step.candidate)
   reading = Reading {
@@ -194,13 +209,24 @@ fn status_of(steps: [Step]) -> Status {
   }
 }
 
+spec fn Finding.lists(self, correction: Correction) -> Bool {
+  any reading in @readings { reading.corrections.has(correction) }
+}
+
 fn Analysis.finding(self, welsh: Grammar, at: Size) -> Finding? {
   claim if result is some(finding) { @are_well_placed(finding.readings) }
+  claim every correction: Correction {
+    if @proposes_at(welsh, at, correction) { result is some(finding) and finding.lists(correction) }
+  }
 
   steps = @layers[at]
   if steps.all(step => step.candidate.mutation is :radical and not step.is_wrong()) { return none }
   var readings = List<Reading>()
-  for step in steps {
+  for done, step in steps {
+    invariant every earlier in steps[..done] {
+      any reading in readings { reading.corrections == @corrections(welsh, at, earlier) }
+    }
+
     for reading in @readings(welsh, at, step) { readings.push_unique(reading) }
   }
 
@@ -214,35 +240,50 @@ fn Analysis.finding(self, welsh: Grammar, at: Size) -> Finding? {
   }
 }
 
-// One way to correct the words so far. `output` takes the place of the phrase's first `done` bytes.
-type Repair { output: Text = "", done: Size = 0 }
 type Repairs = List<Repair>
 
-fn Repair.extended(self, text: Str, corrections: [Correction]) -> Repair {
-  var repair = self
-  for correction in corrections {
-    repair.output.add(text[repair.done..correction.start])
-    repair.output.add(correction.replacement)
-    repair.done = correction.end
-  }
+fn add_repair(edit repairs: Repairs, take added: Repair) {
+  claim identical(repairs, old repairs) or identical(repairs, old repairs + [added])
 
-  repair
+  if repairs.size < max_suggestions and not repairs.any(other => other.is_like(added)) {
+    repairs.push(added)
+  }
 }
 
-fn add_repair(edit repairs: Repairs, take repair: Repair) {
-  if repairs.size < max_suggestions { repairs.push_unique(repair) }
+spec fn Analysis.are_sound(self, welsh: Grammar, repairs: [Repair]) -> Bool {
+  every one in repairs {
+    one.is_of(@text) and every correction in one.made { @proposes(welsh, correction) }
+  }
+}
+
+spec fn Analysis.suggests(self, welsh: Grammar, suggestion: Str) -> Bool {
+  opaque
+  any made: [Correction] {
+    repair.is_corrected(@text, made, suggestion)
+      and every correction in made { @proposes(welsh, correction) }
+  }
 }
 
 // Follows the steps from word to word, so that no suggestion mixes two readings.
 fn Analysis.suggestions(self, welsh: Grammar) -> List<Text> {
-  var reached = Map<Context, Repairs>.of_pairs([(judge.sentence_start(welsh), [Repair {}])])
+  claim every suggestion in result { @suggests(welsh, suggestion) }
+
+  var reached = Map<Context, Repairs>.of_pairs([(judge.sentence_start(welsh), [Repair()])])
   for at, steps in @layers {
+    invariant every _, repairs in reached { @are_sound(welsh, repairs) }
+
     var next = Map<Context, Repairs>()
     for step in steps {
+      invariant every _, repairs in next { @are_sound(welsh, repairs) }
+
       corrections = @corrections(welsh, at, step)
+      prove every correction in corrections { @proposes_at(welsh, at, correction) }
+      prove every correction in corrections { @proposes(welsh, correction) }
       earlier = reached.get(step.before) else panic("each step follows another")
-      for repair in earlier {
-        add_repair(edit next.get_or_insert(step.after, []), repair.extended(@text, corrections))
+      for so_far in earlier {
+        invariant every _, repairs in next { @are_sound(welsh, repairs) }
+
+        add_repair(edit next.get_or_insert(step.after, []), so_far.extended(@text, corrections))
       }
     }
 
@@ -251,10 +292,16 @@ fn Analysis.suggestions(self, welsh: Grammar) -> List<Text> {
 
   var whole = Repairs()
   for _, repairs in reached {
-    for repair in repairs { add_repair(edit whole, repair) }
+    invariant @are_sound(welsh, whole)
+
+    for complete in repairs {
+      invariant @are_sound(welsh, whole)
+
+      add_repair(edit whole, complete)
+    }
   }
 
-  whole.map(repair => repair.output + @text[repair.done..])
+  whole.map(complete => complete.finished(@text))
 }
 
 fn Analysis.is_wrong(self) -> Bool { @layers.any(steps => steps.any(step => step.is_wrong())) }
@@ -272,6 +319,80 @@ fn Analysis.could_be_reread(self, findings: [Finding]) -> Bool {
         )
       )
     )
+}
+
+// A suggestion is the phrase with some of the report's corrections made, and no other change. Each
+// unknown word is still there, moved only by the corrections that come before it.
+spec fn is_faithful(text: Str, words: [Finding], unknown: [Unknown], suggestion: Str) -> Bool {
+  opaque
+  any made: [Correction] {
+    repair.is_corrected(text, made, suggestion)
+      and every correction in made {
+        any word in words { word.lists(correction) }
+      }
+      and every word in unknown {
+        appears_at(suggestion, word.text, repair.moved(word.start, made))
+      }
+  }
+}
+
+spec fn Analysis.is_covered_by(self, welsh: Grammar, words: [Finding], count: Int) -> Bool {
+  every at in 0..count {
+    every correction: Correction {
+      if @proposes_at(welsh, at, correction) {
+        any word in words { word.lists(correction) }
+      }
+    }
+  }
+}
+
+proof fn suggestion_is_faithful(
+  welsh: Grammar,
+  analysis: Analysis,
+  words: [Finding],
+  unknown: [Unknown],
+  suggestion: Str,
+) {
+  require analysis.suggests(welsh, suggestion)
+  require analysis.is_covered_by(welsh, words, analysis.layers.size)
+  require every word in unknown { analysis.stands_apart(word) }
+
+  claim is_faithful(analysis.text, words, unknown, suggestion)
+  prove every made: [Correction] {
+    if repair.is_corrected(analysis.text, made, suggestion)
+        and every correction in made { analysis.proposes(welsh, correction) } {
+      is_faithful(analysis.text, words, unknown, suggestion)
+    }
+  } by {
+    prove every correction in made { analysis.is_on_known_word(correction) }
+    prove every correction in made {
+      any word in words { word.lists(correction) }
+    }
+
+    prove every word in unknown {
+      appears_at(suggestion, word.text, repair.moved(word.start, made))
+    } by {
+      repair.keeps_untouched(analysis.text, made, suggestion, word.start, word.end)
+    }
+  }
+}
+
+fn Analysis.findings(self, welsh: Grammar) -> List<Finding> {
+  claim every word in result { @are_well_placed(word.readings) }
+  claim @is_covered_by(welsh, result, @layers.size)
+
+  var words = List<Finding>()
+  for at in 0..@layers.size {
+    invariant @is_covered_by(welsh, words, at)
+
+    if @finding(welsh, at) is some(finding) { words.push(finding) }
+  }
+
+  words
+}
+
+fn Analysis.unknown_words(self) -> List<Unknown> {
+  @unknown.map(span => Unknown { text: span.text(@text), start: span.start, end: span.end })
 }
 
 pub fn check(welsh: Grammar, text: Str) -> Report {
@@ -293,26 +414,22 @@ pub fn check(welsh: Grammar, text: Str) -> Report {
     }
   }
 
-  analysis = analyze(welsh, text)
-  var words = List<Finding>()
-  for at in 0..analysis.words.size {
-    if analysis.finding(welsh, at) is some(finding) { words.push(finding) }
+  claim every suggestion in result.suggestions {
+    is_faithful(text, result.words, result.unknown, suggestion)
   }
 
+  analysis = analyze(welsh, text)
+  words = analysis.findings(welsh)
+  unknown = analysis.unknown_words()
   is_wrong = analysis.is_wrong()
   var suggestions: List<Text> = if is_wrong { analysis.suggestions(welsh) } else { [] }
   if is_wrong and analysis.could_be_reread(words) {
     suggestions.retain(suggestion => not analyze(welsh, suggestion).is_wrong())
   }
 
-  Report {
-    verdict: if is_wrong { :wrong } else { :ok },
-    suggestions,
-    words,
-    unknown: analysis.unknown.map(span => Unknown {
-      text: span.text(text),
-      start: span.start,
-      end: span.end,
-    }),
+  prove every suggestion in suggestions { is_faithful(text, words, unknown, suggestion) } by {
+    suggestion_is_faithful(welsh, analysis, words, unknown, suggestion)
   }
+
+  Report { verdict: if is_wrong { :wrong } else { :ok }, suggestions, words, unknown }
 }
