@@ -3,6 +3,7 @@ import csv
 import unicode
 import ./dictionary { Dictionary, Sense }
 import ./letters { Letter, Mutation }
+import ./meaning
 import ./pattern { Pattern }
 import ./phrase
 import ./sheet { BadRow }
@@ -58,8 +59,17 @@ pub fn Grammar.sense(self, candidate: dictionary.Candidate) -> read Sense {
   @dictionary.senses[candidate.sense]
 }
 
+pub spec fn Grammar.has_rule_looking_past(self, sense: Sense) -> Bool {
+  any rule in @rules {
+    rule.followed_by is not none and meaning.is_for(rule.target, sense, sense.letter)
+  }
+}
+
 // Whether the next word can matter to this one's form.
 pub fn Grammar.looks_ahead(self, candidate: dictionary.Candidate) -> Bool {
+  claim candidate.sense < @dictionary.senses.size
+    and result == @has_rule_looking_past(@dictionary.senses[candidate.sense])
+
   sense = @sense(candidate)
   @rules.any(rule => rule.followed_by is not none and rule.target.matches(sense, sense.letter))
 }

@@ -1,7 +1,10 @@
 // Applies the tutors' rules to one word, within one reading of a phrase.
+part proofs/judge
+
 import ./dictionary { Candidate, Sense }
 import ./grammar { Grammar, Rule }
 import ./letters { Mutation }
+import ./meaning { Choice }
 import ./phrase { Gap }
 
 // Whether a rule's trigger has come before a place in the phrase. It's `maybe` if that depends on a
@@ -29,6 +32,9 @@ pub type Cause = rule(Size) | nothing | unknown | impossible_pair
 pub data Judgment { cause: Cause, mutation: Mutation, respelling: Size? }
 
 pub fn sentence_start(welsh: Grammar) -> Context {
+  claim result.promised is none
+  claim every reading: [Choice] { result.follows(welsh, reading, 0) }
+
   reaches = welsh.rules.map(rule => if rule.after is :word(_) { Reach.no } else { :yes })
   Context { previous: :sentence_start, reaches }
 }
@@ -39,6 +45,12 @@ fn unknown_context(welsh: Grammar) -> Context {
 }
 
 pub fn Context.past_gap(self, welsh: Grammar, gap: Gap) -> Context {
+  claim every reading: [Choice] {
+    every at, choice in reading {
+      if choice.gap == gap and @follows(welsh, reading, at) { result.meets(welsh, reading, at) }
+    }
+  }
+
   match gap {
     :space => self
     :sentence_start => sentence_start(welsh)
@@ -59,8 +71,15 @@ fn reach_past(rule: Rule, reach: Reach, sense: Sense) -> Reach {
 }
 
 fn Context.primed_past(self, welsh: Grammar, sense: Sense) -> List<Size> {
+  claim every at, rule in welsh.rules { result.has(at) == @primes(rule, at, sense) }
+
   var primed = List<Size>()
   for at, rule in welsh.rules {
+    invariant every index in primed { index < at }
+    invariant every index in 0..at {
+      primed.has(index) == @primes(welsh.rules[index], index, sense)
+    }
+
     earlier = rule.earlier else continue
     is_stop = earlier.unless_between is some(stop) and stop.matches(sense)
     if earlier.word.matches(sense) or (@primed.has(at) and not is_stop) { primed.push(at) }
@@ -75,6 +94,15 @@ pub fn Context.past_word(
   candidate: Candidate,
   promised: Candidate?,
 ) -> Context {
+  claim result.promised == promised
+  claim every reading: [Choice] {
+    every at, choice in reading {
+      if choice.candidate == candidate and is_listed(welsh, choice) and @meets(welsh, reading, at) {
+        result.follows(welsh, reading, at + 1)
+      }
+    }
+  }
+
   sense = welsh.sense(candidate)
   reaches = List.filled_by(welsh.rules.size, at => reach_past(welsh.rules[at], @reaches[at], sense))
   Context { previous: :word(candidate), reaches, primed: @primed_past(welsh, sense), promised }
@@ -85,6 +113,8 @@ pub fn Context.admits(self, candidate: Candidate) -> Bool {
 }
 
 fn Context.rules_out(self, welsh: Grammar, sense: Sense) -> Bool {
+  claim result == @forbids(welsh, sense)
+
   :word(previous) = @previous else return false
   welsh.impossible.any(
     pair => pair.first.matches(welsh.sense(previous)) and pair.second.matches(sense)
@@ -98,9 +128,13 @@ fn suits_next(welsh: Grammar, rule: Rule, next: Candidate?) -> Bool {
 
 // The first rule that applies decides. If an earlier one might have, nothing can be said.
 fn Context.cause_for(self, welsh: Grammar, sense: Sense, next: Candidate?) -> Cause {
+  claim @gives(welsh, sense, next, result)
+
   if @rules_out(welsh, sense) { return :impossible_pair }
   if sense.is_fixed() { return :nothing }
   for at, rule in welsh.rules {
+    invariant every index in 0..at { not @allows(welsh, index, sense, next) }
+
     if @reaches[at] is not :no
         and (rule.earlier is none or @primed.has(at))
         and rule.target.matches(sense, sense.letter)
@@ -118,8 +152,16 @@ fn required_mutation(rule: Rule, sense: Sense, written: Mutation) -> Mutation {
 }
 
 fn Context.respelling(self, welsh: Grammar, sense: Sense, mutation: Mutation) -> Size? {
+  claim every reading: [Choice] {
+    every at, choice in reading {
+      if choice.sense == sense and @meets(welsh, reading, at) {
+        (result is not none) == meaning.is_misspelled(welsh, reading, at, mutation)
+      }
+    }
+  }
+
   :word(previous) = @previous else return none
-  letter = letters.first_letter(letters.mutate(sense.key, mutation))
+  letter = letters.first_letter_after(sense.key, mutation)
   at = try welsh.spellings.find_where(
     spelling => spelling.word.matches(welsh.sense(previous))
       and spelling.before.matches(sense, letter)
@@ -127,10 +169,45 @@ fn Context.respelling(self, welsh: Grammar, sense: Sense, mutation: Mutation) ->
   if welsh.spellings[at].key == previous.key { none } else { at }
 }
 
+// The judgment is what the rules say of the word at `at`.
+pub spec fn Judgment.is_right(self, welsh: Grammar, reading: [Choice], at: Int) -> Bool {
+  0 <= at < reading.size
+    and (@cause is :impossible_pair) == meaning.is_impossible(welsh, reading, at)
+    and if meaning.needed(welsh, reading, at) is some(mutation) {
+      @mutation == mutation
+        and (@respelling is not none) == meaning.is_misspelled(welsh, reading, at, mutation)
+    } else {
+      @mutation == reading[at].candidate.mutation and @respelling is none
+    }
+}
+
 // `next` is how the word straight after this one is read, if there is one and it's known.
 pub fn Context.judge(self, welsh: Grammar, candidate: Candidate, next: Candidate?) -> Judgment {
+  claim every reading: [Choice] {
+    every at, choice in reading {
+      if choice.candidate == candidate
+          and is_listed(welsh, choice)
+          and @meets(welsh, reading, at)
+          and sees_next(welsh, reading, at, next) {
+        result.is_right(welsh, reading, at)
+      }
+    }
+  }
+
   sense = welsh.sense(candidate)
   cause = @cause_for(welsh, sense, next)
+  prove every reading: [Choice] {
+    every at, choice in reading {
+      if choice.sense == sense
+          and @meets(welsh, reading, at)
+          and sees_next(welsh, reading, at, next) {
+        is_cause(welsh, reading, at, cause)
+      }
+    }
+  } by {
+    cause_is_right(welsh, self, reading, at, next, cause)
+  }
+
   mutation: Mutation = match cause {
     :rule(at) => required_mutation(welsh.rules[at], sense, candidate.mutation)
     :nothing => :radical

@@ -139,6 +139,11 @@ pub fn mutate(word: Str, mutation: Mutation) -> Text {
   initial(letter, mutation) + word[initial(letter, :radical).size..]
 }
 
+// The letter that a word begins with, once it's mutated.
+pub fn first_letter_after(word: Str, mutation: Mutation) -> Letter {
+  first_letter(mutate(word, mutation))
+}
+
 fn with_first_char(word: Str, change: fn(Char) -> Char) -> Text {
   (first, size) = word.bytes.decode_char(0) else return ""
   "{change(first)}{word[size..]}"

@@ -17,7 +17,22 @@ fn Term.matches(self, sense: Sense) -> Bool {
   }
 }
 
+// What a pattern means, for claims.
+pub spec fn Pattern.picks(self, sense: Sense) -> Bool {
+  opaque
+  any terms in @choices {
+    every term in terms {
+      match term.feature {
+        :tag(tag) => if term.is_wanted { sense.tags.has(tag) } else { not sense.tags.has(tag) }
+        :word(key) => if term.is_wanted { sense.key == key } else { sense.key != key }
+      }
+    }
+  }
+}
+
 pub fn Pattern.matches(self, sense: Sense) -> Bool {
+  claim result == @picks(sense)
+
   @choices.any(terms => terms.all(term => term.matches(sense)))
 }
 

@@ -1,0 +1,134 @@
+// What the tutors' rules mean for one reading of a phrase, as README.md describes them. Only claims
+// use this. It looks back over the whole reading, where the judge carries a context forward, and it
+// mustn't call the judge or the search, or one slip would change both.
+import ./dictionary { Candidate, Sense }
+import ./grammar { Grammar, Rule, Target }
+import ./letters { Letter, Mutation }
+import ./phrase { Gap }
+
+// How a reading has one known word. Unknown words are part of the `gap` before it.
+pub spec data Choice { gap: Gap, candidate: Candidate, sense: Sense }
+
+// The word at `at` comes straight after a known word, with only spaces between them.
+pub spec fn follows_word(reading: [Choice], at: Int) -> Bool {
+  0 < at < reading.size and reading[at].gap is :space
+}
+
+pub spec fn starts_sentence(reading: [Choice], at: Int) -> Bool {
+  0 <= at < reading.size
+    and (reading[at].gap is :sentence_start or (at == 0 and reading[at].gap is :space))
+}
+
+// It comes after an unknown word or a mark, which may have changed it.
+pub spec fn follows_unknown(reading: [Choice], at: Int) -> Bool {
+  0 <= at < reading.size and reading[at].gap is :sentence_end | :other
+}
+
+// The rule's `across` has each word from `from` up to `at`, and only spaces come after each.
+pub spec fn is_bridged(rule: Rule, reading: [Choice], from: Int, at: Int) -> Bool {
+  0 <= from <= at < reading.size and every between in from..at {
+    rule.across is some(across)
+      and across.picks(reading[between].sense)
+      and reading[between + 1].gap is :space
+  }
+}
+
+// What the rule's `after` asks for is there.
+pub spec fn is_triggered(rule: Rule, reading: [Choice], at: Int) -> Bool {
+  match rule.after {
+    :anything => true
+    :sentence_start => starts_sentence(reading, at)
+    :word(trigger) => any from in 0..=at {
+      follows_word(reading, from)
+        and trigger.picks(reading[from - 1].sense)
+        and is_bridged(rule, reading, from, at)
+    }
+  }
+}
+
+// Something unknown stands where the trigger could be.
+pub spec fn might_be_triggered(rule: Rule, reading: [Choice], at: Int) -> Bool {
+  if rule.after is not :word(_) { return follows_unknown(reading, at) }
+  any from in 0..=at {
+    follows_unknown(reading, from) and is_bridged(rule, reading, from, at)
+  }
+}
+
+// The word at `from` is the rule's `earlier_in_sentence`, and still counts at `at`.
+pub spec fn is_earlier_word(rule: Rule, reading: [Choice], from: Int, at: Int) -> Bool {
+  0 <= from < at < reading.size
+    and rule.earlier is some(earlier)
+    and earlier.word.picks(reading[from].sense)
+    and every later in from + 1..=at { reading[later].gap is :space | :other }
+    and every between in from + 1..at {
+      if earlier.unless_between is some(stop) { not stop.picks(reading[between].sense) }
+    }
+}
+
+pub spec fn has_earlier_word(rule: Rule, reading: [Choice], at: Int) -> Bool {
+  any from in 0..at { is_earlier_word(rule, reading, from, at) }
+}
+
+// The rule's `followed_by` is blank, or has the known word that comes straight after this one.
+pub spec fn is_followed(rule: Rule, reading: [Choice], at: Int) -> Bool {
+  wanted = rule.followed_by else return true
+  follows_word(reading, at + 1) and wanted.picks(reading[at + 1].sense)
+}
+
+pub spec fn is_for(target: Target, sense: Sense, letter: Letter) -> Bool {
+  target.pattern.picks(sense) and (target.letters.size == 0 or target.letters.has(letter))
+}
+
+pub spec fn could_apply(rule: Rule, reading: [Choice], at: Int) -> Bool {
+  opaque
+  0 <= at < reading.size
+    and (is_triggered(rule, reading, at) or might_be_triggered(rule, reading, at))
+    and (rule.earlier is none or has_earlier_word(rule, reading, at))
+    and is_for(rule.target, reading[at].sense, reading[at].sense.letter)
+    and is_followed(rule, reading, at)
+}
+
+// The word at `at` is the second of an impossible pair.
+pub spec fn is_impossible(welsh: Grammar, reading: [Choice], at: Int) -> Bool {
+  opaque
+  follows_word(reading, at) and any pair in welsh.impossible {
+    pair.first.picks(reading[at - 1].sense) and pair.second.picks(reading[at].sense)
+  }
+}
+
+// The mutation that the word at `at` should have, or none if it can't be checked.
+pub spec fn needed(welsh: Grammar, reading: [Choice], at: Int) -> Mutation? {
+  opaque
+  if not (0 <= at < reading.size) or is_impossible(welsh, reading, at) { return none }
+  (sense, written) = (reading[at].sense, reading[at].candidate.mutation)
+  if sense.tags.has("fixed") { return :radical }
+  first = welsh.rules.find_where(rule => could_apply(rule, reading, at))
+    else return if follows_unknown(reading, at) { none } else { :radical }
+  rule = welsh.rules[first]
+  if not is_triggered(rule, reading, at) { return none }
+  if any allowed in rule.also { letters.effect(sense.letter, allowed) == written } {
+    return written
+  }
+
+  letters.effect(sense.letter, rule.change)
+}
+
+// The word before the one at `at` isn't spelled as it should be, once that one has this mutation.
+pub spec fn is_misspelled(welsh: Grammar, reading: [Choice], at: Int, mutation: Mutation) -> Bool {
+  opaque
+  if not follows_word(reading, at) { return false }
+  (previous, sense) = (reading[at - 1], reading[at].sense)
+  if not (letters.first_letter_after(sense.key, mutation) returns _) { return false }
+  letter = letters.first_letter_after(sense.key, mutation)
+  first = welsh.spellings.find_where(
+    spelling => spelling.word.picks(previous.sense) and is_for(spelling.before, sense, letter)
+  ) else return false
+  welsh.spellings[first].key != previous.candidate.key
+}
+
+pub spec fn is_mistake(welsh: Grammar, reading: [Choice], at: Int) -> Bool {
+  opaque
+  0 <= at < reading.size
+    and needed(welsh, reading, at) is some(mutation)
+    and (mutation != reading[at].candidate.mutation or is_misspelled(welsh, reading, at, mutation))
+}
