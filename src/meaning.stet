@@ -5,6 +5,7 @@ import ./dictionary { Candidate, Sense }
 import ./grammar { Grammar, Rule, Target }
 import ./letters { Letter, Mutation }
 import ./phrase { Gap }
+import ./search { Word }
 
 // How a reading has one known word. Unknown words are part of the `gap` before it.
 pub spec data Choice { gap: Gap, candidate: Candidate, sense: Sense }
@@ -131,4 +132,60 @@ pub spec fn is_mistake(welsh: Grammar, reading: [Choice], at: Int) -> Bool {
   0 <= at < reading.size
     and needed(welsh, reading, at) is some(mutation)
     and (mutation != reading[at].candidate.mutation or is_misspelled(welsh, reading, at, mutation))
+}
+
+// A reading gives each known word one of the meanings that the dictionary has for it.
+pub spec fn is_reading(welsh: Grammar, words: [Word], reading: [Choice]) -> Bool {
+  reading.size == words.size and every at, choice in reading {
+    choice.gap == words[at].gap
+      and words[at].candidates.has(choice.candidate)
+      and welsh.dictionary.senses.get(choice.candidate.sense) == choice.sense
+  }
+}
+
+// These two count among the first `count` words.
+pub spec fn impossible_pairs(welsh: Grammar, reading: [Choice], count: Int) -> Int {
+  claim result >= 0
+  claim (result == 0) == every at in 0..count { not is_impossible(welsh, reading, at) }
+
+  if count <= 0 { return 0 }
+  impossible_pairs(welsh, reading, count - 1)
+    + if is_impossible(welsh, reading, count - 1) { 1 } else { 0 }
+}
+
+pub spec fn mistakes(welsh: Grammar, reading: [Choice], count: Int) -> Int {
+  claim result >= 0
+  claim (result == 0) == every at in 0..count { not is_mistake(welsh, reading, at) }
+
+  if count <= 0 { return 0 }
+  mistakes(welsh, reading, count - 1) + if is_mistake(welsh, reading, count - 1) { 1 } else { 0 }
+}
+
+pub spec fn satisfies_rules(welsh: Grammar, words: [Word], reading: [Choice]) -> Bool {
+  is_reading(welsh, words, reading) and every at in 0..words.size {
+    not is_impossible(welsh, reading, at) and not is_mistake(welsh, reading, at)
+  }
+}
+
+// It has no mistake, and no other reading has fewer impossible pairs.
+pub spec fn is_good(welsh: Grammar, words: [Word], reading: [Choice]) -> Bool {
+  is_reading(welsh, words, reading)
+    and mistakes(welsh, reading, words.size) == 0
+    and every other: [Choice] {
+      if is_reading(welsh, words, other) {
+        impossible_pairs(welsh, reading, words.size) <= impossible_pairs(welsh, other, words.size)
+      }
+    }
+}
+
+pub spec fn has_good_reading(welsh: Grammar, words: [Word]) -> Bool {
+  opaque
+  any reading: [Choice] { is_good(welsh, words, reading) }
+}
+
+pub proof fn satisfying_is_good(welsh: Grammar, words: [Word], reading: [Choice]) {
+  require satisfies_rules(welsh, words, reading)
+
+  claim has_good_reading(welsh, words)
+  prove is_good(welsh, words, reading)
 }

@@ -3,6 +3,7 @@ import json { Json }
 import ./grammar { Grammar }
 import ./judge { Context }
 import ./letters { Mutation }
+import ./meaning { Choice }
 import ./phrase { Gap, Span, Token }
 import ./repair { Correction, Repair }
 import ./search { Step, Word }
@@ -73,6 +74,7 @@ fn tokens_of(welsh: Grammar, text: Str) -> List<Token> {
 
 fn analyze(welsh: Grammar, text: Str) -> Analysis {
   claim result.text == text
+  claim search.has_wrong_step(result.layers) == not meaning.has_good_reading(welsh, result.words)
 
   // No word is lost, and a known one may be read in each way that the dictionary has.
   claim every token in tokens_of(welsh, text) {
@@ -188,8 +190,12 @@ fn Analysis.readings(self, welsh: Grammar, at: Size, step: Step) -> List<Reading
 
   triggers = search.triggers(welsh, @layers, at, step).map(((position, candidate)) => {
     span = @words[position].span
-    meaning = welsh.sense(candidate).meaning
-    Trigger { text: span.text(@text), start: span.start, end: span.end, meaning }
+    Trigger {
+      text: span.text(@text),
+      start: span.start,
+      end: span.end,
+      meaning: welsh.sense(candidate).meaning,
+    }
   })
 
   if triggers.is_empty() {
@@ -397,11 +403,14 @@ fn Analysis.unknown_words(self) -> List<Unknown> {
 
 pub fn check(welsh: Grammar, text: Str) -> Report {
   // A phrase is never marked wrong if one of its readings satisfies the rules.
-  claim every reading: [Step] {
-    if search.satisfies_rules(welsh, analyze(welsh, text).words, reading) {
+  claim every reading: [Choice] {
+    if meaning.satisfies_rules(welsh, analyze(welsh, text).words, reading) {
       result.verdict is :ok and result.suggestions.is_empty()
     }
   }
+
+  // And it's always marked wrong if it has no good reading.
+  claim (result.verdict is :ok) == meaning.has_good_reading(welsh, analyze(welsh, text).words)
 
   // Every correction points to its exact place, and never to an unknown word.
   claim every word in result.words { analyze(welsh, text).are_well_placed(word.readings) }
@@ -419,6 +428,14 @@ pub fn check(welsh: Grammar, text: Str) -> Report {
   }
 
   analysis = analyze(welsh, text)
+  prove every reading: [Choice] {
+    if meaning.satisfies_rules(welsh, analysis.words, reading) {
+      meaning.has_good_reading(welsh, analysis.words)
+    }
+  } by {
+    meaning.satisfying_is_good(welsh, analysis.words, reading)
+  }
+
   words = analysis.findings(welsh)
   unknown = analysis.unknown_words()
   is_wrong = analysis.is_wrong()

@@ -6,9 +6,12 @@
 //
 // Where a rule looks at the next word, there's a step for each way to read that word. The step's
 // context then promises that way, so the word still has one meaning in each reading.
+part proofs/search
+
 import ./dictionary { Candidate }
 import ./grammar { Grammar }
 import ./judge { Context, Judgment }
+import ./meaning { Choice }
 import ./phrase { Gap, Span }
 
 // A known word. `gap` covers any unknown words that come just before it, and is then never :space.
@@ -37,6 +40,8 @@ pub fn Step.is_wrong(self) -> Bool {
 }
 
 fn Step.cost_after(self) -> Cost {
+  claim (result.0 + 0, result.1 + 0) == @total()
+
   (impossible, wrong) = @cost_before
   if @judgment.cause is :impossible_pair { return (impossible + 1, wrong) }
   if @is_wrong() { (impossible, wrong + 1) } else { @cost_before }
@@ -50,6 +55,11 @@ fn take_step(
   candidate: Candidate,
   next: Candidate?,
 ) -> Step {
+  claim result.before == before and result.cost_before == cost_before
+  claim if result.judgment.cause is :impossible_pair { not result.is_wrong() }
+  claim result.candidate == candidate and result.after.promised == next
+  claim candidate.sense < welsh.dictionary.senses.size and result.is_sound(welsh, gap)
+
   context = before.past_gap(welsh, gap)
   Step {
     before,
@@ -67,88 +77,42 @@ fn following(words: [Word], at: Size) -> [Candidate] {
 
 // A candidate gets a step for each of these. `next` has the ways to read the word after it.
 fn promises(welsh: Grammar, candidate: Candidate, next: [Candidate]) -> List<Candidate?> {
+  claim if candidate.sense < welsh.dictionary.senses.size {
+    every promised: Candidate? {
+      result.has(promised) == may_promise(welsh, candidate, next, promised)
+    }
+  }
+
   if next.is_empty() or not welsh.looks_ahead(candidate) { return [none] }
   next.map(promised => some(promised))
 }
 
-// The context that a reading leaves after its first `count` words.
-spec fn leaves(welsh: Grammar, reading: [Step], count: Int, context: Context) -> Bool {
-  if count == 0 {
-    judge.sentence_start(welsh) returns _ and context == judge.sentence_start(welsh)
-  } else {
-    0 < count <= reading.size and context == reading[count - 1].after
-  }
-}
-
-// `step` reads the word as one of its candidates, and the rules have nothing against it.
-spec fn is_flawless(welsh: Grammar, word: Word, step: Step) -> Bool {
-  word.candidates.has(step.candidate)
-    and take_step(
-      welsh, step.before, no_cost, word.gap, step.candidate, step.after.promised,
-    ) returns _
-    and take_step(welsh, step.before, no_cost, word.gap, step.candidate, step.after.promised)
-      == step
-    and not step.is_wrong()
-    and step.judgment.cause is not :impossible_pair
-}
-
-// If a rule looks past the word at `at`, it sees the next word just as this reading has it.
-spec fn sees_next(welsh: Grammar, words: [Word], reading: [Step], at: Int) -> Bool {
-  0 <= at < reading.size == words.size
-    and welsh.looks_ahead(reading[at].candidate) returns _
-    and if at + 1 < words.size
-        and words[at + 1].gap is :space
-        and welsh.looks_ahead(reading[at].candidate) {
-          reading[at].after.promised == reading[at + 1].candidate
-        } else {
-          reading[at].after.promised is none
-        }
-}
-
-// A reading, written out as a step for each word, that satisfies the rules.
-pub spec fn satisfies_rules(welsh: Grammar, words: [Word], reading: [Step]) -> Bool {
-  reading.size == words.size and every at in 0..words.size {
-    leaves(welsh, reading, at, reading[at].before)
-      and is_flawless(welsh, words[at], reading[at])
-      and sees_next(welsh, words, reading, at)
-  }
-}
-
-// `step` is flawless, keeps the promise before it, and makes one that the next word can keep.
-spec fn is_open(welsh: Grammar, word: Word, next: [Candidate], step: Step) -> Bool {
-  is_flawless(welsh, word, step)
-    and step.before.admits(step.candidate)
-    and promises(welsh, step.candidate, next) returns _
-    and promises(welsh, step.candidate, next).has(step.after.promised)
-}
-
 fn all_steps(welsh: Grammar, costs: Costs, word: Word, next: [Candidate]) -> List<Step> {
-  claim every step: Step {
-    if costs.get(step.before) == no_cost and is_open(welsh, word, next, step) { result.has(step) }
-  }
+  claim is_layer(welsh, word, next, costs, result)
 
   var steps = List<Step>()
   for before, cost in costs {
-    invariant every step: Step {
-      if costs.get(step.before) == no_cost
-          and is_open(welsh, word, next, step)
-          and not _rest.has(step.before) {
-        steps.has(step)
+    invariant every step in steps { step.is_at(welsh, word, next, costs) }
+    invariant every done, _ in costs {
+      if not _rest.has(done) {
+        every candidate in word.candidates { goes_on(welsh, steps, done, candidate, next) }
       }
     }
 
+    spec earlier = steps
     for at, candidate in word.candidates {
-      invariant every step: Step {
-        if cost == no_cost
-            and step.before == before
-            and is_open(welsh, word, next, step)
-            and word.candidates[..at].has(step.candidate) {
-          steps.has(step)
-        }
-      }
+      invariant earlier.is_prefix_of(steps)
+      invariant every step in steps { step.is_at(welsh, word, next, costs) }
+      invariant every done in word.candidates[..at] { goes_on(welsh, steps, before, done, next) }
 
       if not before.admits(candidate) { continue }
-      for promised in promises(welsh, candidate, next) {
+      spec so_far = steps
+      ways = promises(welsh, candidate, next)
+      for count, promised in ways {
+        invariant so_far.is_prefix_of(steps)
+        invariant every step in steps { step.is_at(welsh, word, next, costs) }
+        invariant every done in ways[..count] { has_step(steps, before, candidate, done) }
+
         steps.push(take_step(welsh, before, cost, word.gap, candidate, promised))
       }
     }
@@ -158,12 +122,15 @@ fn all_steps(welsh: Grammar, costs: Costs, word: Word, next: [Candidate]) -> Lis
 }
 
 fn costs_after(steps: [Step]) -> Costs {
-  claim every step in steps {
-    result.get(step.after) is some(cost) and cost <= step.cost_after()
-  }
+  claim are_least(steps, result)
 
   var costs = Costs()
-  for step in steps {
+  for at, step in steps {
+    invariant every context, cost in costs { ends_in(steps, context, cost) }
+    invariant every done in steps[..at] {
+      costs.get(done.after) is some(cost) and is_at_most(cost, done.total())
+    }
+
     if costs.get(step.after) is some(cost) and cost <= step.cost_after() { continue }
     costs[step.after] = step.cost_after()
   }
@@ -171,28 +138,54 @@ fn costs_after(steps: [Step]) -> Costs {
   costs
 }
 
-// Keeps the steps of the cheapest readings. `totals` has the costs after the last word.
-fn cheapest(take layers: List<List<Step>>, totals: Costs) -> List<List<Step>> {
-  claim if totals.values().has(no_cost) {
-    every steps in result {
-      every step in steps { not step.is_wrong() }
+pub spec fn has_wrong_step(layers: [List<Step>]) -> Bool {
+  any steps in layers {
+    any step in steps { step.is_wrong() }
+  }
+}
+
+// Keeps the steps of the cheapest readings. `totals` has the costs after the last word, and `least`
+// is the lowest of them.
+fn cheapest(take layers: List<List<Step>>, totals: Costs, least: Cost) -> List<List<Step>> {
+  proved require are_linked(layers) and is_lowest(totals, least)
+  proved require every context, cost in totals { is_reached(layers, layers.size, context, cost) }
+  proved require every steps in layers {
+    every step in steps {
+      if step.judgment.cause is :impossible_pair { not step.is_wrong() }
     }
   }
 
-  least = totals.values().min() else panic("a known word has a candidate")
+  claim has_wrong_step(result) == (least.1 > 0)
+  claim result.size == (old layers).size and every at, steps in result {
+    every step in steps { (old layers)[at].has(step) }
+  }
+
   var wanted = copy totals
   wanted.retain((_, cost) => cost == least)
 
   // Going back from the end, keep the steps that lead to one that was kept.
   for at in reverse 0..layers.size {
-    invariant if least == no_cost {
-      every _, cost in wanted { cost == no_cost }
+    invariant layers.size == (old layers).size
+    invariant every earlier in 0..at { layers[earlier] == (old layers)[earlier] }
+    invariant every later in at..layers.size {
+      every step in layers[later] { (old layers)[later].has(step) }
     }
 
-    invariant if least == no_cost {
+    invariant every context, cost in wanted { is_reached(old layers, at, context, cost) }
+    invariant if least.1 == 0 {
+      every _, cost in wanted { cost.1 == 0 }
+    }
+
+    invariant if least.1 == 0 {
       every later in at..layers.size {
         every step in layers[later] { not step.is_wrong() }
       }
+    }
+
+    invariant if least.1 > 0 {
+      any later in at..layers.size {
+        any step in layers[later] { step.is_wrong() }
+      } or (any _, cost in wanted { cost.1 > 0 } and every _, cost in wanted { cost.1 > 0 })
     }
 
     layers[at].retain(step => wanted.get(step.after) == step.cost_after())
@@ -204,29 +197,35 @@ fn cheapest(take layers: List<List<Step>>, totals: Costs) -> List<List<Step>> {
 
 // Returns, for each word, the steps that the cheapest readings take there.
 pub fn best_steps(welsh: Grammar, words: [Word]) -> List<List<Step>> {
-  claim every reading: [Step] {
-    if satisfies_rules(welsh, words, reading) {
-      every steps in result {
-        every step in steps { not step.is_wrong() }
-      }
-    }
+  claim has_wrong_step(result) == not meaning.has_good_reading(welsh, words)
+  claim result.size == words.size and every at, steps in result {
+    every step in steps { words[at].candidates.has(step.candidate) }
   }
 
-  var costs = Costs.of_pairs([(judge.sentence_start(welsh), no_cost)]), layers = List<List<Step>>()
+  start = judge.sentence_start(welsh)
+  spec first = start
+  var costs = Costs.of_pairs([(start, no_cost)]), layers = List<List<Step>>()
+  proof starts_exact(welsh, words, first, costs)
   for at, word in words {
-    invariant every reading: [Step] {
-      if satisfies_rules(welsh, words, reading) {
-        costs.get(if at == 0 { judge.sentence_start(welsh) } else { reading[at - 1].after })
-          == no_cost
+    invariant layers.size == at and are_exact(welsh, words, at, costs) and are_linked(layers)
+    invariant every context, cost in costs { is_reached(layers, at, context, cost) }
+    invariant every done, steps in layers {
+      every step in steps {
+        words[done].candidates.has(step.candidate)
+          and if step.judgment.cause is :impossible_pair { not step.is_wrong() }
       }
     }
 
+    spec before = costs
     steps = all_steps(welsh, costs, word, following(words, at))
     costs = costs_after(steps)
+    proof stays_exact(welsh, words, at, before, steps, costs)
     layers.push(steps)
   }
 
-  cheapest(layers, costs)
+  least = costs.values().min() else panic("a known word has a candidate")
+  proof lowest_decides(welsh, words, costs, least)
+  cheapest(layers, costs, least)
 }
 
 // Finds the words that triggered a step's rule, each as its position and its sense. The step is at
