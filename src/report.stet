@@ -1,5 +1,6 @@
 // What the server has to say about a phrase.
 import json { Json }
+import ./dictionary { Sense }
 import ./grammar { Grammar }
 import ./judge { Context }
 import ./letters { Mutation }
@@ -68,12 +69,40 @@ spec fn Analysis.stands_apart(self, unknown: Unknown) -> Bool {
     }
 }
 
+// The words are in the order that they were written, and each step reads its word as a candidate.
+spec fn Analysis.is_aligned(self) -> Bool {
+  @layers.size == @words.size
+    and every at in 1..@words.size { @words[at - 1].span.end <= @words[at].span.start }
+    and every at, steps in @layers {
+      every step in steps { @words[at].candidates.has(step.candidate) }
+    }
+}
+
+// Where the reading corrects the word at `start`, it keeps this sense's two-letter letter whole.
+spec fn Reading.keeps_whole(self, start: Int, sense: Sense, written: Mutation) -> Bool {
+  @base == sense.word and every correction in @corrections {
+    if correction.start == start {
+      letters.keeps_whole(sense.letter, correction.text, written, correction.replacement, @mutation)
+    }
+  }
+}
+
+spec fn keeps_letters_whole(welsh: Grammar, word: Word, readings: [Reading]) -> Bool {
+  opaque
+  every reading in readings {
+    any candidate in word.candidates {
+      welsh.dictionary.senses.get(candidate.sense) is some(sense)
+        and reading.keeps_whole(word.span.start, sense, candidate.mutation)
+    }
+  }
+}
+
 fn tokens_of(welsh: Grammar, text: Str) -> List<Token> {
   phrase.split(text, word => welsh.dictionary.knows(word))
 }
 
 fn analyze(welsh: Grammar, text: Str) -> Analysis {
-  claim result.text == text
+  claim result.text == text and result.is_aligned()
   claim search.has_wrong_step(result.layers) == not meaning.has_good_reading(welsh, result.words)
 
   // No word is lost, and a known one may be read in each way that the dictionary has.
@@ -125,6 +154,19 @@ fn Analysis.correction(self, at: Size, replacement: Str) -> Correction {
 fn Analysis.corrections(self, welsh: Grammar, at: Size, step: Step) -> List<Correction> {
   claim every correction in result { @is_on_known_word(correction) }
   claim result.is_empty() == not step.is_wrong()
+  claim if @is_aligned() {
+    every correction in result {
+      if correction.start == @words[at].span.start {
+        letters.keeps_whole(
+          welsh.sense(step.candidate).letter,
+          correction.text,
+          step.candidate.mutation,
+          correction.replacement,
+          step.judgment.mutation,
+        )
+      }
+    }
+  }
 
   var corrections = List<Correction>()
   span = @words[at].span
@@ -176,7 +218,11 @@ fn reason_for(welsh: Grammar, step: Step) -> Text {
 // Returns a reading for each word that could be the step's trigger, or one if there's no trigger.
 fn Analysis.readings(self, welsh: Grammar, at: Size, step: Step) -> List<Reading> {
   claim @are_well_placed(result)
-  claim not result.is_empty() and result[0].corrections == @corrections(welsh, at, step)
+  claim not result.is_empty()
+    and every reading in result { reading.corrections == @corrections(welsh, at, step) }
+  claim if @is_aligned() and @layers[at].has(step) {
+    keeps_letters_whole(welsh, @words[at], result)
+  }
 
   sense = welsh.sense(step.candidate)
   reading = Reading {
@@ -215,12 +261,29 @@ fn status_of(steps: [Step]) -> Status {
   }
 }
 
+// The finding is about a known word, and its corrections keep two-letter letters whole.
+spec fn Analysis.spells_well(self, welsh: Grammar, finding: Finding) -> Bool {
+  opaque
+  any word in @words {
+    word.span.start == finding.start
+      and word.span.end == finding.end
+      and keeps_letters_whole(welsh, word, finding.readings)
+  }
+}
+
+spec fn Finding.has_correction(self) -> Bool {
+  any reading in @readings { not reading.corrections.is_empty() }
+}
+
 spec fn Finding.lists(self, correction: Correction) -> Bool {
   any reading in @readings { reading.corrections.has(correction) }
 }
 
 fn Analysis.finding(self, welsh: Grammar, at: Size) -> Finding? {
   claim if result is some(finding) { @are_well_placed(finding.readings) }
+  claim (result is some(finding) and finding.has_correction())
+    == any step in @layers[at] { step.is_wrong() }
+  claim if @is_aligned() and result is some(finding) { @spells_well(welsh, finding) }
   claim every correction: Correction {
     if @proposes_at(welsh, at, correction) { result is some(finding) and finding.lists(correction) }
   }
@@ -229,6 +292,11 @@ fn Analysis.finding(self, welsh: Grammar, at: Size) -> Finding? {
   if steps.all(step => step.candidate.mutation is :radical and not step.is_wrong()) { return none }
   var readings = List<Reading>()
   for done, step in steps {
+    invariant if @is_aligned() { keeps_letters_whole(welsh, @words[at], readings) }
+    invariant if every other in steps { not other.is_wrong() } {
+      every reading in readings { reading.corrections.is_empty() }
+    }
+
     invariant every earlier in steps[..done] {
       any reading in readings { reading.corrections == @corrections(welsh, at, earlier) }
     }
@@ -386,10 +454,15 @@ proof fn suggestion_is_faithful(
 fn Analysis.findings(self, welsh: Grammar) -> List<Finding> {
   claim every word in result { @are_well_placed(word.readings) }
   claim @is_covered_by(welsh, result, @layers.size)
+  claim search.has_wrong_step(@layers) == any word in result { word.has_correction() }
+  claim if @is_aligned() {
+    every word in result { @spells_well(welsh, word) }
+  }
 
   var words = List<Finding>()
   for at in 0..@layers.size {
     invariant @is_covered_by(welsh, words, at)
+    invariant search.has_wrong_step(@layers[..at]) == any word in words { word.has_correction() }
 
     if @finding(welsh, at) is some(finding) { words.push(finding) }
   }
@@ -412,8 +485,14 @@ pub fn check(welsh: Grammar, text: Str) -> Report {
   // And it's always marked wrong if it has no good reading.
   claim (result.verdict is :ok) == meaning.has_good_reading(welsh, analyze(welsh, text).words)
 
+  // A phrase is marked wrong just when the report has a correction for it.
+  claim (result.verdict is :wrong) == any word in result.words { word.has_correction() }
+
   // Every correction points to its exact place, and never to an unknown word.
   claim every word in result.words { analyze(welsh, text).are_well_placed(word.readings) }
+
+  // What the learner is told to write never splits a two-letter letter.
+  claim every word in result.words { analyze(welsh, text).spells_well(welsh, word) }
 
   // Each word that the dictionary lacks is listed as unknown, at its exact place.
   claim every unknown in result.unknown { analyze(welsh, text).stands_apart(unknown) }
@@ -423,6 +502,7 @@ pub fn check(welsh: Grammar, text: Str) -> Report {
     }
   }
 
+  // A suggestion differs from the phrase only at its corrections, and keeps each unknown word.
   claim every suggestion in result.suggestions {
     is_faithful(text, result.words, result.unknown, suggestion)
   }
