@@ -76,9 +76,6 @@ fn Context.primed_past(self, welsh: Grammar, sense: Sense) -> List<Size> {
   var primed = List<Size>()
   for at, rule in welsh.rules {
     invariant every index in primed { index < at }
-    invariant every index in 0..at {
-      primed.has(index) == @primes(welsh.rules[index], index, sense)
-    }
 
     earlier = rule.earlier else continue
     is_stop = earlier.unless_between is some(stop) and stop.matches(sense)

@@ -182,10 +182,3 @@ pub spec fn has_good_reading(welsh: Grammar, words: [Word]) -> Bool {
   opaque
   any reading: [Choice] { is_good(welsh, words, reading) }
 }
-
-pub proof fn satisfying_is_good(welsh: Grammar, words: [Word], reading: [Choice]) {
-  require satisfies_rules(welsh, words, reading)
-
-  claim has_good_reading(welsh, words)
-  prove is_good(welsh, words, reading)
-}

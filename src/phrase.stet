@@ -90,9 +90,6 @@ pub fn split(phrase: Str, is_known: fn(Str) -> Bool) -> List<Token> {
   var tokens = List<Token>(), done = 0
   for span in word_spans(phrase) {
     invariant every token in tokens { token.span.end <= done }
-    invariant every later, token in tokens {
-      every other in tokens[..later] { other.span.end <= token.span.start }
-    }
 
     gap = gap_of(phrase[done..span.start], tokens.is_empty())
     if contraction_start(span.text(phrase), is_known) is some(at) {

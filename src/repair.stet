@@ -106,15 +106,11 @@ pub fn Repair.extended(self, text: Str, corrections: [Correction]) -> Repair {
   claim result.is_of(text) and result.made == @made + corrections
 
   var repair = self
-  for at, correction in corrections {
-    invariant repair.is_of(text) and repair.made == @made + corrections[..at]
-
-    spec before = repair.made
+  for correction in corrections {
     repair.output.add(text[repair.done..correction.start])
     repair.output.add(correction.replacement)
     repair.done = correction.end
     repair.made = proof_only(repair.made + [correction])
-    prove repair.made[..repair.made.size - 1] == before
   }
 
   repair

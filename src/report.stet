@@ -317,12 +317,9 @@ fn Analysis.suggestions(self, welsh: Grammar) -> List<Text> {
       invariant every _, repairs in next { @are_sound(welsh, repairs) }
 
       corrections = @corrections(welsh, at, step)
-      prove every correction in corrections { @proposes_at(welsh, at, correction) }
       prove every correction in corrections { @proposes(welsh, correction) }
       earlier = reached.get(step.before) else panic("each step follows another")
       for so_far in earlier {
-        invariant every _, repairs in next { @are_sound(welsh, repairs) }
-
         add_repair(edit next.get_or_insert(step.after, []), so_far.extended(@text, corrections))
       }
     }
@@ -386,9 +383,6 @@ fn Analysis.findings(self, welsh: Grammar) -> List<Finding> {
 
   var words = List<Finding>()
   for at in 0..@layers.size {
-    invariant @is_covered_by(welsh, words, at)
-    invariant search.has_wrong_step(@layers[..at]) == any word in words { word.has_correction() }
-
     if @finding(welsh, at) is some(finding) { words.push(finding) }
   }
 
@@ -433,14 +427,6 @@ pub fn check(welsh: Grammar, text: Str) -> Report {
   }
 
   analysis = analyze(welsh, text)
-  prove every reading: [Choice] {
-    if meaning.satisfies_rules(welsh, analysis.words, reading) {
-      meaning.has_good_reading(welsh, analysis.words)
-    }
-  } by {
-    meaning.satisfying_is_good(welsh, analysis.words, reading)
-  }
-
   words = analysis.findings(welsh)
   unknown = analysis.unknown_words()
   is_wrong = analysis.is_wrong()

@@ -40,7 +40,7 @@ pub fn Step.is_wrong(self) -> Bool {
 }
 
 fn Step.cost_after(self) -> Cost {
-  claim (result.0 + 0, result.1 + 0) == @total()
+  claim result == @total()
 
   (impossible, wrong) = @cost_before
   if @judgment.cause is :impossible_pair { return (impossible + 1, wrong) }
@@ -93,6 +93,8 @@ fn all_steps(welsh: Grammar, costs: Costs, word: Word, next: [Candidate]) -> Lis
   var steps = List<Step>()
   for before, cost in costs {
     invariant every step in steps { step.is_at(welsh, word, next, costs) }
+
+    // No way to go on from a context is missed.
     invariant every done, _ in costs {
       if not _rest.has(done) {
         every candidate in word.candidates { goes_on(welsh, steps, done, candidate, next) }
@@ -102,7 +104,6 @@ fn all_steps(welsh: Grammar, costs: Costs, word: Word, next: [Candidate]) -> Lis
     spec earlier = steps
     for at, candidate in word.candidates {
       invariant earlier.is_prefix_of(steps)
-      invariant every step in steps { step.is_at(welsh, word, next, costs) }
       invariant every done in word.candidates[..at] { goes_on(welsh, steps, before, done, next) }
 
       if not before.admits(candidate) { continue }
@@ -110,7 +111,6 @@ fn all_steps(welsh: Grammar, costs: Costs, word: Word, next: [Candidate]) -> Lis
       ways = promises(welsh, candidate, next)
       for count, promised in ways {
         invariant so_far.is_prefix_of(steps)
-        invariant every step in steps { step.is_at(welsh, word, next, costs) }
         invariant every done in ways[..count] { has_step(steps, before, candidate, done) }
 
         steps.push(take_step(welsh, before, cost, word.gap, candidate, promised))
@@ -125,12 +125,7 @@ fn costs_after(steps: [Step]) -> Costs {
   claim are_least(steps, result)
 
   var costs = Costs()
-  for at, step in steps {
-    invariant every context, cost in costs { ends_in(steps, context, cost) }
-    invariant every done in steps[..at] {
-      costs.get(done.after) is some(cost) and is_at_most(cost, done.total())
-    }
-
+  for step in steps {
     if costs.get(step.after) is some(cost) and cost <= step.cost_after() { continue }
     costs[step.after] = step.cost_after()
   }
@@ -203,9 +198,7 @@ pub fn best_steps(welsh: Grammar, words: [Word]) -> List<List<Step>> {
   }
 
   start = judge.sentence_start(welsh)
-  spec first = start
   var costs = Costs.of_pairs([(start, no_cost)]), layers = List<List<Step>>()
-  proof starts_exact(welsh, words, first, costs)
   for at, word in words {
     invariant layers.size == at and are_exact(welsh, words, at, costs) and are_linked(layers)
     invariant every context, cost in costs { is_reached(layers, at, context, cost) }

@@ -39,16 +39,8 @@ proof fn reach_is_right(rule: Rule, reading: [Choice], at: Int) {
   claim (reach_at(rule, reading, at) is :yes) == meaning.is_triggered(rule, reading, at)
   claim (reach_at(rule, reading, at) is not :no)
     == (meaning.is_triggered(rule, reading, at) or meaning.might_be_triggered(rule, reading, at))
-  prove meaning.is_bridged(rule, reading, at, at)
 
-  if at > 0 {
-    reach_is_right(rule, reading, at - 1)
-    prove every from in 0..at {
-      meaning.is_bridged(rule, reading, from, at)
-        == (meaning.is_bridged(rule, reading, from, at - 1)
-          and meaning.is_bridged(rule, reading, at - 1, at))
-    }
-  }
+  if at > 0 { reach_is_right(rule, reading, at - 1) }
 }
 
 // Whether a rule is primed after the first `count` words of a reading.
@@ -73,17 +65,7 @@ proof fn priming_is_right(rule: Rule, reading: [Choice], at: Int) {
 
   claim is_primed_at(rule, reading, at) == meaning.has_earlier_word(rule, reading, at)
 
-  if at > 0 and rule.earlier is some(earlier) {
-    priming_is_right(rule, reading, at - 1)
-    prove meaning.is_earlier_word(rule, reading, at - 1, at)
-      == (earlier.word.picks(reading[at - 1].sense) and reading[at].gap is :space | :other)
-    prove every from in 0..at - 1 {
-      meaning.is_earlier_word(rule, reading, from, at)
-        == (meaning.is_earlier_word(rule, reading, from, at - 1)
-          and reading[at].gap is :space | :other
-          and not (earlier.unless_between is some(stop) and stop.picks(reading[at - 1].sense)))
-    }
-  }
+  if at > 0 and rule.earlier is some(earlier) { priming_is_right(rule, reading, at - 1) }
 }
 
 // The choice's sense is the dictionary's for its candidate.
@@ -212,7 +194,6 @@ proof fn cause_is_right(
   require context.gives(welsh, reading[at].sense, next, cause)
 
   claim is_cause(welsh, reading, at, cause)
-  prove context.forbids(welsh, reading[at].sense) == meaning.is_impossible(welsh, reading, at)
   prove every index, rule in welsh.rules {
     context.allows(welsh, index, reading[at].sense, next) == meaning.could_apply(rule, reading, at)
       and (context.reaches[index] is :yes) == meaning.is_triggered(rule, reading, at)
@@ -222,6 +203,7 @@ proof fn cause_is_right(
   }
 }
 
+// Whether a rule is primed once a word with this sense has passed.
 spec fn Context.primes(self, rule: Rule, index: Int, sense: Sense) -> Bool {
   rule.earlier is some(earlier)
     and (earlier.word.picks(sense)

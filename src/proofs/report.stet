@@ -65,11 +65,6 @@ proof fn suggestion_is_faithful(
       is_faithful(analysis.text, words, unknown, suggestion)
     }
   } by {
-    prove every correction in made { analysis.is_on_known_word(correction) }
-    prove every correction in made {
-      any word in words { word.lists(correction) }
-    }
-
     prove every word in unknown {
       appears_at(suggestion, word.text, repair.moved(word.start, made))
     } by {

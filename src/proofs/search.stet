@@ -7,9 +7,10 @@ spec fn cost_of(welsh: Grammar, reading: [Choice], count: Int) -> (Int, Int) {
   (meaning.impossible_pairs(welsh, reading, count), meaning.mistakes(welsh, reading, count))
 }
 
+// `cost_after`, with no limit on the counts.
 spec fn Step.total(self) -> (Int, Int) {
-  if @judgment.cause is :impossible_pair { return (@cost_before.0 + 1, @cost_before.1 + 0) }
-  (@cost_before.0 + 0, @cost_before.1 + if @is_wrong() { 1 } else { 0 })
+  if @judgment.cause is :impossible_pair { return (@cost_before.0 + 1, @cost_before.1) }
+  (@cost_before.0, @cost_before.1 + if @is_wrong() { 1 } else { 0 })
 }
 
 spec fn is_at_most(cost: (Int, Int), limit: (Int, Int)) -> Bool {
@@ -83,6 +84,7 @@ spec fn goes_on(
   }
 }
 
+// The steps are all the ways, and the only ways, to read the word from one of these contexts.
 spec fn is_layer(
   welsh: Grammar,
   word: Word,
@@ -96,11 +98,10 @@ spec fn is_layer(
 }
 
 spec fn ends_in(steps: [Step], context: Context, cost: Cost) -> Bool {
-  any step in steps {
-    step.after == context and step.total() == (cost.0 + 0, cost.1 + 0)
-  }
+  any step in steps { step.after == context and step.total() == cost }
 }
 
+// `costs` has the cheapest way that the steps reach each context.
 spec fn are_least(steps: [Step], costs: Costs) -> Bool {
   every context, cost in costs { ends_in(steps, context, cost) } and every step in steps {
     costs.get(step.after) is some(cost) and is_at_most(cost, step.total())
@@ -134,10 +135,7 @@ proof fn step_is_right(welsh: Grammar, words: [Word], reading: [Choice], at: Int
     == cost_of(welsh, reading, at + 1).0 - cost_of(welsh, reading, at).0
   claim step.total().1 - step.cost_before.1
     == cost_of(welsh, reading, at + 1).1 - cost_of(welsh, reading, at).1
-  prove judge.sees_next(welsh, reading, at, step.after.promised)
   prove step.judgment.is_right(welsh, reading, at)
-  prove step.is_wrong() == meaning.is_mistake(welsh, reading, at)
-  prove if step.judgment.cause is :impossible_pair { not step.is_wrong() }
 }
 
 // The search has kept a context of this reading, at no more than the reading's cost.
@@ -171,14 +169,11 @@ proof fn stays_tracked(
     none
   }
 
-  prove may_promise(welsh, choice.candidate, ways_after(words, at), promised)
   prove every context, cost in costs {
     if passes(welsh, reading, at, context) and is_at_most(cost, cost_of(welsh, reading, at)) {
       is_tracked(welsh, reading, at + 1, after)
     }
   } by {
-    prove goes_on(welsh, steps, context, choice.candidate, ways_after(words, at))
-    prove has_step(steps, context, choice.candidate, promised)
     prove every step in steps {
       if step.before == context
           and step.candidate == choice.candidate
@@ -187,8 +182,6 @@ proof fn stays_tracked(
       }
     } by {
       step_is_right(welsh, words, reading, at, step)
-      prove after.get(step.after) is some(least)
-        and is_at_most(least, cost_of(welsh, reading, at + 1))
     }
   }
 }
@@ -219,7 +212,7 @@ spec fn is_way_to(
     and 0 <= count <= reading.size
     and reading[count..] == rest
     and context.follows(welsh, reading, count)
-    and cost_of(welsh, reading, count) == (cost.0 + 0, cost.1 + 0)
+    and cost_of(welsh, reading, count) == cost
 }
 
 spec fn may_go_on(
@@ -244,17 +237,6 @@ spec fn is_real(welsh: Grammar, words: [Word], count: Int, context: Context, cos
   }
 }
 
-proof fn start_is_real(welsh: Grammar, words: [Word], start: Context) {
-  require every reading: [Choice] { start.follows(welsh, reading, 0) }
-
-  claim is_real(welsh, words, 0, start, no_cost)
-  prove every rest: [Choice] {
-    if may_go_on(welsh, words, 0, start, rest) { leads_to(welsh, words, 0, start, no_cost, rest) }
-  } by {
-    prove is_way_to(welsh, words, 0, start, no_cost, rest, rest)
-  }
-}
-
 proof fn step_leads_on(
   welsh: Grammar,
   words: [Word],
@@ -266,15 +248,15 @@ proof fn step_leads_on(
 ) {
   require 0 <= at < words.size, step.is_at(welsh, words[at], ways_after(words, at), costs)
   require is_real(welsh, words, at, step.before, step.cost_before)
-  require step.total() == (cost.0 + 0, cost.1 + 0),
-    may_go_on(welsh, words, at + 1, step.after, rest)
+  require step.total() == cost, may_go_on(welsh, words, at + 1, step.after, rest)
 
   claim leads_to(welsh, words, at + 1, step.after, cost, rest)
 
   sense = welsh.dictionary.senses[step.candidate.sense]
   longer = [Choice { gap: words[at].gap, candidate: step.candidate, sense }] + rest
   prove may_go_on(welsh, words, at, step.before, longer)
-  prove leads_to(welsh, words, at, step.before, step.cost_before, longer)
+
+  // So some reading gets to this step and takes it, and that's the one that's wanted.
   prove every reading: [Choice] {
     if is_way_to(welsh, words, at, step.before, step.cost_before, longer, reading) {
       leads_to(welsh, words, at + 1, step.after, cost, rest)
@@ -293,18 +275,6 @@ spec fn are_exact(welsh: Grammar, words: [Word], count: Int, costs: Costs) -> Bo
     and every reading: [Choice] {
       if meaning.is_reading(welsh, words, reading) { is_tracked(welsh, reading, count, costs) }
     }
-}
-
-proof fn starts_exact(welsh: Grammar, words: [Word], start: Context, costs: Costs) {
-  require start.promised is none, every reading: [Choice] { start.follows(welsh, reading, 0) }
-  require costs.get(start) == no_cost, every context, _ in costs { context == start }
-
-  claim are_exact(welsh, words, 0, costs)
-
-  start_is_real(welsh, words, start)
-  prove every reading: [Choice] { is_tracked(welsh, reading, 0, costs) } by {
-    prove passes(welsh, reading, 0, start)
-  }
 }
 
 proof fn stays_exact(
@@ -327,11 +297,10 @@ proof fn stays_exact(
 
   prove every context, cost in after { is_real(welsh, words, at + 1, context, cost) } by {
     prove every step in steps {
-      if step.after == context and step.total() == (cost.0 + 0, cost.1 + 0) {
+      if step.after == context and step.total() == cost {
         is_real(welsh, words, at + 1, context, cost)
       }
     } by {
-      prove is_real(welsh, words, at, step.before, step.cost_before)
       prove every rest: [Choice] {
         if may_go_on(welsh, words, at + 1, context, rest) {
           leads_to(welsh, words, at + 1, context, cost, rest)
@@ -356,8 +325,6 @@ proof fn lowest_decides(welsh: Grammar, words: [Word], totals: Costs, least: Cos
     if meaning.is_reading(welsh, words, other) {
       is_at_most(least, cost_of(welsh, other, words.size))
     }
-  } by {
-    prove is_tracked(welsh, other, words.size, totals)
   }
 
   prove every context, cost in totals {
@@ -365,14 +332,6 @@ proof fn lowest_decides(welsh: Grammar, words: [Word], totals: Costs, least: Cos
   } by {
     prove is_real(welsh, words, words.size, context, least)
     prove may_go_on(welsh, words, words.size, context, [])
-    prove leads_to(welsh, words, words.size, context, least, [])
-    prove every reading: [Choice] {
-      if is_way_to(welsh, words, words.size, context, least, [], reading) {
-        (least.1 == 0) == meaning.has_good_reading(welsh, words)
-      }
-    } by {
-      prove (least.1 == 0) == meaning.is_good(welsh, words, reading)
-    }
   }
 }
 
