@@ -43,8 +43,8 @@ fn answer(welsh: Grammar, envelope: Envelope, room: Int) -> Text {
 }
 
 // Returns none for a datagram that isn't a request. Two servers that answered each other's
-// refusals would never stop.
-pub fn reply_to(welsh: Grammar, datagram: [u8], is_local: Bool) -> Text? {
+// refusals would never stop. It uses no port, so a reply can't depend on an earlier request.
+pub fn reply_to(welsh: Grammar, datagram: [u8], is_local: Bool) -> Text? uses nothing {
   claim if result is some(reply) {
     reply.size <= 65_507 and (is_local or reply.size <= 3 * datagram.size)
   }

@@ -14,6 +14,13 @@ test "a distant client is told how far to pad its request, and then gets the who
   expect reply_to(starter_welsh, short.pad_end(size), is_local: false) == whole
 }
 
+test "a place counts the phrase's own bytes, and not those of its escapes in JSON" {
+  escaped = `{"id":"7","phrase":"\"t\u0177\"\n\ud83d\udc08 fy cath"}`
+  reply = reply_to(starter_welsh, escaped, is_local: true) else panic("a request is answered")
+  expect reply == reply_to(starter_welsh, request("\"tŷ\"\n🐈 fy cath"), is_local: true)
+  expect reply.contains(`{"text":"cath","start":14,"end":18,"replacement":"nghath"}`)
+}
+
 test "an answer that wouldn't fit in a datagram is refused" {
   rules = "after,across,word,letters,change,reason\n=i,,,,soft,{"Why. ".repeat(200)}"
   wordy = grammar.load(grammar.Sheets { ..starter.sheets(), rules })
