@@ -32,6 +32,7 @@ fn try_largest(socket: net.Socket) {
   // Each of these phrases is 500 bytes, and has far too many readings to list.
   expect_reply(socket, request("a ".repeat(250)), `"verdict":"ok"`)
   expect_reply(socket, request("ei ci, y gwaith fawr".repeat(25)), `"verdict":"wrong"`)
+  expect_reply(socket, request("fy ddu ei ci" + " ei cath".repeat(61)), `"suggestions":["fy ddu ei`)
   expect_reply(socket, request("un gwaith ".repeat(50)), `"verdict":"ok"`)
   expect_reply(socket, request("beth " + "ddal ".repeat(99)), `"trigger":{"text":"beth"`)
   expect_reply(socket, request("y ".repeat(250)), `"error":"reply_too_long"`)
