@@ -70,6 +70,11 @@ test "a trigger doesn't reach past punctuation" {
   expect checked("Camel. Gath").verdict == :wrong
 }
 
+test "a single quote doesn't hide the word that it opens" {
+  expect checked("‘Beth wyt ti’n wneud?’").verdict == :ok
+  expect checked("'fy cath'").suggestions == ["'fy nghath'"]
+}
+
 test "a correction's place counts the bytes that were sent" {
   expect checked("🐈 ty\u{302}, fy\u{a0} cath").words[0].readings[0].corrections
     == [Correction { text: "cath", start: 16, end: 20, replacement: "nghath" }]
