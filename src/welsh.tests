@@ -173,6 +173,57 @@ test "a common mistake gets just the right suggestions" {
   expect report.check(welsh, parts[0]).suggestions == parts[1..]
 }
 
+// Each everyday phrase, right or wrong.
+fn everyday_phrases() -> List<Text> {
+  (right_phrases.lines() + mistakes.lines()).map(line => "{line.cut_text(" | ").0}")
+}
+
+// Expects the same report in either kind of quotes, and the same places, since they're of one size.
+fn expect_quotes_agree(before: Str, quoted: Str, after: Str) {
+  for (open, close) in [("'", "'"), ("‘", "’")] {
+    (open_double, close_double) = if open == "'" { ("\"", "\"") } else { ("“", "”") }
+    single = report.check(welsh, "{before}{open}{quoted}{close}{after}")
+    double = report.check(welsh, "{before}{open_double}{quoted}{close_double}{after}")
+    expect single == report.Report {
+      ..double,
+      suggestions: double.suggestions.map(
+        text => text.replace(open_double, open).replace(close_double, close)
+      ),
+    }
+  }
+}
+
+test "a phrase is judged in single quotes as it is in double ones" {
+  (before, after) = each(("", ""), ("Mae e'n dweud, ", " a dw i 'di mynd."), ("'ci' (", ")"))
+  for text in everyday_phrases() { expect_quotes_agree(before, text, after) }
+  for sense in welsh.dictionary.senses {
+    // An ending such as 'i is that ending wherever it stands.
+    if sense.word.starts_with("'") or welsh.dictionary.knows("'{sense.word}") { continue }
+    for rest in ["", " cath", " gath", "'r ardd", " wyt ti'n wneud?", " camel!"] {
+      expect_quotes_agree(before, "{sense.word}{rest}", after)
+    }
+  }
+}
+
+// The di of "dw i 'di mynd" is short for wedi, and the pronoun di would soften mynd.
+test "a shortened word isn't taken for the word that it looks like, whatever is quoted nearby" {
+  (before, after) = each(
+    ("Dw i ", ""),
+    ("", " adre'"),
+    ("'Dw i ", "'"),
+    ("'... dw i ", "'"),
+    ("'Dw i adre' ac ", "'"),
+    ("'ci' ", ""),
+    ("Dw i ", " i 'Gymru'"),
+  )
+  for sense in welsh.dictionary.senses {
+    shortened = "'{sense.word}"
+    if sense.word.starts_with("'") or welsh.dictionary.knows(shortened) { continue }
+    found = report.check(welsh, "{before}{shortened} mynd{after}")
+    expect found.verdict == :ok and found.unknown.any(word => word.text == shortened)
+  }
+}
+
 // Each correction, and the trigger that's named for it.
 fn places(text: Str) -> List<Text> {
   report.check(welsh, text).words.flat_map(word => word.readings).flat_map(reading => {
