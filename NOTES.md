@@ -43,6 +43,9 @@
   accent does, so *ty* is unknown. A correction keeps the writer's capitals.
 - Letters joined by a hyphen, `.`, `@`, `_` or an apostrophe are one word, except that a listed
   ending such as *'r* is a word of its own.
+- An apostrophe before a word is part of it, as in *'di*, unless it surely opens a quote. That takes
+  a closing one straight after a known word or a mark, and no other apostrophe that could have opened
+  that quote. A listed word such as *'i* always keeps its apostrophe.
 
 In the Welsh that comes with the server:
 - A verbnoun that may soften for a question word (see README.md) may also stay as it is, and any

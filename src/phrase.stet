@@ -28,6 +28,10 @@ pub fn starts_with_apostrophe(text: Str) -> Bool {
   text.bytes.decode_char(0) is some((first, _)) and is_apostrophe(first)
 }
 
+pub fn ends_with_apostrophe(text: Str) -> Bool {
+  not unicode.split_suffix_where(text, is_apostrophe).1.is_empty()
+}
+
 fn is_word_char(c: Char) -> Bool {
   unicode.is_letter(c) or unicode.is_digit(c) or unicode.category(c) is :nonspacing_mark
 }
@@ -82,13 +86,47 @@ fn contraction_start(word: Str, is_known: fn(Str) -> Bool) -> Size? {
   if at > 0 and not is_known(word) and is_known(word[at..]) { at } else { none }
 }
 
+fn ends_in_known_word(word: Str, is_known: fn(Str) -> Bool) -> Bool {
+  is_known(unicode.trim_where(word, is_apostrophe)) or contraction_start(word, is_known) is not none
+}
+
+// Leaves an opening quote out of its word. An apostrophe may instead stand for missing letters, as
+// in "dw i 'di mynd adre'", and reading that di as the pronoun would spoil good Welsh. So it's only
+// taken for a quote if a later one surely closes a quote, and no other could have opened that.
+fn drop_opening_quotes(edit spans: List<Span>, phrase: Str, is_known: fn(Str) -> Bool) {
+  var openings = List<Size>()
+  for (at, c) in unicode.char_indices(phrase) {
+    if not is_apostrophe(c) or spans.any(span => span.start < at < span.end) { continue }
+    follows_space = phrase[..at].char_list().last()?.is_space() else true
+    if follows_space or spans.any(span => span.start == at) {
+      openings.push(at)
+      continue
+    }
+
+    if spans.first_where(span => span.end == at) is some(last)
+        and not ends_in_known_word(last.text(phrase), is_known) {
+      continue
+    }
+
+    if openings is [quote]
+        and edit spans.first_where(span => span.start == quote) is some(first)
+        and not is_known(first.text(phrase)) {
+      first.start += unicode.split_prefix_where(first.text(phrase), is_apostrophe).0.size
+    }
+
+    openings.clear()
+  }
+}
+
 pub fn split(phrase: Str, is_known: fn(Str) -> Bool) -> List<Token> {
   claim every later, token in result {
     every other in result[..later] { other.span.end <= token.span.start }
   }
 
+  var spans = word_spans(phrase)
+  drop_opening_quotes(edit spans, phrase, is_known)
   var tokens = List<Token>(), done = 0
-  for span in word_spans(phrase) {
+  for span in spans {
     invariant every token in tokens { token.span.end <= done }
 
     gap = gap_of(phrase[done..span.start], tokens.is_empty())

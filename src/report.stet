@@ -351,7 +351,8 @@ fn Analysis.could_be_reread(self, findings: [Finding]) -> Bool {
     or findings.any(
       finding => finding.readings.any(
         reading => reading.corrections.any(
-          correction => phrase.starts_with_apostrophe(correction.text)
+          correction => phrase.ends_with_apostrophe(@text[..correction.start])
+            or phrase.starts_with_apostrophe(correction.text)
             or phrase.starts_with_apostrophe(@text[correction.end..])
         )
       )

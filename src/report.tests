@@ -240,6 +240,13 @@ test "a suggestion isn't made if a word and its ending would become another word
   expect check(welsh, "be'i").suggestions == ["fe'i"]
 }
 
+test "a suggestion isn't made if a word and its opening quote would become another word" {
+  welsh = welsh_of("be,,what\n'fe,fixed,him\nci,,dog", ",,=be,,soft,Why.\n='fe,,,,soft,Why.", "")
+  expect check(welsh, "'fe ci!'").verdict == :wrong
+  expect check(welsh, "'be ci!'").verdict == :wrong and check(welsh, "'be ci!'").suggestions == []
+  expect check(welsh, "'be!'").suggestions == ["'fe!'"]
+}
+
 test "by any tutor's rules, a suggestion is accepted, and keeps the unknown words" (seed: u64) {
   tutor.try_phrases(seed, (_, welsh, pieces) => {
     report = check(welsh, tutor.text_of(pieces))

@@ -195,7 +195,12 @@ fn expect_quotes_agree(before: Str, quoted: Str, after: Str) {
 
 test "a phrase is judged in single quotes as it is in double ones" {
   (before, after) = each(("", ""), ("Mae e'n dweud, ", " a dw i 'di mynd."), ("'ci' (", ")"))
-  for text in everyday_phrases() { expect_quotes_agree(before, text, after) }
+  for text in everyday_phrases() {
+    // Straight after an unknown word, as in adre', an apostrophe may not be closing a quote.
+    is_doubtful = report.check(welsh, text).unknown.last()?.end == text.size
+    expect_quotes_agree(before, if is_doubtful { "{text}." } else { text }, after)
+  }
+
   for sense in welsh.dictionary.senses {
     // An ending such as 'i is that ending wherever it stands.
     if sense.word.starts_with("'") or welsh.dictionary.knows("'{sense.word}") { continue }
