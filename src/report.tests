@@ -75,6 +75,11 @@ test "a single quote doesn't hide the word that it opens" {
   expect checked("'fy cath'").suggestions == ["'fy nghath'"]
 }
 
+test "an accent key or a backtick that's typed for an apostrophe is taken for one" {
+  expect findings(each("a´i chath", "a`i chath"))[0].starts_with("chath right")
+  expect checked("Dw i´n ddysgu").suggestions == ["Dw i´n dysgu"]
+}
+
 test "a correction's place counts the bytes that were sent" {
   expect checked("🐈 ty\u{302}, fy\u{a0} cath").words[0].readings[0].corrections
     == [Correction { text: "cath", start: 16, end: 20, replacement: "nghath" }]
