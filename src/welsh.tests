@@ -229,6 +229,37 @@ test "a shortened word isn't taken for the word that it looks like, whatever is 
   }
 }
 
+// All that a report says but its places, with `mark` written as a plain apostrophe.
+fn gist(text: Str, mark: Str) -> Text {
+  found = report.check(welsh, text.replace("'", mark))
+  words = found.words.map(word => (word.text, word.status, word.readings.map(one => one.reason)))
+  "{found.verdict} {found.suggestions} {words} {found.unknown.map(word => word.text)}".replace(
+    mark,
+    "'",
+  )
+}
+
+test "a phrase is judged the same whichever apostrophe is typed" {
+  mark = each("’", "‘", "‛", "ʼ", "´", "′", "＇", "`")
+  var texts = everyday_phrases()
+  for ending in welsh.dictionary.senses.filter(sense => sense.word.starts_with("'")) {
+    for form in ["cath", "gath", "chath", "nghath", "hafal"] { texts.push("a{ending.word} {form}") }
+  }
+
+  // Chat tools quote with backticks, so one is only an apostrophe inside a word.
+  if mark != "`" {
+    texts += texts.map(text => "'{text}'") + ["Dw i 'di mynd adre'", "mae 'r cath", "fy cath'"]
+  }
+
+  for text in texts { expect gist(text, mark) == gist(text, "'") }
+}
+
+test "a phrase is judged in backticks as it is in double quotes" {
+  for text in everyday_phrases() {
+    expect report.check(welsh, "`{text}`").words == report.check(welsh, "\"{text}\"").words
+  }
+}
+
 // Each correction, and the trigger that's named for it.
 fn places(text: Str) -> List<Text> {
   report.check(welsh, text).words.flat_map(word => word.readings).flat_map(reading => {
