@@ -41,6 +41,7 @@
   past any `?`, `!` or lone `.` between words, even with a quote or another mark beside it.
 - Capitals, the kind of apostrophe and the way that an accent is encoded don't matter. A missing
   accent does, so *ty* is unknown. A correction keeps the writer's capitals.
+- An acute accent by itself (´) is an apostrophe, and so is a backtick inside a word.
 - Letters joined by a hyphen, `.`, `@`, `_` or an apostrophe are one word, except that a listed
   ending such as *'r* is a word of its own.
 - An apostrophe before a word is part of it, as in *'di*, unless it surely opens a quote. That takes

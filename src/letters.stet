@@ -63,9 +63,17 @@ table mutated_consonant(letter: Letter, mutation: Mutation) -> Str? {
   _   | _         => none
 }
 
+// All that keyboards give for an apostrophe.
+pub fn is_apostrophe(c: Char) -> Bool { c is '\'' | '’' | '‘' | '‛' | 'ʼ' | '´' | '`' | '′' | '＇' }
+
 // The form in which words are compared, whatever their capitals, accents' encoding or apostrophes.
 pub fn key(word: Str) -> Text {
-  unicode.nfc(unicode.lower(word)).replace("’", "'").replace("‘", "'").replace("ʼ", "'")
+  var plain = ""
+  for c in unicode.nfc(unicode.lower(word)).chars {
+    plain.push_char(if is_apostrophe(c) { '\'' } else { c })
+  }
+
+  plain
 }
 
 // If a word's key begins with a two-letter letter, `letter` is that one and not its first half.

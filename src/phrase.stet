@@ -1,6 +1,7 @@
 // Finds the words in a learner's text. The text is never rewritten, so a position here is always a
 // position in what was sent.
 import unicode
+import ./letters { is_apostrophe }
 
 // What comes between a word and the one before it. With :sentence_end, a sentence has ended there,
 // but the word may not be the first of the next.
@@ -22,8 +23,6 @@ pub data Token { span: Span, gap: Gap }
 
 pub fn Span.text(self, phrase: Str) -> Str { phrase[@start..@end] }
 
-fn is_apostrophe(c: Char) -> Bool { c is '\'' | '’' | '‘' | 'ʼ' }
-
 pub fn starts_with_apostrophe(text: Str) -> Bool {
   text.bytes.decode_char(0) is some((first, _)) and is_apostrophe(first)
 }
@@ -33,6 +32,7 @@ pub fn ends_with_apostrophe(text: Str) -> Bool {
 }
 
 fn is_word_char(c: Char) -> Bool {
+  if is_apostrophe(c) { return false }  // Unicode counts ʼ as a letter.
   unicode.is_letter(c) or unicode.is_digit(c) or unicode.category(c) is :nonspacing_mark
 }
 
@@ -41,9 +41,13 @@ fn is_joiner(c: Char) -> Bool {
   c is '-' | '‐' | '‑' | '.' | '@' | '_' or unicode.category(c) is :format
 }
 
+// Chat tools quote with backticks, so one is only an apostrophe inside a word.
+fn is_outer_apostrophe(c: Char) -> Bool { is_apostrophe(c) and c != '`' }
+
 fn is_in_word(before: Char, c: Char, after: Char) -> Bool {
   if is_word_char(c) { return true }
-  is_word_char(after) and (is_apostrophe(c) or (is_joiner(c) and is_word_char(before)))
+  if not is_word_char(after) { return false }
+  if is_word_char(before) { is_apostrophe(c) or is_joiner(c) } else { is_outer_apostrophe(c) }
 }
 
 fn is_space(c: Char) -> Bool { c == '\t' or unicode.category(c) is :space_separator }
@@ -96,7 +100,7 @@ fn ends_in_known_word(word: Str, is_known: fn(Str) -> Bool) -> Bool {
 fn drop_opening_quotes(edit spans: List<Span>, phrase: Str, is_known: fn(Str) -> Bool) {
   var openings = List<Size>()
   for (at, c) in unicode.char_indices(phrase) {
-    if not is_apostrophe(c) or spans.any(span => span.start < at < span.end) { continue }
+    if not is_outer_apostrophe(c) or spans.any(span => span.start < at < span.end) { continue }
     follows_space = phrase[..at].char_list().last()?.is_space() else true
     if follows_space or spans.any(span => span.start == at) {
       openings.push(at)

@@ -33,6 +33,6 @@ test "a sentence that ends on either side of a skipped word has still ended" {
 }
 
 test "every letter is in exactly one word" (phrase: Text) {
-  in_words = texts(phrase).join("").char_list().filter(unicode.is_letter)
-  expect in_words == phrase.char_list().filter(unicode.is_letter)
+  in_words = texts(phrase).join("").replace("ʼ", "").char_list().filter(unicode.is_letter)
+  expect in_words == phrase.replace("ʼ", "").char_list().filter(unicode.is_letter)
 }

@@ -220,6 +220,7 @@ test "a shortened word isn't taken for the word that it looks like, whatever is 
     ("'Dw i adre' ac ", "'"),
     ("'ci' ", ""),
     ("Dw i ", " i 'Gymru'"),
+    ("Dw i ", " (`ci`)"),
   )
   for sense in welsh.dictionary.senses {
     shortened = "'{sense.word}"
