@@ -80,6 +80,12 @@ test "an accent key or a backtick that's typed for an apostrophe is taken for on
   expect checked("Dw i´n ddysgu").suggestions == ["Dw i´n dysgu"]
 }
 
+test "a heart isn't a word, or part of one" {
+  expect checked("❤\u{fe0f}Beth wyt ti'n wneud?").verdict == :ok
+  expect checked("❤\u{fe0f}fy cath").suggestions == ["❤\u{fe0f}fy nghath"]
+  expect checked("coffi ❤\u{fe0f}").unknown.is_empty()
+}
+
 test "a correction's place counts the bytes that were sent" {
   expect checked("🐈 ty\u{302}, fy\u{a0} cath").words[0].readings[0].corrections
     == [Correction { text: "cath", start: 16, end: 20, replacement: "nghath" }]
