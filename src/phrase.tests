@@ -36,3 +36,22 @@ test "every letter is in exactly one word" (phrase: Text) {
   in_words = texts(phrase).join("").replace("ʼ", "").char_list().filter(unicode.is_letter)
   expect in_words == phrase.replace("ʼ", "").char_list().filter(unicode.is_letter)
 }
+
+test "a word begins with a letter or a digit, after any apostrophe" (phrase: Text) {
+  for word in texts(phrase) {
+    first = unicode.trim_where(word, is_apostrophe).char_list()[0]
+    expect unicode.is_letter(first) or unicode.is_digit(first)
+  }
+}
+
+test "a combining mark belongs to what it follows, and so is only in a word after a letter" {
+  (base, word) = each(("❤", ""), (" ", ""), ("'", ""), ("ci-", "ci"), ("❤\u{fe0f}", ""))
+  marks = List
+    .filled_by(0xf_0000, code => Char.of(u32(code)))
+    .filter_map(c => c)
+    .filter(c => unicode.category(c) is :nonspacing_mark)
+  for mark in marks {
+    expect texts("{base}{mark}fy").join("") == "{word}fy"
+    expect texts("ty{mark}{mark}-fy") == ["ty{mark}{mark}-fy"]
+  }
+}
