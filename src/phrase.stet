@@ -31,9 +31,9 @@ pub fn ends_with_apostrophe(text: Str) -> Bool {
   not unicode.split_suffix_where(text, is_apostrophe).1.is_empty()
 }
 
-fn is_word_char(c: Char) -> Bool {
-  if is_apostrophe(c) { return false }  // Unicode counts ʼ as a letter.
-  unicode.is_letter(c) or unicode.is_digit(c) or unicode.category(c) is :nonspacing_mark
+// Unicode counts ʼ as a letter.
+fn is_letter_or_digit(c: Char) -> Bool {
+  (unicode.is_letter(c) or unicode.is_digit(c)) and not is_apostrophe(c)
 }
 
 // These hold a compound or an address together, so that a piece of it isn't taken for a word.
@@ -44,10 +44,14 @@ fn is_joiner(c: Char) -> Bool {
 // Chat tools quote with backticks, so one is only an apostrophe inside a word.
 fn is_outer_apostrophe(c: Char) -> Bool { is_apostrophe(c) and c != '`' }
 
-fn is_in_word(before: Char, c: Char, after: Char) -> Bool {
-  if is_word_char(c) { return true }
-  if not is_word_char(after) { return false }
-  if is_word_char(before) { is_apostrophe(c) or is_joiner(c) } else { is_outer_apostrophe(c) }
+// `has_begun` says whether the character before `c` is in a word.
+fn is_in_word(has_begun: Bool, c: Char, after: Char) -> Bool {
+  if is_letter_or_digit(c) { return true }
+
+  // A mark belongs to what it follows. It may be an accent, or the selector that ends an emoji.
+  if unicode.category(c) is :nonspacing_mark { return has_begun }
+  if not is_letter_or_digit(after) { return false }
+  if has_begun { is_apostrophe(c) or is_joiner(c) } else { is_outer_apostrophe(c) }
 }
 
 fn is_space(c: Char) -> Bool { c == '\t' or unicode.category(c) is :space_separator }
@@ -67,16 +71,14 @@ fn gap_of(between: Str, is_first: Bool) -> Gap {
 fn word_spans(phrase: Str) -> List<Span> {
   // With a space at the end, every word is followed by something that isn't part of it.
   chars = unicode.char_indices(phrase).list() + [(phrase.size, ' ')]
-  var spans = List<Span>(), word_start: Size? = none, before = ' '
+  var spans = List<Span>(), word_start: Size? = none
   for index, (at, c) in chars {
     after = if index + 1 < chars.size { chars[index + 1].1 } else { ' ' }
-    if is_in_word(before, c, after) {
+    if is_in_word(word_start is not none, c, after) {
       word_start = word_start else at
     } else if word_start.take() is some(start) {
       spans.push(Span { start, end: at })
     }
-
-    before = c
   }
 
   spans
