@@ -123,6 +123,13 @@ test "a respelled trigger keeps its own capitals, whatever the next word's are" 
   expect checked(text).suggestions == [suggestion]
 }
 
+test "an ending that's respelled as a whole word is set apart from the word before it" {
+  spellings = "word,before,letters,write,reason\narticle,,a,yr,Why."
+  welsh = grammar.load(grammar.Sheets { ..starter.sheets(), spellings })
+  expect check(welsh, "mae'r ardd").suggestions == ["mae yr ardd"]
+  expect check(welsh, "mae 'r ardd").suggestions == ["mae yr ardd"]
+}
+
 test "a suggestion is the whole phrase, in one reading" {
   expect checked("Ble mae ei cath?").suggestions == ["Ble mae ei gath?", "Ble mae ei chath?"]
   expect checked("y gwaith fawr").suggestions == ["y gwaith mawr", "y waith fawr"]
