@@ -4,8 +4,6 @@
 - Does rule 6 cover a suggestion that's over 500 bytes? A correction can lengthen a phrase past the
   limit. The suggestion is still made, since its Welsh is right, but if it's sent back it's refused
   as `phrase_too_long`.
-- May a spelling apply to an ending such as *'r*? None in welsh/ does. If a tutor's does, it's
-  written with no space before it, so *mae'r* could become *maeyr*.
 - The ticket has the article decide a number's form before a unit of time "as it does before any
   other noun". After a verb or a preposition it didn't, for any noun. The server takes it that it
   always should, so *dros y dair blynedd* and *dros y dair cath* are both corrected.
@@ -44,6 +42,8 @@
 - An acute accent by itself (´) is an apostrophe, and so is a backtick inside a word.
 - Letters joined by a hyphen, `.`, `@`, `_` or an apostrophe are one word, except that a listed
   ending such as *'r* is a word of its own.
+- If a tutor's spelling turns an ending into a whole word, the replacement begins with a space, so
+  *mae'r* becomes *mae yr*.
 - An apostrophe before a word is part of it, as in *'di*, unless it surely opens a quote. That takes
   a closing one straight after a known word or a mark, and no other apostrophe that could have opened
   that quote. A listed word such as *'i* always keeps its apostrophe.

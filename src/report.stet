@@ -144,6 +144,21 @@ fn Analysis.correction(self, at: Size, replacement: Str) -> Correction {
   Correction { text: span.text(@text), start: span.start, end: span.end, replacement }
 }
 
+// Whether the word at `at` is joined to the one before it, as in "mae'r".
+fn Analysis.is_joined(self, at: Size) -> Bool {
+  start = @words[at].span.start
+  @words.any(word => word.span.end == start) or @unknown.any(span => span.end == start)
+}
+
+// What takes the place of the word at `at`, when the next word has it spelled as `key`.
+fn Analysis.respelled(self, at: Size, key: Str) -> Text {
+  // It takes both words to tell whether a lone Y is in capitals, or just begins a sentence.
+  span = @words[at].span
+  end = if letters.is_all_capitals(span.text(@text)) { span.end } else { @words[at + 1].span.end }
+  word = letters.capitalized_like(@text[span.start..end], key)
+  if @is_joined(at) and not phrase.starts_with_apostrophe(key) { " {word}" } else { word }
+}
+
 fn Analysis.corrections(self, welsh: Grammar, at: Size, step: Step) -> List<Correction> {
   claim every correction in result { @is_on_known_word(correction) }
   claim result.is_empty() == not step.is_wrong()
@@ -164,11 +179,7 @@ fn Analysis.corrections(self, welsh: Grammar, at: Size, step: Step) -> List<Corr
   var corrections = List<Correction>()
   span = @words[at].span
   if step.judgment.respelling is some(spelling) {
-    // It takes both words to tell whether a lone Y is in capitals, or just begins a sentence.
-    trigger = @words[at - 1].span
-    end = if letters.is_all_capitals(trigger.text(@text)) { trigger.end } else { span.end }
-    respelled = letters.capitalized_like(@text[trigger.start..end], welsh.spellings[spelling].key)
-    corrections.push(@correction(at - 1, respelled))
+    corrections.push(@correction(at - 1, @respelled(at - 1, welsh.spellings[spelling].key)))
   }
 
   (written, required) = (step.candidate.mutation, step.judgment.mutation)
@@ -353,6 +364,7 @@ fn Analysis.could_be_reread(self, findings: [Finding]) -> Bool {
         reading => reading.corrections.any(
           correction => phrase.ends_with_apostrophe(@text[..correction.start])
             or phrase.starts_with_apostrophe(correction.text)
+            or phrase.starts_with_apostrophe(correction.replacement)
             or phrase.starts_with_apostrophe(@text[correction.end..])
         )
       )

@@ -266,6 +266,14 @@ test "a suggestion isn't made if a word and its opening quote would become anoth
   expect check(welsh, "'be!'").suggestions == ["'fe!'"]
 }
 
+test "a suggestion isn't made if its new apostrophe would hide a quoted word that it needs" {
+  spellings = "word,before,letters,write,reason\nprogressive,,,'n,Why."
+  welsh = grammar.load(grammar.Sheets { ..starter.sheets(), spellings })
+  expect check(welsh, "Beth wyt ti yn wneud?").suggestions == ["Beth wyt ti 'n wneud?"]
+  expect check(welsh, "'Beth wyt ti 'n wneud?'").verdict == :wrong
+  expect check(welsh, "'Beth wyt ti yn wneud?'").suggestions == []
+}
+
 test "by any tutor's rules, a suggestion is accepted, and keeps the unknown words" (seed: u64) {
   tutor.try_phrases(seed, (_, welsh, pieces) => {
     report = check(welsh, tutor.text_of(pieces))
