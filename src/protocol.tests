@@ -21,6 +21,16 @@ test "a place counts the phrase's own bytes, and not those of its escapes in JSO
   expect reply.contains(`{"text":"cath","start":14,"end":18,"replacement":"nghath"}`)
 }
 
+fn reply_for(phrase: Str) -> Text {
+  reply_to(starter_welsh, request(phrase), is_local: true) else panic("a request is answered")
+}
+
+test "a suggestion that would be refused as too long is left out, and its correction isn't" {
+  reply = reply_for("fy cath".pad_end(499))
+  expect reply.starts_with(`{"id":"7","verdict":"wrong","suggestions":[],`)
+  expect reply.contains(`"replacement":"nghath"`)
+}
+
 test "an answer that wouldn't fit in a datagram is refused" {
   rules = "after,across,word,letters,change,reason\n=i,,,,soft,{"Why. ".repeat(200)}"
   wordy = grammar.load(grammar.Sheets { ..starter.sheets(), rules })
