@@ -21,7 +21,9 @@ data Envelope is Json { phrase: json.RawJson, id: json.RawJson? }
 
 type Problem = bad_id | bad_phrase | phrase_too_long | reply_too_long | needs_padding
 
-data Answer is Json { id: Id?, report: format.Flat<Report> }
+type Answer is Json { id: Id?, report: format.Flat<Report> }
+  // A learner can send back any suggestion.
+  claim every suggestion in @report.value.suggestions { suggestion.size <= max_phrase_size }
 
 // With :needs_padding, `size` is how long the request has to be.
 data Refusal is Json { id: Id?, error: Problem, size: Int? = none }

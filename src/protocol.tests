@@ -31,6 +31,16 @@ test "a suggestion that would be refused as too long is left out, and its correc
   expect reply.contains(`"replacement":"nghath"`)
 }
 
+data Advice is Json { suggestions: List<Text> }
+
+test "near the limit, just those suggestions are sent that the server would accept" {
+  mistake = each("ei cath", "yn Caerdydd", "y gardd", "yr gath", "ei tad, fy cath, dy gardd")
+  phrase = mistake.pad_end(each(490..=500))
+  accepted = report.check(starter_welsh, phrase).suggestions
+    .filter(suggestion => reply_for(suggestion).contains(`"verdict":"ok"`))
+  expect json.decode<Advice>(reply_for(phrase)).suggestions == accepted
+}
+
 test "an answer that wouldn't fit in a datagram is refused" {
   rules = "after,across,word,letters,change,reason\n=i,,,,soft,{"Why. ".repeat(200)}"
   wordy = grammar.load(grammar.Sheets { ..starter.sheets(), rules })
