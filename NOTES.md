@@ -1,9 +1,6 @@
 # Notes
 
 ## Open questions
-- Does rule 6 cover a suggestion that's over 500 bytes? A correction can lengthen a phrase past the
-  limit. The suggestion is still made, since its Welsh is right, but if it's sent back it's refused
-  as `phrase_too_long`.
 - The ticket has the article decide a number's form before a unit of time "as it does before any
   other noun". After a verb or a preposition it didn't, for any noun. The server takes it that it
   always should, so *dros y dair blynedd* and *dros y dair cath* are both corrected.

@@ -38,7 +38,9 @@ fn answer(welsh: Grammar, envelope: Envelope, room: Int) -> Text {
 
   phrase = json.try_decode<Text>(envelope.phrase.text()) else return refuse(id, :bad_phrase)
   if phrase.size > max_phrase_size { return refuse(id, :phrase_too_long) }
-  reply = json.encode(Answer { id, report: format.Flat(report.check(welsh, phrase)) })
+  var found = report.check(welsh, phrase)
+  found.suggestions.retain(suggestion => suggestion.size <= max_phrase_size)
+  reply = json.encode(Answer { id, report: format.Flat(found) })
   if reply.size > max_datagram_size { return refuse(id, :reply_too_long) }
   if reply.size <= room { return reply }
   json.encode(Refusal { id, error: :needs_padding, size: reply.size.ceil_div(max_amplification) })
