@@ -52,6 +52,18 @@ test "a rule may name an earlier word, in columns that the file needn't have" {
   }
 }
 
+fn with_column_renamed(column: Str, name: Str) -> Grammar {
+  load(Sheets { ..starter.sheets(), rules: starter.sheets().rules.replace(column, name) })
+}
+
+test "a misspelled column isn't taken for one that was left out" {
+  expect with_column_renamed("followed_by", "followed by") fails sheet.BadSheet {
+    file: "rules.csv",
+    line: 1,
+    ..,
+  }
+}
+
 test "a spelling is one word, for a word that never mutates" {
   row = each("=cath,,,kath,Why.", "=y,,,y r,Why.", "=y,,,,Why.")
   spellings = "word,before,letters,write,reason\n{row}"
