@@ -64,6 +64,35 @@ test "a misspelled column isn't taken for one that was left out" {
   }
 }
 
+// The name with a wrong, missing, extra or swapped letter anywhere, or as a person might write it.
+fn slips(name: Str) -> List<Text> {
+  var all: List<Text> = [name.upper_ascii(), " {name} ", name.replace("_", " ").upper_ascii()]
+  for at in 0..name.size {
+    (start, letter, rest) = (name[..at], name[at..at + 1], name[at + 1..])
+    all += ["{start}{rest}", "{start}x{rest}", "{start}x{letter}{rest}"]
+    if not rest.is_empty() { all.push("{start}{rest[..1]}{letter}{rest[1..]}") }
+  }
+
+  all.filter(slip => slip != name)
+}
+
+test "a slip in the name of any column of the rules is refused" {
+  (header, rows) = starter.sheets().rules.cut('\n')
+  column = each(header.split_text(",").map(name => "{name}"))
+  for slip in slips(column) {
+    names = header.split_text(",").map(name => if name == column { slip } else { "{name}" })
+    rules = "{names.join(",")}\n{rows else panic("there are rules")}"
+    expect load(Sheets { ..starter.sheets(), rules }) fails sheet.BadSheet { file: "rules.csv", .. }
+  }
+}
+
+test "a file may have a column of notes, with or without the optional ones" {
+  notes = each("notes", "why", "", "example", "checked_by", "added by", "sentence")
+  (optional, cell) = each(("", ""), (",followed_by", ","))
+  rules = "after,across,word,letters,change,reason,{notes}{optional}\n,,,,soft,Why.,A note.{cell}"
+  expect load(Sheets { ..starter.sheets(), rules }) == with_rule(",,,,soft,Why.")
+}
+
 test "a spelling is one word, for a word that never mutates" {
   row = each("=cath,,,kath,Why.", "=y,,,y r,Why.", "=y,,,,Why.")
   spellings = "word,before,letters,write,reason\n{row}"
