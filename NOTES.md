@@ -7,7 +7,24 @@
 - Are *saith ddiwrnod*, *wyth ddiwrnod* and *deg ddiwrnod* wrong? They're corrected, since neither
   form that's allowed there is soft, though *saith fis* is accepted.
 - Do the mutated question words, as in *a phwy* and *o ba*, count? They aren't listed, so they
-  don't.
+  don't, and *I bwy wyt ti'n dalu?* is marked wrong.
+- Should welsh/ allow these? Each looks like good Welsh and is marked wrong, but allowing it would
+  also let some mistakes through.
+  - A word for when, left as it is after a pronoun: *Sut wyt ti bore ma?*, *Wela i di bore fory*.
+  - A noun that softens after an adverb: *Mae hefyd gath yma*, *Gwelais i ddoe gath*.
+  - An adjective after *iawn*: *cath fach iawn ddu*.
+  - A greeting with no comma, and a question of one word: *Bore da blant*, *Barod?*
+  - Other units of time: *ddwy noswaith yn ôl*, *ddwy eiliad yn ôl*.
+- Should *ym* and *yng* be corrected before a verbnoun? *Mae hi ym mynd* is accepted, since its only
+  reading has an impossible pair.
+- Should the dot of a title end a sentence? It does, so *Beth mae Mr. Jones yn wneud?* is marked
+  wrong. Tutors would need a way to list such words.
+- Is an apostrophe straight after an unknown word a closing quote? It's taken not to be, for the
+  sake of *dw i 'di mynd adre'*. So *'Beth wyt ti'n wneud heddi'* is marked wrong.
+- Does rule 6 cover a suggestion whose own reply wouldn't fit in a datagram? It's refused as
+  `reply_too_long`. With welsh/, that has only been seen for a phrase such as *o law*, 82 times over.
+- Does rule 8 cover a file with a misspelled optional column? It used to load without that column,
+  and is now refused. A rules.csv that's empty still loads, and then every mutation is corrected.
 - **No tutor has checked the Welsh in welsh/.**
 
 ## Rules that must always hold
@@ -29,6 +46,7 @@
   such a pair isn't checked.
 - A suggestion that would itself be marked wrong is left out, so a wrong phrase may have none. That
   takes an impossible pair, or a correction beside an apostrophe, that then reads as another word.
+  No other takes its place, even if the phrase has more than eight.
 - A word isn't checked if an unknown word might have changed it, or if it follows a comma, a quote,
   a line break or anything else but spaces. A rule with a blank `after` can still apply there.
 - A sentence starts where the phrase does, and after one `.`, `?` or `!` that's followed by a space.
