@@ -61,7 +61,8 @@
   *mae'r* becomes *mae yr*.
 - An apostrophe before a word is part of it, as in *'di*, unless it surely opens a quote. That takes
   a closing one straight after a known word or a mark, and no other apostrophe that could have opened
-  that quote. A listed word such as *'i* always keeps its apostrophe.
+  that quote. A listed word such as *'i* always keeps its apostrophe, and the one after a word
+  that's listed with it closes no quote.
 
 In the Welsh that comes with the server:
 - A verbnoun that may soften for a question word (see README.md) may also stay as it is, and any

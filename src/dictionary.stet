@@ -9,6 +9,7 @@ import ./sheet { BadRow }
 pub type Sense {
   pub readonly word: Text,
   pub readonly key: Text,
+  mark: Text,  // any apostrophe that ends `word`, which `key` leaves out
   pub readonly letter: Letter,
   pub readonly tags: List<Text>,
   pub readonly meaning: Text,
@@ -38,6 +39,7 @@ pub fn Dictionary.candidates(self, written: Str) -> List<Candidate> {
   @forms.get(letters.key(written)) else []
 }
 
+// A word that's listed with a mark at its end is known both with that mark and without it.
 pub fn Dictionary.knows(self, written: Str) -> Bool { not @candidates(written).is_empty() }
 
 fn Dictionary.add_form(edit self, candidate: Candidate) {
@@ -60,10 +62,12 @@ pub fn declared_tag(tags: Set<Text>, tag: Str) -> Text fails BadRow {
 
 fn parse_sense(row: WordRow, tags: Set<Text>) -> Sense fails BadRow {
   word = unicode.trim(row.word)
-  key = letters.key(word)
+  listed = letters.key(word)
+  key = listed.trim_suffix("'")
   sense = Sense {
     word,
     key,
+    mark: listed[key.size..],
     letter: letters.first_letter(key),
     tags: unicode.words(row.tags).map(tag => declared_tag(tags, tag)),
     meaning: unicode.trim(row.meaning),
@@ -82,11 +86,9 @@ pub fn load(tags_csv: Str, words_csv: Str) -> Dictionary {
   var dictionary = Dictionary { tags, senses, forms: Map() }
   for at, sense in senses {
     for mutation in sense.mutations() {
-      dictionary.add_form(Candidate {
-        key: letters.mutate(sense.key, mutation),
-        sense: at,
-        mutation,
-      })
+      key = letters.mutate(sense.key, mutation)
+      dictionary.add_form(Candidate { key, sense: at, mutation })
+      dictionary.add_form(Candidate { key: key + sense.mark, sense: at, mutation })
     }
   }
 

@@ -17,6 +17,13 @@ expect recovered("Dy\u{302}") == "tŷ soft"
 expect recovered("chwaer") == "chwaer radical"
 expect recovered("ghwaer") == "" and recovered("hi") == "" and recovered("ty") == ""
 
+test "a word that's listed with a mark at its end is known with it and without it, in each form" {
+  mark = "'"
+  dictionary = dictionary_of("tre{mark},noun,town\nci,noun,dog")
+  expect dictionary.knows(each("tre", "Dre") + each("", mark)) and not dictionary.knows("ci{mark}")
+  expect mistake_in("{each("", "tre'", "tre.")}{mark},noun,town").contains("has to be one word")
+}
+
 fn mistake_in(rows: Str) -> Text {
   _ = dictionary_of(rows) catch e { return "{e}" }
   ""

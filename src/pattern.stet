@@ -39,11 +39,12 @@ pub fn Pattern.matches(self, sense: Sense) -> Bool {
 fn parse_feature(text: Str, known: Dictionary) -> Feature fails BadRow {
   word = text.strip_prefix("=") else return :tag(dictionary.declared_tag(known.tags, text))
   key = letters.key(word)
-  if not known.candidates(key).any(candidate => known.senses[candidate.sense].key == key) {
-    fail BadRow { problem: "{word} isn't in words.csv" }
+  for candidate in known.candidates(key) {
+    sense = known.senses[candidate.sense]
+    if sense.key == key or letters.key(sense.word) == key { return :word(sense.key) }
   }
 
-  :word(key)
+  fail BadRow { problem: "{word} isn't in words.csv" }
 }
 
 fn parse_term(text: Str, known: Dictionary) -> Term fails BadRow {

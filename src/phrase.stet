@@ -92,8 +92,10 @@ fn contraction_start(word: Str, is_known: fn(Str) -> Bool) -> Size? {
   if at > 0 and not is_known(word) and is_known(word[at..]) { at } else { none }
 }
 
-fn ends_in_known_word(word: Str, is_known: fn(Str) -> Bool) -> Bool {
-  is_known(unicode.trim_where(word, is_apostrophe)) or contraction_start(word, is_known) is not none
+// Whether an apostrophe after this word could stand for missing letters.
+fn may_be_cut_short(word: Str, is_known: fn(Str) -> Bool) -> Bool {
+  bare = unicode.trim_where(word, is_apostrophe)
+  if is_known(bare) { is_known("{bare}'") } else { contraction_start(word, is_known) is none }
 }
 
 // Leaves an opening quote out of its word. An apostrophe may instead stand for missing letters, as
@@ -110,7 +112,7 @@ fn drop_opening_quotes(edit spans: List<Span>, phrase: Str, is_known: fn(Str) ->
     }
 
     if spans.first_where(span => span.end == at) is some(last)
-        and not ends_in_known_word(last.text(phrase), is_known) {
+        and may_be_cut_short(last.text(phrase), is_known) {
       continue
     }
 

@@ -243,6 +243,17 @@ fn welsh_of(words: Str, rules: Str, impossible: Str) -> Grammar {
   })
 }
 
+test "an apostrophe doesn't close a quote after a word that's listed with one" {
+  (listed, verdict) = each(("adre", Verdict.wrong), ("adre'", Verdict.ok), ("adre’", Verdict.ok))
+  welsh = welsh_of("di,fixed,you\nmynd,,to go\n{listed},fixed,home", "=di,,,,soft,Why.", "")
+  expect check(welsh, each("'di mynd adre'", "’di mynd ADRE’")).verdict == verdict
+}
+
+test "a pattern may name such a word with its apostrophe or without it" {
+  welsh = welsh_of("tre',,town\nmawr,,big", "={each("tre", "tre'")},,,,soft,Why.", "")
+  expect check(welsh, "tre mawr").suggestions == ["tre fawr"]
+}
+
 test "a suggestion isn't made if it would be read past an impossible pair, and marked wrong" {
   words = "tŷ,,house\ndŷ,,a word that looks like it\nci,,dog"
   welsh = welsh_of(words, "start,,,,soft,Why.", "=tŷ,=ci")
