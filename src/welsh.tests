@@ -102,6 +102,21 @@ const right_phrases = """
   pum niwrnod
   y tair blynedd
   y ddwy flynedd
+  Sut wyt ti bore ma?
+  Sut mae o bore ma?
+  Sut dych chi prynhawn yma?
+  Wela i di bore fory
+  Wela i chi mis nesaf
+  Wela i chi dydd Llun
+  Wela i chi ddydd Llun
+  nos Lun
+  nos Wener
+  dy lun
+  nos Sadwrn ddiwethaf
+  ym mis Mawrth
+  Mae hi'n iau
+  Rhaid i'r dyn ma fynd
+  Rhaid i ti ddydd Llun fynd
   """
 
 // Each line has a mistake, and then every suggestion.
@@ -162,10 +177,19 @@ const mistakes = """
   ers ddwy awr | ers dwy awr
   deg ddiwrnod | deg diwrnod | teg ddiwrnod
   y dair blynedd | y tair blynedd
+  Ces i bore da | Ces i fore da
+  o dydd Llun i dydd Gwener | o ddydd Llun i ddydd Gwener
+  Wela i chi nydd Llun | Wela i chi ddydd Llun
   """
 
 test "good Welsh is accepted" {
   expect report.check(welsh, each(right_phrases.lines())).suggestions == []
+}
+
+// These are kept apart from the phrases above, which other tests put in single quotes.
+test "good Welsh that has shortened words is accepted" {
+  text = each("Sut wyt ti bore 'ma?", "Sut wyt ti bore'ma?", "Dw i 'di mynd a ma' hi'n dod")
+  expect report.check(welsh, text).verdict == :ok
 }
 
 test "a common mistake gets just the right suggestions" {
