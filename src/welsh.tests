@@ -596,6 +596,41 @@ test "a question word counts however much comes between" (pieces: List<(Earlier,
   expect_question_decides(pieces)
 }
 
+const periods = "bore prynhawn dydd mis blwyddyn"
+const words_for_which_period = "ma 'ma yma fory yfory ddoe nesaf diwethaf"
+const weekdays = "Llun Mawrth Mercher Iau Gwener Sadwrn Sul"
+
+test "after any pronoun, a period may stay as it is before just the words that say when" {
+  pronoun = each(words_tagged("pronoun"))
+  for next in "{words_for_which_period} {weekdays} hir yna heno camel".words() {
+    says_when = words_for_which_period.words().has(next)
+      or (weekdays.words().has(next) and pronoun is not "i" | "o")
+    for noun in "{periods} diwrnod tad dim".words() {
+      may_stay = says_when and periods.words().has(noun)
+      right: List<Mutation> = if may_stay { [:soft, :radical] } else { [:soft] }
+      written = if noun == "blwyddyn" and next == "diwethaf" { "ddiwethaf" } else { next }
+      expect_forms("Dych {pronoun} ", sense_of(noun), " {written}", right)
+    }
+  }
+}
+
+// Each listed word, as it is and softened.
+fn radical_and_soft_forms() -> List<Text> {
+  forms = welsh.dictionary.senses.flat_map(sense => [sense.key, letters.mutate(sense.key, :soft)])
+  Set.of(forms).keys()
+}
+
+// These may hide a trigger, as in "rhaid i'r dyn ma fynd", or be other words, as llun and iau are.
+test "what may soften or stay after an unknown word may do so after ma, fory or a weekday" {
+  word = each("ma 'ma fory {weekdays}".words().map(word => "{word}"))
+  between = each("", "hir ", "bob amser ", "ei hun ")
+  for form in radical_and_soft_forms() {
+    if is_accepted("y ci camel {between}{form}") {
+      expect report.check(welsh, "y ci {word} {between}{form}").suggestions == []
+    }
+  }
+}
+
 // These words meet in the rules for numbers, names, thanks and questions, and many have several
 // senses.
 type Everyday =
