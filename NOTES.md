@@ -10,7 +10,6 @@
   don't, and *I bwy wyt ti'n dalu?* is marked wrong.
 - Should welsh/ allow these? Each looks like good Welsh and is marked wrong, but allowing it would
   also let some mistakes through.
-  - A word for when, left as it is after a pronoun: *Sut wyt ti bore ma?*, *Wela i di bore fory*.
   - A noun that softens after an adverb: *Mae hefyd gath yma*, *Gwelais i ddoe gath*.
   - An adjective after *iawn*: *cath fach iawn ddu*.
   - A greeting with no comma, and a question of one word: *Bore da blant*, *Barod?*
@@ -87,3 +86,9 @@ In the Welsh that comes with the server:
   first.
 - After a pronoun, *diolch* may stay as it is or soften. *I* and *o* can be pronouns, so *gair o
   diolch* is accepted.
+- After a pronoun, *bore*, *prynhawn*, *dydd*, *mis* and *blwyddyn* may stay as they are before *ma*,
+  *'ma*, *yma*, *fory*, *yfory*, *ddoe*, *nesaf* or *diwethaf*. They may before a weekday too, except
+  after *i* or *o*.
+- A weekday is never corrected, and its mutated forms are unknown, since *llun* is also a picture.
+- After *ma*, *'ma*, *fory* or a weekday, a word that no other rule decides may soften or stay, as
+  in *Rhaid i'r dyn ma fynd*. *Ma'* may be short for *mae*, so its apostrophe closes no quote.

@@ -247,7 +247,7 @@ test "a shortened word isn't taken for the word that it looks like, whatever is 
     ("Dw i ", " (`ci`)"),
   )
   for sense in welsh.dictionary.senses {
-    shortened = "'{sense.word}"
+    shortened = "'{sense.word}".trim_suffix("'")
     if sense.word.starts_with("'") or welsh.dictionary.knows(shortened) { continue }
     found = report.check(welsh, "{before}{shortened} mynd{after}")
     expect found.verdict == :ok and found.unknown.any(word => word.text == shortened)

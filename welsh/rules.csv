@@ -35,6 +35,8 @@ progressive or =wedi,,verbnoun,,,question,=sy or =sydd,radical or soft,"A verbno
 keeps,,,,,,,radical,The word before leaves the next one alone.
 before_noun,,noun,,,,,soft,A noun softens when its adjective comes first.
 pronoun,,=diolch,,,,,soft or radical,"Diolch softens after a pronoun, or stays as it is when it's a thank-you."
+pronoun,,period,,=ma or ='ma or =yma or =fory or =yfory or =ddoe or =nesaf or =diwethaf,,,soft or radical,"This softens after a pronoun, or stays as it is when it says when."
+pronoun -=i -=o,,period,,weekday,,,soft or radical,"This softens after a pronoun, or stays as it is when it says when."
 pronoun,,noun or verbnoun or numeral or verb,,,,,soft,What follows a subject pronoun softens.
 pronoun,,,,,,,radical or soft,This may soften after a pronoun.
 has_subject,,noun or verbnoun or numeral or before_noun,,,,,soft,The object of a verb with an ending softens.
@@ -50,7 +52,9 @@ verb or preposition or =yna,noun or article or possessive or adjective or before
 feminine -plural,adjective,=bach,,,,,soft or radical,"Bach softens after a feminine singular noun, though often not in the north."
 feminine -plural,adjective,adjective,,,,,soft,An adjective softens after a feminine singular noun.
 feminine -plural,adjective,noun or verbnoun,,,,,radical or soft,This softens if it describes the feminine noun before it.
+hides_trigger,adjective,adjective,,,,,radical or soft,"This may soften for a word further back, as in nos Lun ddiwethaf."
 noun,adjective,adjective,,,,,radical,An adjective stays as it is after a masculine or plural noun.
 start,,verb,,,,,radical or soft or aspirate,A verb may change at the start of a question or a denial.
 ,,verb,,,,,radical or soft or aspirate,A verb may change after a particle that's been left out.
 ,,numeral,,time_unit,,,radical or soft,A number may soften by itself when it says when or how often.
+hides_trigger,noun or article or possessive or adjective or before_noun or numeral or pronoun,noun or verbnoun or numeral or before_noun,,,,,radical or soft,This softens if a phrase has come between it and its verb.

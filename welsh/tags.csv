@@ -9,6 +9,9 @@ place,The name of a place
 name,The name of a person
 adverbial,Can say when or how much with no preposition
 time_unit,A unit of time that a number can count to say when or how often
+period,"A stretch of time that says when together with its next word, as in bore ma or dydd Llun"
+weekday,"A day of the week. Tag it fixed, so that its other forms stay unknown, as in nos Lun and dy lun."
+hides_trigger,"May come between a word and whatever softens it, as ma does in rhaid i'r dyn ma fynd"
 adjective,An adjective
 before_noun,Comes before its noun
 numeral,A number

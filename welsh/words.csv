@@ -71,12 +71,16 @@ go,fixed softens,fairly
 mor,fixed,"so, as"
 iawn,fixed,very
 yma,fixed,here
+ma,fixed hides_trigger,"here, this"
+'ma,fixed hides_trigger,"here, this"
+ma',fixed,short for mae
 yna,fixed,there
 yno,fixed,there
 heddiw,fixed,today
 heno,fixed,tonight
 ddoe,fixed,yesterday
 yfory,fixed,tomorrow
+fory,fixed hides_trigger,tomorrow
 hefyd,fixed,too
 nawr,fixed,now
 byth,fixed,ever
@@ -250,13 +254,20 @@ gwaith,noun glide,work
 gwely,noun glide,bed
 gwin,noun glide,wine
 golff,noun unchanging,golf
-bore,noun adverbial,morning
+bore,noun adverbial period,morning
 dim,noun adverbial,"not, nothing"
 diwrnod,noun adverbial time_unit,day
-dydd,noun adverbial time_unit,day
-mis,noun adverbial time_unit,month
+dydd,noun adverbial time_unit period,day
+mis,noun adverbial time_unit period,month
 munud,noun adverbial time_unit,minute
-prynhawn,noun adverbial,afternoon
+prynhawn,noun adverbial period,afternoon
+Llun,fixed noun weekday hides_trigger,Monday
+Mawrth,fixed noun weekday hides_trigger,Tuesday
+Mercher,fixed noun weekday hides_trigger,Wednesday
+Iau,fixed noun weekday hides_trigger,Thursday
+Gwener,fixed noun weekday hides_trigger,Friday
+Sadwrn,fixed noun weekday hides_trigger,Saturday
+Sul,fixed noun weekday hides_trigger,Sunday
 afon,noun feminine,river
 athrawes,noun feminine,teacher
 blynedd,noun feminine time_unit,years
@@ -301,7 +312,7 @@ wal,noun feminine glide,wall
 gêm,noun feminine unchanging,game
 garej,noun feminine unchanging,garage
 awr,noun feminine adverbial time_unit,hour
-blwyddyn,noun feminine adverbial time_unit,year
+blwyddyn,noun feminine adverbial time_unit period,year
 munud,noun feminine adverbial time_unit,minute
 nos,noun feminine adverbial,night
 noswaith,noun feminine adverbial,evening
