@@ -117,6 +117,13 @@ const right_phrases = """
   Mae hi'n iau
   Rhaid i'r dyn ma fynd
   Rhaid i ti ddydd Llun fynd
+  A phwy wyt ti'n weld?
+  I bwy wyt ti'n dalu?
+  A pha lyfr wyt ti'n ddarllen?
+  ym mha dref
+  gyda pwy
+  Rhaid i bwy fynd?
+  Mae gan bwy gath?
   """
 
 // Each line has a mistake, and then every suggestion.
@@ -180,6 +187,9 @@ const mistakes = """
   Ces i bore da | Ces i fore da
   o dydd Llun i dydd Gwener | o ddydd Llun i ddydd Gwener
   Wela i chi nydd Llun | Wela i chi ddydd Llun
+  o ba gwlad | o ba wlad
+  ym mha tref | ym mha dref
+  A phwy sy'n ddod? | A phwy sy'n dod?
   """
 
 test "good Welsh is accepted" {
@@ -301,6 +311,13 @@ test "the question word is named as the trigger of its verbnoun" {
   expect word.text == "wneud" and word.start == 14 and word.end == 19 and word.status == :right
   expect word.readings.map(reading => reading.trigger)
     == [some(report.Trigger { text: "Beth", start: 0, end: 4, meaning: "what" })]
+}
+
+test "a changed question word is named as it was written" {
+  [word] = report.check(welsh, "A phwy wyt ti'n weld?").words else panic("one word has changed")
+  expect word.text == "weld" and word.start == 16 and word.end == 20 and word.status == :right
+  expect word.readings.map(reading => reading.trigger)
+    == [some(report.Trigger { text: "phwy", start: 2, end: 6, meaning: "who" })]
 }
 
 fn tagged(tag: Str) -> List<Sense> { welsh.dictionary.senses.filter(sense => sense.tags.has(tag)) }
