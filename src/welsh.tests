@@ -540,7 +540,7 @@ test "after any word, diolch has the forms of a noun and of a verbnoun, and no o
   }
 }
 
-const question_words = "beth be pwy pa faint"
+const question_words = "beth be pwy bwy phwy pa ba pha mha faint"
 
 test "in a question, every verbnoun may soften after yn, wedi or another verbnoun" {
   question = each(question_words.words().list())
@@ -568,7 +568,22 @@ test "a question word changes nothing but those verbnouns" {
 }
 
 // Camel isn't a known word.
-type Earlier = beth | be | pwy | pa | faint | sy | sydd | ble | cath | camel
+type Earlier =
+  | beth
+  | be
+  | pwy
+  | bwy
+  | phwy
+  | pa
+  | ba
+  | pha
+  | mha
+  | faint
+  | sy
+  | sydd
+  | ble
+  | cath
+  | camel
 
 table Separator | written: Str | ends_sentence: Bool {
   space         | " "          | false
@@ -644,6 +659,21 @@ test "what may soften or stay after an unknown word may do so after ma, fory or 
   for form in radical_and_soft_forms() {
     if is_accepted("y ci camel {between}{form}") {
       expect report.check(welsh, "y ci {word} {between}{form}").suggestions == []
+    }
+  }
+}
+
+test "a changed question word is judged as the plain one is, before and after every word" {
+  (changed, plain) =
+    each(("bwy", "pwy"), ("phwy", "pwy"), ("ba", "pa"), ("pha", "pa"), ("mha", "pa"))
+  for sense in welsh.dictionary.senses {
+    for mutation in Mutation.all {
+      form = letters.mutate(sense.key, mutation)
+      for text in ["# {form}", "{form} #", "a # wyt ti'n {form}"] {
+        like_plain = report.check(welsh, text.replace("#", plain)).suggestions
+        expect report.check(welsh, text.replace("#", changed)).suggestions
+          == like_plain.map(other => "{" {other} ".replace(" {plain} ", " {changed} ").trim()}")
+      }
     }
   }
 }
