@@ -6,8 +6,6 @@
   always should, so *dros y dair blynedd* and *dros y dair cath* are both corrected.
 - Are *saith ddiwrnod*, *wyth ddiwrnod* and *deg ddiwrnod* wrong? They're corrected, since neither
   form that's allowed there is soft, though *saith fis* is accepted.
-- Do the mutated question words, as in *a phwy* and *o ba*, count? They aren't listed, so they
-  don't, and *I bwy wyt ti'n dalu?* is marked wrong.
 - Should welsh/ allow these? Each looks like good Welsh and is marked wrong, but allowing it would
   also let some mistakes through.
   - A noun that softens after an adverb: *Mae hefyd gath yma*, *Gwelais i ddoe gath*.
@@ -67,6 +65,8 @@ In the Welsh that comes with the server:
 - A verbnoun that may soften for a question word (see README.md) may also stay as it is, and any
   other form is corrected to that. But between a verbnoun and a pronoun, *bod* means "that" and may
   still be *mod*, as in *Beth wyt ti'n gweld mod i'n wneud?*
+- *Bwy* and *phwy* count as *pwy* does, and *ba*, *pha* and *mha* as *pa* does. None is corrected.
+  A verb or a preposition also reaches across *bwy* and *phwy*, as in *Rhaid i bwy fynd?*
 - A verbnoun straight after *newydd* softens, and so does a noun straight after *sut*.
 - A number from one to nine may stay as it is straight after another number, or change as that
   number would have it. It still changes its own noun.

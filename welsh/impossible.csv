@@ -12,5 +12,5 @@ possessive,-noun -verbnoun -before_noun -numeral -verb,A possessive comes before
 =dan be or =dyn be or =dych or =dach,-pronoun,These come before their pronoun.
 =na -conjunction -particle,,The na that means no is followed by punctuation.
 possessive or article,name,A person's name doesn't come after these.
-numeral or before_noun or =pa or =sut or =mor or =rhy or =go,name =mam,"After these, mam is the noun and not the name."
+numeral or before_noun or which or =sut or =mor or =rhy or =go,name =mam,"After these, mam is the noun and not the name."
 article or before_noun,verbnoun =diolch,"After these, diolch is the noun and not the verbnoun."

@@ -34,6 +34,7 @@ progressive,The yn that comes before an action
 particle,A small word before a verb
 negative,A particle that makes its verb negative
 question,"A question word that can be the object of a verbnoun, as in beth wyt ti'n wneud"
+which,"Pa, in any of its forms"
 softens,Causes a soft mutation
 aspirates,Causes an aspirate mutation
 keeps,Leaves the next word alone

@@ -65,7 +65,10 @@ ni,fixed particle negative,not
 na,fixed particle negative,that … not
 dyma,fixed softens,here is
 dyna,fixed softens,there is
-pa,fixed question softens,which
+pa,fixed question which softens,which
+ba,fixed question which softens,which
+pha,fixed question which softens,which
+mha,fixed question which softens,which
 rhy,fixed softens,too
 go,fixed softens,fairly
 mor,fixed,"so, as"
@@ -88,6 +91,8 @@ ble,fixed,where
 beth,fixed question,what
 be,fixed question,what
 pwy,fixed question,who
+bwy,fixed question,who
+phwy,fixed question,who
 faint,fixed question,"how much, how many"
 sut,fixed,how
 pam,fixed,why
