@@ -124,6 +124,12 @@ const right_phrases = """
   gyda pwy
   Rhaid i bwy fynd?
   Mae gan bwy gath?
+  Beth mae Mr. Jones yn wneud?
+  Mae Dr. Wyn yn canu
+  Mae Mr Wyn yn canu
+  Mae gan Mrs. Jones gath
+  Mae'r Dr. Wyn yma
+  Rhaid i Ms Mair fynd
   """
 
 // Each line has a mistake, and then every suggestion.
@@ -190,6 +196,10 @@ const mistakes = """
   o ba gwlad | o ba wlad
   ym mha tref | ym mha dref
   A phwy sy'n ddod? | A phwy sy'n dod?
+  Mae Mr. Jones yn ddod | Mae Mr. Jones yn dod
+  Mae gan Mr Jones êm | Mae gan Mr Jones gêm
+  Beth ydy hwn, Tom. Dw i'n ddod. | Beth ydy hwn, Tom. Dw i'n dod.
+  Pwy ydy'r Dr? Dw i'n ddod. | Pwy ydy'r Dr? Dw i'n dod.
   """
 
 test "good Welsh is accepted" {
