@@ -688,6 +688,30 @@ test "a changed question word is judged as the plain one is, before and after ev
   }
 }
 
+const titles: List<Text> = ["Mr", "Mrs", "Ms", "Dr", "dr", "MRS"]
+
+test "no form of any word is checked after a title, with its dot or without it" {
+  title = each(titles) + each("", ".")
+  for sense in welsh.dictionary.senses {
+    for mutation in Mutation.all {
+      found = report.check(welsh, "Mae {title} {letters.mutate(sense.key, mutation)}")
+      expect found.suggestions == [] and found.words.all(word => word.status is :unchecked)
+    }
+  }
+}
+
+test "a title's dot ends no sentence, and any mark after it means what it would by itself" {
+  title = each(titles) + each("", ".")
+  for separator in Separator.all {
+    // It's the title's own dot, or one of several, which are a pause.
+    is_dot = separator.written.starts_with(".")
+    for name in ["", "Jones ", "Wyn ", "Tom "] {
+      expect is_accepted("Beth mae {title}{separator.written}{name}yn wneud")
+        == (is_dot or not separator.ends_sentence)
+    }
+  }
+}
+
 // These words meet in the rules for numbers, names, thanks and questions, and many have several
 // senses.
 type Everyday =
