@@ -14,8 +14,6 @@
   - Other units of time: *ddwy noswaith yn ôl*, *ddwy eiliad yn ôl*.
 - Should *ym* and *yng* be corrected before a verbnoun? *Mae hi ym mynd* is accepted, since its only
   reading has an impossible pair.
-- Should the dot of a title end a sentence? It does, so *Beth mae Mr. Jones yn wneud?* is marked
-  wrong. Tutors would need a way to list such words.
 - Is an apostrophe straight after an unknown word a closing quote? It's taken not to be, for the
   sake of *dw i 'di mynd adre'*. So *'Beth wyt ti'n wneud heddi'* is marked wrong.
 - Does rule 6 cover a suggestion whose own reply wouldn't fit in a datagram? It's refused as
@@ -47,6 +45,9 @@
 - A word isn't checked if an unknown word might have changed it, or if it follows a comma, a quote,
   a line break or anything else but spaces. A rule with a blank `after` can still apply there.
 - A sentence starts where the phrase does, and after one `.`, `?` or `!` that's followed by a space.
+  A title's own dot doesn't count, here or below, but a mark after that dot does.
+- A title may hide a trigger from later words, as an unknown word may. A word that could be a title
+  is always taken for one.
 - A rule's earlier word counts past commas, line breaks, `...` and unknown words. It doesn't count
   past any `?`, `!` or lone `.` between words, even with a quote or another mark beside it.
 - Capitals, the kind of apostrophe and the way that an accent is encoded don't matter. A missing

@@ -9,7 +9,7 @@ import ./sheet { BadRow }
 pub type Sense {
   pub readonly word: Text,
   pub readonly key: Text,
-  mark: Text,  // any apostrophe that ends `word`, which `key` leaves out
+  mark: Text,  // any dot or apostrophe that ends `word`, which `key` leaves out
   pub readonly letter: Letter,
   pub readonly tags: List<Text>,
   pub readonly meaning: Text,
@@ -43,7 +43,9 @@ pub fn Dictionary.candidates(self, written: Str) -> List<Candidate> {
 pub fn Dictionary.knows(self, written: Str) -> Bool { not @candidates(written).is_empty() }
 
 fn Dictionary.add_form(edit self, candidate: Candidate) {
+  marked = candidate.key + @senses[candidate.sense].mark
   @forms.get_or_insert(candidate.key, []).push_unique(candidate)
+  @forms.get_or_insert(marked, []).push_unique(candidate)
 }
 
 // Lets a sense be written in another way, as yn can be written yng.
@@ -63,7 +65,7 @@ pub fn declared_tag(tags: Set<Text>, tag: Str) -> Text fails BadRow {
 fn parse_sense(row: WordRow, tags: Set<Text>) -> Sense fails BadRow {
   word = unicode.trim(row.word)
   listed = letters.key(word)
-  key = listed.trim_suffix("'")
+  key = listed.strip_suffix(".") else listed.trim_suffix("'")
   sense = Sense {
     word,
     key,
@@ -86,9 +88,11 @@ pub fn load(tags_csv: Str, words_csv: Str) -> Dictionary {
   var dictionary = Dictionary { tags, senses, forms: Map() }
   for at, sense in senses {
     for mutation in sense.mutations() {
-      key = letters.mutate(sense.key, mutation)
-      dictionary.add_form(Candidate { key, sense: at, mutation })
-      dictionary.add_form(Candidate { key: key + sense.mark, sense: at, mutation })
+      dictionary.add_form(Candidate {
+        key: letters.mutate(sense.key, mutation),
+        sense: at,
+        mutation,
+      })
     }
   }
 

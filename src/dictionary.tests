@@ -18,7 +18,7 @@ expect recovered("chwaer") == "chwaer radical"
 expect recovered("ghwaer") == "" and recovered("hi") == "" and recovered("ty") == ""
 
 test "a word that's listed with a mark at its end is known with it and without it, in each form" {
-  mark = "'"
+  mark = each("'", ".")
   dictionary = dictionary_of("tre{mark},noun,town\nci,noun,dog")
   expect dictionary.knows(each("tre", "Dre") + each("", mark)) and not dictionary.knows("ci{mark}")
   expect mistake_in("{each("", "tre'", "tre.")}{mark},noun,town").contains("has to be one word")

@@ -11,7 +11,7 @@ import ./phrase { Gap }
 // word that isn't known.
 pub type Reach = yes | no | maybe
 
-pub type Previous = sentence_start | unknown | word(Candidate)
+pub type Previous = sentence_start | unknown | title | word(Candidate)
 
 // All that the words so far mean for the words to come. `reaches` has an item for each rule.
 // `primed` has the position of each rule whose earlier word has come, and still counts. If the last
@@ -24,7 +24,7 @@ pub data Context {
 }
 
 // What decides a word's form. `rule` holds a position in the grammar's rules.
-pub type Cause = rule(Size) | nothing | unknown | impossible_pair
+pub type Cause = rule(Size) | nothing | unknown | title | impossible_pair
 
 // `mutation` is the one that the word should have, which is the one that it has if that's allowed.
 // If the word before it then has to be written another way, `respelling` is the position of that
@@ -58,6 +58,7 @@ pub fn Context.past_gap(self, welsh: Grammar, gap: Gap) -> Context {
 
     // An earlier word has to be really there, so what's unknown neither primes a rule nor stops it.
     :other => Context { ..unknown_context(welsh), primed: @primed }
+    :title => Context { ..unknown_context(welsh), previous: :title, primed: @primed }
   }
 }
 
@@ -129,6 +130,7 @@ fn Context.cause_for(self, welsh: Grammar, sense: Sense, next: Candidate?) -> Ca
 
   if @rules_out(welsh, sense) { return :impossible_pair }
   if sense.is_fixed() { return :nothing }
+  if @previous is :title { return :title }
   for at, rule in welsh.rules {
     invariant every index in 0..at { not @allows(welsh, index, sense, next) }
 
@@ -208,7 +210,7 @@ pub fn Context.judge(self, welsh: Grammar, candidate: Candidate, next: Candidate
   mutation: Mutation = match cause {
     :rule(at) => required_mutation(welsh.rules[at], sense, candidate.mutation)
     :nothing => :radical
-    :unknown | :impossible_pair => return Judgment {
+    :unknown | :title | :impossible_pair => return Judgment {
       cause,
       mutation: candidate.mutation,
       respelling: none,

@@ -11,7 +11,7 @@ fn judged(words: Str, gap: Gap = :sentence_start) -> Text {
       :rule(_) => "{judgment.mutation.name} by a rule"
       :nothing => "{judgment.mutation.name} by default"
       :impossible_pair => "impossible"
-      :unknown => "{judgment.mutation.name}, unchecked"
+      :unknown | :title => "{judgment.mutation.name}, unchecked"
     }
 
     context = context.past_word(welsh, candidate, none)

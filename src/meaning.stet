@@ -20,9 +20,13 @@ pub spec fn starts_sentence(reading: [Choice], at: Int) -> Bool {
     and (reading[at].gap is :sentence_start or (at == 0 and reading[at].gap is :space))
 }
 
-// It comes after an unknown word or a mark, which may have changed it.
+pub spec fn follows_title(reading: [Choice], at: Int) -> Bool {
+  0 <= at < reading.size and reading[at].gap is :title
+}
+
+// It comes after an unknown word, a mark or a title, any of which may hide a trigger.
 pub spec fn follows_unknown(reading: [Choice], at: Int) -> Bool {
-  0 <= at < reading.size and reading[at].gap is :sentence_end | :other
+  0 <= at < reading.size and reading[at].gap is :sentence_end | :title | :other
 }
 
 // The rule's `across` has each word from `from` up to `at`, and only spaces come after each.
@@ -60,7 +64,7 @@ pub spec fn is_earlier_word(rule: Rule, reading: [Choice], from: Int, at: Int) -
   0 <= from < at < reading.size
     and rule.earlier is some(earlier)
     and earlier.word.picks(reading[from].sense)
-    and every later in from + 1..=at { reading[later].gap is :space | :other }
+    and every later in from + 1..=at { reading[later].gap is :space | :title | :other }
     and every between in from + 1..at {
       if earlier.unless_between is some(stop) { not stop.picks(reading[between].sense) }
     }
@@ -103,6 +107,7 @@ pub spec fn needed(welsh: Grammar, reading: [Choice], at: Int) -> Mutation? {
   if not (0 <= at < reading.size) or is_impossible(welsh, reading, at) { return none }
   (sense, written) = (reading[at].sense, reading[at].candidate.mutation)
   if sense.tags.has("fixed") { return :radical }
+  if follows_title(reading, at) { return none }
   first = welsh.rules.find_where(rule => could_apply(rule, reading, at))
     else return if follows_unknown(reading, at) { none } else { :radical }
   rule = welsh.rules[first]

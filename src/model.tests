@@ -32,14 +32,23 @@ fn meanings(files: Files, word: Str) -> List<Entry> {
 }
 
 // A word of the phrase, as one reading has it. An unknown word has no `entry`.
-data Item { before: Text, text: Text, start: Size, end: Size, entry: Entry? }
+data Item { before: Text, text: Text, start: Size, end: Size, entry: Entry?, last_was_title: Bool }
 
 fn every_reading(files: Files, pieces: [Piece]) -> List<List<Item>> {
-  var readings: List<List<Item>> = [[]], done = 0
+  var readings: List<List<Item>> = [[]], done = 0, last_was_title = false
   for piece in pieces {
     start = done + piece.before.size
     done = start + piece.word.size
-    unknown = Item { before: piece.before, text: piece.word, start, end: done, entry: none }
+    unknown = Item {
+      before: piece.before,
+      text: piece.word,
+      start,
+      end: done,
+      entry: none,
+      last_was_title,
+    }
+
+    last_was_title = meanings(files, piece.word).any(entry => entry.is_title)
     known = meanings(files, piece.word).map(entry => Item { ..unknown, entry })
     items: List<Item> = if known.is_empty() { [unknown] } else { known }
     readings = readings.flat_map(reading => items.map(item => reading + [item]))
@@ -53,10 +62,20 @@ fn Item.is_named_by(self, pattern: Str) -> Bool {
   pattern != "" and @entry is some(entry) and picks(pattern, entry)
 }
 
-fn Item.has_only_spaces_before(self) -> Bool { @before.trim_chars(" ").is_empty() }
+// What's written before the word, less a title's own dot.
+fn Item.marks(self) -> Str {
+  if @last_was_title and @before != "... " { @before.trim_prefix(".") } else { @before }
+}
+
+fn Item.follows_title(self) -> Bool { @last_was_title and @marks().trim_chars(" ").is_empty() }
+
+// A title stands apart from the next word, as it would if it had its dot.
+fn Item.has_only_spaces_before(self) -> Bool {
+  not @last_was_title and @before.trim_chars(" ").is_empty()
+}
 
 fn starts_sentence(items: [Item], at: Size) -> Bool {
-  items[at].before is ". " | "? " | "! " or (at == 0 and items[at].has_only_spaces_before())
+  items[at].marks() is ". " | "? " | "! " or (at == 0 and items[at].has_only_spaces_before())
 }
 
 // The known word that comes straight before the one at `at`.
@@ -85,7 +104,7 @@ fn after_is_met(rule: Rule, items: [Item], at: Size) -> Met {
 
 fn earlier_word(rule: Rule, items: [Item], at: Size) -> Size? {
   for earlier in reverse 0..at {
-    marks = items[earlier + 1].before.replace("...", "")
+    marks = items[earlier + 1].marks().replace("...", "")
     if marks.has('.') or marks.has('?') or marks.has('!') { return none }
     if items[earlier].is_named_by(rule.earlier_in_sentence) { return earlier }
     if items[earlier].is_named_by(rule.unless_between) { return none }
@@ -152,7 +171,7 @@ fn note_on(files: Files, items: [Item], at: Size) -> Note? {
     standing: :checked,
     is_changed: written is not :radical,
     reading: Reading {
-      base: entry.forms[0],
+      base: entry.listed(),
       meaning: entry.name,
       mutation: written,
       trigger: none,
@@ -168,6 +187,11 @@ fn note_on(files: Files, items: [Item], at: Size) -> Note? {
   }
 
   if not entry.tags.has("fixed") {
+    if items[at].follows_title() {
+      note.reading.reason = "This isn't checked, because it comes after a title."
+      return Note { ..note, standing: :unknown }
+    }
+
     rule = files.rules.first_where(rule => could_apply(rule, items, at, entry))
     is_doubtful = rule.map(first => after_is_met(first, items, at) is :maybe)
     if is_doubtful else follows_unknown(items, at) {

@@ -4,8 +4,8 @@ import unicode
 import ./letters { is_apostrophe }
 
 // What comes between a word and the one before it. With :sentence_end, a sentence has ended there,
-// but the word may not be the first of the next.
-pub type Gap = sentence_start | space | sentence_end | other
+// but the word may not be the first of the next. With :title, it's straight after a title.
+pub type Gap = sentence_start | space | sentence_end | title | other
 
 // What comes before a word, if the word before it is skipped. `skipped` is the gap before that one.
 pub fn Gap.after_skipping(self, skipped: Gap) -> Gap {
@@ -66,6 +66,22 @@ fn gap_of(between: Str, is_first: Bool) -> Gap {
 
   // Several dots are a pause.
   if mark.has('?') or mark.has('!') or mark.count(".") == 1 { :sentence_end } else { :other }
+}
+
+// A title is a word that's listed with a dot, though it may be written without one.
+pub fn is_title(word: Str, is_known: fn(Str) -> Bool) -> Bool {
+  if starts_with_apostrophe(word) and not is_known(word) {
+    return is_known("{unicode.trim_where(word, is_apostrophe)}.")  // It may open a quote.
+  }
+
+  is_known("{word}.")
+}
+
+// The title's own dot isn't part of the gap.
+fn gap_after_title(between: Str) -> Gap {
+  rest = if between.starts_with("..") { between } else { between.trim_prefix(".") }
+  gap = gap_of(rest, is_first: false)
+  if gap is :space { :title } else { gap }
 }
 
 fn word_spans(phrase: Str) -> List<Span> {
@@ -137,7 +153,9 @@ pub fn split(phrase: Str, is_known: fn(Str) -> Bool) -> List<Token> {
   for span in spans {
     invariant every token in tokens { token.span.end <= done }
 
-    gap = gap_of(phrase[done..span.start], tokens.is_empty())
+    between = phrase[done..span.start]
+    follows_title = tokens.last() is some(last) and is_title(last.span.text(phrase), is_known)
+    gap = if follows_title { gap_after_title(between) } else { gap_of(between, tokens.is_empty()) }
     if contraction_start(span.text(phrase), is_known) is some(at) {
       tokens.push(Token { span: Span { start: span.start, end: span.start + at }, gap })
       tokens.push(Token { span: Span { start: span.start + at, end: span.end }, gap: :space })

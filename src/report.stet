@@ -196,6 +196,7 @@ fn reason_for(welsh: Grammar, step: Step) -> Text {
     :rule(at) => welsh.rules[at].reason
     :nothing => "Nothing here changes this word."
     :unknown => "This can't be checked, because what comes before it isn't known."
+    :title => "This isn't checked, because it comes after a title."
     :impossible_pair => "This can't be checked, because it doesn't fit after the word before it."
   }
 
@@ -245,7 +246,7 @@ fn Analysis.readings(self, welsh: Grammar, at: Size, step: Step) -> List<Reading
 fn status_of(steps: [Step]) -> Status {
   if steps.all(step => step.is_wrong()) { return :wrong }
   if steps.any(step => step.is_wrong()) { return :depends }
-  if steps.any(step => step.judgment.cause is :unknown | :impossible_pair) {
+  if steps.any(step => step.judgment.cause is :unknown | :title | :impossible_pair) {
     :unchecked
   } else {
     :right
@@ -354,19 +355,25 @@ fn Analysis.suggestions(self, welsh: Grammar) -> List<Text> {
 
 fn Analysis.is_wrong(self) -> Bool { @layers.any(steps => steps.any(step => step.is_wrong())) }
 
+// A correction beside an apostrophe may change where the words are split, and one that makes or
+// unmakes a title changes the gap after it.
+fn Analysis.could_be_resplit(self, welsh: Grammar, correction: Correction) -> Bool {
+  phrase.ends_with_apostrophe(@text[..correction.start])
+    or phrase.starts_with_apostrophe(@text[correction.end..])
+    or [correction.text, correction.replacement].any(
+      word => phrase.starts_with_apostrophe(word)
+        or phrase.is_title(word, listed => welsh.dictionary.knows(listed))
+    )
+}
+
 // A corrected phrase usually has a reading that satisfies the rules, and so is accepted. But if the
-// reading has an impossible pair, a new form may look like a word that avoids it. And a correction
-// beside an apostrophe may change where the words are split.
-fn Analysis.could_be_reread(self, findings: [Finding]) -> Bool {
+// reading has an impossible pair, a new form may look like a word that avoids it. And the phrase
+// may be split in another way.
+fn Analysis.could_be_reread(self, welsh: Grammar, findings: [Finding]) -> Bool {
   @layers.any(steps => steps.any(step => step.judgment.cause is :impossible_pair))
     or findings.any(
       finding => finding.readings.any(
-        reading => reading.corrections.any(
-          correction => phrase.ends_with_apostrophe(@text[..correction.start])
-            or phrase.starts_with_apostrophe(correction.text)
-            or phrase.starts_with_apostrophe(correction.replacement)
-            or phrase.starts_with_apostrophe(@text[correction.end..])
-        )
+        reading => reading.corrections.any(correction => @could_be_resplit(welsh, correction))
       )
     )
 }
@@ -444,7 +451,7 @@ pub fn check(welsh: Grammar, text: Str) -> Report {
   unknown = analysis.unknown_words()
   is_wrong = analysis.is_wrong()
   var suggestions: List<Text> = if is_wrong { analysis.suggestions(welsh) } else { [] }
-  if is_wrong and analysis.could_be_reread(words) {
+  if is_wrong and analysis.could_be_reread(welsh, words) {
     suggestions.retain(suggestion => not analyze(welsh, suggestion).is_wrong())
   }
 

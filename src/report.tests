@@ -254,6 +254,24 @@ test "a pattern may name such a word with its apostrophe or without it" {
   expect check(welsh, "tre mawr").suggestions == ["tre fawr"]
 }
 
+test "a tutor's word is a title just when it's listed with a dot, and then in each of its forms" {
+  (listed, verdict) = each(("Parch.", Verdict.ok), ("Parch", Verdict.wrong))
+  welsh = welsh_of("y,fixed,the\n{listed},,Reverend\ngwyn,,white", "=y,,,,soft,Why.", "")
+  expect check(welsh, each("Parch. Wyn", "Parch Wyn", "y Barch. Wyn")).verdict == verdict
+  expect check(welsh, "Dr. Wyn").suggestions == ["Dr. Gwyn"]
+}
+
+test "a suggestion isn't made if a title would become another word, and leave a mistake after it" {
+  welsh = welsh_of(
+    "Parch.,fixed,Reverend\nparch,,respect\ndy,fixed,your\ngwyn,,white",
+    "=dy,,,,soft,Why.",
+    "=dy,fixed",
+  )
+  expect check(welsh, "dy barch. Wyn").verdict == :wrong
+  expect check(welsh, "dy parch. Wyn").suggestions == []
+  expect check(welsh, "dy parch. Gwyn").suggestions == ["dy barch. Gwyn"]
+}
+
 test "a suggestion isn't made if it would be read past an impossible pair, and marked wrong" {
   words = "tŷ,,house\ndŷ,,a word that looks like it\nci,,dog"
   welsh = welsh_of(words, "start,,,,soft,Why.", "=tŷ,=ci")

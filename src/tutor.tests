@@ -25,7 +25,12 @@ const first_letters: List<Text> = ["a", "b", "c", "ch", "d", "g", "h", "l", "ll"
 const respellings: List<Text> = ["yn", "ym", "yng"]
 
 // `forms` has one for each mutation, and `name` is the row's meaning, which no other row has.
-pub data Entry { name: Text, forms: List<Text>, tags: List<Text> }
+pub data Entry { name: Text, forms: List<Text>, tags: List<Text>, is_title: Bool = false }
+
+// The word as words.csv has it.
+pub fn Entry.listed(self) -> Text {
+  if @is_title { "{@forms[0]}." } else { @forms[0] }
+}
 
 // A pattern is kept as the text of its cell, and so are `letters`.
 pub data Rule {
@@ -62,7 +67,8 @@ fn some_entry(edit rng: Rng, name: Str) -> Entry {
   }
 
   if rng.chance(0.2) { own.push("fixed") }
-  Entry { name, forms: pick(edit rng, paradigms.lines()).words().map(form => "{form}"), tags: own }
+  forms = pick(edit rng, paradigms.lines()).words().map(form => "{form}")
+  Entry { name, forms, tags: own, is_title: rng.chance(0.05) }
 }
 
 fn some_term(edit rng: Rng, entries: [Entry]) -> Text {
@@ -177,7 +183,7 @@ fn rules_csv(rules: [Rule]) -> Text {
 }
 
 pub fn Files.sheets(self) -> Sheets {
-  words = @entries.map(entry => "{entry.forms[0]},{entry.tags.join(" ")},{entry.name}")
+  words = @entries.map(entry => "{entry.listed()},{entry.tags.join(" ")},{entry.name}")
   pairs = @impossible.map(pair => "{pair.first},{pair.second},Why.")
   spellings =
     @spellings.map(row => "{row.word},{row.before},{row.letters},{row.write},{row.reason}")
@@ -190,7 +196,9 @@ pub fn Files.sheets(self) -> Sheets {
   }
 }
 
-const marks: List<Text> = ["  ", ". ", "? ", "! ", ", ", "\n", "... ", " \"", "?! ", ".\" ", ".\n"]
+const marks: List<Text> = [
+  "  ", ". ", "? ", "! ", ", ", "\n", "... ", " \"", "?! ", ".\" ", ".\n", ".? ", "., ",
+]
 
 pub fn some_phrase(edit rng: Rng, files: Files) -> List<Piece> {
   var pieces = List<Piece>()

@@ -222,6 +222,9 @@ fn everyday_phrases() -> List<Text> {
   (right_phrases.lines() + mistakes.lines()).map(line => "{line.cut_text(" | ").0}")
 }
 
+// The word itself, without any mark that it's listed with.
+fn unmarked(sense: Sense) -> Str { sense.word.trim_suffix("'").trim_suffix(".") }
+
 // Expects the same report in either kind of quotes, and the same places, since they're of one size.
 fn expect_quotes_agree(before: Str, quoted: Str, after: Str) {
   for (open, close) in [("'", "'"), ("‘", "’")] {
@@ -247,9 +250,9 @@ test "a phrase is judged in single quotes as it is in double ones" {
 
   for sense in welsh.dictionary.senses {
     // An ending such as 'i is that ending wherever it stands.
-    if sense.word.starts_with("'") or welsh.dictionary.knows("'{sense.word}") { continue }
+    if sense.word.starts_with("'") or welsh.dictionary.knows("'{unmarked(sense)}") { continue }
     for rest in ["", " cath", " gath", "'r ardd", " wyt ti'n wneud?", " camel!"] {
-      expect_quotes_agree(before, "{sense.word}{rest}", after)
+      expect_quotes_agree(before, "{unmarked(sense)}{rest}", after)
     }
   }
 }
@@ -267,7 +270,7 @@ test "a shortened word isn't taken for the word that it looks like, whatever is 
     ("Dw i ", " (`ci`)"),
   )
   for sense in welsh.dictionary.senses {
-    shortened = "'{sense.word}".trim_suffix("'")
+    shortened = "'{unmarked(sense)}"
     if sense.word.starts_with("'") or welsh.dictionary.knows(shortened) { continue }
     found = report.check(welsh, "{before}{shortened} mynd{after}")
     expect found.verdict == :ok and found.unknown.any(word => word.text == shortened)
@@ -699,6 +702,9 @@ test "no form of any word is checked after a title, with its dot or without it" 
     }
   }
 }
+
+// It can't be told that this is a quote, since Jones is unknown.
+expect is_accepted("'Dr. Wyn Jones'")
 
 test "a title's dot ends no sentence, and any mark after it means what it would by itself" {
   title = each(titles) + each("", ".")

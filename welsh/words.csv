@@ -134,6 +134,10 @@ dyn,fixed be,are
 dan,fixed be,are
 dych,fixed be,are
 dach,fixed be,are
+Mr.,fixed noun,Mr
+Mrs.,fixed noun,Mrs
+Ms.,fixed noun,Ms
+Dr.,fixed noun,Dr
 Ben,fixed noun name,Ben
 Dad,fixed noun name,Dad
 Dai,fixed noun name,Dai

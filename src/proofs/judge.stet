@@ -29,7 +29,7 @@ spec fn reach_at(rule: Rule, reading: [Choice], at: Int) -> Reach {
   match reading[at].gap {
     :space => reach_after(rule, reading, at)
     :sentence_start => if rule.after is :word(_) { :no } else { :yes }
-    :sentence_end | :other => :maybe
+    :sentence_end | :title | :other => :maybe
   }
 }
 
@@ -49,14 +49,14 @@ spec fn is_primed_after(rule: Rule, reading: [Choice], count: Int) -> Bool {
   earlier = rule.earlier else return false
   last = reading[count - 1]
   earlier.word.picks(last.sense)
-    or (last.gap is :space | :other
+    or (last.gap is :space | :title | :other
       and is_primed_after(rule, reading, count - 1)
       and not (earlier.unless_between is some(stop) and stop.picks(last.sense)))
 }
 
 spec fn is_primed_at(rule: Rule, reading: [Choice], at: Int) -> Bool {
   0 <= at < reading.size
-    and reading[at].gap is :space | :other
+    and reading[at].gap is :space | :title | :other
     and is_primed_after(rule, reading, at)
 }
 
@@ -95,7 +95,8 @@ pub spec fn Context.meets(self, welsh: Grammar, reading: [Choice], at: Int) -> B
   0 <= at < reading.size
     and match @previous {
       :sentence_start => meaning.starts_sentence(reading, at)
-      :unknown => meaning.follows_unknown(reading, at)
+      :unknown => meaning.follows_unknown(reading, at) and not meaning.follows_title(reading, at)
+      :title => meaning.follows_title(reading, at)
       :word(previous) => meaning.follows_word(reading, at)
         and previous == reading[at - 1].candidate
         and is_listed(welsh, reading[at - 1])
@@ -124,6 +125,7 @@ spec fn is_cause(welsh: Grammar, reading: [Choice], at: Int, cause: Cause) -> Bo
   if not (0 <= at < reading.size) { return false }
   if meaning.is_impossible(welsh, reading, at) { return cause is :impossible_pair }
   if reading[at].sense.tags.has("fixed") { return cause is :nothing }
+  if meaning.follows_title(reading, at) { return cause is :title }
   first = welsh.rules.find_where(rule => meaning.could_apply(rule, reading, at))
     else return if meaning.follows_unknown(reading, at) {
       cause is :unknown
@@ -167,6 +169,7 @@ spec fn Context.forbids(self, welsh: Grammar, sense: Sense) -> Bool {
 spec fn Context.gives(self, welsh: Grammar, sense: Sense, next: Candidate?, cause: Cause) -> Bool {
   if @forbids(welsh, sense) { return cause is :impossible_pair }
   if sense.tags.has("fixed") { return cause is :nothing }
+  if @previous is :title { return cause is :title }
   if every index in 0..welsh.rules.size { not @allows(welsh, index, sense, next) } {
     return if @previous is :unknown { cause is :unknown } else { cause is :nothing }
   }
