@@ -130,6 +130,11 @@ const right_phrases = """
   Mae gan Mrs. Jones gath
   Mae'r Dr. Wyn yma
   Rhaid i Ms Mair fynd
+  Bore da blant
+  Bore da plant
+  Da iawn blant
+  Barod?
+  Parod?
   """
 
 // Each line has a mistake, and then every suggestion.
@@ -200,6 +205,8 @@ const mistakes = """
   Mae gan Mr Jones êm | Mae gan Mr Jones gêm
   Beth ydy hwn, Tom. Dw i'n ddod. | Beth ydy hwn, Tom. Dw i'n dod.
   Pwy ydy'r Dr? Dw i'n ddod. | Pwy ydy'r Dr? Dw i'n dod.
+  bore goffi | bore coffi
+  Dw i'n parod | Dw i'n barod
   """
 
 test "good Welsh is accepted" {
