@@ -725,6 +725,34 @@ test "a title's dot ends no sentence, and any mark after it means what it would 
   }
 }
 
+// Expects the chosen words to soften or stay after `before`, and every other word to be judged as
+// it is after `plain`, which is of the same size.
+fn expect_only_these_may_soften(before: Str, plain: Str, is_chosen: fn(Sense) -> Bool) {
+  for sense in welsh.dictionary.senses {
+    if is_chosen(sense) and can_change(sense) { expect_forms(before, sense, "", [:radical, :soft]) }
+    for mutation in Mutation.all {
+      form = letters.mutate(sense.key, mutation)
+      senses = welsh.dictionary.candidates(form).map(candidate => welsh.sense(candidate))
+      if senses.any(other => is_chosen(other) and can_change(other)) { continue }
+      expect report.check(welsh, before + form).words == report.check(welsh, plain + form).words
+    }
+  }
+}
+
+test "every plural noun may soften after da or iawn, and no other word" {
+  (before, plain) = each(("Bore da ", "Bore du "), ("Da iawn ", "Da nawr "))
+  expect_only_these_may_soften(before, plain, sense => sense.tags.has("plural"))
+}
+
+test "parod may soften at the start of any sentence, and no other adjective" {
+  before = each("", "Da iawn. ", "Camel! ", "Beth? ")
+  for adjective in tagged("adjective") {
+    right: List<Mutation> = if adjective.word == "parod" { [:radical, :soft] } else { [:radical] }
+    expect_forms(before, adjective, "?", right)
+    expect_forms("{before}Bwyd ", adjective, "?", [:radical])
+  }
+}
+
 // These words meet in the rules for numbers, names, thanks and questions, and many have several
 // senses.
 type Everyday =
