@@ -10,7 +10,6 @@
   also let some mistakes through.
   - A noun that softens after an adverb: *Mae hefyd gath yma*, *Gwelais i ddoe gath*.
   - An adjective after *iawn*: *cath fach iawn ddu*.
-  - A greeting with no comma, and a question of one word: *Bore da blant*, *Barod?*
   - Other units of time: *ddwy noswaith yn ôl*, *ddwy eiliad yn ôl*.
 - Should *ym* and *yng* be corrected before a verbnoun? *Mae hi ym mynd* is accepted, since its only
   reading has an impossible pair.
@@ -93,3 +92,4 @@ In the Welsh that comes with the server:
 - A weekday is never corrected, and its mutated forms are unknown, since *llun* is also a picture.
 - After *ma*, *'ma*, *fory* or a weekday, a word that no other rule decides may soften or stay, as
   in *Rhaid i'r dyn ma fynd*. *Ma'* may be short for *mae*, so its apostrophe closes no quote.
+- A plural noun may soften straight after *da* or *iawn*, and *parod* may at the start of a sentence.

@@ -57,4 +57,6 @@ noun,adjective,adjective,,,,,radical,An adjective stays as it is after a masculi
 start,,verb,,,,,radical or soft or aspirate,A verb may change at the start of a question or a denial.
 ,,verb,,,,,radical or soft or aspirate,A verb may change after a particle that's been left out.
 ,,numeral,,time_unit,,,radical or soft,A number may soften by itself when it says when or how often.
+=da or =iawn,,noun plural,,,,,radical or soft,"A plural noun stays as it is here, or softens when it names those who are spoken to."
+start,,=parod,,,,,radical or soft,"Parod may soften at the start of a sentence, where yn has been left out."
 hides_trigger,noun or article or possessive or adjective or before_noun or numeral or pronoun,noun or verbnoun or numeral or before_noun,,,,,radical or soft,This softens if a phrase has come between it and its verb.
