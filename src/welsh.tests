@@ -135,6 +135,11 @@ const right_phrases = """
   Da iawn blant
   Barod?
   Parod?
+  Mae hefyd gath yma
+  Mae hefyd cath yma
+  Mae yno gath
+  Gwelais i ddoe gath
+  cath fach iawn ddu
   """
 
 // Each line has a mistake, and then every suggestion.
@@ -207,6 +212,10 @@ const mistakes = """
   Pwy ydy'r Dr? Dw i'n ddod. | Pwy ydy'r Dr? Dw i'n dod.
   bore goffi | bore coffi
   Dw i'n parod | Dw i'n barod
+  cath fach iawn du | cath fach iawn ddu
+  ci bach iawn ddu | ci bach iawn du
+  Mae hefyd nghath yma | Mae hefyd cath yma
+  cath fach iawn goffi | cath fach iawn coffi
   """
 
 test "good Welsh is accepted" {
