@@ -762,6 +762,37 @@ test "parod may soften at the start of any sentence, and no other adjective" {
   }
 }
 
+test "every noun may soften after these adverbs, and no other word" {
+  adverb = each("hefyd", "yma", "yno", "ddoe", "heddiw", "heno", "yfory")
+  before = "Mae {adverb.pad_end(6)} "
+  expect_only_these_may_soften(before, "Mae nawr   ", sense => sense.tags.has("noun"))
+}
+
+test "every noun may soften after ma or fory, and none after an adverb that has no such rule" {
+  for noun in tagged("noun").filter(can_change) {
+    for adverb in ["ma", "'ma", "fory"] {
+      expect_forms("Mae {adverb} ", noun, "", [:radical, :soft])
+    }
+
+    if not noun.tags.has("adverbial") { expect_forms("Mae nawr ", noun, "", [:radical]) }
+  }
+}
+
+test "an iawn among a noun's adjectives makes no difference to those after it" {
+  before = each("cath fach", "cath fawr hir", "ci bach", "cathod mawr", "cath", "nos Sul hir")
+  between = each(" ", " oer ")
+  for adjective in tagged("adjective") {
+    for mutation in Mutation.all {
+      form = letters.mutate(adjective.key, mutation)
+      senses = welsh.dictionary.candidates(form).map(candidate => welsh.sense(candidate))
+      if not senses.all(sense => sense.tags.has("adjective")) { continue }
+      without = report.check(welsh, "{before}{between}{form}").suggestions
+      expect report.check(welsh, "{before} iawn{between}{form}").suggestions
+        == without.map(text => "{before} iawn{text[before.size..]}")
+    }
+  }
+}
+
 // These words meet in the rules for numbers, names, thanks and questions, and many have several
 // senses.
 type Everyday =
