@@ -8,8 +8,6 @@
   form that's allowed there is soft, though *saith fis* is accepted.
 - Should welsh/ allow these? Each looks like good Welsh and is marked wrong, but allowing it would
   also let some mistakes through.
-  - A noun that softens after an adverb: *Mae hefyd gath yma*, *Gwelais i ddoe gath*.
-  - An adjective after *iawn*: *cath fach iawn ddu*.
   - Other units of time: *ddwy noswaith yn ôl*, *ddwy eiliad yn ôl*.
 - Should *ym* and *yng* be corrected before a verbnoun? *Mae hi ym mynd* is accepted, since its only
   reading has an impossible pair.
@@ -93,3 +91,6 @@ In the Welsh that comes with the server:
 - After *ma*, *'ma*, *fory* or a weekday, a word that no other rule decides may soften or stay, as
   in *Rhaid i'r dyn ma fynd*. *Ma'* may be short for *mae*, so its apostrophe closes no quote.
 - A plural noun may soften straight after *da* or *iawn*, and *parod* may at the start of a sentence.
+- A noun may soften straight after *hefyd*, *yma*, *ma*, *'ma*, *yno*, *ddoe*, *heddiw*, *heno*,
+  *fory* or *yfory*.
+- An *iawn* after a noun or among its adjectives makes no difference to the adjectives after it.
