@@ -140,6 +140,9 @@ const right_phrases = """
   Mae yno gath
   Gwelais i ddoe gath
   cath fach iawn ddu
+  ddwy noswaith yn ôl
+  ddwy eiliad yn ôl
+  ddau eiliad yn ôl
   """
 
 // Each line has a mistake, and then every suggestion.
@@ -216,6 +219,7 @@ const mistakes = """
   ci bach iawn ddu | ci bach iawn du
   Mae hefyd nghath yma | Mae hefyd cath yma
   cath fach iawn goffi | cath fach iawn coffi
+  ers ddwy eiliad | ers dwy eiliad
   """
 
 test "good Welsh is accepted" {
