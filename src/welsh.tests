@@ -411,7 +411,7 @@ test "one to nine may stay as they are after any number, and still change their 
   }
 }
 
-const units_of_time = "dydd wythnos mis blwyddyn blynedd gwaith awr munud diwrnod"
+const units_of_time = "dydd wythnos mis blwyddyn blynedd gwaith awr munud diwrnod noswaith eiliad"
 
 // The forms that a number gives a noun. Any other is corrected to the first.
 fn changes_when_counted(number: Str, noun: Sense) -> List<Mutation> {
@@ -455,6 +455,15 @@ test "awr, munud and diwrnod are accepted just where older units of their gender
         .flat_map(model => mutations.map(mutation => letters.mutate(model, mutation)))
       expect is_accepted("{before.word} {form}{after}")
         == like_it.any(other => is_accepted("{before.word} {other}{after}"))
+    }
+  }
+}
+
+test "eiliad has either gender, and is otherwise accepted just where awr is" {
+  after = each("", " coch", " goch")
+  for before in radical_and_soft_forms() {
+    for h in ["", "h"] {
+      expect is_accepted("{before} {h}eiliad{after}") == is_accepted("{before} {h}awr")
     }
   }
 }
