@@ -6,9 +6,6 @@
   always should, so *dros y dair blynedd* and *dros y dair cath* are both corrected.
 - Are *saith ddiwrnod*, *wyth ddiwrnod* and *deg ddiwrnod* wrong? They're corrected, since neither
   form that's allowed there is soft, though *saith fis* is accepted.
-- Should welsh/ allow these? Each looks like good Welsh and is marked wrong, but allowing it would
-  also let some mistakes through.
-  - Other units of time: *ddwy noswaith yn ôl*, *ddwy eiliad yn ôl*.
 - Should *ym* and *yng* be corrected before a verbnoun? *Mae hi ym mynd* is accepted, since its only
   reading has an impossible pair.
 - Is an apostrophe straight after an unknown word a closing quote? It's taken not to be, for the
@@ -69,9 +66,10 @@ In the Welsh that comes with the server:
 - A number from one to nine may stay as it is straight after another number, or change as that
   number would have it. It still changes its own noun.
 - A number may soften by itself straight before *munud*, *awr*, *diwrnod*, *dydd*, *wythnos*, *mis*,
-  *blwyddyn*, *blynedd* or the *gwaith* that means "time", unless a word before it decides its form.
+  *blwyddyn*, *blynedd*, *noswaith*, *eiliad* or the *gwaith* that means "time", unless a word before
+  it decides its form.
 - *Awr*, *munud* and *diwrnod* may soften by themselves, as *mis* may. *Awr* is feminine, *diwrnod*
-  is masculine, and *munud* is either.
+  is masculine, and *munud* and *eiliad* are either.
 - After *pum*, *saith*, *wyth*, *naw* or *deg*, *diwrnod* may stay as it is or take a nasal
   mutation. *Ddiwrnod* becomes *diwrnod* there.
 - After *deg*, *blynedd* may take a nasal mutation or stay as it is. Any other form becomes

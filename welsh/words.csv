@@ -267,6 +267,7 @@ bore,noun adverbial period,morning
 dim,noun adverbial,"not, nothing"
 diwrnod,noun adverbial time_unit,day
 dydd,noun adverbial time_unit period,day
+eiliad,noun adverbial time_unit,second
 mis,noun adverbial time_unit period,month
 munud,noun adverbial time_unit,minute
 prynhawn,noun adverbial period,afternoon
@@ -322,9 +323,10 @@ gêm,noun feminine unchanging,game
 garej,noun feminine unchanging,garage
 awr,noun feminine adverbial time_unit,hour
 blwyddyn,noun feminine adverbial time_unit period,year
+eiliad,noun feminine adverbial time_unit,second
 munud,noun feminine adverbial time_unit,minute
 nos,noun feminine adverbial,night
-noswaith,noun feminine adverbial,evening
+noswaith,noun feminine adverbial time_unit,evening
 wythnos,noun feminine adverbial time_unit,week
 afalau,noun plural,apples
 cathod,noun plural,cats
