@@ -83,6 +83,12 @@ test "a sender on another machine has to pad its request, and one on this machin
   )
 }
 
+test "a null id is taken for no id" {
+  with_server(() => {
+    expect send("a", `{"id":null,"phrase":"fy cath"}`) == send("a", `{"phrase":"fy cath"}`)
+  })
+}
+
 test "a bad request is refused" {
   with_server(() => {
     expect send("a", `{"id":"7","phrase":5}`) == `{"id":"7","error":"bad_phrase"}`
