@@ -21,6 +21,19 @@ test "a place counts the phrase's own bytes, and not those of its escapes in JSO
   expect reply.contains(`{"text":"cath","start":14,"end":18,"replacement":"nghath"}`)
 }
 
+test "a null id makes no difference to any answer or refusal" {
+  phrase = each(`"ci"`, `"ei cath"`, "5", "null", "\"{" ".repeat(501)}\"")
+  (id, is_local) = (each(`"id":null,`, `"id" : null ,`), each(false, true))
+  expect reply_to(starter_welsh, "\{{id}\"phrase\":{phrase}}", is_local)
+    == reply_to(starter_welsh, "\{{" ".repeat(id.size)}\"phrase\":{phrase}}", is_local)
+}
+
+test "any other id that isn't a string is refused" {
+  id = each("7", "0", "false", "[]", "[null]", `{}`)
+  expect reply_to(starter_welsh, "\{\"id\":{id},\"phrase\":\"fy cath\"}", is_local: true)
+    == `{"error":"bad_id"}`
+}
+
 fn reply_for(phrase: Str) -> Text {
   reply_to(starter_welsh, request(phrase), is_local: true) else panic("a request is answered")
 }
