@@ -32,7 +32,7 @@ fn refuse(id: Id?, error: Problem) -> Text { json.encode(Refusal { id, error }) 
 
 fn answer(welsh: Grammar, envelope: Envelope, room: Int) -> Text {
   var id: Id? = none
-  if envelope.id is some(raw) {
+  if envelope.id is some(raw) and raw.text() != "null" {
     id = json.try_decode<Id>(raw.text()) else return refuse(none, :bad_id)
   }
 
