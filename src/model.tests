@@ -1,6 +1,7 @@
 // Compares the server with a slow, plain model of README.md and NOTES.md, under made-up rules. The
 // model lists every reading of a phrase, and looks back from each word for its trigger. It reads
 // the cells of the files itself, and has to share no code with the server.
+import ./grammar
 import ./letters { Mutation }
 import ./repair { Correction }
 import ./report { Finding, Reading, Report, Status, Trigger, Unknown }
@@ -251,18 +252,20 @@ fn is_accepted(files: Files, pieces: [Piece]) -> Bool {
   cost(best_notes(files, every_reading(files, pieces))[0]).1 == 0
 }
 
-// The report, with every suggestion however many there are.
-fn expected(files: Files, pieces: [Piece]) -> Report {
+// The report has every suggestion, however many there are. `left_out` counts the corrected forms
+// that aren't suggested, since they'd be marked wrong.
+data Expected { report: Report, left_out: Int }
+
+fn expected(files: Files, pieces: [Piece]) -> Expected {
   readings = every_reading(files, pieces)
   items = readings[0]
   best = best_notes(files, readings)
   is_ok = is_accepted(files, pieces)
   repairs = Set.of(best.map(notes => corrected(items, notes))).keys()
-  Report {
+  accepted = repairs.filter(repair => is_accepted(files, repair))
+  whole = Report {
     verdict: if is_ok { :ok } else { :wrong },
-    suggestions: repairs
-      .filter(repair => not is_ok and is_accepted(files, repair))
-      .map(repair => tutor.text_of(repair)),
+    suggestions: if is_ok { [] } else { accepted.map(repair => tutor.text_of(repair)) },
     words: List
       .filled_by(items.size, at => finding(items[at], best.filter_map(notes => notes[at])))
       .filter_map(found => found),
@@ -270,17 +273,24 @@ fn expected(files: Files, pieces: [Piece]) -> Report {
       .filter(item => item.entry is none)
       .map(item => Unknown { text: item.text, start: item.start, end: item.end }),
   }
+
+  Expected { report: whole, left_out: repairs.size - accepted.size }
 }
 
 // The order of a word's readings isn't promised, and nor is which eight suggestions are made.
-fn agrees(actual: Report, model: Report) -> Bool {
+fn agrees(actual: Report, wanted: Expected) -> Bool {
+  model = wanted.report
+  most = min(model.suggestions.size, 8)
+
+  // Of over eight corrected forms, each that's left out may have taken one of the eight places.
+  fewest = if model.suggestions.size + wanted.left_out > 8 { 8 - wanted.left_out } else { most }
   actual.verdict == model.verdict
     and actual.unknown == model.unknown
     and actual.words.map(unordered) == model.words.map(unordered)
     and actual.words.all(word => Set.of(word.readings).size == word.readings.size)
     and Set.of(model.suggestions).has_all(Set.of(actual.suggestions))
     and Set.of(actual.suggestions).size == actual.suggestions.size
-    and actual.suggestions.size == min(model.suggestions.size, 8)
+    and fewest <= actual.suggestions.size <= most
 }
 
 fn unordered(word: Finding) -> (Finding, Set<Reading>) {
@@ -291,4 +301,44 @@ test "by any tutor's rules, the whole report is the model's" (seed: u64) {
   tutor.try_phrases(seed, (files, welsh, pieces) => {
     agrees(report.check(welsh, tutor.text_of(pieces)), expected(files, pieces))
   })
+}
+
+fn at_start(word: Str, change: Mutation) -> Rule {
+  Rule {
+    after: "start",
+    across: "",
+    word,
+    letters: "",
+    followed_by: "",
+    earlier_in_sentence: "",
+    unless_between: "",
+    changes: [change],
+    reason: "Why.",
+  }
+}
+
+test "only a phrase with over eight corrected forms, some of them wrong, may lose a suggestion" {
+  // Each tŷ becomes dŷ or nhŷ, but before yn, dŷ is read as another word and marked wrong.
+  forms: List<Text> = ["tŷ", "dŷ", "nhŷ", "thŷ", "tŷ"]
+  files = Files {
+    entries: [
+      Entry { name: "softened", forms, tags: [] },
+      Entry { name: "nasalized", forms, tags: ["x"] },
+      Entry { name: "lookalike", forms: ["dŷ", "ddŷ", "nŷ", "dŷ", "dŷ"], tags: [] },
+      Entry { name: "next", forms: List.filled(5, "yn"), tags: ["fixed"] },
+    ],
+    rules: [at_start("x", :nasal), at_start("", :soft)],
+    impossible: [tutor.Pair { first: "=tŷ", second: "=yn" }],
+    spellings: [],
+  }
+
+  (sentences, has_wrong_forms) = (each(3, 4), each(false, true))
+  var pieces = List.filled(sentences, Piece { before: ". ", word: "tŷ" })
+  if has_wrong_forms { pieces.push(Piece { before: " ", word: "yn" }) }
+  model = expected(files, pieces)
+  actual = report.check(grammar.load(files.sheets()), tutor.text_of(pieces))
+  expect agrees(actual, model) and (actual.suggestions.size < 8) == has_wrong_forms
+
+  one_short = Report { ..actual, suggestions: model.report.suggestions.first_items(8)[1..] }
+  expect agrees(one_short, model) == (sentences == 4 and has_wrong_forms)
 }
