@@ -88,6 +88,7 @@ In the Welsh that comes with the server:
 - A weekday is never corrected, and its mutated forms are unknown, since *llun* is also a picture.
 - After *ma*, *'ma*, *fory* or a weekday, a word that no other rule decides may soften or stay, as
   in *Rhaid i'r dyn ma fynd*. *Ma'* may be short for *mae*, so its apostrophe closes no quote.
+  *Ma na* may be short for *mae yna*, so its subject may soften.
 - A plural noun may soften straight after *da* or *iawn*, and *parod* may at the start of a sentence.
 - A noun may soften straight after *hefyd*, *yma*, *ma*, *'ma*, *yno*, *ddoe*, *heddiw*, *heno*,
   *fory* or *yfory*.

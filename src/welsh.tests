@@ -143,6 +143,7 @@ const right_phrases = """
   ddwy noswaith yn ôl
   ddwy eiliad yn ôl
   ddau eiliad yn ôl
+  Mae'n well bore ma na phrynhawn ma.
   """
 
 // Each line has a mistake, and then every suggestion.
@@ -228,7 +229,13 @@ test "good Welsh is accepted" {
 
 // These are kept apart from the phrases above, which other tests put in single quotes.
 test "good Welsh that has shortened words is accepted" {
-  text = each("Sut wyt ti bore 'ma?", "Sut wyt ti bore'ma?", "Dw i 'di mynd a ma' hi'n dod")
+  text = each(
+    "Sut wyt ti bore 'ma?",
+    "Sut wyt ti bore'ma?",
+    "Dw i 'di mynd a ma' hi'n dod",
+    "Ma na broblem",
+    "'Ma na broblem'",
+  )
   expect report.check(welsh, text).verdict == :ok
 }
 
@@ -806,8 +813,8 @@ test "an iawn among a noun's adjectives makes no difference to those after it" {
   }
 }
 
-// These words meet in the rules for numbers, names, thanks and questions, and many have several
-// senses.
+// These words meet in the rules for numbers, names, thanks, questions, times, titles and adverbs,
+// and many have several senses.
 type Everyday =
   | am
   | i
@@ -832,6 +839,18 @@ type Everyday =
   | sy
   | yn
   | bod
+  | chi
+  | dydd
+  | llun
+  | ma
+  | diwethaf
+  | phwy
+  | ba
+  | dr
+  | da
+  | iawn
+  | plant
+  | hefyd
 
 test "a suggestion is accepted where several rules meet" (words: List<(Everyday, Mutation)>) {
   text = words.map(((word, mutation)) => letters.mutate(word.name, mutation)).join(" ")

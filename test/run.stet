@@ -34,6 +34,8 @@ fn try_largest(socket: net.Socket) {
   expect_reply(socket, request("ei ci, y gwaith fawr".repeat(25)), `"verdict":"wrong"`)
   expect_reply(socket, request("fy ddu ei ci" + " ei cath".repeat(61)), `"suggestions":["fy ddu ei`)
   expect_reply(socket, request("un gwaith ".repeat(50)), `"verdict":"ok"`)
+  expect_reply(socket, request("i bore ma ".repeat(50)), `"verdict":"ok"`)
+  expect_reply(socket, request("Mrs. Ddal ".repeat(50)), `"verdict":"ok"`)
   expect_reply(socket, request("beth " + "ddal ".repeat(99)), `"trigger":{"text":"beth"`)
   expect_reply(socket, request("y ".repeat(250)), `"error":"reply_too_long"`)
   expect_reply(socket, request("fy cath").pad_end(65_507), `"suggestions":["fy nghath"]`)

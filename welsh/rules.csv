@@ -29,6 +29,7 @@ negative,,verb,,,,,soft,"A negative verb softens, unless it begins with p, t or 
 numeral softens,,digit,,,,,soft or radical,"A number softens after dau or dwy, or stays as it is in counting."
 numeral aspirates,,digit,,,,,aspirate or radical,"A number takes an aspirate mutation after tri or chwe, or stays as it is in counting."
 softens,,,,,,,soft,The word before causes a soft mutation.
+=na,,noun or numeral or before_noun,,,=ma or ='ma,-=na,aspirate or soft,"Na causes an aspirate mutation, but ma na may be short for mae yna, which causes a soft one."
 aspirates,,-adverbial,,,,,aspirate,"The word before causes an aspirate mutation, which changes only p, t and c."
 aspirates,,adverbial,,,,,aspirate or soft,"The word before causes an aspirate mutation, unless this word softens to say when."
 progressive or =wedi,,verbnoun,,,question,=sy or =sydd,radical or soft,"A verbnoun may stay as it is, or soften after this question word, since ei has been left out."
