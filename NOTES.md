@@ -1,20 +1,14 @@
 # Notes
 
 ## Open questions
-- The ticket has the article decide a number's form before a unit of time "as it does before any
-  other noun". After a verb or a preposition it didn't, for any noun. The server takes it that it
-  always should, so *dros y dair blynedd* and *dros y dair cath* are both corrected.
-- Are *saith ddiwrnod*, *wyth ddiwrnod* and *deg ddiwrnod* wrong? They're corrected, since neither
-  form that's allowed there is soft, though *saith fis* is accepted.
-- Should *ym* and *yng* be corrected before a verbnoun? *Mae hi ym mynd* is accepted, since its only
-  reading has an impossible pair.
-- Is an apostrophe straight after an unknown word a closing quote? It's taken not to be, for the
-  sake of *dw i 'di mynd adre'*. So *'Beth wyt ti'n wneud heddi'* is marked wrong.
-- Does rule 6 cover a suggestion whose own reply wouldn't fit in a datagram? It's refused as
-  `reply_too_long`. With welsh/, that has only been seen for a phrase such as *o law*, 82 times over.
-- Does rule 8 cover a file with a misspelled optional column? It used to load without that column,
-  and is now refused. A rules.csv that's empty still loads, and then every mutation is corrected.
-- **No tutor has checked the Welsh in welsh/.**
+- Should these be allowed? Each looks like good Welsh, and is marked wrong.
+  - A verbnoun or a number that softens after an adverb: *Rhaid i'r dyn yma fynd*. It's accepted
+    after *ma* and *fory*, since it was while they were unknown.
+  - *Rhaid i pwy fynd?* It's accepted with *bwy*, for the same reason.
+  - A singular noun that softens after *iawn*: *Mae gan y dyn tal iawn gar*.
+- Were these good phrases? They were accepted while *ma* and *ba* were unknown.
+  - *Ma nhad yn dod*, where *fy* is left out. It's corrected, as *Mae hefyd nghath yma* is.
+  - *gradd BA Cymraeg*. Capitals don't matter, so the degree is read as *ba*, which softens.
 
 ## Rules that must always hold
 1. My phrase is never marked wrong if one way of reading it satisfies the rules.
@@ -22,10 +16,11 @@
 3. A word that the server doesn't know is left as I wrote it.
 4. Every correction points to the exact place in the text that I sent.
 5. When the right form depends on what I meant, I'm shown each reading.
-6. If I take a suggestion, the server accepts what I then have.
+6. If I take a suggestion, the server accepts what I then have, unless that reply wouldn't fit in a
+   datagram.
 7. The answer depends only on my phrase, and not on who asked what before.
 8. Tutors can read and change each rule of Welsh in their own files, and files that they wrote for an
-   earlier server still load and give the same answers.
+   earlier server still load and give the same answers, except where a bug has been mended.
 
 ## Other rules that a user would notice
 - A reading gives each word one meaning, both as a trigger and as a word that's changed.
@@ -55,6 +50,7 @@
   a closing one straight after a known word or a mark, and no other apostrophe that could have opened
   that quote. A listed word such as *'i* always keeps its apostrophe, and the one after a word
   that's listed with it closes no quote.
+- An empty rules.csv loads, and then every mutation that's checked is corrected.
 
 In the Welsh that comes with the server:
 - A verbnoun that may soften for a question word (see README.md) may also stay as it is, and any
@@ -74,7 +70,8 @@ In the Welsh that comes with the server:
   mutation. *Ddiwrnod* becomes *diwrnod* there.
 - After *deg*, *blynedd* may take a nasal mutation or stay as it is. Any other form becomes
   *mlynedd*.
-- *Tair*, *pedwar*, *pedair*, *pum* and *naw* stay as they are after the article.
+- The article always decides a number's form. *Tair*, *pedwar*, *pedair*, *pum* and *naw* stay as
+  they are after it.
 - *Mam* can be a name, which doesn't change. It's only the noun after the article, a possessive, the
   *yn* of a description, a number, an adjective that comes first, *pa*, *sut*, *mor*, *rhy* or *go*.
   So *i mam Siân* is accepted.
