@@ -1,26 +1,28 @@
 # Notes
 
 ## Open questions
-- Should these be allowed? Each looks like good Welsh, and is marked wrong.
-  - A verbnoun or a number that softens after an adverb: *Rhaid i'r dyn yma fynd*. It's accepted
-    after *ma* and *fory*, since it was while they were unknown.
-  - *Rhaid i pwy fynd?* It's accepted with *bwy*, for the same reason.
-  - A singular noun that softens after *iawn*: *Mae gan y dyn tal iawn gar*.
-- Were these good phrases? They were accepted while *ma* and *ba* were unknown.
-  - *Ma nhad yn dod*, where *fy* is left out. It's corrected, as *Mae hefyd nghath yma* is.
-  - *gradd BA Cymraeg*. Capitals don't matter, so the degree is read as *ba*, which softens.
+- A choice can turn a reply that fits in a datagram into one that doesn't. It's then refused as
+  `reply_too_long`, so rules 6 and 10 give way to that limit. Is that right?
+- *Bydd* is tagged as a verb with an ending, so nothing is settled in *Bydd ei tad hi yma*, though
+  it is after *mae*. Should *bydd* be an exception?
 
 ## Rules that must always hold
-1. My phrase is never marked wrong if one way of reading it satisfies the rules.
+1. My phrase is never marked wrong if one way of reading it satisfies the rules. Only my choices,
+   and a pronoun that settles a word, take readings away.
 2. Ch, dd, ff, ng, ll, ph, rh and th are single letters, so *dy chwaer* never becomes *dy ghwaer*.
 3. A word that the server doesn't know is left as I wrote it.
 4. Every correction points to the exact place in the text that I sent.
-5. When the right form depends on what I meant, I'm shown each reading.
-6. If I take a suggestion, the server accepts what I then have, unless that reply wouldn't fit in a
-   datagram.
-7. The answer depends only on my phrase, and not on who asked what before.
+5. When the right form depends on what I meant, I'm shown each reading that's left.
+6. If I take a suggestion, and make the same choices for the same words, the server accepts what I
+   then have, unless that reply wouldn't fit in a datagram.
+7. The answer depends only on my phrase and my choices, and not on who asked what before.
 8. Tutors can read and change each rule of Welsh in their own files, and files that they wrote for an
-   earlier server still load and give the same answers, except where a bug has been mended.
+   earlier server still load, and without `meant` give the same answers, except where a bug has been
+   mended.
+9. What I say I meant is never overruled: no reading or correction gives that word another meaning,
+   and a word that I leave is never changed.
+10. If I choose a meaning on offer, I get the verdict that was shown with it, unless that reply
+    wouldn't fit in a datagram.
 
 ## Other rules that a user would notice
 - A reading gives each word one meaning, both as a trigger and as a word that's changed.
@@ -29,8 +31,20 @@
 - If every reading has an impossible pair, those with the fewest are used, and the second word of
   such a pair isn't checked.
 - A suggestion that would itself be marked wrong is left out, so a wrong phrase may have none. That
-  takes an impossible pair, or a correction beside an apostrophe, that then reads as another word.
-  No other takes its place, even if the phrase has more than eight.
+  takes an impossible pair, a correction beside an apostrophe that then reads as another word, or
+  one that changes what a pronoun settles. So is one that my choices would no longer fit. No other
+  takes its place, even if the phrase has more than eight.
+- A choice has just two members, and neither is null. Its `start` is written as a whole number.
+- A word's meanings are in the order of the first row that gives it each of them.
+- A title that I leave is unknown, but its dot still ends no sentence.
+- For a pronoun that settles a word:
+  - A word that I leave is unknown. A meaning that I choose for any other word makes no difference,
+    even for the pronoun.
+  - A word comes straight after another if only spaces, or a title's own dot, are between them. So
+    *Helo, ei gath hi* is settled.
+  - A title can be the noun, but its dot isn't a space: *ei Dr hi* is settled, and *ei Dr. hi* isn't.
+  - A word is its sentence's last if no word follows it, known or not, or if a `?`, `!` or lone `.`
+    comes before the next.
 - A word isn't checked if an unknown word might have changed it, or if it follows a comma, a quote,
   a line break or anything else but spaces. A rule with a blank `after` can still apply there.
 - A sentence starts where the phrase does, and after one `.`, `?` or `!` that's followed by a space.
@@ -57,7 +71,8 @@ In the Welsh that comes with the server:
   other form is corrected to that. But between a verbnoun and a pronoun, *bod* means "that" and may
   still be *mod*, as in *Beth wyt ti'n gweld mod i'n wneud?*
 - *Bwy* and *phwy* count as *pwy* does, and *ba*, *pha* and *mha* as *pa* does. None is corrected.
-  A verb or a preposition also reaches across *bwy* and *phwy*, as in *Rhaid i bwy fynd?*
+- A verb or a preposition reaches across *pwy*, *bwy*, *phwy*, *yma* and *iawn*, as in *Rhaid i bwy
+  fynd?*
 - A verbnoun straight after *newydd* softens, and so does a noun straight after *sut*.
 - A number from one to nine may stay as it is straight after another number, or change as that
   number would have it. It still changes its own noun.
