@@ -124,6 +124,9 @@ const right_phrases = """
   gyda pwy
   Rhaid i bwy fynd?
   Mae gan bwy gath?
+  Rhaid i pwy fynd?
+  Rhaid i'r dyn yma fynd
+  Mae gan y dyn tal iawn gar
   Beth mae Mr. Jones yn wneud?
   Mae Dr. Wyn yn canu
   Mae Mr Wyn yn canu
@@ -235,9 +238,12 @@ test "good Welsh that has shortened words is accepted" {
     "Dw i 'di mynd a ma' hi'n dod",
     "Ma na broblem",
     "'Ma na broblem'",
+    "Ma 'nhad yn dod",
   )
   expect report.check(welsh, text).verdict == :ok
 }
+
+expect report.check(welsh, "Ma nhad yn dod").suggestions == ["Ma tad yn dod"]
 
 test "a common mistake gets just the right suggestions" {
   parts = each(mistakes.lines()).split_text(" | ").map(part => "{part}")
@@ -723,6 +729,22 @@ test "a changed question word is judged as the plain one is, before and after ev
         expect report.check(welsh, text.replace("#", changed)).suggestions
           == like_plain.map(other => "{" {other} ".replace(" {plain} ", " {changed} ").trim()}")
       }
+    }
+  }
+}
+
+test "a verb or a preposition reaches every word across yma, iawn and pwy as it does across bwy" {
+  lead = each("Mae gan", "Mae gan y dyn tal", "Gwelodd y bachgen")
+  between = each("yma ", "iawn", "pwy ")
+  for word in words_tagged("noun verbnoun numeral before_noun") {
+    for mutation in Mutation.all {
+      form = letters.mutate(letters.key(word), mutation)
+      senses = welsh.dictionary.candidates(form).map(candidate => welsh.sense(candidate))
+
+      // A noun reaches its adjectives across iawn alone.
+      if between == "iawn" and senses.any(sense => sense.tags.has("adjective")) { continue }
+      expect report.check(welsh, "{lead} {between} {form}").words
+        == report.check(welsh, "{lead} bwy  {form}").words
     }
   }
 }

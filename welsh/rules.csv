@@ -49,7 +49,7 @@ be,,noun,,,,,radical,The subject stays as it is.
 numeral,,noun,,,,,radical,This number leaves its noun alone.
 verbnoun,,noun or verbnoun,,,,,radical,The object of a verbnoun stays as it is.
 =yna,,noun or numeral or before_noun,,,,,soft or radical,The subject softens after mae yna.
-verb or preposition or =yna,noun or article or possessive or adjective or before_noun or numeral or pronoun or =bwy or =phwy,noun or verbnoun or numeral or before_noun,,,,,radical or soft,"This softens if it's a verb's object, or if a phrase has come between it and its verb."
+verb or preposition or =yna,noun or article or possessive or adjective or before_noun or numeral or pronoun or =pwy or =bwy or =phwy or =yma or =iawn,noun or verbnoun or numeral or before_noun,,,,,radical or soft,"This softens if it's a verb's object, or if a phrase has come between it and its verb."
 feminine -plural,adjective or =iawn,=bach,,,,,soft or radical,"Bach softens after a feminine singular noun, though often not in the north."
 feminine -plural,adjective or =iawn,adjective,,,,,soft,An adjective softens after a feminine singular noun.
 feminine -plural,adjective,noun or verbnoun,,,,,radical or soft,This softens if it describes the feminine noun before it.
