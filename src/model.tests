@@ -1,6 +1,7 @@
 // Compares the server with a slow, plain model of README.md and NOTES.md, under made-up rules. The
 // model lists every reading of a phrase, and looks back from each word for its trigger. It reads
 // the cells of the files itself, and has to share no code with the server.
+import random
 import ./grammar
 import ./letters { Mutation }
 import ./repair { Correction }
@@ -32,6 +33,12 @@ fn meanings(files: Files, word: Str) -> List<Entry> {
   })
 }
 
+// Those that the learner's choice leaves.
+fn meanings_left(files: Files, piece: Piece) -> List<Entry> {
+  meanings(files, piece.word)
+    .filter(entry => piece.wish is none or piece.wish == :meaning(entry.name))
+}
+
 // A word of the phrase, as one reading has it. An unknown word has no `entry`.
 data Item { before: Text, text: Text, start: Size, end: Size, entry: Entry?, last_was_title: Bool }
 
@@ -50,7 +57,7 @@ fn every_reading(files: Files, pieces: [Piece]) -> List<List<Item>> {
     }
 
     last_was_title = meanings(files, piece.word).any(entry => entry.is_title)
-    known = meanings(files, piece.word).map(entry => Item { ..unknown, entry })
+    known = meanings_left(files, piece).map(entry => Item { ..unknown, entry })
     items: List<Item> = if known.is_empty() { [unknown] } else { known }
     readings = readings.flat_map(reading => items.map(item => reading + [item]))
   }
@@ -188,7 +195,8 @@ fn note_on(files: Files, items: [Item], at: Size) -> Note? {
   }
 
   if not entry.tags.has("fixed") {
-    if items[at].follows_title() {
+    // A title that's left is just an unknown word, though it keeps its dot.
+    if items[at].follows_title() and items[at - 1].entry is not none {
       note.reading.reason = "This isn't checked, because it comes after a title."
       return Note { ..note, standing: :unknown }
     }
@@ -240,11 +248,12 @@ fn finding(item: Item, notes: [Note]) -> Finding? {
   Finding { text: item.text, start: item.start, end: item.end, status, readings }
 }
 
-fn corrected(items: [Item], notes: [Note?]) -> List<Piece> {
+fn corrected(pieces: [Piece], items: [Item], notes: [Note?]) -> List<Piece> {
   corrections = notes.filter_map(note => note).flat_map(note => note.reading.corrections)
-  items.map(item => Piece {
-    before: item.before,
-    word: corrections.first_where(found => found.start == item.start)?.replacement else item.text,
+  List.filled_by(items.size, at => Piece {
+    ..pieces[at],
+    word: corrections.first_where(found => found.start == items[at].start)?.replacement
+      else items[at].text,
   })
 }
 
@@ -261,7 +270,7 @@ fn expected(files: Files, pieces: [Piece]) -> Expected {
   items = readings[0]
   best = best_notes(files, readings)
   is_ok = is_accepted(files, pieces)
-  repairs = Set.of(best.map(notes => corrected(items, notes))).keys()
+  repairs = Set.of(best.map(notes => corrected(pieces, items, notes))).keys()
   accepted = repairs.filter(repair => is_accepted(files, repair))
   whole = Report {
     verdict: if is_ok { :ok } else { :wrong },
@@ -300,6 +309,29 @@ fn unordered(word: Finding) -> (Finding, Set<Reading>) {
 test "by any tutor's rules, the whole report is the model's" (seed: u64) {
   tutor.try_phrases(seed, (files, welsh, pieces) => {
     agrees(report.check(welsh, tutor.text_of(pieces)), expected(files, pieces))
+  })
+}
+
+// Leaves some of the words, and chooses a meaning for some others.
+fn with_choices(edit rng: random.Rng, files: Files, take pieces: List<Piece>) -> List<Piece> {
+  for edit piece in pieces {
+    if rng.chance(0.1) {
+      piece.wish = :leave
+    } else if rng.chance(0.3) and rng.choice(meanings(files, piece.word)) is some(entry) {
+      piece.wish = :meaning(entry.name)
+    }
+  }
+
+  pieces
+}
+
+test "whatever the learner says that they meant, the whole report is the model's" (seed: u64) {
+  var rng = random.new(~seed)
+  tutor.try_phrases(seed, (files, welsh, plain) => {
+    pieces = with_choices(edit rng, files, plain)
+    var meant = tutor.meant_by(pieces)
+    rng.shuffle(edit meant)
+    agrees(report.check(welsh, tutor.text_of(pieces), meant), expected(files, pieces))
   })
 }
 

@@ -77,10 +77,20 @@ proof fn keeps_untouched_in_start(text: [u8], corrections: [Correction], start: 
   }
 }
 
+// Where the word at `start` goes, once this correction is made at `at`.
+fn Correction.shift(self, start: Size, at: Size) -> Size {
+  if start < at { return start }
+
+  // An ending that becomes a whole word gets a space before it.
+  start + @replacement.size - if start == at { @replacement.trim_start().size } else { @text.size }
+}
+
 // One way to correct the words so far. `output` takes the place of the phrase's first `done` bytes.
+// `starts` follows some of the phrase's words, as the corrections move them.
 pub type Repair {
   output: Text = "",
   done: Size = 0,
+  pub readonly starts: List<Size>,
   pub readonly made: ProofOnly<List<Correction>> = proof_only([]),
 }
 
@@ -90,10 +100,10 @@ pub spec fn Repair.is_of(self, text: Str) -> Bool {
     and @output.bytes == corrected_start(text, @made)
 }
 
-pub fn Repair.new() -> Repair {
+pub fn Repair.new(take starts: List<Size>) -> Repair {
   claim result.made.is_empty() and every text: Str { result.is_of(text) }
 
-  Repair {}
+  Repair { starts }
 }
 
 pub fn Repair.is_like(self, other: Repair) -> Bool {
@@ -108,6 +118,7 @@ pub fn Repair.extended(self, text: Str, corrections: [Correction]) -> Repair {
   var repair = self
   for correction in corrections {
     repair.output.add(text[repair.done..correction.start])
+    repair.starts = repair.starts.map(start => correction.shift(start, repair.output.size))
     repair.output.add(correction.replacement)
     repair.done = correction.end
     repair.made = proof_only(repair.made + [correction])

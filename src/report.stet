@@ -4,10 +4,12 @@ part proofs/report
 import json { Json }
 import ./dictionary { Sense }
 import ./grammar { Grammar }
+import ./intent { Intent }
 import ./judge { Context }
 import ./letters { Mutation }
+import ./lookup { Lookup, tokens_of }
 import ./meaning { Choice }
-import ./phrase { Gap, Span, Token }
+import ./phrase { Span }
 import ./repair { Correction, Repair }
 import ./search { Step, Word }
 
@@ -90,52 +92,13 @@ spec fn keeps_letters_whole(welsh: Grammar, word: Word, readings: [Reading]) -> 
   }
 }
 
-fn tokens_of(welsh: Grammar, text: Str) -> List<Token> {
-  phrase.split(text, word => welsh.dictionary.knows(word))
-}
-
-fn analyze(welsh: Grammar, text: Str) -> Analysis {
+fn analyze(welsh: Grammar, text: Str, meant: [Intent]) -> Analysis {
   claim result.text == text and result.is_aligned()
   claim search.has_wrong_step(result.layers) == not meaning.has_good_reading(welsh, result.words)
+  claim result.words == lookup.look_up(welsh, text, meant).words
+    and result.unknown == lookup.look_up(welsh, text, meant).unknown
 
-  // No word is lost, and a known one may be read in each way that the dictionary has.
-  claim every token in tokens_of(welsh, text) {
-    if welsh.dictionary.knows(token.span.text(text)) {
-      any word in result.words { word.span == token.span }
-    } else {
-      result.unknown.has(token.span)
-    }
-  }
-
-  claim every word in result.words {
-    not word.candidates.is_empty()
-      and word.candidates == welsh.dictionary.candidates(word.span.text(text))
-  }
-
-  claim every word in result.words { welsh.dictionary.knows(word.span.text(text)) }
-  claim every span in result.unknown {
-    every word in result.words { word.span.end <= span.start or span.end <= word.span.start }
-  }
-
-  var words = List<Word>(), unknown = List<Span>(), skipped: Gap? = none
-  tokens = tokens_of(welsh, text)
-  for at, token in tokens {
-    invariant every later in tokens[at..] {
-      every word in words { word.span.end <= later.span.start }
-        and every span in unknown { span.end <= later.span.start }
-    }
-
-    candidates = welsh.dictionary.candidates(token.span.text(text))
-    gap = if skipped is some(earlier) { token.gap.after_skipping(earlier) } else { token.gap }
-    if candidates.is_empty() {
-      unknown.push(token.span)
-    } else {
-      words.push(Word { span: token.span, gap, candidates })
-    }
-
-    skipped = if candidates.is_empty() { gap } else { none }
-  }
-
+  Lookup { words, unknown } = lookup.look_up(welsh, text, meant)
   Analysis { text, layers: search.best_steps(welsh, words), words, unknown }
 }
 
@@ -316,11 +279,19 @@ fn add_repair(edit repairs: Repairs, take added: Repair) {
   }
 }
 
-// Follows the steps from word to word, so that no suggestion mixes two readings.
-fn Analysis.suggestions(self, welsh: Grammar) -> List<Text> {
-  claim every suggestion in result { @suggests(welsh, suggestion) }
+// A corrected phrase, and the learner's choices for the same words in it.
+data Suggestion { text: Text, meant: List<Intent> }
 
-  var reached = Map<Context, Repairs>.of_pairs([(judge.sentence_start(welsh), [Repair()])])
+fn Suggestion.is_accepted(self, welsh: Grammar) -> Bool {
+  lookup.fits(welsh, @text, @meant) and not analyze(welsh, @text, @meant).is_wrong()
+}
+
+// Follows the steps from word to word, so that no suggestion mixes two readings.
+fn Analysis.suggestions(self, welsh: Grammar, meant: [Intent]) -> List<Suggestion> {
+  claim every suggestion in result { @suggests(welsh, suggestion.text) }
+
+  untouched = Repair(meant.map(choice => choice.start))
+  var reached = Map<Context, Repairs>.of_pairs([(judge.sentence_start(welsh), [untouched])])
   for at, steps in @layers {
     invariant every _, repairs in reached { @are_sound(welsh, repairs) }
 
@@ -350,7 +321,10 @@ fn Analysis.suggestions(self, welsh: Grammar) -> List<Text> {
     }
   }
 
-  whole.map(complete => complete.finished(@text))
+  whole.map(complete => Suggestion {
+    text: complete.finished(@text),
+    meant: List.filled_by(meant.size, at => Intent { ..meant[at], start: complete.starts[at] }),
+  })
 }
 
 fn Analysis.is_wrong(self) -> Bool { @layers.any(steps => steps.any(step => step.is_wrong())) }
@@ -413,28 +387,31 @@ fn Analysis.unknown_words(self) -> List<Unknown> {
   @unknown.map(span => Unknown { text: span.text(@text), start: span.start, end: span.end })
 }
 
-pub fn check(welsh: Grammar, text: Str) -> Report {
+pub fn check(welsh: Grammar, text: Str, meant: [Intent] = []) -> Report {
+  require lookup.fits(welsh, text, meant)
+
   // A phrase is never marked wrong if one of its readings satisfies the rules.
   claim every reading: [Choice] {
-    if meaning.satisfies_rules(welsh, analyze(welsh, text).words, reading) {
+    if meaning.satisfies_rules(welsh, analyze(welsh, text, meant).words, reading) {
       result.verdict is :ok and result.suggestions.is_empty()
     }
   }
 
   // And it's always marked wrong if it has no good reading.
-  claim (result.verdict is :ok) == meaning.has_good_reading(welsh, analyze(welsh, text).words)
+  claim (result.verdict is :ok)
+    == meaning.has_good_reading(welsh, analyze(welsh, text, meant).words)
 
   // A phrase is marked wrong just when the report has a correction for it.
   claim (result.verdict is :wrong) == any word in result.words { word.has_correction() }
 
   // Every correction points to its exact place, and never to an unknown word.
-  claim every word in result.words { analyze(welsh, text).are_well_placed(word.readings) }
+  claim every word in result.words { analyze(welsh, text, meant).are_well_placed(word.readings) }
 
   // What the learner is told to write never splits a two-letter letter.
-  claim every word in result.words { analyze(welsh, text).spells_well(welsh, word) }
+  claim every word in result.words { analyze(welsh, text, meant).spells_well(welsh, word) }
 
   // Each word that the dictionary lacks is listed as unknown, at its exact place.
-  claim every unknown in result.unknown { analyze(welsh, text).stands_apart(unknown) }
+  claim every unknown in result.unknown { analyze(welsh, text, meant).stands_apart(unknown) }
   claim every token in tokens_of(welsh, text) {
     welsh.dictionary.knows(token.span.text(text)) or any unknown in result.unknown {
       unknown.start == token.span.start and unknown.end == token.span.end
@@ -446,15 +423,16 @@ pub fn check(welsh: Grammar, text: Str) -> Report {
     is_faithful(text, result.words, result.unknown, suggestion)
   }
 
-  analysis = analyze(welsh, text)
+  analysis = analyze(welsh, text, meant)
   words = analysis.findings(welsh)
   unknown = analysis.unknown_words()
   is_wrong = analysis.is_wrong()
-  var suggestions: List<Text> = if is_wrong { analysis.suggestions(welsh) } else { [] }
+  var made: List<Suggestion> = if is_wrong { analysis.suggestions(welsh, meant) } else { [] }
   if is_wrong and analysis.could_be_reread(welsh, words) {
-    suggestions.retain(suggestion => not analyze(welsh, suggestion).is_wrong())
+    made.retain(suggestion => suggestion.is_accepted(welsh))
   }
 
+  suggestions = made.map(suggestion => suggestion.text)
   prove every suggestion in suggestions { is_faithful(text, words, unknown, suggestion) } by {
     suggestion_is_faithful(welsh, analysis, words, unknown, suggestion)
   }

@@ -4,7 +4,7 @@ import ./tutor
 
 const starter_welsh: Grammar = starter.welsh()
 
-fn checked(text: Str) -> Report { check(starter_welsh, text) }
+fn checked(text: Str, meant: [Intent] = []) -> Report { check(starter_welsh, text, meant) }
 
 fn Reading.summary(self) -> Text {
   var summary = "{@meaning}, {@mutation.name}"
@@ -16,8 +16,8 @@ fn Reading.summary(self) -> Text {
   summary
 }
 
-fn findings(text: Str) -> List<Text> {
-  checked(text).words.map(word => {
+fn findings(text: Str, meant: [Intent] = []) -> List<Text> {
+  checked(text, meant).words.map(word => {
     "{word.text} {word.status.name}: {word.readings.map(reading => reading.summary()).join("; ")}"
   })
 }
@@ -346,4 +346,71 @@ test "by any tutor's rules for endings, a suggestion has as many words, and is a
       }
     }
   }
+}
+
+fn means(start: Size, wanted: Str) -> Intent { Intent { start, wish: :meaning(wanted) } }
+
+fn leave(start: Size) -> Intent { Intent { start, wish: :leave } }
+
+test "a phrase is checked as it was meant" {
+  expect checked("Mae ei brawd yn canu", [means(4, "his")]).suggestions == ["Mae ei frawd yn canu"]
+  expect checked("Mae ei brawd yn canu", [means(4, "her")]).verdict == :ok
+  expect checked("tŷ ei tad a'i mam", [means(12, "his"), means(4, "her")]).suggestions
+    == ["tŷ ei thad a'i fam"]
+  expect checked("Dw i'n dod o de Cymru").verdict == :ok
+  expect checked("Dw i'n dod o de Cymru", [means(13, "south, right")]).suggestions
+    == ["Dw i'n dod o dde Cymru"]
+}
+
+test "only the readings that were meant are shown" {
+  expect checked("ei cath", [means(0, "her")]).suggestions == ["ei chath"]
+  expect findings("ei cath", [means(0, "her")])
+    == ["cath wrong: cat, aspirate after ei (her), cath > chath"]
+}
+
+test "rows with the same meaning count as one" {
+  expect checked(each("y munud", "y funud"), [means(2, "minute")]).verdict == :ok
+}
+
+test "a meaning is kept even where it makes an impossible pair" {
+  meant = [means(0, "before an action")]
+  expect checked("yn Gaerdydd", meant).verdict == :ok
+  expect findings("yn Gaerdydd", meant) == ["Gaerdydd unchecked: Cardiff, soft"]
+}
+
+test "a word that's left is treated and listed as unknown" {
+  expect checked("Mae Wyn yn da").suggestions == ["Mae Gwyn yn dda"]
+  report = checked("Mae Wyn yn da", [leave(4)])
+  expect report.suggestions == ["Mae Wyn yn dda"]
+  expect report.unknown == [Unknown { text: "Wyn", start: 4, end: 7 }]
+  expect checked("gradd BA Cymraeg", [leave(6)]).verdict == :ok
+  expect checked("gradd BA Cymraeg", [leave(0), leave(6)]).verdict == :ok
+}
+
+test "leaving a word doesn't change how the phrase is split" {
+  expect checked("Beth mae Dr. Jones yn wneud?", [leave(9)]).verdict == :ok
+  expect checked("'fy cath Wyn'", [leave(9)]).suggestions == ["'fy nghath Wyn'"]
+  expect checked("mae'r cath", [leave(3)]).unknown == [Unknown { text: "'r", start: 3, end: 5 }]
+}
+
+// Fy ddu is an impossible pair, so each suggestion is checked before it's made.
+test "a choice follows its word, when the corrections before it move it" {
+  meant = [leave(30), means(21, "her"), means(11, "Cardiff")]
+  expect checked("fy ddu, yn Caerdydd a'i cath, Wyn", meant).suggestions
+    == ["fy ddu, yng Nghaerdydd a'i chath, Wyn"]
+  expect checked("fy ddu, eich nghath a'i tad", [means(21, "his")]).suggestions
+    == ["fy ddu, eich cath a'i dad"]
+}
+
+test "a choice follows an ending that's respelled as a whole word" {
+  spellings = "word,before,letters,write,reason\narticle,,a,yr,Why."
+  welsh = grammar.load(grammar.Sheets { ..starter.sheets(), spellings })
+  expect check(welsh, "mae'r ardd", [means(3, "the"), means(6, "garden")]).suggestions
+    == ["mae yr ardd"]
+}
+
+test "a suggestion isn't made if a word that was chosen or left would become part of another" {
+  welsh = welsh_of("be,,what\n'i,fixed,his\nfe'i,fixed,him", "start,,,,soft,Why.", "")
+  report = check(welsh, "be'i", [each(means(0, "what"), means(2, "his"), leave(2))])
+  expect report.verdict == :wrong and report.suggestions == []
 }

@@ -2,6 +2,7 @@
 // few, so that rules often meet and words often have several readings.
 import random { Rng }
 import ./grammar { Grammar, Sheets }
+import ./intent { Intent }
 import ./letters { Mutation }
 
 // Each word's radical, soft, nasal, aspirate and h forms. Many look like a form of another word.
@@ -24,7 +25,7 @@ const tags: List<Text> = ["x", "y", "z"]
 const first_letters: List<Text> = ["a", "b", "c", "ch", "d", "g", "h", "l", "ll", "m", "ng", "t"]
 const respellings: List<Text> = ["yn", "ym", "yng"]
 
-// `forms` has one for each mutation, and `name` is the row's meaning, which no other row has.
+// `forms` has one for each mutation, and `name` is the row's meaning, which other rows may share.
 pub data Entry { name: Text, forms: List<Text>, tags: List<Text>, is_title: Bool = false }
 
 // The word as words.csv has it.
@@ -55,8 +56,8 @@ pub data Files {
   spellings: List<Spelling>,
 }
 
-// A word of a phrase, and what's written before it.
-pub data Piece { before: Text, word: Text }
+// A word of a phrase, what's written before it, and what the learner says of it.
+pub data Piece { before: Text, word: Text, wish: intent.Wish? = none }
 
 fn pick<T: Copy>(edit rng: Rng, items: [T]) -> T { rng.choice(items) else panic("there are some") }
 
@@ -127,7 +128,11 @@ fn some_spelling(edit rng: Rng, entries: [Entry], reason: Str) -> Spelling {
 
 pub fn some_files(edit rng: Rng) -> Files {
   var files = Files { entries: [], rules: [], impossible: [], spellings: [] }
-  for at in 0..rng.between(3, 8) { files.entries.push(some_entry(edit rng, "sense {at}")) }
+  for at in 0..rng.between(3, 8) {
+    number = if rng.chance(0.2) { rng.below(at + 1) } else { at }
+    files.entries.push(some_entry(edit rng, "sense {number}"))
+  }
+
   for at in 0..rng.between(1, 5) {
     files.rules.push(some_rule(edit rng, files.entries, "Rule {at}."))
   }
@@ -219,6 +224,16 @@ pub fn some_phrase(edit rng: Rng, files: Files) -> List<Piece> {
 }
 
 pub fn text_of(pieces: [Piece]) -> Text { pieces.map(piece => piece.before + piece.word).join("") }
+
+pub fn meant_by(pieces: [Piece]) -> List<Intent> {
+  var meant = List<Intent>()
+  for at, piece in pieces {
+    wish = piece.wish else continue
+    meant.push(Intent { start: text_of(pieces[..at]).size + piece.before.size, wish })
+  }
+
+  meant
+}
 
 // Tries some phrases by each of several sets of files. If one fails, it's shown with its files.
 pub fn try_phrases(seed: u64, attempt: fn(Files, Grammar, [Piece]) -> Bool) {

@@ -1,0 +1,11 @@
+// What a learner says that they meant by some of their words.
+
+// A word that's left is a name or an English word, whatever it looks like.
+pub type Wish = meaning(Text) | leave
+
+// One of the choices in a request's `meant`. `start` is where its word starts in the phrase.
+pub data Intent { start: Size, wish: Wish }
+
+pub fn wish_for(meant: [Intent], start: Size) -> Wish? {
+  meant.first_where(intent => intent.start == start)?.wish
+}
