@@ -2,6 +2,8 @@
 import format
 import json { Json }
 import ./grammar { Grammar }
+import ./intent { Intent }
+import ./lookup
 import ./report { Report }
 
 // The most that a UDP datagram can carry over IPv4.
@@ -17,9 +19,9 @@ const max_amplification = 3
 type Id = Text where it.size <= max_id_size
 
 // Any JSON object that has a `phrase` is meant for this server. No reply has one.
-data Envelope is Json { phrase: json.RawJson, id: json.RawJson? }
+data Envelope is Json { phrase: json.RawJson, id: json.RawJson?, meant: json.RawJson? }
 
-type Problem = bad_id | bad_phrase | phrase_too_long | reply_too_long | needs_padding
+type Problem = bad_id | bad_phrase | phrase_too_long | bad_meant | reply_too_long | needs_padding
 
 type Answer is Json { id: Id?, report: format.Flat<Report> }
   // A learner can send back any suggestion.
@@ -30,6 +32,20 @@ data Refusal is Json { id: Id?, error: Problem, size: Int? = none }
 
 fn refuse(id: Id?, error: Problem) -> Text { json.encode(Refusal { id, error }) }
 
+fn parse_choice(choice: json.Node) -> Intent? {
+  if (try choice.as_object()).count() != 2 { return none }
+  start = try Size.of(try choice.at("start").as_int())
+  if choice.at("leave").as_bool() == true { return Intent { start, wish: :leave } }
+  Intent { start, wish: :meaning(try choice.at("meaning").as_text()) }
+}
+
+fn parse_meant(raw: json.RawJson) -> List<Intent>? {
+  list = json.parse(raw.text()) catch _ { return none }
+  var meant = List<Intent>()
+  for choice in try list.root().as_list() { meant.push(try parse_choice(choice)) }
+  meant
+}
+
 fn answer(welsh: Grammar, envelope: Envelope, room: Int) -> Text {
   var id: Id? = none
   if envelope.id is some(raw) and raw.text() != "null" {
@@ -38,7 +54,13 @@ fn answer(welsh: Grammar, envelope: Envelope, room: Int) -> Text {
 
   phrase = json.try_decode<Text>(envelope.phrase.text()) else return refuse(id, :bad_phrase)
   if phrase.size > max_phrase_size { return refuse(id, :phrase_too_long) }
-  var found = report.check(welsh, phrase)
+  var meant = List<Intent>()
+  if envelope.meant is some(raw) and raw.text() != "null" {
+    meant = parse_meant(raw) else return refuse(id, :bad_meant)
+    if not lookup.fits(welsh, phrase, meant) { return refuse(id, :bad_meant) }
+  }
+
+  var found = report.check(welsh, phrase, meant)
   found.suggestions.retain(suggestion => suggestion.size <= max_phrase_size)
   reply = json.encode(Answer { id, report: format.Flat(found) })
   if reply.size > max_datagram_size { return refuse(id, :reply_too_long) }

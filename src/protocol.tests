@@ -64,3 +64,65 @@ test "an answer that wouldn't fit in a datagram is refused" {
 test "any phrase that's short enough gets a reply" (phrase: Text, is_local: Bool) {
   expect reply_to(starter_welsh, request(phrase.first_bytes(max_phrase_size)), is_local) is not none
 }
+
+fn request_with(phrase: Str, meant: Str) -> Text {
+  "\{\"id\":\"7\",\"phrase\":{json.quote(phrase)},\"meant\": {meant} }"
+}
+
+fn reply_with(phrase: Str, meant: Str) -> Text {
+  reply_to(starter_welsh, request_with(phrase, meant), is_local: true)
+    else panic("a request is answered")
+}
+
+test "a request may choose meanings and leave words, in any order" {
+  meant =
+    `[{"start":12,"meaning":"his"},{"leave":true,"start":19},{"meaning":"h\u0065r","start":4}]`
+  reply = reply_with("tŷ ei tad a'i mam Wyn", meant)
+  expect reply.contains(`"suggestions":["tŷ ei thad a'i fam Wyn"]`)
+  expect reply.contains(`"unknown":[{"text":"Wyn","start":19,"end":22}]`)
+}
+
+test "a null meant counts as none" {
+  phrase = each("Mae ei brawd yn canu", "ei cath")
+  expect reply_with(phrase, "null") == reply_for(phrase)
+}
+
+test "a meant that has any other form, or doesn't fit the phrase, is refused" {
+  meant = each(
+    `"his"`,
+    "false",
+    `{"start":0,"meaning":"his"}`,
+    "[null]",
+    `[[0,"his"]]`,
+    `[{"start":0}]`,
+    `[{"meaning":"his","leave":true}]`,
+    `[{"start":0,"leave":false}]`,
+    `[{"start":0,"leave":"true"}]`,
+    `[{"start":0,"meaning":null}]`,
+    `[{"start":0,"meaning":"his","leave":true}]`,
+    `[{"start":0,"meaning":"his","leave":null}]`,
+    `[{"start":0,"meaning":"his","text":"ei"}]`,
+    `[{"start":0,"meaning":"his","meaning":"her"}]`,
+    `[{"start":"0","leave":true}]`,
+    `[{"start":0.5,"leave":true}]`,
+    `[{"start":1,"leave":true}]`,
+    `[{"start":-1,"leave":true}]`,
+    `[{"start":11,"leave":true}]`,
+    `[{"start":99999999999999999999,"leave":true}]`,
+    `[{"start":0,"meaning":"His"}]`,
+    `[{"start":0,"meaning":"cat"}]`,
+    `[{"start":8,"meaning":"cat"}]`,
+    `[{"start":0,"meaning":"his"},{"start":0,"meaning":"his"}]`,
+    `[{"start":0,"leave":true},{"start":8,"leave":true},{"start":0,"meaning":"her"}]`,
+    "[".repeat(1000) + "]".repeat(1000),
+  )
+  expect reply_with("ei cath xyz", meant) == `{"id":"7","error":"bad_meant"}`
+}
+
+test "refusals of the id and the phrase come before that of meant" {
+  expect reply_with("a".repeat(501), `"his"`) == `{"id":"7","error":"phrase_too_long"}`
+  expect reply_to(starter_welsh, `{"meant":"his","phrase":5}`, is_local: true)
+    == `{"error":"bad_phrase"}`
+  expect reply_to(starter_welsh, `{"meant":"his","phrase":"ci","id":7}`, is_local: true)
+    == `{"error":"bad_id"}`
+}
