@@ -4,6 +4,7 @@
 import random
 import ./grammar
 import ./letters { Mutation }
+import ./offer { Offer, Outcome }
 import ./repair { Correction }
 import ./report { Finding, Reading, Report, Status, Trigger, Unknown }
 import ./tutor { Entry, Files, Piece, Rule, Spelling }
@@ -312,6 +313,29 @@ test "by any tutor's rules, the whole report is the model's" (seed: u64) {
   })
 }
 
+// Finds each meaning's verdict by choosing it, and checking the phrase again.
+fn expected_offers(files: Files, pieces: [Piece]) -> List<Offer> {
+  readings = every_reading(files, pieces)
+  (fewest_pairs, _) = cost(best_notes(files, readings)[0])
+  var offers = List<Offer>()
+  for at, item in readings[0] {
+    var outcomes = List<Outcome>()
+    for name in Set.of(readings.filter_map(items => items[at].entry?.name)) {
+      var chosen = copy pieces
+      chosen[at].wish = :meaning(name)
+      (pairs, mistakes) = cost(best_notes(files, every_reading(files, chosen))[0])
+      if pairs > fewest_pairs { continue }
+      outcomes.push(Outcome { meaning: name, verdict: if mistakes == 0 { :ok } else { :wrong } })
+    }
+
+    if outcomes.size >= 2 {
+      offers.push(Offer { text: item.text, start: item.start, end: item.end, meanings: outcomes })
+    }
+  }
+
+  offers
+}
+
 // Leaves some of the words, and chooses a meaning for some others.
 fn with_choices(edit rng: random.Rng, files: Files, take pieces: List<Piece>) -> List<Piece> {
   for edit piece in pieces {
@@ -332,6 +356,15 @@ test "whatever the learner says that they meant, the whole report is the model's
     var meant = tutor.meant_by(pieces)
     rng.shuffle(edit meant)
     agrees(report.check(welsh, tutor.text_of(pieces), meant), expected(files, pieces))
+  })
+}
+
+test "by any tutor's rules, the meanings on offer and their verdicts are the model's" (seed: u64) {
+  var rng = random.new(~seed)
+  tutor.try_phrases(seed, (files, welsh, plain) => {
+    pieces = with_choices(edit rng, files, plain)
+    offer.offers(welsh, tutor.text_of(pieces), tutor.meant_by(pieces))
+      == expected_offers(files, pieces)
   })
 }
 

@@ -126,3 +126,29 @@ test "refusals of the id and the phrase come before that of meant" {
   expect reply_to(starter_welsh, `{"meant":"his","phrase":"ci","id":7}`, is_local: true)
     == `{"error":"bad_id"}`
 }
+
+test "a reply has choices just when its request has meant" {
+  phrase = "Mae ei brawd yn canu"
+  plain = `{"id":"7","verdict":"ok","suggestions":[],"words":[],"unknown":[]}`
+  expect reply_for(phrase) == plain
+  expect reply_with(phrase, "[]")
+    == [
+      plain.trim_suffix("}"),
+      `,"choices":[{"text":"ei","start":4,"end":6,"meanings":[`,
+      `{"meaning":"his","verdict":"wrong"},{"meaning":"her","verdict":"ok"}]}]}`,
+    ].join("")
+  expect reply_with(phrase, `[{"start":4,"meaning":"his"}]`).ends_with(`,"choices":[]}`)
+}
+
+test "the limits on a reply's size cover its choices" {
+  short = request_with("ei brawd", "[]")
+  whole = reply_with("ei brawd", "[]")
+  size = (whole.size + 2) / 3
+  expect reply_to(starter_welsh, short.pad_end(size - 1), is_local: false)
+    == "\{\"id\":\"7\",\"error\":\"needs_padding\",\"size\":{size}}"
+  expect reply_to(starter_welsh, short.pad_end(size), is_local: false) == whole
+
+  long = "o law ".repeat(75)
+  expect reply_for(long).contains(`"verdict":"ok"`)
+  expect reply_with(long, "[]") == `{"id":"7","error":"reply_too_long"}`
+}

@@ -190,13 +190,10 @@ fn cheapest(take layers: List<List<Step>>, totals: Costs, least: Cost) -> List<L
   layers
 }
 
-// Returns, for each word, the steps that the cheapest readings take there.
-pub fn best_steps(welsh: Grammar, words: [Word]) -> List<List<Step>> {
-  claim has_wrong_step(result) == not meaning.has_good_reading(welsh, words)
-  claim result.size == words.size and every at, steps in result {
-    every step in steps { words[at].candidates.has(step.candidate) }
-  }
+// Every step at each word, and the costs after the last word.
+data Lattice { layers: List<List<Step>>, totals: Costs }
 
+fn explore(welsh: Grammar, words: [Word]) -> Lattice {
   start = judge.sentence_start(welsh)
   var costs = Costs.of_pairs([(start, no_cost)]), layers = List<List<Step>>()
   for at, word in words {
@@ -216,9 +213,53 @@ pub fn best_steps(welsh: Grammar, words: [Word]) -> List<List<Step>> {
     layers.push(steps)
   }
 
-  least = costs.values().min() else panic("a known word has a candidate")
-  proof lowest_decides(welsh, words, costs, least)
-  cheapest(layers, costs, least)
+  Lattice { layers, totals: costs }
+}
+
+// Returns, for each word, the steps that the cheapest readings take there.
+pub fn best_steps(welsh: Grammar, words: [Word]) -> List<List<Step>> {
+  claim has_wrong_step(result) == not meaning.has_good_reading(welsh, words)
+  claim result.size == words.size and every at, steps in result {
+    every step in steps { words[at].candidates.has(step.candidate) }
+  }
+
+  Lattice { layers, totals } = explore(welsh, words)
+  least = totals.values().min() else panic("a known word has a candidate")
+  proof lowest_decides(welsh, words, totals, least)
+  cheapest(layers, totals, least)
+}
+
+// A sense that a word has in some reading with the fewest impossible pairs.
+pub data Prospect { sense: Size, has_mistake: Bool }
+
+// Returns each word's prospects. If a good reading gives it a sense, that has one with no mistake.
+//
+// A step knows the least that it costs to get to it. Going back from the end finds the least that
+// it costs to go on, so one search gives the cheapest reading through every step.
+pub fn prospects(welsh: Grammar, words: [Word]) -> List<List<Prospect>> {
+  Lattice { layers, totals } = explore(welsh, words)
+  (fewest_pairs, _) = totals.values().min() else panic("a known word has a candidate")
+  var found = List.filled(words.size, List<Prospect>())
+  var to_end = Costs.of(totals.keys(), context => (context, no_cost))
+  for at, steps in reverse layers {
+    var from_before = Costs()
+    for step in steps {
+      so_far = step.cost_after()
+      rest = to_end.get(step.after) else panic("each step leads to another")
+      (pairs, mistakes) = (so_far.0 + rest.0, so_far.1 + rest.1)
+      if pairs == fewest_pairs {
+        found[at].push_unique(Prospect { sense: step.candidate.sense, has_mistake: mistakes > 0 })
+      }
+
+      onward: Cost = (pairs - step.cost_before.0, mistakes - step.cost_before.1)
+      edit least = from_before.get_or_insert(step.before, onward)
+      if onward < least { least = onward }
+    }
+
+    to_end = from_before
+  }
+
+  found
 }
 
 // Finds the words that triggered a step's rule, each as its position and its sense. The step is at
