@@ -35,18 +35,42 @@ pub data ImpossiblePair { first: Pattern, second: Pattern }
 // How a trigger is written before certain words. The letter that counts is the one after mutation.
 pub data Spelling { word: Pattern, before: Target, key: Text, reason: Text }
 
+// How a pronoun says what an earlier word means, as the hi of "ei chath hi" does.
+pub data Settling {
+  word: Pattern,
+  meaning: Text,
+  followed_by: Pattern,  // what has to come straight after the word
+  across: Pattern?,      // the words that may stand between that and the pronoun
+  pronoun: Pattern,
+  only_if_last: Bool,  // whether the pronoun has to be its sentence's last word
+  unless_after: Pattern?,
+  unless_after_unknown: Bool,
+}
+
 pub data Grammar {
   dictionary: Dictionary,
   rules: List<Rule>,
   impossible: List<ImpossiblePair>,
   spellings: List<Spelling>,
+  settling: List<Settling>,
 }
 
 // The text of each file.
-pub data Sheets { tags: Text, words: Text, rules: Text, impossible: Text, spellings: Text }
+pub data Sheets {
+  tags: Text,
+  words: Text,
+  rules: Text,
+  impossible: Text,
+  spellings: Text,
+  settling: Text = "",
+}
 
 pub fn Target.matches(self, sense: Sense, letter: Letter) -> Bool {
   (@letters.is_empty() or @letters.has(letter)) and @pattern.matches(sense)
+}
+
+pub fn Settling.chooses(self, sense: Sense) -> Bool {
+  sense.meaning == @meaning and @word.matches(sense)
 }
 
 // The word that's named as the cause of a change, if the rule has one.
@@ -88,6 +112,17 @@ data RuleRow is csv.Csv {
 
 data PairRow is csv.Csv { first: Text, second: Text }
 data SpellingRow is csv.Csv { word: Text, before: Text, letters: Text, write: Text, reason: Text }
+
+data SettlingRow is csv.Csv {
+  word: Text,
+  meaning: Text,
+  followed_by: Text,
+  across: Text,
+  pronoun: Text,
+  only_if_last: Text,
+  unless_after: Text,
+  unless_after_unknown: Text,
+}
 
 fn parse_letter(name: Str) -> Letter fails BadRow {
   Letter.from_name(name) else fail BadRow { problem: "{name} isn't a Welsh letter" }
@@ -175,6 +210,34 @@ fn parse_spelling(row: SpellingRow, known: Dictionary) -> Spelling fails BadRow 
   }
 }
 
+fn parse_yes_or_no(text: Str) -> Bool fails BadRow {
+  match unicode.trim(text) {
+    "yes" => true
+    "no" | "" => false
+    else => fail BadRow { problem: "{text} isn't yes or no" }
+  }
+}
+
+fn parse_settling(row: SettlingRow, known: Dictionary) -> Settling fails BadRow {
+  settling = Settling {
+    word: pattern.parse(row.word, known),
+    meaning: unicode.trim(row.meaning),
+    followed_by: pattern.parse(row.followed_by, known),
+    across: parse_unless_blank(row.across, known),
+    pronoun: pattern.parse(row.pronoun, known),
+    only_if_last: parse_yes_or_no(row.only_if_last),
+    unless_after: parse_unless_blank(row.unless_after, known),
+    unless_after_unknown: parse_yes_or_no(row.unless_after_unknown),
+  }
+
+  // A misspelled meaning would quietly turn the row off.
+  if not known.senses.any(sense => settling.chooses(sense)) {
+    fail BadRow { problem: "{row.word} doesn't have the meaning {row.meaning} in words.csv" }
+  }
+
+  settling
+}
+
 pub fn load(sheets: Sheets) -> Grammar {
   var known = dictionary.load(sheets.tags, sheets.words)
   rules = sheet.read<RuleRow, Rule>(
@@ -199,5 +262,10 @@ pub fn load(sheets: Sheets) -> Grammar {
     }
   }
 
-  Grammar { dictionary: known, rules, impossible, spellings }
+  settling = sheet.read<SettlingRow, Settling>(
+    "settling.csv",
+    sheets.settling,
+    row => parse_settling(row, known),
+  )
+  Grammar { dictionary: known, rules, impossible, spellings, settling }
 }

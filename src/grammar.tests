@@ -102,3 +102,26 @@ test "a spelling is one word, for a word that never mutates" {
     ..,
   }
 }
+
+fn with_settling(row: Str) -> Grammar {
+  (header, _) = starter.sheets().settling.cut('\n')
+  load(Sheets { ..starter.sheets(), settling: "{header}\n{row},Why." })
+}
+
+test "a way to settle a word is read from its row" {
+  [row] = with_settling("=ei, her ,noun,,=hi,yes,,").settling else panic("there's one row")
+  expect row.meaning == "her" and row.across is none and row.unless_after is none
+  expect row.only_if_last and not row.unless_after_unknown
+}
+
+test "a way to settle a word is refused if it has a mistake" {
+  row = each(
+    "=ei,Her,noun,,=hi,,,",
+    "=ei,their,noun,,=nhw,,,",
+    "=ei,her,nuon,,=hi,,,",
+    "=ei,her,noun,,=hithau,,,",
+    "=ei,her,noun,,=hi,maybe,,",
+    "=ei,her,noun,,=hi,,,verb",
+  )
+  expect with_settling(row) fails sheet.BadSheet { file: "settling.csv", line: 2, .. }
+}

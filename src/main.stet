@@ -62,6 +62,9 @@ fn load(folder: Path) -> Grammar {
     rules: io.read_text("{folder}/rules.csv"),
     impossible: io.read_text("{folder}/impossible.csv"),
     spellings: io.read_text("{folder}/spellings.csv"),
+
+    // A folder that was written for an earlier server doesn't have this one.
+    settling: io.read_text("{folder}/settling.csv") catch io.Error { reason: :missing, .. } { "" },
   })
 }
 

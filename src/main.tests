@@ -126,3 +126,25 @@ test "a mistake in the tutors' files stops the server from starting, and says wh
     expect result.stderr.contains(`"rules.csv", line 2: "artikle" isn't in tags.csv`)
   })
 }
+
+test "a folder with no settling.csv still loads, and no pronoun settles a word" {
+  scenarios.run(
+    main,
+    settings: ["--listen", "127.0.0.1:8090", "--grammar", "."],
+    files: starter.files.filter(((name, _)) => name != "settling.csv"),
+    () => {
+      expect send("a", `{"phrase":"ei gath hi"}`).starts_with(`{"verdict":"ok"`)
+    },
+  )
+}
+
+test "a settling.csv that can't be read isn't taken for one that's missing" {
+  unreadable: [u8] = [0xff]
+  files = starter.files.map(
+    ((name, text)) => (name, if name == "settling.csv" { unreadable } else { text })
+  )
+  scenarios.run(main, autostart: false, files: files, () => {
+    result = scenarios.run_command("--listen 127.0.0.1:8090 --grammar .")
+    expect result.exit_code == 2 and result.stderr.contains("settling.csv")
+  })
+}

@@ -15,6 +15,7 @@ pub fn sheets() -> Sheets {
     rules: text_of("rules.csv"),
     impossible: text_of("impossible.csv"),
     spellings: text_of("spellings.csv"),
+    settling: text_of("settling.csv"),
   }
 }
 
