@@ -12,6 +12,7 @@ import ./meaning { Choice }
 import ./phrase { Span }
 import ./repair { Correction, Repair }
 import ./search { Step, Word }
+import ./settle
 
 // Each ambiguous word can double the number of ways to correct a phrase.
 const max_suggestions = 8
@@ -342,12 +343,15 @@ fn Analysis.could_be_resplit(self, welsh: Grammar, correction: Correction) -> Bo
 
 // A corrected phrase usually has a reading that satisfies the rules, and so is accepted. But if the
 // reading has an impossible pair, a new form may look like a word that avoids it. And the phrase
-// may be split in another way.
+// may be split in another way, or a pronoun may settle another word.
 fn Analysis.could_be_reread(self, welsh: Grammar, findings: [Finding]) -> Bool {
   @layers.any(steps => steps.any(step => step.judgment.cause is :impossible_pair))
     or findings.any(
       finding => finding.readings.any(
-        reading => reading.corrections.any(correction => @could_be_resplit(welsh, correction))
+        reading => reading.corrections.any(
+          correction => @could_be_resplit(welsh, correction)
+            or settle.tells_apart(welsh, correction.text, correction.replacement)
+        )
       )
     )
 }

@@ -1,0 +1,85 @@
+import ./intent { Intent }
+import ./offer
+import ./report
+import ./starter
+
+const starter_welsh: Grammar = starter.welsh()
+
+fn suggested(text: Str, meant: [Intent] = []) -> List<Text> {
+  report.check(starter_welsh, text, meant).suggestions
+}
+
+fn is_accepted(text: Str, meant: [Intent] = []) -> Bool {
+  report.check(starter_welsh, text, meant).verdict is :ok
+}
+
+test "a pronoun says whose it is" {
+  (text, suggestion) = each(
+    ("ei gath hi", "ei chath hi"),
+    ("Mae ei tad hi yma", "Mae ei thad hi yma"),
+    ("Mae ei brawd e'n canu", "Mae ei frawd e'n canu"),
+    ("Mae ei brawd fo yma", "Mae ei frawd fo yma"),
+    ("Beth yw ei enw hi?", "Beth yw ei henw hi?"),
+    ("ei char newydd o", "ei gar newydd o"),
+    ("a'i char coch mawr fe! Camel", "a'i gar coch mawr fe! Camel"),
+    ("i'w tŷ hi", "i'w thŷ hi"),
+    ("Dw i'n hoffi ei weld hi", "Dw i'n hoffi ei gweld hi"),
+    ("Helo, ei gath hi", "Helo, ei chath hi"),
+    ("Gwelodd ffrind ei dad hi", "Gwelodd ffrind ei thad hi"),
+  )
+  expect suggested(text) == [suggestion]
+}
+
+test "a pronoun that may belong to something else settles nothing" {
+  expect is_accepted(
+    each(
+      "Mae ei thad o Gaerdydd",
+      "Mae ei thad o Paris",
+      "Mae ei thad o'r dref",
+      "Mae ei thad o... Gaerdydd",
+      "Gwelodd ei dad hi",
+      "Priododd ei frawd hi",
+      "Cyn ei chinio fe ddaeth hi",
+      "ei gath, hi",
+      "ei gath camel hi",
+      "ei dad Tom hi",
+    )
+  )
+}
+
+test "what the learner says outranks the pronoun" {
+  his = Intent { start: 15, wish: :meaning("his") }
+  expect is_accepted("Gwelodd ffrind ei dad hi", [his])
+  expect suggested("Gwelodd ffrind ei tad hi", [his]) == ["Gwelodd ffrind ei dad hi"]
+}
+
+test "nothing is settled by, across or straight after a word that's left" {
+  expect is_accepted("Mae ei gath fach hi", [Intent { start: each(0, 4, 7, 12, 17), wish: :leave }])
+}
+
+test "a word counts as a noun or a pronoun whichever of its meanings was chosen" {
+  expect suggested("ei char o", [Intent { start: 8, wish: :meaning("from, of") }]) == ["ei gar o"]
+  expect offer.offers(starter_welsh, "ei dal hi", [Intent { start: 3, wish: :meaning("tall") }])
+    == []
+}
+
+test "the learner isn't asked about a word that's settled" {
+  expect is_accepted("ei chath hi")
+  expect offer.offers(starter_welsh, each("ei chath hi", "ei Dr hi"), []) == []
+  expect offer.offers(starter_welsh, "ei Dr. hi", []).size == 1
+}
+
+test "a suggestion isn't made if a pronoun would then settle a word, and leave a mistake" {
+  // Teg is only an adjective, but deg is now a noun too.
+  sheets = starter.sheets()
+  welsh = grammar.load(grammar.Sheets {
+    ..sheets,
+    words: sheets.words + "deg,noun,a ten",
+    impossible: "first,second",
+  })
+
+  expect report.check(welsh, "ei teg").suggestions == ["ei deg", "ei theg"]
+  fair = Intent { start: 3, wish: :meaning("fair") }
+  expect report.check(welsh, "ei deg hi", [fair]).verdict == :wrong
+  expect report.check(welsh, "ei teg hi", [fair]).suggestions == ["ei theg hi"]
+}
