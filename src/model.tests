@@ -7,7 +7,7 @@ import ./letters { Mutation }
 import ./offer { Offer, Outcome }
 import ./repair { Correction }
 import ./report { Finding, Reading, Report, Status, Trigger, Unknown }
-import ./tutor { Entry, Files, Piece, Rule, Spelling }
+import ./tutor { Entry, Files, Piece, Rule, Settling, Spelling }
 
 fn first_letter(word: Str) -> Text {
   ["ch", "dd", "ff", "ng", "ll", "ph", "rh", "th"].first_where(letter => word.starts_with(letter))
@@ -34,32 +34,75 @@ fn meanings(files: Files, word: Str) -> List<Entry> {
   })
 }
 
-// Those that the learner's choice leaves.
-fn meanings_left(files: Files, piece: Piece) -> List<Entry> {
-  meanings(files, piece.word)
-    .filter(entry => piece.wish is none or piece.wish == :meaning(entry.name))
-}
-
 // A word of the phrase, as one reading has it. An unknown word has no `entry`.
 data Item { before: Text, text: Text, start: Size, end: Size, entry: Entry?, last_was_title: Bool }
 
-fn every_reading(files: Files, pieces: [Piece]) -> List<List<Item>> {
-  var readings: List<List<Item>> = [[]], done = 0, last_was_title = false
+// The phrase's words, before any is given a meaning.
+fn unread(files: Files, pieces: [Piece]) -> List<Item> {
+  var items = List<Item>()
   for piece in pieces {
-    start = done + piece.before.size
-    done = start + piece.word.size
-    unknown = Item {
+    start = (items.last()?.end else 0) + piece.before.size
+    items.push(Item {
       before: piece.before,
       text: piece.word,
       start,
-      end: done,
+      end: start + piece.word.size,
       entry: none,
-      last_was_title,
+      last_was_title: items.last() is some(last)
+        and meanings(files, last.text).any(entry => entry.is_title),
+    })
+  }
+
+  items
+}
+
+fn Item.follows_sentence_end(self) -> Bool {
+  marks = @marks().replace("...", "")
+  marks.has('.') or marks.has('?') or marks.has('!')
+}
+
+fn counts_as(pattern: Str, entries: [Entry]) -> Bool { entries.any(entry => picks(pattern, entry)) }
+
+// `known` has all of each word's meanings, unless it's left.
+fn settles(row: Settling, items: [Item], known: [List<Entry>], at: Size) -> Bool {
+  if at > 0 and items[at].marks().trim_chars(" ").is_empty() {
+    if row.unless_after_unknown == "yes" and known[at - 1].is_empty() { return false }
+    if row.unless_after != "" and counts_as(row.unless_after, known[at - 1]) { return false }
+  }
+
+  for pronoun in at + 2..items.size {
+    if counts_as(row.word, known[at].filter(entry => entry.name == row.meaning))
+        and counts_as(row.followed_by, known[at + 1])
+        and known[at + 2..pronoun].all(
+          entries => row.across != "" and counts_as(row.across, entries)
+        )
+        and counts_as(row.pronoun, known[pronoun])
+        and items[at + 1..pronoun + 1].all(item => item.before.trim_chars(" ").is_empty())
+        and (row.only_if_last != "yes"
+          or (items.get(pronoun + 1)?.follows_sentence_end() else true)) {
+      return true
+    }
+  }
+
+  false
+}
+
+// Those that are left by the learner's choices, and by any pronoun.
+fn every_reading(files: Files, pieces: [Piece]) -> List<List<Item>> {
+  words = unread(files, pieces)
+  known =
+    pieces.map(piece => meanings(files, piece.word).filter(_ => piece.wish is not some(:leave)))
+  var readings: List<List<Item>> = [[]]
+  for at, word in words {
+    var chosen = files.settling.first_where(row => settles(row, words, known, at))?.meaning
+    if pieces[at].wish is some(:meaning(said)) { chosen = said }
+    left = known[at].filter(entry => chosen is none or chosen == entry.name)
+    items: List<Item> = if left.is_empty() {
+      [word]
+    } else {
+      left.map(entry => Item { ..word, entry })
     }
 
-    last_was_title = meanings(files, piece.word).any(entry => entry.is_title)
-    known = meanings_left(files, piece).map(entry => Item { ..unknown, entry })
-    items: List<Item> = if known.is_empty() { [unknown] } else { known }
     readings = readings.flat_map(reading => items.map(item => reading + [item]))
   }
 
@@ -113,8 +156,7 @@ fn after_is_met(rule: Rule, items: [Item], at: Size) -> Met {
 
 fn earlier_word(rule: Rule, items: [Item], at: Size) -> Size? {
   for earlier in reverse 0..at {
-    marks = items[earlier + 1].marks().replace("...", "")
-    if marks.has('.') or marks.has('?') or marks.has('!') { return none }
+    if items[earlier + 1].follows_sentence_end() { return none }
     if items[earlier].is_named_by(rule.earlier_in_sentence) { return earlier }
     if items[earlier].is_named_by(rule.unless_between) { return none }
   }

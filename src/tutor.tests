@@ -49,11 +49,23 @@ pub data Rule {
 pub data Pair { first: Text, second: Text }
 pub data Spelling { word: Text, before: Text, letters: Text, write: Text, reason: Text }
 
+pub data Settling {
+  word: Text,
+  meaning: Text,
+  followed_by: Text,
+  across: Text,
+  pronoun: Text,
+  only_if_last: Text,
+  unless_after: Text,
+  unless_after_unknown: Text,
+}
+
 pub data Files {
   entries: List<Entry>,
   rules: List<Rule>,
   impossible: List<Pair>,
   spellings: List<Spelling>,
+  settling: List<Settling> = [],
 }
 
 // A word of a phrase, what's written before it, and what the learner says of it.
@@ -126,6 +138,23 @@ fn some_spelling(edit rng: Rng, entries: [Entry], reason: Str) -> Spelling {
   }
 }
 
+const answers: List<Text> = ["yes", "no", ""]
+
+// Its patterns are often blank, or few phrases would meet them all.
+fn some_settling(edit rng: Rng, entries: [Entry]) -> Settling {
+  entry = pick(edit rng, entries)
+  Settling {
+    word: pick(edit rng, entry.tags + ["", "={entry.forms[0]}"]),
+    meaning: entry.name,
+    followed_by: some_pattern(edit rng, entries, 0.5),
+    across: some_pattern(edit rng, entries, 0.3),
+    pronoun: some_pattern(edit rng, entries, 0.3),
+    only_if_last: pick(edit rng, answers),
+    unless_after: some_pattern(edit rng, entries, 0.4),
+    unless_after_unknown: pick(edit rng, answers),
+  }
+}
+
 pub fn some_files(edit rng: Rng) -> Files {
   var files = Files { entries: [], rules: [], impossible: [], spellings: [] }
   for at in 0..rng.between(3, 8) {
@@ -146,6 +175,7 @@ pub fn some_files(edit rng: Rng) -> Files {
     files.spellings.push(some_spelling(edit rng, files.entries, "Spelling {at}."))
   }
 
+  while rng.chance(0.75) { files.settling.push(some_settling(edit rng, files.entries)) }
   files
 }
 
@@ -187,6 +217,17 @@ fn rules_csv(rules: [Rule]) -> Text {
   rows.map(row => row.join(",")).join("\n")
 }
 
+fn settling_csv(rows: [Settling]) -> Text {
+  var text =
+    "word,meaning,followed_by,across,pronoun,only_if_last,unless_after,unless_after_unknown"
+  for row in rows {
+    text.add("\n{row.word},{row.meaning},{row.followed_by},{row.across},{row.pronoun},")
+    text.add("{row.only_if_last},{row.unless_after},{row.unless_after_unknown}")
+  }
+
+  text
+}
+
 pub fn Files.sheets(self) -> Sheets {
   words = @entries.map(entry => "{entry.listed()},{entry.tags.join(" ")},{entry.name}")
   pairs = @impossible.map(pair => "{pair.first},{pair.second},Why.")
@@ -198,6 +239,7 @@ pub fn Files.sheets(self) -> Sheets {
     rules: rules_csv(@rules),
     impossible: "first,second,why\n{pairs.join("\n")}",
     spellings: "word,before,letters,write,reason\n{spellings.join("\n")}",
+    settling: settling_csv(@settling),
   }
 }
 
