@@ -47,12 +47,53 @@ pub data Settling {
   unless_after_unknown: Bool,
 }
 
-pub data Grammar {
-  dictionary: Dictionary,
-  rules: List<Rule>,
-  impossible: List<ImpossiblePair>,
-  spellings: List<Spelling>,
-  settling: List<Settling>,
+// Whether a rule reaches the word after this one: always, if it reached this one, or never.
+pub type Bearing = triggers | bridges | blocks
+
+fn Rule.bearing(self, sense: Sense) -> Bearing {
+  claim result == @bearing_of(sense)
+
+  match @after {
+    :anything => :triggers
+    :sentence_start => :blocks
+    :word(trigger) if trigger.matches(sense) => :triggers
+    :word(_) => if @across is some(across) and across.matches(sense) { :bridges } else { :blocks }
+  }
+}
+
+pub spec fn Rule.bearing_of(self, sense: Sense) -> Bearing {
+  :word(trigger) = @after else return if @after is :anything { :triggers } else { :blocks }
+  if trigger.picks(sense) { return :triggers }
+  if @across is some(across) and across.picks(sense) { :bridges } else { :blocks }
+}
+
+spec fn are_bearings(bearings: [List<Bearing>], senses: [Sense], rules: [Rule]) -> Bool {
+  opaque
+  bearings.size == senses.size and every at, row in bearings {
+    row.size == rules.size
+      and every index, rule in rules { row[index] == rule.bearing_of(senses[at]) }
+  }
+}
+
+pub type Grammar {
+  pub readonly dictionary: Dictionary,
+  pub readonly rules: List<Rule>,
+  pub readonly impossible: List<ImpossiblePair>,
+  pub readonly spellings: List<Spelling>,
+  pub readonly settling: List<Settling>,
+  bearings: List<List<Bearing>>,  // worked out once, since each step of a search needs a whole row
+}
+  claim are_bearings(@bearings, @dictionary.senses, @rules)
+
+// The candidate's bearing on each rule.
+pub fn Grammar.bearings_of(self, candidate: dictionary.Candidate) -> [Bearing] {
+  claim candidate.sense < @dictionary.senses.size
+    and result.size == @rules.size
+    and every index, rule in @rules {
+      result[index] == rule.bearing_of(@dictionary.senses[candidate.sense])
+    }
+
+  @bearings[candidate.sense]
 }
 
 // The text of each file.
@@ -267,5 +308,6 @@ pub fn load(sheets: Sheets) -> Grammar {
     sheets.settling,
     row => parse_settling(row, known),
   )
-  Grammar { dictionary: known, rules, impossible, spellings, settling }
+  bearings = known.senses.map(sense => rules.map(rule => rule.bearing(sense)))
+  Grammar { dictionary: known, rules, impossible, spellings, settling, bearings }
 }

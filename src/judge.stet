@@ -2,7 +2,7 @@
 part proofs/judge
 
 import ./dictionary { Candidate, Sense }
-import ./grammar { Grammar, Rule }
+import ./grammar { Bearing, Grammar, Rule }
 import ./letters { Mutation }
 import ./meaning { Choice }
 import ./phrase { Gap }
@@ -62,12 +62,11 @@ pub fn Context.past_gap(self, welsh: Grammar, gap: Gap) -> Context {
   }
 }
 
-fn reach_past(rule: Rule, reach: Reach, sense: Sense) -> Reach {
-  match rule.after {
-    :anything => :yes
-    :sentence_start => :no
-    :word(trigger) if trigger.matches(sense) => :yes
-    :word(_) => if rule.across is some(across) and across.matches(sense) { reach } else { :no }
+fn reach_past(reach: Reach, bearing: Bearing) -> Reach {
+  match bearing {
+    :triggers => :yes
+    :bridges => reach
+    :blocks => :no
   }
 }
 
@@ -102,7 +101,8 @@ pub fn Context.past_word(
   }
 
   sense = welsh.sense(candidate)
-  reaches = List.filled_by(welsh.rules.size, at => reach_past(welsh.rules[at], @reaches[at], sense))
+  bearings = welsh.bearings_of(candidate)
+  reaches = List.filled_by(welsh.rules.size, at => reach_past(@reaches[at], bearings[at]))
   Context { previous: :word(candidate), reaches, primed: @primed_past(welsh, sense), promised }
 }
 
@@ -160,6 +160,10 @@ fn Context.respelling(self, welsh: Grammar, sense: Sense, mutation: Mutation) ->
   }
 
   :word(previous) = @previous else return none
+  if not welsh.spellings.any(spelling => spelling.word.matches(welsh.sense(previous))) {
+    return none
+  }
+
   letter = letters.first_letter_after(sense.key, mutation)
   at = try welsh.spellings.find_where(
     spelling => spelling.word.matches(welsh.sense(previous))
