@@ -3,6 +3,7 @@
 import ./dictionary { Candidate }
 import ./grammar { Grammar }
 import ./intent { Intent }
+import ./meaning
 import ./phrase { Gap, Span, Token }
 import ./search { Word }
 import ./settle { Written }
@@ -13,8 +14,25 @@ pub fn tokens_of(welsh: Grammar, text: Str) -> List<Token> {
   phrase.split(text, word => welsh.dictionary.knows(word))
 }
 
-// Each choice names a different word, and any meaning is one that the word can have.
+// The choice names a word, and any meaning is one that the word can have.
+spec fn is_possible(welsh: Grammar, text: Str, tokens: [Token], choice: Intent) -> Bool {
+  any token in tokens {
+    token.span.start == choice.start
+      and if choice.wish is :meaning(wanted) {
+        welsh.dictionary.candidates(token.span.text(text)) returns _
+          and any candidate in welsh.dictionary.candidates(token.span.text(text)) {
+            meaning.has_meaning(welsh, candidate, wanted)
+          }
+      }
+  }
+}
+
 pub fn fits(welsh: Grammar, text: Str, meant: [Intent]) -> Bool {
+  claim result == every at, choice in meant {
+    is_possible(welsh, text, tokens_of(welsh, text), choice)
+      and every earlier in 0..at { meant[earlier].start != choice.start }
+  }
+
   if meant.is_empty() { return true }
   tokens = tokens_of(welsh, text)
   for at, choice in meant {
@@ -29,6 +47,16 @@ pub fn fits(welsh: Grammar, text: Str, meant: [Intent]) -> Bool {
 }
 
 fn written_words(welsh: Grammar, text: Str, meant: [Intent]) -> List<Written> {
+  claim result.size == tokens_of(welsh, text).size and every at, token in tokens_of(welsh, text) {
+    result[at].span == token.span
+      and result[at].gap == token.gap
+      and if intent.wish_for(meant, token.span.start) is some(:leave) {
+        result[at].candidates.is_empty()
+      } else {
+        result[at].candidates == welsh.dictionary.candidates(token.span.text(text))
+      }
+  }
+
   tokens_of(welsh, text).map(token => Written {
     span: token.span,
     gap: token.gap,
@@ -48,10 +76,22 @@ fn ways_left(
   written: [Written],
   at: Size,
 ) -> List<Candidate> {
+  claim every candidate: Candidate {
+    result.has(candidate)
+      == (written[at].candidates.has(candidate)
+        and match intent.wish_for(meant, written[at].span.start) {
+          some(:meaning(said)) => meaning.has_meaning(welsh, candidate, said)
+          some(:leave) => false
+          none => if settle.settled(welsh, text, written, at) is some(given) {
+            meaning.has_meaning(welsh, candidate, given)
+          }
+        })
+  }
+
   word = written[at]
   chosen: Text? = match intent.wish_for(meant, word.span.start) {
     some(:meaning(said)) => said
-    some(:leave) => none
+    some(:leave) => return []
     none => settle.settled(welsh, text, written, at)
   }
 
@@ -59,7 +99,18 @@ fn ways_left(
   word.candidates.filter(candidate => welsh.sense(candidate).meaning == wanted)
 }
 
+pub spec fn Lookup.obeys(self, welsh: Grammar, choice: Intent) -> Bool {
+  :meaning(said) = choice.wish else return any span in @unknown { span.start == choice.start }
+  every word in @words {
+    if word.span.start == choice.start {
+      every candidate in word.candidates { meaning.has_meaning(welsh, candidate, said) }
+    }
+  }
+}
+
 pub fn look_up(welsh: Grammar, text: Str, meant: [Intent]) -> Lookup {
+  require fits(welsh, text, meant)
+
   spec all = written_words(welsh, text, meant)
 
   // No word is lost, and a known one may be read in each way that's left.
@@ -77,6 +128,18 @@ pub fn look_up(welsh: Grammar, text: Str, meant: [Intent]) -> Lookup {
     }
   }
 
+  // A word is unknown if the dictionary lacks it or the learner leaves it, and is otherwise
+  // checked.
+  claim every token in tokens_of(welsh, text) {
+    if not welsh.dictionary.knows(token.span.text(text))
+        or intent.wish_for(meant, token.span.start) is some(:leave) {
+      result.unknown.has(token.span)
+    } else {
+      any word in result.words { word.span == token.span }
+    }
+  }
+
+  claim every choice in meant { result.obeys(welsh, choice) }
   claim every word in result.words { welsh.dictionary.knows(word.span.text(text)) }
   claim every span in result.unknown {
     every word in result.words { word.span.end <= span.start or span.end <= word.span.start }
@@ -84,13 +147,29 @@ pub fn look_up(welsh: Grammar, text: Str, meant: [Intent]) -> Lookup {
 
   var words = List<Word>(), unknown = List<Span>(), skipped: Gap? = none
   tokens = written_words(welsh, text, meant)
+  prove every choice in meant { intent.wish_for(meant, choice.start) == choice.wish }
   for at, token in tokens {
     invariant every later in tokens[at..] {
       every word in words { word.span.end <= later.span.start }
         and every span in unknown { span.end <= later.span.start }
     }
 
+    invariant every done in tokens[..at] {
+      if done.candidates.is_empty() {
+        unknown.has(done.span)
+      } else {
+        any word in words { word.span == done.span }
+      }
+    }
+
+    invariant every word in words {
+      if intent.wish_for(meant, word.span.start) is some(:meaning(said)) {
+        every candidate in word.candidates { meaning.has_meaning(welsh, candidate, said) }
+      }
+    }
+
     candidates = ways_left(welsh, text, meant, tokens, at)
+    prove candidates.is_empty() == token.candidates.is_empty()
     gap = if skipped is some(earlier) { token.gap.after_skipping(earlier) } else { token.gap }
     if candidates.is_empty() {
       unknown.push(token.span)

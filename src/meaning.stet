@@ -2,10 +2,12 @@
 // use this. It looks back over the whole reading, where the judge carries a context forward, and it
 // mustn't call the judge or the search, or one slip would change both.
 import ./dictionary { Candidate, Sense }
-import ./grammar { Grammar, Rule, Target }
+import ./grammar { Grammar, Rule, Settling, Target }
 import ./letters { Letter, Mutation }
+import ./pattern { Pattern }
 import ./phrase { Gap }
 import ./search { Word }
+import ./settle { Written }
 
 // How a reading has one known word. Unknown words are part of the `gap` before it.
 pub spec data Choice { gap: Gap, candidate: Candidate, sense: Sense }
@@ -186,4 +188,79 @@ pub spec fn is_good(welsh: Grammar, words: [Word], reading: [Choice]) -> Bool {
 pub spec fn has_good_reading(welsh: Grammar, words: [Word]) -> Bool {
   opaque
   any reading: [Choice] { is_good(welsh, words, reading) }
+}
+
+pub spec fn has_meaning(welsh: Grammar, candidate: Candidate, wanted: Str) -> Bool {
+  welsh.dictionary.senses.get(candidate.sense) is some(sense) and sense.meaning == wanted
+}
+
+// For settling.csv, a word fits a pattern if any of its meanings does.
+pub spec fn counts_as(welsh: Grammar, candidates: [Candidate], pattern: Pattern) -> Bool {
+  opaque
+  any candidate in candidates {
+    welsh.dictionary.senses.get(candidate.sense) is some(sense) and pattern.picks(sense)
+  }
+}
+
+pub spec fn is_word_of(welsh: Grammar, candidates: [Candidate], row: Settling) -> Bool {
+  any candidate in candidates {
+    has_meaning(welsh, candidate, row.meaning)
+      and row.word.picks(welsh.dictionary.senses[candidate.sense])
+  }
+}
+
+// The word at `at` comes straight after one that stops the row from settling it.
+pub spec fn is_exempt(welsh: Grammar, row: Settling, words: [Written], at: Int) -> Bool {
+  0 < at < words.size
+    and words[at].gap is :space | :title
+    and ((row.unless_after_unknown and words[at - 1].candidates.size == 0)
+      or (row.unless_after is some(blocker)
+        and counts_as(welsh, words[at - 1].candidates, blocker)))
+}
+
+pub spec fn has_only_spaces_before(text: [u8], words: [Written], at: Int) -> Bool {
+  0 < at < words.size
+    and (words[at].gap is :space
+      or (words[at].gap is :title and text.get(words[at - 1].span.end) != '.'))
+}
+
+pub spec fn is_pronoun_of(welsh: Grammar, row: Settling, words: [Written], at: Int) -> Bool {
+  0 <= at < words.size
+    and counts_as(welsh, words[at].candidates, row.pronoun)
+    and if row.only_if_last and at + 1 < words.size {
+      words[at + 1].gap is :sentence_start | :sentence_end
+    }
+}
+
+// The row applies to the word at `at`.
+pub spec fn settles(welsh: Grammar, row: Settling, text: [u8], words: [Written], at: Int) -> Bool {
+  opaque
+  0 <= at < words.size - 1
+    and is_word_of(welsh, words[at].candidates, row)
+    and not is_exempt(welsh, row, words, at)
+    and counts_as(welsh, words[at + 1].candidates, row.followed_by)
+    and any pronoun in at + 2..words.size {
+      is_pronoun_of(welsh, row, words, pronoun)
+        and every later in at + 1..=pronoun { has_only_spaces_before(text, words, later) }
+        and every between in at + 2..pronoun {
+          row.across is some(across) and counts_as(welsh, words[between].candidates, across)
+        }
+    }
+}
+
+// The first row that applies to the word at `at` gives it this meaning, or else none applies.
+pub spec fn is_settled_as(
+  welsh: Grammar,
+  text: [u8],
+  words: [Written],
+  at: Int,
+  given: Text?,
+) -> Bool {
+  wanted = given
+    else return every row in welsh.settling { not settles(welsh, row, text, words, at) }
+  any first, row in welsh.settling {
+    row.meaning == wanted
+      and settles(welsh, row, text, words, at)
+      and every earlier in 0..first { not settles(welsh, welsh.settling[earlier], text, words, at) }
+  }
 }

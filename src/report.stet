@@ -93,6 +93,21 @@ spec fn keeps_letters_whole(welsh: Grammar, word: Word, readings: [Reading]) -> 
   }
 }
 
+// One of the ways that are left to read the word at `start` has this meaning.
+spec fn Analysis.may_mean(self, welsh: Grammar, start: Int, given: Str) -> Bool {
+  any word in @words {
+    word.span.start == start
+      and any candidate in word.candidates { meaning.has_meaning(welsh, candidate, given) }
+  }
+}
+
+// The reading gives such a meaning to the word at `start`, and to its trigger.
+spec fn Analysis.allows(self, welsh: Grammar, start: Int, reading: Reading) -> Bool {
+  opaque
+  @may_mean(welsh, start, reading.meaning)
+    and if reading.trigger is some(trigger) { @may_mean(welsh, trigger.start, trigger.meaning) }
+}
+
 fn analyze(welsh: Grammar, text: Str, meant: [Intent]) -> Analysis {
   claim result.text == text and result.is_aligned()
   claim search.has_wrong_step(result.layers) == not meaning.has_good_reading(welsh, result.words)
@@ -178,6 +193,7 @@ fn Analysis.readings(self, welsh: Grammar, at: Size, step: Step) -> List<Reading
     and every reading in result { reading.corrections == @corrections(welsh, at, step) }
   claim if @is_aligned() and @layers[at].has(step) {
     keeps_letters_whole(welsh, @words[at], result)
+      and every reading in result { @allows(welsh, @words[at].span.start, reading) }
   }
 
   sense = welsh.sense(step.candidate)
@@ -240,6 +256,10 @@ fn Analysis.finding(self, welsh: Grammar, at: Size) -> Finding? {
   claim (result is some(finding) and finding.has_correction())
     == any step in @layers[at] { step.is_wrong() }
   claim if @is_aligned() and result is some(finding) { @spells_well(welsh, finding) }
+  claim if @is_aligned() and result is some(finding) {
+    every reading in finding.readings { @allows(welsh, finding.start, reading) }
+  }
+
   claim every correction: Correction {
     if @proposes_at(welsh, at, correction) { result is some(finding) and finding.lists(correction) }
   }
@@ -249,6 +269,10 @@ fn Analysis.finding(self, welsh: Grammar, at: Size) -> Finding? {
   var readings = List<Reading>()
   for done, step in steps {
     invariant if @is_aligned() { keeps_letters_whole(welsh, @words[at], readings) }
+    invariant if @is_aligned() {
+      every reading in readings { @allows(welsh, @words[at].span.start, reading) }
+    }
+
     invariant if every other in steps { not other.is_wrong() } {
       every reading in readings { reading.corrections.is_empty() }
     }
@@ -371,12 +395,31 @@ spec fn is_faithful(text: Str, words: [Finding], unknown: [Unknown], suggestion:
   }
 }
 
+// No reading gives the word at `start` any other meaning, even as a trigger.
+spec fn only_means(words: [Finding], start: Int, said: Str) -> Bool {
+  opaque
+  every word in words {
+    every reading in word.readings {
+      (word.start != start or reading.meaning == said)
+        and if reading.trigger is some(trigger) and trigger.start == start {
+          trigger.meaning == said
+        }
+    }
+  }
+}
+
 fn Analysis.findings(self, welsh: Grammar) -> List<Finding> {
   claim every word in result { @are_well_placed(word.readings) }
   claim @is_covered_by(welsh, result, @layers.size)
   claim search.has_wrong_step(@layers) == any word in result { word.has_correction() }
   claim if @is_aligned() {
     every word in result { @spells_well(welsh, word) }
+  }
+
+  claim if @is_aligned() {
+    every word in result {
+      every reading in word.readings { @allows(welsh, word.start, reading) }
+    }
   }
 
   var words = List<Finding>()
@@ -392,8 +435,6 @@ fn Analysis.unknown_words(self) -> List<Unknown> {
 }
 
 pub fn check(welsh: Grammar, text: Str, meant: [Intent] = []) -> Report {
-  require lookup.fits(welsh, text, meant)
-
   // A phrase is never marked wrong if one of its readings satisfies the rules.
   claim every reading: [Choice] {
     if meaning.satisfies_rules(welsh, analyze(welsh, text, meant).words, reading) {
@@ -427,8 +468,26 @@ pub fn check(welsh: Grammar, text: Str, meant: [Intent] = []) -> Report {
     is_faithful(text, result.words, result.unknown, suggestion)
   }
 
+  // A meaning that was chosen is never overruled.
+  claim every choice in meant {
+    if choice.wish is :meaning(said) { only_means(result.words, choice.start, said) }
+  }
+
+  // A word that's left is listed as unknown, and so by the claims above is never changed.
+  claim every choice in meant {
+    if choice.wish is :leave {
+      any unknown in result.unknown { unknown.start == choice.start }
+    }
+  }
+
   analysis = analyze(welsh, text, meant)
   words = analysis.findings(welsh)
+  prove every choice in meant {
+    if choice.wish is :meaning(said) { only_means(words, choice.start, said) }
+  } by {
+    if choice.wish is :meaning(said) { keeps_meaning(welsh, analysis, words, choice.start, said) }
+  }
+
   unknown = analysis.unknown_words()
   is_wrong = analysis.is_wrong()
   var made: List<Suggestion> = if is_wrong { analysis.suggestions(welsh, meant) } else { [] }

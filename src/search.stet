@@ -194,6 +194,20 @@ fn cheapest(take layers: List<List<Step>>, totals: Costs, least: Cost) -> List<L
 data Lattice { layers: List<List<Step>>, totals: Costs }
 
 fn explore(welsh: Grammar, words: [Word]) -> Lattice {
+  claim result.layers.size == words.size
+    and are_exact(welsh, words, words.size, result.totals)
+    and are_linked(result.layers)
+  claim every context, cost in result.totals {
+    is_reached(result.layers, words.size, context, cost)
+  }
+
+  claim every at, steps in result.layers {
+    every step in steps {
+      words[at].candidates.has(step.candidate)
+        and if step.judgment.cause is :impossible_pair { not step.is_wrong() }
+    }
+  }
+
   start = judge.sentence_start(welsh)
   var costs = Costs.of_pairs([(start, no_cost)]), layers = List<List<Step>>()
   for at, word in words {
@@ -270,6 +284,10 @@ pub fn triggers(
   at: Size,
   step: Step,
 ) -> List<(Size, Candidate)> {
+  claim every (position, candidate) in result {
+    position < layers.size and any other in layers[position] { other.candidate == candidate }
+  }
+
   :rule(rule) = step.judgment.cause else return []
   pattern = welsh.rules[rule].named_trigger() else return []
   var found = List<(Size, Candidate)>(), contexts = Set.of([step.before])

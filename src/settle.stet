@@ -1,6 +1,7 @@
 // Guesses what a word means from a pronoun that follows it, by the tutors' settling.csv.
 import ./dictionary { Candidate }
 import ./grammar { Grammar, Settling }
+import ./meaning
 import ./pattern { Pattern }
 import ./phrase { Gap, Span }
 
@@ -9,10 +10,14 @@ import ./phrase { Gap, Span }
 pub data Written { span: Span, gap: Gap, candidates: List<Candidate> }
 
 fn could_be(welsh: Grammar, candidates: [Candidate], pattern: Pattern) -> Bool {
+  claim result == meaning.counts_as(welsh, candidates, pattern)
+
   candidates.any(candidate => pattern.matches(welsh.sense(candidate)))
 }
 
 fn could_be_settled(welsh: Grammar, candidates: [Candidate], row: Settling) -> Bool {
+  claim result == meaning.is_word_of(welsh, candidates, row)
+
   candidates.any(candidate => row.chooses(welsh.sense(candidate)))
 }
 
@@ -35,6 +40,8 @@ fn is_pronoun(welsh: Grammar, row: Settling, words: [Written], at: Size) -> Bool
 }
 
 fn applies(welsh: Grammar, row: Settling, text: Str, words: [Written], at: Size) -> Bool {
+  claim result == meaning.settles(welsh, row, text, words, at)
+
   if not could_be_settled(welsh, words[at].candidates, row)
       or is_blocked(welsh, row, words, at)
       or not runs_on(text, words, at)
@@ -54,6 +61,14 @@ fn applies(welsh: Grammar, row: Settling, text: Str, words: [Written], at: Size)
 
 // The meaning that a pronoun gives the word at `at`. The first row that applies decides.
 pub fn settled(welsh: Grammar, text: Str, words: [Written], at: Size) -> Text? {
+  claim meaning.is_settled_as(welsh, text, words, at, result)
+
+  // A guess never leaves a word with no way to be read.
+  claim if result is some(given) {
+    at < words.size
+      and any candidate in words[at].candidates { meaning.has_meaning(welsh, candidate, given) }
+  }
+
   welsh.settling.first_where(row => applies(welsh, row, text, words, at))?.meaning
 }
 

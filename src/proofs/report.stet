@@ -72,3 +72,23 @@ proof fn suggestion_is_faithful(
     }
   }
 }
+
+proof fn keeps_meaning(
+  welsh: Grammar,
+  analysis: Analysis,
+  words: [Finding],
+  start: Int,
+  said: Str,
+) {
+  require every word in words {
+    every reading in word.readings { analysis.allows(welsh, word.start, reading) }
+  }
+
+  require every word in analysis.words {
+    if word.span.start == start {
+      every candidate in word.candidates { meaning.has_meaning(welsh, candidate, said) }
+    }
+  }
+
+  claim only_means(words, start, said)
+}
