@@ -35,6 +35,7 @@
   one that changes what a pronoun settles. So is one that my choices would no longer fit. No other
   takes its place, even if the phrase has more than eight.
 - A choice has just two members, and neither is null. Its `start` is written as a whole number.
+- A request that has `phrase`, `id` or `meant` twice gets no reply.
 - A word's meanings are in the order of the first row that gives it each of them.
 - A title that I leave is unknown, but its dot still ends no sentence.
 - For a pronoun that settles a word:

@@ -42,6 +42,24 @@ fn try_largest(socket: net.Socket) {
   expect_reply(socket, request("a".repeat(65_000)), `"error":"phrase_too_long"`)
 }
 
+fn request_with(phrase: Str, choices: [Text]) -> Text {
+  "\{\"phrase\":{json.quote(phrase)},\"meant\":[{choices.join(",")}]}"
+}
+
+fn try_largest_with_choices(socket: net.Socket) {
+  // This is about the slowest, since each of its eight suggestions has to be checked.
+  slowest = "fy ddu ei ci ei ci ei ci be ma" + " na".repeat(156)
+  expect_reply(socket, request_with(slowest, []), `"choices":[{"text":"ei"`)
+  expect_reply(socket, request_with("a ".repeat(250), []), `{"text":"a","start":498`)
+  expect_reply(socket, request_with("o law ".repeat(83), []), `"error":"reply_too_long"`)
+  expect_reply(socket, request_with("ei nghi{" da".repeat(163)} hi.", []), `["ei chi da`)
+
+  for_each_word = List.filled_by(250, at => "\{\"start\":{2 * at},\"meaning\":\"and\"}")
+  expect_reply(socket, request_with("a ".repeat(250), for_each_word), `"choices":[]`)
+  too_many = List.filled_by(2400, at => "\{\"start\":{2 * at % 500},\"leave\":true}")
+  expect_reply(socket, request_with("a ".repeat(250), too_many), `"error":"bad_meant"`)
+}
+
 fn try_many_clients(port: net.Port) {
   _ = tasks.map_index(50, client => {
     socket = connect(port)
@@ -63,6 +81,7 @@ fn main() {
   if Exec.stream(server, :output)?.next() is none { panic("the server didn't start") }
 
   try_largest(connect(port))
+  try_largest_with_choices(connect(port))
   try_many_clients(port)
   if exec.stop(server, :term, 10s) is not :exited(0) { panic("the server didn't stop cleanly") }
 }
