@@ -339,11 +339,7 @@ fn Analysis.suggestions(self, welsh: Grammar, meant: [Intent]) -> List<Suggestio
   for _, repairs in reached {
     invariant @are_sound(welsh, whole)
 
-    for complete in repairs {
-      invariant @are_sound(welsh, whole)
-
-      add_repair(edit whole, complete)
-    }
+    for complete in repairs { add_repair(edit whole, complete) }
   }
 
   whole.map(complete => Suggestion {

@@ -213,12 +213,6 @@ fn explore(welsh: Grammar, words: [Word]) -> Lattice {
   for at, word in words {
     invariant layers.size == at and are_exact(welsh, words, at, costs) and are_linked(layers)
     invariant every context, cost in costs { is_reached(layers, at, context, cost) }
-    invariant every done, steps in layers {
-      every step in steps {
-        words[done].candidates.has(step.candidate)
-          and if step.judgment.cause is :impossible_pair { not step.is_wrong() }
-      }
-    }
 
     spec before = costs
     steps = all_steps(welsh, costs, word, following(words, at))

@@ -262,6 +262,7 @@ proof fn step_leads_on(
       leads_to(welsh, words, at + 1, step.after, cost, rest)
     }
   } by {
+    // It reads this word as the step does, so it pays what the step adds.
     prove reading[at] == longer[0] and reading[at + 1..] == rest
     step_is_right(welsh, words, reading, at, step)
     prove is_way_to(welsh, words, at + 1, step.after, cost, rest, reading)
