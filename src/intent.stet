@@ -7,5 +7,10 @@ pub type Wish = meaning(Text) | leave
 pub data Intent { start: Size, wish: Wish }
 
 pub fn wish_for(meant: [Intent], start: Size) -> Wish? {
+  claim (result is none) == every intent in meant { intent.start != start }
+  claim if result is some(wish) {
+    any intent in meant { intent.start == start and intent.wish == wish }
+  }
+
   meant.first_where(intent => intent.start == start)?.wish
 }

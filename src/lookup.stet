@@ -68,6 +68,18 @@ fn written_words(welsh: Grammar, text: Str, meant: [Intent]) -> List<Written> {
   })
 }
 
+fn with_meaning(welsh: Grammar, candidates: [Candidate], wanted: Str) -> List<Candidate> {
+  claim every candidate in result {
+    candidates.has(candidate) and meaning.has_meaning(welsh, candidate, wanted)
+  }
+
+  claim every candidate in candidates {
+    if meaning.has_meaning(welsh, candidate, wanted) { result.has(candidate) }
+  }
+
+  candidates.filter(candidate => welsh.sense(candidate).meaning == wanted)
+}
+
 // A pronoun only settles a word that the learner has said nothing about.
 fn ways_left(
   welsh: Grammar,
@@ -96,7 +108,7 @@ fn ways_left(
   }
 
   wanted = chosen else return word.candidates
-  word.candidates.filter(candidate => welsh.sense(candidate).meaning == wanted)
+  with_meaning(welsh, word.candidates, wanted)
 }
 
 pub spec fn Lookup.obeys(self, welsh: Grammar, choice: Intent) -> Bool {
