@@ -1,10 +1,13 @@
 # Notes
 
 ## Open questions
-- A choice can turn a reply that fits in a datagram into one that doesn't. It's then refused as
-  `reply_too_long`, so rules 6 and 10 give way to that limit. Is that right?
-- *Bydd* is tagged as a verb with an ending, so nothing is settled in *Bydd ei tad hi yma*, though
-  it is after *mae*. Should *bydd* be an exception?
+- *Dy*, *gan*, *dan*, *tan*, *mor* and *a* are words as they stand, so reading them as *dŷ*, *gân*
+  and so on would break rule 1, as in *dy gath*. They're only read that way too straight after a
+  possessive other than *'n*, as in *ei dy*. So *y mor* and *i dy Siân* are accepted. Trying it at
+  every impossible pair would catch the second, but would mark *Dw i'n dy garu di* and *Gwna dy
+  orau* wrong. Is that the right line?
+- A tutor's spellings.csv may write *â* as *ag*. Rule 12 gives way to rule 8 there, and the Welsh
+  that comes with the server has no such row. Is that right?
 
 ## Rules that must always hold
 1. My phrase is never marked wrong if one way of reading it satisfies the rules. Only my choices,
@@ -23,13 +26,17 @@
    and a word that I leave is never changed.
 10. If I choose a meaning on offer, I get the verdict that was shown with it, unless that reply
     wouldn't fit in a datagram.
+11. Putting back a circumflex keeps my capitals, and changes nothing else in my word but a mutation
+    that it needs.
+12. A circumflex that I wrote is never taken away, unless the tutors spell that word another way.
 
 ## Other rules that a user would notice
 - A reading gives each word one meaning, both as a trigger and as a word that's changed.
 - Only the readings that need the fewest corrections are shown. A word and its trigger's spelling
-  count as one.
+  count as one. A missing circumflex is counted apart from a mutation, so *ei thy* only gets *ei
+  thŷ*.
 - If every reading has an impossible pair, those with the fewest are used, and the second word of
-  such a pair isn't checked.
+  such a pair is only checked for its circumflex.
 - A suggestion that would itself be marked wrong is left out, so a wrong phrase may have none. That
   takes an impossible pair, a correction beside an apostrophe that then reads as another word, or
   one that changes what a pronoun settles. So is one that my choices would no longer fit. No other
@@ -54,8 +61,12 @@
   is always taken for one.
 - A rule's earlier word counts past commas, line breaks, `...` and unknown words. It doesn't count
   past any `?`, `!` or lone `.` between words, even with a quote or another mark beside it.
-- Capitals, the kind of apostrophe and the way that an accent is encoded don't matter. A missing
-  accent does, so *ty* is unknown. A correction keeps the writer's capitals.
+- Capitals, the kind of apostrophe and the way that an accent is encoded don't matter. A word is
+  unknown if it has an accent that the dictionary lacks, or lacks any but a circumflex. A correction
+  keeps the writer's capitals.
+- A word that's listed with several circumflexes may lack any of them.
+- A spelling that splits into known words, as *a'r* does, is never taken for *â'r*. Nor is a
+  circumflex put back on a word that has a row in spellings.csv, which would correct it twice.
 - An acute accent by itself (´) is an apostrophe, and so is a backtick inside a word.
 - Letters joined by a hyphen, `.`, `@`, `_` or an apostrophe are one word, except that a listed
   ending such as *'r* is a word of its own.
@@ -68,6 +79,7 @@
 - An empty rules.csv loads, and then every mutation that's checked is corrected.
 
 In the Welsh that comes with the server:
+- After *bydd*, in any of its forms, a pronoun settles *ei* as it does after *mae*.
 - A verbnoun that may soften for a question word (see README.md) may also stay as it is, and any
   other form is corrected to that. But between a verbnoun and a pronoun, *bod* means "that" and may
   still be *mod*, as in *Beth wyt ti'n gweld mod i'n wneud?*
