@@ -30,6 +30,16 @@ test "a pronoun says whose it is" {
   expect suggested(text) == [suggestion]
 }
 
+expect suggested("Bydd ei tad hi yma") == ["Bydd ei thad hi yma"]
+expect suggested("Fydd ei dad hi yma?") == ["Fydd ei thad hi yma?"]
+
+test "a pronoun settles after each form of bydd as it does after mae" {
+  verb = each("Bydd", "Ni fydd", "Fy mydd")
+  rest = "ei {each("tad", "dad", "thad")} {each("hi yma", "e", "fo", "fe", "o", "o Gaerdydd")}"
+  expect suggested("{verb} {rest}")
+    == suggested("Mae {rest}").map(text => text.replace("Mae", verb))
+}
+
 test "a pronoun that may belong to something else settles nothing" {
   expect is_accepted(
     each(
