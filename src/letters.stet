@@ -218,3 +218,16 @@ pub fn remutate(written: Str, letter: Letter, from: Mutation, to: Mutation) -> T
   if start.is_empty() { return with_first_char(rest, unicode.upper_char) }
   start[..1].upper_ascii() + start[1..] + with_first_char(rest, unicode.lower_char)
 }
+
+// The same, but the letter after the one that changes keeps a capital of its own, as in "tŶ".
+pub fn remutate_keeping_capitals(
+  written: Str,
+  letter: Letter,
+  from: Mutation,
+  to: Mutation,
+) -> Text {
+  changed = remutate(written, letter, from, to)
+  rest = written[initial(letter, from).size..]
+  if rest.size == written.size or not is_capitalized(rest) { return changed }
+  changed[..initial(letter, to).size] + rest
+}
