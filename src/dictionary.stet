@@ -1,6 +1,7 @@
 // The tutors' words, and the way back from a written word to those that it could be a form of.
 import csv
 import unicode
+import ./circumflex
 import ./letters { Letter, Mutation }
 import ./phrase
 import ./sheet { BadRow }
@@ -17,8 +18,8 @@ pub type Sense {
   claim letters.is_whole_letter(@key, @letter)
 
 // One way to read a written word. `key` is that word's, and `sense` is a position in the
-// dictionary.
-pub data Candidate { key: Text, sense: Size, mutation: Mutation }
+// dictionary. If it `is_bare`, the word was written without a circumflex that `key` has.
+pub data Candidate { key: Text, sense: Size, mutation: Mutation, is_bare: Bool = false }
 
 pub type Dictionary {
   pub readonly tags: Set<Text>,
@@ -42,15 +43,38 @@ pub fn Dictionary.candidates(self, written: Str) -> List<Candidate> {
 // A word that's listed with a mark at its end is known both with that mark and without it.
 pub fn Dictionary.knows(self, written: Str) -> Bool { not @candidates(written).is_empty() }
 
-fn Dictionary.add_form(edit self, candidate: Candidate) {
-  marked = candidate.key + @senses[candidate.sense].mark
-  @forms.get_or_insert(candidate.key, []).push_unique(candidate)
+fn Dictionary.add_form(edit self, key: Str, candidate: Candidate) {
+  marked = key + @senses[candidate.sense].mark
+  @forms.get_or_insert(key, []).push_unique(candidate)
   @forms.get_or_insert(marked, []).push_unique(candidate)
 }
 
 // Lets a sense be written in another way, as yn can be written yng.
 pub fn Dictionary.add_spelling(edit self, sense: Size, key: Str) {
-  @add_form(Candidate { key, sense, mutation: :radical })
+  @add_form(key, Candidate { key, sense, mutation: :radical })
+}
+
+// Whether this is a known word, or is made of them, as a'r is. It may have opened a quote.
+fn Dictionary.can_read(self, key: Str) -> Bool {
+  unquoted = key.trim_prefix("'")
+  @knows(key)
+    or phrase.split(unquoted, word => @knows(word)).all(token => @knows(token.span.text(unquoted)))
+}
+
+// Lets each form of the chosen senses be written without its circumflex. A spelling that can be
+// read as it stands is left out, or the dy of "dy gath" would be corrected.
+pub fn Dictionary.add_bare_forms(edit self, is_chosen: fn(Sense) -> Bool) {
+  listed = copy self
+  for at, sense in listed.senses {
+    if not is_chosen(sense) { continue }
+    for mutation in sense.mutations() {
+      key = letters.mutate(sense.key, mutation)
+      for bare in circumflex.bare_keys(key) {
+        if listed.can_read(bare) { continue }
+        @add_form(bare, Candidate { key, sense: at, mutation, is_bare: true })
+      }
+    }
+  }
 }
 
 data TagRow is csv.Csv { tag: Text }
@@ -88,11 +112,8 @@ pub fn load(tags_csv: Str, words_csv: Str) -> Dictionary {
   var dictionary = Dictionary { tags, senses, forms: Map() }
   for at, sense in senses {
     for mutation in sense.mutations() {
-      dictionary.add_form(Candidate {
-        key: letters.mutate(sense.key, mutation),
-        sense: at,
-        mutation,
-      })
+      key = letters.mutate(sense.key, mutation)
+      dictionary.add_form(key, Candidate { key, sense: at, mutation })
     }
   }
 

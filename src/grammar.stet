@@ -47,6 +47,9 @@ pub data Settling {
   unless_after_unknown: Bool,
 }
 
+// Which words are still recognized, and corrected, when their circumflex is left off.
+pub data Circumflex { word: Pattern, reason: Text }
+
 // Whether a rule reaches the word after this one: always, if it reached this one, or never.
 pub type Bearing = triggers | bridges | blocks
 
@@ -81,6 +84,7 @@ pub type Grammar {
   pub readonly impossible: List<ImpossiblePair>,
   pub readonly spellings: List<Spelling>,
   pub readonly settling: List<Settling>,
+  circumflex: List<Circumflex>,
   bearings: List<List<Bearing>>,  // worked out once, since each step of a search needs a whole row
 }
   claim are_bearings(@bearings, @dictionary.senses, @rules)
@@ -104,6 +108,7 @@ pub data Sheets {
   impossible: Text,
   spellings: Text,
   settling: Text = "",
+  circumflex: Text = "",
 }
 
 pub fn Target.matches(self, sense: Sense, letter: Letter) -> Bool {
@@ -122,6 +127,12 @@ pub fn Rule.named_trigger(self) -> read Pattern? {
 
 pub fn Grammar.sense(self, candidate: dictionary.Candidate) -> read Sense {
   @dictionary.senses[candidate.sense]
+}
+
+// The row that lets a bare candidate be read without its circumflex.
+pub fn Grammar.circumflex_for(self, candidate: dictionary.Candidate) -> read Circumflex {
+  @circumflex.first_where(row => row.word.matches(@sense(candidate)))
+    else panic("only a row gives a word its bare forms")
 }
 
 pub spec fn Grammar.has_rule_looking_past(self, sense: Sense) -> Bool {
@@ -164,6 +175,8 @@ data SettlingRow is csv.Csv {
   unless_after: Text,
   unless_after_unknown: Text,
 }
+
+data CircumflexRow is csv.Csv { word: Text, reason: Text }
 
 fn parse_letter(name: Str) -> Letter fails BadRow {
   Letter.from_name(name) else fail BadRow { problem: "{name} isn't a Welsh letter" }
@@ -279,6 +292,10 @@ fn parse_settling(row: SettlingRow, known: Dictionary) -> Settling fails BadRow 
   settling
 }
 
+fn parse_circumflex(row: CircumflexRow, known: Dictionary) -> Circumflex fails BadRow {
+  Circumflex { word: pattern.parse(row.word, known), reason: parse_reason(row.reason) }
+}
+
 pub fn load(sheets: Sheets) -> Grammar {
   var known = dictionary.load(sheets.tags, sheets.words)
   rules = sheet.read<RuleRow, Rule>(
@@ -308,6 +325,17 @@ pub fn load(sheets: Sheets) -> Grammar {
     sheets.settling,
     row => parse_settling(row, known),
   )
+  circumflex = sheet.read<CircumflexRow, Circumflex>(
+    "circumflex.csv",
+    sheets.circumflex,
+    row => parse_circumflex(row, known),
+  )
+
+  // A word that has spellings could get two corrections, for its circumflex and for its spelling.
+  known.add_bare_forms(
+    sense => circumflex.any(row => row.word.matches(sense))
+      and not spellings.any(spelling => spelling.word.matches(sense))
+  )
   bearings = known.senses.map(sense => rules.map(rule => rule.bearing(sense)))
-  Grammar { dictionary: known, rules, impossible, spellings, settling, bearings }
+  Grammar { dictionary: known, rules, impossible, spellings, settling, circumflex, bearings }
 }

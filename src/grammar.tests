@@ -125,3 +125,12 @@ test "a way to settle a word is refused if it has a mistake" {
   )
   expect with_settling(row) fails sheet.BadSheet { file: "settling.csv", line: 2, .. }
 }
+
+test "a row of circumflex.csv is refused if it has a mistake" {
+  circumflex = "word,reason\n{each("nuon,Why.", "=ty,Why.", "noun,")}"
+  expect load(Sheets { ..starter.sheets(), circumflex }) fails sheet.BadSheet {
+    file: "circumflex.csv",
+    line: 2,
+    ..,
+  }
+}

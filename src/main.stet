@@ -55,6 +55,11 @@ fn serve(socket: net.Socket, welsh: Grammar) -> Bool {
   tasks.is_canceled()
 }
 
+// A folder that was written for an earlier server doesn't have the newer files.
+fn read_if_there(file: Path) -> Text {
+  io.read_text(file) catch io.Error { reason: :missing, .. } { "" }
+}
+
 fn load(folder: Path) -> Grammar {
   grammar.load(grammar.Sheets {
     tags: io.read_text("{folder}/tags.csv"),
@@ -62,9 +67,8 @@ fn load(folder: Path) -> Grammar {
     rules: io.read_text("{folder}/rules.csv"),
     impossible: io.read_text("{folder}/impossible.csv"),
     spellings: io.read_text("{folder}/spellings.csv"),
-
-    // A folder that was written for an earlier server doesn't have this one.
-    settling: io.read_text("{folder}/settling.csv") catch io.Error { reason: :missing, .. } { "" },
+    settling: read_if_there("{folder}/settling.csv"),
+    circumflex: read_if_there("{folder}/circumflex.csv"),
   })
 }
 

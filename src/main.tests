@@ -138,6 +138,19 @@ test "a folder with no settling.csv still loads, and no pronoun settles a word" 
   )
 }
 
+test "a circumflex is only put back if the folder has circumflex.csv" {
+  (left_out, wanted) = each(
+    ("", `{"verdict":"wrong","suggestions":["fy nhŷ"],`),
+    ("circumflex.csv", `{"verdict":"ok","suggestions":[],"words":[],"unknown":[{"text":"ty",`),
+  )
+  scenarios.run(
+    main,
+    settings: ["--listen", "127.0.0.1:8090", "--grammar", "."],
+    files: starter.files.filter(((name, _)) => name != left_out),
+    () => { expect send("a", `{"phrase":"fy ty"}`).starts_with(wanted) },
+  )
+}
+
 test "a settling.csv that can't be read isn't taken for one that's missing" {
   unreadable: [u8] = [0xff]
   files = starter.files.map(

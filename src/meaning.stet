@@ -141,6 +141,11 @@ pub spec fn is_mistake(welsh: Grammar, reading: [Choice], at: Int) -> Bool {
     and (mutation != reading[at].candidate.mutation or is_misspelled(welsh, reading, at, mutation))
 }
 
+// It's a mistake wherever the word stands, even if its mutation can't be checked.
+pub spec fn lacks_circumflex(reading: [Choice], at: Int) -> Bool {
+  0 <= at < reading.size and reading[at].candidate.is_bare
+}
+
 // A reading gives each known word one of the meanings that the dictionary has for it.
 pub spec fn is_reading(welsh: Grammar, words: [Word], reading: [Choice]) -> Bool {
   reading.size == words.size and every at, choice in reading {
@@ -162,15 +167,21 @@ pub spec fn impossible_pairs(welsh: Grammar, reading: [Choice], count: Int) -> I
 
 pub spec fn mistakes(welsh: Grammar, reading: [Choice], count: Int) -> Int {
   claim result >= 0
-  claim (result == 0) == every at in 0..count { not is_mistake(welsh, reading, at) }
+  claim (result == 0) == every at in 0..count {
+    not is_mistake(welsh, reading, at) and not lacks_circumflex(reading, at)
+  }
 
   if count <= 0 { return 0 }
-  mistakes(welsh, reading, count - 1) + if is_mistake(welsh, reading, count - 1) { 1 } else { 0 }
+  mistakes(welsh, reading, count - 1)
+    + (if is_mistake(welsh, reading, count - 1) { 1 } else { 0 })
+    + (if lacks_circumflex(reading, count - 1) { 1 } else { 0 })
 }
 
 pub spec fn satisfies_rules(welsh: Grammar, words: [Word], reading: [Choice]) -> Bool {
   is_reading(welsh, words, reading) and every at in 0..words.size {
-    not is_impossible(welsh, reading, at) and not is_mistake(welsh, reading, at)
+    not is_impossible(welsh, reading, at)
+      and not is_mistake(welsh, reading, at)
+      and not lacks_circumflex(reading, at)
   }
 }
 

@@ -2,6 +2,7 @@
 part proofs/report
 
 import json { Json }
+import ./circumflex
 import ./dictionary { Sense }
 import ./grammar { Grammar }
 import ./intent { Intent }
@@ -162,8 +163,11 @@ fn Analysis.corrections(self, welsh: Grammar, at: Size, step: Step) -> List<Corr
   }
 
   (written, required) = (step.candidate.mutation, step.judgment.mutation)
-  if written != required {
-    letter = welsh.sense(step.candidate).letter
+  letter = welsh.sense(step.candidate).letter
+  if step.candidate.is_bare {
+    whole = circumflex.corrected(span.text(@text), step.candidate.key, letter, written, required)
+    corrections.push(@correction(at, whole))
+  } else if written != required {
     corrections.push(@correction(at, letters.remutate(span.text(@text), letter, written, required)))
   }
 
@@ -171,7 +175,7 @@ fn Analysis.corrections(self, welsh: Grammar, at: Size, step: Step) -> List<Corr
 }
 
 fn reason_for(welsh: Grammar, step: Step) -> Text {
-  reason: Str = match step.judgment.cause {
+  var reason: Text = match step.judgment.cause {
     :rule(at) => welsh.rules[at].reason
     :nothing => "Nothing here changes this word."
     :unknown => "This can't be checked, because what comes before it isn't known."
@@ -179,11 +183,9 @@ fn reason_for(welsh: Grammar, step: Step) -> Text {
     :impossible_pair => "This can't be checked, because it doesn't fit after the word before it."
   }
 
-  if step.judgment.respelling is some(at) {
-    "{reason} {welsh.spellings[at].reason}"
-  } else {
-    reason
-  }
+  if step.judgment.respelling is some(at) { reason.add(" {welsh.spellings[at].reason}") }
+  if step.candidate.is_bare { reason.add(" {welsh.circumflex_for(step.candidate).reason}") }
+  reason
 }
 
 // Returns a reading for each word that could be the step's trigger, or one if there's no trigger.

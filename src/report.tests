@@ -414,3 +414,107 @@ test "a suggestion isn't made if a word that was chosen or left would become par
   report = check(welsh, "be'i", [each(means(0, "what"), means(2, "his"), leave(2))])
   expect report.verdict == :wrong and report.suggestions == []
 }
+
+test "a word without its circumflex is wrong, and one correction also mutates it" {
+  report = checked("fy ty")
+  expect report.verdict == :wrong and report.suggestions == ["fy nhŷ"] and report.unknown == []
+  [word] = report.words else panic("one word is wrong")
+  expect word.text == "ty" and word.status == :wrong
+  expect word.readings == [
+    Reading {
+      base: "tŷ",
+      meaning: "house",
+      mutation: :nasal,
+      trigger: Trigger { text: "fy", start: 0, end: 2, meaning: "my" },
+      reason: "Fy causes a nasal mutation. The word's circumflex, the to bach, is missing.",
+      corrections: [Correction { text: "ty", start: 3, end: 5, replacement: "nhŷ" }],
+    },
+  ]
+  expect findings("ar y tren") == ["tren wrong: train, radical after y (the), tren > trên"]
+  expect checked("tŷ fy gwr").words[0].readings[0].corrections
+    == [Correction { text: "gwr", start: 7, end: 10, replacement: "ngŵr" }]
+}
+
+test "a word without its circumflex is checked, and affects others, as it would with it" {
+  line = each(
+    "fy gwr | fy ngŵr",
+    "fy ngwr | fy ngŵr",
+    "FY TY | FY NHŶ",
+    "ar y tren | ar y trên",
+    "Dw i'n yfed dwr | Dw i'n yfed dŵr",
+    "tŷ fy gwr | tŷ fy ngŵr",
+    "y pel coch | y bêl goch",
+    "y bel goch | y bêl goch",
+    "ei ty | ei dŷ | ei thŷ",
+    "ei thy | ei thŷ",
+    "ei dwr | ei dŵr",
+    "ei ty hi | ei thŷ hi",
+    "Mae Sian yn da | Mae Siân yn dda",
+    "yn Ty'r dyn | yn Nhŷ'r dyn | yn Dŷ'r dyn",
+    "'yr wr' | 'y gŵr'",
+  )
+  parts = line.split_text(" | ").map(part => "{part}")
+  expect checked(parts[0]).verdict == :wrong and checked(parts[0]).suggestions == parts[1..]
+}
+
+expect checked("ei ty", [means(0, "his")]).suggestions == ["ei dŷ"]
+expect checked("Mae Sian yn da", [leave(4)]).suggestions == ["Mae Sian yn dda"]
+
+test "where a word's mutation isn't checked, only its circumflex is put back" {
+  (before, word, whole) = each(
+    ("xyz ", "ddwr", "ddŵr"),
+    ("Helo, ", "cwn", "cŵn"),
+    ("Dr. ", "Nhy", "Nhŷ"),
+    ("dych ", "ddwr", "ddŵr"),
+  )
+  report = checked(before + word)
+  expect report.suggestions == [before + whole]
+  expect report.words.map(found => found.status) == [:wrong]
+}
+
+test "any other accent, and a circumflex that the dictionary lacks, leave a word unknown" {
+  word = each("câth", "tý", "nhỳ", "ty\u{301}", "trèn", "Sîan")
+  report = checked("fy {word}")
+  expect report.verdict == :ok and report.unknown.map(unknown => unknown.text) == [word]
+  expect checked(each("fy nhŷ", "fy nhy\u{302}")).verdict == :ok
+}
+
+test "a word that's right as it stands isn't taken for one without its circumflex" {
+  text = each("dy gath", "y mor", "tan yfory", "gan", "ci a chath", "Dw i'n dy garu di", "dy orau")
+  expect checked(text).verdict == :ok
+  expect checked("dy mam").suggestions == ["dy fam"]
+}
+
+fn with_words(rows: Str) -> Grammar {
+  grammar.load(grammar.Sheets { ..starter.sheets(), words: starter.sheets().words + rows })
+}
+
+test "nor is a word with its ending, or with its opening quote" {
+  welsh = with_words("â'r,fixed preposition,with the\n'tân,fixed,a made-up word")
+  expect check(welsh, each("ci a'r gath", "'tan yfory'")) is Report { verdict: :ok, .. }
+}
+
+test "a title without its circumflex is still a title" {
+  expect check(with_words("Tŵr.,fixed noun,Tower"), "Twr. Gath").suggestions == ["Tŵr. Gath"]
+}
+
+test "a word that has spellings isn't corrected twice" {
+  sheets = starter.sheets()
+  welsh = grammar.load(grammar.Sheets {
+    ..sheets,
+    words: sheets.words + "trô,fixed,a made-up word",
+    spellings: sheets.spellings + "=trô,,a,trog,Why.",
+  })
+
+  expect check(welsh, "trô afal").suggestions == ["trog afal"]
+  expect check(welsh, "tro afal").unknown.map(word => word.text) == ["tro"]
+}
+
+test "the first row of circumflex.csv that has a word gives its reason, and others stay unknown" {
+  circumflex = "word,reason\n=tŷ,House.\nnoun -name,Noun."
+  report = check(grammar.load(grammar.Sheets { ..starter.sheets(), circumflex }), "ty. Dwr. Sian")
+  expect report.words.map(
+    word => word.readings[0].reason.trim_prefix("Nothing here changes this word. ")
+  ) == ["House.", "Noun."]
+  expect report.unknown.map(word => word.text) == ["Sian"]
+}

@@ -17,7 +17,7 @@ import ./phrase { Gap, Span }
 // A known word. `gap` covers any unknown words that come just before it, and is then never :space.
 pub data Word { span: Span, gap: Gap, candidates: List<Candidate> }
 
-// A reading's impossible pairs, and then its wrong words. Costs compare in that order, so one with
+// A reading's impossible pairs, and then its mistakes. Costs compare in that order, so one with
 // an impossible pair is only chosen if no reading is without one.
 type Cost = (Size, Size)
 
@@ -35,16 +35,21 @@ pub data Step {
 // The least that it costs to reach each context.
 type Costs = Map<Context, Cost>
 
-pub fn Step.is_wrong(self) -> Bool {
+fn Step.breaks_rule(self) -> Bool {
   @judgment.mutation != @candidate.mutation or @judgment.respelling is not none
 }
+
+pub fn Step.is_wrong(self) -> Bool { @breaks_rule() or @candidate.is_bare }
 
 fn Step.cost_after(self) -> Cost {
   claim result == @total()
 
-  (impossible, wrong) = @cost_before
+  // A missing circumflex is a mistake of its own, so that a bare word is read as it would be with
+  // it, and isn't given a mutation that it doesn't need.
+  (impossible, before) = @cost_before
+  wrong = if @candidate.is_bare { before + 1 } else { before }
   if @judgment.cause is :impossible_pair { return (impossible + 1, wrong) }
-  if @is_wrong() { (impossible, wrong + 1) } else { @cost_before }
+  (impossible, if @breaks_rule() { wrong + 1 } else { wrong })
 }
 
 fn take_step(
@@ -56,7 +61,7 @@ fn take_step(
   next: Candidate?,
 ) -> Step {
   claim result.before == before and result.cost_before == cost_before
-  claim if result.judgment.cause is :impossible_pair { not result.is_wrong() }
+  claim if result.judgment.cause is :impossible_pair { not result.breaks_rule() }
   claim result.candidate == candidate and result.after.promised == next
   claim candidate.sense < welsh.dictionary.senses.size and result.is_sound(welsh, gap)
 
@@ -146,7 +151,7 @@ fn cheapest(take layers: List<List<Step>>, totals: Costs, least: Cost) -> List<L
   proved require every context, cost in totals { is_reached(layers, layers.size, context, cost) }
   proved require every steps in layers {
     every step in steps {
-      if step.judgment.cause is :impossible_pair { not step.is_wrong() }
+      if step.judgment.cause is :impossible_pair { not step.breaks_rule() }
     }
   }
 
@@ -204,7 +209,7 @@ fn explore(welsh: Grammar, words: [Word]) -> Lattice {
   claim every at, steps in result.layers {
     every step in steps {
       words[at].candidates.has(step.candidate)
-        and if step.judgment.cause is :impossible_pair { not step.is_wrong() }
+        and if step.judgment.cause is :impossible_pair { not step.breaks_rule() }
     }
   }
 

@@ -16,6 +16,7 @@ pub fn sheets() -> Sheets {
     impossible: text_of("impossible.csv"),
     spellings: text_of("spellings.csv"),
     settling: text_of("settling.csv"),
+    circumflex: text_of("circumflex.csv"),
   }
 }
 

@@ -755,7 +755,15 @@ test "no form of any word is checked after a title, with its dot or without it" 
   title = each(titles) + each("", ".")
   for sense in welsh.dictionary.senses {
     for mutation in Mutation.all {
-      found = report.check(welsh, "Mae {title} {letters.mutate(sense.key, mutation)}")
+      form = letters.mutate(sense.key, mutation)
+      found = report.check(welsh, "Mae {title} {form}")
+
+      // Tan and mor never change, so these can only be forms of tân and môr.
+      if form is "nhan" | "than" | "for" {
+        expect found.suggestions == ["Mae {title} {form.replace("a", "â").replace("o", "ô")}"]
+        continue
+      }
+
       expect found.suggestions == [] and found.words.all(word => word.status is :unchecked)
     }
   }

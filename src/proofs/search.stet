@@ -9,8 +9,9 @@ spec fn cost_of(welsh: Grammar, reading: [Choice], count: Int) -> (Int, Int) {
 
 // `cost_after`, with no limit on the counts.
 spec fn Step.total(self) -> (Int, Int) {
-  if @judgment.cause is :impossible_pair { return (@cost_before.0 + 1, @cost_before.1) }
-  (@cost_before.0, @cost_before.1 + if @is_wrong() { 1 } else { 0 })
+  wrong = @cost_before.1 + if @candidate.is_bare { 1 } else { 0 }
+  if @judgment.cause is :impossible_pair { return (@cost_before.0 + 1, wrong) }
+  (@cost_before.0, wrong + if @breaks_rule() { 1 } else { 0 })
 }
 
 spec fn is_at_most(cost: (Int, Int), limit: (Int, Int)) -> Bool {
@@ -53,7 +54,7 @@ spec fn Step.is_at(self, welsh: Grammar, word: Word, next: [Candidate], costs: C
     and @before.admits(@candidate)
     and may_promise(welsh, @candidate, next, @after.promised)
     and @is_sound(welsh, word.gap)
-    and if @judgment.cause is :impossible_pair { not @is_wrong() }
+    and if @judgment.cause is :impossible_pair { not @breaks_rule() }
 }
 
 spec fn has_step(

@@ -1,0 +1,2 @@
+word,reason
+,"The word's circumflex, the to bach, is missing."
