@@ -25,13 +25,35 @@ fn begins_with_one_of(letters: Str, word: Str) -> Bool {
   letters.is_empty() or letters.words().has(first_letter(word))
 }
 
-// The meanings that a written word may have. An unknown word has none.
-fn meanings(files: Files, word: Str) -> List<Entry> {
+fn meanings_as_written(files: Files, word: Str) -> List<Entry> {
   files.entries.filter(entry => {
     if not entry.tags.has("fixed") { return entry.forms.has(word) }
     word == entry.forms[0]
       or files.spellings.any(row => row.write == word and picks(row.word, entry))
   })
+}
+
+// The entry's form that this word is, with a circumflex left off.
+fn with_circumflex(entry: Entry, word: Str) -> Text? {
+  forms = entry.forms.first_items(if entry.tags.has("fixed") { 1 } else { 5 })
+  forms.first_where(form => {
+    (no_y, no_o) = (form.replace("ŷ", "y"), form.replace("ô", "o"))
+    form != word and (word == no_y or word == no_o or word == no_y.replace("ô", "o"))
+  })
+}
+
+fn circumflex_row(files: Files, entry: Entry) -> tutor.Circumflex? {
+  if files.spellings.any(row => picks(row.word, entry)) { return none }
+  files.circumflex.first_where(row => picks(row.word, entry))
+}
+
+// The meanings that a written word may have. An unknown word has none.
+fn meanings(files: Files, word: Str) -> List<Entry> {
+  plain = meanings_as_written(files, word)
+  if not plain.is_empty() { return plain }
+  files.entries.filter(
+    entry => circumflex_row(files, entry) is not none and with_circumflex(entry, word) is not none
+  )
 }
 
 // A word of the phrase, as one reading has it. An unknown word has no `entry`.
@@ -178,7 +200,7 @@ fn could_apply(rule: Rule, items: [Item], at: Size, entry: Entry) -> Bool {
 type Standing = checked | unknown | impossible
 
 // What one reading has to say about a known word.
-data Note { standing: Standing, is_changed: Bool, reading: Reading }
+data Note { standing: Standing, is_changed: Bool, reading: Reading, mistakes: Int = 0 }
 
 fn Note.is_wrong(self) -> Bool { not @reading.corrections.is_empty() }
 
@@ -215,7 +237,7 @@ fn Note.follow(edit self, rule: Rule, items: [Item], at: Size, entry: Entry) {
     (earlier_word(rule, items, at) else after).map(cause => items[cause].as_trigger())
 }
 
-fn note_on(files: Files, items: [Item], at: Size) -> Note? {
+fn note_on_mutation(files: Files, items: [Item], at: Size) -> Note? {
   entry = try items[at].entry
   written = mutation_of(entry, items[at].text)
   var note = Note {
@@ -263,6 +285,24 @@ fn note_on(files: Files, items: [Item], at: Size) -> Note? {
   }
 
   if note.reading.mutation != written { note.reading.corrections.push(items[at].corrected(form)) }
+  if note.is_wrong() { note.mistakes = 1 }
+  note
+}
+
+// A word that lacks its circumflex is judged as it would be with it, and then has one more mistake.
+fn note_on(files: Files, items: [Item], at: Size) -> Note? {
+  entry = try items[at].entry
+  if meanings_as_written(files, items[at].text).has(entry) {
+    return note_on_mutation(files, items, at)
+  }
+
+  var whole = copy items
+  whole[at].text = with_circumflex(entry, items[at].text) else panic("it's one of its forms")
+  var note = try note_on_mutation(files, whole, at)
+  note.mistakes += 1
+  note.reading.reason.add(" {circumflex_row(files, entry)?.reason else panic("it has a row")}")
+  note.reading.corrections.retain(correction => correction.start != items[at].start)
+  note.reading.corrections.push(items[at].corrected(entry.forms[Int(note.reading.mutation)]))
   note
 }
 
@@ -276,7 +316,7 @@ fn best_notes(files: Files, readings: [List<Item>]) -> List<List<Note?>> {
 fn cost(notes: [Note?]) -> (Int, Int) {
   (
     notes.count(note => note?.standing == Standing.impossible),
-    notes.count(note => note is some(known) and known.is_wrong()),
+    notes.sum(note => note?.mistakes else 0),
   )
 }
 

@@ -17,6 +17,8 @@ const paradigms = """
   rhaw raw rhaw rhaw rhaw
   tŷ dŷ nhŷ thŷ tŷ
   dŷ ddŷ nŷ dŷ dŷ
+  dy ddy ny dy dy
+  tŷô dŷô nhŷô thŷô tŷô
   afal afal afal afal hafal
   yn yn yn yn hyn
   """
@@ -60,12 +62,15 @@ pub data Settling {
   unless_after_unknown: Text,
 }
 
+pub data Circumflex { word: Text, reason: Text }
+
 pub data Files {
   entries: List<Entry>,
   rules: List<Rule>,
   impossible: List<Pair>,
   spellings: List<Spelling>,
   settling: List<Settling> = [],
+  circumflex: List<Circumflex> = [],
 }
 
 // A word of a phrase, what's written before it, and what the learner says of it.
@@ -176,6 +181,11 @@ pub fn some_files(edit rng: Rng) -> Files {
   }
 
   while rng.chance(0.75) { files.settling.push(some_settling(edit rng, files.entries)) }
+  for at in 0..rng.below(3) {
+    word = some_pattern(edit rng, files.entries, 0.5)
+    files.circumflex.push(Circumflex { word, reason: "Circumflex {at}." })
+  }
+
   files
 }
 
@@ -233,6 +243,7 @@ pub fn Files.sheets(self) -> Sheets {
   pairs = @impossible.map(pair => "{pair.first},{pair.second},Why.")
   spellings =
     @spellings.map(row => "{row.word},{row.before},{row.letters},{row.write},{row.reason}")
+  circumflex = @circumflex.map(row => "{row.word},{row.reason}")
   Sheets {
     tags: "tag\nfixed\n{tags.join("\n")}",
     words: "word,tags,meaning\n{words.join("\n")}",
@@ -240,12 +251,19 @@ pub fn Files.sheets(self) -> Sheets {
     impossible: "first,second,why\n{pairs.join("\n")}",
     spellings: "word,before,letters,write,reason\n{spellings.join("\n")}",
     settling: settling_csv(@settling),
+    circumflex: "word,reason\n{circumflex.join("\n")}",
   }
 }
 
 const marks: List<Text> = [
   "  ", ". ", "? ", "! ", ", ", "\n", "... ", " \"", "?! ", ".\" ", ".\n", ".? ", "., ",
 ]
+
+fn typed(edit rng: Rng, take word: Text) -> Text {
+  if rng.chance(0.4) { word = word.replace("ŷ", "y") }
+  if rng.chance(0.4) { word = word.replace("ô", "o") }
+  word
+}
 
 pub fn some_phrase(edit rng: Rng, files: Files) -> List<Piece> {
   var pieces = List<Piece>()
@@ -257,7 +275,7 @@ pub fn some_phrase(edit rng: Rng, files: Files) -> List<Piece> {
       word: match rng.below(12) {
         0 => "camel"
         1 => pick(edit rng, respellings)
-        else => pick(edit rng, forms)
+        else => typed(edit rng, pick(edit rng, forms))
       },
     })
   }
