@@ -25,6 +25,7 @@ pub type Dictionary {
   pub readonly tags: Set<Text>,
   pub readonly senses: List<Sense>,
   forms: Map<Text, List<Candidate>>,
+  bare_lookalikes: Map<Text, List<Candidate>> = Map(),
 }
 
 pub fn Sense.is_fixed(self) -> Bool { @tags.has("fixed") }
@@ -38,6 +39,11 @@ fn Sense.mutations(self) -> List<Mutation> {
 // There are none for an unknown word.
 pub fn Dictionary.candidates(self, written: Str) -> List<Candidate> {
   @forms.get(letters.key(written)) else []
+}
+
+// What else a known word could be, if a circumflex has been left off, as dy could be dŷ.
+pub fn Dictionary.lookalikes(self, written: Str) -> List<Candidate> {
+  @bare_lookalikes.get(letters.key(written)) else []
 }
 
 // A word that's listed with a mark at its end is known both with that mark and without it.
@@ -54,24 +60,27 @@ pub fn Dictionary.add_spelling(edit self, sense: Size, key: Str) {
   @add_form(key, Candidate { key, sense, mutation: :radical })
 }
 
-// Whether this is a known word, or is made of them, as a'r is. It may have opened a quote.
-fn Dictionary.can_read(self, key: Str) -> Bool {
+// Whether this is made of known words, as a'r is. An apostrophe at its start may open a quote.
+fn Dictionary.can_split(self, key: Str) -> Bool {
   unquoted = key.trim_prefix("'")
-  @knows(key)
-    or phrase.split(unquoted, word => @knows(word)).all(token => @knows(token.span.text(unquoted)))
+  phrase.split(unquoted, word => @knows(word)).all(token => @knows(token.span.text(unquoted)))
 }
 
 // Lets each form of the chosen senses be written without its circumflex. A spelling that can be
-// read as it stands is left out, or the dy of "dy gath" would be corrected.
+// read as it stands gets no new candidate, or the dy of "dy gath" could be corrected.
 pub fn Dictionary.add_bare_forms(edit self, is_chosen: fn(Sense) -> Bool) {
   listed = copy self
   for at, sense in listed.senses {
     if not is_chosen(sense) { continue }
     for mutation in sense.mutations() {
       key = letters.mutate(sense.key, mutation)
+      candidate = Candidate { key, sense: at, mutation, is_bare: true }
       for bare in circumflex.bare_keys(key) {
-        if listed.can_read(bare) { continue }
-        @add_form(bare, Candidate { key, sense: at, mutation, is_bare: true })
+        if listed.knows(bare) {
+          @bare_lookalikes.get_or_insert(bare, []).push(candidate)
+        } else if not listed.can_split(bare) {
+          @add_form(bare, candidate)
+        }
       }
     }
   }

@@ -48,7 +48,11 @@ pub data Settling {
 }
 
 // Which words are still recognized, and corrected, when their circumflex is left off.
-pub data Circumflex { word: Pattern, reason: Text }
+pub data Circumflex {
+  word: Pattern,
+  even_if_known_after: Pattern?,  // where that's so even if it then spells another word
+  reason: Text,
+}
 
 // Whether a rule reaches the word after this one: always, if it reached this one, or never.
 pub type Bearing = triggers | bridges | blocks
@@ -84,7 +88,7 @@ pub type Grammar {
   pub readonly impossible: List<ImpossiblePair>,
   pub readonly spellings: List<Spelling>,
   pub readonly settling: List<Settling>,
-  circumflex: List<Circumflex>,
+  pub readonly circumflex: List<Circumflex>,
   bearings: List<List<Bearing>>,  // worked out once, since each step of a search needs a whole row
 }
   claim are_bearings(@bearings, @dictionary.senses, @rules)
@@ -176,7 +180,7 @@ data SettlingRow is csv.Csv {
   unless_after_unknown: Text,
 }
 
-data CircumflexRow is csv.Csv { word: Text, reason: Text }
+data CircumflexRow is csv.Csv { word: Text, even_if_known_after: Text, reason: Text }
 
 fn parse_letter(name: Str) -> Letter fails BadRow {
   Letter.from_name(name) else fail BadRow { problem: "{name} isn't a Welsh letter" }
@@ -293,7 +297,11 @@ fn parse_settling(row: SettlingRow, known: Dictionary) -> Settling fails BadRow 
 }
 
 fn parse_circumflex(row: CircumflexRow, known: Dictionary) -> Circumflex fails BadRow {
-  Circumflex { word: pattern.parse(row.word, known), reason: parse_reason(row.reason) }
+  Circumflex {
+    word: pattern.parse(row.word, known),
+    even_if_known_after: parse_unless_blank(row.even_if_known_after, known),
+    reason: parse_reason(row.reason),
+  }
 }
 
 pub fn load(sheets: Sheets) -> Grammar {

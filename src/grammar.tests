@@ -127,7 +127,8 @@ test "a way to settle a word is refused if it has a mistake" {
 }
 
 test "a row of circumflex.csv is refused if it has a mistake" {
-  circumflex = "word,reason\n{each("nuon,Why.", "=ty,Why.", "noun,")}"
+  row = each("nuon,,Why.", "=ty,,Why.", ",nuon,Why.", "noun,,")
+  circumflex = "word,even_if_known_after,reason\n{row}"
   expect load(Sheets { ..starter.sheets(), circumflex }) fails sheet.BadSheet {
     file: "circumflex.csv",
     line: 2,

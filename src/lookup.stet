@@ -14,39 +14,7 @@ pub fn tokens_of(welsh: Grammar, text: Str) -> List<Token> {
   phrase.split(text, word => welsh.dictionary.knows(word))
 }
 
-// The choice names a word, and any meaning is one that the word can have.
-spec fn is_possible(welsh: Grammar, text: Str, tokens: [Token], choice: Intent) -> Bool {
-  any token in tokens {
-    token.span.start == choice.start
-      and if choice.wish is :meaning(wanted) {
-        welsh.dictionary.candidates(token.span.text(text)) returns _
-          and any candidate in welsh.dictionary.candidates(token.span.text(text)) {
-            meaning.has_meaning(welsh, candidate, wanted)
-          }
-      }
-  }
-}
-
-pub fn fits(welsh: Grammar, text: Str, meant: [Intent]) -> Bool {
-  claim result == every at, choice in meant {
-    is_possible(welsh, text, tokens_of(welsh, text), choice)
-      and every earlier in 0..at { meant[earlier].start != choice.start }
-  }
-
-  if meant.is_empty() { return true }
-  tokens = tokens_of(welsh, text)
-  for at, choice in meant {
-    token = tokens.first_where(token => token.span.start == choice.start) else return false
-    if meant[..at].any(earlier => earlier.start == choice.start) { return false }
-    :meaning(wanted) = choice.wish else continue
-    candidates = welsh.dictionary.candidates(token.span.text(text))
-    if not candidates.any(candidate => welsh.sense(candidate).meaning == wanted) { return false }
-  }
-
-  true
-}
-
-fn written_words(welsh: Grammar, text: Str, meant: [Intent]) -> List<Written> {
+fn as_written(welsh: Grammar, text: Str, meant: [Intent]) -> List<Written> {
   claim result.size == tokens_of(welsh, text).size and every at, token in tokens_of(welsh, text) {
     result[at].span == token.span
       and result[at].gap == token.gap
@@ -66,6 +34,71 @@ fn written_words(welsh: Grammar, text: Str, meant: [Intent]) -> List<Written> {
       welsh.dictionary.candidates(token.span.text(text))
     },
   })
+}
+
+// The other ways to read the known word at `at`, where circumflex.csv has them, as in "ei dy".
+fn lookalikes(welsh: Grammar, text: Str, words: [Written], at: Size) -> List<Candidate> {
+  word = words[at]
+  if at == 0 or word.gap is not :space or word.candidates.is_empty() { return [] }
+  welsh.dictionary.lookalikes(word.span.text(text)).filter(
+    candidate => welsh.circumflex_for(candidate).even_if_known_after is some(previous)
+      and settle.could_be(welsh, words[at - 1].candidates, previous)
+  )
+}
+
+// Whether putting one of these words in place of the other could bring in a lookalike, or lose one.
+pub fn could_change_lookalikes(welsh: Grammar, word: Str, replacement: Str) -> Bool {
+  (one, other) = (welsh.dictionary.candidates(word), welsh.dictionary.candidates(replacement))
+  [word, replacement].any(either => not welsh.dictionary.lookalikes(either).is_empty())
+    or welsh.circumflex.any(
+      row => row.even_if_known_after is some(previous)
+        and settle.differ(welsh, one, other, previous)
+    )
+}
+
+fn written_words(welsh: Grammar, text: Str, meant: [Intent]) -> List<Written> {
+  spec plain = as_written(welsh, text, meant)
+  claim result.size == plain.size and every at, word in plain {
+    result[at].span == word.span
+      and result[at].gap == word.gap
+      and result[at].candidates == word.candidates + lookalikes(welsh, text, plain, at)
+  }
+
+  words = as_written(welsh, text, meant)
+  List.filled_by(words.size, at => Written {
+    ..words[at],
+    candidates: words[at].candidates + lookalikes(welsh, text, words, at),
+  })
+}
+
+// The choice names a word, and any meaning is one that the word can have.
+spec fn is_possible(welsh: Grammar, words: [Written], choice: Intent) -> Bool {
+  any word in words {
+    word.span.start == choice.start
+      and if choice.wish is :meaning(wanted) {
+        any candidate in word.candidates { meaning.has_meaning(welsh, candidate, wanted) }
+      }
+  }
+}
+
+pub fn fits(welsh: Grammar, text: Str, meant: [Intent]) -> Bool {
+  claim result == every at, choice in meant {
+    is_possible(welsh, written_words(welsh, text, meant), choice)
+      and every earlier in 0..at { meant[earlier].start != choice.start }
+  }
+
+  if meant.is_empty() { return true }
+  words = written_words(welsh, text, meant)
+  for at, choice in meant {
+    word = words.first_where(word => word.span.start == choice.start) else return false
+    if meant[..at].any(earlier => earlier.start == choice.start) { return false }
+    :meaning(wanted) = choice.wish else continue
+    if not word.candidates.any(candidate => welsh.sense(candidate).meaning == wanted) {
+      return false
+    }
+  }
+
+  true
 }
 
 fn with_meaning(welsh: Grammar, candidates: [Candidate], wanted: Str) -> List<Candidate> {

@@ -47,13 +47,17 @@ fn circumflex_row(files: Files, entry: Entry) -> tutor.Circumflex? {
   files.circumflex.first_where(row => picks(row.word, entry))
 }
 
-// The meanings that a written word may have. An unknown word has none.
-fn meanings(files: Files, word: Str) -> List<Entry> {
+// The meanings that a written word may have, straight after a word that has those in `before`. An
+// unknown word has none.
+fn meanings(files: Files, word: Str, before: [Entry] = []) -> List<Entry> {
   plain = meanings_as_written(files, word)
-  if not plain.is_empty() { return plain }
-  files.entries.filter(
-    entry => circumflex_row(files, entry) is not none and with_circumflex(entry, word) is not none
-  )
+  files.entries.filter(entry => {
+    if plain.has(entry) { return true }
+    row = circumflex_row(files, entry) else return false
+    with_circumflex(entry, word) is not none
+      and (plain.is_empty()
+        or (row.even_if_known_after != "" and counts_as(row.even_if_known_after, before)))
+  })
 }
 
 // A word of the phrase, as one reading has it. An unknown word has no `entry`.
@@ -109,11 +113,20 @@ fn settles(row: Settling, items: [Item], known: [List<Entry>], at: Size) -> Bool
   false
 }
 
+// All the meanings of the word at `at`, unless it's left.
+fn meanings_at(files: Files, pieces: [Piece], at: Size) -> List<Entry> {
+  if pieces[at].wish is some(:leave) { return [] }
+  has_previous = at > 0
+    and pieces[at - 1].wish is not some(:leave)
+    and unread(files, pieces)[at].has_only_spaces_before()
+  before: List<Entry> = if has_previous { meanings(files, pieces[at - 1].word) } else { [] }
+  meanings(files, pieces[at].word, before)
+}
+
 // Those that are left by the learner's choices, and by any pronoun.
 fn every_reading(files: Files, pieces: [Piece]) -> List<List<Item>> {
   words = unread(files, pieces)
-  known =
-    pieces.map(piece => meanings(files, piece.word).filter(_ => piece.wish is not some(:leave)))
+  known = List.filled_by(pieces.size, at => meanings_at(files, pieces, at))
   var readings: List<List<Item>> = [[]]
   for at, word in words {
     var chosen = files.settling.first_where(row => settles(row, words, known, at))?.meaning
@@ -420,11 +433,11 @@ fn expected_offers(files: Files, pieces: [Piece]) -> List<Offer> {
 
 // Leaves some of the words, and chooses a meaning for some others.
 fn with_choices(edit rng: random.Rng, files: Files, take pieces: List<Piece>) -> List<Piece> {
-  for edit piece in pieces {
+  for at in 0..pieces.size {
     if rng.chance(0.1) {
-      piece.wish = :leave
-    } else if rng.chance(0.3) and rng.choice(meanings(files, piece.word)) is some(entry) {
-      piece.wish = :meaning(entry.name)
+      pieces[at].wish = :leave
+    } else if rng.chance(0.3) and rng.choice(meanings_at(files, pieces, at)) is some(entry) {
+      pieces[at].wish = :meaning(entry.name)
     }
   }
 

@@ -365,7 +365,7 @@ fn Analysis.could_be_resplit(self, welsh: Grammar, correction: Correction) -> Bo
 
 // A corrected phrase usually has a reading that satisfies the rules, and so is accepted. But if the
 // reading has an impossible pair, a new form may look like a word that avoids it. And the phrase
-// may be split in another way, or a pronoun may settle another word.
+// may be split in another way, a pronoun may settle another word, or a word may have a lookalike.
 fn Analysis.could_be_reread(self, welsh: Grammar, findings: [Finding]) -> Bool {
   @layers.any(steps => steps.any(step => step.judgment.cause is :impossible_pair))
     or findings.any(
@@ -373,6 +373,7 @@ fn Analysis.could_be_reread(self, welsh: Grammar, findings: [Finding]) -> Bool {
         reading => reading.corrections.any(
           correction => @could_be_resplit(welsh, correction)
             or settle.tells_apart(welsh, correction.text, correction.replacement)
+            or lookup.could_change_lookalikes(welsh, correction.text, correction.replacement)
         )
       )
     )

@@ -511,10 +511,52 @@ test "a word that has spellings isn't corrected twice" {
 }
 
 test "the first row of circumflex.csv that has a word gives its reason, and others stay unknown" {
-  circumflex = "word,reason\n=tŷ,House.\nnoun -name,Noun."
+  circumflex = "word,even_if_known_after,reason\n=tŷ,,House.\nnoun -name,,Noun."
   report = check(grammar.load(grammar.Sheets { ..starter.sheets(), circumflex }), "ty. Dwr. Sian")
   expect report.words.map(
     word => word.readings[0].reason.trim_prefix("Nothing here changes this word. ")
   ) == ["House.", "Noun."]
   expect report.unknown.map(word => word.text) == ["Sian"]
+}
+
+test "after a possessive, a word that spells another may still lack its circumflex" {
+  (text, suggestion) = each(
+    ("ei dy", "ei dŷ"),
+    ("Mae ei dy hi yma", "Mae ei thŷ hi yma"),
+    ("dy dy mawr", "dy dŷ mawr"),
+    ("fy dy", "fy nhŷ"),
+    ("i'w gan bert", "i'w gân bert"),
+    ("ein tan", "ein tân"),
+  )
+  expect checked(text).suggestions == [suggestion]
+}
+
+test "it doesn't past a mark or another word, or after an ending that may not be a possessive" {
+  text = each("ei, dy", "ei camel dy", "Dw i'n dy hoffi di", "Dw i'm mor hapus", "Dw'i mor hapus")
+  expect checked(text).verdict == :ok
+}
+
+test "such a word's meaning can be chosen just where it may be read that way" {
+  expect checked("ei dy", [means(3, "your")]).verdict == :ok
+  expect checked("ei dy", [means(3, "house")]).suggestions == ["ei dŷ"]
+  expect checked("ei dy", [leave(each(0, 3))]).verdict == :ok
+  expect not lookup.fits(starter_welsh, "ei dy", [leave(0), means(3, "house")])
+  expect not lookup.fits(starter_welsh, "dy gath", [means(0, "house")])
+}
+
+test "a suggestion isn't made if a lookalike would then settle a word, and leave a mistake" {
+  (after, suggestions) = each(("", 1), ("=fe", 0))
+  (header, _) = starter.sheets().settling.cut('\n')
+  welsh = grammar.load(grammar.Sheets {
+    tags: "tag\nfixed\nx",
+    words: "word,tags,meaning\nbe,x,what\nbe,,who\nfe,fixed,him\ndy,fixed,your\ntŷ,,house\nci,,dog",
+    rules: "after,across,word,letters,change,reason\nstart,,,,soft,Why.\nx,=dy,=ci,,soft,Why.",
+    impossible: "first,second",
+    spellings: "word,before,letters,write,reason",
+    settling: "{header}\n=be,what,=tŷ,,=ci,,,,Why.",
+    circumflex: "word,even_if_known_after,reason\n,{after},Why.",
+  })
+
+  expect (check(welsh, "fe dy ci").verdict is :ok) == (suggestions == 1)
+  expect check(welsh, "be dy ci").suggestions.size == suggestions
 }

@@ -9,7 +9,7 @@ import ./phrase { Gap, Span }
 // if it's unknown, or if the learner leaves it.
 pub data Written { span: Span, gap: Gap, candidates: List<Candidate> }
 
-fn could_be(welsh: Grammar, candidates: [Candidate], pattern: Pattern) -> Bool {
+pub fn could_be(welsh: Grammar, candidates: [Candidate], pattern: Pattern) -> Bool {
   claim result == meaning.counts_as(welsh, candidates, pattern)
 
   candidates.any(candidate => pattern.matches(welsh.sense(candidate)))
@@ -84,6 +84,6 @@ pub fn tells_apart(welsh: Grammar, word: Str, replacement: Str) -> Bool {
   })
 }
 
-fn differ(welsh: Grammar, one: [Candidate], other: [Candidate], pattern: Pattern) -> Bool {
+pub fn differ(welsh: Grammar, one: [Candidate], other: [Candidate], pattern: Pattern) -> Bool {
   could_be(welsh, one, pattern) != could_be(welsh, other, pattern)
 }

@@ -62,7 +62,7 @@ pub data Settling {
   unless_after_unknown: Text,
 }
 
-pub data Circumflex { word: Text, reason: Text }
+pub data Circumflex { word: Text, even_if_known_after: Text, reason: Text }
 
 pub data Files {
   entries: List<Entry>,
@@ -182,8 +182,11 @@ pub fn some_files(edit rng: Rng) -> Files {
 
   while rng.chance(0.75) { files.settling.push(some_settling(edit rng, files.entries)) }
   for at in 0..rng.below(3) {
-    word = some_pattern(edit rng, files.entries, 0.5)
-    files.circumflex.push(Circumflex { word, reason: "Circumflex {at}." })
+    files.circumflex.push(Circumflex {
+      word: some_pattern(edit rng, files.entries, 0.5),
+      even_if_known_after: some_pattern(edit rng, files.entries, 0.2),
+      reason: "Circumflex {at}.",
+    })
   }
 
   files
@@ -243,7 +246,7 @@ pub fn Files.sheets(self) -> Sheets {
   pairs = @impossible.map(pair => "{pair.first},{pair.second},Why.")
   spellings =
     @spellings.map(row => "{row.word},{row.before},{row.letters},{row.write},{row.reason}")
-  circumflex = @circumflex.map(row => "{row.word},{row.reason}")
+  circumflex = @circumflex.map(row => "{row.word},{row.even_if_known_after},{row.reason}")
   Sheets {
     tags: "tag\nfixed\n{tags.join("\n")}",
     words: "word,tags,meaning\n{words.join("\n")}",
@@ -251,7 +254,7 @@ pub fn Files.sheets(self) -> Sheets {
     impossible: "first,second,why\n{pairs.join("\n")}",
     spellings: "word,before,letters,write,reason\n{spellings.join("\n")}",
     settling: settling_csv(@settling),
-    circumflex: "word,reason\n{circumflex.join("\n")}",
+    circumflex: "word,even_if_known_after,reason\n{circumflex.join("\n")}",
   }
 }
 
