@@ -188,6 +188,16 @@ spec fn is_swapped(before: [u8], size: Int, start: [u8], after: [u8]) -> Bool {
     and is_recased(before[size..], after[start.size..])
 }
 
+pub spec fn changes_only_initial(
+  letter: Letter,
+  written: Str,
+  from: Mutation,
+  replacement: Str,
+  to: Mutation,
+) -> Bool {
+  is_swapped(written, initial(letter, from).size, initial(letter, to), replacement)
+}
+
 // A two-letter letter changes as a whole, or not at all, when `written` becomes `replacement`.
 pub spec fn keeps_whole(
   letter: Letter,
@@ -226,6 +236,9 @@ pub fn remutate_keeping_capitals(
   from: Mutation,
   to: Mutation,
 ) -> Text {
+  claim changes_only_initial(letter, written, from, result, to)
+  claim keeps_whole(letter, written, from, result, to)
+
   changed = remutate(written, letter, from, to)
   rest = written[initial(letter, from).size..]
   if rest.size == written.size or not is_capitalized(rest) { return changed }

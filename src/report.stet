@@ -3,7 +3,7 @@ part proofs/report
 
 import json { Json }
 import ./circumflex
-import ./dictionary { Sense }
+import ./dictionary { Candidate, Sense }
 import ./grammar { Grammar }
 import ./intent { Intent }
 import ./judge { Context }
@@ -75,12 +75,27 @@ spec fn Analysis.stands_apart(self, unknown: Unknown) -> Bool {
     }
 }
 
-// Where the reading corrects the word at `start`, it keeps this sense's two-letter letter whole.
-spec fn Reading.keeps_whole(self, start: Int, sense: Sense, written: Mutation) -> Bool {
+// The correction keeps this sense's two-letter letter whole, and changes nothing but the mutation
+// and a missing circumflex. So it never takes a circumflex away.
+spec fn is_well_spelled(
+  correction: Correction,
+  sense: Sense,
+  candidate: Candidate,
+  to: Mutation,
+) -> Bool {
+  (written, replacement) = (correction.text, correction.replacement)
+  if candidate.is_bare {
+    circumflex.is_faithful(sense.letter, written, candidate.mutation, replacement, to)
+  } else {
+    letters.keeps_whole(sense.letter, written, candidate.mutation, replacement, to)
+      and letters.changes_only_initial(sense.letter, written, candidate.mutation, replacement, to)
+  }
+}
+
+// That's so wherever the reading corrects the word at `start`.
+spec fn Reading.keeps_whole(self, start: Int, sense: Sense, candidate: Candidate) -> Bool {
   @base == sense.word and every correction in @corrections {
-    if correction.start == start {
-      letters.keeps_whole(sense.letter, correction.text, written, correction.replacement, @mutation)
-    }
+    if correction.start == start { is_well_spelled(correction, sense, candidate, @mutation) }
   }
 }
 
@@ -89,7 +104,7 @@ spec fn keeps_letters_whole(welsh: Grammar, word: Word, readings: [Reading]) -> 
   every reading in readings {
     any candidate in word.candidates {
       welsh.dictionary.senses.get(candidate.sense) is some(sense)
-        and reading.keeps_whole(word.span.start, sense, candidate.mutation)
+        and reading.keeps_whole(word.span.start, sense, candidate)
     }
   }
 }
@@ -145,11 +160,10 @@ fn Analysis.corrections(self, welsh: Grammar, at: Size, step: Step) -> List<Corr
   claim if @is_aligned() {
     every correction in result {
       if correction.start == @words[at].span.start {
-        letters.keeps_whole(
-          welsh.sense(step.candidate).letter,
-          correction.text,
-          step.candidate.mutation,
-          correction.replacement,
+        is_well_spelled(
+          correction,
+          welsh.sense(step.candidate),
+          step.candidate,
           step.judgment.mutation,
         )
       }
@@ -451,7 +465,8 @@ pub fn check(welsh: Grammar, text: Str, meant: [Intent] = []) -> Report {
   // Every correction points to its exact place, and never to an unknown word.
   claim every word in result.words { analyze(welsh, text, meant).are_well_placed(word.readings) }
 
-  // What the learner is told to write never splits a two-letter letter.
+  // What the learner is told to write never splits a two-letter letter, and putting back a
+  // circumflex changes nothing else but the mutation.
   claim every word in result.words { analyze(welsh, text, meant).spells_well(welsh, word) }
 
   // Each word that the dictionary lacks is listed as unknown, at its exact place.
