@@ -1,4 +1,5 @@
 // Tries the Welsh that comes with the server on everyday phrases.
+import unicode
 import ./dictionary { Sense }
 import ./grammar { Grammar }
 import ./letters { Mutation }
@@ -886,5 +887,30 @@ test "a suggestion is accepted where several rules meet" (words: List<(Everyday,
   text = words.map(((word, mutation)) => letters.mutate(word.name, mutation)).join(" ")
   for suggestion in report.check(welsh, text).suggestions {
     expect report.check(welsh, suggestion).verdict == :ok
+  }
+}
+
+fn without_circumflex(word: Str) -> Text { unicode.nfd(word).replace("\u{302}", "") }
+
+test "after any word, each form without its circumflex is corrected as it would be with it" {
+  sense = each(welsh.dictionary.senses.filter(one => without_circumflex(one.key) != one.key))
+  for mutation in Mutation.all {
+    whole = letters.mutate(sense.key, mutation)
+    bare = without_circumflex(whole)
+    if not welsh.dictionary.knows(whole) or bare is "dy" | "gan" | "dan" | "tan" | "mor" | "a" {
+      continue
+    }
+
+    for before in welsh.dictionary.senses.map(one => one.word) + ["camel", "ci,"] {
+      text = "{before} {whole} coch"
+      suggestions = report.check(welsh, text).suggestions
+      expect report.check(welsh, "{before} {bare} coch").suggestions
+        == if is_accepted(text) { [text] } else { suggestions }
+
+      // A circumflex that was written is never taken away.
+      expect suggestions.all(
+        other => unicode.nfd(other).count("\u{302}") == unicode.nfd(text).count("\u{302}")
+      )
+    }
   }
 }

@@ -37,6 +37,8 @@ fn try_largest(socket: net.Socket) {
   expect_reply(socket, request("i bore ma ".repeat(50)), `"verdict":"ok"`)
   expect_reply(socket, request("Mrs. Ddal ".repeat(50)), `"verdict":"ok"`)
   expect_reply(socket, request("beth " + "ddal ".repeat(99)), `"trigger":{"text":"beth"`)
+  expect_reply(socket, request("ty ".repeat(166)), `"end":497,"replacement":"tŷ"`)
+  expect_reply(socket, request("ei ty ".repeat(70)), `"suggestions":["ei dŷ ei dŷ`)
   expect_reply(socket, request("y ".repeat(250)), `"error":"reply_too_long"`)
   expect_reply(socket, request("fy cath").pad_end(65_507), `"suggestions":["fy nghath"]`)
   expect_reply(socket, request("a".repeat(65_000)), `"error":"phrase_too_long"`)
@@ -50,6 +52,8 @@ fn try_largest_with_choices(socket: net.Socket) {
   // This is about the slowest, since each of its eight suggestions has to be checked.
   slowest = "fy ddu ei ci ei ci ei ci be ma" + " na".repeat(156)
   expect_reply(socket, request_with(slowest, []), `"choices":[{"text":"ei"`)
+  bare = "ei dy ei ty ei ty ei ty be ma" + " na".repeat(156)
+  expect_reply(socket, request_with(bare, []), `"replacement":"thŷ"`)
   expect_reply(socket, request_with("a ".repeat(250), []), `{"text":"a","start":498`)
   expect_reply(socket, request_with("o law ".repeat(83), []), `"error":"reply_too_long"`)
   expect_reply(socket, request_with("ei nghi{" da".repeat(163)} hi.", []), `["ei chi da`)
