@@ -1,0 +1,63 @@
+# Reviews
+
+## 2027-01-09, at 793eae9
+
+### What was tried
+All on the built server, over loopback, so `needs_padding` was only read and not tried.
+- About 800,000 generated phrases, with mixed capitals, quotes, titles and both encodings of an
+  accent. Each correction was at its place, and none lost a circumflex. Each suggestion was
+  accepted, and each meaning on offer got the verdict shown. A bare word that spells no other word
+  got the same suggestions as it would with its circumflex.
+- About 500 everyday phrases by hand, and most of README.md's limits.
+- Odd JSON, the largest datagram, 500-byte phrases of ambiguous words, 16 callers at once and a
+  restart. Nothing panicked, was slow or went to the wrong caller.
+- Tutors' files with a BOM and CRLF, in the wrong encoding, cut short, empty, with each row twice,
+  with notes, and with new words and spellings.
+
+### Bugs, worst first
+1. **A note on a row of its own in impossible.csv turns off nearly all checking, with no warning.**
+   - Input: add the row `,,Rows added in January` to welsh/impossible.csv, whose third column, `why`,
+     is for notes. Send `fy cath`, `y afal` and `Dw i'n byw yn Caerdydd`.
+   - Right answer: each is `wrong`, as it is with the row `,,`, or else the server refuses the file.
+     README.md says that a column of notes "isn't read", so what's in it can't change an answer.
+     Such a row is refused in rules.csv, settling.csv and circumflex.csv.
+   - What it did: the server started, and each phrase was `ok`. For `fy cath`, `words` and `unknown`
+     were empty, so nothing shows that it wasn't checked.
+2. **"A big bedroom" is corrected to bad Welsh.**
+   - Input: `Mae gen i ystafell wely fawr`. Also `ystafell fyw fawr` and `siop lyfrau dda`.
+   - Right answer: `ok`. The adjective describes the first noun, which is feminine, so it softens.
+     The server knows every word, and accepts `ystafell wely`.
+   - What it did: `wrong`, with only `Mae gen i ystafell wely mawr`, `ystafell fyw mawr` and `siop
+     lyfrau da`.
+3. **"On the right" is corrected to "on the south".**
+   - Input: `Mae'r siop ar y dde`. Also `Trowch i'r dde`.
+   - Right answer: `ok`. *De* is feminine when it means "right", which words.csv gives as a meaning.
+   - What it did: `wrong`, with only `Mae'r siop ar y de` and `Trowch i'r de`. No other meaning is on
+     offer.
+4. **A word is softened after *ar hyd* (along).**
+   - Input: `Dw i'n cerdded ar hyd pont`.
+   - Right answer: `ok`. *Hyd* softens when it means "as far as", but *ar hyd* changes nothing.
+   - What it did: `wrong`, with only `Dw i'n cerdded ar hyd bont`.
+5. **A correction can lose the capital of a letter that it has no need to change.**
+   - Input: `yn cAERDYDD`. Or list `CDs,noun plural,CDs` in words.csv, and send `dy CDs`.
+   - Right answer: `yng nghAERDYDD` and `dy GDs`. NOTES.md says "A correction keeps the writer's
+     capitals", and `fy TRen` does get `fy NhRên`.
+   - What it did: `yng nghaERDYDD` and `dy Gds`.
+
+Bugs 2 to 4 follow the rules in welsh/, and rest on the reviewer's Welsh, which no tutor has checked.
+
+### For the owner to decide
+README.md or NOTES.md allows each of these, but each could hurt a learner.
+- **A bare *dŷ* can get the right words after it changed.** `Mae gen i dy mor fawr` (I have such a
+  big house) gets `Mae gen i dy fôr mawr` (I have your big sea), and `Prynais i dy gan Dewi` gets
+  `Prynais i dy gân Dewi`. The only mistake is in `dy`, which stays. Both are `ok` without
+  circumflex.csv.
+- **Common missing circumflexes are missed, and a learner can't ask for them.** `Mae gen i dy mawr`,
+  `o'i dy` and `yn y mor` are `ok`, and `Mae'r ty ar dan` gets `Mae'r tŷ ar dan`. Choosing "house"
+  for the first `dy`, or "sea" in `y mor`, is `bad_meant`.
+- **Words that the dictionary lacks are rewritten, in Welsh and in English.** `Os gwn i` (I wonder)
+  gets `Os cŵn i`, `can punt` gets `cân punt`, and `Thank you for coming` gets `Thank you fôr
+  coming`. SPEC.md says that unknown words are left untouched.
+- **Some good Welsh is marked wrong:** `Gwelodd ffrind ei dad hi`, `y llyfr dw i'n ddarllen`, `saith
+  ddiwrnod`, `'Beth wyt ti'n wneud heddi'`, and `Ma nhad yn dod`, whose suggestion loses the "my".
+- **Some mistakes are `ok`:** `Gwelais ei gath hi`, `Mae ei brawd o yma` and `dy llun`.
