@@ -61,3 +61,66 @@ README.md or NOTES.md allows each of these, but each could hurt a learner.
 - **Some good Welsh is marked wrong:** `Gwelodd ffrind ei dad hi`, `y llyfr dw i'n ddarllen`, `saith
   ddiwrnod`, `'Beth wyt ti'n wneud heddi'`, and `Ma nhad yn dod`, whose suggestion loses the "my".
 - **Some mistakes are `ok`:** `Gwelais ei gath hi`, `Mae ei brawd o yma` and `dy llun`.
+
+## 2027-01-09, at 7a5a890
+
+### What was tried
+This review looked where the one above didn't, and doesn't repeat its findings. All was on the built
+server, over loopback, so `needs_padding` still wasn't tried.
+- About 500 more phrases by hand: longer subjects, adverbs, numbers, and chat text such as links,
+  mentions, Markdown and invisible characters.
+- The servers from before the last two tickets, against today's on their own files. All 200,000
+  generated phrases got the same replies.
+- About 50 edits to the tutors' files: hyphens, accents, titles, new spellings, misnamed columns and
+  symbolic links. A file that links out of its folder is refused, with a message.
+- 100,000 words load in 0.3 s. With 30,000 words and 2,000 more rules, the slowest phrase in
+  test/run.stet takes 0.2 s.
+- IPv6, a burst of slow requests, callers that leave before the reply, a port that's in use, and
+  rules.csv emptied while the server runs. Nothing went wrong.
+
+### Bugs, worst first
+1. **A suggestion breaks a link, a mention or an email address.**
+   - Input: `Mae gen i dŷ: https://example.com/ty`. Also `Diolch @Sian!` and
+     `sian+cymraeg@example.com`.
+   - Right answer: `ok`, as `sian@example.com` is. An address isn't a Welsh word, and SPEC.md says
+     that unknown words are left untouched. The phrases come from a chat tool.
+   - What it did: `wrong`, with only `Mae gen i dŷ: https://example.com/tŷ`, `Diolch @Siân!` and
+     `siân+cymraeg@example.com`, each of which is another address.
+2. **A right mutation is taken away after "this man" or "Mum and Dad".**
+   - Input: `Mae gan y ferch hon gath`, `Rhaid i'r dyn hwn fynd`, `Prynodd Mam a Dad gar` and `Rhaid
+     i Mam a Dad fynd`.
+   - Right answer: `ok`. The last word softens however long the phrase before it is. The server knows
+     every word, and accepts `Mae gan y ferch yma gath` and `Prynodd Dad gar`.
+   - What it did: `wrong`, with only `… hon cath`, `… hwn mynd`, `… Dad car` and `… Dad mynd`.
+3. **"Best", "first" and "some day" lose the mutation that they have as adverbs.**
+   - Input: `Beth wyt ti'n hoffi orau?`, `Pwy sy'n mynd gyntaf?` and `Dw i'n mynd ryw ddydd`.
+   - Right answer: `ok`. They soften when they say how or when, as *bob dydd* does.
+   - What it did: `wrong`, with only `… hoffi gorau?`, `… mynd cyntaf?` and `… mynd rhyw ddydd`.
+4. **"A little black one" is corrected to a mix of genders.**
+   - Input: `Mae gen i un fach ddu`. Also `un fawr goch`.
+   - Right answer: `ok`, as `Mae gen i gath fach ddu` and `un fach` are. Each adjective softens when
+     *un* stands for a feminine noun.
+   - What it did: `wrong`, with only `Mae gen i un fach du` and `un fawr coch`.
+5. **"About ten" and "eleven years" are corrected to bad Welsh.**
+   - Input: `Mae rhyw ddeg o bobl yma` and `un mlynedd ar ddeg`.
+   - Right answer: `ok`. *Rhyw* softens a number as it does a noun, and *blynedd* takes a nasal
+     mutation after the *un* of a larger number.
+   - What it did: `wrong`, with only `Mae rhyw deg o bobl yma` and `un flynedd ar ddeg`.
+6. **A column whose name has two separate slips is ignored, with no warning.**
+   - Input: in rules.csv, write `unless_between` as `unles_betwen`, and send `Pwy sy'n ddod?`. Or
+     write `followed_by` as `folowed_bye`, and send `Gwelais i mis`.
+   - Right answer: the server exits with 2, as it does for `folowed by`. README.md says that "a name
+     that's a slip for one of the columns" is a mistake.
+   - What it did: the server started, and each phrase was `ok`. Both are `wrong` with the right names.
+
+Bugs 2 to 5 follow the rules in welsh/, and rest on the reviewer's Welsh, which no tutor has checked.
+
+### For the owner to decide
+- **An abbreviation's dot starts a sentence,** as NOTES.md says of any dot but a title's. So `Prynais
+  i e.e. gar` (I bought e.g. a car) gets `Prynais i e.e. car`.
+- **Those who are spoken to can't soften at the start of a sentence.** NOTES.md only allows that after
+  *da* or *iawn*. So `Ferched, dewch yma` (Girls, come here) gets `Merched, dewch yma`.
+- **Many rules with `earlier_in_sentence` can stall a short phrase.** Add a rule such as
+  `,,=golff,,,=a particle,,radical,R` for one meaning of each of 16 words that have several, and send
+  those words in one sentence. The request is stopped after 10 s, and gets no reply. With 12 it takes
+  0.25 s. It took a contrived file and phrase, so it isn't counted as a bug.
