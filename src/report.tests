@@ -560,3 +560,10 @@ test "a suggestion isn't made if a lookalike would then settle a word, and leave
   expect (check(welsh, "fe dy ci").verdict is :ok) == (suggestions == 1)
   expect check(welsh, "be dy ci").suggestions.size == suggestions
 }
+
+test "a note on a row of its own doesn't turn the checking off" {
+  impossible = starter.sheets().impossible + ",,Rows added in January"
+  welsh = grammar.load(grammar.Sheets { ..starter.sheets(), impossible })
+  expect check(welsh, "fy cath").suggestions == ["fy nghath"]
+  expect check(welsh, "y afal").suggestions == ["yr afal"]
+}
