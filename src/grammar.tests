@@ -1,4 +1,6 @@
+import random
 import ./starter
+import ./tutor
 
 fn with_rule(row: Str) -> Grammar {
   load(Sheets { ..starter.sheets(), rules: "after,across,word,letters,change,reason\n{row}" })
@@ -91,6 +93,56 @@ test "a file may have a column of notes, with or without the optional ones" {
   (optional, cell) = each(("", ""), (",followed_by", ","))
   rules = "after,across,word,letters,change,reason,{notes}{optional}\n,,,,soft,Why.,A note.{cell}"
   expect load(Sheets { ..starter.sheets(), rules }) == with_rule(",,,,soft,Why.")
+}
+
+// Some of these would mean something in another column.
+const remarks: List<Text> = ["", " ", "Added in January", "noun", "=cath", "soft", "a, \"b\"\nc"]
+
+// Adds a column of notes anywhere, writes anything in it and in the file's own such column, and
+// puts rows of nothing but notes among the others.
+fn annotated(edit rng: random.Rng, text: Str, own_column: Str = "why") -> Text {
+  rows = csv.rows(text, ',')
+  var names = copy rows[0], writer = csv.Writer.for_programs(',')
+  added = rng.below(names.size + 1)
+  names.insert(added, "comment")
+  writer.write_row(names)
+
+  var body = rows[1..].map(row => row[..added] + [""] + row[added..])
+  for _ in 0..3 {
+    body.insert(rng.below(body.size + 1), List.filled(names.size, ""))
+  }
+
+  for edit row in body {
+    for at, name in names {
+      if at == added or name == own_column { row[at] = remarks[rng.below(remarks.size)] }
+    }
+
+    writer.write_row(row)
+  }
+
+  writer.take_text()
+}
+
+// An answer depends only on the request and on what's loaded.
+test "whatever is written in columns of notes, the same grammar is loaded" (seed: u64) {
+  var rng = random.new(seed)
+  plain = if rng.chance(0.1) { starter.sheets() } else { tutor.some_files(edit rng).sheets() }
+  with_notes = Sheets {
+    tags: annotated(edit rng, plain.tags, own_column: "meaning"),
+    words: annotated(edit rng, plain.words),
+    rules: annotated(edit rng, plain.rules),
+    impossible: annotated(edit rng, plain.impossible),
+    spellings: annotated(edit rng, plain.spellings),
+    settling: annotated(edit rng, plain.settling),
+    circumflex: annotated(edit rng, plain.circumflex),
+  }
+
+  expect load(with_notes) == load(plain)
+}
+
+test "rows aren't skipped as notes because their columns are misnamed" {
+  impossible = each("First,Second,why", "first,secnod,why") + "\n,noun,Why."
+  expect load(Sheets { ..starter.sheets(), impossible }) fails sheet.BadSheet { line: 2, .. }
 }
 
 test "a spelling is one word, for a word that never mutates" {
