@@ -29,6 +29,7 @@
 11. Putting back a circumflex keeps my capitals, and changes nothing else in my word but a mutation
     that it needs.
 12. A circumflex that I wrote is never taken away, unless the tutors spell that word another way.
+13. What a tutor writes in a column of notes never changes an answer.
 
 ## Other rules that a user would notice
 - A reading gives each word one meaning, both as a trigger and as a word that's changed.

@@ -10,8 +10,8 @@ pub BadSheet is Shown {
   fn text(self) -> LogLine { "{@file}, line {@line}: {@problem}" }
 }
 
-// Passes each row to `parse`, except for the blank ones that a spreadsheet leaves. The file may
-// lack the `optional_columns`.
+// Passes each row to `parse`, except for those that are blank or have nothing but notes. The file
+// may lack the `optional_columns`.
 pub fn read<Row: csv.Csv + Owned, T: Owned>(
   file: Str,
   text: Str,
@@ -20,6 +20,7 @@ pub fn read<Row: csv.Csv + Owned, T: Owned>(
 ) -> List<T> fails BadSheet {
   var reader = csv.named_reader(text, ',') catch e { fail unreadable(file, e) }
   refuse_misspelled(file, reader.names, optional_columns)
+  columns = csv.column_names<Row>()
   var parsed = List<T>()
   while reader.next() catch e { fail unreadable(file, e) } {
     if reader.row.all(cell => cell.is_blank()) { continue }
@@ -27,6 +28,8 @@ pub fn read<Row: csv.Csv + Owned, T: Owned>(
       fail BadSheet { file, line: reader.line, problem: "column {e.column}: {e.message}" }
     }
 
+    // This comes after decoding, so that a misnamed column is refused and not taken for notes.
+    if columns.filter_map(column => reader.get(column)).all(cell => cell.is_blank()) { continue }
     parsed.push(parse(row) catch e {
       fail BadSheet { file, line: reader.line, problem: e.problem }
     })
