@@ -567,3 +567,26 @@ test "a note on a row of its own doesn't turn the checking off" {
   expect check(welsh, "fy cath").suggestions == ["fy nghath"]
   expect check(welsh, "y afal").suggestions == ["yr afal"]
 }
+
+test "an address is left as it is" {
+  text = each(
+    "Mae gen i dŷ: https://example.com/ty",
+    "Diolch @Sian!",
+    "sian+cymraeg@example.com",
+    "example.com/ty",
+    "#ty",
+  )
+  expect checked(text).verdict == :ok
+}
+
+test "the words around an address are still corrected, and so are words that only look like one" {
+  (text, suggestion) = each(
+    ("Mae gen i ty: https://example.com/ty", "Mae gen i dŷ: https://example.com/ty"),
+    ("Diolch @Sian! Gath ydy hon", "Diolch @Sian! Cath ydy hon"),
+    ("#ty\nty", "#ty\ntŷ"),
+    ("Diolch Sian!", "Diolch Siân!"),
+    ("ci/ty", "ci/tŷ"),
+    ("ci/ty.", "ci/tŷ."),
+  )
+  expect checked(text).suggestions == [suggestion]
+}
