@@ -102,6 +102,26 @@ fn word_spans(phrase: Str) -> List<Span> {
 
 pub fn is_one_word(text: Str) -> Bool { word_spans(text) is [span] and span.text(text) == text }
 
+// Whether text that has no spaces in it is a link, a mention or the like.
+pub fn is_address(text: Str) -> Bool {
+  text.has('@')
+    or text.has('#')
+    or text.contains("://")
+    or (text.cut('.').1 is some(after_dot) and after_dot.has('/'))
+}
+
+// Each address reaches from one space or line break to the next.
+pub fn addresses(phrase: Str) -> List<Span> {
+  var spans = List<Span>(), start = 0
+  for (at, c) in unicode.char_indices(phrase).list() + [(phrase.size, ' ')] {
+    if not c.is_space() { continue }
+    if is_address(phrase[start..at]) { spans.push(Span { start, end: at }) }
+    start = at + c.utf8_size()
+  }
+
+  spans
+}
+
 // Where a known word such as the 'r of "mae'r" begins, if one ends this word.
 fn contraction_start(word: Str, is_known: fn(Str) -> Bool) -> Size? {
   (at, _) = try unicode.char_indices(word).list().last_where(((_, c)) => is_apostrophe(c))

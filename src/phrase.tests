@@ -55,3 +55,9 @@ test "a combining mark belongs to what it follows, and so is only in a word afte
     expect texts("ty{mark}{mark}-fy") == ["ty{mark}{mark}-fy"]
   }
 }
+
+fn address_texts(phrase: Str) -> List<Text> { addresses(phrase).map(span => "{span.text(phrase)}") }
+
+expect address_texts("@a b# c://d e.f/g (h.i-j/k)!") == ["@a", "b#", "c://d", "e.f/g", "(h.i-j/k)!"]
+expect address_texts("a/b c/d.e f:/g h. /i j: //k").is_empty()
+expect address_texts("tŷ\u{a0}#tŷ\ntŷ\t@\u{2028}tŷ") == ["#tŷ", "@"]

@@ -447,6 +447,16 @@ fn Analysis.unknown_words(self) -> List<Unknown> {
   @unknown.map(span => Unknown { text: span.text(@text), start: span.start, end: span.end })
 }
 
+spec fn spares(words: [Finding], address: Span) -> Bool {
+  every word in words {
+    every reading in word.readings {
+      every correction in reading.corrections {
+        correction.end <= address.start or address.end <= correction.start
+      }
+    }
+  }
+}
+
 pub fn check(welsh: Grammar, text: Str, meant: [Intent] = []) -> Report {
   // A phrase is never marked wrong if one of its readings satisfies the rules.
   claim every reading: [Choice] {
@@ -464,6 +474,9 @@ pub fn check(welsh: Grammar, text: Str, meant: [Intent] = []) -> Report {
 
   // Every correction points to its exact place, and never to an unknown word.
   claim every word in result.words { analyze(welsh, text, meant).are_well_placed(word.readings) }
+
+  // No correction touches an address.
+  claim every address in phrase.addresses(text) { spares(result.words, address) }
 
   // What the learner is told to write never splits a two-letter letter, and putting back a
   // circumflex changes nothing else but the mutation.

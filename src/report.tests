@@ -590,3 +590,54 @@ test "the words around an address are still corrected, and so are words that onl
   )
   expect checked(text).suggestions == [suggestion]
 }
+
+const address_signs: List<Text> = ["@", "#", "://", "./", ".com/", ".x-y/"]
+
+const address_marks: List<Text> = [
+  "",
+  "/",
+  "+",
+  "?",
+  "=",
+  ":",
+  "(",
+  "'",
+  "~",
+  "&",
+  "🐈",
+  "\u{200b}",
+]
+
+// Some of these are wrong wherever they stand, and the others may be.
+const address_words: List<Text> = ["ty", "Sian", "y", "yn", "gath", "afal", "mae'r", "Dr", ""]
+
+fn some_address(edit rng: random.Rng) -> Text {
+  var parts = List<Text>()
+  for _ in 0..rng.between(1, 4) {
+    parts.push(address_marks[rng.below(address_marks.size)])
+    parts.push(address_words[rng.below(address_words.size)])
+  }
+
+  parts.insert(rng.below(parts.size + 1), address_signs[rng.below(address_signs.size)])
+  parts.join("")
+}
+
+test "wherever an address stands, its words are unknown, and each suggestion keeps it whole" (
+  seed: u64,
+  before: List<Piece>,
+  after: List<Piece>,
+) {
+  var rng = random.new(seed)
+  for space in [" ", "\n", "\u{a0}"] {
+    (start, address) = (phrase_of(before) + space, some_address(edit rng))
+    text = start + address + space + phrase_of(after)
+    report = checked(text)
+    for token in tokens_of(starter_welsh, text) {
+      if start.size <= token.span.start < start.size + address.size {
+        expect report.unknown.any(word => word.start == token.span.start)
+      }
+    }
+
+    for suggestion in report.suggestions { expect suggestion.contains(space + address + space) }
+  }
+}
