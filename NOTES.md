@@ -30,6 +30,7 @@
     that it needs.
 12. A circumflex that I wrote is never taken away, unless the tutors spell that word another way.
 13. What a tutor writes in a column of notes never changes an answer.
+14. No correction ever touches an address, such as a link or a mention.
 
 ## Other rules that a user would notice
 - A reading gives each word one meaning, both as a trigger and as a word that's changed.
@@ -45,7 +46,9 @@
 - A choice has just two members, and neither is null. Its `start` is written as a whole number.
 - A request that has `phrase`, `id` or `meant` twice gets no reply.
 - A word's meanings are in the order of the first row that gives it each of them.
-- A title that I leave is unknown, but its dot still ends no sentence.
+- A title that I leave, or that's in an address, is unknown, but its dot still ends no sentence.
+- An address is split into words as any other text is, and each is listed as unknown. A mark inside
+  it counts as it would anywhere, so the `?` of a link stops an earlier word from counting.
 - For a pronoun that settles a word:
   - A word that I leave is unknown. A meaning that I choose for any other word makes no difference,
     even for the pronoun.

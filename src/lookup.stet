@@ -14,21 +14,28 @@ pub fn tokens_of(welsh: Grammar, text: Str) -> List<Token> {
   phrase.split(text, word => welsh.dictionary.knows(word))
 }
 
+// The word is unknown whatever the dictionary says.
+spec fn is_set_aside(text: Str, meant: [Intent], span: Span) -> Bool {
+  intent.wish_for(meant, span.start) is some(:leave) or span.touches_any(phrase.addresses(text))
+}
+
 fn as_written(welsh: Grammar, text: Str, meant: [Intent]) -> List<Written> {
   claim result.size == tokens_of(welsh, text).size and every at, token in tokens_of(welsh, text) {
     result[at].span == token.span
       and result[at].gap == token.gap
-      and if intent.wish_for(meant, token.span.start) is some(:leave) {
+      and if is_set_aside(text, meant, token.span) {
         result[at].candidates.is_empty()
       } else {
         result[at].candidates == welsh.dictionary.candidates(token.span.text(text))
       }
   }
 
+  addresses = phrase.addresses(text)
   tokens_of(welsh, text).map(token => Written {
     span: token.span,
     gap: token.gap,
-    candidates: if intent.wish_for(meant, token.span.start) is some(:leave) {
+    candidates: if intent.wish_for(meant, token.span.start) is some(:leave)
+        or token.span.touches_any(addresses) {
       []
     } else {
       welsh.dictionary.candidates(token.span.text(text))
@@ -173,11 +180,10 @@ pub fn look_up(welsh: Grammar, text: Str, meant: [Intent]) -> Lookup {
     }
   }
 
-  // A word is unknown if the dictionary lacks it or the learner leaves it, and is otherwise
-  // checked.
+  // A word is unknown if the dictionary lacks it, the learner leaves it or it's in an address, and
+  // is otherwise checked.
   claim every token in tokens_of(welsh, text) {
-    if not welsh.dictionary.knows(token.span.text(text))
-        or intent.wish_for(meant, token.span.start) is some(:leave) {
+    if not welsh.dictionary.knows(token.span.text(text)) or is_set_aside(text, meant, token.span) {
       result.unknown.has(token.span)
     } else {
       any word in result.words { word.span == token.span }
@@ -186,6 +192,7 @@ pub fn look_up(welsh: Grammar, text: Str, meant: [Intent]) -> Lookup {
 
   claim every choice in meant { result.obeys(welsh, choice) }
   claim every word in result.words { welsh.dictionary.knows(word.span.text(text)) }
+  claim every word in result.words { not word.span.touches_any(phrase.addresses(text)) }
   claim every span in result.unknown {
     every word in result.words { word.span.end <= span.start or span.end <= word.span.start }
   }

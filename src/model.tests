@@ -89,7 +89,7 @@ fn Item.follows_sentence_end(self) -> Bool {
 
 fn counts_as(pattern: Str, entries: [Entry]) -> Bool { entries.any(entry => picks(pattern, entry)) }
 
-// `known` has all of each word's meanings, unless it's left.
+// `known` has all of each word's meanings, unless it's set aside.
 fn settles(row: Settling, items: [Item], known: [List<Entry>], at: Size) -> Bool {
   if at > 0 and items[at].marks().trim_chars(" ").is_empty() {
     if row.unless_after_unknown == "yes" and known[at - 1].is_empty() { return false }
@@ -113,11 +113,21 @@ fn settles(row: Settling, items: [Item], known: [List<Entry>], at: Size) -> Bool
   false
 }
 
-// All the meanings of the word at `at`, unless it's left.
+// Whether the word at `at` is left, or is in an address.
+fn is_set_aside(pieces: [Piece], at: Size) -> Bool {
+  before = tutor.text_of(pieces[..at + 1]).replace("\n", " ")
+  after = tutor.text_of(pieces[at + 1..]).replace("\n", " ")
+  unspaced = (before.cut_last(' ').1 else before) + after.cut(' ').0
+  pieces[at].wish is some(:leave)
+    or ["@", "#", "://"].any(sign => unspaced.contains(sign))
+    or (unspaced.find('.') is some(dot) and unspaced.find_last('/') is some(slash) and dot < slash)
+}
+
+// All the meanings of the word at `at`, unless it's set aside.
 fn meanings_at(files: Files, pieces: [Piece], at: Size) -> List<Entry> {
-  if pieces[at].wish is some(:leave) { return [] }
+  if is_set_aside(pieces, at) { return [] }
   has_previous = at > 0
-    and pieces[at - 1].wish is not some(:leave)
+    and not is_set_aside(pieces, at - 1)
     and unread(files, pieces)[at].has_only_spaces_before()
   before: List<Entry> = if has_previous { meanings(files, pieces[at - 1].word) } else { [] }
   meanings(files, pieces[at].word, before)

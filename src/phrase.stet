@@ -23,6 +23,12 @@ pub data Token { span: Span, gap: Gap }
 
 pub fn Span.text(self, phrase: Str) -> Str { phrase[@start..@end] }
 
+pub fn Span.touches_any(self, others: [Span]) -> Bool {
+  claim result == any other in others { other.start < @end and @start < other.end }
+
+  others.any(other => other.start < @end and @start < other.end)
+}
+
 pub fn starts_with_apostrophe(text: Str) -> Bool {
   text.bytes.decode_char(0) is some((first, _)) and is_apostrophe(first)
 }

@@ -367,10 +367,11 @@ fn Analysis.suggestions(self, welsh: Grammar, meant: [Intent]) -> List<Suggestio
 fn Analysis.is_wrong(self) -> Bool { @layers.any(steps => steps.any(step => step.is_wrong())) }
 
 // A correction beside an apostrophe may change where the words are split, and one that makes or
-// unmakes a title changes the gap after it.
+// unmakes a title changes the gap after it. A tutor's spelling could even make an address.
 fn Analysis.could_be_resplit(self, welsh: Grammar, correction: Correction) -> Bool {
   phrase.ends_with_apostrophe(@text[..correction.start])
     or phrase.starts_with_apostrophe(@text[correction.end..])
+    or phrase.is_address(correction.replacement)
     or [correction.text, correction.replacement].any(
       word => phrase.starts_with_apostrophe(word)
         or phrase.is_title(word, listed => welsh.dictionary.knows(listed))

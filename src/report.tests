@@ -641,3 +641,16 @@ test "wherever an address stands, its words are unknown, and each suggestion kee
     for suggestion in report.suggestions { expect suggestion.contains(space + address + space) }
   }
 }
+
+test "a word of an address may be left, and has no meaning to choose" {
+  expect checked("#ty", [leave(1)]).unknown == [Unknown { text: "ty", start: 1, end: 3 }]
+  expect not lookup.fits(starter_welsh, "#ty", [means(1, "house")])
+}
+
+test "a suggestion isn't made if its new spelling would hide a word that it needs in an address" {
+  spellings = "word,before,letters,write,reason\nprogressive,,,y@n,Why."
+  welsh = grammar.load(grammar.Sheets { ..starter.sheets(), spellings })
+  expect check(welsh, "Beth, yn hoffi wneud").suggestions == ["Beth, y@n hoffi wneud"]
+  expect check(welsh, "Beth,y@n hoffi wneud").verdict == :wrong
+  expect check(welsh, "Beth,yn hoffi wneud").suggestions == []
+}

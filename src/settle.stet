@@ -6,7 +6,7 @@ import ./pattern { Pattern }
 import ./phrase { Gap, Span }
 
 // A word of the phrase, with all of its ways to be read, whichever meaning was chosen. It has none
-// if it's unknown, or if the learner leaves it.
+// if it's unknown or in an address, or if the learner leaves it.
 pub data Written { span: Span, gap: Gap, candidates: List<Candidate> }
 
 pub fn could_be(welsh: Grammar, candidates: [Candidate], pattern: Pattern) -> Bool {

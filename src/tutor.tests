@@ -259,7 +259,8 @@ pub fn Files.sheets(self) -> Sheets {
 }
 
 const marks: List<Text> = [
-  "  ", ". ", "? ", "! ", ", ", "\n", "... ", " \"", "?! ", ".\" ", ".\n", ".? ", "., ",
+  "  ", ". ", "? ", "! ", ", ", "\n", "... ", " \"", "?! ", ".\" ", ".\n", ".? ", "., ", " @", "# ",
+  "/", "./", "://",
 ]
 
 fn typed(edit rng: Rng, take word: Text) -> Text {
