@@ -148,6 +148,11 @@ const right_phrases = """
   ddwy eiliad yn ôl
   ddau eiliad yn ôl
   Mae'n well bore ma na phrynhawn ma.
+  Mae gan y ferch hon gath
+  Rhaid i'r dyn hwn fynd
+  Prynodd Mam a Dad gar
+  Rhaid i Mam a Dad fynd
+  Mae gan Siân a Tom gi
   """
 
 // Each line has a mistake, and then every suggestion.
@@ -225,6 +230,8 @@ const mistakes = """
   Mae hefyd nghath yma | Mae hefyd cath yma
   cath fach iawn goffi | cath fach iawn coffi
   ers ddwy eiliad | ers dwy eiliad
+  Mae gen i gi a gath | Mae gen i gi a chath
+  Mae'r dyn hwn yn fynd | Mae'r dyn hwn yn mynd
   """
 
 test "good Welsh is accepted" {
