@@ -757,6 +757,52 @@ test "a verb or a preposition reaches every word across yma, iawn and pwy as it 
   }
 }
 
+const subjects: List<Text> = [
+  "Dad",
+  "Aberystwyth",
+  "ein tad",
+  "tri phlentyn",
+  "unrhyw blentyn",
+  "yr hen ddyn tal iawn",
+  "y dyn hwn",
+  "y ferch hon",
+  "y plant hyn",
+  "y dyn yma",
+  "y dyn ma",
+]
+
+// Each subject, and each two that "and", "or" or "nor" can join.
+fn joined_subjects() -> List<Text> {
+  var all = copy subjects
+  for first in subjects {
+    all += ["a Dad", "a thad", "a'r ci", "ac athro", "neu Tom", "na Dewi"].map(
+      second => "{first} {second}"
+    )
+    all += subjects.filter(second => second.starts_with("y")).map(second => "{first} ac {second}")
+  }
+
+  all
+}
+
+test "what softens after a short subject does so after any longer one" {
+  lead = each("Mae gan", "Rhaid i", "Prynodd", "Gwelodd y ci a")
+  for subject in joined_subjects() {
+    // The lead has its own effect on the subject's first word.
+    start = report.check(welsh, "{lead} {subject}").suggestions.first() else "{lead} {subject}"
+    for word in ["gath", "gar", "fynd", "dri chi", "brif gar"] {
+      expect report.check(welsh, "{start} {word}").suggestions == []
+    }
+  }
+}
+
+test "the word straight after a conjunction is judged the same whether or not a verb reaches it" {
+  conjunction = each(words_tagged("conjunction"))
+  for form in radical_and_soft_forms() {
+    expect is_accepted("Mae gen i gi {conjunction} {form}")
+      == is_accepted("ci {conjunction} {form}")
+  }
+}
+
 const titles: List<Text> = ["Mr", "Mrs", "Ms", "Dr", "dr", "MRS"]
 
 test "no form of any word is checked after a title, with its dot or without it" {
