@@ -88,8 +88,9 @@ In the Welsh that comes with the server:
   other form is corrected to that. But between a verbnoun and a pronoun, *bod* means "that" and may
   still be *mod*, as in *Beth wyt ti'n gweld mod i'n wneud?*
 - *Bwy* and *phwy* count as *pwy* does, and *ba*, *pha* and *mha* as *pa* does. None is corrected.
-- A verb or a preposition reaches across *pwy*, *bwy*, *phwy*, *yma* and *iawn*, as in *Rhaid i bwy
-  fynd?*
+- A verb or a preposition reaches across *pwy*, *bwy*, *phwy*, *yma*, *iawn*, *hwn*, *hon*, *hyn*,
+  *a*, *ac*, *neu* and the *na* that means "nor" or "than", as in *Rhaid i Mam a Dad fynd*. It doesn't
+  change the word straight after such a conjunction.
 - A verbnoun straight after *newydd* softens, and so does a noun straight after *sut*.
 - A number from one to nine may stay as it is straight after another number, or change as that
   number would have it. It still changes its own noun.

@@ -28,6 +28,7 @@ her,Her
 adds_h,A possessive that adds an h and changes nothing else
 preposition,A preposition
 conjunction,A conjunction
+joins,"A conjunction that can join two nouns, as in Mam a Dad"
 in,"The yn that means ""in"""
 predicate,The yn that comes before a description
 progressive,The yn that comes before an action

@@ -49,10 +49,10 @@ efo,fixed preposition keeps,with
 fel,fixed preposition keeps,like
 ers,fixed preposition keeps,since
 gen,fixed preposition,"with (me, you)"
-a,fixed conjunction aspirates,and
-na,fixed conjunction aspirates,"than, nor"
-neu,fixed conjunction softens,or
-ac,fixed conjunction,and
+a,fixed conjunction joins aspirates,and
+na,fixed conjunction joins aspirates,"than, nor"
+neu,fixed conjunction joins softens,or
+ac,fixed conjunction joins,and
 ond,fixed conjunction,but
 os,fixed conjunction,if
 achos,fixed conjunction,because
