@@ -153,6 +153,10 @@ const right_phrases = """
   Prynodd Mam a Dad gar
   Rhaid i Mam a Dad fynd
   Mae gan Siân a Tom gi
+  Mae gen i ystafell wely fawr
+  ystafell fyw fawr
+  siop lyfrau dda
+  ystafell wely mawr
   """
 
 // Each line has a mistake, and then every suggestion.
@@ -232,6 +236,9 @@ const mistakes = """
   ers ddwy eiliad | ers dwy eiliad
   Mae gen i gi a gath | Mae gen i gi a chath
   Mae'r dyn hwn yn fynd | Mae'r dyn hwn yn mynd
+  llyfr plant dda | llyfr plant da
+  y gath fach du | y gath fach ddu
+  Mae gan Siân gi ddu | Mae gan Siân gi du
   """
 
 test "good Welsh is accepted" {
