@@ -904,6 +904,29 @@ test "an iawn among a noun's adjectives makes no difference to those after it" {
   }
 }
 
+fn is_feminine(sense: Sense) -> Bool { sense.tags.has("feminine") and not sense.tags.has("plural") }
+
+test "after a feminine noun and a word that describes it, an adjective may agree with either" {
+  (before, after) = each(("ystafell ", " "), ("y gath fach ", " "), ("siop ", " hir iawn "))
+  for second in tagged("noun") + tagged("verbnoun") {
+    described = before
+      + if can_change(second) { letters.mutate(second.key, :soft) } else { second.key }
+    expect is_accepted("{described}{after}goch") and is_accepted("{described}{after}fach")
+    if not is_feminine(second) { expect is_accepted("{described}{after}coch") }
+  }
+}
+
+test "that's so for every feminine singular noun but a name, and for no other noun" {
+  for first in tagged("noun") {
+    // A weekday or a title may hide a trigger.
+    if first.tags.has("weekday") or first.word.ends_with(".") { continue }
+    senses = welsh.dictionary.candidates(first.word).map(candidate => welsh.sense(candidate))
+    expect is_accepted("{first.word} afal goch") == senses.any(
+      one => is_feminine(one) and not one.tags.has("name") and not one.tags.has("place")
+    )
+  }
+}
+
 // These words meet in the rules for numbers, names, thanks, questions, times, titles and adverbs,
 // and many have several senses.
 type Everyday =
