@@ -123,3 +123,5 @@ In the Welsh that comes with the server:
 - A noun may soften straight after *hefyd*, *yma*, *ma*, *'ma*, *yno*, *ddoe*, *heddiw*, *heno*,
   *fory* or *yfory*.
 - An *iawn* after a noun or among its adjectives makes no difference to the adjectives after it.
+- An adjective may soften or stay after a feminine singular noun and the nouns or verbnouns that
+  follow it, unless the last of those is feminine too. The first noun can't be a name or a place.

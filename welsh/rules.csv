@@ -55,6 +55,7 @@ verb or preposition or =yna,noun or article or possessive or adjective or before
 feminine -plural,adjective or =iawn,=bach,,,,,soft or radical,"Bach softens after a feminine singular noun, though often not in the north."
 feminine -plural,adjective or =iawn,adjective,,,,,soft,An adjective softens after a feminine singular noun.
 feminine -plural,adjective,noun or verbnoun,,,,,radical or soft,This softens if it describes the feminine noun before it.
+feminine -plural -name -place,noun or verbnoun or adjective or =iawn,adjective,,,,,radical or soft,"An adjective softens if it describes this feminine noun, and stays as it is if it describes the word between them."
 hides_trigger,adjective or =iawn,adjective,,,,,radical or soft,"This may soften for a word further back, as in nos Lun ddiwethaf."
 noun,adjective or =iawn,adjective,,,,,radical,An adjective stays as it is after a masculine or plural noun.
 start,,verb,,,,,radical or soft or aspirate,A verb may change at the start of a question or a denial.
