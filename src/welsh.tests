@@ -157,6 +157,9 @@ const right_phrases = """
   ystafell fyw fawr
   siop lyfrau dda
   ystafell wely mawr
+  Mae'r siop ar y dde
+  Trowch i'r dde
+  Dw i'n byw yn y de
   """
 
 // Each line has a mistake, and then every suggestion.
