@@ -499,6 +499,25 @@ test "eiliad has either gender, and is otherwise accepted just where awr is" {
   }
 }
 
+// Each line has a noun of either gender, and then a masculine and a feminine one that begin as it
+// does and have its other tags.
+const either_gender = """
+  de drws desg
+  gwaith gwin gwlad
+  """
+
+test "a noun of either gender is accepted wherever a masculine or a feminine one is" {
+  nouns = each(either_gender.lines()).words().map(word => "{word}")
+  for before in welsh.dictionary.senses {
+    for mutation in [Mutation.radical, :soft] {
+      for after in ["", " coch", " goch"] {
+        texts = nouns.map(noun => "{before.word} {letters.mutate(noun, mutation)}{after}")
+        if texts[1..].any(text => is_accepted(text)) { expect is_accepted(texts[0]) }
+      }
+    }
+  }
+}
+
 test "a number may soften by itself before a unit of time, and before no other noun" {
   before = each("", "Mae e'n dod ")
   number = sense_of(each(tagged("numeral").map(number => number.word)))
