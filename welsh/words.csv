@@ -289,6 +289,7 @@ cegin,noun feminine,kitchen
 coeden,noun feminine,tree
 Cymraeg,noun feminine,the Welsh language
 chwaer,noun feminine,sister
+de,noun feminine,"south, right"
 desg,noun feminine,desk
 dinas,noun feminine,city
 ffordd,noun feminine,road
