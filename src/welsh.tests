@@ -160,6 +160,13 @@ const right_phrases = """
   Mae'r siop ar y dde
   Trowch i'r dde
   Dw i'n byw yn y de
+  can mlynedd
+  dau gan mlynedd
+  can punt
+  Gwn i
+  Os gwn i
+  a chan
+  a than y gwely
   """
 
 // Each line has a mistake, and then every suggestion.
@@ -242,6 +249,8 @@ const mistakes = """
   llyfr plant dda | llyfr plant da
   y gath fach du | y gath fach ddu
   Mae gan Siân gi ddu | Mae gan Siân gi du
+  Mae gen i gwn | Mae gen i gŵn
+  fy can | fy nghân
   """
 
 test "good Welsh is accepted" {
