@@ -1028,3 +1028,58 @@ test "after any word, each form without its circumflex is corrected as it would 
     }
   }
 }
+
+// Each listed form that has a circumflex, without it. If that's an everyday word too, a phrase that
+// uses the word follows.
+const bare_spellings = """
+  a | ci a chath
+  mor | mor dal
+  for
+  tan | tan yfory
+  dan | dan y gwely
+  than | a than y bwrdd
+  nhan
+  can | ers can niwrnod
+  gan | am gan mlynedd
+  chan | tri chan mlynedd
+  nghan | fy nghan mlynedd
+  gwn | hyd y gwn i
+  dy | dy gath
+  ty
+  nhy
+  thy
+  cwn
+  nghwn
+  chwn
+  dwr
+  ddwr
+  nwr
+  gwr
+  wr
+  ngwr
+  tren
+  dren
+  nhren
+  thren
+  pel
+  bel
+  mhel
+  phel
+  gem
+  em
+  ngem
+  sian
+  """
+
+// If this fails for a new word, see whether it spells another without its circumflex.
+test "no everyday word is given a circumflex" {
+  rows = Map.of(bare_spellings.lines(), line => line.cut_text(" | "))
+  for sense in welsh.dictionary.senses {
+    for mutation in Mutation.all {
+      whole = letters.mutate(sense.key, mutation)
+      if without_circumflex(whole) == whole or not welsh.dictionary.knows(whole) { continue }
+      example = rows.get(without_circumflex(whole)) else panic("{whole} isn't in bare_spellings")
+      if example is some(text) { expect report.check(welsh, text).suggestions == [] }
+    }
+  }
+}
