@@ -101,6 +101,9 @@ In the Welsh that comes with the server:
   is masculine, and *munud* and *eiliad* are either.
 - After *pum*, *saith*, *wyth*, *naw* or *deg*, *diwrnod* may stay as it is or take a nasal
   mutation. *Ddiwrnod* becomes *diwrnod* there.
+- *Can* (hundred) changes *blynedd* and *diwrnod* as *pum* does. *Can*, *gan* and *chan* are never
+  corrected to one another as numbers.
+- *Chan* and *than* soften as *gan* and *dan* do, but an adjective straight after them isn't checked.
 - After *deg*, *blynedd* may take a nasal mutation or stay as it is. Any other form becomes
   *mlynedd*.
 - The article always decides a number's form. *Tair*, *pedwar*, *pedair*, *pum* and *naw* stay as

@@ -167,6 +167,8 @@ const right_phrases = """
   Os gwn i
   a chan
   a than y gwely
+  y can mlynedd
+  a than mawr
   """
 
 // Each line has a mistake, and then every suggestion.
@@ -251,6 +253,7 @@ const mistakes = """
   Mae gan Siân gi ddu | Mae gan Siân gi du
   Mae gen i gwn | Mae gen i gŵn
   fy can | fy nghân
+  Mae gan Siân gwn | Mae gan Siân gŵn
   """
 
 test "good Welsh is accepted" {
@@ -427,6 +430,11 @@ test "every verbnoun softens after newydd, whoever has just done it" {
   for verbnoun in tagged("verbnoun") { expect_softened("{subject} newydd", verbnoun) }
 }
 
+// The forms of can are listed one by one, and have a test of their own.
+fn numbers() -> List<Text> {
+  tagged("numeral").filter(can_change).map(number => number.word)
+}
+
 const one_to_nine = "un dau dwy tri tair pedwar pedair pum pump chwe chwech saith wyth naw"
 
 fn sense_of(word: Str) -> Sense {
@@ -441,7 +449,7 @@ table change_after(number: Str) -> Mutation {
 }
 
 test "one to nine may stay as they are after any number, and still change their noun" {
-  first = each(tagged("numeral").map(number => number.word))
+  first = each(numbers())
   for second in one_to_nine.words() {
     number = sense_of(second)
     var right: List<Mutation> = [change_after(first), :radical]
@@ -472,7 +480,7 @@ fn counted(number: Str, noun: Sense) -> Text {
 }
 
 test "blynedd and diwrnod have just the right forms after every number" {
-  number = each(words_tagged("numeral"))
+  number = each(numbers())
   noun = sense_of(each("blynedd", "diwrnod"))
   var right = changes_when_counted(number, noun)
 
@@ -488,7 +496,10 @@ test "awr, munud and diwrnod are accepted just where older units of their gender
   (unit, models) = each(("awr", "wythnos"), ("munud", "mis blwyddyn"), ("diwrnod", "dydd"))
   after = each("", " coch", " goch")
   for before in welsh.dictionary.senses {
-    if unit == "diwrnod" and before.word is "pum" | "saith" | "wyth" | "naw" | "deg" { continue }
+    if unit == "diwrnod" and before.word is "pum" | "saith" | "wyth" | "naw" | "deg" | "can" {
+      continue
+    }
+
     for form, mutations in Mutation.all.group_by(mutation => letters.mutate(unit, mutation)) {
       like_it = models.words()
         .list()
@@ -529,7 +540,7 @@ test "a noun of either gender is accepted wherever a masculine or a feminine one
 
 test "a number may soften by itself before a unit of time, and before no other noun" {
   before = each("", "Mae e'n dod ")
-  number = sense_of(each(tagged("numeral").map(number => number.word)))
+  number = sense_of(each(numbers()))
   for noun in tagged("noun") {
     if noun.word == "Mam" { continue }  // After a number, it's the noun mam.
     right: List<Mutation> = if units_of_time.words().has(noun.word) {
@@ -551,7 +562,7 @@ test "a word that decides a number's form still does before a unit of time" {
     ("tua ", Mutation.aspirate),
     ("fy ", Mutation.nasal),
   )
-  for number in tagged("numeral") {
+  for number in tagged("numeral").filter(can_change) {
     for unit in units_of_time.words() {
       expect_forms(before, number, " {counted(number.word, sense_of(unit))}", [right])
     }
@@ -560,7 +571,7 @@ test "a word that decides a number's form still does before a unit of time" {
 
 test "the article decides a number's form before every noun, wherever the phrase stands" {
   before = each("y ", "Mae'r ", "dros y ", "Gwelodd y ")
-  number = sense_of(each(words_tagged("numeral")))
+  number = sense_of(each(numbers()))
   right: List<Mutation> = match number.word {
     "un" | "wyth" => return  // These can't soften, and come after yr.
     "dau" | "dwy" => [:soft]
@@ -605,7 +616,7 @@ test "Mam, Dad and every other name stay as they are where a name can stand" {
 
 test "where a name can't stand, mam is corrected just as merch is" {
   others: List<Text> = ["Mae hi'n", "pa", "sut", "mor", "rhy", "go"]
-  for before in words_tagged("article possessive numeral before_noun") + others {
+  for before in words_tagged("article possessive before_noun") + numbers() + others {
     for initial in ["m", "f"] {
       like_merch = report.check(welsh, "{before} {initial}erch").suggestions
       expect report.check(welsh, "{before} {initial}am").suggestions
@@ -850,8 +861,8 @@ test "no form of any word is checked after a title, with its dot or without it" 
       form = letters.mutate(sense.key, mutation)
       found = report.check(welsh, "Mae {title} {form}")
 
-      // Tan and mor never change, so these can only be forms of tân and môr.
-      if form is "nhan" | "than" | "for" {
+      // These aren't listed as they stand, so they can only be forms of cân, tân and môr.
+      if form is "nghan" | "nhan" | "for" {
         expect found.suggestions == ["Mae {title} {form.replace("a", "â").replace("o", "ô")}"]
         continue
       }
@@ -1006,14 +1017,15 @@ test "a suggestion is accepted where several rules meet" (words: List<(Everyday,
 
 fn without_circumflex(word: Str) -> Text { unicode.nfd(word).replace("\u{302}", "") }
 
+// These are words as they stand, and also forms of a noun without its circumflex.
+const lookalikes = "dy gan dan tan mor can chan than gwn"
+
 test "after any word, each form without its circumflex is corrected as it would be with it" {
   sense = each(welsh.dictionary.senses.filter(one => without_circumflex(one.key) != one.key))
   for mutation in Mutation.all {
     whole = letters.mutate(sense.key, mutation)
     bare = without_circumflex(whole)
-    if not welsh.dictionary.knows(whole) or bare is "dy" | "gan" | "dan" | "tan" | "mor" | "a" {
-      continue
-    }
+    if not welsh.dictionary.knows(whole) or lookalikes.words().has(bare) or bare == "a" { continue }
 
     for before in welsh.dictionary.senses.map(one => one.word) + ["camel", "ci,"] {
       text = "{before} {whole} coch"
@@ -1026,6 +1038,32 @@ test "after any word, each form without its circumflex is corrected as it would 
         other => unicode.nfd(other).count("\u{302}") == unicode.nfd(text).count("\u{302}")
       )
     }
+  }
+}
+
+test "after these words, so is a noun that spells another word without its circumflex" {
+  before = each("fy", "dy", "ei", "ein", "eich", "eu", "i'w")
+  for whole in "dŷ gân dân tân môr cân chân thân gŵn".words() {
+    text = "{before} {whole} coch"
+    expect report.check(welsh, "{before} {without_circumflex(whole)} coch").suggestions
+      == if is_accepted(text) { [text] } else { report.check(welsh, text).suggestions }
+  }
+}
+
+test "a hundred is accepted in each of its forms, and changes only blynedd and diwrnod" {
+  before = each("can ", "dau gan ", "tri chan ")
+  expect is_accepted("{before}mlynedd") and is_accepted("{before}niwrnod")
+  for noun in tagged("noun").filter(can_change) {
+    right = changes_when_counted("pum", noun)
+    if before == "can " { expect_forms(before, noun, "", right) }
+    expect is_accepted(before + letters.mutate(noun.key, right[0]))
+  }
+}
+
+test "a hundred doesn't excuse a mistake after the preposition gan" {
+  before = each("gan ", "a chan ", "Ces i lyfr gan ")
+  for noun in tagged("noun").filter(can_change) {
+    if noun.word != "blynedd" { expect_forms(before, noun, "", [:soft]) }
   }
 }
 
@@ -1042,7 +1080,7 @@ const bare_spellings = """
   can | ers can niwrnod
   gan | am gan mlynedd
   chan | tri chan mlynedd
-  nghan | fy nghan mlynedd
+  nghan
   gwn | hyd y gwn i
   dy | dy gath
   ty

@@ -14,3 +14,9 @@ possessive,-noun -verbnoun -before_noun -numeral -verb,A possessive comes before
 possessive or article,name,A person's name doesn't come after these.
 numeral or before_noun or which or =sut or =mor or =rhy or =go,name =mam,"After these, mam is the noun and not the name."
 article or before_noun,verbnoun =diolch,"After these, diolch is the noun and not the verbnoun."
+possessive or article,hundred,"After these, can is taken for cân."
+=cân,=blynedd,"With the row above, neither reading of y can mlynedd fits, so it's left as it is."
+hundred -=can,-=blynedd,"Otherwise gan tad would get by as ""a hundred fathers""."
+numeral softens or numeral aspirates,=gan preposition or =chan preposition,"With the row above, neither reading of dau gan cath fits, so it's left as it is."
+=chan or =than,adjective -before_noun,"Before an adjective, these are likelier to be chân and thân."
+pronoun or possessive or article or noun -adverbial -weekday,=gwn,"After these, gwn is taken for gŵn."

@@ -2,9 +2,9 @@ after,across,word,letters,followed_by,earlier_in_sentence,unless_between,change,
 ,,unchanging,,,,,radical,This word never changes.
 =nos,,=da,,,,,radical,"Nos da is a set phrase, so da stays as it is."
 =wythnos,,=diwethaf,,,,,radical or soft,Diwethaf may stay as it is after wythnos.
-=pum or =saith or =wyth or =naw,,=blynedd,,,,,nasal,Blynedd takes a nasal mutation after this number.
+=pum or =saith or =wyth or =naw or hundred,,=blynedd,,,,,nasal,Blynedd takes a nasal mutation after this number.
 =deg,,=blynedd,,,,,nasal or radical,"Blynedd takes a nasal mutation after deg, or stays as it is."
-=pum or =saith or =wyth or =naw or =deg,,=diwrnod,,,,,radical or nasal,"Diwrnod stays as it is after this number, or takes a nasal mutation."
+=pum or =saith or =wyth or =naw or =deg or hundred,,=diwrnod,,,,,radical or nasal,"Diwrnod stays as it is after this number, or takes a nasal mutation."
 article,,=dau or =dwy,,,,,soft,Dau and dwy soften after the article.
 article or =un,,feminine -plural,ll rh,,,,radical,"Ll and rh stay as they are after the article or un, even in a feminine noun."
 article or =un,,feminine -plural,,,,,soft,A feminine singular noun softens after the article or un.

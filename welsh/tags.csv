@@ -16,6 +16,7 @@ adjective,An adjective
 before_noun,Comes before its noun
 numeral,A number
 digit,A number from one to nine
+hundred,"The can that means ""hundred"", in any of its forms"
 verbnoun,A verb as the dictionary lists it
 verb,A verb with an ending
 has_subject,A verb whose ending says who does it

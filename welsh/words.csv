@@ -28,11 +28,14 @@ ar,fixed preposition softens,on
 at,fixed preposition softens,towards
 dan,fixed preposition softens,under
 tan,fixed preposition softens,until
+than,fixed preposition softens,under
+than,fixed preposition softens,until
 dros,fixed preposition softens,over
 tros,fixed preposition softens,over
 drwy,fixed preposition softens,through
 trwy,fixed preposition softens,through
 gan,fixed preposition softens,"by, with"
+chan,fixed preposition softens,"by, with"
 heb,fixed preposition softens,without
 hyd,fixed preposition softens,as far as
 i,fixed preposition softens,to
@@ -164,6 +167,9 @@ chwech,numeral digit,six
 saith,numeral digit,seven
 wyth,numeral digit,eight
 deg,numeral,ten
+can,fixed numeral hundred keeps,hundred
+gan,fixed numeral hundred keeps,hundred
+chan,fixed numeral hundred keeps,hundred
 pob,before_noun adverbial keeps,every
 prif,before_noun,main
 hoff,before_noun,favourite
@@ -385,6 +391,7 @@ prynodd,verb,bought
 talodd,verb,paid
 gwelodd,verb glide,saw
 gwnaeth,verb glide,did
+gwn,fixed verb,I know
 ca,verb has_subject,I may have
 ces,verb has_subject,I got
 clywais,verb has_subject,I heard
