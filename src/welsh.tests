@@ -169,6 +169,8 @@ const right_phrases = """
   a than y gwely
   y can mlynedd
   a than mawr
+  Mae'r tŷ mor fawr
+  dy gath
   """
 
 // Each line has a mistake, and then every suggestion.
@@ -254,6 +256,10 @@ const mistakes = """
   Mae gen i gwn | Mae gen i gŵn
   fy can | fy nghân
   Mae gan Siân gwn | Mae gan Siân gŵn
+  y mor mawr | y môr mawr
+  y tan coch | y tân coch
+  Mae'r mor yn las | Mae'r môr yn las
+  wrth y tan | wrth y tân
   """
 
 test "good Welsh is accepted" {
