@@ -1048,10 +1048,14 @@ test "after any word, each form without its circumflex is corrected as it would 
 }
 
 test "after these words, so is a noun that spells another word without its circumflex" {
-  before = each("fy", "dy", "ei", "ein", "eich", "eu", "i'w")
+  before = each("fy", "dy", "ei", "ein", "eich", "eu", "i'w", "y", "yr", "wrth y", "Mae'r")
+  after = each("", " coch", " goch", " yn las", " camel")
   for whole in "dŷ gân dân tân môr cân chân thân gŵn".words() {
-    text = "{before} {whole} coch"
-    expect report.check(welsh, "{before} {without_circumflex(whole)} coch").suggestions
+    // This y may mean "that", as in "y gwn i" and "y dan ni".
+    may_be_verb = whole == "gŵn" or (whole == "dân" and after is "" | " camel")
+    if may_be_verb and before is "y" | "yr" | "wrth y" { continue }
+    text = "{before} {whole}{after}"
+    expect report.check(welsh, "{before} {without_circumflex(whole)}{after}").suggestions
       == if is_accepted(text) { [text] } else { report.check(welsh, text).suggestions }
   }
 }
