@@ -1,11 +1,6 @@
 # Notes
 
 ## Open questions
-- *Dy*, *gan*, *dan*, *tan*, *mor* and *a* are words as they stand, so reading them as *dŷ*, *gân*
-  and so on would break rule 1, as in *dy gath*. They're only read that way too straight after a
-  possessive other than *'n*, *'m* or *'i*, as in *ei dy*. So *y mor* and *i dy Siân* are accepted.
-  Trying it at every impossible pair would catch the second, but would mark *Dw i'n dy garu di* and
-  *Gwna dy orau* wrong. Is that the right line?
 - A tutor's spellings.csv may write *â* as *ag*. Rule 12 gives way to rule 8 there, and the Welsh
   that comes with the server has no such row. Is that right?
 

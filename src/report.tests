@@ -480,7 +480,8 @@ test "any other accent, and a circumflex that the dictionary lacks, leave a word
 }
 
 test "a word that's right as it stands isn't taken for one without its circumflex" {
-  text = each("dy gath", "y mor", "tan yfory", "gan", "ci a chath", "Dw i'n dy garu di", "dy orau")
+  text =
+    each("dy gath", "mor dal", "tan yfory", "gan", "ci a chath", "Dw i'n dy garu di", "dy orau")
   expect checked(text).verdict == :ok
   expect checked("dy mam").suggestions == ["dy fam"]
 }

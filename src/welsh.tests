@@ -260,6 +260,7 @@ const mistakes = """
   y tan coch | y tân coch
   Mae'r mor yn las | Mae'r môr yn las
   wrth y tan | wrth y tân
+  y can | y gân
   """
 
 test "good Welsh is accepted" {

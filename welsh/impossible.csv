@@ -20,3 +20,5 @@ hundred -=can,-=blynedd,"Otherwise gan tad would get by as ""a hundred fathers""
 numeral softens or numeral aspirates,=gan preposition or =chan preposition,"With the row above, neither reading of dau gan cath fits, so it's left as it is."
 =chan or =than,adjective -before_noun,"Before an adjective, these are likelier to be chân and thân."
 pronoun or possessive or article or noun -adverbial -weekday,=gwn,"After these, gwn is taken for gŵn."
+article,=gan or =chan or =dan or =tan or =than or =mor,"After the article, these have lost a circumflex."
+=y or article,=dy,"After either y, dy has lost a circumflex."
