@@ -171,6 +171,8 @@ const right_phrases = """
   a than mawr
   Mae'r tŷ mor fawr
   dy gath
+  ni'n dau
+  ni'n dwy
   """
 
 // Each line has a mistake, and then every suggestion.
