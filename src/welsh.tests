@@ -468,6 +468,19 @@ test "one to nine may stay as they are after any number, and still change their 
   }
 }
 
+test "after ni'n any number may stay as it is, but no other word, and not after another pronoun" {
+  before = each("", "Dyn ", "Rhaid i ", "Gwelodd ni, ac mae ")
+  for sense in tagged("numeral") + tagged("noun") + tagged("adjective") {
+    if not can_change(sense) { continue }
+    if sense.tags.has("numeral") {
+      expect_forms("{before}ni'n ", sense, "", [:soft, :radical])
+      expect_forms("{before}hi'n ", sense, "", [:soft])
+    } else {
+      expect is_accepted("{before}ni'n {sense.word}") == is_accepted("{before}hi'n {sense.word}")
+    }
+  }
+}
+
 const units_of_time = "dydd wythnos mis blwyddyn blynedd gwaith awr munud diwrnod noswaith eiliad"
 
 // The forms that a number gives a noun. Any other is corrected to the first.
