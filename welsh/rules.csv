@@ -11,6 +11,7 @@ article or =un,,feminine -plural,,,,,soft,A feminine singular noun softens after
 article or =un,,noun,,,,,radical,Only a feminine singular noun softens after the article or un.
 article or =un,,adjective or before_noun or numeral -keeps,,,,,radical or soft,This softens when what it describes is feminine.
 article,,numeral keeps,,,,,radical,This number stays as it is after the article.
+='n predicate,,numeral,,,=ni pronoun,-='n,soft or radical,"A number softens after yn, but stays as it is in ni'n dau, ""the two of us""."
 predicate or =mor,,,ll rh,,,,radical,"Ll and rh stay as they are after this yn, and after mor."
 predicate or =mor,,,,,,,soft,A description softens after yn or mor.
 in,,=Cymraeg,,,,,soft or nasal,Yn Gymraeg is a set phrase.
