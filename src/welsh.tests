@@ -173,6 +173,7 @@ const right_phrases = """
   dy gath
   ni'n dau
   ni'n dwy
+  un mlynedd ar ddeg
   """
 
 // Each line has a mistake, and then every suggestion.
@@ -263,6 +264,7 @@ const mistakes = """
   Mae'r mor yn las | Mae'r môr yn las
   wrth y tan | wrth y tân
   y can | y gân
+  un blynedd | un flynedd
   """
 
 test "good Welsh is accepted" {
