@@ -516,6 +516,18 @@ test "blynedd and diwrnod have just the right forms after every number" {
   expect_forms(before, noun, "", right)
 }
 
+test "blynedd may take a nasal mutation after the un of any larger number, and only there" {
+  before = each("un ", "ers un ", "am un ")
+  for rest in [" ar ddeg", " ar bymtheg", " ar hugain", " ar ddeg ar hugain"] {
+    expect_forms(before, sense_of("blynedd"), rest, [:soft, :nasal])
+    expect_forms(before, sense_of("blwyddyn"), rest, [:soft])
+  }
+
+  for rest in ["", " hir", " yn ôl", ", ar ddeg"] {
+    expect_forms(before, sense_of("blynedd"), rest, [:soft])
+  }
+}
+
 test "awr, munud and diwrnod are accepted just where older units of their gender are" {
   (unit, models) = each(("awr", "wythnos"), ("munud", "mis blwyddyn"), ("diwrnod", "dydd"))
   after = each("", " coch", " goch")
