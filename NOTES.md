@@ -125,3 +125,5 @@ In the Welsh that comes with the server:
   follow it, unless the last of those is feminine too. The first noun can't be a name or a place.
 - *De* has either gender, under the one meaning "south, right". So *yn y dde* is accepted too.
 - A number may soften or stay after *ni'n*, as in *ni'n tri* (the three of us).
+- Between *un* and *ar*, *blynedd* may soften or take a nasal mutation. Any other form becomes
+  *flynedd*.

@@ -3,6 +3,7 @@ after,across,word,letters,followed_by,earlier_in_sentence,unless_between,change,
 =nos,,=da,,,,,radical,"Nos da is a set phrase, so da stays as it is."
 =wythnos,,=diwethaf,,,,,radical or soft,Diwethaf may stay as it is after wythnos.
 =pum or =saith or =wyth or =naw or hundred,,=blynedd,,,,,nasal,Blynedd takes a nasal mutation after this number.
+=un,,=blynedd,,=ar,,,soft or nasal,"Blynedd softens after un, or takes a nasal mutation in a larger number, as in un mlynedd ar ddeg."
 =deg,,=blynedd,,,,,nasal or radical,"Blynedd takes a nasal mutation after deg, or stays as it is."
 =pum or =saith or =wyth or =naw or =deg or hundred,,=diwrnod,,,,,radical or nasal,"Diwrnod stays as it is after this number, or takes a nasal mutation."
 article,,=dau or =dwy,,,,,soft,Dau and dwy soften after the article.
