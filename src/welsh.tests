@@ -174,6 +174,8 @@ const right_phrases = """
   ni'n dau
   ni'n dwy
   un mlynedd ar ddeg
+  fy ffrind orau
+  fy ffrind gorau
   """
 
 // Each line has a mistake, and then every suggestion.
