@@ -557,10 +557,11 @@ test "eiliad has either gender, and is otherwise accepted just where awr is" {
   }
 }
 
-// Each line has a noun of either gender, and then a masculine and a feminine one that begin as it
+// Each line has a noun of either gender, and then a masculine and a feminine one that soften as it
 // does and have its other tags.
 const either_gender = """
   de drws desg
+  ffrind nod siop
   gwaith gwin gwlad
   """
 
