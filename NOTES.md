@@ -123,7 +123,8 @@ In the Welsh that comes with the server:
 - An *iawn* after a noun or among its adjectives makes no difference to the adjectives after it.
 - An adjective may soften or stay after a feminine singular noun and the nouns or verbnouns that
   follow it, unless the last of those is feminine too. The first noun can't be a name or a place.
-- *De* has either gender, under the one meaning "south, right". So *yn y dde* is accepted too.
+- *Ffrind* has either gender. So has *de*, under the one meaning "south, right", so *yn y dde* is
+  accepted too.
 - A number may soften or stay after *ni'n*, as in *ni'n tri* (the three of us).
 - Between *un* and *ar*, *blynedd* may soften or take a nasal mutation. Any other form becomes
   *flynedd*.

@@ -299,6 +299,7 @@ de,noun feminine,"south, right"
 desg,noun feminine,desk
 dinas,noun feminine,city
 ffordd,noun feminine,road
+ffrind,noun feminine,friend
 gardd,noun feminine,garden
 iaith,noun feminine,language
 llaw,noun feminine,hand
