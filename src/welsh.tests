@@ -176,6 +176,7 @@ const right_phrases = """
   un mlynedd ar ddeg
   fy ffrind orau
   fy ffrind gorau
+  Dw i ddim yn gwybod be wneud
   """
 
 // Each line has a mistake, and then every suggestion.
