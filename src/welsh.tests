@@ -702,6 +702,15 @@ test "in a question, every verbnoun may soften after yn, wedi or another verbnou
   }
 }
 
+test "straight after what, who or how much, every verbnoun may soften, and no other word" {
+  question = each("be", "beth", "pwy", "bwy", "phwy", "faint").pad_end(6)
+  expect_only_these_may_soften(
+    question,
+    "nawr  ",
+    sense => sense.tags.has("verbnoun") and sense.word != "bod",
+  )
+}
+
 test "a question word changes nothing but those verbnouns" {
   lead = each("wyt ti'n", "wyt ti wedi", "wyt ti'n hoffi", "wyt ti cyn", "wyt ti am", "mae")
   for sense in welsh.dictionary.senses {
