@@ -128,3 +128,4 @@ In the Welsh that comes with the server:
 - A number may soften or stay after *ni'n*, as in *ni'n tri* (the three of us).
 - Between *un* and *ar*, *blynedd* may soften or take a nasal mutation. Any other form becomes
   *flynedd*.
+- A verbnoun may soften or stay straight after *be*, *beth*, *pwy* or *faint*, as in *be wneud*.

@@ -67,3 +67,4 @@ start,,verb,,,,,radical or soft or aspirate,A verb may change at the start of a 
 start,,=parod,,,,,radical or soft,"Parod may soften at the start of a sentence, where yn has been left out."
 =hefyd or =yma or =ma or ='ma or =yno or =ddoe or =heddiw or =heno or =fory or =yfory,,noun,,,,,radical or soft,"A noun stays as it is after this adverb, or softens if the adverb has come between it and its verb."
 hides_trigger,noun or article or possessive or adjective or before_noun or numeral or pronoun or =pwy or =bwy or =phwy or =yma or =iawn or =hwn or =hon or =hyn or joins,noun or verbnoun or numeral or before_noun,,,,,radical or soft,This softens if a phrase has come between it and its verb.
+question,,verbnoun,,,,,radical or soft,"A verbnoun may stay as it is, or soften after this question word, since i has been left out."
