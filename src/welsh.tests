@@ -177,6 +177,8 @@ const right_phrases = """
   fy ffrind orau
   fy ffrind gorau
   Dw i ddim yn gwybod be wneud
+  dau ddeg
+  tri deg
   """
 
 // Each line has a mistake, and then every suggestion.
@@ -268,6 +270,7 @@ const mistakes = """
   wrth y tan | wrth y tân
   y can | y gân
   un blynedd | un flynedd
+  dau deg | dau ddeg
   """
 
 test "good Welsh is accepted" {
