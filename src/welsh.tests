@@ -489,6 +489,20 @@ test "after ni'n any number may stay as it is, but no other word, and not after 
   }
 }
 
+// Unlike `expect_forms`, this makes no exception for a form that could be another word.
+test "a number that has to soften isn't excused by another word that it looks like" {
+  before = each("dau", "dwy", "am", "un ar", "dros", "heb")
+  for number in numbers() {
+    soft = letters.mutate(number, :soft)
+    is_counting = before is "dau" | "dwy" and one_to_nine.words().has(number)
+    if soft == number or is_counting { continue }
+    for after in ["", " un", " o blant"] {
+      expect report.check(welsh, "{before} {number}{after}").suggestions
+        == ["{before} {soft}{after}"]
+    }
+  }
+}
+
 const units_of_time = "dydd wythnos mis blwyddyn blynedd gwaith awr munud diwrnod noswaith eiliad"
 
 // The forms that a number gives a noun. Any other is corrected to the first.
