@@ -129,3 +129,5 @@ In the Welsh that comes with the server:
 - Between *un* and *ar*, *blynedd* may soften or take a nasal mutation. Any other form becomes
   *flynedd*.
 - A verbnoun may soften or stay straight after *be*, *beth*, *pwy* or *faint*, as in *be wneud*.
+- After *dau*, *dwy* or a softening preposition other than *hyd*, *deg* is taken for "ten", so *am
+  deg* is corrected. *Teg* isn't checked there.

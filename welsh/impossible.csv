@@ -22,3 +22,4 @@ numeral softens or numeral aspirates,=gan preposition or =chan preposition,"With
 pronoun or possessive or article or noun -adverbial -weekday,=gwn,"After these, gwn is taken for gŵn."
 article,=gan or =chan or =dan or =tan or =than or =mor,"After the article, these have lost a circumflex."
 =y or article,=dy,"After either y, dy has lost a circumflex."
+numeral softens or preposition softens -=hyd,=teg,"After these, deg is ten and not a form of teg. But ar hyd deg is right as it is."
