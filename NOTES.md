@@ -1,8 +1,11 @@
 # Notes
 
 ## Open questions
-- A tutor's spellings.csv may write *â* as *ag*. Rule 12 gives way to rule 8 there, and the Welsh
-  that comes with the server has no such row. Is that right?
+- A rule can't tell an unknown word from a comma, since either may hide a trigger. So accepting *potel
+  win fawr*, where *potel* is unknown, also means missing the mistake in *Helo, bore dda*. Rule 1
+  decided that. Is it the right way round?
+- *Bwrdd cegin mawr* is marked wrong, though it's *ystafell wely fawr* with the genders swapped.
+  Accepting it would miss the mistake in *Mae gan y dyn gath du*. Should it be accepted?
 
 ## Rules that must always hold
 1. My phrase is never marked wrong if one way of reading it satisfies the rules. Only my choices,
@@ -23,7 +26,8 @@
     wouldn't fit in a datagram.
 11. Putting back a circumflex keeps my capitals, and changes nothing else in my word but a mutation
     that it needs.
-12. A circumflex that I wrote is never taken away, unless the tutors spell that word another way.
+12. A circumflex that I wrote is never taken away, unless the tutors spell that word another way,
+    as they may write *â* as *ag*.
 13. What a tutor writes in a column of notes never changes an answer.
 14. No correction ever touches an address, such as a link or a mention.
 

@@ -511,6 +511,13 @@ test "a word that has spellings isn't corrected twice" {
   expect check(welsh, "tro afal").unknown.map(word => word.text) == ["tro"]
 }
 
+test "a tutor's spelling may write â as ag" {
+  spellings = starter.sheets().spellings + "=â,-glide,a e i o u w y,ag,Why.\n=â,,,â,Why."
+  welsh = grammar.load(grammar.Sheets { ..starter.sheets(), spellings })
+  expect check(welsh, "siarad â athro").suggestions == ["siarad ag athro"]
+  expect check(welsh, "siarad ag thad").suggestions == ["siarad â thad"]
+}
+
 test "the first row of circumflex.csv that has a word gives its reason, and others stay unknown" {
   circumflex = "word,even_if_known_after,reason\n=tŷ,,House.\nnoun -name,,Noun."
   report = check(grammar.load(grammar.Sheets { ..starter.sheets(), circumflex }), "ty. Dwr. Sian")
