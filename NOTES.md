@@ -66,7 +66,7 @@
   past any `?`, `!` or lone `.` between words, even with a quote or another mark beside it.
 - Capitals, the kind of apostrophe and the way that an accent is encoded don't matter. A word is
   unknown if it has an accent that the dictionary lacks, or lacks any but a circumflex. A correction
-  keeps the writer's capitals.
+  keeps the writer's capitals, except that one for a mutation alone may lose the second letter's.
 - A word that's listed with several circumflexes may lack any of them.
 - A spelling that splits into known words, as *a'r* does, is never taken for *â'r*. Nor is a
   circumflex put back on a word that has a row in spellings.csv, which would correct it twice.
