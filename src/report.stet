@@ -12,7 +12,7 @@ import ./lookup { Lookup, tokens_of }
 import ./meaning { Choice }
 import ./phrase { Span }
 import ./repair { Correction, Repair }
-import ./search { Step, Word }
+import ./search { Sources, Step, Word }
 import ./settle
 
 // Each ambiguous word can double the number of ways to correct a phrase.
@@ -203,7 +203,13 @@ fn reason_for(welsh: Grammar, step: Step) -> Text {
 }
 
 // Returns a reading for each word that could be the step's trigger, or one if there's no trigger.
-fn Analysis.readings(self, welsh: Grammar, at: Size, step: Step) -> List<Reading> {
+fn Analysis.readings(
+  self,
+  welsh: Grammar,
+  at: Size,
+  sources: Sources,
+  step: Step,
+) -> List<Reading> {
   claim @are_well_placed(result)
   claim not result.is_empty()
     and every reading in result { reading.corrections == @corrections(welsh, at, step) }
@@ -222,7 +228,7 @@ fn Analysis.readings(self, welsh: Grammar, at: Size, step: Step) -> List<Reading
     corrections: @corrections(welsh, at, step),
   }
 
-  triggers = search.triggers(welsh, @layers, at, step).map(((position, candidate)) => {
+  triggers = search.triggers(@layers, sources, step).map(((position, candidate)) => {
     span = @words[position].span
     Trigger {
       text: span.text(@text),
@@ -267,7 +273,7 @@ spec fn Finding.lists(self, correction: Correction) -> Bool {
   any reading in @readings { reading.corrections.has(correction) }
 }
 
-fn Analysis.finding(self, welsh: Grammar, at: Size) -> Finding? {
+fn Analysis.finding(self, welsh: Grammar, at: Size, sources: Sources) -> Finding? {
   claim if result is some(finding) { @are_well_placed(finding.readings) }
   claim (result is some(finding) and finding.has_correction())
     == any step in @layers[at] { step.is_wrong() }
@@ -297,7 +303,7 @@ fn Analysis.finding(self, welsh: Grammar, at: Size) -> Finding? {
       any reading in readings { reading.corrections == @corrections(welsh, at, earlier) }
     }
 
-    for reading in @readings(welsh, at, step) { readings.push_unique(reading) }
+    for reading in @readings(welsh, at, sources, step) { readings.push_unique(reading) }
   }
 
   span = @words[at].span
@@ -436,9 +442,10 @@ fn Analysis.findings(self, welsh: Grammar) -> List<Finding> {
     }
   }
 
+  sources = search.sources(welsh, @layers)
   var words = List<Finding>()
   for at in 0..@layers.size {
-    if @finding(welsh, at) is some(finding) { words.push(finding) }
+    if @finding(welsh, at, sources[at]) is some(finding) { words.push(finding) }
   }
 
   words

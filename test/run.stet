@@ -39,6 +39,10 @@ fn try_largest(socket: net.Socket) {
   expect_reply(socket, request("beth " + "ddal ".repeat(99)), `"trigger":{"text":"beth"`)
   expect_reply(socket, request("ty ".repeat(166)), `"end":497,"replacement":"tŷ"`)
   expect_reply(socket, request("ei ty ".repeat(70)), `"suggestions":["ei dŷ ei dŷ`)
+  expect_reply(socket, request("#ty ".repeat(125)), `"verdict":"ok"`)
+  expect_reply(socket, request("ty/".repeat(166) + "ty"), `"end":500,"replacement":"tŷ"`)
+  expect_reply(socket, request("ty/".repeat(166) + "a@"), `"verdict":"ok"`)
+  expect_reply(socket, request("y mor ".repeat(83)), `"end":497,"replacement":"môr"`)
   expect_reply(socket, request("y ".repeat(250)), `"error":"reply_too_long"`)
   expect_reply(socket, request("fy cath").pad_end(65_507), `"suggestions":["fy nghath"]`)
   expect_reply(socket, request("a".repeat(65_000)), `"error":"phrase_too_long"`)
@@ -54,6 +58,9 @@ fn try_largest_with_choices(socket: net.Socket) {
   expect_reply(socket, request_with(slowest, []), `"choices":[{"text":"ei"`)
   bare = "ei dy ei ty ei ty ei ty be ma" + " na".repeat(156)
   expect_reply(socket, request_with(bare, []), `"replacement":"thŷ"`)
+
+  // Each de has three readings, and a trigger that's as far back as it can be.
+  expect_reply(socket, request_with("ma" + " de".repeat(166), []), `"error":"reply_too_long"`)
   expect_reply(socket, request_with("a ".repeat(250), []), `{"text":"a","start":498`)
   expect_reply(socket, request_with("o law ".repeat(83), []), `"error":"reply_too_long"`)
   expect_reply(socket, request_with("ei nghi{" da".repeat(163)} hi.", []), `["ei chi da`)
