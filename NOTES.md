@@ -1,9 +1,9 @@
 # Notes
 
 ## Open questions
-- A rule can't tell an unknown word from a comma, since either may hide a trigger. So accepting *potel
-  win fawr*, where *potel* is unknown, also means missing the mistake in *Helo, bore dda*. Rule 1
-  decided that. Is it the right way round?
+- A rule can't tell an unknown word from a comma, since either may hide a trigger. So accepting
+  *potel win fawr*, where *potel* is unknown, also means missing the mistake in *Helo, bore dda*.
+  Rule 1 decided that. Is it the right way round?
 - *Bwrdd cegin mawr* is marked wrong, though it's *ystafell wely fawr* with the genders swapped.
   Accepting it would miss the mistake in *Mae gan y dyn gath du*. Should it be accepted?
 
@@ -88,8 +88,8 @@ In the Welsh that comes with the server:
   still be *mod*, as in *Beth wyt ti'n gweld mod i'n wneud?*
 - *Bwy* and *phwy* count as *pwy* does, and *ba*, *pha* and *mha* as *pa* does. None is corrected.
 - A verb or a preposition reaches across *pwy*, *bwy*, *phwy*, *yma*, *iawn*, *hwn*, *hon*, *hyn*,
-  *a*, *ac*, *neu* and the *na* that means "nor" or "than", as in *Rhaid i Mam a Dad fynd*. It doesn't
-  change the word straight after such a conjunction.
+  *a*, *ac*, *neu* and the *na* that means "nor" or "than", as in *Rhaid i Mam a Dad fynd*. It
+  doesn't change the word straight after such a conjunction.
 - A verbnoun straight after *newydd* softens, and so does a noun straight after *sut*.
 - A number from one to nine may stay as it is straight after another number, or change as that
   number would have it. It still changes its own noun.
@@ -102,7 +102,8 @@ In the Welsh that comes with the server:
   mutation. *Ddiwrnod* becomes *diwrnod* there.
 - *Can* (hundred) changes *blynedd* and *diwrnod* as *pum* does. *Can*, *gan* and *chan* are never
   corrected to one another as numbers.
-- *Chan* and *than* soften as *gan* and *dan* do, but an adjective straight after them isn't checked.
+- *Chan* and *than* soften as *gan* and *dan* do, but an adjective straight after them isn't
+  checked.
 - After *deg*, *blynedd* may take a nasal mutation or stay as it is. Any other form becomes
   *mlynedd*.
 - The article always decides a number's form. *Tair*, *pedwar*, *pedair*, *pum* and *naw* stay as
