@@ -276,8 +276,10 @@ fn note_on_mutation(files: Files, items: [Item], at: Size) -> Note? {
     },
   }
 
+  // A row that has neither pattern has nothing but its note.
+  pairs = files.impossible.filter(pair => pair.first != "" or pair.second != "")
   if previous(items, at) is some(first)
-      and files.impossible.any(pair => picks(pair.first, first) and picks(pair.second, entry)) {
+      and pairs.any(pair => picks(pair.first, first) and picks(pair.second, entry)) {
     note.reading.reason = "This can't be checked, because it doesn't fit after the word before it."
     return Note { ..note, standing: :impossible }
   }
