@@ -3,7 +3,7 @@ import ./starter
 import ./tutor
 
 fn with_rule(row: Str) -> Grammar {
-  load(Sheets { ..starter.sheets(), rules: "after,across,word,letters,change,reason\n{row}" })
+  starter.with_file(:rules, "after,across,word,letters,change,reason\n{row}")
 }
 
 test "a rule is read from its row" {
@@ -28,18 +28,19 @@ test "a rule with a mistake in it is refused" {
 test "a rule may name the next word, in a column that the file needn't have" {
   header = "after,across,word,letters,followed_by,change,reason"
   (cell, is_named) = each(("", false), ("noun", true))
-  [rule] = load(Sheets { ..starter.sheets(), rules: "{header}\n,,,,{cell},soft,Why." }).rules
-    else panic("there's one rule")
+  [rule] =
+    starter.with_file(:rules, "{header}\n,,,,{cell},soft,Why.").rules else panic("there's one rule")
   expect (rule.followed_by is not none) == is_named
-  expect load(Sheets {
-    ..starter.sheets(),
-    rules: "{header}\n,,,,nuon,soft,Why.",
-  }) fails sheet.BadSheet { file: "rules.csv", line: 2, .. }
+  expect starter.with_file(:rules, "{header}\n,,,,nuon,soft,Why.") fails sheet.BadSheet {
+    file: "rules.csv",
+    line: 2,
+    ..,
+  }
 }
 
 fn with_earlier(cells: Str) -> Grammar {
   header = "after,across,word,letters,earlier_in_sentence,unless_between,change,reason"
-  load(Sheets { ..starter.sheets(), rules: "{header}\n,,,,{cells},soft,Why." })
+  starter.with_file(:rules, "{header}\n,,,,{cells},soft,Why.")
 }
 
 test "a rule may name an earlier word, in columns that the file needn't have" {
@@ -55,7 +56,7 @@ test "a rule may name an earlier word, in columns that the file needn't have" {
 }
 
 fn with_column_renamed(column: Str, name: Str) -> Grammar {
-  load(Sheets { ..starter.sheets(), rules: starter.sheets().rules.replace(column, name) })
+  starter.with_file(:rules, starter.text_of(:rules).replace(column, name))
 }
 
 test "a misspelled column isn't taken for one that was left out" {
@@ -79,12 +80,12 @@ fn slips(name: Str) -> List<Text> {
 }
 
 test "a slip in the name of any column of the rules is refused" {
-  (header, rows) = starter.sheets().rules.cut('\n')
+  (header, rows) = starter.text_of(:rules).cut('\n')
   column = each(header.split_text(",").map(name => "{name}"))
   for slip in slips(column) {
     names = header.split_text(",").map(name => if name == column { slip } else { "{name}" })
     rules = "{names.join(",")}\n{rows else panic("there are rules")}"
-    expect load(Sheets { ..starter.sheets(), rules }) fails sheet.BadSheet { file: "rules.csv", .. }
+    expect starter.with_file(:rules, rules) fails sheet.BadSheet { file: "rules.csv", .. }
   }
 }
 
@@ -92,7 +93,7 @@ test "a file may have a column of notes, with or without the optional ones" {
   notes = each("notes", "why", "", "example", "checked_by", "added by", "sentence")
   (optional, cell) = each(("", ""), (",followed_by", ","))
   rules = "after,across,word,letters,change,reason,{notes}{optional}\n,,,,soft,Why.,A note.{cell}"
-  expect load(Sheets { ..starter.sheets(), rules }) == with_rule(",,,,soft,Why.")
+  expect starter.with_file(:rules, rules) == with_rule(",,,,soft,Why.")
 }
 
 // Some of these would mean something in another column.
@@ -142,23 +143,20 @@ test "whatever is written in columns of notes, the same grammar is loaded" (seed
 
 test "rows aren't skipped as notes because their columns are misnamed" {
   impossible = each("First,Second,why", "first,secnod,why") + "\n,noun,Why."
-  expect load(Sheets { ..starter.sheets(), impossible }) fails sheet.BadSheet { line: 2, .. }
+  expect starter.with_file(:impossible, impossible) fails sheet.BadSheet { line: 2, .. }
 }
 
 test "a spelling is one word, for a word that never mutates" {
   row = each("=cath,,,kath,Why.", "=y,,,y r,Why.", "=y,,,,Why.")
   spellings = "word,before,letters,write,reason\n{row}"
-  expect load(Sheets { ..starter.sheets(), spellings }) fails sheet.BadSheet {
+  expect starter.with_file(:spellings, spellings) fails sheet.BadSheet {
     file: "spellings.csv",
     line: 2,
     ..,
   }
 }
 
-fn with_settling(row: Str) -> Grammar {
-  (header, _) = starter.sheets().settling.cut('\n')
-  load(Sheets { ..starter.sheets(), settling: "{header}\n{row},Why." })
-}
+fn with_settling(row: Str) -> Grammar { starter.with_only(:settling, "{row},Why.") }
 
 test "a way to settle a word is read from its row" {
   [row] = with_settling("=ei, her ,noun,,=hi,yes,,").settling else panic("there's one row")
@@ -181,7 +179,7 @@ test "a way to settle a word is refused if it has a mistake" {
 test "a row of circumflex.csv is refused if it has a mistake" {
   row = each("nuon,,Why.", "=ty,,Why.", ",nuon,Why.", "noun,,")
   circumflex = "word,even_if_known_after,reason\n{row}"
-  expect load(Sheets { ..starter.sheets(), circumflex }) fails sheet.BadSheet {
+  expect starter.with_file(:circumflex, circumflex) fails sheet.BadSheet {
     file: "circumflex.csv",
     line: 2,
     ..,

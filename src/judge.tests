@@ -2,7 +2,7 @@ import ./starter
 
 // Judges the last of these words, reading each in its first sense. `gap` comes before them all.
 fn judged(words: Str, gap: Gap = :sentence_start) -> Text {
-  welsh = starter.welsh()
+  welsh = starter.welsh
   var context = sentence_start(welsh).past_gap(welsh, gap), answer = ""
   for word in words.words() {
     candidate = welsh.dictionary.candidates(word)[0]

@@ -5,13 +5,22 @@ import ./starter
 
 with scenarios
 
-fn with_server(scenario: fn()) {
-  scenarios.run(
-    main,
-    settings: ["--listen", "127.0.0.1:8090", "--grammar", "."],
-    files: starter.files,
-    scenario,
+const arguments = "--listen 127.0.0.1:8090 --grammar ."
+
+fn with_server_on(files: [(Str, [u8])], scenario: fn()) {
+  scenarios.run(main, settings: arguments.words().list(), files: files, scenario)
+}
+
+fn with_server(scenario: fn()) { with_server_on(starter.files, scenario) }
+
+fn files_with(file: starter.File, contents: [u8]) -> List<(Str, [u8])> {
+  starter.files.map(
+    ((name, text)) => (name, if name == file.file_name() { contents } else { text })
   )
+}
+
+fn files_without(left_out: Str) -> List<(Str, [u8])> {
+  starter.files.filter(((name, _)) => name != left_out)
 }
 
 // Sends a datagram, and returns the reply, which is empty if none comes.
@@ -117,25 +126,18 @@ test "the server stops when it's told to" {
 }
 
 test "a mistake in the tutors' files stops the server from starting, and says where it is" {
-  bad_rules = "after,across,word,letters,change,reason\nartikle,,,,soft,Why.".bytes
-  files =
-    starter.files.map(((name, text)) => (name, if name == "rules.csv" { bad_rules } else { text }))
-  scenarios.run(main, autostart: false, files: files, () => {
-    result = scenarios.run_command("--listen 127.0.0.1:8090 --grammar .")
+  bad_rules = "after,across,word,letters,change,reason\nartikle,,,,soft,Why."
+  scenarios.run(main, autostart: false, files: files_with(:rules, bad_rules), () => {
+    result = scenarios.run_command(arguments)
     expect result.exit_code == 2
     expect result.stderr.contains(`"rules.csv", line 2: "artikle" isn't in tags.csv`)
   })
 }
 
 test "a folder with no settling.csv still loads, and no pronoun settles a word" {
-  scenarios.run(
-    main,
-    settings: ["--listen", "127.0.0.1:8090", "--grammar", "."],
-    files: starter.files.filter(((name, _)) => name != "settling.csv"),
-    () => {
-      expect send("a", `{"phrase":"ei gath hi"}`).starts_with(`{"verdict":"ok"`)
-    },
-  )
+  with_server_on(files_without("settling.csv"), () => {
+    expect send("a", `{"phrase":"ei gath hi"}`).starts_with(`{"verdict":"ok"`)
+  })
 }
 
 test "a circumflex is only put back if the folder has circumflex.csv" {
@@ -143,21 +145,14 @@ test "a circumflex is only put back if the folder has circumflex.csv" {
     ("", `{"verdict":"wrong","suggestions":["fy nhŷ"],`),
     ("circumflex.csv", `{"verdict":"ok","suggestions":[],"words":[],"unknown":[{"text":"ty",`),
   )
-  scenarios.run(
-    main,
-    settings: ["--listen", "127.0.0.1:8090", "--grammar", "."],
-    files: starter.files.filter(((name, _)) => name != left_out),
-    () => { expect send("a", `{"phrase":"fy ty"}`).starts_with(wanted) },
-  )
+  with_server_on(files_without(left_out), () => {
+    expect send("a", `{"phrase":"fy ty"}`).starts_with(wanted)
+  })
 }
 
 test "a settling.csv that can't be read isn't taken for one that's missing" {
-  unreadable: [u8] = [0xff]
-  files = starter.files.map(
-    ((name, text)) => (name, if name == "settling.csv" { unreadable } else { text })
-  )
-  scenarios.run(main, autostart: false, files: files, () => {
-    result = scenarios.run_command("--listen 127.0.0.1:8090 --grammar .")
+  scenarios.run(main, autostart: false, files: files_with(:settling, [0xff]), () => {
+    result = scenarios.run_command(arguments)
     expect result.exit_code == 2 and result.stderr.contains("settling.csv")
   })
 }

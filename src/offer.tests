@@ -1,6 +1,5 @@
+import ./intent { means }
 import ./starter
-
-const starter_welsh: Grammar = starter.welsh()
 
 fn summary(welsh: Grammar, text: Str, meant: [Intent] = []) -> List<Text> {
   offers(welsh, text, meant).map(word => {
@@ -9,21 +8,20 @@ fn summary(welsh: Grammar, text: Str, meant: [Intent] = []) -> List<Text> {
 }
 
 test "a meaning isn't on offer if it takes more impossible pairs" {
-  expect summary(starter_welsh, each("Dw i'n canu", "y munud", "", "camel")) == []
+  expect summary(starter.welsh, each("Dw i'n canu", "y munud", "", "camel")) == []
 }
 
 test "where every reading has an impossible pair, those with the fewest give the meanings" {
-  expect summary(starter_welsh, "ei ddu") == ["ei: his ok; her ok"]
+  expect summary(starter.welsh, "ei ddu") == ["ei: his ok; her ok"]
 }
 
 test "a meaning's verdict is the whole phrase's" {
-  expect summary(starter_welsh, "ei brawd, fy cath") == ["ei: his wrong; her wrong"]
+  expect summary(starter.welsh, "ei brawd, fy cath") == ["ei: his wrong; her wrong"]
 }
 
 test "a choice for one word changes the verdicts that are shown for another" {
-  expect summary(starter_welsh, "ei de") == ["ei: his ok; her ok", "de: south, right ok; tea ok"]
-  expect summary(starter_welsh, "ei de", [Intent { start: 3, wish: :meaning("tea") }])
-    == ["ei: his ok; her wrong"]
+  expect summary(starter.welsh, "ei de") == ["ei: his ok; her ok", "de: south, right ok; tea ok"]
+  expect summary(starter.welsh, "ei de", [means(3, "tea")]) == ["ei: his ok; her wrong"]
 }
 
 test "meanings are in the dictionary's order, even one that a spelling gives the word" {
@@ -65,10 +63,10 @@ test "a meaning on offer gets the verdict that was shown, whatever was chosen be
   var meant = List<Intent>()
   for pick in picks {
     var choices = List<Intent>()
-    for word in offers(starter_welsh, text, meant) {
+    for word in offers(starter.welsh, text, meant) {
       for outcome in word.meanings {
-        choice = Intent { start: word.start, wish: :meaning(outcome.meaning) }
-        expect report.check(starter_welsh, text, meant + [choice]).verdict == outcome.verdict
+        choice = means(word.start, outcome.meaning)
+        expect starter.checked(text, meant + [choice]).verdict == outcome.verdict
         choices.push(choice)
       }
     }

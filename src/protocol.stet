@@ -36,8 +36,8 @@ fn refuse(id: Id?, error: Problem) -> Text { json.encode(Refusal { id, error }) 
 fn parse_choice(choice: json.Node) -> Intent? {
   if (try choice.as_object()).count() != 2 { return none }
   start = try Size.of(try choice.at("start").as_int())
-  if choice.at("leave").as_bool() == true { return Intent { start, wish: :leave } }
-  Intent { start, wish: :meaning(try choice.at("meaning").as_text()) }
+  if choice.at("leave").as_bool() == true { return intent.leave(start) }
+  intent.means(start, try choice.at("meaning").as_text())
 }
 
 fn parse_meant(raw: json.RawJson) -> List<Intent>? {

@@ -1,10 +1,7 @@
 import random
-import ./starter
+import ./intent { leave, means }
+import ./starter { checked, is_accepted, suggested }
 import ./tutor
-
-const starter_welsh: Grammar = starter.welsh()
-
-fn checked(text: Str, meant: [Intent] = []) -> Report { check(starter_welsh, text, meant) }
 
 fn Reading.summary(self) -> Text {
   var summary = "{@meaning}, {@mutation.name}"
@@ -44,7 +41,7 @@ test "both readings are given when the form depends on the meaning" {
 }
 
 test "a word has one meaning at a time" {
-  expect checked("un gwaith mawr").verdict == :ok and checked("un waith fawr").verdict == :ok
+  expect is_accepted("un gwaith mawr") and is_accepted("un waith fawr")
   [noun, adjective] = findings("un gwaith fawr") else panic("either word could be the wrong one")
   expect noun
     == "gwaith depends: work, radical after un (one); "
@@ -55,7 +52,7 @@ test "a word has one meaning at a time" {
 }
 
 test "a two-letter letter isn't changed as if it were its first half" {
-  expect checked(each("dy chwaer", "fy chwaer", "ei theatr", "dy ffrind")).verdict == :ok
+  expect is_accepted(each("dy chwaer", "fy chwaer", "ei theatr", "dy ffrind"))
   expect findings("dy llaw") == ["llaw wrong: hand, soft after dy (your), llaw > law"]
 }
 
@@ -67,23 +64,23 @@ test "an unknown word is left alone, and so is a word that it may have changed" 
 }
 
 test "a trigger doesn't reach past punctuation" {
-  expect checked(each("fy, cath", "Fy. Cath", "fy\ncath", "Bore da, blant!")).verdict == :ok
+  expect is_accepted(each("fy, cath", "Fy. Cath", "fy\ncath", "Bore da, blant!"))
   expect checked("Camel. Gath").verdict == :wrong
 }
 
 test "a single quote doesn't hide the word that it opens" {
-  expect checked("‘Beth wyt ti’n wneud?’").verdict == :ok
-  expect checked("'fy cath'").suggestions == ["'fy nghath'"]
+  expect is_accepted("‘Beth wyt ti’n wneud?’")
+  expect suggested("'fy cath'") == ["'fy nghath'"]
 }
 
 test "an accent key or a backtick that's typed for an apostrophe is taken for one" {
   expect findings(each("a´i chath", "a`i chath"))[0].starts_with("chath right")
-  expect checked("Dw i´n ddysgu").suggestions == ["Dw i´n dysgu"]
+  expect suggested("Dw i´n ddysgu") == ["Dw i´n dysgu"]
 }
 
 test "a heart isn't a word, or part of one" {
-  expect checked("❤\u{fe0f}Beth wyt ti'n wneud?").verdict == :ok
-  expect checked("❤\u{fe0f}fy cath").suggestions == ["❤\u{fe0f}fy nghath"]
+  expect is_accepted("❤\u{fe0f}Beth wyt ti'n wneud?")
+  expect suggested("❤\u{fe0f}fy cath") == ["❤\u{fe0f}fy nghath"]
   expect checked("coffi ❤\u{fe0f}").unknown.is_empty()
 }
 
@@ -111,7 +108,7 @@ test "a trigger is respelled to suit the word's new first letter" {
   expect findings("Yn Mangor") == ["Mangor wrong: Bangor, nasal after Yn (in), Yn > Ym"]
   expect findings("Y GARDD") == ["GARDD wrong: garden, soft after Y (the), Y > YR, GARDD > ARDD"]
   expect findings("y gwlad") == ["gwlad wrong: country, soft after y (the), gwlad > wlad"]
-  expect checked(each("yng Nghymru", "ym Machynlleth", "yn Nolgellau", "yr wythnos")).verdict == :ok
+  expect is_accepted(each("yng Nghymru", "ym Machynlleth", "yn Nolgellau", "yr wythnos"))
 }
 
 test "a respelled trigger keeps its own capitals, whatever the next word's are" {
@@ -121,21 +118,20 @@ test "a respelled trigger keeps its own capitals, whatever the next word's are" 
     ("yn BANGOR", "ym MANGOR"),
     ("Y Gardd", "Yr Ardd"),
   )
-  expect checked(text).suggestions == [suggestion]
+  expect suggested(text) == [suggestion]
 }
 
 test "an ending that's respelled as a whole word is set apart from the word before it" {
-  spellings = "word,before,letters,write,reason\narticle,,a,yr,Why."
-  welsh = grammar.load(grammar.Sheets { ..starter.sheets(), spellings })
+  welsh = starter.with_only(:spellings, "article,,a,yr,Why.")
   expect check(welsh, "mae'r ardd").suggestions == ["mae yr ardd"]
   expect check(welsh, "mae 'r ardd").suggestions == ["mae yr ardd"]
 }
 
 test "a suggestion is the whole phrase, in one reading" {
-  expect checked("Ble mae ei cath?").suggestions == ["Ble mae ei gath?", "Ble mae ei chath?"]
-  expect checked("y gwaith fawr").suggestions == ["y gwaith mawr", "y waith fawr"]
-  expect checked("ei gath").suggestions.is_empty()
-  expect Set.of(checked("ei cath, ".repeat(50)).suggestions).size == max_suggestions
+  expect suggested("Ble mae ei cath?") == ["Ble mae ei gath?", "Ble mae ei chath?"]
+  expect suggested("y gwaith fawr") == ["y gwaith mawr", "y waith fawr"]
+  expect suggested("ei gath").is_empty()
+  expect Set.of(suggested("ei cath, ".repeat(50))).size == max_suggestions
 }
 
 test "each rule keeps track of its own earlier word, in the sense that the reading gives it" {
@@ -144,7 +140,7 @@ test "each rule keeps track of its own earlier word, in the sense that the readi
     ,,adjective,,his,conjunction,soft,Why.
     ,,adjective,,her,,aspirate,Why.
     """
-  welsh = grammar.load(grammar.Sheets { ..starter.sheets(), rules })
+  welsh = starter.with_file(:rules, rules)
   (text, summary) = each(
     ("ei ci, camel goch", "red, soft after ei (his)"),
     ("ei ci ond choch", "red, aspirate after ei (her)"),
@@ -170,7 +166,7 @@ data Piece {
 }
 
 fn Piece.text(self) -> Text {
-  senses = starter_welsh.dictionary.senses
+  senses = starter.welsh.dictionary.senses
   sense = senses[@sense % if @is_small { 70 } else { senses.size }]
   word = if @odd % 8 == 7 {
     "cŵl"
@@ -296,8 +292,7 @@ test "a suggestion isn't made if a word and its opening quote would become anoth
 }
 
 test "a suggestion isn't made if its new apostrophe would hide a quoted word that it needs" {
-  spellings = "word,before,letters,write,reason\nprogressive,,,'n,Why."
-  welsh = grammar.load(grammar.Sheets { ..starter.sheets(), spellings })
+  welsh = starter.with_only(:spellings, "progressive,,,'n,Why.")
   expect check(welsh, "Beth wyt ti yn wneud?").suggestions == ["Beth wyt ti 'n wneud?"]
   expect check(welsh, "'Beth wyt ti 'n wneud?'").verdict == :wrong
   expect check(welsh, "'Beth wyt ti yn wneud?'").suggestions == []
@@ -348,63 +343,58 @@ test "by any tutor's rules for endings, a suggestion has as many words, and is a
   }
 }
 
-fn means(start: Size, wanted: Str) -> Intent { Intent { start, wish: :meaning(wanted) } }
-
-fn leave(start: Size) -> Intent { Intent { start, wish: :leave } }
-
 test "a phrase is checked as it was meant" {
-  expect checked("Mae ei brawd yn canu", [means(4, "his")]).suggestions == ["Mae ei frawd yn canu"]
-  expect checked("Mae ei brawd yn canu", [means(4, "her")]).verdict == :ok
-  expect checked("tŷ ei tad a'i mam", [means(12, "his"), means(4, "her")]).suggestions
+  expect suggested("Mae ei brawd yn canu", [means(4, "his")]) == ["Mae ei frawd yn canu"]
+  expect is_accepted("Mae ei brawd yn canu", [means(4, "her")])
+  expect suggested("tŷ ei tad a'i mam", [means(12, "his"), means(4, "her")])
     == ["tŷ ei thad a'i fam"]
-  expect checked("Dw i'n dod o de Cymru").verdict == :ok
-  expect checked("Dw i'n dod o de Cymru", [means(13, "south, right")]).suggestions
+  expect is_accepted("Dw i'n dod o de Cymru")
+  expect suggested("Dw i'n dod o de Cymru", [means(13, "south, right")])
     == ["Dw i'n dod o dde Cymru"]
 }
 
 test "only the readings that were meant are shown" {
-  expect checked("ei cath", [means(0, "her")]).suggestions == ["ei chath"]
+  expect suggested("ei cath", [means(0, "her")]) == ["ei chath"]
   expect findings("ei cath", [means(0, "her")])
     == ["cath wrong: cat, aspirate after ei (her), cath > chath"]
 }
 
 test "rows with the same meaning count as one" {
-  expect checked(each("y munud", "y funud"), [means(2, "minute")]).verdict == :ok
+  expect is_accepted(each("y munud", "y funud"), [means(2, "minute")])
 }
 
 test "a meaning is kept even where it makes an impossible pair" {
   meant = [means(0, "before an action")]
-  expect checked("yn Gaerdydd", meant).verdict == :ok
+  expect is_accepted("yn Gaerdydd", meant)
   expect findings("yn Gaerdydd", meant) == ["Gaerdydd unchecked: Cardiff, soft"]
 }
 
 test "a word that's left is treated and listed as unknown" {
-  expect checked("Mae Wyn yn da").suggestions == ["Mae Gwyn yn dda"]
+  expect suggested("Mae Wyn yn da") == ["Mae Gwyn yn dda"]
   report = checked("Mae Wyn yn da", [leave(4)])
   expect report.suggestions == ["Mae Wyn yn dda"]
   expect report.unknown == [Unknown { text: "Wyn", start: 4, end: 7 }]
-  expect checked("gradd BA Cymraeg", [leave(6)]).verdict == :ok
-  expect checked("gradd BA Cymraeg", [leave(0), leave(6)]).verdict == :ok
+  expect is_accepted("gradd BA Cymraeg", [leave(6)])
+  expect is_accepted("gradd BA Cymraeg", [leave(0), leave(6)])
 }
 
 test "leaving a word doesn't change how the phrase is split" {
-  expect checked("Beth mae Dr. Jones yn wneud?", [leave(9)]).verdict == :ok
-  expect checked("'fy cath Wyn'", [leave(9)]).suggestions == ["'fy nghath Wyn'"]
+  expect is_accepted("Beth mae Dr. Jones yn wneud?", [leave(9)])
+  expect suggested("'fy cath Wyn'", [leave(9)]) == ["'fy nghath Wyn'"]
   expect checked("mae'r cath", [leave(3)]).unknown == [Unknown { text: "'r", start: 3, end: 5 }]
 }
 
 // Fy ddu is an impossible pair, so each suggestion is checked before it's made.
 test "a choice follows its word, when the corrections before it move it" {
   meant = [leave(30), means(21, "her"), means(11, "Cardiff")]
-  expect checked("fy ddu, yn Caerdydd a'i cath, Wyn", meant).suggestions
+  expect suggested("fy ddu, yn Caerdydd a'i cath, Wyn", meant)
     == ["fy ddu, yng Nghaerdydd a'i chath, Wyn"]
-  expect checked("fy ddu, eich nghath a'i tad", [means(21, "his")]).suggestions
+  expect suggested("fy ddu, eich nghath a'i tad", [means(21, "his")])
     == ["fy ddu, eich cath a'i dad"]
 }
 
 test "a choice follows an ending that's respelled as a whole word" {
-  spellings = "word,before,letters,write,reason\narticle,,a,yr,Why."
-  welsh = grammar.load(grammar.Sheets { ..starter.sheets(), spellings })
+  welsh = starter.with_only(:spellings, "article,,a,yr,Why.")
   expect check(welsh, "mae'r ardd", [means(3, "the"), means(6, "garden")]).suggestions
     == ["mae yr ardd"]
 }
@@ -454,11 +444,11 @@ test "a word without its circumflex is checked, and affects others, as it would 
     "'yr wr' | 'y gŵr'",
   )
   parts = line.split_text(" | ").map(part => "{part}")
-  expect checked(parts[0]).verdict == :wrong and checked(parts[0]).suggestions == parts[1..]
+  expect checked(parts[0]).verdict == :wrong and suggested(parts[0]) == parts[1..]
 }
 
-expect checked("ei ty", [means(0, "his")]).suggestions == ["ei dŷ"]
-expect checked("Mae Sian yn da", [leave(4)]).suggestions == ["Mae Sian yn dda"]
+expect suggested("ei ty", [means(0, "his")]) == ["ei dŷ"]
+expect suggested("Mae Sian yn da", [leave(4)]) == ["Mae Sian yn dda"]
 
 test "where a word's mutation isn't checked, only its circumflex is put back" {
   (before, word, whole) = each(
@@ -476,27 +466,24 @@ test "any other accent, and a circumflex that the dictionary lacks, leave a word
   word = each("câth", "tý", "nhỳ", "ty\u{301}", "trèn", "Sîan")
   report = checked("fy {word}")
   expect report.verdict == :ok and report.unknown.map(unknown => unknown.text) == [word]
-  expect checked(each("fy nhŷ", "fy nhy\u{302}")).verdict == :ok
+  expect is_accepted(each("fy nhŷ", "fy nhy\u{302}"))
 }
 
 test "a word that's right as it stands isn't taken for one without its circumflex" {
   text =
     each("dy gath", "mor dal", "tan yfory", "gan", "ci a chath", "Dw i'n dy garu di", "dy orau")
-  expect checked(text).verdict == :ok
-  expect checked("dy mam").suggestions == ["dy fam"]
-}
-
-fn with_words(rows: Str) -> Grammar {
-  grammar.load(grammar.Sheets { ..starter.sheets(), words: starter.sheets().words + rows })
+  expect is_accepted(text)
+  expect suggested("dy mam") == ["dy fam"]
 }
 
 test "nor is a word with its ending, or with its opening quote" {
-  welsh = with_words("â'r,fixed preposition,with the\n'tân,fixed,a made-up word")
+  welsh = starter.with_added(:words, "â'r,fixed preposition,with the\n'tân,fixed,a made-up word")
   expect check(welsh, each("ci a'r gath", "'tan yfory'")) is Report { verdict: :ok, .. }
 }
 
 test "a title without its circumflex is still a title" {
-  expect check(with_words("Tŵr.,fixed noun,Tower"), "Twr. Gath").suggestions == ["Tŵr. Gath"]
+  expect check(starter.with_added(:words, "Tŵr.,fixed noun,Tower"), "Twr. Gath").suggestions
+    == ["Tŵr. Gath"]
 }
 
 test "a word that has spellings isn't corrected twice" {
@@ -512,15 +499,14 @@ test "a word that has spellings isn't corrected twice" {
 }
 
 test "a tutor's spelling may write â as ag" {
-  spellings = starter.sheets().spellings + "=â,-glide,a e i o u w y,ag,Why.\n=â,,,â,Why."
-  welsh = grammar.load(grammar.Sheets { ..starter.sheets(), spellings })
+  welsh = starter.with_added(:spellings, "=â,-glide,a e i o u w y,ag,Why.\n=â,,,â,Why.")
   expect check(welsh, "siarad â athro").suggestions == ["siarad ag athro"]
   expect check(welsh, "siarad ag thad").suggestions == ["siarad â thad"]
 }
 
 test "the first row of circumflex.csv that has a word gives its reason, and others stay unknown" {
   circumflex = "word,even_if_known_after,reason\n=tŷ,,House.\nnoun -name,,Noun."
-  report = check(grammar.load(grammar.Sheets { ..starter.sheets(), circumflex }), "ty. Dwr. Sian")
+  report = check(starter.with_file(:circumflex, circumflex), "ty. Dwr. Sian")
   expect report.words.map(
     word => word.readings[0].reason.trim_prefix("Nothing here changes this word. ")
   ) == ["House.", "Noun."]
@@ -536,25 +522,25 @@ test "after a possessive, a word that spells another may still lack its circumfl
     ("i'w gan bert", "i'w gân bert"),
     ("ein tan", "ein tân"),
   )
-  expect checked(text).suggestions == [suggestion]
+  expect suggested(text) == [suggestion]
 }
 
 test "it doesn't past a mark or another word, or after an ending that may not be a possessive" {
   text = each("ei, dy", "ei camel dy", "Dw i'n dy hoffi di", "Dw i'm mor hapus", "Dw'i mor hapus")
-  expect checked(text).verdict == :ok
+  expect is_accepted(text)
 }
 
 test "such a word's meaning can be chosen just where it may be read that way" {
-  expect checked("ei dy", [means(3, "your")]).verdict == :ok
-  expect checked("ei dy", [means(3, "house")]).suggestions == ["ei dŷ"]
-  expect checked("ei dy", [leave(each(0, 3))]).verdict == :ok
-  expect not lookup.fits(starter_welsh, "ei dy", [leave(0), means(3, "house")])
-  expect not lookup.fits(starter_welsh, "dy gath", [means(0, "house")])
+  expect is_accepted("ei dy", [means(3, "your")])
+  expect suggested("ei dy", [means(3, "house")]) == ["ei dŷ"]
+  expect is_accepted("ei dy", [leave(each(0, 3))])
+  expect not lookup.fits(starter.welsh, "ei dy", [leave(0), means(3, "house")])
+  expect not lookup.fits(starter.welsh, "dy gath", [means(0, "house")])
 }
 
 test "a suggestion isn't made if a lookalike would then settle a word, and leave a mistake" {
   (after, suggestions) = each(("", 1), ("=fe", 0))
-  (header, _) = starter.sheets().settling.cut('\n')
+  (header, _) = starter.text_of(:settling).cut('\n')
   welsh = grammar.load(grammar.Sheets {
     tags: "tag\nfixed\nx",
     words: "word,tags,meaning\nbe,x,what\nbe,,who\nfe,fixed,him\ndy,fixed,your\ntŷ,,house\nci,,dog",
@@ -570,8 +556,7 @@ test "a suggestion isn't made if a lookalike would then settle a word, and leave
 }
 
 test "a note on a row of its own doesn't turn the checking off" {
-  impossible = starter.sheets().impossible + ",,Rows added in January"
-  welsh = grammar.load(grammar.Sheets { ..starter.sheets(), impossible })
+  welsh = starter.with_added(:impossible, ",,Rows added in January")
   expect check(welsh, "fy cath").suggestions == ["fy nghath"]
   expect check(welsh, "y afal").suggestions == ["yr afal"]
 }
@@ -584,7 +569,7 @@ test "an address is left as it is" {
     "example.com/ty",
     "#ty",
   )
-  expect checked(text).verdict == :ok
+  expect is_accepted(text)
 }
 
 test "the words around an address are still corrected, and so are words that only look like one" {
@@ -596,7 +581,7 @@ test "the words around an address are still corrected, and so are words that onl
     ("ci/ty", "ci/tŷ"),
     ("ci/ty.", "ci/tŷ."),
   )
-  expect checked(text).suggestions == [suggestion]
+  expect suggested(text) == [suggestion]
 }
 
 const address_signs: List<Text> = ["@", "#", "://", "./", ".com/", ".x-y/"]
@@ -640,7 +625,7 @@ test "wherever an address stands, its words are unknown, and each suggestion kee
     (start, address) = (phrase_of(before) + space, some_address(edit rng))
     text = start + address + space + phrase_of(after)
     report = checked(text)
-    for token in tokens_of(starter_welsh, text) {
+    for token in tokens_of(starter.welsh, text) {
       if start.size <= token.span.start < start.size + address.size {
         expect report.unknown.any(word => word.start == token.span.start)
       }
@@ -652,12 +637,11 @@ test "wherever an address stands, its words are unknown, and each suggestion kee
 
 test "a word of an address may be left, and has no meaning to choose" {
   expect checked("#ty", [leave(1)]).unknown == [Unknown { text: "ty", start: 1, end: 3 }]
-  expect not lookup.fits(starter_welsh, "#ty", [means(1, "house")])
+  expect not lookup.fits(starter.welsh, "#ty", [means(1, "house")])
 }
 
 test "a suggestion isn't made if its new spelling would hide a word that it needs in an address" {
-  spellings = "word,before,letters,write,reason\nprogressive,,,y@n,Why."
-  welsh = grammar.load(grammar.Sheets { ..starter.sheets(), spellings })
+  welsh = starter.with_only(:spellings, "progressive,,,y@n,Why.")
   expect check(welsh, "Beth, yn hoffi wneud").suggestions == ["Beth, y@n hoffi wneud"]
   expect check(welsh, "Beth,y@n hoffi wneud").verdict == :wrong
   expect check(welsh, "Beth,yn hoffi wneud").suggestions == []

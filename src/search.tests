@@ -52,8 +52,6 @@ fn every_reading(welsh: Grammar, words: [Word]) -> List<List<Step>> {
   readings.map(reading => steps_of(welsh, words, reading))
 }
 
-const starter_welsh: Grammar = starter.welsh()
-
 // These rules tell the samples' senses apart from the word before, and can do so twice in a row.
 // The last tells them apart from far ahead.
 const forward_rules = """
@@ -65,15 +63,14 @@ const forward_rules = """
   ,,noun,,,her or pronoun,feminine,aspirate,Why.
   """
 
-const forward_welsh: Grammar =
-  grammar.load(grammar.Sheets { ..starter.sheets(), rules: forward_rules })
+const forward_welsh: Grammar = starter.with_file(:rules, forward_rules)
 
 test "the steps that are found are just those of the cheapest readings" (
   samples: Samples,
   odd_gap: Gap,
   odd_at: u8,
 ) {
-  welsh = if each(false, true) { forward_welsh } else { starter_welsh }
+  welsh = if each(false, true) { forward_welsh } else { starter.welsh }
   gapped = List.filled_by(
     samples.size,
     at => (if at == odd_at { odd_gap } else { Gap.space }, samples[at]),
@@ -87,4 +84,4 @@ test "the steps that are found are just those of the cheapest readings" (
   }
 }
 
-expect best_steps(starter_welsh, []).is_empty()
+expect best_steps(starter.welsh, []).is_empty()

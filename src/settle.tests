@@ -1,17 +1,7 @@
-import ./intent { Intent }
+import ./intent { leave, means }
 import ./offer
 import ./report
-import ./starter
-
-const starter_welsh: Grammar = starter.welsh()
-
-fn suggested(text: Str, meant: [Intent] = []) -> List<Text> {
-  report.check(starter_welsh, text, meant).suggestions
-}
-
-fn is_accepted(text: Str, meant: [Intent] = []) -> Bool {
-  report.check(starter_welsh, text, meant).verdict is :ok
-}
+import ./starter { is_accepted, suggested }
 
 test "a pronoun says whose it is" {
   (text, suggestion) = each(
@@ -58,25 +48,24 @@ test "a pronoun that may belong to something else settles nothing" {
 }
 
 test "what the learner says outranks the pronoun" {
-  his = Intent { start: 15, wish: :meaning("his") }
+  his = means(15, "his")
   expect is_accepted("Gwelodd ffrind ei dad hi", [his])
   expect suggested("Gwelodd ffrind ei tad hi", [his]) == ["Gwelodd ffrind ei dad hi"]
 }
 
 test "nothing is settled by, across or straight after a word that's left" {
-  expect is_accepted("Mae ei gath fach hi", [Intent { start: each(0, 4, 7, 12, 17), wish: :leave }])
+  expect is_accepted("Mae ei gath fach hi", [leave(each(0, 4, 7, 12, 17))])
 }
 
 test "a word counts as a noun or a pronoun whichever of its meanings was chosen" {
-  expect suggested("ei char o", [Intent { start: 8, wish: :meaning("from, of") }]) == ["ei gar o"]
-  expect offer.offers(starter_welsh, "ei dal hi", [Intent { start: 3, wish: :meaning("tall") }])
-    == []
+  expect suggested("ei char o", [means(8, "from, of")]) == ["ei gar o"]
+  expect offer.offers(starter.welsh, "ei dal hi", [means(3, "tall")]) == []
 }
 
 test "the learner isn't asked about a word that's settled" {
   expect is_accepted("ei chath hi")
-  expect offer.offers(starter_welsh, each("ei chath hi", "ei Dr hi"), []) == []
-  expect offer.offers(starter_welsh, "ei Dr. hi", []).size == 1
+  expect offer.offers(starter.welsh, each("ei chath hi", "ei Dr hi"), []) == []
+  expect offer.offers(starter.welsh, "ei Dr. hi", []).size == 1
 }
 
 test "a suggestion isn't made if a pronoun would then settle a word, and leave a mistake" {
@@ -89,7 +78,7 @@ test "a suggestion isn't made if a pronoun would then settle a word, and leave a
   })
 
   expect report.check(welsh, "ei teg").suggestions == ["ei deg", "ei theg"]
-  fair = Intent { start: 3, wish: :meaning("fair") }
+  fair = means(3, "fair")
   expect report.check(welsh, "ei deg hi", [fair]).verdict == :wrong
   expect report.check(welsh, "ei teg hi", [fair]).suggestions == ["ei theg hi"]
 }

@@ -1,23 +1,51 @@
 // The Welsh that comes with the server, for tests.
 import ./grammar { Grammar, Sheets }
+import ./intent { Intent }
+import ./report { Report }
 
 pub const files = embed "../welsh/"
 
-fn text_of(file: Str) -> Text {
-  (_, contents) = files.first_where(((name, _)) => name == file) else panic("there's no {file}")
+pub type File = tags | words | rules | impossible | spellings | settling | circumflex
+
+pub fn File.file_name(self) -> Text { "{@name}.csv" }
+
+pub fn text_of(file: File) -> Text {
+  (_, contents) = files.first_where(((name, _)) => name == file.file_name())
+    else panic("there's no {file.file_name()}")
   contents.utf8_lossy()
 }
 
-pub fn sheets() -> Sheets {
+fn sheets_by(text_for: fn(File) -> Text) -> Sheets {
   Sheets {
-    tags: text_of("tags.csv"),
-    words: text_of("words.csv"),
-    rules: text_of("rules.csv"),
-    impossible: text_of("impossible.csv"),
-    spellings: text_of("spellings.csv"),
-    settling: text_of("settling.csv"),
-    circumflex: text_of("circumflex.csv"),
+    tags: text_for(:tags),
+    words: text_for(:words),
+    rules: text_for(:rules),
+    impossible: text_for(:impossible),
+    spellings: text_for(:spellings),
+    settling: text_for(:settling),
+    circumflex: text_for(:circumflex),
   }
 }
 
-pub fn welsh() -> Grammar { grammar.load(sheets()) }
+pub fn sheets() -> Sheets { sheets_by(text_of) }
+
+pub const welsh: Grammar = grammar.load(sheets())
+
+// The same Welsh, with one file replaced.
+pub fn with_file(file: File, text: Str) -> Grammar {
+  grammar.load(sheets_by(other => if other == file { "{text}" } else { text_of(other) }))
+}
+
+// The same Welsh, with rows added to the end of one file.
+pub fn with_added(file: File, rows: Str) -> Grammar { with_file(file, text_of(file) + rows) }
+
+// The same Welsh, with other rows under one file's header.
+pub fn with_only(file: File, rows: Str) -> Grammar {
+  with_file(file, "{text_of(file).cut('\n').0}\n{rows}")
+}
+
+pub fn checked(text: Str, meant: [Intent] = []) -> Report { report.check(welsh, text, meant) }
+
+pub fn suggested(text: Str, meant: [Intent] = []) -> List<Text> { checked(text, meant).suggestions }
+
+pub fn is_accepted(text: Str, meant: [Intent] = []) -> Bool { checked(text, meant).verdict is :ok }

@@ -1,12 +1,9 @@
 // Tries the Welsh that comes with the server on everyday phrases.
 import unicode
 import ./dictionary { Sense }
-import ./grammar { Grammar }
 import ./letters { Mutation }
 import ./report
-import ./starter
-
-const welsh: Grammar = starter.welsh()
+import ./starter { checked, is_accepted, suggested, welsh }
 
 const right_phrases = """
   Bore da, Siân!
@@ -273,9 +270,7 @@ const mistakes = """
   dau deg | dau ddeg
   """
 
-test "good Welsh is accepted" {
-  expect report.check(welsh, each(right_phrases.lines())).suggestions == []
-}
+test "good Welsh is accepted" { expect suggested(each(right_phrases.lines())) == [] }
 
 // These are kept apart from the phrases above, which other tests put in single quotes.
 test "good Welsh that has shortened words is accepted" {
@@ -287,14 +282,14 @@ test "good Welsh that has shortened words is accepted" {
     "'Ma na broblem'",
     "Ma 'nhad yn dod",
   )
-  expect report.check(welsh, text).verdict == :ok
+  expect is_accepted(text)
 }
 
-expect report.check(welsh, "Ma nhad yn dod").suggestions == ["Ma tad yn dod"]
+expect suggested("Ma nhad yn dod") == ["Ma tad yn dod"]
 
 test "a common mistake gets just the right suggestions" {
   parts = each(mistakes.lines()).split_text(" | ").map(part => "{part}")
-  expect report.check(welsh, parts[0]).suggestions == parts[1..]
+  expect suggested(parts[0]) == parts[1..]
 }
 
 // Each everyday phrase, right or wrong.
@@ -309,8 +304,8 @@ fn unmarked(sense: Sense) -> Str { sense.word.trim_suffix("'").trim_suffix(".") 
 fn expect_quotes_agree(before: Str, quoted: Str, after: Str) {
   for (open, close) in [("'", "'"), ("‘", "’")] {
     (open_double, close_double) = if open == "'" { ("\"", "\"") } else { ("“", "”") }
-    single = report.check(welsh, "{before}{open}{quoted}{close}{after}")
-    double = report.check(welsh, "{before}{open_double}{quoted}{close_double}{after}")
+    single = checked("{before}{open}{quoted}{close}{after}")
+    double = checked("{before}{open_double}{quoted}{close_double}{after}")
     expect single == report.Report {
       ..double,
       suggestions: double.suggestions.map(
@@ -324,7 +319,7 @@ test "a phrase is judged in single quotes as it is in double ones" {
   (before, after) = each(("", ""), ("Mae e'n dweud, ", " a dw i 'di mynd."), ("'ci' (", ")"))
   for text in everyday_phrases() {
     // Straight after an unknown word, as in adre', an apostrophe may not be closing a quote.
-    is_doubtful = report.check(welsh, text).unknown.last()?.end == text.size
+    is_doubtful = checked(text).unknown.last()?.end == text.size
     expect_quotes_agree(before, if is_doubtful { "{text}." } else { text }, after)
   }
 
@@ -352,14 +347,14 @@ test "a shortened word isn't taken for the word that it looks like, whatever is 
   for sense in welsh.dictionary.senses {
     shortened = "'{unmarked(sense)}"
     if sense.word.starts_with("'") or welsh.dictionary.knows(shortened) { continue }
-    found = report.check(welsh, "{before}{shortened} mynd{after}")
+    found = checked("{before}{shortened} mynd{after}")
     expect found.verdict == :ok and found.unknown.any(word => word.text == shortened)
   }
 }
 
 // All that a report says but its places, with `mark` written as a plain apostrophe.
 fn gist(text: Str, mark: Str) -> Text {
-  found = report.check(welsh, text.replace("'", mark))
+  found = checked(text.replace("'", mark))
   words = found.words.map(word => (word.text, word.status, word.readings.map(one => one.reason)))
   "{found.verdict} {found.suggestions} {words} {found.unknown.map(word => word.text)}".replace(
     mark,
@@ -384,13 +379,13 @@ test "a phrase is judged the same whichever apostrophe is typed" {
 
 test "a phrase is judged in backticks as it is in double quotes" {
   for text in everyday_phrases() {
-    expect report.check(welsh, "`{text}`").words == report.check(welsh, "\"{text}\"").words
+    expect checked("`{text}`").words == checked("\"{text}\"").words
   }
 }
 
 // Each correction, and the trigger that's named for it.
 fn places(text: Str) -> List<Text> {
-  report.check(welsh, text).words.flat_map(word => word.readings).flat_map(reading => {
+  checked(text).words.flat_map(word => word.readings).flat_map(reading => {
     cause = reading.trigger.map(trigger => "{trigger.text} {trigger.start}..{trigger.end}")
     reading.corrections.map(wrong => "{wrong.start}..{wrong.end} after {cause else "nothing"}")
   })
@@ -400,14 +395,14 @@ expect places("Dw i newydd cael cinio") == ["12..16 after newydd 5..11"]
 expect places("Sut car ydy e?") == ["4..7 after Sut 0..3"]
 
 test "the question word is named as the trigger of its verbnoun" {
-  [word] = report.check(welsh, "Beth wyt ti'n wneud?").words else panic("one word has changed")
+  [word] = checked("Beth wyt ti'n wneud?").words else panic("one word has changed")
   expect word.text == "wneud" and word.start == 14 and word.end == 19 and word.status == :right
   expect word.readings.map(reading => reading.trigger)
     == [some(report.Trigger { text: "Beth", start: 0, end: 4, meaning: "what" })]
 }
 
 test "a changed question word is named as it was written" {
-  [word] = report.check(welsh, "A phwy wyt ti'n weld?").words else panic("one word has changed")
+  [word] = checked("A phwy wyt ti'n weld?").words else panic("one word has changed")
   expect word.text == "weld" and word.start == 16 and word.end == 20 and word.status == :right
   expect word.readings.map(reading => reading.trigger)
     == [some(report.Trigger { text: "phwy", start: 2, end: 6, meaning: "who" })]
@@ -422,7 +417,7 @@ fn expect_forms(before: Str, sense: Sense, after: Str, right: [Mutation]) {
   for mutation in Mutation.all {
     form = letters.mutate(sense.key, mutation)
     text = "{before}{form}{after}"
-    suggestions = report.check(welsh, text).suggestions
+    suggestions = suggested(text)
     if right_forms.has(form) {
       expect suggestions == []
     } else if welsh.dictionary.candidates(form).all(other => welsh.sense(other) == sense) {
@@ -436,7 +431,7 @@ fn expect_softened(before: Str, sense: Sense) {
   expect_forms("{before} ", sense, "", [:soft])
   soft = letters.mutate(sense.key, :soft)
   if soft == sense.key { return }
-  finding = report.check(welsh, "{before} {soft}").words.last() else panic("it has changed")
+  finding = checked("{before} {soft}").words.last() else panic("it has changed")
   expect finding.readings.any(
     reading => reading.meaning == sense.meaning and reading.trigger?.end == before.size
   )
@@ -497,8 +492,7 @@ test "a number that has to soften isn't excused by another word that it looks li
     is_counting = before is "dau" | "dwy" and one_to_nine.words().has(number)
     if soft == number or is_counting { continue }
     for after in ["", " un", " o blant"] {
-      expect report.check(welsh, "{before} {number}{after}").suggestions
-        == ["{before} {soft}{after}"]
+      expect suggested("{before} {number}{after}") == ["{before} {soft}{after}"]
     }
   }
 }
@@ -654,7 +648,7 @@ test "anything else is judged after sut as it is after pam" {
       form = letters.mutate(sense.key, mutation)
       senses = welsh.dictionary.candidates(form).map(candidate => welsh.sense(candidate))
       if senses.any(other => other.tags.has("noun") and can_change(other)) { continue }
-      expect report.check(welsh, "Sut {form}").words == report.check(welsh, "Pam {form}").words
+      expect checked("Sut {form}").words == checked("Pam {form}").words
     }
   }
 }
@@ -667,7 +661,7 @@ test "Mam, Dad and every other name stay as they are where a name can stand" {
   name = each(Set.of(words_tagged("name") + ["Mam", "Dad"]).keys())
   for before in words_tagged("preposition pronoun has_subject be") + ["dyma", "dyna", "neu", "a"] {
     spelled = if before == "yn" and name.starts_with("M") { "ym" } else { before }
-    expect report.check(welsh, "{spelled} {name}").suggestions == []
+    expect suggested("{spelled} {name}") == []
   }
 }
 
@@ -675,9 +669,8 @@ test "where a name can't stand, mam is corrected just as merch is" {
   others: List<Text> = ["Mae hi'n", "pa", "sut", "mor", "rhy", "go"]
   for before in words_tagged("article possessive before_noun") + numbers() + others {
     for initial in ["m", "f"] {
-      like_merch = report.check(welsh, "{before} {initial}erch").suggestions
-      expect report.check(welsh, "{before} {initial}am").suggestions
-        == like_merch.map(text => text.replace("erch", "am"))
+      like_merch = suggested("{before} {initial}erch")
+      expect suggested("{before} {initial}am") == like_merch.map(text => text.replace("erch", "am"))
     }
   }
 }
@@ -691,8 +684,6 @@ test "after any pronoun diolch may stay as it is, and any other noun still has t
     expect_forms("Dych {pronoun} ", noun, "", right)
   }
 }
-
-fn is_accepted(text: Str) -> Bool { report.check(welsh, text).verdict is :ok }
 
 // Drws is only a noun, and dysgu is only a verbnoun.
 test "after any word, diolch has the forms of a noun and of a verbnoun, and no others" {
@@ -739,8 +730,7 @@ test "a question word changes nothing but those verbnouns" {
         continue
       }
 
-      expect report.check(welsh, "Pwy {lead} {form}").words
-        == report.check(welsh, "Ble {lead} {form}").words
+      expect checked("Pwy {lead} {form}").words == checked("Ble {lead} {form}").words
     }
   }
 }
@@ -786,7 +776,7 @@ fn expect_question_decides(pieces: [(Earlier, Separator)]) {
     text.add("{word.name}{separator.written}")
   }
 
-  finding = report.check(welsh, "{text}mae hi'n wneud").words.last() else panic("wneud has changed")
+  finding = checked("{text}mae hi'n wneud").words.last() else panic("wneud has changed")
   if asked_at is none {
     expect finding.status == :wrong
   } else {
@@ -836,7 +826,7 @@ test "what may soften or stay after an unknown word may do so after ma, fory or 
   between = each("", "hir ", "bob amser ", "ei hun ")
   for form in radical_and_soft_forms() {
     if is_accepted("y ci camel {between}{form}") {
-      expect report.check(welsh, "y ci {word} {between}{form}").suggestions == []
+      expect suggested("y ci {word} {between}{form}") == []
     }
   }
 }
@@ -848,8 +838,8 @@ test "a changed question word is judged as the plain one is, before and after ev
     for mutation in Mutation.all {
       form = letters.mutate(sense.key, mutation)
       for text in ["# {form}", "{form} #", "a # wyt ti'n {form}"] {
-        like_plain = report.check(welsh, text.replace("#", plain)).suggestions
-        expect report.check(welsh, text.replace("#", changed)).suggestions
+        like_plain = suggested(text.replace("#", plain))
+        expect suggested(text.replace("#", changed))
           == like_plain.map(other => "{" {other} ".replace(" {plain} ", " {changed} ").trim()}")
       }
     }
@@ -866,8 +856,7 @@ test "a verb or a preposition reaches every word across yma, iawn and pwy as it 
 
       // A noun reaches its adjectives across iawn alone.
       if between == "iawn" and senses.any(sense => sense.tags.has("adjective")) { continue }
-      expect report.check(welsh, "{lead} {between} {form}").words
-        == report.check(welsh, "{lead} bwy  {form}").words
+      expect checked("{lead} {between} {form}").words == checked("{lead} bwy  {form}").words
     }
   }
 }
@@ -903,9 +892,9 @@ test "what softens after a short subject does so after any longer one" {
   lead = each("Mae gan", "Rhaid i", "Prynodd", "Gwelodd y ci a")
   for subject in joined_subjects() {
     // The lead has its own effect on the subject's first word.
-    start = report.check(welsh, "{lead} {subject}").suggestions.first() else "{lead} {subject}"
+    start = suggested("{lead} {subject}").first() else "{lead} {subject}"
     for word in ["gath", "gar", "fynd", "dri chi", "brif gar"] {
-      expect report.check(welsh, "{start} {word}").suggestions == []
+      expect suggested("{start} {word}") == []
     }
   }
 }
@@ -925,7 +914,7 @@ test "no form of any word is checked after a title, with its dot or without it" 
   for sense in welsh.dictionary.senses {
     for mutation in Mutation.all {
       form = letters.mutate(sense.key, mutation)
-      found = report.check(welsh, "Mae {title} {form}")
+      found = checked("Mae {title} {form}")
 
       // These aren't listed as they stand, so they can only be forms of cân, tân and môr.
       if form is "nghan" | "nhan" | "for" {
@@ -962,7 +951,7 @@ fn expect_only_these_may_soften(before: Str, plain: Str, is_chosen: fn(Sense) ->
       form = letters.mutate(sense.key, mutation)
       senses = welsh.dictionary.candidates(form).map(candidate => welsh.sense(candidate))
       if senses.any(other => is_chosen(other) and can_change(other)) { continue }
-      expect report.check(welsh, before + form).words == report.check(welsh, plain + form).words
+      expect checked(before + form).words == checked(plain + form).words
     }
   }
 }
@@ -1005,8 +994,8 @@ test "an iawn among a noun's adjectives makes no difference to those after it" {
       form = letters.mutate(adjective.key, mutation)
       senses = welsh.dictionary.candidates(form).map(candidate => welsh.sense(candidate))
       if not senses.all(sense => sense.tags.has("adjective")) { continue }
-      without = report.check(welsh, "{before}{between}{form}").suggestions
-      expect report.check(welsh, "{before} iawn{between}{form}").suggestions
+      without = suggested("{before}{between}{form}")
+      expect suggested("{before} iawn{between}{form}")
         == without.map(text => "{before} iawn{text[before.size..]}")
     }
   }
@@ -1076,9 +1065,7 @@ type Everyday =
 
 test "a suggestion is accepted where several rules meet" (words: List<(Everyday, Mutation)>) {
   text = words.map(((word, mutation)) => letters.mutate(word.name, mutation)).join(" ")
-  for suggestion in report.check(welsh, text).suggestions {
-    expect report.check(welsh, suggestion).verdict == :ok
-  }
+  for suggestion in suggested(text) { expect is_accepted(suggestion) }
 }
 
 fn without_circumflex(word: Str) -> Text { unicode.nfd(word).replace("\u{302}", "") }
@@ -1095,8 +1082,8 @@ test "after any word, each form without its circumflex is corrected as it would 
 
     for before in welsh.dictionary.senses.map(one => one.word) + ["camel", "ci,"] {
       text = "{before} {whole} coch"
-      suggestions = report.check(welsh, text).suggestions
-      expect report.check(welsh, "{before} {bare} coch").suggestions
+      suggestions = suggested(text)
+      expect suggested("{before} {bare} coch")
         == if is_accepted(text) { [text] } else { suggestions }
 
       // A circumflex that was written is never taken away.
@@ -1115,8 +1102,8 @@ test "after these words, so is a noun that spells another word without its circu
     may_be_verb = whole == "gŵn" or (whole == "dân" and after is "" | " camel")
     if may_be_verb and before is "y" | "yr" | "wrth y" { continue }
     text = "{before} {whole}{after}"
-    expect report.check(welsh, "{before} {without_circumflex(whole)}{after}").suggestions
-      == if is_accepted(text) { [text] } else { report.check(welsh, text).suggestions }
+    expect suggested("{before} {without_circumflex(whole)}{after}")
+      == if is_accepted(text) { [text] } else { suggested(text) }
   }
 }
 
@@ -1187,7 +1174,7 @@ test "no everyday word is given a circumflex" {
       whole = letters.mutate(sense.key, mutation)
       if without_circumflex(whole) == whole or not welsh.dictionary.knows(whole) { continue }
       example = rows.get(without_circumflex(whole)) else panic("{whole} isn't in bare_spellings")
-      if example is some(text) { expect report.check(welsh, text).suggestions == [] }
+      if example is some(text) { expect suggested(text) == [] }
     }
   }
 }
