@@ -117,6 +117,31 @@ test "a datagram that isn't a request gets no reply, and nor does a reply" {
   })
 }
 
+test "a request that has a member twice gets no reply" {
+  request = each(
+    `{"phrase":"fy cath","phrase":"ci"}`,
+    `{"id":"1","id":"2","phrase":"ci"}`,
+    `{"phrase":"ci","meant":[],"meant":[]}`,
+  )
+  with_server(() => { expect send("a", request).is_empty() })
+}
+
+test "a request may have other members, or an empty phrase" {
+  with_server(() => {
+    expect send("a", each(`{"phrase":"ci","lesson":3}`, `{"phrase":""}`))
+      == `{"verdict":"ok","suggestions":[],"words":[],"unknown":[]}`
+  })
+}
+
+test "the limit on an id counts its bytes" {
+  id = "ŵ".repeat(32)
+  with_server(() => {
+    expect send("a", "\{\"id\":\"{id}\",\"phrase\":\"ci\"}")
+      .starts_with("\{\"id\":\"{id}\",\"verdict\"")
+    expect send("a", "\{\"id\":\"{id}a\",\"phrase\":\"ci\"}") == `{"error":"bad_id"}`
+  })
+}
+
 test "the server stops when it's told to" {
   with_server(() => {
     since = checkpoint()
@@ -155,4 +180,40 @@ test "a settling.csv that can't be read isn't taken for one that's missing" {
     result = scenarios.run_command(arguments)
     expect result.exit_code == 2 and result.stderr.contains("settling.csv")
   })
+}
+
+fn expect_suggestion(phrase: Str, suggestion: Str) {
+  expect send("a", "\{\"phrase\":\"{phrase}\"}")
+    .starts_with("\{\"verdict\":\"wrong\",\"suggestions\":[\"{suggestion}\"],")
+}
+
+test "files may be saved as a spreadsheet saves them, with a byte order mark and CRLF" {
+  texts = starter.files.map(
+    ((name, text)) => (name, "\u{feff}" + text.utf8_lossy().replace("\n", "\r\n"))
+  )
+  with_server_on(texts.map(((name, text)) => (name, text.bytes)), () => {
+    expect_suggestion("fy ty", "fy nhŷ")
+    expect_suggestion("ei gath hi", "ei chath hi")
+    expect_suggestion("yn Caerdydd", "yng Nghaerdydd")
+  })
+}
+
+test "with an empty rules.csv, every mutation is corrected, and spellings still apply" {
+  with_server_on(files_with(:rules, ""), () => {
+    expect send("a", `{"phrase":"fy cath"}`).starts_with(`{"verdict":"ok"`)
+    expect_suggestion("fy nghath", "fy cath")
+    expect_suggestion("y afal", "yr afal")
+  })
+}
+
+test "the server doesn't start without rules.csv, or without --grammar" {
+  scenarios.run(main, autostart: false, files: files_without("rules.csv"), () => {
+    result = scenarios.run_command(arguments)
+    expect result.exit_code == 2 and result.stderr.contains("rules.csv")
+    expect scenarios.run_command("--listen 127.0.0.1:8090").exit_code == 2
+  })
+}
+
+test "the server exits with 1 if its port is in use" {
+  with_server(() => { expect scenarios.run_command(arguments).exit_code == 1 })
 }

@@ -51,6 +51,16 @@ test "a word has one meaning at a time" {
       + "big, soft after gwaith (time, occasion)"
 }
 
+test "where either of two words could be wrong, each has its radical reading first" {
+  report = checked("y de fawr")
+  expect report.suggestions == ["y de mawr", "y dde fawr"]
+  expect report.words.map(word => (word.text, word.status))
+    == [("de", :depends), ("fawr", :depends)]
+  for word in report.words {
+    expect word.readings.map(reading => reading.mutation) == [:radical, :soft]
+  }
+}
+
 test "a two-letter letter isn't changed as if it were its first half" {
   expect is_accepted(each("dy chwaer", "fy chwaer", "ei theatr", "dy ffrind"))
   expect findings("dy llaw") == ["llaw wrong: hand, soft after dy (your), llaw > law"]
@@ -447,6 +457,12 @@ test "a word without its circumflex is checked, and affects others, as it would 
   expect checked(parts[0]).verdict == :wrong and suggested(parts[0]) == parts[1..]
 }
 
+test "the second letter keeps its capital only if a circumflex is put back" {
+  expect suggested("fy TRen") == ["fy NhRên"]
+  expect suggested("fy TRên") == ["fy Nhrên"]
+  expect suggested("yn cAERDYDD") == ["yng nghaERDYDD"]
+}
+
 expect suggested("ei ty", [means(0, "his")]) == ["ei dŷ"]
 expect suggested("Mae Sian yn da", [leave(4)]) == ["Mae Sian yn dda"]
 
@@ -582,6 +598,11 @@ test "the words around an address are still corrected, and so are words that onl
     ("ci/ty.", "ci/tŷ."),
   )
   expect suggested(text) == [suggestion]
+}
+
+test "a mark inside an address counts as it would anywhere" {
+  expect is_accepted("Beth mae example.com/a yn wneud?")
+  expect suggested("Beth mae example.com/a?b yn wneud?") == ["Beth mae example.com/a?b yn gwneud?"]
 }
 
 const address_signs: List<Text> = ["@", "#", "://", "./", ".com/", ".x-y/"]

@@ -1024,6 +1024,15 @@ test "that's so for every feminine singular noun but a name, and for no other no
   }
 }
 
+test "a mark or a first noun may excuse an adjective, but a feminine second noun decides it" {
+  found = checked("Helo, bore dda")
+  expect found.verdict == :ok
+  expect found.words.map(word => (word.text, word.status)) == [("dda", :unchecked)]
+  expect is_accepted("Mae gan y ferch gi ddu")
+  expect suggested("bwrdd cegin mawr") == ["bwrdd cegin fawr"]
+  expect suggested("Mae gan y dyn gath du") == ["Mae gan y dyn gath ddu"]
+}
+
 // These words meet in the rules for numbers, names, thanks, questions, times, titles and adverbs,
 // and many have several senses.
 type Everyday =
