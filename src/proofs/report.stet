@@ -1,46 +1,25 @@
 // Follows each correction from the search's steps to the findings and the suggestions.
 part of report
 
-// The words are in the order that they were written, and each step reads its word as a candidate.
-spec fn Analysis.is_aligned(self) -> Bool {
-  @layers.size == @words.size
-    and every at in 1..@words.size { @words[at - 1].span.end <= @words[at].span.start }
-    and every at, steps in @layers {
-      every step in steps { @words[at].candidates.has(step.candidate) }
-    }
-}
-
-// One of the best readings makes this correction, for the word at `at`.
-spec fn Analysis.proposes_at(self, welsh: Grammar, at: Int, correction: Correction) -> Bool {
-  0 <= at < @layers.size and any step in @layers[at] {
-    @corrections(welsh, at, step) returns _ and @corrections(welsh, at, step).has(correction)
-  }
-}
-
-spec fn Analysis.proposes(self, welsh: Grammar, correction: Correction) -> Bool {
-  opaque
-  @is_on_known_word(correction)
-    and any at in 0..@layers.size { @proposes_at(welsh, at, correction) }
-}
-
-spec fn Analysis.are_sound(self, welsh: Grammar, repairs: [Repair]) -> Bool {
+spec fn are_sound(analysis: Analysis, welsh: Grammar, repairs: [Repair]) -> Bool {
   every one in repairs {
-    one.is_of(@text) and every correction in one.made { @proposes(welsh, correction) }
+    one.is_of(analysis.text)
+      and every correction in one.made { analysis.proposes(welsh, correction) }
   }
 }
 
-spec fn Analysis.suggests(self, welsh: Grammar, suggestion: Str) -> Bool {
+spec fn suggests(analysis: Analysis, welsh: Grammar, suggestion: Str) -> Bool {
   opaque
   any made: [Correction] {
-    repair.is_corrected(@text, made, suggestion)
-      and every correction in made { @proposes(welsh, correction) }
+    repair.is_corrected(analysis.text, made, suggestion)
+      and every correction in made { analysis.proposes(welsh, correction) }
   }
 }
 
-spec fn Analysis.is_covered_by(self, welsh: Grammar, words: [Finding], count: Int) -> Bool {
+spec fn is_covered_by(analysis: Analysis, welsh: Grammar, words: [Finding], count: Int) -> Bool {
   every at in 0..count {
     every correction: Correction {
-      if @proposes_at(welsh, at, correction) {
+      if analysis.proposes_at(welsh, at, correction) {
         any word in words { word.lists(correction) }
       }
     }
@@ -54,9 +33,9 @@ proof fn suggestion_is_faithful(
   unknown: [Unknown],
   suggestion: Str,
 ) {
-  require analysis.suggests(welsh, suggestion)
-  require analysis.is_covered_by(welsh, words, analysis.layers.size)
-  require every word in unknown { analysis.stands_apart(word) }
+  require suggests(analysis, welsh, suggestion)
+  require is_covered_by(analysis, welsh, words, analysis.layers.size)
+  require every word in unknown { stands_apart(analysis, word) }
 
   claim is_faithful(analysis.text, words, unknown, suggestion)
   prove every made: [Correction] {
@@ -81,7 +60,7 @@ proof fn keeps_meaning(
   said: Str,
 ) {
   require every word in words {
-    every reading in word.readings { analysis.allows(welsh, word.start, reading) }
+    every reading in word.readings { allows(analysis, welsh, word.start, reading) }
   }
 
   require every word in analysis.words {
