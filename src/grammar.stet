@@ -1,7 +1,7 @@
 // All that the tutors supply: their words, and their rules. README.md describes the files.
 import csv
 import unicode
-import ./dictionary { Dictionary, Sense }
+import ./dictionary { Candidate, Dictionary, Sense }
 import ./letters { Letter, Mutation }
 import ./meaning
 import ./pattern { Pattern }
@@ -94,7 +94,7 @@ pub type Grammar {
   claim are_bearings(@bearings, @dictionary.senses, @rules)
 
 // The candidate's bearing on each rule.
-pub fn Grammar.bearings_of(self, candidate: dictionary.Candidate) -> [Bearing] {
+pub fn Grammar.bearings_of(self, candidate: Candidate) -> [Bearing] {
   claim candidate.sense < @dictionary.senses.size
     and result.size == @rules.size
     and every index, rule in @rules {
@@ -119,7 +119,7 @@ pub fn Target.matches(self, sense: Sense, letter: Letter) -> Bool {
   (@letters.is_empty() or @letters.has(letter)) and @pattern.matches(sense)
 }
 
-pub fn Settling.chooses(self, sense: Sense) -> Bool {
+fn Settling.chooses(self, sense: Sense) -> Bool {
   sense.meaning == @meaning and @word.matches(sense)
 }
 
@@ -129,12 +129,26 @@ pub fn Rule.named_trigger(self) -> read Pattern? {
   if @after is :word(trigger) { trigger } else { none }
 }
 
-pub fn Grammar.sense(self, candidate: dictionary.Candidate) -> read Sense {
+pub fn Grammar.sense(self, candidate: Candidate) -> read Sense {
   @dictionary.senses[candidate.sense]
 }
 
+// Whether any of these ways to read a word fits the pattern.
+pub fn Grammar.could_be(self, candidates: [Candidate], pattern: Pattern) -> Bool {
+  claim result == meaning.counts_as(self, candidates, pattern)
+
+  candidates.any(candidate => pattern.matches(@sense(candidate)))
+}
+
+// Whether any of them is the word that the row settles, with the meaning that it gives.
+pub fn Grammar.could_be_settled(self, candidates: [Candidate], row: Settling) -> Bool {
+  claim result == meaning.is_word_of(self, candidates, row)
+
+  candidates.any(candidate => row.chooses(@sense(candidate)))
+}
+
 // The row that lets a bare candidate be read without its circumflex.
-pub fn Grammar.circumflex_for(self, candidate: dictionary.Candidate) -> read Circumflex {
+pub fn Grammar.circumflex_for(self, candidate: Candidate) -> read Circumflex {
   @circumflex.first_where(row => row.word.matches(@sense(candidate)))
     else panic("only a row gives a word its bare forms")
 }
@@ -146,7 +160,7 @@ pub spec fn Grammar.has_rule_looking_past(self, sense: Sense) -> Bool {
 }
 
 // Whether the next word can matter to this one's form.
-pub fn Grammar.looks_ahead(self, candidate: dictionary.Candidate) -> Bool {
+pub fn Grammar.looks_ahead(self, candidate: Candidate) -> Bool {
   claim candidate.sense < @dictionary.senses.size
     and result == @has_rule_looking_past(@dictionary.senses[candidate.sense])
 

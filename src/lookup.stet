@@ -49,18 +49,8 @@ fn lookalikes(welsh: Grammar, text: Str, words: [Written], at: Size) -> List<Can
   if at == 0 or word.gap is not :space or word.candidates.is_empty() { return [] }
   welsh.dictionary.lookalikes(word.span.text(text)).filter(
     candidate => welsh.circumflex_for(candidate).even_if_known_after is some(previous)
-      and settle.could_be(welsh, words[at - 1].candidates, previous)
+      and welsh.could_be(words[at - 1].candidates, previous)
   )
-}
-
-// Whether putting one of these words in place of the other could bring in a lookalike, or lose one.
-pub fn could_change_lookalikes(welsh: Grammar, word: Str, replacement: Str) -> Bool {
-  (one, other) = (welsh.dictionary.candidates(word), welsh.dictionary.candidates(replacement))
-  [word, replacement].any(either => not welsh.dictionary.lookalikes(either).is_empty())
-    or welsh.circumflex.any(
-      row => row.even_if_known_after is some(previous)
-        and settle.differ(welsh, one, other, previous)
-    )
 }
 
 fn written_words(welsh: Grammar, text: Str, meant: [Intent]) -> List<Written> {

@@ -11,9 +11,9 @@ import ./letters { Mutation }
 import ./lookup { tokens_of }
 import ./meaning { Choice }
 import ./phrase { Span }
+import ./recheck
 import ./repair { Correction, Repair }
 import ./search { Sources, Step, Word }
-import ./settle
 
 // Each ambiguous word can double the number of ways to correct a phrase.
 const max_suggestions = 8
@@ -275,34 +275,6 @@ fn suggestions_of(analysis: Analysis, welsh: Grammar, meant: [Intent]) -> List<S
   })
 }
 
-// A correction beside an apostrophe may change where the words are split, and one that makes or
-// unmakes a title changes the gap after it. A tutor's spelling could even make an address.
-fn could_be_resplit(analysis: Analysis, welsh: Grammar, correction: Correction) -> Bool {
-  phrase.ends_with_apostrophe(analysis.text[..correction.start])
-    or phrase.starts_with_apostrophe(analysis.text[correction.end..])
-    or phrase.is_address(correction.replacement)
-    or [correction.text, correction.replacement].any(
-      word => phrase.starts_with_apostrophe(word)
-        or phrase.is_title(word, listed => welsh.dictionary.knows(listed))
-    )
-}
-
-// A corrected phrase usually has a reading that satisfies the rules, and so is accepted. But if the
-// reading has an impossible pair, a new form may look like a word that avoids it. And the phrase
-// may be split in another way, a pronoun may settle another word, or a word may have a lookalike.
-fn could_be_reread(analysis: Analysis, welsh: Grammar, findings: [Finding]) -> Bool {
-  analysis.layers.any(steps => steps.any(step => step.judgment.cause is :impossible_pair))
-    or findings.any(
-      finding => finding.readings.any(
-        reading => reading.corrections.any(
-          correction => could_be_resplit(analysis, welsh, correction)
-            or settle.tells_apart(welsh, correction.text, correction.replacement)
-            or lookup.could_change_lookalikes(welsh, correction.text, correction.replacement)
-        )
-      )
-    )
-}
-
 // The bytes that are quoted for an unknown word are at its place, and no known word overlaps it.
 spec fn stands_apart(analysis: Analysis, unknown: Unknown) -> Bool {
   unknown.start < unknown.end <= analysis.text.size
@@ -442,7 +414,7 @@ pub fn check(welsh: Grammar, text: Str, meant: [Intent] = []) -> Report {
   unknown = unknown_words(analysis)
   is_wrong = analysis.is_wrong()
   var made: List<Suggestion> = if is_wrong { suggestions_of(analysis, welsh, meant) } else { [] }
-  if is_wrong and could_be_reread(analysis, welsh, words) {
+  if is_wrong and recheck.is_needed(welsh, analysis, words) {
     made.retain(suggestion => suggestion.is_accepted(welsh))
   }
 

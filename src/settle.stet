@@ -2,30 +2,17 @@
 import ./dictionary { Candidate }
 import ./grammar { Grammar, Settling }
 import ./meaning
-import ./pattern { Pattern }
 import ./phrase { Gap, Span }
 
 // A word of the phrase, with all of its ways to be read, whichever meaning was chosen. It has none
 // if it's unknown or in an address, or if the learner leaves it.
 pub data Written { span: Span, gap: Gap, candidates: List<Candidate> }
 
-pub fn could_be(welsh: Grammar, candidates: [Candidate], pattern: Pattern) -> Bool {
-  claim result == meaning.counts_as(welsh, candidates, pattern)
-
-  candidates.any(candidate => pattern.matches(welsh.sense(candidate)))
-}
-
-fn could_be_settled(welsh: Grammar, candidates: [Candidate], row: Settling) -> Bool {
-  claim result == meaning.is_word_of(welsh, candidates, row)
-
-  candidates.any(candidate => row.chooses(welsh.sense(candidate)))
-}
-
 fn is_blocked(welsh: Grammar, row: Settling, words: [Written], at: Size) -> Bool {
   if at == 0 or words[at].gap is not :space | :title { return false }
   previous = words[at - 1].candidates
   if previous.is_empty() { return row.unless_after_unknown }
-  row.unless_after is some(blocker) and could_be(welsh, previous, blocker)
+  row.unless_after is some(blocker) and welsh.could_be(previous, blocker)
 }
 
 // Whether there's a next word, with only spaces before it. A title's gap may hide its dot.
@@ -36,16 +23,16 @@ fn runs_on(text: Str, words: [Written], at: Size) -> Bool {
 
 fn is_pronoun(welsh: Grammar, row: Settling, words: [Written], at: Size) -> Bool {
   is_last = at + 1 == words.size or words[at + 1].gap is :sentence_start | :sentence_end
-  could_be(welsh, words[at].candidates, row.pronoun) and (is_last or not row.only_if_last)
+  welsh.could_be(words[at].candidates, row.pronoun) and (is_last or not row.only_if_last)
 }
 
 fn applies(welsh: Grammar, row: Settling, text: Str, words: [Written], at: Size) -> Bool {
   claim result == meaning.settles(welsh, row, text, words, at)
 
-  if not could_be_settled(welsh, words[at].candidates, row)
+  if not welsh.could_be_settled(words[at].candidates, row)
       or is_blocked(welsh, row, words, at)
       or not runs_on(text, words, at)
-      or not could_be(welsh, words[at + 1].candidates, row.followed_by) {
+      or not welsh.could_be(words[at + 1].candidates, row.followed_by) {
     return false
   }
 
@@ -53,7 +40,7 @@ fn applies(welsh: Grammar, row: Settling, text: Str, words: [Written], at: Size)
     if not runs_on(text, words, later - 1) { return false }
     if is_pronoun(welsh, row, words, later) { return true }
     across = row.across else return false
-    if not could_be(welsh, words[later].candidates, across) { return false }
+    if not welsh.could_be(words[later].candidates, across) { return false }
   }
 
   false
@@ -70,20 +57,4 @@ pub fn settled(welsh: Grammar, text: Str, words: [Written], at: Size) -> Text? {
   }
 
   welsh.settling.first_where(row => applies(welsh, row, text, words, at))?.meaning
-}
-
-// Whether putting one of these words in place of the other could change what's settled.
-pub fn tells_apart(welsh: Grammar, word: Str, replacement: Str) -> Bool {
-  (one, other) = (welsh.dictionary.candidates(word), welsh.dictionary.candidates(replacement))
-  welsh.settling.any(row => {
-    could_be_settled(welsh, one, row) != could_be_settled(welsh, other, row)
-      or differ(welsh, one, other, row.followed_by)
-      or differ(welsh, one, other, row.pronoun)
-      or (row.across is some(across) and differ(welsh, one, other, across))
-      or (row.unless_after is some(blocker) and differ(welsh, one, other, blocker))
-  })
-}
-
-pub fn differ(welsh: Grammar, one: [Candidate], other: [Candidate], pattern: Pattern) -> Bool {
-  could_be(welsh, one, pattern) != could_be(welsh, other, pattern)
 }
