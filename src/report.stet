@@ -6,17 +6,13 @@ import ./analysis { Analysis, analyze, is_well_spelled }
 import ./dictionary { Candidate, Sense }
 import ./grammar { Grammar }
 import ./intent { Intent }
-import ./judge { Context }
 import ./letters { Mutation }
 import ./lookup { tokens_of }
 import ./meaning { Choice }
 import ./phrase { Span }
-import ./recheck
-import ./repair { Correction, Repair }
+import ./repair { Correction }
 import ./search { Sources, Step, Word }
-
-// Each ambiguous word can double the number of ways to correct a phrase.
-const max_suggestions = 8
+import ./suggestions
 
 // Here `start` and `end` always count the phrase's UTF-8 bytes, and `text` is what's between them.
 pub data Unknown { text: Text, start: Size, end: Size }
@@ -72,7 +68,7 @@ spec fn keeps_letters_whole(welsh: Grammar, word: Word, readings: [Reading]) -> 
 }
 
 // The reading gives such a meaning to the word at `start`, and to its trigger.
-spec fn allows(analysis: Analysis, welsh: Grammar, start: Int, reading: Reading) -> Bool {
+spec fn allows(welsh: Grammar, analysis: Analysis, start: Int, reading: Reading) -> Bool {
   opaque
   analysis.may_mean(welsh, start, reading.meaning)
     and if reading.trigger is some(trigger) {
@@ -96,8 +92,8 @@ fn reason_for(welsh: Grammar, step: Step) -> Text {
 
 // Returns a reading for each word that could be the step's trigger, or one if there's no trigger.
 fn readings_of(
-  analysis: Analysis,
   welsh: Grammar,
+  analysis: Analysis,
   at: Size,
   sources: Sources,
   step: Step,
@@ -107,7 +103,7 @@ fn readings_of(
     and every reading in result { reading.corrections == analysis.corrections(welsh, at, step) }
   claim if analysis.is_aligned() and analysis.layers[at].has(step) {
     keeps_letters_whole(welsh, analysis.words[at], result) and every reading in result {
-      allows(analysis, welsh, analysis.words[at].span.start, reading)
+      allows(welsh, analysis, analysis.words[at].span.start, reading)
     }
   }
 
@@ -149,7 +145,7 @@ fn status_of(steps: [Step]) -> Status {
 }
 
 // The finding is about a known word, and its corrections keep two-letter letters whole.
-spec fn spells_well(analysis: Analysis, welsh: Grammar, finding: Finding) -> Bool {
+spec fn spells_well(welsh: Grammar, analysis: Analysis, finding: Finding) -> Bool {
   opaque
   any word in analysis.words {
     word.span.start == finding.start
@@ -166,16 +162,16 @@ spec fn Finding.lists(self, correction: Correction) -> Bool {
   any reading in @readings { reading.corrections.has(correction) }
 }
 
-fn finding_at(analysis: Analysis, welsh: Grammar, at: Size, sources: Sources) -> Finding? {
+fn finding_at(welsh: Grammar, analysis: Analysis, at: Size, sources: Sources) -> Finding? {
   claim if result is some(finding) { are_well_placed(analysis, finding.readings) }
   claim (result is some(finding) and finding.has_correction())
     == any step in analysis.layers[at] { step.is_wrong() }
   claim if analysis.is_aligned() and result is some(finding) {
-    spells_well(analysis, welsh, finding)
+    spells_well(welsh, analysis, finding)
   }
 
   claim if analysis.is_aligned() and result is some(finding) {
-    every reading in finding.readings { allows(analysis, welsh, finding.start, reading) }
+    every reading in finding.readings { allows(welsh, analysis, finding.start, reading) }
   }
 
   claim every correction: Correction {
@@ -191,7 +187,7 @@ fn finding_at(analysis: Analysis, welsh: Grammar, at: Size, sources: Sources) ->
     invariant if analysis.is_aligned() { keeps_letters_whole(welsh, analysis.words[at], readings) }
     invariant if analysis.is_aligned() {
       every reading in readings {
-        allows(analysis, welsh, analysis.words[at].span.start, reading)
+        allows(welsh, analysis, analysis.words[at].span.start, reading)
       }
     }
 
@@ -205,7 +201,7 @@ fn finding_at(analysis: Analysis, welsh: Grammar, at: Size, sources: Sources) ->
       }
     }
 
-    for reading in readings_of(analysis, welsh, at, sources, step) { readings.push_unique(reading) }
+    for reading in readings_of(welsh, analysis, at, sources, step) { readings.push_unique(reading) }
   }
 
   span = analysis.words[at].span
@@ -216,63 +212,6 @@ fn finding_at(analysis: Analysis, welsh: Grammar, at: Size, sources: Sources) ->
     status: status_of(steps),
     readings,
   }
-}
-
-type Repairs = List<Repair>
-
-fn add_repair(edit repairs: Repairs, take added: Repair) {
-  claim identical(repairs, old repairs) or identical(repairs, old repairs + [added])
-
-  if repairs.size < max_suggestions and not repairs.any(other => other.is_like(added)) {
-    repairs.push(added)
-  }
-}
-
-// A corrected phrase, and the learner's choices for the same words in it.
-data Suggestion { text: Text, meant: List<Intent> }
-
-fn Suggestion.is_accepted(self, welsh: Grammar) -> Bool {
-  lookup.fits(welsh, @text, @meant) and not analyze(welsh, @text, @meant).is_wrong()
-}
-
-// Follows the steps from word to word, so that no suggestion mixes two readings.
-fn suggestions_of(analysis: Analysis, welsh: Grammar, meant: [Intent]) -> List<Suggestion> {
-  claim every suggestion in result { suggests(analysis, welsh, suggestion.text) }
-
-  untouched = Repair(meant.map(choice => choice.start))
-  var reached = Map<Context, Repairs>.of_pairs([(judge.sentence_start(welsh), [untouched])])
-  for at, steps in analysis.layers {
-    invariant every _, repairs in reached { are_sound(analysis, welsh, repairs) }
-
-    var next = Map<Context, Repairs>()
-    for step in steps {
-      invariant every _, repairs in next { are_sound(analysis, welsh, repairs) }
-
-      corrections = analysis.corrections(welsh, at, step)
-      prove every correction in corrections { analysis.proposes(welsh, correction) }
-      earlier = reached.get(step.before) else panic("each step follows another")
-      for so_far in earlier {
-        add_repair(
-          edit next.get_or_insert(step.after, []),
-          so_far.extended(analysis.text, corrections),
-        )
-      }
-    }
-
-    reached = next
-  }
-
-  var whole = Repairs()
-  for _, repairs in reached {
-    invariant are_sound(analysis, welsh, whole)
-
-    for complete in repairs { add_repair(edit whole, complete) }
-  }
-
-  whole.map(complete => Suggestion {
-    text: complete.finished(analysis.text),
-    meant: List.filled_by(meant.size, at => Intent { ..meant[at], start: complete.starts[at] }),
-  })
 }
 
 // The bytes that are quoted for an unknown word are at its place, and no known word overlaps it.
@@ -312,24 +251,24 @@ spec fn only_means(words: [Finding], start: Int, said: Str) -> Bool {
   }
 }
 
-fn findings_of(analysis: Analysis, welsh: Grammar) -> List<Finding> {
+fn findings_of(welsh: Grammar, analysis: Analysis) -> List<Finding> {
   claim every word in result { are_well_placed(analysis, word.readings) }
-  claim is_covered_by(analysis, welsh, result, analysis.layers.size)
+  claim is_covered_by(welsh, analysis, result, analysis.layers.size)
   claim search.has_wrong_step(analysis.layers) == any word in result { word.has_correction() }
   claim if analysis.is_aligned() {
-    every word in result { spells_well(analysis, welsh, word) }
+    every word in result { spells_well(welsh, analysis, word) }
   }
 
   claim if analysis.is_aligned() {
     every word in result {
-      every reading in word.readings { allows(analysis, welsh, word.start, reading) }
+      every reading in word.readings { allows(welsh, analysis, word.start, reading) }
     }
   }
 
   sources = search.sources(welsh, analysis.layers)
   var words = List<Finding>()
   for at in 0..analysis.layers.size {
-    if finding_at(analysis, welsh, at, sources[at]) is some(finding) { words.push(finding) }
+    if finding_at(welsh, analysis, at, sources[at]) is some(finding) { words.push(finding) }
   }
 
   words
@@ -376,7 +315,7 @@ pub fn check(welsh: Grammar, text: Str, meant: [Intent] = []) -> Report {
 
   // What the learner is told to write never splits a two-letter letter, and putting back a
   // circumflex changes nothing else but the mutation.
-  claim every word in result.words { spells_well(analyze(welsh, text, meant), welsh, word) }
+  claim every word in result.words { spells_well(welsh, analyze(welsh, text, meant), word) }
 
   // Each word that the dictionary lacks is listed as unknown, at its exact place.
   claim every unknown in result.unknown { stands_apart(analyze(welsh, text, meant), unknown) }
@@ -404,7 +343,7 @@ pub fn check(welsh: Grammar, text: Str, meant: [Intent] = []) -> Report {
   }
 
   analysis = analyze(welsh, text, meant)
-  words = findings_of(analysis, welsh)
+  words = findings_of(welsh, analysis)
   prove every choice in meant {
     if choice.wish is :meaning(said) { only_means(words, choice.start, said) }
   } by {
@@ -413,15 +352,10 @@ pub fn check(welsh: Grammar, text: Str, meant: [Intent] = []) -> Report {
 
   unknown = unknown_words(analysis)
   is_wrong = analysis.is_wrong()
-  var made: List<Suggestion> = if is_wrong { suggestions_of(analysis, welsh, meant) } else { [] }
-  if is_wrong and recheck.is_needed(welsh, analysis, words) {
-    made.retain(suggestion => suggestion.is_accepted(welsh))
-  }
-
-  suggestions = made.map(suggestion => suggestion.text)
-  prove every suggestion in suggestions { is_faithful(text, words, unknown, suggestion) } by {
+  texts: List<Text> = if is_wrong { suggestions.of(welsh, analysis, words, meant) } else { [] }
+  prove every suggestion in texts { is_faithful(text, words, unknown, suggestion) } by {
     suggestion_is_faithful(welsh, analysis, words, unknown, suggestion)
   }
 
-  Report { verdict: if is_wrong { :wrong } else { :ok }, suggestions, words, unknown }
+  Report { verdict: if is_wrong { :wrong } else { :ok }, suggestions: texts, words, unknown }
 }

@@ -141,7 +141,7 @@ test "a suggestion is the whole phrase, in one reading" {
   expect suggested("Ble mae ei cath?") == ["Ble mae ei gath?", "Ble mae ei chath?"]
   expect suggested("y gwaith fawr") == ["y gwaith mawr", "y waith fawr"]
   expect suggested("ei gath").is_empty()
-  expect Set.of(suggested("ei cath, ".repeat(50))).size == max_suggestions
+  expect Set.of(suggested("ei cath, ".repeat(50))).size == 8
 }
 
 test "each rule keeps track of its own earlier word, in the sense that the reading gives it" {

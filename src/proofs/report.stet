@@ -1,22 +1,7 @@
 // Follows each correction from the search's steps to the findings and the suggestions.
 part of report
 
-spec fn are_sound(analysis: Analysis, welsh: Grammar, repairs: [Repair]) -> Bool {
-  every one in repairs {
-    one.is_of(analysis.text)
-      and every correction in one.made { analysis.proposes(welsh, correction) }
-  }
-}
-
-spec fn suggests(analysis: Analysis, welsh: Grammar, suggestion: Str) -> Bool {
-  opaque
-  any made: [Correction] {
-    repair.is_corrected(analysis.text, made, suggestion)
-      and every correction in made { analysis.proposes(welsh, correction) }
-  }
-}
-
-spec fn is_covered_by(analysis: Analysis, welsh: Grammar, words: [Finding], count: Int) -> Bool {
+spec fn is_covered_by(welsh: Grammar, analysis: Analysis, words: [Finding], count: Int) -> Bool {
   every at in 0..count {
     every correction: Correction {
       if analysis.proposes_at(welsh, at, correction) {
@@ -33,8 +18,8 @@ proof fn suggestion_is_faithful(
   unknown: [Unknown],
   suggestion: Str,
 ) {
-  require suggests(analysis, welsh, suggestion)
-  require is_covered_by(analysis, welsh, words, analysis.layers.size)
+  require suggestions.suggests(welsh, analysis, suggestion)
+  require is_covered_by(welsh, analysis, words, analysis.layers.size)
   require every word in unknown { stands_apart(analysis, word) }
 
   claim is_faithful(analysis.text, words, unknown, suggestion)
@@ -60,7 +45,7 @@ proof fn keeps_meaning(
   said: Str,
 ) {
   require every word in words {
-    every reading in word.readings { allows(analysis, welsh, word.start, reading) }
+    every reading in word.readings { allows(welsh, analysis, word.start, reading) }
   }
 
   require every word in analysis.words {
