@@ -13,36 +13,37 @@ fn Reading.summary(self) -> Text {
   summary
 }
 
-fn findings(text: Str, meant: [Intent] = []) -> List<Text> {
+fn summaries(text: Str, meant: [Intent] = []) -> List<Text> {
   checked(text, meant).words.map(word => {
     "{word.text} {word.status.name}: {word.readings.map(reading => reading.summary()).join("; ")}"
   })
 }
 
 test "each change is traced to the word that caused it" {
-  expect findings("ei gath") == ["gath right: cat, soft after ei (his)"]
-  expect findings("ei chath") == ["chath right: cat, aspirate after ei (her)"]
-  expect findings("fy nghath") == ["nghath right: cat, nasal after fy (my)"]
-  expect findings("gyda’r gath hapus ddu")
+  expect summaries("ei gath") == ["gath right: cat, soft after ei (his)"]
+  expect summaries("ei chath") == ["chath right: cat, aspirate after ei (her)"]
+  expect summaries("fy nghath") == ["nghath right: cat, nasal after fy (my)"]
+  expect summaries("gyda’r gath hapus ddu")
     == ["gath right: cat, soft after ’r (the)", "ddu right: black, soft after gath (cat)"]
 }
 
 test "a missing, mistaken or needless change is corrected" {
-  expect findings("fy cath") == ["cath wrong: cat, nasal after fy (my), cath > nghath"]
-  expect findings("FY GATH") == ["GATH wrong: cat, nasal after FY (my), GATH > NGHATH"]
-  expect findings("Gath") == ["Gath wrong: cat, radical, Gath > Cath"]
+  expect summaries("fy cath") == ["cath wrong: cat, nasal after fy (my), cath > nghath"]
+  expect summaries("FY GATH") == ["GATH wrong: cat, nasal after FY (my), GATH > NGHATH"]
+  expect summaries("Gath") == ["Gath wrong: cat, radical, Gath > Cath"]
 }
 
 test "both readings are given when the form depends on the meaning" {
-  expect findings("ei cath") == [
+  expect summaries("ei cath") == [
     "cath wrong: cat, soft after ei (his), cath > gath; cat, aspirate after ei (her), cath > chath",
   ]
-  expect findings("dy law") == ["law right: rain, soft after dy (your); hand, soft after dy (your)"]
+  expect summaries("dy law")
+    == ["law right: rain, soft after dy (your); hand, soft after dy (your)"]
 }
 
 test "a word has one meaning at a time" {
   expect is_accepted("un gwaith mawr") and is_accepted("un waith fawr")
-  [noun, adjective] = findings("un gwaith fawr") else panic("either word could be the wrong one")
+  [noun, adjective] = summaries("un gwaith fawr") else panic("either word could be the wrong one")
   expect noun
     == "gwaith depends: work, radical after un (one); "
       + "time, occasion, soft after un (one), gwaith > waith"
@@ -63,14 +64,14 @@ test "where either of two words could be wrong, each has its radical reading fir
 
 test "a two-letter letter isn't changed as if it were its first half" {
   expect is_accepted(each("dy chwaer", "fy chwaer", "ei theatr", "dy ffrind"))
-  expect findings("dy llaw") == ["llaw wrong: hand, soft after dy (your), llaw > law"]
+  expect summaries("dy llaw") == ["llaw wrong: hand, soft after dy (your), llaw > law"]
 }
 
 test "an unknown word is left alone, and so is a word that it may have changed" {
   report = checked("fy camel nghath")
   expect report.verdict == :ok
   expect report.unknown == [Unknown { text: "camel", start: 3, end: 8 }]
-  expect findings("fy camel nghath") == ["nghath unchecked: cat, nasal"]
+  expect summaries("fy camel nghath") == ["nghath unchecked: cat, nasal"]
 }
 
 test "a trigger doesn't reach past punctuation" {
@@ -84,7 +85,7 @@ test "a single quote doesn't hide the word that it opens" {
 }
 
 test "an accent key or a backtick that's typed for an apostrophe is taken for one" {
-  expect findings(each("a´i chath", "a`i chath"))[0].starts_with("chath right")
+  expect summaries(each("a´i chath", "a`i chath"))[0].starts_with("chath right")
   expect suggested("Dw i´n ddysgu") == ["Dw i´n dysgu"]
 }
 
@@ -100,24 +101,24 @@ test "a correction's place counts the bytes that were sent" {
 }
 
 test "a sense that can't come before the next word doesn't excuse it" {
-  expect findings("yn canu").is_empty()
-  expect findings("yn da") == ["da wrong: good, soft after yn (before a description), da > dda"]
-  expect findings("ci a cath") == ["cath wrong: cat, aspirate after a (and), cath > chath"]
-  expect findings("o Caerdydd")
+  expect summaries("yn canu").is_empty()
+  expect summaries("yn da") == ["da wrong: good, soft after yn (before a description), da > dda"]
+  expect summaries("ci a cath") == ["cath wrong: cat, aspirate after a (and), cath > chath"]
+  expect summaries("o Caerdydd")
     == ["Caerdydd wrong: Cardiff, soft after o (from, of), Caerdydd > Gaerdydd"]
 }
 
 test "where no senses fit together, the rest of the phrase is still checked" {
-  expect findings("fy ddu a fy cath")
+  expect summaries("fy ddu a fy cath")
     == ["ddu unchecked: black, soft", "cath wrong: cat, nasal after fy (my), cath > nghath"]
 }
 
 test "a trigger is respelled to suit the word's new first letter" {
-  expect findings("yn Caerdydd")
+  expect summaries("yn Caerdydd")
     == ["Caerdydd wrong: Cardiff, nasal after yn (in), yn > yng, Caerdydd > Nghaerdydd"]
-  expect findings("Yn Mangor") == ["Mangor wrong: Bangor, nasal after Yn (in), Yn > Ym"]
-  expect findings("Y GARDD") == ["GARDD wrong: garden, soft after Y (the), Y > YR, GARDD > ARDD"]
-  expect findings("y gwlad") == ["gwlad wrong: country, soft after y (the), gwlad > wlad"]
+  expect summaries("Yn Mangor") == ["Mangor wrong: Bangor, nasal after Yn (in), Yn > Ym"]
+  expect summaries("Y GARDD") == ["GARDD wrong: garden, soft after Y (the), Y > YR, GARDD > ARDD"]
+  expect summaries("y gwlad") == ["gwlad wrong: country, soft after y (the), gwlad > wlad"]
   expect is_accepted(each("yng Nghymru", "ym Machynlleth", "yn Nolgellau", "yr wythnos"))
 }
 
@@ -365,7 +366,7 @@ test "a phrase is checked as it was meant" {
 
 test "only the readings that were meant are shown" {
   expect suggested("ei cath", [means(0, "her")]) == ["ei chath"]
-  expect findings("ei cath", [means(0, "her")])
+  expect summaries("ei cath", [means(0, "her")])
     == ["cath wrong: cat, aspirate after ei (her), cath > chath"]
 }
 
@@ -376,7 +377,7 @@ test "rows with the same meaning count as one" {
 test "a meaning is kept even where it makes an impossible pair" {
   meant = [means(0, "before an action")]
   expect is_accepted("yn Gaerdydd", meant)
-  expect findings("yn Gaerdydd", meant) == ["Gaerdydd unchecked: Cardiff, soft"]
+  expect summaries("yn Gaerdydd", meant) == ["Gaerdydd unchecked: Cardiff, soft"]
 }
 
 test "a word that's left is treated and listed as unknown" {
@@ -430,7 +431,7 @@ test "a word without its circumflex is wrong, and one correction also mutates it
       corrections: [Correction { text: "ty", start: 3, end: 5, replacement: "nhŷ" }],
     },
   ]
-  expect findings("ar y tren") == ["tren wrong: train, radical after y (the), tren > trên"]
+  expect summaries("ar y tren") == ["tren wrong: train, radical after y (the), tren > trên"]
   expect checked("tŷ fy gwr").words[0].readings[0].corrections
     == [Correction { text: "gwr", start: 7, end: 10, replacement: "ngŵr" }]
 }

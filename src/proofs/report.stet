@@ -1,16 +1,6 @@
 // Follows each correction from the search's steps to the findings and the suggestions.
 part of report
 
-spec fn is_covered_by(welsh: Grammar, analysis: Analysis, words: [Finding], count: Int) -> Bool {
-  every at in 0..count {
-    every correction: Correction {
-      if analysis.proposes_at(welsh, at, correction) {
-        any word in words { word.lists(correction) }
-      }
-    }
-  }
-}
-
 proof fn suggestion_is_faithful(
   welsh: Grammar,
   analysis: Analysis,
@@ -19,7 +9,7 @@ proof fn suggestion_is_faithful(
   suggestion: Str,
 ) {
   require suggestions.suggests(welsh, analysis, suggestion)
-  require is_covered_by(welsh, analysis, words, analysis.layers.size)
+  require findings.is_covered_by(welsh, analysis, words, analysis.layers.size)
   require every word in unknown { stands_apart(analysis, word) }
 
   claim is_faithful(analysis.text, words, unknown, suggestion)
@@ -45,7 +35,7 @@ proof fn keeps_meaning(
   said: Str,
 ) {
   require every word in words {
-    every reading in word.readings { allows(welsh, analysis, word.start, reading) }
+    every reading in word.readings { findings.allows(welsh, analysis, word.start, reading) }
   }
 
   require every word in analysis.words {
