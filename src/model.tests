@@ -2,6 +2,7 @@
 // model lists every reading of a phrase, and looks back from each word for its trigger. It reads
 // the cells of the files itself, and has to share no code with the server.
 import random
+import ./checker
 import ./grammar
 import ./letters { Mutation }
 import ./offer { Offer, Outcome }
@@ -416,7 +417,7 @@ fn unordered(word: Finding) -> (Finding, Set<Reading>) {
 
 test "by any tutor's rules, the whole report is the model's" (seed: u64) {
   tutor.try_phrases(seed, (files, welsh, pieces) => {
-    agrees(report.check(welsh, tutor.text_of(pieces)), expected(files, pieces))
+    agrees(checker.check(welsh, tutor.text_of(pieces)), expected(files, pieces))
   })
 }
 
@@ -462,7 +463,7 @@ test "whatever the learner says that they meant, the whole report is the model's
     pieces = with_choices(edit rng, files, plain)
     var meant = tutor.meant_by(pieces)
     rng.shuffle(edit meant)
-    agrees(report.check(welsh, tutor.text_of(pieces), meant), expected(files, pieces))
+    agrees(checker.check(welsh, tutor.text_of(pieces), meant), expected(files, pieces))
   })
 }
 
@@ -508,7 +509,7 @@ test "only a phrase with over eight corrected forms, some of them wrong, may los
   var pieces = List.filled(sentences, Piece { before: ". ", word: "tŷ" })
   if has_wrong_forms { pieces.push(Piece { before: " ", word: "yn" }) }
   model = expected(files, pieces)
-  actual = report.check(grammar.load(files.sheets()), tutor.text_of(pieces))
+  actual = checker.check(grammar.load(files.sheets()), tutor.text_of(pieces))
   expect agrees(actual, model) and (actual.suggestions.size < 8) == has_wrong_forms
 
   one_short = Report { ..actual, suggestions: model.report.suggestions.first_items(8)[1..] }

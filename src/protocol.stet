@@ -1,6 +1,7 @@
 // A request is one JSON object in one datagram, and so is its reply.
 import format
 import json { Json }
+import ./checker
 import ./grammar { Grammar }
 import ./intent { Intent }
 import ./lookup
@@ -62,7 +63,7 @@ fn answer(welsh: Grammar, envelope: Envelope, room: Int) -> Text {
     choices = offer.offers(welsh, phrase, meant)
   }
 
-  var found = report.check(welsh, phrase, meant)
+  var found = checker.check(welsh, phrase, meant)
   found.suggestions.retain(suggestion => suggestion.size <= max_phrase_size)
   reply = json.encode(Answer { id, report: format.Flat(found), choices })
   if reply.size > max_datagram_size { return refuse(id, :reply_too_long) }

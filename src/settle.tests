@@ -1,6 +1,6 @@
+import ./checker
 import ./intent { leave, means }
 import ./offer
-import ./report
 import ./starter { is_accepted, suggested }
 
 test "a pronoun says whose it is" {
@@ -77,8 +77,8 @@ test "a suggestion isn't made if a pronoun would then settle a word, and leave a
     impossible: "first,second",
   })
 
-  expect report.check(welsh, "ei teg").suggestions == ["ei deg", "ei theg"]
+  expect checker.check(welsh, "ei teg").suggestions == ["ei deg", "ei theg"]
   fair = means(3, "fair")
-  expect report.check(welsh, "ei deg hi", [fair]).verdict == :wrong
-  expect report.check(welsh, "ei teg hi", [fair]).suggestions == ["ei theg hi"]
+  expect checker.check(welsh, "ei deg hi", [fair]).verdict == :wrong
+  expect checker.check(welsh, "ei teg hi", [fair]).suggestions == ["ei theg hi"]
 }

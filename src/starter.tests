@@ -1,4 +1,5 @@
 // The Welsh that comes with the server, for tests.
+import ./checker
 import ./grammar { Grammar, Sheets }
 import ./intent { Intent }
 import ./report { Report }
@@ -44,7 +45,7 @@ pub fn with_only(file: File, rows: Str) -> Grammar {
   with_file(file, "{text_of(file).cut('\n').0}\n{rows}")
 }
 
-pub fn checked(text: Str, meant: [Intent] = []) -> Report { report.check(welsh, text, meant) }
+pub fn checked(text: Str, meant: [Intent] = []) -> Report { checker.check(welsh, text, meant) }
 
 pub fn suggested(text: Str, meant: [Intent] = []) -> List<Text> { checked(text, meant).suggestions }
 

@@ -1,5 +1,5 @@
 // Follows each correction from the search's steps to the findings and the suggestions.
-part of report
+part of checker
 
 proof fn suggestion_is_faithful(
   welsh: Grammar,

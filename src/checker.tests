@@ -1,5 +1,7 @@
 import random
 import ./intent { leave, means }
+import ./letters { Mutation }
+import ./report { Reading, Trigger, Verdict }
 import ./starter { checked, is_accepted, suggested }
 import ./tutor
 
