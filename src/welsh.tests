@@ -4,6 +4,10 @@ import ./dictionary { Sense }
 import ./letters { Mutation }
 import ./report
 import ./starter { checked, is_accepted, suggested, welsh }
+import ./welsh/helpers {
+  Separator, can_change, expect_forms, expect_only_these_may_soften, expect_softened, numbers,
+  radical_and_soft_forms, sense_of, senses_of, tagged, words_tagged,
+}
 
 const right_phrases = """
   Bore da, Siân!
@@ -408,50 +412,12 @@ test "a changed question word is named as it was written" {
     == [some(report.Trigger { text: "phwy", start: 2, end: 6, meaning: "who" })]
 }
 
-fn tagged(tag: Str) -> List<Sense> { welsh.dictionary.senses.filter(sense => sense.tags.has(tag)) }
-
-// Tries every form of a word between two texts. The `right` ones have to be accepted, and any other
-// has to be corrected to the first of them, unless it could be a different word.
-fn expect_forms(before: Str, sense: Sense, after: Str, right: [Mutation]) {
-  right_forms = right.map(mutation => letters.mutate(sense.key, mutation))
-  for mutation in Mutation.all {
-    form = letters.mutate(sense.key, mutation)
-    text = "{before}{form}{after}"
-    suggestions = suggested(text)
-    if right_forms.has(form) {
-      expect suggestions == []
-    } else if welsh.dictionary.candidates(form).all(other => welsh.sense(other) == sense) {
-      expect suggestions == ["{before}{right_forms[0]}{after}"]
-    }
-  }
-}
-
-// Expects a word to soften after `before`, and the last word there to be named as the trigger.
-fn expect_softened(before: Str, sense: Sense) {
-  expect_forms("{before} ", sense, "", [:soft])
-  soft = letters.mutate(sense.key, :soft)
-  if soft == sense.key { return }
-  finding = checked("{before} {soft}").words.last() else panic("it has changed")
-  expect finding.readings.any(
-    reading => reading.meaning == sense.meaning and reading.trigger?.end == before.size
-  )
-}
-
 test "every verbnoun softens after newydd, whoever has just done it" {
   subject = each("Dw i", "Mae'r car", "Mae'r gath", "Mae Siân", "Mae'r camel")
   for verbnoun in tagged("verbnoun") { expect_softened("{subject} newydd", verbnoun) }
 }
 
-// The forms of can are listed one by one, and have a test of their own.
-fn numbers() -> List<Text> {
-  tagged("numeral").filter(can_change).map(number => number.word)
-}
-
 const one_to_nine = "un dau dwy tri tair pedwar pedair pum pump chwe chwech saith wyth naw"
-
-fn sense_of(word: Str) -> Sense {
-  welsh.dictionary.senses.first_where(sense => sense.word == word) else panic("there's no {word}")
-}
 
 // What a number does to a masculine noun.
 table change_after(number: Str) -> Mutation {
@@ -635,8 +601,6 @@ test "the article decides a number's form before every noun, wherever the phrase
   }
 }
 
-fn can_change(sense: Sense) -> Bool { not sense.is_fixed() and not sense.tags.has("unchanging") }
-
 test "every noun that can change softens after sut" {
   before = each("Sut", "Dw i'n gweld sut")
   for noun in tagged("noun").filter(can_change) { expect_softened(before, noun) }
@@ -646,15 +610,11 @@ test "anything else is judged after sut as it is after pam" {
   for sense in welsh.dictionary.senses {
     for mutation in Mutation.all {
       form = letters.mutate(sense.key, mutation)
-      senses = welsh.dictionary.candidates(form).map(candidate => welsh.sense(candidate))
+      senses = senses_of(form)
       if senses.any(other => other.tags.has("noun") and can_change(other)) { continue }
       expect checked("Sut {form}").words == checked("Pam {form}").words
     }
   }
-}
-
-fn words_tagged(tags: Str) -> List<Text> {
-  tags.words().list().flat_map(tag => tagged(tag)).map(sense => sense.word)
 }
 
 test "Mam, Dad and every other name stay as they are where a name can stand" {
@@ -689,7 +649,7 @@ test "after any pronoun diolch may stay as it is, and any other noun still has t
 test "after any word, diolch has the forms of a noun and of a verbnoun, and no others" {
   lead = each("", "Rhaid i ", "Beth mae hi'n ")
   for before in welsh.dictionary.senses {
-    senses = welsh.dictionary.candidates(before.word).map(candidate => welsh.sense(candidate))
+    senses = senses_of(before.word)
     if senses.any(sense => sense.tags.has("pronoun")) { continue }  // The test above has these.
     is_only_noun = senses.any(sense => sense.tags.has("article") or sense.tags.has("before_noun"))
     for initial in ["d", "dd", "n"] {
@@ -724,7 +684,7 @@ test "a question word changes nothing but those verbnouns" {
   for sense in welsh.dictionary.senses {
     for mutation in Mutation.all {
       form = letters.mutate(sense.key, mutation)
-      senses = welsh.dictionary.candidates(form).map(candidate => welsh.sense(candidate))
+      senses = senses_of(form)
       if lead is not "wyt ti cyn" | "wyt ti am" | "mae"
           and senses.any(other => other.tags.has("verbnoun")) {
         continue
@@ -752,20 +712,6 @@ type Earlier =
   | ble
   | cath
   | camel
-
-table Separator | written: Str | ends_sentence: Bool {
-  space         | " "          | false
-  comma         | ", "         | false
-  line_break    | "\n"         | false
-  quote         | "\" "        | false
-  ellipsis      | "... "       | false
-  full_stop     | ". "         | true
-  question_mark | "? "         | true
-  exclamation   | "! "         | true
-  two_marks     | "?! "        | true
-  last_in_line  | ".\n"        | true
-  last_in_quote | "?\" "       | true
-}
 
 // Works out from the pieces alone which question word, if any, lets the verbnoun soften.
 fn expect_question_decides(pieces: [(Earlier, Separator)]) {
@@ -814,12 +760,6 @@ test "after any pronoun, a period may stay as it is before just the words that s
   }
 }
 
-// Each listed word, as it is and softened.
-fn radical_and_soft_forms() -> List<Text> {
-  forms = welsh.dictionary.senses.flat_map(sense => [sense.key, letters.mutate(sense.key, :soft)])
-  Set.of(forms).keys()
-}
-
 // These may hide a trigger, as in "rhaid i'r dyn ma fynd", or be other words, as llun and iau are.
 test "what may soften or stay after an unknown word may do so after ma, fory or a weekday" {
   word = each("ma 'ma fory {weekdays}".words().map(word => "{word}"))
@@ -852,7 +792,7 @@ test "a verb or a preposition reaches every word across yma, iawn and pwy as it 
   for word in words_tagged("noun verbnoun numeral before_noun") {
     for mutation in Mutation.all {
       form = letters.mutate(letters.key(word), mutation)
-      senses = welsh.dictionary.candidates(form).map(candidate => welsh.sense(candidate))
+      senses = senses_of(form)
 
       // A noun reaches its adjectives across iawn alone.
       if between == "iawn" and senses.any(sense => sense.tags.has("adjective")) { continue }
@@ -942,20 +882,6 @@ test "a title's dot ends no sentence, and any mark after it means what it would 
   }
 }
 
-// Expects the chosen words to soften or stay after `before`, and every other word to be judged as
-// it is after `plain`, which is of the same size.
-fn expect_only_these_may_soften(before: Str, plain: Str, is_chosen: fn(Sense) -> Bool) {
-  for sense in welsh.dictionary.senses {
-    if is_chosen(sense) and can_change(sense) { expect_forms(before, sense, "", [:radical, :soft]) }
-    for mutation in Mutation.all {
-      form = letters.mutate(sense.key, mutation)
-      senses = welsh.dictionary.candidates(form).map(candidate => welsh.sense(candidate))
-      if senses.any(other => is_chosen(other) and can_change(other)) { continue }
-      expect checked(before + form).words == checked(plain + form).words
-    }
-  }
-}
-
 test "every plural noun may soften after da or iawn, and no other word" {
   (before, plain) = each(("Bore da ", "Bore du "), ("Da iawn ", "Da nawr "))
   expect_only_these_may_soften(before, plain, sense => sense.tags.has("plural"))
@@ -992,7 +918,7 @@ test "an iawn among a noun's adjectives makes no difference to those after it" {
   for adjective in tagged("adjective") {
     for mutation in Mutation.all {
       form = letters.mutate(adjective.key, mutation)
-      senses = welsh.dictionary.candidates(form).map(candidate => welsh.sense(candidate))
+      senses = senses_of(form)
       if not senses.all(sense => sense.tags.has("adjective")) { continue }
       without = suggested("{before}{between}{form}")
       expect suggested("{before} iawn{between}{form}")
@@ -1017,7 +943,7 @@ test "that's so for every feminine singular noun but a name, and for no other no
   for first in tagged("noun") {
     // A weekday or a title may hide a trigger.
     if first.tags.has("weekday") or first.word.ends_with(".") { continue }
-    senses = welsh.dictionary.candidates(first.word).map(candidate => welsh.sense(candidate))
+    senses = senses_of(first.word)
     expect is_accepted("{first.word} afal goch") == senses.any(
       one => is_feminine(one) and not one.tags.has("name") and not one.tags.has("place")
     )
