@@ -322,38 +322,28 @@ test "by any tutor's rules, a suggestion is accepted, and keeps the unknown word
   })
 }
 
-// Adds the ending 'n to the made-up words, and lets some spellings write it.
-fn with_ending(edit rng: random.Rng, take files: tutor.Files) -> tutor.Files {
-  tags = files.entries[0].tags + ["fixed"]
-  files.entries.push(tutor.Entry { name: "ending", forms: List.filled(5, "'n"), tags })
-  for edit spelling in files.spellings {
-    if rng.chance(0.3) { spelling.write = "'n" }
+// Joins the ending 'n to some of the words, and may put the whole phrase in single quotes.
+fn with_apostrophes(edit rng: random.Rng, pieces: [tutor.Piece]) -> Text {
+  var text = ""
+  for piece in pieces {
+    text.add(piece.before + piece.word)
+    if not piece.word.starts_with("'") and rng.chance(0.3) { text.add("'n") }
   }
 
-  files
+  if rng.chance(0.5) { "'{text}!'" } else { text }
 }
 
 test "by any tutor's rules for endings, a suggestion has as many words, and is accepted" (
   seed: u64,
 ) {
-  var rng = random.new(seed)
-  for _ in 0..5 {
-    files = with_ending(edit rng, tutor.some_files(edit rng))
-    welsh = grammar.load(files.sheets())
-    for _ in 0..20 {
-      var text = ""
-      for piece in tutor.some_phrase(edit rng, files) {
-        text.add(piece.before + piece.word)
-        if not piece.word.starts_with("'") and rng.chance(0.3) { text.add("'n") }
-      }
-
-      if rng.chance(0.5) { text = "'{text}!'" }
-      for suggestion in check(welsh, text).suggestions {
-        expect tokens_of(welsh, suggestion).size == tokens_of(welsh, text).size
-        expect check(welsh, suggestion).verdict == :ok
-      }
-    }
-  }
+  var rng = random.new(~seed)
+  tutor.try_phrases(seed, has_ending: true, (_, welsh, pieces) => {
+    text = with_apostrophes(edit rng, pieces)
+    check(welsh, text).suggestions.all(
+      suggestion => tokens_of(welsh, suggestion).size == tokens_of(welsh, text).size
+        and check(welsh, suggestion).verdict is :ok
+    )
+  })
 }
 
 test "a phrase is checked as it was meant" {

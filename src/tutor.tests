@@ -192,6 +192,15 @@ pub fn some_files(edit rng: Rng) -> Files {
   files
 }
 
+// Adds the ending 'n to the words, and lets some spellings write it.
+fn Files.add_ending(edit self, edit rng: Rng) {
+  own = @entries[0].tags + ["fixed"]
+  @entries.push(Entry { name: "ending", forms: List.filled(5, "'n"), tags: own })
+  for edit spelling in @spellings {
+    if rng.chance(0.3) { spelling.write = "'n" }
+  }
+}
+
 // Files from before a column was added don't have it, so it's left out if no rule needs it.
 fn rules_csv(rules: [Rule]) -> Text {
   var rows: List<List<Text>> = [
@@ -269,7 +278,7 @@ fn typed(edit rng: Rng, take word: Text) -> Text {
   word
 }
 
-pub fn some_phrase(edit rng: Rng, files: Files) -> List<Piece> {
+fn some_phrase(edit rng: Rng, files: Files) -> List<Piece> {
   var pieces = List<Piece>()
   for at in 0..rng.between(1, 6) {
     plain: Text = if at == 0 { "" } else { " " }
@@ -300,10 +309,15 @@ pub fn meant_by(pieces: [Piece]) -> List<Intent> {
 }
 
 // Tries some phrases by each of several sets of files. If one fails, it's shown with its files.
-pub fn try_phrases(seed: u64, attempt: fn(Files, Grammar, [Piece]) -> Bool) {
+pub fn try_phrases(
+  seed: u64,
+  has_ending: Bool = false,
+  attempt: fn(Files, Grammar, [Piece]) -> Bool,
+) {
   var rng = random.new(seed)
   for _ in 0..5 {
-    files = some_files(edit rng)
+    var files = some_files(edit rng)
+    if has_ending { files.add_ending(edit rng) }
     welsh = grammar.load(files.sheets())
     for _ in 0..20 {
       pieces = some_phrase(edit rng, files)
