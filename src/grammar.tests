@@ -1,4 +1,5 @@
 import random
+import ./checker
 import ./starter
 import ./tutor
 
@@ -139,6 +140,12 @@ test "whatever is written in columns of notes, the same grammar is loaded" (seed
   }
 
   expect load(with_notes) == load(plain)
+}
+
+test "a note on a row of its own doesn't turn the checking off" {
+  welsh = starter.with_added(:impossible, ",,Rows added in January")
+  expect checker.check(welsh, "fy cath").suggestions == ["fy nghath"]
+  expect checker.check(welsh, "y afal").suggestions == ["yr afal"]
 }
 
 test "rows aren't skipped as notes because their columns are misnamed" {

@@ -2,7 +2,7 @@
 import ./checker
 import ./grammar { Grammar, Sheets }
 import ./intent { Intent }
-import ./report { Report }
+import ./report { Reading, Report }
 
 pub const files = embed "../welsh/"
 
@@ -50,3 +50,21 @@ pub fn checked(text: Str, meant: [Intent] = []) -> Report { checker.check(welsh,
 pub fn suggested(text: Str, meant: [Intent] = []) -> List<Text> { checked(text, meant).suggestions }
 
 pub fn is_accepted(text: Str, meant: [Intent] = []) -> Bool { checked(text, meant).verdict is :ok }
+
+// One reading, in brief.
+pub fn summary(reading: Reading) -> Text {
+  var text = "{reading.meaning}, {reading.mutation.name}"
+  if reading.trigger is some(trigger) { text.add(" after {trigger.text} ({trigger.meaning})") }
+  for correction in reading.corrections {
+    text.add(", {correction.text} > {correction.replacement}")
+  }
+
+  text
+}
+
+// Each finding, in brief.
+pub fn summaries(text: Str, meant: [Intent] = []) -> List<Text> {
+  checked(text, meant).words.map(word => {
+    "{word.text} {word.status.name}: {word.readings.map(summary).join("; ")}"
+  })
+}

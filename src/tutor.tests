@@ -308,6 +308,17 @@ pub fn meant_by(pieces: [Piece]) -> List<Intent> {
   meant
 }
 
+// Files written by hand, from the rows of three of them. The only tag is `fixed`.
+pub fn welsh_of(words: Str, rules: Str, impossible: Str) -> Grammar {
+  grammar.load(Sheets {
+    tags: "tag\nfixed",
+    words: "word,tags,meaning\n{words}",
+    rules: "after,across,word,letters,change,reason\n{rules}",
+    impossible: "first,second\n{impossible}",
+    spellings: "word,before,letters,write,reason",
+  })
+}
+
 // Tries some phrases by each of several sets of files. If one fails, it's shown with its files.
 pub fn try_phrases(
   seed: u64,
