@@ -6,7 +6,7 @@ import ./findings
 import ./grammar { Grammar }
 import ./intent { Intent }
 import ./lookup { tokens_of }
-import ./meaning { Choice }
+import ./meaning { ReadWord }
 import ./phrase { Span }
 import ./repair { Correction }
 import ./report { Finding, Report, Unknown }
@@ -70,7 +70,7 @@ fn unknown_words(analysis: Analysis) -> List<Unknown> {
 
 pub fn check(welsh: Grammar, text: Str, meant: [Intent] = []) -> Report {
   // A phrase is never marked wrong if one of its readings satisfies the rules.
-  claim every reading: [Choice] {
+  claim every reading: [ReadWord] {
     if meaning.satisfies_rules(welsh, analyze(welsh, text, meant).words, reading) {
       result.verdict is :ok and result.suggestions.is_empty()
     }

@@ -4,7 +4,7 @@ part proofs/judge
 import ./dictionary { Candidate, Sense }
 import ./grammar { Bearing, Grammar, Rule }
 import ./letters { Mutation }
-import ./meaning { Choice }
+import ./meaning { ReadWord }
 import ./phrase { Gap }
 
 // Whether a rule's trigger has come before a place in the phrase. It's `maybe` if that depends on a
@@ -33,7 +33,7 @@ pub data Judgment { cause: Cause, mutation: Mutation, respelling: Size? }
 
 pub fn sentence_start(welsh: Grammar) -> Context {
   claim result.promised is none
-  claim every reading: [Choice] { result.follows(welsh, reading, 0) }
+  claim every reading: [ReadWord] { result.follows(welsh, reading, 0) }
 
   reaches = welsh.rules.map(rule => if rule.after is :word(_) { Reach.no } else { :yes })
   Context { previous: :sentence_start, reaches }
@@ -45,9 +45,9 @@ fn unknown_context(welsh: Grammar) -> Context {
 }
 
 pub fn Context.past_gap(self, welsh: Grammar, gap: Gap) -> Context {
-  claim every reading: [Choice] {
-    every at, choice in reading {
-      if choice.gap == gap and @follows(welsh, reading, at) { result.meets(welsh, reading, at) }
+  claim every reading: [ReadWord] {
+    every at, word in reading {
+      if word.gap == gap and @follows(welsh, reading, at) { result.meets(welsh, reading, at) }
     }
   }
 
@@ -92,9 +92,9 @@ pub fn Context.past_word(
   promised: Candidate?,
 ) -> Context {
   claim result.promised == promised
-  claim every reading: [Choice] {
-    every at, choice in reading {
-      if choice.candidate == candidate and is_listed(welsh, choice) and @meets(welsh, reading, at) {
+  claim every reading: [ReadWord] {
+    every at, word in reading {
+      if word.candidate == candidate and is_listed(welsh, word) and @meets(welsh, reading, at) {
         result.follows(welsh, reading, at + 1)
       }
     }
@@ -151,9 +151,9 @@ fn required_mutation(rule: Rule, sense: Sense, written: Mutation) -> Mutation {
 }
 
 fn Context.respelling(self, welsh: Grammar, sense: Sense, mutation: Mutation) -> Size? {
-  claim every reading: [Choice] {
-    every at, choice in reading {
-      if choice.sense == sense and @meets(welsh, reading, at) {
+  claim every reading: [ReadWord] {
+    every at, word in reading {
+      if word.sense == sense and @meets(welsh, reading, at) {
         (result is not none) == meaning.is_misspelled(welsh, reading, at, mutation)
       }
     }
@@ -173,7 +173,7 @@ fn Context.respelling(self, welsh: Grammar, sense: Sense, mutation: Mutation) ->
 }
 
 // The judgment is what the rules say of the word at `at`.
-pub spec fn Judgment.is_right(self, welsh: Grammar, reading: [Choice], at: Int) -> Bool {
+pub spec fn Judgment.is_right(self, welsh: Grammar, reading: [ReadWord], at: Int) -> Bool {
   0 <= at < reading.size
     and (@cause is :impossible_pair) == meaning.is_impossible(welsh, reading, at)
     and if meaning.needed(welsh, reading, at) is some(mutation) {
@@ -186,10 +186,10 @@ pub spec fn Judgment.is_right(self, welsh: Grammar, reading: [Choice], at: Int) 
 
 // `next` is how the word straight after this one is read, if there is one and it's known.
 pub fn Context.judge(self, welsh: Grammar, candidate: Candidate, next: Candidate?) -> Judgment {
-  claim every reading: [Choice] {
-    every at, choice in reading {
-      if choice.candidate == candidate
-          and is_listed(welsh, choice)
+  claim every reading: [ReadWord] {
+    every at, word in reading {
+      if word.candidate == candidate
+          and is_listed(welsh, word)
           and @meets(welsh, reading, at)
           and sees_next(welsh, reading, at, next) {
         result.is_right(welsh, reading, at)
@@ -199,9 +199,9 @@ pub fn Context.judge(self, welsh: Grammar, candidate: Candidate, next: Candidate
 
   sense = welsh.sense(candidate)
   cause = @cause_for(welsh, sense, next)
-  prove every reading: [Choice] {
-    every at, choice in reading {
-      if choice.sense == sense
+  prove every reading: [ReadWord] {
+    every at, word in reading {
+      if word.sense == sense
           and @meets(welsh, reading, at)
           and sees_next(welsh, reading, at, next) {
         is_cause(welsh, reading, at, cause)

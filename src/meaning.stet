@@ -10,29 +10,29 @@ import ./search { Word }
 import ./settle { Written }
 
 // How a reading has one known word. Unknown words are part of the `gap` before it.
-pub spec data Choice { gap: Gap, candidate: Candidate, sense: Sense }
+pub spec data ReadWord { gap: Gap, candidate: Candidate, sense: Sense }
 
 // The word at `at` comes straight after a known word, with only spaces between them.
-pub spec fn follows_word(reading: [Choice], at: Int) -> Bool {
+pub spec fn follows_word(reading: [ReadWord], at: Int) -> Bool {
   0 < at < reading.size and reading[at].gap is :space
 }
 
-pub spec fn starts_sentence(reading: [Choice], at: Int) -> Bool {
+pub spec fn starts_sentence(reading: [ReadWord], at: Int) -> Bool {
   0 <= at < reading.size
     and (reading[at].gap is :sentence_start or (at == 0 and reading[at].gap is :space))
 }
 
-pub spec fn follows_title(reading: [Choice], at: Int) -> Bool {
+pub spec fn follows_title(reading: [ReadWord], at: Int) -> Bool {
   0 <= at < reading.size and reading[at].gap is :title
 }
 
 // It comes after an unknown word, a mark or a title, any of which may hide a trigger.
-pub spec fn follows_unknown(reading: [Choice], at: Int) -> Bool {
+pub spec fn follows_unknown(reading: [ReadWord], at: Int) -> Bool {
   0 <= at < reading.size and reading[at].gap is :sentence_end | :title | :other
 }
 
 // The rule's `across` has each word from `from` up to `at`, and only spaces come after each.
-pub spec fn is_bridged(rule: Rule, reading: [Choice], from: Int, at: Int) -> Bool {
+pub spec fn is_bridged(rule: Rule, reading: [ReadWord], from: Int, at: Int) -> Bool {
   0 <= from <= at < reading.size and every between in from..at {
     rule.across is some(across)
       and across.picks(reading[between].sense)
@@ -41,7 +41,7 @@ pub spec fn is_bridged(rule: Rule, reading: [Choice], from: Int, at: Int) -> Boo
 }
 
 // What the rule's `after` asks for is there.
-pub spec fn is_triggered(rule: Rule, reading: [Choice], at: Int) -> Bool {
+pub spec fn is_triggered(rule: Rule, reading: [ReadWord], at: Int) -> Bool {
   match rule.after {
     :anything => true
     :sentence_start => starts_sentence(reading, at)
@@ -54,7 +54,7 @@ pub spec fn is_triggered(rule: Rule, reading: [Choice], at: Int) -> Bool {
 }
 
 // Something unknown stands where the trigger could be.
-pub spec fn might_be_triggered(rule: Rule, reading: [Choice], at: Int) -> Bool {
+pub spec fn might_be_triggered(rule: Rule, reading: [ReadWord], at: Int) -> Bool {
   if rule.after is not :word(_) { return follows_unknown(reading, at) }
   any from in 0..=at {
     follows_unknown(reading, from) and is_bridged(rule, reading, from, at)
@@ -62,7 +62,7 @@ pub spec fn might_be_triggered(rule: Rule, reading: [Choice], at: Int) -> Bool {
 }
 
 // The word at `from` is the rule's `earlier_in_sentence`, and still counts at `at`.
-pub spec fn is_earlier_word(rule: Rule, reading: [Choice], from: Int, at: Int) -> Bool {
+pub spec fn is_earlier_word(rule: Rule, reading: [ReadWord], from: Int, at: Int) -> Bool {
   0 <= from < at < reading.size
     and rule.earlier is some(earlier)
     and earlier.word.picks(reading[from].sense)
@@ -72,12 +72,12 @@ pub spec fn is_earlier_word(rule: Rule, reading: [Choice], from: Int, at: Int) -
     }
 }
 
-pub spec fn has_earlier_word(rule: Rule, reading: [Choice], at: Int) -> Bool {
+pub spec fn has_earlier_word(rule: Rule, reading: [ReadWord], at: Int) -> Bool {
   any from in 0..at { is_earlier_word(rule, reading, from, at) }
 }
 
 // The rule's `followed_by` is blank, or has the known word that comes straight after this one.
-pub spec fn is_followed(rule: Rule, reading: [Choice], at: Int) -> Bool {
+pub spec fn is_followed(rule: Rule, reading: [ReadWord], at: Int) -> Bool {
   wanted = rule.followed_by else return true
   follows_word(reading, at + 1) and wanted.picks(reading[at + 1].sense)
 }
@@ -86,7 +86,7 @@ pub spec fn is_for(target: Target, sense: Sense, letter: Letter) -> Bool {
   target.pattern.picks(sense) and (target.letters.size == 0 or target.letters.has(letter))
 }
 
-pub spec fn could_apply(rule: Rule, reading: [Choice], at: Int) -> Bool {
+pub spec fn could_apply(rule: Rule, reading: [ReadWord], at: Int) -> Bool {
   opaque
   0 <= at < reading.size
     and (is_triggered(rule, reading, at) or might_be_triggered(rule, reading, at))
@@ -96,7 +96,7 @@ pub spec fn could_apply(rule: Rule, reading: [Choice], at: Int) -> Bool {
 }
 
 // The word at `at` is the second of an impossible pair.
-pub spec fn is_impossible(welsh: Grammar, reading: [Choice], at: Int) -> Bool {
+pub spec fn is_impossible(welsh: Grammar, reading: [ReadWord], at: Int) -> Bool {
   opaque
   follows_word(reading, at) and any pair in welsh.impossible {
     pair.first.picks(reading[at - 1].sense) and pair.second.picks(reading[at].sense)
@@ -104,7 +104,7 @@ pub spec fn is_impossible(welsh: Grammar, reading: [Choice], at: Int) -> Bool {
 }
 
 // The mutation that the word at `at` should have, or none if it can't be checked.
-pub spec fn needed(welsh: Grammar, reading: [Choice], at: Int) -> Mutation? {
+pub spec fn needed(welsh: Grammar, reading: [ReadWord], at: Int) -> Mutation? {
   opaque
   if not (0 <= at < reading.size) or is_impossible(welsh, reading, at) { return none }
   (sense, written) = (reading[at].sense, reading[at].candidate.mutation)
@@ -122,7 +122,12 @@ pub spec fn needed(welsh: Grammar, reading: [Choice], at: Int) -> Mutation? {
 }
 
 // The word before the one at `at` isn't spelled as it should be, once that one has this mutation.
-pub spec fn is_misspelled(welsh: Grammar, reading: [Choice], at: Int, mutation: Mutation) -> Bool {
+pub spec fn is_misspelled(
+  welsh: Grammar,
+  reading: [ReadWord],
+  at: Int,
+  mutation: Mutation,
+) -> Bool {
   opaque
   if not follows_word(reading, at) { return false }
   (previous, sense) = (reading[at - 1], reading[at].sense)
@@ -134,7 +139,7 @@ pub spec fn is_misspelled(welsh: Grammar, reading: [Choice], at: Int, mutation: 
   welsh.spellings[first].key != previous.candidate.key
 }
 
-pub spec fn is_mistake(welsh: Grammar, reading: [Choice], at: Int) -> Bool {
+pub spec fn is_mistake(welsh: Grammar, reading: [ReadWord], at: Int) -> Bool {
   opaque
   0 <= at < reading.size
     and needed(welsh, reading, at) is some(mutation)
@@ -142,21 +147,21 @@ pub spec fn is_mistake(welsh: Grammar, reading: [Choice], at: Int) -> Bool {
 }
 
 // It's a mistake wherever the word stands, even if its mutation can't be checked.
-pub spec fn lacks_circumflex(reading: [Choice], at: Int) -> Bool {
+pub spec fn lacks_circumflex(reading: [ReadWord], at: Int) -> Bool {
   0 <= at < reading.size and reading[at].candidate.is_bare
 }
 
 // A reading gives each known word one of the meanings that the dictionary has for it.
-pub spec fn is_reading(welsh: Grammar, words: [Word], reading: [Choice]) -> Bool {
-  reading.size == words.size and every at, choice in reading {
-    choice.gap == words[at].gap
-      and words[at].candidates.has(choice.candidate)
-      and welsh.dictionary.senses.get(choice.candidate.sense) == choice.sense
+pub spec fn is_reading(welsh: Grammar, words: [Word], reading: [ReadWord]) -> Bool {
+  reading.size == words.size and every at, word in reading {
+    word.gap == words[at].gap
+      and words[at].candidates.has(word.candidate)
+      and welsh.dictionary.senses.get(word.candidate.sense) == word.sense
   }
 }
 
 // These two count among the first `count` words.
-pub spec fn impossible_pairs(welsh: Grammar, reading: [Choice], count: Int) -> Int {
+pub spec fn impossible_pairs(welsh: Grammar, reading: [ReadWord], count: Int) -> Int {
   claim result >= 0
   claim (result == 0) == every at in 0..count { not is_impossible(welsh, reading, at) }
 
@@ -165,7 +170,7 @@ pub spec fn impossible_pairs(welsh: Grammar, reading: [Choice], count: Int) -> I
     + if is_impossible(welsh, reading, count - 1) { 1 } else { 0 }
 }
 
-pub spec fn mistakes(welsh: Grammar, reading: [Choice], count: Int) -> Int {
+pub spec fn mistakes(welsh: Grammar, reading: [ReadWord], count: Int) -> Int {
   claim result >= 0
   claim (result == 0) == every at in 0..count {
     not is_mistake(welsh, reading, at) and not lacks_circumflex(reading, at)
@@ -177,7 +182,7 @@ pub spec fn mistakes(welsh: Grammar, reading: [Choice], count: Int) -> Int {
     + (if lacks_circumflex(reading, count - 1) { 1 } else { 0 })
 }
 
-pub spec fn satisfies_rules(welsh: Grammar, words: [Word], reading: [Choice]) -> Bool {
+pub spec fn satisfies_rules(welsh: Grammar, words: [Word], reading: [ReadWord]) -> Bool {
   is_reading(welsh, words, reading) and every at in 0..words.size {
     not is_impossible(welsh, reading, at)
       and not is_mistake(welsh, reading, at)
@@ -186,10 +191,10 @@ pub spec fn satisfies_rules(welsh: Grammar, words: [Word], reading: [Choice]) ->
 }
 
 // It has no mistake, and no other reading has fewer impossible pairs.
-pub spec fn is_good(welsh: Grammar, words: [Word], reading: [Choice]) -> Bool {
+pub spec fn is_good(welsh: Grammar, words: [Word], reading: [ReadWord]) -> Bool {
   is_reading(welsh, words, reading)
     and mistakes(welsh, reading, words.size) == 0
-    and every other: [Choice] {
+    and every other: [ReadWord] {
       if is_reading(welsh, words, other) {
         impossible_pairs(welsh, reading, words.size) <= impossible_pairs(welsh, other, words.size)
       }
@@ -198,7 +203,7 @@ pub spec fn is_good(welsh: Grammar, words: [Word], reading: [Choice]) -> Bool {
 
 pub spec fn has_good_reading(welsh: Grammar, words: [Word]) -> Bool {
   opaque
-  any reading: [Choice] { is_good(welsh, words, reading) }
+  any reading: [ReadWord] { is_good(welsh, words, reading) }
 }
 
 pub spec fn has_meaning(welsh: Grammar, candidate: Candidate, wanted: Str) -> Bool {

@@ -16,7 +16,7 @@ fn first_letter(word: Str) -> Text {
 }
 
 fn picks(pattern: Str, entry: Entry) -> Bool {
-  pattern.split_text(" or ").any(choice => choice.words().all(term => {
+  pattern.split_text(" or ").any(alternative => alternative.words().all(term => {
     feature = term.trim_prefix("-")
     (feature == "={entry.forms[0]}" or entry.tags.has(feature)) != term.starts_with("-")
   }))

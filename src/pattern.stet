@@ -7,8 +7,8 @@ import ./sheet { BadRow }
 type Feature = tag(Text) | word(Text)
 type Term { feature: Feature, is_wanted: Bool }
 
-// A sense matches if it meets all the terms of any one choice.
-pub type Pattern { choices: List<List<Term>> }
+// A sense matches if it meets all the terms of any one alternative.
+pub type Pattern { alternatives: List<List<Term>> }
 
 fn Term.matches(self, sense: Sense) -> Bool {
   @is_wanted == match @feature {
@@ -20,7 +20,7 @@ fn Term.matches(self, sense: Sense) -> Bool {
 // What a pattern means, for claims.
 pub spec fn Pattern.picks(self, sense: Sense) -> Bool {
   opaque
-  any terms in @choices {
+  any terms in @alternatives {
     every term in terms {
       match term.feature {
         :tag(tag) => if term.is_wanted { sense.tags.has(tag) } else { not sense.tags.has(tag) }
@@ -33,7 +33,7 @@ pub spec fn Pattern.picks(self, sense: Sense) -> Bool {
 pub fn Pattern.matches(self, sense: Sense) -> Bool {
   claim result == @picks(sense)
 
-  @choices.any(terms => terms.all(term => term.matches(sense)))
+  @alternatives.any(terms => terms.all(term => term.matches(sense)))
 }
 
 fn parse_feature(text: Str, known: Dictionary) -> Feature fails BadRow {
@@ -56,18 +56,18 @@ fn parse_term(text: Str, known: Dictionary) -> Term fails BadRow {
 
 // A blank pattern matches every word.
 pub fn parse(text: Str, known: Dictionary) -> Pattern fails BadRow {
-  var choices: List<List<Term>> = [[]]
+  var alternatives: List<List<Term>> = [[]]
   for part in unicode.words(text) {
     if part == "or" {
-      choices.push([])
+      alternatives.push([])
     } else {
-      choices[choices.size - 1].push(parse_term(part, known))
+      alternatives[alternatives.size - 1].push(parse_term(part, known))
     }
   }
 
-  if choices.size > 1 and choices.any(terms => terms.is_empty()) {
+  if alternatives.size > 1 and alternatives.any(terms => terms.is_empty()) {
     fail BadRow { problem: "`or` needs something on each side" }
   }
 
-  Pattern { choices }
+  Pattern { alternatives }
 }

@@ -25,9 +25,11 @@ data Envelope is Json { phrase: json.RawJson, id: json.RawJson?, meant: json.Raw
 
 type Problem = bad_id | bad_phrase | phrase_too_long | bad_meant | reply_too_long | needs_padding
 
-type Answer is Json { id: Id?, report: format.Flat<Report>, choices: List<Offer>? }
+type Answer { id: Id?, report: format.Flat<Report>, offers: List<Offer>? }
   // A learner can send back any suggestion.
   claim every suggestion in @report.value.suggestions { suggestion.size <= max_phrase_size }
+
+Answer is Json { offers as "choices" }
 
 // With :needs_padding, `size` is how long the request has to be.
 data Refusal is Json { id: Id?, error: Problem, size: Int? = none }
@@ -56,16 +58,16 @@ fn answer(welsh: Grammar, envelope: Envelope, room: Int) -> Text {
 
   phrase = json.try_decode<Text>(envelope.phrase.text()) else return refuse(id, :bad_phrase)
   if phrase.size > max_phrase_size { return refuse(id, :phrase_too_long) }
-  var meant = List<Intent>(), choices: List<Offer>? = none
+  var meant = List<Intent>(), offers: List<Offer>? = none
   if envelope.meant is some(raw) and raw.text() != "null" {
     meant = parse_meant(raw) else return refuse(id, :bad_meant)
     if not lookup.fits(welsh, phrase, meant) { return refuse(id, :bad_meant) }
-    choices = offer.offers(welsh, phrase, meant)
+    offers = offer.offers(welsh, phrase, meant)
   }
 
   var found = checker.check(welsh, phrase, meant)
   found.suggestions.retain(suggestion => suggestion.size <= max_phrase_size)
-  reply = json.encode(Answer { id, report: format.Flat(found), choices })
+  reply = json.encode(Answer { id, report: format.Flat(found), offers })
   if reply.size > max_datagram_size { return refuse(id, :reply_too_long) }
   if reply.size <= room { return reply }
   json.encode(Refusal { id, error: :needs_padding, size: reply.size.ceil_div(max_amplification) })

@@ -11,7 +11,7 @@ part proofs/search
 import ./dictionary { Candidate }
 import ./grammar { Grammar }
 import ./judge { Context, Judgment }
-import ./meaning { Choice }
+import ./meaning { ReadWord }
 import ./phrase { Gap, Span }
 
 // A known word. `gap` covers any unknown words that come just before it, and is then never :space.

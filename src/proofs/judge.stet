@@ -2,7 +2,7 @@
 part of judge
 
 // A rule's reach after the first `count` words of a reading, before the next word's gap.
-spec fn reach_after(rule: Rule, reading: [Choice], count: Int) -> Reach {
+spec fn reach_after(rule: Rule, reading: [ReadWord], count: Int) -> Reach {
   decreases (count, 0)
 
   if rule.after is :anything { return :yes }
@@ -21,7 +21,7 @@ spec fn reach_after(rule: Rule, reading: [Choice], count: Int) -> Reach {
 }
 
 // The same, past that gap.
-spec fn reach_at(rule: Rule, reading: [Choice], at: Int) -> Reach {
+spec fn reach_at(rule: Rule, reading: [ReadWord], at: Int) -> Reach {
   decreases (at, 1)
 
   if rule.after is :anything { return :yes }
@@ -33,7 +33,7 @@ spec fn reach_at(rule: Rule, reading: [Choice], at: Int) -> Reach {
   }
 }
 
-proof fn reach_is_right(rule: Rule, reading: [Choice], at: Int) {
+proof fn reach_is_right(rule: Rule, reading: [ReadWord], at: Int) {
   require 0 <= at < reading.size
 
   claim (reach_at(rule, reading, at) is :yes) == meaning.is_triggered(rule, reading, at)
@@ -44,7 +44,7 @@ proof fn reach_is_right(rule: Rule, reading: [Choice], at: Int) {
 }
 
 // Whether a rule is primed after the first `count` words of a reading.
-spec fn is_primed_after(rule: Rule, reading: [Choice], count: Int) -> Bool {
+spec fn is_primed_after(rule: Rule, reading: [ReadWord], count: Int) -> Bool {
   if not (0 < count <= reading.size) { return false }
   earlier = rule.earlier else return false
   last = reading[count - 1]
@@ -54,13 +54,13 @@ spec fn is_primed_after(rule: Rule, reading: [Choice], count: Int) -> Bool {
       and not (earlier.unless_between is some(stop) and stop.picks(last.sense)))
 }
 
-spec fn is_primed_at(rule: Rule, reading: [Choice], at: Int) -> Bool {
+spec fn is_primed_at(rule: Rule, reading: [ReadWord], at: Int) -> Bool {
   0 <= at < reading.size
     and reading[at].gap is :space | :title | :other
     and is_primed_after(rule, reading, at)
 }
 
-proof fn priming_is_right(rule: Rule, reading: [Choice], at: Int) {
+proof fn priming_is_right(rule: Rule, reading: [ReadWord], at: Int) {
   require 0 <= at < reading.size
 
   claim is_primed_at(rule, reading, at) == meaning.has_earlier_word(rule, reading, at)
@@ -68,14 +68,14 @@ proof fn priming_is_right(rule: Rule, reading: [Choice], at: Int) {
   if at > 0 and rule.earlier is some(earlier) { priming_is_right(rule, reading, at - 1) }
 }
 
-// The choice's sense is the dictionary's for its candidate.
-pub spec fn is_listed(welsh: Grammar, choice: Choice) -> Bool {
-  choice.candidate.sense < welsh.dictionary.senses.size
-    and welsh.dictionary.senses[choice.candidate.sense] == choice.sense
+// The word's sense is the dictionary's for its candidate.
+pub spec fn is_listed(welsh: Grammar, word: ReadWord) -> Bool {
+  word.candidate.sense < welsh.dictionary.senses.size
+    and welsh.dictionary.senses[word.candidate.sense] == word.sense
 }
 
 // This is the context after the first `count` words of the reading.
-pub spec fn Context.follows(self, welsh: Grammar, reading: [Choice], count: Int) -> Bool {
+pub spec fn Context.follows(self, welsh: Grammar, reading: [ReadWord], count: Int) -> Bool {
   opaque
   0 <= count <= reading.size
     and if count == 0 {
@@ -91,7 +91,7 @@ pub spec fn Context.follows(self, welsh: Grammar, reading: [Choice], count: Int)
 }
 
 // This is the context of the word at `at`, past its gap.
-pub spec fn Context.meets(self, welsh: Grammar, reading: [Choice], at: Int) -> Bool {
+pub spec fn Context.meets(self, welsh: Grammar, reading: [ReadWord], at: Int) -> Bool {
   0 <= at < reading.size
     and match @previous {
       :sentence_start => meaning.starts_sentence(reading, at)
@@ -109,7 +109,7 @@ pub spec fn Context.meets(self, welsh: Grammar, reading: [Choice], at: Int) -> B
 }
 
 // If a rule looks past the word at `at`, `next` is the next word just as the reading has it.
-pub spec fn sees_next(welsh: Grammar, reading: [Choice], at: Int, next: Candidate?) -> Bool {
+pub spec fn sees_next(welsh: Grammar, reading: [ReadWord], at: Int, next: Candidate?) -> Bool {
   0 <= at < reading.size
     and if welsh.has_rule_looking_past(reading[at].sense) {
       if meaning.follows_word(reading, at + 1) {
@@ -121,7 +121,7 @@ pub spec fn sees_next(welsh: Grammar, reading: [Choice], at: Int, next: Candidat
 }
 
 // `cause` is what decides the form of the word at `at`.
-spec fn is_cause(welsh: Grammar, reading: [Choice], at: Int, cause: Cause) -> Bool {
+spec fn is_cause(welsh: Grammar, reading: [ReadWord], at: Int, cause: Cause) -> Bool {
   if not (0 <= at < reading.size) { return false }
   if meaning.is_impossible(welsh, reading, at) { return cause is :impossible_pair }
   if reading[at].sense.tags.has("fixed") { return cause is :nothing }
@@ -188,7 +188,7 @@ spec fn Context.gives(self, welsh: Grammar, sense: Sense, next: Candidate?, caus
 proof fn cause_is_right(
   welsh: Grammar,
   context: Context,
-  reading: [Choice],
+  reading: [ReadWord],
   at: Int,
   next: Candidate?,
   cause: Cause,

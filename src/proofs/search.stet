@@ -3,7 +3,7 @@
 part of search
 
 // What the first `count` words of a reading cost.
-spec fn cost_of(welsh: Grammar, reading: [Choice], count: Int) -> (Int, Int) {
+spec fn cost_of(welsh: Grammar, reading: [ReadWord], count: Int) -> (Int, Int) {
   (meaning.impossible_pairs(welsh, reading, count), meaning.mistakes(welsh, reading, count))
 }
 
@@ -21,11 +21,11 @@ spec fn is_at_most(cost: (Int, Int), limit: (Int, Int)) -> Bool {
 // The step does what the rules say, in any reading that it could be part of.
 spec fn Step.is_sound(self, welsh: Grammar, gap: Gap) -> Bool {
   opaque
-  every reading: [Choice] {
-    every at, choice in reading {
-      if choice.gap == gap
-          and choice.candidate == @candidate
-          and judge.is_listed(welsh, choice)
+  every reading: [ReadWord] {
+    every at, word in reading {
+      if word.gap == gap
+          and word.candidate == @candidate
+          and judge.is_listed(welsh, word)
           and @before.follows(welsh, reading, at)
           and judge.sees_next(welsh, reading, at, @after.promised) {
         @judgment.is_right(welsh, reading, at) and @after.follows(welsh, reading, at + 1)
@@ -118,13 +118,13 @@ spec fn ways_after(words: [Word], at: Int) -> [Candidate] {
 }
 
 // The reading is in this context after `count` words, and keeps its promise.
-spec fn passes(welsh: Grammar, reading: [Choice], count: Int, context: Context) -> Bool {
+spec fn passes(welsh: Grammar, reading: [ReadWord], count: Int, context: Context) -> Bool {
   context.follows(welsh, reading, count)
     and if 0 <= count < reading.size { context.admits(reading[count].candidate) }
 }
 
 // A step that a reading takes adds just what that word costs.
-proof fn step_is_right(welsh: Grammar, words: [Word], reading: [Choice], at: Int, step: Step) {
+proof fn step_is_right(welsh: Grammar, words: [Word], reading: [ReadWord], at: Int, step: Step) {
   require meaning.is_reading(welsh, words, reading), 0 <= at < words.size
   require step.is_sound(welsh, words[at].gap), step.candidate == reading[at].candidate
   require may_promise(welsh, step.candidate, ways_after(words, at), step.after.promised)
@@ -140,7 +140,7 @@ proof fn step_is_right(welsh: Grammar, words: [Word], reading: [Choice], at: Int
 }
 
 // The search has kept a context of this reading, at no more than the reading's cost.
-spec fn is_tracked(welsh: Grammar, reading: [Choice], count: Int, costs: Costs) -> Bool {
+spec fn is_tracked(welsh: Grammar, reading: [ReadWord], count: Int, costs: Costs) -> Bool {
   opaque
   any context, cost in costs {
     passes(welsh, reading, count, context) and is_at_most(cost, cost_of(welsh, reading, count))
@@ -150,7 +150,7 @@ spec fn is_tracked(welsh: Grammar, reading: [Choice], count: Int, costs: Costs) 
 proof fn stays_tracked(
   welsh: Grammar,
   words: [Word],
-  reading: [Choice],
+  reading: [ReadWord],
   at: Int,
   costs: Costs,
   steps: [Step],
@@ -162,9 +162,9 @@ proof fn stays_tracked(
 
   claim is_tracked(welsh, reading, at + 1, after)
 
-  choice = reading[at]
+  word = reading[at]
   promised: Candidate? = if ways_after(words, at).size > 0
-      and welsh.has_rule_looking_past(choice.sense) {
+      and welsh.has_rule_looking_past(word.sense) {
     reading[at + 1].candidate
   } else {
     none
@@ -177,7 +177,7 @@ proof fn stays_tracked(
   } by {
     prove every step in steps {
       if step.before == context
-          and step.candidate == choice.candidate
+          and step.candidate == word.candidate
           and step.after.promised == promised {
         is_tracked(welsh, reading, at + 1, after)
       }
@@ -194,10 +194,10 @@ spec fn leads_to(
   count: Int,
   context: Context,
   cost: Cost,
-  rest: [Choice],
+  rest: [ReadWord],
 ) -> Bool {
   opaque
-  any reading: [Choice] { is_way_to(welsh, words, count, context, cost, rest, reading) }
+  any reading: [ReadWord] { is_way_to(welsh, words, count, context, cost, rest, reading) }
 }
 
 spec fn is_way_to(
@@ -206,8 +206,8 @@ spec fn is_way_to(
   count: Int,
   context: Context,
   cost: Cost,
-  rest: [Choice],
-  reading: [Choice],
+  rest: [ReadWord],
+  reading: [ReadWord],
 ) -> Bool {
   meaning.is_reading(welsh, words, reading)
     and 0 <= count <= reading.size
@@ -221,7 +221,7 @@ spec fn may_go_on(
   words: [Word],
   count: Int,
   context: Context,
-  rest: [Choice],
+  rest: [ReadWord],
 ) -> Bool {
   0 <= count <= words.size
     and meaning.is_reading(welsh, words[count..], rest)
@@ -231,7 +231,7 @@ spec fn may_go_on(
 // That's so however the words after those are read, if the context's promise is kept.
 spec fn is_real(welsh: Grammar, words: [Word], count: Int, context: Context, cost: Cost) -> Bool {
   opaque
-  every rest: [Choice] {
+  every rest: [ReadWord] {
     if may_go_on(welsh, words, count, context, rest) {
       leads_to(welsh, words, count, context, cost, rest)
     }
@@ -245,7 +245,7 @@ proof fn step_leads_on(
   costs: Costs,
   step: Step,
   cost: Cost,
-  rest: [Choice],
+  rest: [ReadWord],
 ) {
   require 0 <= at < words.size, step.is_at(welsh, words[at], ways_after(words, at), costs)
   require is_real(welsh, words, at, step.before, step.cost_before)
@@ -254,11 +254,11 @@ proof fn step_leads_on(
   claim leads_to(welsh, words, at + 1, step.after, cost, rest)
 
   sense = welsh.dictionary.senses[step.candidate.sense]
-  longer = [Choice { gap: words[at].gap, candidate: step.candidate, sense }] + rest
+  longer = [ReadWord { gap: words[at].gap, candidate: step.candidate, sense }] + rest
   prove may_go_on(welsh, words, at, step.before, longer)
 
   // So some reading gets to this step and takes it, and that's the one that's wanted.
-  prove every reading: [Choice] {
+  prove every reading: [ReadWord] {
     if is_way_to(welsh, words, at, step.before, step.cost_before, longer, reading) {
       leads_to(welsh, words, at + 1, step.after, cost, rest)
     }
@@ -274,7 +274,7 @@ proof fn step_leads_on(
 spec fn are_exact(welsh: Grammar, words: [Word], count: Int, costs: Costs) -> Bool {
   opaque
   every context, cost in costs { is_real(welsh, words, count, context, cost) }
-    and every reading: [Choice] {
+    and every reading: [ReadWord] {
       if meaning.is_reading(welsh, words, reading) { is_tracked(welsh, reading, count, costs) }
     }
 }
@@ -291,7 +291,7 @@ proof fn stays_exact(
   require is_layer(welsh, words[at], ways_after(words, at), costs, steps), are_least(steps, after)
 
   claim are_exact(welsh, words, at + 1, after)
-  prove every reading: [Choice] {
+  prove every reading: [ReadWord] {
     if meaning.is_reading(welsh, words, reading) { is_tracked(welsh, reading, at + 1, after) }
   } by {
     stays_tracked(welsh, words, reading, at, costs, steps, after)
@@ -303,7 +303,7 @@ proof fn stays_exact(
         is_real(welsh, words, at + 1, context, cost)
       }
     } by {
-      prove every rest: [Choice] {
+      prove every rest: [ReadWord] {
         if may_go_on(welsh, words, at + 1, context, rest) {
           leads_to(welsh, words, at + 1, context, cost, rest)
         }
@@ -323,7 +323,7 @@ proof fn lowest_decides(welsh: Grammar, words: [Word], totals: Costs, least: Cos
   require are_exact(welsh, words, words.size, totals), is_lowest(totals, least)
 
   claim (least.1 == 0) == meaning.has_good_reading(welsh, words)
-  prove every other: [Choice] {
+  prove every other: [ReadWord] {
     if meaning.is_reading(welsh, words, other) {
       is_at_most(least, cost_of(welsh, other, words.size))
     }
