@@ -1,7 +1,7 @@
 // No correction touches a link, a mention or the like.
 import random
+import ./choice { leave, means }
 import ./drawn
-import ./intent { leave, means }
 import ./lookup
 import ./report { Unknown }
 import ./starter { checked, is_accepted, suggested }

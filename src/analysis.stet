@@ -1,9 +1,9 @@
 // A phrase with its cheapest readings, and the corrections that they need. The findings and the
 // suggestions are both made from this.
+import ./choice { Choice }
 import ./circumflex
 import ./dictionary { Candidate, Sense }
 import ./grammar { Grammar }
-import ./intent { Intent }
 import ./letters { Mutation }
 import ./lookup { Lookup }
 import ./meaning
@@ -57,13 +57,13 @@ pub spec fn Analysis.is_aligned(self) -> Bool {
     }
 }
 
-pub fn analyze(welsh: Grammar, text: Str, meant: [Intent]) -> Analysis {
+pub fn analyze(welsh: Grammar, text: Str, choices: [Choice]) -> Analysis {
   claim result.text == text and result.is_aligned()
   claim search.has_wrong_step(result.layers) == not meaning.has_good_reading(welsh, result.words)
-  claim result.words == lookup.look_up(welsh, text, meant).words
-    and result.unknown == lookup.look_up(welsh, text, meant).unknown
+  claim result.words == lookup.look_up(welsh, text, choices).words
+    and result.unknown == lookup.look_up(welsh, text, choices).unknown
 
-  Lookup { words, unknown } = lookup.look_up(welsh, text, meant)
+  Lookup { words, unknown } = lookup.look_up(welsh, text, choices)
   Analysis { text, layers: search.best_steps(welsh, words), words, unknown }
 }
 

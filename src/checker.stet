@@ -2,9 +2,9 @@
 part proofs/checker
 
 import ./analysis { Analysis, analyze }
+import ./choice { Choice }
 import ./findings
 import ./grammar { Grammar }
-import ./intent { Intent }
 import ./lookup { tokens_of }
 import ./meaning { ReadWord }
 import ./phrase { Span }
@@ -68,24 +68,24 @@ fn unknown_words(analysis: Analysis) -> List<Unknown> {
   })
 }
 
-pub fn check(welsh: Grammar, text: Str, meant: [Intent] = []) -> Report {
+pub fn check(welsh: Grammar, text: Str, choices: [Choice] = []) -> Report {
   // A phrase is never marked wrong if one of its readings satisfies the rules.
   claim every reading: [ReadWord] {
-    if meaning.satisfies_rules(welsh, analyze(welsh, text, meant).words, reading) {
+    if meaning.satisfies_rules(welsh, analyze(welsh, text, choices).words, reading) {
       result.verdict is :ok and result.suggestions.is_empty()
     }
   }
 
   // And it's always marked wrong if it has no good reading.
   claim (result.verdict is :ok)
-    == meaning.has_good_reading(welsh, analyze(welsh, text, meant).words)
+    == meaning.has_good_reading(welsh, analyze(welsh, text, choices).words)
 
   // A phrase is marked wrong just when the report has a correction for it.
   claim (result.verdict is :wrong) == any word in result.words { word.has_correction() }
 
   // Every correction points to its exact place, and never to an unknown word.
   claim every word in result.words {
-    findings.are_well_placed(analyze(welsh, text, meant), word.readings)
+    findings.are_well_placed(analyze(welsh, text, choices), word.readings)
   }
 
   // No correction touches an address.
@@ -94,11 +94,11 @@ pub fn check(welsh: Grammar, text: Str, meant: [Intent] = []) -> Report {
   // What the learner is told to write never splits a two-letter letter, and putting back a
   // circumflex changes nothing else but the mutation.
   claim every word in result.words {
-    findings.spells_well(welsh, analyze(welsh, text, meant), word)
+    findings.spells_well(welsh, analyze(welsh, text, choices), word)
   }
 
   // Each word that the dictionary lacks is listed as unknown, at its exact place.
-  claim every unknown in result.unknown { stands_apart(analyze(welsh, text, meant), unknown) }
+  claim every unknown in result.unknown { stands_apart(analyze(welsh, text, choices), unknown) }
   claim every token in tokens_of(welsh, text) {
     welsh.dictionary.knows(token.span.text(text)) or any unknown in result.unknown {
       unknown.start == token.span.start and unknown.end == token.span.end
@@ -111,28 +111,28 @@ pub fn check(welsh: Grammar, text: Str, meant: [Intent] = []) -> Report {
   }
 
   // A meaning that was chosen is never overruled.
-  claim every choice in meant {
-    if choice.wish is :meaning(said) { only_means(result.words, choice.start, said) }
+  claim every choice in choices {
+    if choice.kind is :meaning(said) { only_means(result.words, choice.start, said) }
   }
 
   // A word that's left is listed as unknown, and so by the claims above is never changed.
-  claim every choice in meant {
-    if choice.wish is :leave {
+  claim every choice in choices {
+    if choice.kind is :leave {
       any unknown in result.unknown { unknown.start == choice.start }
     }
   }
 
-  analysis = analyze(welsh, text, meant)
+  analysis = analyze(welsh, text, choices)
   words = findings.of(welsh, analysis)
-  prove every choice in meant {
-    if choice.wish is :meaning(said) { only_means(words, choice.start, said) }
+  prove every choice in choices {
+    if choice.kind is :meaning(said) { only_means(words, choice.start, said) }
   } by {
-    if choice.wish is :meaning(said) { keeps_meaning(welsh, analysis, words, choice.start, said) }
+    if choice.kind is :meaning(said) { keeps_meaning(welsh, analysis, words, choice.start, said) }
   }
 
   unknown = unknown_words(analysis)
   is_wrong = analysis.is_wrong()
-  texts: List<Text> = if is_wrong { suggestions.of(welsh, analysis, words, meant) } else { [] }
+  texts: List<Text> = if is_wrong { suggestions.of(welsh, analysis, words, choices) } else { [] }
   prove every suggestion in texts { is_faithful(text, words, unknown, suggestion) } by {
     suggestion_is_faithful(welsh, analysis, words, unknown, suggestion)
   }

@@ -1,8 +1,8 @@
 // Finds the ways that are left to read each word, once the learner or a pronoun has said what it
 // means.
+import ./choice { Choice, chosen_at }
 import ./dictionary { Candidate }
 import ./grammar { Grammar }
-import ./intent { Intent }
 import ./meaning
 import ./phrase { Gap, Span, Token }
 import ./search { Word }
@@ -15,15 +15,15 @@ pub fn tokens_of(welsh: Grammar, text: Str) -> List<Token> {
 }
 
 // The word is unknown whatever the dictionary says.
-spec fn is_set_aside(text: Str, meant: [Intent], span: Span) -> Bool {
-  intent.wish_for(meant, span.start) is some(:leave) or span.touches_any(phrase.addresses(text))
+spec fn is_set_aside(text: Str, choices: [Choice], span: Span) -> Bool {
+  chosen_at(choices, span.start) is some(:leave) or span.touches_any(phrase.addresses(text))
 }
 
-fn as_written(welsh: Grammar, text: Str, meant: [Intent]) -> List<Written> {
+fn as_written(welsh: Grammar, text: Str, choices: [Choice]) -> List<Written> {
   claim result.size == tokens_of(welsh, text).size and every at, token in tokens_of(welsh, text) {
     result[at].span == token.span
       and result[at].gap == token.gap
-      and if is_set_aside(text, meant, token.span) {
+      and if is_set_aside(text, choices, token.span) {
         result[at].candidates.is_empty()
       } else {
         result[at].candidates == welsh.dictionary.candidates(token.span.text(text))
@@ -34,7 +34,7 @@ fn as_written(welsh: Grammar, text: Str, meant: [Intent]) -> List<Written> {
   tokens_of(welsh, text).map(token => Written {
     span: token.span,
     gap: token.gap,
-    candidates: if intent.wish_for(meant, token.span.start) is some(:leave)
+    candidates: if chosen_at(choices, token.span.start) is some(:leave)
         or token.span.touches_any(addresses) {
       []
     } else {
@@ -53,15 +53,15 @@ fn lookalikes(welsh: Grammar, text: Str, words: [Written], at: Size) -> List<Can
   )
 }
 
-fn written_words(welsh: Grammar, text: Str, meant: [Intent]) -> List<Written> {
-  spec plain = as_written(welsh, text, meant)
+fn written_words(welsh: Grammar, text: Str, choices: [Choice]) -> List<Written> {
+  spec plain = as_written(welsh, text, choices)
   claim result.size == plain.size and every at, word in plain {
     result[at].span == word.span
       and result[at].gap == word.gap
       and result[at].candidates == word.candidates + lookalikes(welsh, text, plain, at)
   }
 
-  words = as_written(welsh, text, meant)
+  words = as_written(welsh, text, choices)
   List.filled_by(words.size, at => Written {
     ..words[at],
     candidates: words[at].candidates + lookalikes(welsh, text, words, at),
@@ -69,27 +69,27 @@ fn written_words(welsh: Grammar, text: Str, meant: [Intent]) -> List<Written> {
 }
 
 // The choice names a word, and any meaning is one that the word can have.
-spec fn is_possible(welsh: Grammar, words: [Written], choice: Intent) -> Bool {
+spec fn is_possible(welsh: Grammar, words: [Written], choice: Choice) -> Bool {
   any word in words {
     word.span.start == choice.start
-      and if choice.wish is :meaning(wanted) {
+      and if choice.kind is :meaning(wanted) {
         any candidate in word.candidates { meaning.has_meaning(welsh, candidate, wanted) }
       }
   }
 }
 
-pub fn fits(welsh: Grammar, text: Str, meant: [Intent]) -> Bool {
-  claim result == every at, choice in meant {
-    is_possible(welsh, written_words(welsh, text, meant), choice)
-      and every earlier in 0..at { meant[earlier].start != choice.start }
+pub fn fits(welsh: Grammar, text: Str, choices: [Choice]) -> Bool {
+  claim result == every at, choice in choices {
+    is_possible(welsh, written_words(welsh, text, choices), choice)
+      and every earlier in 0..at { choices[earlier].start != choice.start }
   }
 
-  if meant.is_empty() { return true }
-  words = written_words(welsh, text, meant)
-  for at, choice in meant {
+  if choices.is_empty() { return true }
+  words = written_words(welsh, text, choices)
+  for at, choice in choices {
     word = words.first_where(word => word.span.start == choice.start) else return false
-    if meant[..at].any(earlier => earlier.start == choice.start) { return false }
-    :meaning(wanted) = choice.wish else continue
+    if choices[..at].any(earlier => earlier.start == choice.start) { return false }
+    :meaning(wanted) = choice.kind else continue
     if not word.candidates.any(candidate => welsh.sense(candidate).meaning == wanted) {
       return false
     }
@@ -114,14 +114,14 @@ fn with_meaning(welsh: Grammar, candidates: [Candidate], wanted: Str) -> List<Ca
 fn ways_left(
   welsh: Grammar,
   text: Str,
-  meant: [Intent],
+  choices: [Choice],
   written: [Written],
   at: Size,
 ) -> List<Candidate> {
   claim every candidate: Candidate {
     result.has(candidate)
       == (written[at].candidates.has(candidate)
-        and match intent.wish_for(meant, written[at].span.start) {
+        and match chosen_at(choices, written[at].span.start) {
           some(:meaning(said)) => meaning.has_meaning(welsh, candidate, said)
           some(:leave) => false
           none => if settle.settled(welsh, text, written, at) is some(given) {
@@ -131,7 +131,7 @@ fn ways_left(
   }
 
   word = written[at]
-  chosen: Text? = match intent.wish_for(meant, word.span.start) {
+  chosen: Text? = match chosen_at(choices, word.span.start) {
     some(:meaning(said)) => said
     some(:leave) => return []
     none => settle.settled(welsh, text, written, at)
@@ -141,8 +141,8 @@ fn ways_left(
   with_meaning(welsh, word.candidates, wanted)
 }
 
-pub spec fn Lookup.obeys(self, welsh: Grammar, choice: Intent) -> Bool {
-  :meaning(said) = choice.wish else return any span in @unknown { span.start == choice.start }
+pub spec fn Lookup.obeys(self, welsh: Grammar, choice: Choice) -> Bool {
+  :meaning(said) = choice.kind else return any span in @unknown { span.start == choice.start }
   every word in @words {
     if word.span.start == choice.start {
       every candidate in word.candidates { meaning.has_meaning(welsh, candidate, said) }
@@ -150,14 +150,14 @@ pub spec fn Lookup.obeys(self, welsh: Grammar, choice: Intent) -> Bool {
   }
 }
 
-pub fn look_up(welsh: Grammar, text: Str, meant: [Intent]) -> Lookup {
-  require fits(welsh, text, meant)
+pub fn look_up(welsh: Grammar, text: Str, choices: [Choice]) -> Lookup {
+  require fits(welsh, text, choices)
 
-  spec all = written_words(welsh, text, meant)
+  spec all = written_words(welsh, text, choices)
 
   // No word is lost, and a known one may be read in each way that's left.
   claim every at, token in all {
-    if ways_left(welsh, text, meant, all, at).is_empty() {
+    if ways_left(welsh, text, choices, all, at).is_empty() {
       result.unknown.has(token.span)
     } else {
       any word in result.words { word.span == token.span }
@@ -166,21 +166,22 @@ pub fn look_up(welsh: Grammar, text: Str, meant: [Intent]) -> Lookup {
 
   claim every word in result.words {
     not word.candidates.is_empty() and any at, token in all {
-      word.span == token.span and word.candidates == ways_left(welsh, text, meant, all, at)
+      word.span == token.span and word.candidates == ways_left(welsh, text, choices, all, at)
     }
   }
 
   // A word is unknown if the dictionary lacks it, the learner leaves it or it's in an address, and
   // is otherwise checked.
   claim every token in tokens_of(welsh, text) {
-    if not welsh.dictionary.knows(token.span.text(text)) or is_set_aside(text, meant, token.span) {
+    if not welsh.dictionary.knows(token.span.text(text))
+        or is_set_aside(text, choices, token.span) {
       result.unknown.has(token.span)
     } else {
       any word in result.words { word.span == token.span }
     }
   }
 
-  claim every choice in meant { result.obeys(welsh, choice) }
+  claim every choice in choices { result.obeys(welsh, choice) }
   claim every word in result.words { welsh.dictionary.knows(word.span.text(text)) }
   claim every word in result.words { not word.span.touches_any(phrase.addresses(text)) }
   claim every span in result.unknown {
@@ -188,8 +189,8 @@ pub fn look_up(welsh: Grammar, text: Str, meant: [Intent]) -> Lookup {
   }
 
   var words = List<Word>(), unknown = List<Span>(), skipped: Gap? = none
-  tokens = written_words(welsh, text, meant)
-  prove every choice in meant { intent.wish_for(meant, choice.start) == choice.wish }
+  tokens = written_words(welsh, text, choices)
+  prove every choice in choices { chosen_at(choices, choice.start) == choice.kind }
   for at, token in tokens {
     invariant every later in tokens[at..] {
       every word in words { word.span.end <= later.span.start }
@@ -205,12 +206,12 @@ pub fn look_up(welsh: Grammar, text: Str, meant: [Intent]) -> Lookup {
     }
 
     invariant every word in words {
-      if intent.wish_for(meant, word.span.start) is some(:meaning(said)) {
+      if chosen_at(choices, word.span.start) is some(:meaning(said)) {
         every candidate in word.candidates { meaning.has_meaning(welsh, candidate, said) }
       }
     }
 
-    candidates = ways_left(welsh, text, meant, tokens, at)
+    candidates = ways_left(welsh, text, choices, tokens, at)
     prove candidates.is_empty() == token.candidates.is_empty()
     gap = if skipped is some(earlier) { token.gap.after_skipping(earlier) } else { token.gap }
     if candidates.is_empty() {

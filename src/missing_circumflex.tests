@@ -1,7 +1,7 @@
 // A word that lacks its circumflex, as it's checked in a whole phrase.
 import ./checker
+import ./choice { leave, means }
 import ./grammar
-import ./intent { leave, means }
 import ./lookup
 import ./repair { Correction }
 import ./report { Reading, Report, Trigger }

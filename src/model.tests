@@ -119,7 +119,7 @@ fn is_set_aside(pieces: [Piece], at: Size) -> Bool {
   before = tutor.text_of(pieces[..at + 1]).replace("\n", " ")
   after = tutor.text_of(pieces[at + 1..]).replace("\n", " ")
   unspaced = (before.cut_last(' ').1 else before) + after.cut(' ').0
-  pieces[at].wish is some(:leave)
+  pieces[at].choice is some(:leave)
     or ["@", "#", "://"].any(sign => unspaced.contains(sign))
     or (unspaced.find('.') is some(dot) and unspaced.find_last('/') is some(slash) and dot < slash)
 }
@@ -141,7 +141,7 @@ fn every_reading(files: Files, pieces: [Piece]) -> List<List<Item>> {
   var readings: List<List<Item>> = [[]]
   for at, word in words {
     var chosen = files.settling.first_where(row => settles(row, words, known, at))?.meaning
-    if pieces[at].wish is some(:meaning(said)) { chosen = said }
+    if pieces[at].choice is some(:meaning(said)) { chosen = said }
     left = known[at].filter(entry => chosen is none or chosen == entry.name)
     items: List<Item> = if left.is_empty() {
       [word]
@@ -430,7 +430,7 @@ fn expected_offers(files: Files, pieces: [Piece]) -> List<Offer> {
     var outcomes = List<Outcome>()
     for name in Set.of(readings.filter_map(items => items[at].entry?.name)) {
       var chosen = copy pieces
-      chosen[at].wish = :meaning(name)
+      chosen[at].choice = :meaning(name)
       (pairs, mistakes) = cost(best_notes(files, every_reading(files, chosen))[0])
       if pairs > fewest_pairs { continue }
       outcomes.push(Outcome { meaning: name, verdict: if mistakes == 0 { :ok } else { :wrong } })
@@ -448,9 +448,9 @@ fn expected_offers(files: Files, pieces: [Piece]) -> List<Offer> {
 fn with_choices(edit rng: random.Rng, files: Files, take pieces: List<Piece>) -> List<Piece> {
   for at in 0..pieces.size {
     if rng.chance(0.1) {
-      pieces[at].wish = :leave
+      pieces[at].choice = :leave
     } else if rng.chance(0.3) and rng.choice(meanings_at(files, pieces, at)) is some(entry) {
-      pieces[at].wish = :meaning(entry.name)
+      pieces[at].choice = :meaning(entry.name)
     }
   }
 
@@ -461,9 +461,9 @@ test "whatever the learner says that they meant, the whole report is the model's
   var rng = random.new(~seed)
   tutor.try_phrases(seed, (files, welsh, plain) => {
     pieces = with_choices(edit rng, files, plain)
-    var meant = tutor.meant_by(pieces)
-    rng.shuffle(edit meant)
-    agrees(checker.check(welsh, tutor.text_of(pieces), meant), expected(files, pieces))
+    var choices = tutor.choices_of(pieces)
+    rng.shuffle(edit choices)
+    agrees(checker.check(welsh, tutor.text_of(pieces), choices), expected(files, pieces))
   })
 }
 
@@ -471,7 +471,7 @@ test "by any tutor's rules, the meanings on offer and their verdicts are the mod
   var rng = random.new(~seed)
   tutor.try_phrases(seed, (files, welsh, plain) => {
     pieces = with_choices(edit rng, files, plain)
-    offer.offers(welsh, tutor.text_of(pieces), tutor.meant_by(pieces))
+    offer.offers(welsh, tutor.text_of(pieces), tutor.choices_of(pieces))
       == expected_offers(files, pieces)
   })
 }

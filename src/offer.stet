@@ -1,6 +1,6 @@
 // What a learner could say that they meant, and what they'd then be told.
+import ./choice { Choice }
 import ./grammar { Grammar }
-import ./intent { Intent }
 import ./lookup
 import ./report { Verdict }
 import ./search { Prospect, Word }
@@ -25,8 +25,8 @@ fn outcomes(welsh: Grammar, word: Word, prospects: [Prospect]) -> List<Outcome> 
   found
 }
 
-pub fn offers(welsh: Grammar, text: Str, meant: [Intent]) -> List<Offer> {
-  words = lookup.look_up(welsh, text, meant).words
+pub fn offers(welsh: Grammar, text: Str, choices: [Choice]) -> List<Offer> {
+  words = lookup.look_up(welsh, text, choices).words
   var found = List<Offer>()
   for at, prospects in search.prospects(welsh, words) {
     meanings = outcomes(welsh, words[at], prospects)

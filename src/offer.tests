@@ -1,8 +1,8 @@
-import ./intent { means }
+import ./choice { means }
 import ./starter
 
-fn summary(welsh: Grammar, text: Str, meant: [Intent] = []) -> List<Text> {
-  offers(welsh, text, meant).map(word => {
+fn summary(welsh: Grammar, text: Str, choices: [Choice] = []) -> List<Text> {
+  offers(welsh, text, choices).map(word => {
     "{word.text}: {word.meanings.map(one => "{one.meaning} {one.verdict.name}").join("; ")}"
   })
 }
@@ -60,18 +60,18 @@ test "a meaning on offer gets the verdict that was shown, whatever was chosen be
   picks: [u8; 3],
 ) {
   text = samples.first_items(20).map(sample => sample.name).join(" ")
-  var meant = List<Intent>()
+  var choices = List<Choice>()
   for pick in picks {
-    var choices = List<Intent>()
-    for word in offers(starter.welsh, text, meant) {
+    var on_offer = List<Choice>()
+    for word in offers(starter.welsh, text, choices) {
       for outcome in word.meanings {
         choice = means(word.start, outcome.meaning)
-        expect starter.checked(text, meant + [choice]).verdict == outcome.verdict
-        choices.push(choice)
+        expect starter.checked(text, choices + [choice]).verdict == outcome.verdict
+        on_offer.push(choice)
       }
     }
 
-    if choices.is_empty() { break }
-    meant.push(choices[pick % choices.size])
+    if on_offer.is_empty() { break }
+    choices.push(on_offer[pick % on_offer.size])
   }
 }

@@ -2,8 +2,8 @@
 import format
 import json { Json }
 import ./checker
+import ./choice { Choice, leave, means }
 import ./grammar { Grammar }
-import ./intent { Intent }
 import ./lookup
 import ./offer { Offer }
 import ./report { Report }
@@ -36,18 +36,18 @@ data Refusal is Json { id: Id?, error: Problem, size: Int? = none }
 
 fn refuse(id: Id?, error: Problem) -> Text { json.encode(Refusal { id, error }) }
 
-fn parse_choice(choice: json.Node) -> Intent? {
+fn parse_choice(choice: json.Node) -> Choice? {
   if (try choice.as_object()).count() != 2 { return none }
   start = try Size.of(try choice.at("start").as_int())
-  if choice.at("leave").as_bool() == true { return intent.leave(start) }
-  intent.means(start, try choice.at("meaning").as_text())
+  if choice.at("leave").as_bool() == true { return leave(start) }
+  means(start, try choice.at("meaning").as_text())
 }
 
-fn parse_meant(raw: json.RawJson) -> List<Intent>? {
+fn parse_choices(raw: json.RawJson) -> List<Choice>? {
   list = json.parse(raw.text()) catch _ { return none }
-  var meant = List<Intent>()
-  for choice in try list.root().as_list() { meant.push(try parse_choice(choice)) }
-  meant
+  var choices = List<Choice>()
+  for choice in try list.root().as_list() { choices.push(try parse_choice(choice)) }
+  choices
 }
 
 fn answer(welsh: Grammar, envelope: Envelope, room: Int) -> Text {
@@ -58,14 +58,14 @@ fn answer(welsh: Grammar, envelope: Envelope, room: Int) -> Text {
 
   phrase = json.try_decode<Text>(envelope.phrase.text()) else return refuse(id, :bad_phrase)
   if phrase.size > max_phrase_size { return refuse(id, :phrase_too_long) }
-  var meant = List<Intent>(), offers: List<Offer>? = none
+  var choices = List<Choice>(), offers: List<Offer>? = none
   if envelope.meant is some(raw) and raw.text() != "null" {
-    meant = parse_meant(raw) else return refuse(id, :bad_meant)
-    if not lookup.fits(welsh, phrase, meant) { return refuse(id, :bad_meant) }
-    offers = offer.offers(welsh, phrase, meant)
+    choices = parse_choices(raw) else return refuse(id, :bad_meant)
+    if not lookup.fits(welsh, phrase, choices) { return refuse(id, :bad_meant) }
+    offers = offer.offers(welsh, phrase, choices)
   }
 
-  var found = checker.check(welsh, phrase, meant)
+  var found = checker.check(welsh, phrase, choices)
   found.suggestions.retain(suggestion => suggestion.size <= max_phrase_size)
   reply = json.encode(Answer { id, report: format.Flat(found), offers })
   if reply.size > max_datagram_size { return refuse(id, :reply_too_long) }

@@ -1,5 +1,5 @@
 import ./checker
-import ./intent { leave, means }
+import ./choice { leave, means }
 import ./offer
 import ./starter { is_accepted, suggested }
 

@@ -1,7 +1,7 @@
 // The Welsh that comes with the server, for tests.
 import ./checker
+import ./choice { Choice }
 import ./grammar { Grammar, Sheets }
-import ./intent { Intent }
 import ./report { Reading, Report }
 
 pub const files = embed "../welsh/"
@@ -45,11 +45,15 @@ pub fn with_only(file: File, rows: Str) -> Grammar {
   with_file(file, "{text_of(file).cut('\n').0}\n{rows}")
 }
 
-pub fn checked(text: Str, meant: [Intent] = []) -> Report { checker.check(welsh, text, meant) }
+pub fn checked(text: Str, choices: [Choice] = []) -> Report { checker.check(welsh, text, choices) }
 
-pub fn suggested(text: Str, meant: [Intent] = []) -> List<Text> { checked(text, meant).suggestions }
+pub fn suggested(text: Str, choices: [Choice] = []) -> List<Text> {
+  checked(text, choices).suggestions
+}
 
-pub fn is_accepted(text: Str, meant: [Intent] = []) -> Bool { checked(text, meant).verdict is :ok }
+pub fn is_accepted(text: Str, choices: [Choice] = []) -> Bool {
+  checked(text, choices).verdict is :ok
+}
 
 // One reading, in brief.
 pub fn summary(reading: Reading) -> Text {
@@ -63,8 +67,8 @@ pub fn summary(reading: Reading) -> Text {
 }
 
 // Each finding, in brief.
-pub fn summaries(text: Str, meant: [Intent] = []) -> List<Text> {
-  checked(text, meant).words.map(word => {
+pub fn summaries(text: Str, choices: [Choice] = []) -> List<Text> {
+  checked(text, choices).words.map(word => {
     "{word.text} {word.status.name}: {word.readings.map(summary).join("; ")}"
   })
 }

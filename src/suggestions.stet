@@ -1,7 +1,7 @@
 // Makes the corrected phrases that a learner is offered.
 import ./analysis { Analysis, analyze }
+import ./choice { Choice }
 import ./grammar { Grammar }
-import ./intent { Intent }
 import ./judge { Context }
 import ./lookup
 import ./recheck
@@ -39,17 +39,17 @@ fn add_repair(edit repairs: Repairs, take added: Repair) {
 }
 
 // A corrected phrase, and the learner's choices for the same words in it.
-data Suggestion { text: Text, meant: List<Intent> }
+data Suggestion { text: Text, choices: List<Choice> }
 
 fn Suggestion.is_accepted(self, welsh: Grammar) -> Bool {
-  lookup.fits(welsh, @text, @meant) and not analyze(welsh, @text, @meant).is_wrong()
+  lookup.fits(welsh, @text, @choices) and not analyze(welsh, @text, @choices).is_wrong()
 }
 
 // Follows the steps from word to word, so that no suggestion mixes two readings.
-fn repaired(welsh: Grammar, analysis: Analysis, meant: [Intent]) -> List<Suggestion> {
+fn repaired(welsh: Grammar, analysis: Analysis, choices: [Choice]) -> List<Suggestion> {
   claim every suggestion in result { suggests(welsh, analysis, suggestion.text) }
 
-  untouched = Repair(meant.map(choice => choice.start))
+  untouched = Repair(choices.map(choice => choice.start))
   var reached = Map<Context, Repairs>.of_pairs([(judge.sentence_start(welsh), [untouched])])
   for at, steps in analysis.layers {
     invariant every _, repairs in reached { are_sound(welsh, analysis, repairs) }
@@ -81,15 +81,23 @@ fn repaired(welsh: Grammar, analysis: Analysis, meant: [Intent]) -> List<Suggest
 
   whole.map(complete => Suggestion {
     text: complete.finished(analysis.text),
-    meant: List.filled_by(meant.size, at => Intent { ..meant[at], start: complete.starts[at] }),
+    choices: List.filled_by(choices.size, at => Choice {
+      ..choices[at],
+      start: complete.starts[at],
+    }),
   })
 }
 
 // The suggestions for a phrase that's wrong, without any that would be marked wrong too.
-pub fn of(welsh: Grammar, analysis: Analysis, findings: [Finding], meant: [Intent]) -> List<Text> {
+pub fn of(
+  welsh: Grammar,
+  analysis: Analysis,
+  findings: [Finding],
+  choices: [Choice],
+) -> List<Text> {
   claim every suggestion in result { suggests(welsh, analysis, suggestion) }
 
-  var made = repaired(welsh, analysis, meant)
+  var made = repaired(welsh, analysis, choices)
   if recheck.is_needed(welsh, analysis, findings) {
     made.retain(suggestion => suggestion.is_accepted(welsh))
   }

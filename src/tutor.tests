@@ -1,8 +1,8 @@
 // Makes up files that a tutor might write, and phrases to check by them. The words and tags are
 // few, so that rules often meet and words often have several readings.
 import random { Rng }
+import ./choice { Choice, ChoiceKind }
 import ./grammar { Grammar, Sheets }
-import ./intent { Intent }
 import ./letters { Mutation }
 
 // Each word's radical, soft, nasal, aspirate and h forms. Many look like a form of another word.
@@ -74,7 +74,7 @@ pub data Files {
 }
 
 // A word of a phrase, what's written before it, and what the learner says of it.
-pub data Piece { before: Text, word: Text, wish: intent.Wish? = none }
+pub data Piece { before: Text, word: Text, choice: ChoiceKind? = none }
 
 fn pick<T: Copy>(edit rng: Rng, items: [T]) -> T { rng.choice(items) else panic("there are some") }
 
@@ -298,14 +298,14 @@ fn some_phrase(edit rng: Rng, files: Files) -> List<Piece> {
 
 pub fn text_of(pieces: [Piece]) -> Text { pieces.map(piece => piece.before + piece.word).join("") }
 
-pub fn meant_by(pieces: [Piece]) -> List<Intent> {
-  var meant = List<Intent>()
+pub fn choices_of(pieces: [Piece]) -> List<Choice> {
+  var choices = List<Choice>()
   for at, piece in pieces {
-    wish = piece.wish else continue
-    meant.push(Intent { start: text_of(pieces[..at]).size + piece.before.size, wish })
+    kind = piece.choice else continue
+    choices.push(Choice { start: text_of(pieces[..at]).size + piece.before.size, kind })
   }
 
-  meant
+  choices
 }
 
 // Files written by hand, from the rows of three of them. The only tag is `fixed`.

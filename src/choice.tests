@@ -23,9 +23,9 @@ test "rows with the same meaning count as one" {
 }
 
 test "a meaning is kept even where it makes an impossible pair" {
-  meant = [means(0, "before an action")]
-  expect is_accepted("yn Gaerdydd", meant)
-  expect summaries("yn Gaerdydd", meant) == ["Gaerdydd unchecked: Cardiff, soft"]
+  choices = [means(0, "before an action")]
+  expect is_accepted("yn Gaerdydd", choices)
+  expect summaries("yn Gaerdydd", choices) == ["Gaerdydd unchecked: Cardiff, soft"]
 }
 
 test "a word that's left is treated and listed as unknown" {
@@ -45,8 +45,8 @@ test "leaving a word doesn't change how the phrase is split" {
 
 // Fy ddu is an impossible pair, so each suggestion is checked before it's made.
 test "a choice follows its word, when the corrections before it move it" {
-  meant = [leave(30), means(21, "her"), means(11, "Cardiff")]
-  expect suggested("fy ddu, yn Caerdydd a'i cath, Wyn", meant)
+  choices = [leave(30), means(21, "her"), means(11, "Cardiff")]
+  expect suggested("fy ddu, yn Caerdydd a'i cath, Wyn", choices)
     == ["fy ddu, yng Nghaerdydd a'i chath, Wyn"]
   expect suggested("fy ddu, eich nghath a'i tad", [means(21, "his")])
     == ["fy ddu, eich cath a'i dad"]
