@@ -5,11 +5,11 @@ import ./circumflex
 import ./dictionary { Candidate, Sense }
 import ./grammar { Grammar }
 import ./letters { Mutation }
-import ./lookup { Lookup }
+import ./lookup { Lookup, Word }
 import ./meaning
 import ./phrase { Span }
 import ./repair { Correction }
-import ./search { Step, Word }
+import ./search { Step }
 
 // A phrase, its known words, and the best steps at each of them.
 pub data Analysis { text: Str, words: List<Word>, layers: List<List<Step>>, unknown: List<Span> }

@@ -1,9 +1,10 @@
 // Says what was found at each word: its readings, with their triggers, reasons and corrections.
 import ./analysis { Analysis, is_well_spelled }
 import ./grammar { Grammar }
+import ./lookup { Word }
 import ./repair { Correction }
 import ./report { Finding, Reading, Status, Trigger }
-import ./search { Sources, Step, Word }
+import ./search { Sources, Step }
 
 pub spec fn are_well_placed(analysis: Analysis, readings: [Reading]) -> Bool {
   every reading in readings {

@@ -5,9 +5,14 @@ import ./dictionary { Candidate }
 import ./grammar { Grammar }
 import ./meaning
 import ./phrase { Gap, Span, Token }
-import ./search { Word }
-import ./settle { Written }
+import ./settle
 
+// A word of the phrase, and its ways to be read. It has none if it's unknown or in an address, or
+// if the learner leaves it.
+pub data Word { span: Span, gap: Gap, candidates: List<Candidate> }
+
+// `words` has just the known words, with the ways that are left to read them. A gap there covers
+// any unknown words that come just before it, and is then never :space.
 pub data Lookup { words: List<Word>, unknown: List<Span> }
 
 pub fn tokens_of(welsh: Grammar, text: Str) -> List<Token> {
@@ -19,7 +24,8 @@ spec fn is_set_aside(text: Str, choices: [Choice], span: Span) -> Bool {
   chosen_at(choices, span.start) is some(:leave) or span.touches_any(phrase.addresses(text))
 }
 
-fn as_written(welsh: Grammar, text: Str, choices: [Choice]) -> List<Written> {
+// Every word of the phrase, with what the dictionary has for its spelling.
+fn words_without_lookalikes(welsh: Grammar, text: Str, choices: [Choice]) -> List<Word> {
   claim result.size == tokens_of(welsh, text).size and every at, token in tokens_of(welsh, text) {
     result[at].span == token.span
       and result[at].gap == token.gap
@@ -31,7 +37,7 @@ fn as_written(welsh: Grammar, text: Str, choices: [Choice]) -> List<Written> {
   }
 
   addresses = phrase.addresses(text)
-  tokens_of(welsh, text).map(token => Written {
+  tokens_of(welsh, text).map(token => Word {
     span: token.span,
     gap: token.gap,
     candidates: if chosen_at(choices, token.span.start) is some(:leave)
@@ -44,7 +50,7 @@ fn as_written(welsh: Grammar, text: Str, choices: [Choice]) -> List<Written> {
 }
 
 // The other ways to read the known word at `at`, where circumflex.csv has them, as in "ei dy".
-fn lookalikes(welsh: Grammar, text: Str, words: [Written], at: Size) -> List<Candidate> {
+fn lookalikes(welsh: Grammar, text: Str, words: [Word], at: Size) -> List<Candidate> {
   word = words[at]
   if at == 0 or word.gap is not :space or word.candidates.is_empty() { return [] }
   welsh.dictionary.lookalikes(word.span.text(text)).filter(
@@ -53,23 +59,24 @@ fn lookalikes(welsh: Grammar, text: Str, words: [Written], at: Size) -> List<Can
   )
 }
 
-fn written_words(welsh: Grammar, text: Str, choices: [Choice]) -> List<Written> {
-  spec plain = as_written(welsh, text, choices)
+// Every word of the phrase, with all its ways to be read before a meaning is chosen or settled.
+fn words_with_lookalikes(welsh: Grammar, text: Str, choices: [Choice]) -> List<Word> {
+  spec plain = words_without_lookalikes(welsh, text, choices)
   claim result.size == plain.size and every at, word in plain {
     result[at].span == word.span
       and result[at].gap == word.gap
       and result[at].candidates == word.candidates + lookalikes(welsh, text, plain, at)
   }
 
-  words = as_written(welsh, text, choices)
-  List.filled_by(words.size, at => Written {
+  words = words_without_lookalikes(welsh, text, choices)
+  List.filled_by(words.size, at => Word {
     ..words[at],
     candidates: words[at].candidates + lookalikes(welsh, text, words, at),
   })
 }
 
 // The choice names a word, and any meaning is one that the word can have.
-spec fn is_possible(welsh: Grammar, words: [Written], choice: Choice) -> Bool {
+spec fn is_possible(welsh: Grammar, words: [Word], choice: Choice) -> Bool {
   any word in words {
     word.span.start == choice.start
       and if choice.kind is :meaning(wanted) {
@@ -80,12 +87,12 @@ spec fn is_possible(welsh: Grammar, words: [Written], choice: Choice) -> Bool {
 
 pub fn fits(welsh: Grammar, text: Str, choices: [Choice]) -> Bool {
   claim result == every at, choice in choices {
-    is_possible(welsh, written_words(welsh, text, choices), choice)
+    is_possible(welsh, words_with_lookalikes(welsh, text, choices), choice)
       and every earlier in 0..at { choices[earlier].start != choice.start }
   }
 
   if choices.is_empty() { return true }
-  words = written_words(welsh, text, choices)
+  words = words_with_lookalikes(welsh, text, choices)
   for at, choice in choices {
     word = words.first_where(word => word.span.start == choice.start) else return false
     if choices[..at].any(earlier => earlier.start == choice.start) { return false }
@@ -115,7 +122,7 @@ fn ways_left(
   welsh: Grammar,
   text: Str,
   choices: [Choice],
-  written: [Written],
+  written: [Word],
   at: Size,
 ) -> List<Candidate> {
   claim every candidate: Candidate {
@@ -153,7 +160,7 @@ pub spec fn Lookup.obeys(self, welsh: Grammar, choice: Choice) -> Bool {
 pub fn look_up(welsh: Grammar, text: Str, choices: [Choice]) -> Lookup {
   require fits(welsh, text, choices)
 
-  spec all = written_words(welsh, text, choices)
+  spec all = words_with_lookalikes(welsh, text, choices)
 
   // No word is lost, and a known one may be read in each way that's left.
   claim every at, token in all {
@@ -189,7 +196,7 @@ pub fn look_up(welsh: Grammar, text: Str, choices: [Choice]) -> Lookup {
   }
 
   var words = List<Word>(), unknown = List<Span>(), skipped: Gap? = none
-  tokens = written_words(welsh, text, choices)
+  tokens = words_with_lookalikes(welsh, text, choices)
   prove every choice in choices { chosen_at(choices, choice.start) == choice.kind }
   for at, token in tokens {
     invariant every later in tokens[at..] {

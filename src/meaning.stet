@@ -4,10 +4,9 @@
 import ./dictionary { Candidate, Sense }
 import ./grammar { Grammar, Rule, Settling, Target }
 import ./letters { Letter, Mutation }
+import ./lookup { Word }
 import ./pattern { Pattern }
 import ./phrase { Gap }
-import ./search { Word }
-import ./settle { Written }
 
 // How a reading has one known word. Unknown words are part of the `gap` before it.
 pub spec data ReadWord { gap: Gap, candidate: Candidate, sense: Sense }
@@ -226,7 +225,7 @@ pub spec fn is_word_of(welsh: Grammar, candidates: [Candidate], row: Settling) -
 }
 
 // The word at `at` comes straight after one that stops the row from settling it.
-pub spec fn is_exempt(welsh: Grammar, row: Settling, words: [Written], at: Int) -> Bool {
+pub spec fn is_exempt(welsh: Grammar, row: Settling, words: [Word], at: Int) -> Bool {
   0 < at < words.size
     and words[at].gap is :space | :title
     and ((row.unless_after_unknown and words[at - 1].candidates.size == 0)
@@ -234,13 +233,13 @@ pub spec fn is_exempt(welsh: Grammar, row: Settling, words: [Written], at: Int) 
         and counts_as(welsh, words[at - 1].candidates, blocker)))
 }
 
-pub spec fn has_only_spaces_before(text: [u8], words: [Written], at: Int) -> Bool {
+pub spec fn has_only_spaces_before(text: [u8], words: [Word], at: Int) -> Bool {
   0 < at < words.size
     and (words[at].gap is :space
       or (words[at].gap is :title and text.get(words[at - 1].span.end) != '.'))
 }
 
-pub spec fn is_pronoun_of(welsh: Grammar, row: Settling, words: [Written], at: Int) -> Bool {
+pub spec fn is_pronoun_of(welsh: Grammar, row: Settling, words: [Word], at: Int) -> Bool {
   0 <= at < words.size
     and counts_as(welsh, words[at].candidates, row.pronoun)
     and if row.only_if_last and at + 1 < words.size {
@@ -249,7 +248,7 @@ pub spec fn is_pronoun_of(welsh: Grammar, row: Settling, words: [Written], at: I
 }
 
 // The row applies to the word at `at`.
-pub spec fn settles(welsh: Grammar, row: Settling, text: [u8], words: [Written], at: Int) -> Bool {
+pub spec fn settles(welsh: Grammar, row: Settling, text: [u8], words: [Word], at: Int) -> Bool {
   opaque
   0 <= at < words.size - 1
     and is_word_of(welsh, words[at].candidates, row)
@@ -268,7 +267,7 @@ pub spec fn settles(welsh: Grammar, row: Settling, text: [u8], words: [Written],
 pub spec fn is_settled_as(
   welsh: Grammar,
   text: [u8],
-  words: [Written],
+  words: [Word],
   at: Int,
   given: Text?,
 ) -> Bool {

@@ -1,9 +1,9 @@
 // What a learner could say that they meant, and what they'd then be told.
 import ./choice { Choice }
 import ./grammar { Grammar }
-import ./lookup
+import ./lookup { Word }
 import ./report { Verdict }
-import ./search { Prospect, Word }
+import ./search { Prospect }
 
 // `verdict` is the one that the phrase would get, if this meaning were chosen too.
 pub data Outcome { meaning: Text, verdict: Verdict }

@@ -11,11 +11,9 @@ part proofs/search
 import ./dictionary { Candidate }
 import ./grammar { Grammar }
 import ./judge { Context, Judgment }
+import ./lookup { Word }
 import ./meaning { ReadWord }
-import ./phrase { Gap, Span }
-
-// A known word. `gap` covers any unknown words that come just before it, and is then never :space.
-pub data Word { span: Span, gap: Gap, candidates: List<Candidate> }
+import ./phrase { Gap }
 
 // A reading's impossible pairs, and then its mistakes. Costs compare in that order, so one with
 // an impossible pair is only chosen if no reading is without one.

@@ -1,3 +1,4 @@
+import ./phrase { Span }
 import ./starter
 
 // These are ambiguous, as triggers or as the words that triggers change.

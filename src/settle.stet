@@ -1,14 +1,12 @@
 // Guesses what a word means from a pronoun that follows it, by the tutors' settling.csv.
-import ./dictionary { Candidate }
+//
+// Here `words` has every word of the phrase, known or not, each with all of its ways to be read,
+// whichever meaning was chosen.
 import ./grammar { Grammar, Settling }
+import ./lookup { Word }
 import ./meaning
-import ./phrase { Gap, Span }
 
-// A word of the phrase, with all of its ways to be read, whichever meaning was chosen. It has none
-// if it's unknown or in an address, or if the learner leaves it.
-pub data Written { span: Span, gap: Gap, candidates: List<Candidate> }
-
-fn is_blocked(welsh: Grammar, row: Settling, words: [Written], at: Size) -> Bool {
+fn is_blocked(welsh: Grammar, row: Settling, words: [Word], at: Size) -> Bool {
   if at == 0 or words[at].gap is not :space | :title { return false }
   previous = words[at - 1].candidates
   if previous.is_empty() { return row.unless_after_unknown }
@@ -16,17 +14,17 @@ fn is_blocked(welsh: Grammar, row: Settling, words: [Written], at: Size) -> Bool
 }
 
 // Whether there's a next word, with only spaces before it. A title's gap may hide its dot.
-fn runs_on(text: Str, words: [Written], at: Size) -> Bool {
+fn runs_on(text: Str, words: [Word], at: Size) -> Bool {
   next = words.get(at + 1) else return false
   next.gap is :space or (next.gap is :title and text[words[at].span.end] != '.')
 }
 
-fn is_pronoun(welsh: Grammar, row: Settling, words: [Written], at: Size) -> Bool {
+fn is_pronoun(welsh: Grammar, row: Settling, words: [Word], at: Size) -> Bool {
   is_last = at + 1 == words.size or words[at + 1].gap is :sentence_start | :sentence_end
   welsh.could_be(words[at].candidates, row.pronoun) and (is_last or not row.only_if_last)
 }
 
-fn applies(welsh: Grammar, row: Settling, text: Str, words: [Written], at: Size) -> Bool {
+fn applies(welsh: Grammar, row: Settling, text: Str, words: [Word], at: Size) -> Bool {
   claim result == meaning.settles(welsh, row, text, words, at)
 
   if not welsh.could_be_settled(words[at].candidates, row)
@@ -47,7 +45,7 @@ fn applies(welsh: Grammar, row: Settling, text: Str, words: [Written], at: Size)
 }
 
 // The meaning that a pronoun gives the word at `at`. The first row that applies decides.
-pub fn settled(welsh: Grammar, text: Str, words: [Written], at: Size) -> Text? {
+pub fn settled(welsh: Grammar, text: Str, words: [Word], at: Size) -> Text? {
   claim meaning.is_settled_as(welsh, text, words, at, result)
 
   // A guess never leaves a word with no way to be read.
