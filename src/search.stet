@@ -15,11 +15,20 @@ import ./lookup { Word }
 import ./meaning { ReadWord }
 import ./phrase { Gap }
 
-// A reading's impossible pairs, and then its mistakes. Costs compare in that order, so one with
-// an impossible pair is only chosen if no reading is without one.
-type Cost = (Size, Size)
+// Costs compare by their impossible pairs first, so a reading that has one is only chosen if no
+// reading is without one.
+data Cost { impossible_pairs: Size, mistakes: Size }
 
-const no_cost: Cost = (0, 0)
+Cost is Ordered
+
+const no_cost = Cost { impossible_pairs: 0, mistakes: 0 }
+
+fn Cost.plus(self, other: Cost) -> Cost {
+  Cost {
+    impossible_pairs: @impossible_pairs + other.impossible_pairs,
+    mistakes: @mistakes + other.mistakes,
+  }
+}
 
 // One word of a reading. It follows any step whose `after` is its `before`.
 pub data Step {
@@ -39,15 +48,19 @@ fn Step.breaks_rule(self) -> Bool {
 
 pub fn Step.is_wrong(self) -> Bool { @breaks_rule() or @candidate.is_bare }
 
-fn Step.cost_after(self) -> Cost {
-  claim result == @total()
-
+// What this word adds to a reading's cost.
+fn Step.cost(self) -> Cost {
   // A missing circumflex is a mistake of its own, so that a bare word is read as it would be with
   // it, and isn't given a mutation that it doesn't need.
-  (impossible, before) = @cost_before
-  wrong = if @candidate.is_bare { before + 1 } else { before }
-  if @judgment.cause is :impossible_pair { return (impossible + 1, wrong) }
-  (impossible, if @breaks_rule() { wrong + 1 } else { wrong })
+  bare = if @candidate.is_bare { 1 } else { 0 }
+  if @judgment.cause is :impossible_pair { return Cost { impossible_pairs: 1, mistakes: bare } }
+  Cost { impossible_pairs: 0, mistakes: if @breaks_rule() { bare + 1 } else { bare } }
+}
+
+fn Step.cost_after(self) -> Cost {
+  claim result.tally() == @total()
+
+  @cost_before.plus(@cost())
 }
 
 fn take_step(
@@ -153,7 +166,7 @@ fn cheapest(take layers: List<List<Step>>, totals: Costs, least: Cost) -> List<L
     }
   }
 
-  claim has_wrong_step(result) == (least.1 > 0)
+  claim has_wrong_step(result) == (least.mistakes > 0)
   claim result.size == (old layers).size and every at, steps in result {
     every step in steps { (old layers)[at].has(step) }
   }
@@ -170,20 +183,22 @@ fn cheapest(take layers: List<List<Step>>, totals: Costs, least: Cost) -> List<L
     }
 
     invariant every context, cost in wanted { is_reached(old layers, at, context, cost) }
-    invariant if least.1 == 0 {
-      every _, cost in wanted { cost.1 == 0 }
+    invariant if least.mistakes == 0 {
+      every _, cost in wanted { cost.mistakes == 0 }
     }
 
-    invariant if least.1 == 0 {
+    invariant if least.mistakes == 0 {
       every later in at..layers.size {
         every step in layers[later] { not step.is_wrong() }
       }
     }
 
-    invariant if least.1 > 0 {
+    invariant if least.mistakes > 0 {
       any later in at..layers.size {
         any step in layers[later] { step.is_wrong() }
-      } or (any _, cost in wanted { cost.1 > 0 } and every _, cost in wanted { cost.1 > 0 })
+      }
+        or (any _, cost in wanted { cost.mistakes > 0 }
+          and every _, cost in wanted { cost.mistakes > 0 })
     }
 
     layers[at].retain(step => wanted.get(step.after) == step.cost_after())
@@ -249,22 +264,24 @@ pub data Prospect { sense: Size, has_mistake: Bool }
 // it costs to go on, so one search gives the cheapest reading through every step.
 pub fn prospects(welsh: Grammar, words: [Word]) -> List<List<Prospect>> {
   Lattice { layers, totals } = explore(welsh, words)
-  (fewest_pairs, _) = totals.values().min() else panic("a known word has a candidate")
+  least = totals.values().min() else panic("a known word has a candidate")
   var found = List.filled(words.size, List<Prospect>())
   var to_end = Costs.of(totals.keys(), context => (context, no_cost))
   for at, steps in reverse layers {
     var from_before = Costs()
     for step in steps {
-      so_far = step.cost_after()
       rest = to_end.get(step.after) else panic("each step leads to another")
-      (pairs, mistakes) = (so_far.0 + rest.0, so_far.1 + rest.1)
-      if pairs == fewest_pairs {
-        found[at].push_unique(Prospect { sense: step.candidate.sense, has_mistake: mistakes > 0 })
+      onward = step.cost().plus(rest)
+      whole = step.cost_before.plus(onward)
+      if whole.impossible_pairs == least.impossible_pairs {
+        found[at].push_unique(Prospect {
+          sense: step.candidate.sense,
+          has_mistake: whole.mistakes > 0,
+        })
       }
 
-      onward: Cost = (pairs - step.cost_before.0, mistakes - step.cost_before.1)
-      edit least = from_before.get_or_insert(step.before, onward)
-      if onward < least { least = onward }
+      edit cheapest_onward = from_before.get_or_insert(step.before, onward)
+      if onward < cheapest_onward { cheapest_onward = onward }
     }
 
     to_end = from_before

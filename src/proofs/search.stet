@@ -2,20 +2,35 @@
 // that some reading has, and no reading has a lower one.
 part of search
 
+// A cost, with no limit on its counts.
+spec data Tally { impossible_pairs: Int, mistakes: Int }
+
+spec fn Cost.tally(self) -> Tally {
+  Tally { impossible_pairs: @impossible_pairs, mistakes: @mistakes }
+}
+
 // What the first `count` words of a reading cost.
-spec fn cost_of(welsh: Grammar, reading: [ReadWord], count: Int) -> (Int, Int) {
-  (meaning.impossible_pairs(welsh, reading, count), meaning.mistakes(welsh, reading, count))
+spec fn cost_of(welsh: Grammar, reading: [ReadWord], count: Int) -> Tally {
+  Tally {
+    impossible_pairs: meaning.impossible_pairs(welsh, reading, count),
+    mistakes: meaning.mistakes(welsh, reading, count),
+  }
 }
 
-// `cost_after`, with no limit on the counts.
-spec fn Step.total(self) -> (Int, Int) {
-  wrong = @cost_before.1 + if @candidate.is_bare { 1 } else { 0 }
-  if @judgment.cause is :impossible_pair { return (@cost_before.0 + 1, wrong) }
-  (@cost_before.0, wrong + if @breaks_rule() { 1 } else { 0 })
+// What `cost_after` returns.
+spec fn Step.total(self) -> Tally {
+  impossible_pairs = @cost_before.impossible_pairs
+  mistakes = @cost_before.mistakes + if @candidate.is_bare { 1 } else { 0 }
+  if @judgment.cause is :impossible_pair {
+    return Tally { impossible_pairs: impossible_pairs + 1, mistakes }
+  }
+
+  Tally { impossible_pairs, mistakes: mistakes + if @breaks_rule() { 1 } else { 0 } }
 }
 
-spec fn is_at_most(cost: (Int, Int), limit: (Int, Int)) -> Bool {
-  cost.0 < limit.0 or (cost.0 == limit.0 and cost.1 <= limit.1)
+spec fn is_at_most(cost: Tally, limit: Tally) -> Bool {
+  cost.impossible_pairs < limit.impossible_pairs
+    or (cost.impossible_pairs == limit.impossible_pairs and cost.mistakes <= limit.mistakes)
 }
 
 // The step does what the rules say, in any reading that it could be part of.
@@ -99,13 +114,13 @@ spec fn is_layer(
 }
 
 spec fn ends_in(steps: [Step], context: Context, cost: Cost) -> Bool {
-  any step in steps { step.after == context and step.total() == cost }
+  any step in steps { step.after == context and step.total() == cost.tally() }
 }
 
 // `costs` has the cheapest way that the steps reach each context.
 spec fn are_least(steps: [Step], costs: Costs) -> Bool {
   every context, cost in costs { ends_in(steps, context, cost) } and every step in steps {
-    costs.get(step.after) is some(cost) and is_at_most(cost, step.total())
+    costs.get(step.after) is some(cost) and is_at_most(cost.tally(), step.total())
   }
 }
 
@@ -132,10 +147,11 @@ proof fn step_is_right(welsh: Grammar, words: [Word], reading: [ReadWord], at: I
   require if at + 1 < words.size { step.after.admits(reading[at + 1].candidate) }
 
   claim passes(welsh, reading, at + 1, step.after)
-  claim step.total().0 - step.cost_before.0
-    == cost_of(welsh, reading, at + 1).0 - cost_of(welsh, reading, at).0
-  claim step.total().1 - step.cost_before.1
-    == cost_of(welsh, reading, at + 1).1 - cost_of(welsh, reading, at).1
+  claim step.total().impossible_pairs - step.cost_before.impossible_pairs
+    == cost_of(welsh, reading, at + 1).impossible_pairs
+      - cost_of(welsh, reading, at).impossible_pairs
+  claim step.total().mistakes - step.cost_before.mistakes
+    == cost_of(welsh, reading, at + 1).mistakes - cost_of(welsh, reading, at).mistakes
   prove step.judgment.is_right(welsh, reading, at)
 }
 
@@ -143,7 +159,8 @@ proof fn step_is_right(welsh: Grammar, words: [Word], reading: [ReadWord], at: I
 spec fn is_tracked(welsh: Grammar, reading: [ReadWord], count: Int, costs: Costs) -> Bool {
   opaque
   any context, cost in costs {
-    passes(welsh, reading, count, context) and is_at_most(cost, cost_of(welsh, reading, count))
+    passes(welsh, reading, count, context)
+      and is_at_most(cost.tally(), cost_of(welsh, reading, count))
   }
 }
 
@@ -171,7 +188,8 @@ proof fn stays_tracked(
   }
 
   prove every context, cost in costs {
-    if passes(welsh, reading, at, context) and is_at_most(cost, cost_of(welsh, reading, at)) {
+    if passes(welsh, reading, at, context)
+        and is_at_most(cost.tally(), cost_of(welsh, reading, at)) {
       is_tracked(welsh, reading, at + 1, after)
     }
   } by {
@@ -213,7 +231,7 @@ spec fn is_way_to(
     and 0 <= count <= reading.size
     and reading[count..] == rest
     and context.follows(welsh, reading, count)
-    and cost_of(welsh, reading, count) == cost
+    and cost_of(welsh, reading, count) == cost.tally()
 }
 
 spec fn may_go_on(
@@ -249,7 +267,7 @@ proof fn step_leads_on(
 ) {
   require 0 <= at < words.size, step.is_at(welsh, words[at], ways_after(words, at), costs)
   require is_real(welsh, words, at, step.before, step.cost_before)
-  require step.total() == cost, may_go_on(welsh, words, at + 1, step.after, rest)
+  require step.total() == cost.tally(), may_go_on(welsh, words, at + 1, step.after, rest)
 
   claim leads_to(welsh, words, at + 1, step.after, cost, rest)
 
@@ -299,7 +317,7 @@ proof fn stays_exact(
 
   prove every context, cost in after { is_real(welsh, words, at + 1, context, cost) } by {
     prove every step in steps {
-      if step.after == context and step.total() == cost {
+      if step.after == context and step.total() == cost.tally() {
         is_real(welsh, words, at + 1, context, cost)
       }
     } by {
@@ -315,22 +333,25 @@ proof fn stays_exact(
 }
 
 spec fn is_lowest(totals: Costs, least: Cost) -> Bool {
-  any _, cost in totals { cost == least } and every _, cost in totals { is_at_most(least, cost) }
+  any _, cost in totals { cost == least }
+    and every _, cost in totals { is_at_most(least.tally(), cost.tally()) }
 }
 
 // The lowest total has no mistakes just when the phrase has a good reading.
 proof fn lowest_decides(welsh: Grammar, words: [Word], totals: Costs, least: Cost) {
   require are_exact(welsh, words, words.size, totals), is_lowest(totals, least)
 
-  claim (least.1 == 0) == meaning.has_good_reading(welsh, words)
+  claim (least.mistakes == 0) == meaning.has_good_reading(welsh, words)
   prove every other: [ReadWord] {
     if meaning.is_reading(welsh, words, other) {
-      is_at_most(least, cost_of(welsh, other, words.size))
+      is_at_most(least.tally(), cost_of(welsh, other, words.size))
     }
   }
 
   prove every context, cost in totals {
-    if cost == least { (least.1 == 0) == meaning.has_good_reading(welsh, words) }
+    if cost == least {
+      (least.mistakes == 0) == meaning.has_good_reading(welsh, words)
+    }
   } by {
     prove is_real(welsh, words, words.size, context, least)
     prove may_go_on(welsh, words, words.size, context, [])
