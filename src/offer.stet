@@ -3,13 +3,48 @@ import ./choice { Choice }
 import ./grammar { Grammar }
 import ./lookup { Word }
 import ./report { Verdict }
-import ./search { Prospect }
+import ./search { Costs, Lattice }
 
 // `verdict` is the one that the phrase would get, if this meaning were chosen too.
 pub data Outcome { meaning: Text, verdict: Verdict }
 
 // A word that has two or more meanings on offer.
 pub data Offer { text: Text, start: Size, end: Size, meanings: List<Outcome> }
+
+// A sense that a word has in some reading with the fewest impossible pairs.
+data Prospect { sense: Size, has_mistake: Bool }
+
+// Returns each word's prospects. If a good reading gives it a sense, that has one with no mistake.
+//
+// A step knows the least that it costs to get to it. Going back from the end finds the least that
+// it costs to go on, so one search gives the cheapest reading through every step.
+fn prospects_of(welsh: Grammar, words: [Word]) -> List<List<Prospect>> {
+  Lattice { layers, totals } = search.explore(welsh, words)
+  least = totals.values().min() else panic("a known word has a candidate")
+  var found = List.filled(words.size, List<Prospect>())
+  var to_end = Costs.of(totals.keys(), context => (context, search.no_cost))
+  for at, steps in reverse layers {
+    var from_before = Costs()
+    for step in steps {
+      rest = to_end.get(step.after) else panic("each step leads to another")
+      onward = step.cost().plus(rest)
+      whole = step.cost_before.plus(onward)
+      if whole.impossible_pairs == least.impossible_pairs {
+        found[at].push_unique(Prospect {
+          sense: step.candidate.sense,
+          has_mistake: whole.mistakes > 0,
+        })
+      }
+
+      edit cheapest_onward = from_before.get_or_insert(step.before, onward)
+      if onward < cheapest_onward { cheapest_onward = onward }
+    }
+
+    to_end = from_before
+  }
+
+  found
+}
 
 // Rows with the same meaning count as one, which has the place of the first.
 fn outcomes(welsh: Grammar, word: Word, prospects: [Prospect]) -> List<Outcome> {
@@ -28,7 +63,7 @@ fn outcomes(welsh: Grammar, word: Word, prospects: [Prospect]) -> List<Outcome> 
 pub fn offers(welsh: Grammar, text: Str, choices: [Choice]) -> List<Offer> {
   words = lookup.look_up(welsh, text, choices).words
   var found = List<Offer>()
-  for at, prospects in search.prospects(welsh, words) {
+  for at, prospects in prospects_of(welsh, words) {
     meanings = outcomes(welsh, words[at], prospects)
     if meanings.size < 2 { continue }
     span = words[at].span

@@ -17,13 +17,13 @@ import ./phrase { Gap }
 
 // Costs compare by their impossible pairs first, so a reading that has one is only chosen if no
 // reading is without one.
-data Cost { impossible_pairs: Size, mistakes: Size }
+pub data Cost { impossible_pairs: Size, mistakes: Size }
 
-Cost is Ordered
+pub Cost is Ordered
 
-const no_cost = Cost { impossible_pairs: 0, mistakes: 0 }
+pub const no_cost = Cost { impossible_pairs: 0, mistakes: 0 }
 
-fn Cost.plus(self, other: Cost) -> Cost {
+pub fn Cost.plus(self, other: Cost) -> Cost {
   Cost {
     impossible_pairs: @impossible_pairs + other.impossible_pairs,
     mistakes: @mistakes + other.mistakes,
@@ -40,7 +40,7 @@ pub data Step {
 }
 
 // The least that it costs to reach each context.
-type Costs = Map<Context, Cost>
+pub type Costs = Map<Context, Cost>
 
 fn Step.breaks_rule(self) -> Bool {
   @judgment.mutation != @candidate.mutation or @judgment.respelling is not none
@@ -49,7 +49,7 @@ fn Step.breaks_rule(self) -> Bool {
 pub fn Step.is_wrong(self) -> Bool { @breaks_rule() or @candidate.is_bare }
 
 // What this word adds to a reading's cost.
-fn Step.cost(self) -> Cost {
+pub fn Step.cost(self) -> Cost {
   // A missing circumflex is a mistake of its own, so that a bare word is read as it would be with
   // it, and isn't given a mutation that it doesn't need.
   bare = if @candidate.is_bare { 1 } else { 0 }
@@ -209,9 +209,9 @@ fn cheapest(take layers: List<List<Step>>, totals: Costs, least: Cost) -> List<L
 }
 
 // Every step at each word, and the costs after the last word.
-data Lattice { layers: List<List<Step>>, totals: Costs }
+pub data Lattice { layers: List<List<Step>>, totals: Costs }
 
-fn explore(welsh: Grammar, words: [Word]) -> Lattice {
+pub fn explore(welsh: Grammar, words: [Word]) -> Lattice {
   claim result.layers.size == words.size
     and are_exact(welsh, words, words.size, result.totals)
     and are_linked(result.layers)
@@ -253,41 +253,6 @@ pub fn best_steps(welsh: Grammar, words: [Word]) -> List<List<Step>> {
   least = totals.values().min() else panic("a known word has a candidate")
   proof lowest_decides(welsh, words, totals, least)
   cheapest(layers, totals, least)
-}
-
-// A sense that a word has in some reading with the fewest impossible pairs.
-pub data Prospect { sense: Size, has_mistake: Bool }
-
-// Returns each word's prospects. If a good reading gives it a sense, that has one with no mistake.
-//
-// A step knows the least that it costs to get to it. Going back from the end finds the least that
-// it costs to go on, so one search gives the cheapest reading through every step.
-pub fn prospects(welsh: Grammar, words: [Word]) -> List<List<Prospect>> {
-  Lattice { layers, totals } = explore(welsh, words)
-  least = totals.values().min() else panic("a known word has a candidate")
-  var found = List.filled(words.size, List<Prospect>())
-  var to_end = Costs.of(totals.keys(), context => (context, no_cost))
-  for at, steps in reverse layers {
-    var from_before = Costs()
-    for step in steps {
-      rest = to_end.get(step.after) else panic("each step leads to another")
-      onward = step.cost().plus(rest)
-      whole = step.cost_before.plus(onward)
-      if whole.impossible_pairs == least.impossible_pairs {
-        found[at].push_unique(Prospect {
-          sense: step.candidate.sense,
-          has_mistake: whole.mistakes > 0,
-        })
-      }
-
-      edit cheapest_onward = from_before.get_or_insert(step.before, onward)
-      if onward < cheapest_onward { cheapest_onward = onward }
-    }
-
-    to_end = from_before
-  }
-
-  found
 }
 
 // A word that's named as the trigger, if `rule` decides a later one. `word` is its position, and
