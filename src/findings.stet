@@ -4,7 +4,8 @@ import ./grammar { Grammar }
 import ./lookup { Word }
 import ./repair { Correction }
 import ./report { Finding, Reading, Status, Trigger }
-import ./search { Sources, Step }
+import ./search { Step }
+import ./triggers { Sources }
 
 pub spec fn are_well_placed(analysis: Analysis, readings: [Reading]) -> Bool {
   every reading in readings {
@@ -60,6 +61,7 @@ fn readings_of(
   sources: Sources,
   step: Step,
 ) -> List<Reading> {
+  proved require triggers.are_from(sources, analysis.layers)
   claim are_well_placed(analysis, result)
   claim not result.is_empty()
     and every reading in result { reading.corrections == analysis.corrections(welsh, at, step) }
@@ -79,21 +81,17 @@ fn readings_of(
     corrections: analysis.corrections(welsh, at, step),
   }
 
-  triggers = search.triggers(analysis.layers, sources, step).map(((position, candidate)) => {
-    span = analysis.words[position].span
+  named = triggers.of(sources, step).map(source => {
+    span = analysis.words[source.word].span
     Trigger {
       text: span.text(analysis.text),
       start: span.start,
       end: span.end,
-      meaning: welsh.sense(candidate).meaning,
+      meaning: welsh.dictionary.senses[source.sense].meaning,
     }
   })
 
-  if triggers.is_empty() {
-    [reading]
-  } else {
-    triggers.map(trigger => Reading { ..reading, trigger })
-  }
+  if named.is_empty() { [reading] } else { named.map(trigger => Reading { ..reading, trigger }) }
 }
 
 fn status_of(steps: [Step]) -> Status {
@@ -117,6 +115,7 @@ pub spec fn spells_well(welsh: Grammar, analysis: Analysis, finding: Finding) ->
 }
 
 fn finding_at(welsh: Grammar, analysis: Analysis, at: Size, sources: Sources) -> Finding? {
+  proved require triggers.are_from(sources, analysis.layers)
   claim if result is some(finding) { are_well_placed(analysis, finding.readings) }
   claim (result is some(finding) and finding.has_correction())
     == any step in analysis.layers[at] { step.is_wrong() }
@@ -203,7 +202,7 @@ pub fn of(welsh: Grammar, analysis: Analysis) -> List<Finding> {
     }
   }
 
-  sources = search.sources(welsh, analysis.layers)
+  sources = triggers.sources(welsh, analysis.layers)
   var words = List<Finding>()
   for at in 0..analysis.layers.size {
     if finding_at(welsh, analysis, at, sources[at]) is some(finding) { words.push(finding) }

@@ -254,60 +254,3 @@ pub fn best_steps(welsh: Grammar, words: [Word]) -> List<List<Step>> {
   proof lowest_decides(welsh, words, totals, least)
   cheapest(layers, totals, least)
 }
-
-// A word that's named as the trigger, if `rule` decides a later one. `word` is its position, and
-// `step` is that of the first step there which reads it in that way.
-pub data Source { rule: Size, word: Size, step: Size }
-
-// For each context before a word, each rule's nearest source in each reading that leads there.
-pub type Sources = Map<Context, Set<Source>>
-
-// Returns each word's sources. They're carried forward, since looking back from every step takes
-// too long where a trigger reaches across a whole phrase of ambiguous words.
-pub fn sources(welsh: Grammar, layers: [List<Step>]) -> List<Sources> {
-  var deciding = Set<Size>()
-  for steps in layers {
-    for step in steps {
-      if step.judgment.cause is :rule(rule) { deciding.add(rule) }
-    }
-  }
-
-  var found: List<Sources> = [Sources()]
-  for word, steps in layers {
-    var next = Sources()
-    for step in steps {
-      sense = welsh.sense(step.candidate)
-      named = deciding.filter(
-        rule => welsh.rules[rule].named_trigger() is some(pattern) and pattern.matches(sense)
-      )
-
-      first = steps.find_where(other => other.candidate == step.candidate) else panic("it's there")
-      edit onward = next.get_or_insert(step.after, Set())
-      for rule in named { onward.add(Source { rule, word, step: first }) }
-      earlier = found[word].get(step.before) else continue
-      for source in earlier {
-        is_live = step.after.reaches[source.rule] is :yes or step.after.primed.has(source.rule)
-        if is_live and not named.has(source.rule) { onward.add(source) }
-      }
-    }
-
-    found.push(next)
-  }
-
-  found
-}
-
-// Finds the words that triggered a step's rule, each as its position and its sense, nearest first.
-// `before` has the sources of the step's word. Several readings may share the step.
-pub fn triggers(layers: [List<Step>], before: Sources, step: Step) -> List<(Size, Candidate)> {
-  claim every (position, candidate) in result {
-    position < layers.size and any other in layers[position] { other.candidate == candidate }
-  }
-
-  :rule(rule) = step.judgment.cause else return []
-  reaching = before.get(step.before) else return []
-  reaching.keys()
-    .filter(source => source.rule == rule)
-    .sorted_by(source => (-source.word, source.step))
-    .map(source => (source.word, layers[source.word][source.step].candidate))
-}
