@@ -103,5 +103,5 @@ pub fn corrected(written: Str, key: Str, letter: Letter, from: Mutation, to: Mut
   claim is_faithful(letter, written, from, result, to)
 
   whole = put_back(written, key)
-  if from == to { whole } else { letters.remutate_keeping_capitals(whole, letter, from, to) }
+  if from == to { whole } else { letters.remutate(whole, letter, from, to, second: :kept) }
 }

@@ -215,32 +215,49 @@ pub spec fn keeps_whole(
   }
 }
 
-// Changes a word from one of its forms to another, and keeps the rest of it as it was written.
-// `letter` begins its dictionary form.
-pub fn remutate(written: Str, letter: Letter, from: Mutation, to: Mutation) -> Text {
-  claim is_swapped(written, initial(letter, from).size, initial(letter, to), result)
-  claim keeps_whole(letter, written, from, result, to)
+// Whether a capital is kept on the letter after the one that changes, as in "tŶ" or "TRên".
+//
+// Putting back a circumflex has to keep it, since that correction promises to keep every capital. A
+// mutation alone makes no such promise, and lowers it unless the whole word is in capitals.
+pub type SecondCapital = kept | lowered
 
-  start = initial(letter, to)
-  rest = written[initial(letter, from).size..]
-  if is_all_capitals(written) { return start.upper_ascii() + rest }
-  if not is_capitalized(written) { return start + with_first_char(rest, unicode.lower_char) }
-  if start.is_empty() { return with_first_char(rest, unicode.upper_char) }
-  start[..1].upper_ascii() + start[1..] + with_first_char(rest, unicode.lower_char)
+// Gives a new start to a word, in the case that `written` begins with.
+fn start_like(written: Str, start: Str) -> Text {
+  claim result.size == start.size
+    and every at in 0..start.size { result[at].lower_ascii() == start[at].lower_ascii() }
+
+  if is_all_capitals(written) { return start.upper_ascii() }
+  if start.is_empty() or not is_capitalized(written) { return start }
+  start[..1].upper_ascii() + start[1..]
 }
 
-// The same, but the letter after the one that changes keeps a capital of its own, as in "tŶ".
-pub fn remutate_keeping_capitals(
+// What follows the new start. `rest` is what followed the old one, in `written`.
+fn rest_after(start: Str, written: Str, rest: Str, second: SecondCapital) -> Text {
+  claim is_recased(rest, result)
+
+  // If the word had no start to replace, its capital is the whole word's, and moves to the new one.
+  has_own_capital = rest.size < written.size and is_capitalized(rest)
+  if is_all_capitals(written) or (has_own_capital and second is :kept) { return rest }
+  if start.is_empty() and is_capitalized(written) {
+    with_first_char(rest, unicode.upper_char)
+  } else {
+    with_first_char(rest, unicode.lower_char)
+  }
+}
+
+// Changes a word from one of its forms to another, and keeps the rest of it as it was written.
+// `letter` begins its dictionary form.
+pub fn remutate(
   written: Str,
   letter: Letter,
   from: Mutation,
   to: Mutation,
+  second: SecondCapital = :lowered,
 ) -> Text {
   claim changes_only_initial(letter, written, from, result, to)
   claim keeps_whole(letter, written, from, result, to)
 
-  changed = remutate(written, letter, from, to)
+  start = initial(letter, to)
   rest = written[initial(letter, from).size..]
-  if rest.size == written.size or not is_capitalized(rest) { return changed }
-  changed[..initial(letter, to).size] + rest
+  start_like(written, start) + rest_after(start, written, rest, second)
 }
