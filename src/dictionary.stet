@@ -49,6 +49,19 @@ pub fn Dictionary.lookalikes(self, written: Str) -> List<Candidate> {
 // A word that's listed with a mark at its end is known both with that mark and without it.
 pub fn Dictionary.knows(self, written: Str) -> Bool { not @candidates(written).is_empty() }
 
+// Whether this is a form of a word that words.csv lists with this mark at its end.
+fn Dictionary.lists_with(self, written: Str, mark: Str) -> Bool {
+  candidates = @forms.get(letters.key(written)) else return false
+  candidates.any(candidate => @senses[candidate.sense].mark == mark)
+}
+
+pub Dictionary is phrase.Vocabulary {
+  fn knows(self, word: Str) -> Bool { @knows(word) }
+  fn lists_as_title(self, word: Str) -> Bool { @lists_with(word, ".") }
+  fn lists_as_cut_short(self, word: Str) -> Bool { @lists_with(word, "'") }
+}
+
+// The form is added with its mark too, since a pattern may name a word as words.csv has it.
 fn Dictionary.add_form(edit self, key: Str, candidate: Candidate) {
   marked = key + @senses[candidate.sense].mark
   @forms.get_or_insert(key, []).push_unique(candidate)
@@ -63,7 +76,7 @@ pub fn Dictionary.add_spelling(edit self, sense: Size, key: Str) {
 // Whether this is made of known words, as a'r is. An apostrophe at its start may open a quote.
 fn Dictionary.can_split(self, key: Str) -> Bool {
   unquoted = key.trim_prefix("'")
-  phrase.split(unquoted, word => @knows(word)).all(token => @knows(token.span.text(unquoted)))
+  phrase.split(unquoted, self).all(token => @knows(token.span.text(unquoted)))
 }
 
 // Lets each form of the chosen senses be written without its circumflex. A spelling that can be

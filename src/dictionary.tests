@@ -24,6 +24,15 @@ test "a word that's listed with a mark at its end is known with it and without i
   expect mistake_in("{each("", "tre'", "tre.")}{mark},noun,town").contains("has to be one word")
 }
 
+test "a dot lists a word as a title, and an apostrophe as cut short, in each form" {
+  mark = each("", "'", ".")
+  dictionary = dictionary_of("tre{mark},noun,town\nci,noun,dog")
+  word = each("tre", "Dre")
+  expect dictionary.lists_as_title(word) == (mark == ".")
+  expect dictionary.lists_as_cut_short(word) == (mark == "'")
+  expect not dictionary.lists_as_title("ci") and not dictionary.lists_as_cut_short("ci")
+}
+
 fn mistake_in(rows: Str) -> Text {
   _ = dictionary_of(rows) catch e { return "{e}" }
   ""

@@ -15,9 +15,7 @@ pub data Word { span: Span, gap: Gap, candidates: List<Candidate> }
 // any unknown words that come just before it, and is then never :space.
 pub data Lookup { words: List<Word>, unknown: List<Span> }
 
-pub fn tokens_of(welsh: Grammar, text: Str) -> List<Token> {
-  phrase.split(text, word => welsh.dictionary.knows(word))
-}
+pub fn tokens_of(welsh: Grammar, text: Str) -> List<Token> { phrase.split(text, welsh.dictionary) }
 
 // The word is unknown whatever the dictionary says.
 spec fn is_set_aside(text: Str, choices: [Choice], span: Span) -> Bool {

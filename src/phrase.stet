@@ -21,6 +21,14 @@ pub data Span { start: Size, end: Size } where start < end
 
 pub data Token { span: Span, gap: Gap }
 
+// What splitting a phrase has to know about the tutors' words. Each is asked of a word as it was
+// written, without any dot or apostrophe after it.
+pub trait Vocabulary {
+  knows(self, word: Str) -> Bool
+  lists_as_title(self, word: Str) -> Bool
+  lists_as_cut_short(self, word: Str) -> Bool
+}
+
 pub fn Span.text(self, phrase: Str) -> Str { phrase[@start..@end] }
 
 pub fn Span.touches_any(self, others: [Span]) -> Bool {
@@ -42,7 +50,7 @@ fn is_letter_or_digit(c: Char) -> Bool {
   (unicode.is_letter(c) or unicode.is_digit(c)) and not is_apostrophe(c)
 }
 
-// These hold a compound or an address together, so that a piece of it isn't taken for a word.
+// These hold a word such as di-waith or cath.cymru together, so that a piece of it isn't checked.
 fn is_joiner(c: Char) -> Bool {
   c is '-' | '‐' | '‑' | '.' | '@' | '_' or unicode.category(c) is :format
 }
@@ -74,13 +82,10 @@ fn gap_of(between: Str, is_first: Bool) -> Gap {
   if mark.has('?') or mark.has('!') or mark.count(".") == 1 { :sentence_end } else { :other }
 }
 
-// A title is a word that's listed with a dot, though it may be written without one.
-pub fn is_title(word: Str, is_known: fn(Str) -> Bool) -> Bool {
-  if starts_with_apostrophe(word) and not is_known(word) {
-    return is_known("{unicode.trim_where(word, is_apostrophe)}.")  // It may open a quote.
-  }
-
-  is_known("{word}.")
+// A title may be written without its dot, and may open a quote.
+pub fn is_title(word: Str, known: any Vocabulary) -> Bool {
+  may_open_quote = starts_with_apostrophe(word) and not known.knows(word)
+  known.lists_as_title(if may_open_quote { unicode.trim_where(word, is_apostrophe) } else { word })
 }
 
 // The title's own dot isn't part of the gap.
@@ -129,21 +134,25 @@ pub fn addresses(phrase: Str) -> List<Span> {
 }
 
 // Where a known word such as the 'r of "mae'r" begins, if one ends this word.
-fn contraction_start(word: Str, is_known: fn(Str) -> Bool) -> Size? {
+fn contraction_start(word: Str, known: any Vocabulary) -> Size? {
   (at, _) = try unicode.char_indices(word).list().last_where(((_, c)) => is_apostrophe(c))
-  if at > 0 and not is_known(word) and is_known(word[at..]) { at } else { none }
+  if at > 0 and not known.knows(word) and known.knows(word[at..]) { at } else { none }
 }
 
 // Whether an apostrophe after this word could stand for missing letters.
-fn may_be_cut_short(word: Str, is_known: fn(Str) -> Bool) -> Bool {
+fn may_be_cut_short(word: Str, known: any Vocabulary) -> Bool {
   bare = unicode.trim_where(word, is_apostrophe)
-  if is_known(bare) { is_known("{bare}'") } else { contraction_start(word, is_known) is none }
+  if known.knows(bare) {
+    known.lists_as_cut_short(bare)
+  } else {
+    contraction_start(word, known) is none
+  }
 }
 
 // Leaves an opening quote out of its word. An apostrophe may instead stand for missing letters, as
 // in "dw i 'di mynd adre'", and reading that di as the pronoun would spoil good Welsh. So it's only
 // taken for a quote if a later one surely closes a quote, and no other could have opened that.
-fn drop_opening_quotes(edit spans: List<Span>, phrase: Str, is_known: fn(Str) -> Bool) {
+fn drop_opening_quotes(edit spans: List<Span>, phrase: Str, known: any Vocabulary) {
   var openings = List<Size>()
   for (at, c) in unicode.char_indices(phrase) {
     if not is_outer_apostrophe(c) or spans.any(span => span.start < at < span.end) { continue }
@@ -154,13 +163,13 @@ fn drop_opening_quotes(edit spans: List<Span>, phrase: Str, is_known: fn(Str) ->
     }
 
     if spans.first_where(span => span.end == at) is some(last)
-        and may_be_cut_short(last.text(phrase), is_known) {
+        and may_be_cut_short(last.text(phrase), known) {
       continue
     }
 
     if openings is [quote]
         and edit spans.first_where(span => span.start == quote) is some(first)
-        and not is_known(first.text(phrase)) {
+        and not known.knows(first.text(phrase)) {
       first.start += unicode.split_prefix_where(first.text(phrase), is_apostrophe).0.size
     }
 
@@ -168,21 +177,21 @@ fn drop_opening_quotes(edit spans: List<Span>, phrase: Str, is_known: fn(Str) ->
   }
 }
 
-pub fn split(phrase: Str, is_known: fn(Str) -> Bool) -> List<Token> {
+pub fn split(phrase: Str, known: any Vocabulary) -> List<Token> {
   claim every later, token in result {
     every other in result[..later] { other.span.end <= token.span.start }
   }
 
   var spans = word_spans(phrase)
-  drop_opening_quotes(edit spans, phrase, is_known)
+  drop_opening_quotes(edit spans, phrase, known)
   var tokens = List<Token>(), done = 0
   for span in spans {
     invariant every token in tokens { token.span.end <= done }
 
     between = phrase[done..span.start]
-    follows_title = tokens.last() is some(last) and is_title(last.span.text(phrase), is_known)
+    follows_title = tokens.last() is some(last) and is_title(last.span.text(phrase), known)
     gap = if follows_title { gap_after_title(between) } else { gap_of(between, tokens.is_empty()) }
-    if contraction_start(span.text(phrase), is_known) is some(at) {
+    if contraction_start(span.text(phrase), known) is some(at) {
       tokens.push(Token { span: Span { start: span.start, end: span.start + at }, gap })
       tokens.push(Token { span: Span { start: span.start + at, end: span.end }, gap: :space })
     } else {

@@ -1,4 +1,12 @@
-fn tokens(phrase: Str) -> List<Token> { split(phrase, word => word is "'r" | "’r" | "o'r") }
+data FewWords {}
+
+FewWords is Vocabulary {
+  fn knows(self, word: Str) -> Bool { word is "'r" | "’r" | "o'r" }
+  fn lists_as_title(self, _word: Str) -> Bool { false }
+  fn lists_as_cut_short(self, _word: Str) -> Bool { false }
+}
+
+fn tokens(phrase: Str) -> List<Token> { split(phrase, FewWords {}) }
 
 fn texts(phrase: Str) -> List<Text> { tokens(phrase).map(token => "{token.span.text(phrase)}") }
 

@@ -58,8 +58,7 @@ fn could_change_split(welsh: Grammar, text: Str, correction: Correction) -> Bool
     or phrase.starts_with_apostrophe(text[correction.end..])
     or phrase.is_address(correction.replacement)
     or [correction.text, correction.replacement].any(
-      word => phrase.starts_with_apostrophe(word)
-        or phrase.is_title(word, listed => welsh.dictionary.knows(listed))
+      word => phrase.starts_with_apostrophe(word) or phrase.is_title(word, welsh.dictionary)
     )
 }
 
