@@ -53,7 +53,7 @@ verbnoun,,noun or verbnoun,,,,,radical,The object of a verbnoun stays as it is.
 =yna,,noun or numeral or before_noun,,,,,soft or radical,The subject softens after mae yna.
 =ac,,numeral,,time_unit,,,radical or soft,A number may soften by itself when it says when or how often.
 =ac,,noun or verbnoun or numeral or before_noun,,,,,radical,Ac leaves the next word alone.
-verb or preposition or =yna,noun or article or possessive or adjective or before_noun or numeral or pronoun or =pwy or =bwy or =phwy or =yma or =iawn or =hwn or =hon or =hyn or joins,noun or verbnoun or numeral or before_noun,,,,,radical or soft,"This softens if it's a verb's object, or if a phrase has come between it and its verb."
+verb or preposition or =yna,noun or article or possessive or adjective or before_noun or numeral or pronoun or joins or in_phrase,noun or verbnoun or numeral or before_noun,,,,,radical or soft,"This softens if it's a verb's object, or if a phrase has come between it and its verb."
 feminine -plural,adjective or =iawn,=bach,,,,,soft or radical,"Bach softens after a feminine singular noun, though often not in the north."
 feminine -plural,adjective or =iawn,adjective,,,,,soft,An adjective softens after a feminine singular noun.
 feminine -plural,adjective,noun or verbnoun,,,,,radical or soft,This softens if it describes the feminine noun before it.
@@ -66,5 +66,5 @@ start,,verb,,,,,radical or soft or aspirate,A verb may change at the start of a 
 =da or =iawn,,noun plural,,,,,radical or soft,"A plural noun stays as it is here, or softens when it names those who are spoken to."
 start,,=parod,,,,,radical or soft,"Parod may soften at the start of a sentence, where yn has been left out."
 =hefyd or =yma or =ma or ='ma or =yno or =ddoe or =heddiw or =heno or =fory or =yfory,,noun,,,,,radical or soft,"A noun stays as it is after this adverb, or softens if the adverb has come between it and its verb."
-hides_trigger,noun or article or possessive or adjective or before_noun or numeral or pronoun or =pwy or =bwy or =phwy or =yma or =iawn or =hwn or =hon or =hyn or joins,noun or verbnoun or numeral or before_noun,,,,,radical or soft,This softens if a phrase has come between it and its verb.
+hides_trigger,noun or article or possessive or adjective or before_noun or numeral or pronoun or joins or in_phrase,noun or verbnoun or numeral or before_noun,,,,,radical or soft,This softens if a phrase has come between it and its verb.
 question,,verbnoun,,,,,radical or soft,"A verbnoun may stay as it is, or soften after this question word, since i has been left out."

@@ -30,6 +30,7 @@ adds_h,A possessive that adds an h and changes nothing else
 preposition,A preposition
 conjunction,A conjunction
 joins,"A conjunction that can join two nouns, as in Mam a Dad"
+in_phrase,"Another small word that can be part of a noun phrase, as hwn is in rhaid i'r dyn hwn fynd. Tag a word with this to let a verb or a preposition reach across it, in both of the rules that do so."
 in,"The yn that means ""in"""
 predicate,The yn that comes before a description
 progressive,The yn that comes before an action

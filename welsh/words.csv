@@ -75,8 +75,8 @@ mha,fixed question which softens,which
 rhy,fixed softens,too
 go,fixed softens,fairly
 mor,fixed,"so, as"
-iawn,fixed,very
-yma,fixed,here
+iawn,fixed in_phrase,very
+yma,fixed in_phrase,here
 ma,fixed hides_trigger,"here, this"
 'ma,fixed hides_trigger,"here, this"
 ma',fixed,short for mae
@@ -93,15 +93,15 @@ byth,fixed,ever
 ble,fixed,where
 beth,fixed question,what
 be,fixed question,what
-pwy,fixed question,who
-bwy,fixed question,who
-phwy,fixed question,who
+pwy,fixed question in_phrase,who
+bwy,fixed question in_phrase,who
+phwy,fixed question in_phrase,who
 faint,fixed question,"how much, how many"
 sut,fixed,how
 pam,fixed,why
-hwn,fixed,this
-hon,fixed,this
-hyn,fixed,"this, these"
+hwn,fixed in_phrase,this
+hon,fixed in_phrase,this
+hyn,fixed in_phrase,"this, these"
 na,fixed,no
 i,fixed pronoun,"I, me"
 fi,fixed pronoun,"I, me"

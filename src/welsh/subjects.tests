@@ -1,7 +1,7 @@
 // How far a verb or a preposition reaches, across the words of a subject.
 import /src/letters { Mutation }
-import /src/starter { checked, is_accepted, suggested }
-import ./helpers { radical_and_soft_forms, senses_of, words_tagged }
+import /src/starter { checked, is_accepted, suggested, welsh }
+import ./helpers { radical_and_soft_forms, sense_of, senses_of, words_tagged }
 
 test "a verb or a preposition reaches every word across yma, iawn and pwy as it does across bwy" {
   lead = each("Mae gan", "Mae gan y dyn tal", "Gwelodd y bachgen")
@@ -62,4 +62,11 @@ test "the word straight after a conjunction is judged the same whether or not a 
     expect is_accepted("Mae gen i gi {conjunction} {form}")
       == is_accepted("ci {conjunction} {form}")
   }
+}
+
+test "the two rules that reach across a whole phrase let the same words through" {
+  [first, second] = welsh.rules.filter(
+    rule => rule.across is some(across) and across.matches(sense_of("hwn"))
+  ) else panic("there are two such rules")
+  expect first.across == second.across
 }
