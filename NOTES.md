@@ -29,7 +29,9 @@
 - Only the readings that need the fewest corrections are shown. A word and its trigger's spelling
   count as one. A missing circumflex is counted apart from a mutation, so *ei thy* only gets *ei
   thŷ*.
-- A suggestion is left out if my choices would no longer fit it.
+- A suggestion is left out if my choices would no longer fit it. One that would itself be marked
+  wrong takes an impossible pair, or a correction that changes how the phrase is split, what a
+  pronoun settles or which words may lack a circumflex.
 
 ### Words
 - Capitals, the kind of apostrophe and the way that an accent is encoded don't matter.
