@@ -273,6 +273,8 @@ proof fn step_leads_on(
 
   sense = welsh.dictionary.senses[step.candidate.sense]
   longer = [ReadWord { gap: words[at].gap, candidate: step.candidate, sense }] + rest
+
+  // With this word before it, the rest is a way to go on from where the step starts.
   prove may_go_on(welsh, words, at, step.before, longer)
 
   // So some reading gets to this step and takes it, and that's the one that's wanted.
@@ -281,9 +283,13 @@ proof fn step_leads_on(
       leads_to(welsh, words, at + 1, step.after, cost, rest)
     }
   } by {
-    // It reads this word as the step does, so it pays what the step adds.
+    // It reads this word as the step does.
     prove reading[at] == longer[0] and reading[at + 1..] == rest
+
+    // So it pays what the step adds.
     step_is_right(welsh, words, reading, at, step)
+
+    // That brings it to where the step ends, at just the step's total.
     prove is_way_to(welsh, words, at + 1, step.after, cost, rest, reading)
   }
 }
